@@ -1,0 +1,141 @@
+import ./fake_proc { process }
+
+const observer = 50
+
+// The scheduler has pid 100, and is in a login shell's session.
+const scheduler = ProcessEntry {
+  id: ProcessId { pid: 100, started: 1s },
+  parent: 1,
+  group: 100,
+  session: 40,
+}
+
+// Looks at the scheduler and these processes, and lists each member as "PID in ROOT".
+fn Tracker.see(edit self, others: [ProcessEntry]) -> Text {
+  processes = [process(1, 0, 1), @scheduler] + others
+  @look(Snapshot { at: Moment.epoch(), uptime: 1h, processes })
+  @members
+    .map((id, root) => "{id.pid} in {if root.is_orphan { "orphan " } else { "" }}{root.id.pid}")
+    .join(", ")
+}
+
+test "each child of the scheduler begins a run, and strangers are left out" {
+  var tracker = Tracker.new(scheduler, observer)
+  family = [process(200, 100, 40, 2s), process(201, 200, 40, 2s), process(300, 100, 40, 3s)]
+  expect tracker.see(family + [process(400, 1, 40, 4s)]) == "200 in 200, 201 in 200, 300 in 300"
+  expect tracker.see([]) == ""
+}
+
+test "a child that outlives its launcher keeps the run going, even in a new session" {
+  var tracker = Tracker.new(scheduler, observer)
+  _ = tracker.see([process(200, 100, 40, 2s), process(201, 200, 40, 2s)])
+  expect tracker.see([process(201, 1, 201, 2s), process(202, 201, 201, 3s)])
+    == "201 in 200, 202 in 200"
+}
+
+test "an orphan that was never seen with its parent is found by its session" {
+  var tracker = Tracker.new(scheduler, observer)
+
+  // The launcher may have been seen before it began that session.
+  _ = tracker.see([process(200, 100, each(200, 40), 2s)])
+  expect tracker.see([process(205, 1, 200, 3s)]) == "205 in 200"
+  expect tracker.see([process(209, 1, 200, 4s)]) == "209 in 200"
+}
+
+test "an orphan is found by its process group" {
+  var tracker = Tracker.new(scheduler, observer)
+  _ = tracker.see([ProcessEntry { ..process(200, 100, 40, 2s), group: 200 }])
+  expect tracker.see([ProcessEntry { ..process(205, 1, 40, 3s), group: 200 }]) == "205 in 200"
+}
+
+test "a pid that's used again doesn't continue the run" {
+  var tracker = Tracker.new(scheduler, observer)
+  _ = tracker.see([process(200, 100, 200, 2s)])
+  expect tracker.see([process(200, 1, 200, 9s), process(201, 200, 200, 9s)]) == ""
+}
+
+test "a parent is placed before its child when the pids have wrapped around" {
+  var tracker = Tracker.new(scheduler, observer)
+  expect tracker.see([process(7, 900, 7, 2s), process(900, 100, 40, 2s)]) == "7 in 900, 900 in 900"
+}
+
+test "adopted orphans of one unseen launcher make one run" {
+  var tracker = Tracker.new(scheduler, observer)
+  orphans = [process(201, observer, 200, 2s), process(202, observer, 200, 2s)]
+  expect tracker.see(orphans) == "201 in orphan 201, 202 in orphan 201"
+}
+
+test "an orphan in a session that the scheduler leads is its descendant" {
+  var tracker = Tracker.new(process(100, 1, 100, 1s), observer)
+  expect tracker.see([process(201, 1, 100, 2s), process(202, 201, 100, 2s)])
+    == "201 in orphan 201, 202 in orphan 201"
+}
+
+test "the observer isn't a run, even if the scheduler started it" {
+  var tracker = Tracker.new(scheduler, observer)
+  expect tracker.see([process(observer, 100, 40, 2s)]) == ""
+}
+
+test "runs outlast the scheduler, and the next process with its pid isn't watched" {
+  var tracker = Tracker.new(process(100, 1, 100, 1s), observer)
+  _ = tracker.see([process(200, 100, 200, 2s)])
+  processes = [
+    process(100, 1, 100, 8s),
+    process(200, 1, 200, 2s),
+    process(300, 100, 100, 9s),
+    process(301, 1, 100, 9s),
+  ]
+  tracker.look(Snapshot { at: Moment.epoch(), uptime: 1h, processes })
+  expect not tracker.is_scheduler_alive
+  expect tracker.members.keys().map(id => id.pid) == [200]
+}
+
+// A model of the kernel, which knows the run that each process is really in. Each number picks one
+// of the living processes.
+type Step = fork(u8) | exit(u8) | new_session(u8) | look
+data Modeled { entry: ProcessEntry, run: Int? }
+
+test "no process is put in another's run, and one that's seen with its parent is never missed" (
+  steps: List<Step>,
+) {
+  var tracker = Tracker.new(scheduler, observer), next_pid = 200
+  var living: List<Modeled> = [
+    Modeled { entry: scheduler, run: none },
+    Modeled { entry: process(60, 1, 40), run: none },
+  ]
+  for step in steps + [:look] {
+    match step {
+      :fork(pick) => {
+        parent = living[Int(pick) % living.size]
+        next_pid += 1
+        id = ProcessId { pid: next_pid, started: next_pid * 1s }
+        run = if parent.entry == scheduler { next_pid } else { parent.run }
+        living.push(Modeled {
+          entry: ProcessEntry { ..parent.entry, id, parent: parent.entry.id.pid },
+          run,
+        })
+      }
+      :exit(pick) => if Int(pick) % living.size > 0 {
+        gone = living.remove(Int(pick) % living.size)
+        for edit child in living {
+          if child.entry.parent == gone.entry.id.pid { child.entry.parent = 1 }
+        }
+      }
+      :new_session(pick) => if Int(pick) % living.size > 0 {
+        edit entry = living[Int(pick) % living.size].entry
+        (entry.group, entry.session) = (entry.id.pid, entry.id.pid)
+      }
+      :look => {
+        _ = tracker.see(living[1..].map(each => each.entry))
+        for each in living {
+          parent = each.entry.parent
+          is_traceable = parent == 100 or tracker.members.any((id, _) => id.pid == parent)
+          match tracker.members.get(each.entry.id) {
+            some(root) => expect each.run == Int(root.id.pid)
+            none => expect not is_traceable
+          }
+        }
+      }
+    }
+  }
+}
