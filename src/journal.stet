@@ -1,0 +1,112 @@
+// The journal has a line of JSON for each look at the scheduler that's worth keeping.
+import json { Json }
+import time
+
+// A time since the machine's boot.
+pub type Uptime = time.Milliseconds
+
+// A run that was alive. Its first process's pid and start time name it.
+pub data Sighting {
+  pid: Int,
+  started: Uptime,
+  is_orphan: Bool = false,
+  commands: List<Text> = [],  // In the journal, only those that earlier lines don't give.
+}
+
+// All of a look's runs were alive at the same instant.
+pub data Look {
+  at: Moment,
+  boot: Text,
+  uptime: Uptime,
+
+  // The uptime of the line before this one, if we watched without a break since then. A reader can
+  // tell from it that no line in between has been lost.
+  follows: Uptime? = none,
+  is_scheduler_alive: Bool = true,
+  runs: List<Sighting> = [],
+}
+
+pub Look is Json {
+  is_saved = true
+  omits_defaults = true
+}
+
+pub Sighting is Json { omits_defaults = true }
+
+pub fn file_in(folder: Path) -> Path { "{folder}/looks.jsonl" }
+
+// When nothing changes, a look is still kept this often, which limits what a crash can lose.
+const heartbeat = 1m
+
+// A look that's later than this, or a wall clock that moves by more, makes a break in the watch.
+const max_stall = 5s
+const max_clock_step = 1s
+
+// Chooses the looks to keep. Those are the ones on both sides of every change, so that a look
+// that's left out had just the same runs as the lines before and after it.
+pub type Recorder {
+  interval: Duration,
+  last_kept: Look? = none,
+  last_skipped: Look? = none,  // The latest look, unless that was kept.
+  known_commands: Map<(Int, Duration), Set<Text>> = Map(),
+}
+
+// `interval` is the usual time between looks.
+pub fn Recorder.new(interval: Duration) -> Recorder { Recorder { interval } }
+
+// Returns the lines to add to the journal.
+pub fn Recorder.record(edit self, take look: Look) -> List<Look> {
+  @leave_out_known_commands(edit look)
+  kept = @last_kept else return [@keep(look, is_unbroken: false)]
+  is_unbroken = @is_unbroken(@last_skipped else kept, look)
+  if not is_unbroken or has_news(kept, look) { return @flush() + [@keep(look, is_unbroken)] }
+  if look.uptime - kept.uptime >= heartbeat { return [@keep(look, is_unbroken)] }
+
+  @last_skipped = look
+  []
+}
+
+// Returns the latest look, if it hasn't been kept yet.
+pub fn Recorder.flush(edit self) -> List<Look> {
+  look = @last_skipped.take() else return []
+  [@keep(look, is_unbroken: true)]
+}
+
+fn Recorder.keep(edit self, take look: Look, is_unbroken: Bool) -> Look {
+  look.follows = if is_unbroken { @last_kept?.uptime } else { none }
+  @last_kept = look
+  @last_skipped = none
+  look
+}
+
+fn Recorder.is_unbroken(self, previous: Look, look: Look) -> Bool {
+  elapsed = look.uptime - previous.uptime
+  elapsed <= @interval + max_stall and (look.at - previous.at - elapsed).abs() <= max_clock_step
+}
+
+fn Recorder.leave_out_known_commands(edit self, edit look: Look) {
+  var still_known = Map<(Int, Duration), Set<Text>>()
+  for edit run in look.runs {
+    var known = @known_commands.swap_remove(run.key()) else Set()
+    run.commands.retain(command => known.add(command))
+    still_known[run.key()] = known
+  }
+
+  @known_commands = still_known
+}
+
+pub fn Sighting.key(self) -> (Int, Duration) { (@pid, @started) }
+
+fn has_news(previous: Look, look: Look) -> Bool {
+  look.is_scheduler_alive != previous.is_scheduler_alive
+    or look.runs.any(run => not run.commands.is_empty())
+    or Set.of(look.runs.map(run => run.key())) != Set.of(previous.runs.map(run => run.key()))
+}
+
+pub fn encode(looks: [Look]) -> Text { looks.map(look => "{json.encode(look)}\n").join("") }
+
+// Returns none for a damaged line.
+pub fn decode(line: [u8]) -> Look? {
+  look = try json.try_decode<Look>(try line.utf8())
+  if look.runs.all(run => 0s <= run.started <= look.uptime) { look } else { none }
+}
