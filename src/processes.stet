@@ -49,7 +49,13 @@ fn stat_number(pid: Pid, fields: [[u8]], number: Int) -> Int {
 
 // Returns none if the process has gone, or if this user isn't allowed to see it.
 fn read_if_visible(path: Path) -> List<u8>? {
-  io.read(path) catch io.Error { reason: :missing | :denied, .. } { return none }
+  {
+    // Linux reports ESRCH, which is :other here, if the process goes while its file is being read.
+    // A second try tells that from a real error, since the file is then missing.
+    io.read(path) catch io.Error { reason: :other, .. } { io.read(path) }
+  } catch io.Error { reason: :missing | :denied, .. } {
+    return none
+  }
 }
 
 // Returns the living process that has this pid.

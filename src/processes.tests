@@ -42,3 +42,11 @@ test "a command's arguments are joined by spaces" {
   expect command(8) is none and command(9) is none
   expect boot() == "9e93219c"
 }
+
+test "a process that goes during the read has gone, but a lasting error is reported" {
+  Fs.read.answer_next(:failed(:other))
+  expect find(7) is none
+
+  for _ in 0..2 { Fs.read.answer_next(:failed(:other)) }
+  expect find(7) fails io.Error { reason: :other, .. }
+}

@@ -26,6 +26,13 @@ pub fn Tracker.new(scheduler: ProcessEntry, observer: Int) -> Tracker {
   Tracker { scheduler, observer }
 }
 
+// Whether a process that we were following isn't in the snapshot.
+pub fn Tracker.misses_a_process(self, snapshot: Snapshot) -> Bool {
+  living = Set.of(snapshot.processes.map(process => process.id))
+  (@is_scheduler_alive and not living.has(@scheduler.id))
+    or @members.any((id, _) => not living.has(id))
+}
+
 pub fn Tracker.look(edit self, snapshot: Snapshot) {
   // A process stays in its run for as long as it's alive, whatever becomes of its launcher.
   claim every process in snapshot.processes {

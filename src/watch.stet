@@ -1,0 +1,133 @@
+// The observer's loop, which looks at the scheduler's descendants and adds to the journal.
+import error
+import io
+import sockets
+import unix
+import ./journal { Look, Recorder, Sighting }
+import ./processes { Pid, ProcessEntry, ProcessId, Snapshot }
+import ./tracker { Root, Tracker }
+
+// Watches a scheduler that's already running, until it and its runs have ended or a signal comes.
+pub fn attach(folder: Path, interval: Duration, pid: Pid, signals: sockets.SignalQueue) {
+  scheduler = processes.find(pid)
+    else fail error.other("process {pid} isn't running, or is hidden from this user")
+  _lock = open_journal(folder)
+  var observer = Observer.new(folder, interval, scheduler, processes.boot())
+  loop {
+    observer.look()
+    if observer.is_finished() or signals.next(wait: interval) is not none { break }
+  }
+
+  observer.finish()
+}
+
+// The folder is private, since a command line may hold a password or a person's number.
+fn open_journal(folder: Path) -> io.Lock {
+  io.make_private_folders(folder)
+  lock = io.lock("{folder}/", 0s) catch io.Error { reason: :busy, .. } {
+    fail error.other("another observer is using {folder.display()}")
+  }
+
+  _ = io.open_appender(journal.file_in(folder))  // Finds out now whether we may write it.
+  lock
+}
+
+type Observer {
+  file: Path,
+  interval: Duration,
+  boot: Text,
+  scheduler: Pid,
+  scheduler_command: Text? = none,
+  tracker: Tracker,
+  recorder: Recorder,
+  is_failing: Bool = false,
+}
+
+fn Observer.new(
+  folder: Path,
+  interval: Duration,
+  scheduler: ProcessEntry,
+  take boot: Text,
+) -> Observer {
+  Observer {
+    file: journal.file_in(folder),
+    interval,
+    boot,
+    scheduler: scheduler.id.pid,
+    tracker: Tracker.new(scheduler, Process.pid()),
+    recorder: Recorder.new(interval),
+  }
+}
+
+fn Observer.is_finished(self) -> Bool {
+  not @tracker.is_scheduler_alive and @tracker.members.is_empty()
+}
+
+// A failure, such as a full disk, leaves a break in the journal, and the next look tries again.
+fn Observer.look(edit self) {
+  @try_look() catch e {
+    if not @is_failing { Log.line("nightjobs: not recording: {e}") }
+    @is_failing = true
+    @recorder = Recorder.new(@interval)
+    return
+  }
+
+  if @is_failing { Log.line("nightjobs: recording again") }
+  @is_failing = false
+}
+
+fn Observer.try_look(edit self) {
+  snapshot = @follow_descendants()
+  runs = @sightings()
+  look = Look {
+    at: snapshot.at,
+    boot: @boot,
+    uptime: snapshot.uptime,
+    is_scheduler_alive: @tracker.is_scheduler_alive,
+    runs,
+  }
+
+  @write(@recorder.record(look))
+}
+
+// A launcher may fork and exit while a snapshot is being taken, so that neither it nor its child
+// is there. So before we accept that anything has ended, we take another snapshot.
+fn Observer.follow_descendants(edit self) -> Snapshot {
+  var snapshot = processes.snapshot()
+  if @tracker.misses_a_process(snapshot) { snapshot = processes.snapshot() }
+  @tracker.look(snapshot)
+  snapshot
+}
+
+fn Observer.sightings(edit self) -> List<Sighting> {
+  if @tracker.is_scheduler_alive {
+    @scheduler_command = processes.command(@scheduler) else @scheduler_command
+  }
+
+  var runs = Map<Root, Sighting>()
+  for id in @tracker.members.keys().sorted_by(id => (id.started, id.pid)) {
+    root = @tracker.members[id]
+    edit run = runs.get_or_insert(root, Sighting {
+      pid: root.id.pid,
+      started: root.id.started,
+      is_orphan: root.is_orphan,
+    })
+
+    // A fork has the scheduler's command until it runs its own, and that may name every job.
+    if processes.command(id.pid) is some(command) and command != @scheduler_command {
+      run.commands.push(command)
+    }
+  }
+
+  runs.values()
+}
+
+fn Observer.write(self, looks: [Look]) {
+  if not looks.is_empty() { io.append_lines(@file, journal.encode(looks)) }
+}
+
+// Writes the last look. Fails if the journal doesn't reach the end of the watch.
+fn Observer.finish(edit self) {
+  @write(@recorder.flush())
+  if @is_failing { fail error.other("the end of the watch wasn't recorded") }
+}

@@ -1,0 +1,111 @@
+// These tests run the observer's loop in simulated time, on a made-up /proc.
+import sockets { FakeSignals }
+import system { FakeLog }
+import tasks
+import unix { FakeProcess }
+import ./fake_proc { disk_with_proc, process, stat_line }
+
+with Fs, Disk, FileInfo, FileControl = disk_with_proc(),
+  Process = FakeProcess.new(),
+  Signals = FakeSignals.new(),
+  Log = FakeLog.new()
+
+fn start(pid: Pid, parent: Int, session: Int, command: Str) {
+  now = Duration.from_ms(Process.read_clock(:since_boot) / 1_000_000)
+  Fs.files["/proc/{pid}/stat"] = stat_line(process(pid, parent, session, now)).bytes
+  Fs.files["/proc/{pid}/cmdline"] = command.bytes
+}
+
+fn end(pid: Pid) {
+  Fs.files.retain((path, _) => not path.starts_with("/proc/{pid}/"))
+}
+
+fn wait(time: Duration) { _ = tasks.sleep(time) }
+
+// Watches process 100 each second while the scene plays. The scene begins between two looks.
+fn watch_while(scene: concurrent fn()) {
+  start(100, 1, 100, "cron")
+  sockets.receive_signals([:term], signals => {
+    _ = tasks.all(
+      () => attach("journal", 1s, 100, signals),
+      () => {
+        wait(500ms)
+        scene()
+      },
+    )
+  })
+}
+
+// Describes each line by its second, its runs and their new commands. A | marks a break.
+fn recorded() -> List<Text> {
+  looks = io.read_text("journal/looks.jsonl").lines().filter_map(line => journal.decode(line))
+  looks.map(look => {
+    runs = look.runs.map(run => " {run.pid}[{run.commands.join(",")}]").join("")
+    "{if look.follows is none { "|" } else { "" }}{(look.at - looks[0].at).seconds()}{runs}"
+  })
+}
+
+test "a run is recorded until its last descendant ends, even after the scheduler has" {
+  watch_while(() => {
+    start(200, 100, 200, "cron")
+    wait(3s)
+    start(201, 200, 200, "update")
+    end(200)
+    wait(3s)
+    end(100)
+    wait(3s)
+    end(201)
+  })
+
+  expect recorded()
+    == ["|0", "1 200[]", "3 200[]", "4 200[update]", "6 200[]", "7 200[]", "9 200[]", "10"]
+}
+
+test "a signal ends the watch, and the last look is saved" {
+  Signals.after(5.5s, :term)
+  watch_while(() => start(200, 100, 200, "update"))
+  expect recorded() == ["|0", "1 200[update]", "5 200[]"]
+}
+
+test "a full disk makes a break, after which the commands are written again" {
+  Signals.after(9.5s, :term)
+  watch_while(() => {
+    Fs.free_bytes = 0
+    start(200, 100, 200, "update")
+    wait(5s)
+    Fs.free_bytes = 1 << 20
+  })
+
+  expect recorded() == ["|0", "|6 200[update]", "9 200[]"]
+  expect Log.lines.size == 2
+}
+
+test "a watch whose end can't be recorded fails" {
+  expect watch_while(() => {
+    Fs.free_bytes = 0
+    end(100)
+  }) fails error.Error { .. }
+}
+
+test "a second observer can't use the journal, and doesn't disturb the first" {
+  watch_while(() => {
+    expect open_journal("journal") fails error.Error { .. }
+    end(100)
+  })
+
+  expect recorded() == ["|0", "1"]
+}
+
+test "a child isn't lost when its launcher forks and exits during a snapshot" {
+  start(100, 1, 100, "cron")
+  start(200, 100, 200, "update")
+  var observer = Observer.new("journal", 1s, processes.find(100) else panic("it's there"), "b")
+  _ = observer.follow_descendants()
+
+  // The first listing is from before the fork.
+  end(200)
+  start(201, 1, 200, "update")
+  Fs.list.answer_next(:ok(["100", "200"]))
+  _ = observer.follow_descendants()
+  expect observer.tracker.members.map((id, root) => (id.pid, root.id.pid)) == [(201, 200)]
+}
