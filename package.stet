@@ -4,3 +4,6 @@ stet 55 sha384:26ddffcae810c9e652173bd82c143449b901fbec22662ef3d37be99e9c436ea6b
 limits src/main.stet
   may read /proc
   may edit $--journal
+  may run anything  // The operator names the scheduler.
+  only src/child may use programs
+  nobody may use ProcessControl, Exec.signal, Exec.signal_adopted, Exec.take_adopted

@@ -2,11 +2,13 @@
 import cli
 import io
 import sockets
+import unix
 import ./processes { Pid }
 import ./watch
 
 // Finds the night jobs that overlap, start late or don't start at all.
 type Action =
+  | launch(program: cli.Setting, arguments: cli.Rest, Watching)  // start a scheduler, and watch it
   | attach(pid: Pid, Watching)  // watch a scheduler that's already running
 
 data Watching {
@@ -19,9 +21,20 @@ type Interval = Duration where 10ms <= it <= 1m, "has to be from 10ms to 1m"
 Action is cli.Cli
 Watching is cli.Cli { journal as "--journal FOLDER", every as "--every TIME" }
 
+const stop_signals: List<unix.SignalKind> = [:int, :term, :hup]
+
 fn run(action: Action) -> u8 {
   match action {
-    :attach(pid, options) => sockets.receive_signals([:int, :term, :hup], signals => {
+    :launch(program, arguments, options) => sockets.receive_signals(stop_signals, signals => {
+      watch.launch(
+        options.journal.path(),
+        options.every,
+        program.setting(),
+        arguments.texts(),
+        signals,
+      )
+    })
+    :attach(pid, options) => sockets.receive_signals(stop_signals, signals => {
       watch.attach(options.journal.path(), options.every, pid, signals)
       0
     })

@@ -61,21 +61,26 @@ fn read_if_visible(path: Path) -> List<u8>? {
 // Returns the living process that has this pid.
 pub fn find(pid: Pid) -> ProcessEntry? { parse_stat(pid, try read_if_visible("/proc/{pid}/stat")) }
 
+// The clock that processes' start times are on.
+pub fn uptime() -> Duration {
+  Duration.from_ms(Process.read_clock(:since_boot) / 1_000_000)
+}
+
 // Reading /proc takes time, during which one job may end and another begin. So this lists the pids
 // first, then reads the clock, and only then checks on each process. One that had started by that
 // reading, and is still alive after it, was alive at that very instant.
 pub fn snapshot() -> Snapshot {
   names = io.list_names("/proc")
   at = Clock.now()
-  uptime = Duration.from_ms(Process.read_clock(:since_boot) / 1_000_000)
+  now = uptime()
 
   var processes = List<ProcessEntry>()
   for name in names {
     pid = Pid.of(name.to_int() else continue) else continue
-    if find(pid) is some(process) and process.id.started <= uptime { processes.push(process) }
+    if find(pid) is some(process) and process.id.started <= now { processes.push(process) }
   }
 
-  Snapshot { at, uptime, processes }
+  Snapshot { at, uptime: now, processes }
 }
 
 // Returns a process's arguments with spaces between them, or none if it has gone.

@@ -3,6 +3,7 @@ import error
 import io
 import sockets
 import unix
+import ./child { Child }
 import ./journal { Look, Recorder, Sighting }
 import ./processes { Pid, ProcessEntry, ProcessId, Snapshot }
 import ./tracker { Root, Tracker }
@@ -13,12 +14,25 @@ pub fn attach(folder: Path, interval: Duration, pid: Pid, signals: sockets.Signa
     else fail error.other("process {pid} isn't running, or is hidden from this user")
   _lock = open_journal(folder)
   var observer = Observer.new(folder, interval, scheduler, processes.boot())
-  loop {
-    observer.look()
-    if observer.is_finished() or signals.next(wait: interval) is not none { break }
-  }
+  observer.watch(signals, () => {})
+}
 
-  observer.finish()
+// Starts a scheduler, and watches it in the same way. Returns its exit code, or 0 if it's left
+// running.
+pub fn launch(
+  folder: Path,
+  interval: Duration,
+  program: Setting,
+  arguments: [Text],
+  signals: sockets.SignalQueue,
+) -> u8 {
+  _lock = open_journal(folder)
+  boot = processes.boot()
+  scheduler = Child.start(program, arguments)
+  var observer = Observer.new(folder, interval, scheduler.entry, boot)
+  observer.watch(signals, child.reap_orphans)
+  scheduler.exit_code()
+    else io.report(0, "nightjobs: the scheduler runs on, as process {scheduler.entry.id.pid}")
 }
 
 // The folder is private, since a command line may hold a password or a person's number.
@@ -59,8 +73,17 @@ fn Observer.new(
   }
 }
 
-fn Observer.is_finished(self) -> Bool {
-  not @tracker.is_scheduler_alive and @tracker.members.is_empty()
+// Fails if the journal doesn't reach the end of the watch.
+fn Observer.watch(edit self, signals: sockets.SignalQueue, after_each_look: fn()) {
+  loop {
+    @look()
+    after_each_look()
+    is_finished = not @tracker.is_scheduler_alive and @tracker.members.is_empty()
+    if is_finished or signals.next(wait: @interval) is not none { break }
+  }
+
+  @write(@recorder.flush())
+  if @is_failing { fail error.other("the end of the watch wasn't recorded") }
 }
 
 // A failure, such as a full disk, leaves a break in the journal, and the next look tries again.
@@ -124,10 +147,4 @@ fn Observer.sightings(edit self) -> List<Sighting> {
 
 fn Observer.write(self, looks: [Look]) {
   if not looks.is_empty() { io.append_lines(@file, journal.encode(looks)) }
-}
-
-// Writes the last look. Fails if the journal doesn't reach the end of the watch.
-fn Observer.finish(edit self) {
-  @write(@recorder.flush())
-  if @is_failing { fail error.other("the end of the watch wasn't recorded") }
 }

@@ -11,7 +11,7 @@ with Fs, Disk, FileInfo, FileControl = disk_with_proc(),
   Log = FakeLog.new()
 
 fn start(pid: Pid, parent: Int, session: Int, command: Str) {
-  now = Duration.from_ms(Process.read_clock(:since_boot) / 1_000_000)
+  now = processes.uptime()
   Fs.files["/proc/{pid}/stat"] = stat_line(process(pid, parent, session, now)).bytes
   Fs.files["/proc/{pid}/cmdline"] = command.bytes
 }
