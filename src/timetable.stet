@@ -1,0 +1,152 @@
+// What's supposed to run, and when.
+import json { Json }
+import time
+import zone
+
+// A job's position in the timetable.
+pub type JobId = Size
+
+pub type Limit = Duration where 0s <= it <= 24h
+
+pub data Job {
+  name: Text,
+  schedule: zone.Cron,
+  phrases: List<Phrase>,  // Any of these in a command line marks a run as this job's.
+  apart_from: List<JobId>,
+  max_move: Limit,  // How much later a proposal may start it.
+}
+
+// Words that come one after another in a command line.
+type Phrase = List<Text>
+
+pub data Timetable {
+  jobs: List<Job>,
+  zone: zone.Zone,
+  grace: Limit,     // A start is on time if it's this close to its slot, on either side.
+  max_late: Limit,  // A start that's later than this isn't the slot's.
+}
+
+// The timetable as the operator writes it.
+data TimetableFile { jobs: List<JobEntry>, grace: Text = "2m", max_late: Text = "6h" }
+
+data JobEntry {
+  name: Name,
+  schedule: zone.Cron,
+  commands: List<Text>,
+  apart_from: List<Text> = [],
+  max_move: Text = "6h",
+}
+
+type Name = Text
+  where not it.is_blank() and not it.char_list().any(c => c.is_unsafe_to_print()),
+    "has to be printable, and not blank"
+
+TimetableFile is Json
+
+pub data Invalid { reason: Text }
+
+pub fn parse(source: [u8], take local_zone: zone.Zone) -> Timetable {
+  file = json.decode_strict<TimetableFile>(source) catch e { fail Invalid { reason: "{e}" } }
+  grace = parse_limit("grace", file.grace)
+  max_late = parse_limit("max_late", file.max_late)
+  if max_late < grace { fail Invalid { reason: "max_late is less than grace" } }
+
+  var jobs = List<Job>()
+  for entry in file.jobs {
+    job = parse_job(entry, file.jobs) catch e {
+      fail Invalid { reason: "{entry.name}: {e.reason}" }
+    }
+
+    for other in jobs {
+      if other.name == job.name { fail Invalid { reason: "two jobs are named {job.name}" } }
+      if other.phrases.any(phrase => job.phrases.has(phrase)) {
+        fail Invalid { reason: "{other.name} and {job.name} have the same command" }
+      }
+    }
+
+    jobs.push(job)
+  }
+
+  Timetable { jobs, zone: local_zone, grace, max_late }
+}
+
+fn parse_job(entry: JobEntry, entries: [JobEntry]) -> Job {
+  phrases = entry.commands.map(command => words_of(command))
+  if phrases.is_empty() or phrases.any(phrase => phrase.is_empty()) {
+    fail Invalid { reason: "it needs a command, and each needs a word" }
+  }
+
+  var apart_from = List<JobId>()
+  for name in entry.apart_from {
+    apart_from.push(entries.find_where(other => other.name == name)
+      else fail Invalid { reason: "no job is named {name}" })
+  }
+
+  max_move = parse_limit("max_move", entry.max_move)
+  Job { name: entry.name, schedule: entry.schedule, phrases, apart_from, max_move }
+}
+
+fn parse_limit(field: Str, text: Str) -> Limit {
+  if time.parse_duration(text) is some(duration) and Limit.of(duration) is some(limit) {
+    return limit
+  }
+
+  fail Invalid { reason: "{field} has to be a time from 0s to 24h, such as 90m" }
+}
+
+// Whether it's wrong for runs of these jobs to overlap. A job should never overlap itself.
+pub fn Timetable.keeps_apart(self, a: JobId, b: JobId) -> Bool {
+  a == b or @jobs[a].apart_from.has(b) or @jobs[b].apart_from.has(a)
+}
+
+// Finds a run's job from its commands, in the order that they were seen. The first command that
+// points to one job decides, so a job's helper doesn't turn the run into another job's.
+pub fn Timetable.identify(self, commands: [Text]) -> JobId? {
+  for command in commands {
+    words = words_of(command)
+    sizes = @jobs.map(job => job.longest_phrase_in(words))
+    longest = sizes.max() else return none
+    if longest > 0 and sizes.count(size => size == longest) == 1 { return sizes.find(longest) }
+  }
+
+  none
+}
+
+fn Job.longest_phrase_in(self, words: [Text]) -> Int {
+  @phrases.filter(phrase => has_phrase(words, phrase)).map(phrase => phrase.size).max() else 0
+}
+
+fn has_phrase(words: [Text], phrase: [Text]) -> Bool {
+  for start in 0..=words.size - phrase.size {
+    if is_spelled(words[start..][..phrase.size], phrase) { return true }
+  }
+
+  false
+}
+
+// A word in the timetable may leave out a path's folders.
+fn is_spelled(words: [Text], phrase: [Text]) -> Bool {
+  for at, wanted in phrase {
+    if words[at] != wanted and not words[at].ends_with("/{wanted}") { return false }
+  }
+
+  true
+}
+
+// Cron passes a whole line to `sh -c`, so the shell's punctuation separates words too.
+const separators = ascii_set(" \t\r\n;&|<>()'\"")
+
+fn words_of(command: Str) -> List<Text> {
+  command.split_in(separators).filter(word => not word.is_empty()).map(word => copy word)
+}
+
+// Lists the times at which a job is due, from `from` to `to` inclusive.
+pub fn Timetable.slots(self, job: JobId, from: Moment, to: Moment) -> List<Moment> {
+  var slots = List<Moment>(), after = from - 1us
+  while @jobs[job].schedule.next(@zone, after) is some(due) and due <= to {
+    slots.push(due)
+    after = due
+  }
+
+  slots
+}
