@@ -1,0 +1,67 @@
+// A made-up office, for the tests of everything that reads a journal.
+import zone
+import ./history { History }
+import ./journal { Look, Recorder, Sighting }
+import ./roster { Roster }
+import ./timetable { Timetable }
+
+pub const timetable_json = `
+  {"jobs": [
+    {"name": "update", "schedule": "0 1 * * *", "commands": ["update"]},
+    {"name": "extract", "schedule": "0 2 * * *", "commands": ["extract"], "apart_from": ["update"]},
+    {"name": "notices", "schedule": "0 3 * * *", "commands": ["notices"], "apart_from": ["extract"]},
+    {"name": "backup", "schedule": "0 4 * * sun", "commands": ["backup"]}
+  ]}
+  `
+
+pub fn timetable_of(source: Str = timetable_json) -> Timetable {
+  timetable.parse(source, zone.Zone.new_utc()) catch e { panic("{e.reason}") }
+}
+
+// Times are given from the start of this day, a Tuesday, when the machine booted.
+pub fn at(offset: Duration) -> Moment { Moment.from_seconds(1_799_107_200) + offset }
+
+// What really happened.
+pub data Actual { command: Text, from: Duration, to: Duration, is_orphan: Bool = false }
+
+pub fn ran(command: Str, from: Duration, length: Duration) -> Actual {
+  Actual { command, from, to: from + length }
+}
+
+// Returns the journal of an observer that looks once a minute during each of the periods.
+pub fn observe(runs: [Actual], periods: [(Duration, Duration)] = [(0h, 12h)]) -> List<Look> {
+  var lines = List<Look>()
+  for (from, to) in periods {
+    var recorder = Recorder.new(1m)
+    for minute in from / 1m..=to / 1m { lines.append(recorder.record(look_at(minute * 1m, runs))) }
+    lines.append(recorder.flush())
+  }
+
+  lines
+}
+
+fn look_at(now: Duration, runs: [Actual]) -> Look {
+  var alive = List<Sighting>()
+  for index, run in runs {
+    if run.from <= now < run.to {
+      alive.push(Sighting {
+        pid: 200 + index,
+        started: run.from,
+        is_orphan: run.is_orphan,
+        commands: [run.command],
+      })
+    }
+  }
+
+  Look { at: at(now), boot: "b", uptime: now, runs: alive }
+}
+
+pub fn roster_of(
+  runs: [Actual],
+  periods: [(Duration, Duration)] = [(0h, 12h)],
+  source: Str = timetable_json,
+) -> Roster {
+  var history = History.new()
+  for look in observe(runs, periods) { history.add(look) }
+  Roster.of(history, timetable_of(source))
+}

@@ -1,0 +1,86 @@
+// Sets the runs that were seen beside the timetable's slots.
+import ./history { History, Run, Span }
+import ./matching { Window }
+import ./timetable { JobId, Timetable }
+
+// A run of one of the timetable's jobs. `due` is its slot, and an extra run has none.
+pub data JobRun { job: JobId, run: Run, due: Moment? = none }
+
+// A slot with no run. Unless it's certain, its run may have come while we weren't watching.
+pub data Miss { job: JobId, due: Moment, is_certain: Bool }
+
+pub data Roster {
+  runs: List<JobRun>,  // In the order that they were first seen.
+  misses: List<Miss>,
+  strangers: List<Run>,  // The runs that are no job's.
+}
+
+pub fn Roster.of(history: History, timetable: Timetable) -> Roster {
+  var roster = Roster { runs: [], misses: [], strangers: [] }
+  for run in history.runs {
+    match timetable.identify(run.commands) {
+      some(job) => roster.runs.push(JobRun { job, run })
+      none => roster.strangers.push(run)
+    }
+  }
+
+  for job in 0..timetable.jobs.size { roster.fill_slots(job, history.watched, timetable) }
+  roster
+}
+
+fn Roster.fill_slots(edit self, job: JobId, watched: [Span], timetable: Timetable) {
+  var positions = List<Size>()
+  for at, each in @runs {
+    if each.job == job { positions.push(at) }
+  }
+
+  positions.sort_by(at => @runs[at].run.started)
+  starts = positions.map(at => @runs[at].run.started)
+  slots = slots_near(starts.map(start => Span { from: start, to: start }) + watched, job, timetable)
+  window = Window { grace: timetable.grace, max_late: timetable.max_late }
+
+  var is_filled = List.filled(slots.size, false)
+  for pair in matching.best_pairs(starts, slots, window) {
+    @runs[positions[pair.run]].due = slots[pair.slot]
+    is_filled[pair.slot] = true
+  }
+
+  for at, due in slots {
+    if not is_filled[at] and miss_at(job, due, watched, window) is some(miss) { @misses.push(miss) }
+  }
+}
+
+// Lists the slots that a start within any of the spans could belong to, each once and in order.
+fn slots_near(spans: [Span], job: JobId, timetable: Timetable) -> List<Moment> {
+  var slots = List<Moment>()
+  for span in spans.sorted_by(span => span.from) {
+    earliest = span.from - timetable.max_late
+    from = if slots.last() is some(last) { max(earliest, last + 1us) } else { earliest }
+    slots.append(timetable.slots(job, from, span.to + timetable.grace))
+  }
+
+  slots
+}
+
+// Judges a slot that has no run. Returns none if we didn't even see it become late.
+fn miss_at(job: JobId, due: Moment, watched: [Span], window: Window) -> Miss? {
+  // A start is only called missed if we were watching whenever it could have come.
+  claim every start: Moment {
+    if result?.is_certain == true and due - window.grace <= start <= due + window.max_late {
+      any span in watched { span.from <= start <= span.to }
+    }
+  }
+
+  if not covers(watched, due, due + window.grace) { return none }
+  Miss { job, due, is_certain: covers(watched, due - window.grace, due + window.max_late) }
+}
+
+fn covers(spans: [Span], from: Moment, to: Moment) -> Bool {
+  spans.any(span => span.from <= from and to <= span.to)
+}
+
+// How long after its slot the run started, if it was late.
+pub fn JobRun.lateness(self, timetable: Timetable) -> Duration? {
+  offset = @run.started - try @due
+  if offset > timetable.grace { offset } else { none }
+}

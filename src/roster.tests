@@ -1,0 +1,49 @@
+import ./office { at, ran, roster_of, timetable_of }
+
+test "each run gets its own job's slot, and the rest are extra or strangers" {
+  roster = roster_of([
+    ran("update", 1h, 10m),
+    ran("extract", 3h, 10m),
+    ran("update", 4h, 10m),
+    ran("ls", 5h, 2m),
+  ])
+  expect roster.runs.map(each => (each.job, each.due)) == [(0, at(1h)), (1, at(2h)), (0, none)]
+  expect roster.runs.map(each => each.lateness(timetable_of())) == [none, 1h, none]
+  expect roster.misses == [Miss { job: 2, due: at(3h), is_certain: true }]
+  expect roster.strangers.map(run => run.commands) == [["ls"]]
+}
+
+fn misses_during(periods: [(Duration, Duration)]) -> List<(Int, Bool)> {
+  roster_of([], periods).misses.map(miss => (Int(miss.job), miss.is_certain))
+}
+
+test "a miss is certain only if all of its window was watched" {
+  expect misses_during([(58m, 7h)]) == [(0, true), (1, false), (2, false)]
+  expect misses_during([(59m, 9h)]) == [(0, false), (1, true), (2, true)]
+  expect misses_during([(0h, 5h), (5h + 1m, 12h)]) == [(0, false), (1, false), (2, false)]
+}
+
+test "a slot that wasn't watched, or isn't late yet, is no miss" {
+  expect misses_during([(90m, 2h + 1m)]) == []
+  expect misses_during([]) == []
+}
+
+test "a run that began long before the watch still gets its slot" {
+  expect roster_of([ran("update", 1h, 20h)], [(15h, 16h)]).runs.map(each => each.due) == [at(1h)]
+}
+
+type Tenth = Int where 0 <= it <= 72
+
+test "no slot is both filled and missed, or used twice, however the watch is broken" (
+  starts: List<Tenth>,
+  pause: Tenth,
+) {
+  hourly = `{"jobs": [{"name": "update", "schedule": "0 * * * *", "commands": ["update"]}]}`
+  runs = starts.map(start => ran("update", start * 10m, 5m))
+  roster = roster_of(runs, [(0h, pause * 10m), (pause * 10m + 1m, 13h)], hourly)
+  slots = roster.runs.filter_map(each => each.due) + roster.misses.map(miss => miss.due)
+  expect roster.runs.size == starts.size and Set.of(slots).size == slots.size
+  for hour in 0..13 {
+    if hour * 6 != pause { expect slots.has(at(hour * 1h)) }
+  }
+}
