@@ -1,19 +1,35 @@
 // nightjobs: records what a scheduler really runs, and compares that with its timetable.
 import cli
+import error
 import io
 import sockets
+import system
+import time
 import unix
+import zone
+import ./history { History }
+import ./journal
 import ./processes { Pid }
+import ./report
+import ./timetable { Timetable }
 import ./watch
+import ./wording
 
 // Finds the night jobs that overlap, start late or don't start at all.
 type Action =
   | launch(program: cli.Setting, arguments: cli.Rest, Watching)  // start a scheduler, and watch it
   | attach(pid: Pid, Watching)  // watch a scheduler that's already running
+  | report(Reading)  // show each night's runs, and what went wrong
 
 data Watching {
   journal: cli.File,        // the folder to keep the observations in
   every: Interval = 500ms,  // the time between looks
+}
+
+data Reading {
+  journal: cli.File,    // the folder that the observations are in
+  timetable: cli.File,  // the jobs and their times, as JSON
+  since: time.Date?,    // leave out the nights before this one
 }
 
 type Interval = Duration where 10ms <= it <= 1m, "has to be from 10ms to 1m"
@@ -21,7 +37,45 @@ type Interval = Duration where 10ms <= it <= 1m, "has to be from 10ms to 1m"
 Action is cli.Cli
 Watching is cli.Cli { journal as "--journal FOLDER", every as "--every TIME" }
 
+Reading is cli.Cli {
+  journal as "--journal FOLDER", timetable as "--timetable FILE", since as "--since DATE"
+}
+
 const stop_signals: List<unix.SignalKind> = [:int, :term, :hup]
+
+fn read_timetable(file: Path) -> Timetable {
+  timetable.parse(io.read(file), zone.local(system.time_zone())) catch timetable.Invalid(invalid) {
+    fail error.other("{file.display()}: {system.unquoted_line(invalid.reason)}")
+  }
+}
+
+// A crash can leave part of a line. That counts as a break in the watch, and the rest is still
+// good.
+fn read_history(folder: Path, since: time.Date?, local: zone.Zone) -> History {
+  var history = History.new(), damaged = 0
+  io.reader(journal.file_in(folder)).each_line(line => {
+    match journal.decode(line) {
+      some(look) => {
+        is_too_early = since is some(first) and wording.night_of(look.at, local).is_before(first)
+        if not is_too_early { history.add(look) }
+      }
+      none => damaged += 1
+    }
+  })
+
+  if damaged > 0 {
+    Log.line("nightjobs: damaged lines in the journal, which were left out: {damaged}")
+  }
+
+  history
+}
+
+fn print(options: Reading, write: fn(History, Timetable) -> Text) -> u8 {
+  jobs = read_timetable(options.timetable.path())
+  history = read_history(options.journal.path(), options.since, jobs.zone)
+  io.with_stdout(add => add(write(history, jobs)))
+  0
+}
 
 fn run(action: Action) -> u8 {
   match action {
@@ -38,6 +92,7 @@ fn run(action: Action) -> u8 {
       watch.attach(options.journal.path(), options.every, pid, signals)
       0
     })
+    :report(options) => print(options, report.write)
   }
 }
 

@@ -1,5 +1,6 @@
 // These tests run the real main on a simulated machine.
-import server/scenarios { CommandResult, run_command }
+import server/scenarios { CommandResult, run_command, write_file }
+import ./office { Actual, observe, ran }
 
 fn with_tool(scene: fn()) { scenarios.run(main, autostart: false, scene) }
 
@@ -16,6 +17,66 @@ test "there's no attaching to a process that isn't running" with scenarios {
     expect run_command("attach --journal j 7") == CommandResult {
       exit_code: 1,
       stderr: "nightjobs: process 7 isn't running, or is hidden from this user\n",
+    }
+  })
+}
+
+// Two nights. On the first the update overruns, and on the second it makes the other jobs wait.
+fn two_nights() -> List<Actual> {
+  [
+    ran("update", 1h, 80m),
+    ran("extract", 2h, 30m),
+    ran("ls \u{1b}[2J", 5h, 2m),
+    ran("update", 25h, 100m),
+    ran("extract", 26h + 41m, 35m),
+    ran("notices", 27h + 17m, 10m),
+    ran("backup", 35h, 2h),
+  ]
+}
+
+fn with_office(scene: fn()) {
+  with_tool(() => {
+    write_file("t.json", office.timetable_json)
+    write_file("j/looks.jsonl", journal.encode(observe(two_nights(), [(0h, 36h - 1m)])))
+    scene()
+  })
+}
+
+const reading = "--journal j --timetable t.json"
+
+test "the report of two nights" with scenarios {
+  with_office(() => {
+    expect run_command("report {reading}") == CommandResult { stdout: two_nights_report }
+  })
+}
+
+const two_nights_report: Str = embed "../test/expected/report.txt"
+
+test "earlier nights can be left out" with scenarios {
+  with_office(() => {
+    output = run_command("report {reading} --since 2027-01-05").stdout
+    expect output.contains("Night of 2027-01-05") and not output.contains("Night of 2027-01-04")
+  })
+}
+
+test "a damaged line is reported, and makes no start count as missed" with scenarios {
+  with_office(() => {
+    lines = journal.encode(observe([ran("update", 1h, 1m)]))
+    write_file("j/looks.jsonl", lines.replace(`"update"]}]}`, `"upd`))
+    result = run_command("report {reading}")
+    expect result.exit_code == 0
+    expect result.stderr == "nightjobs: damaged lines in the journal, which were left out: 1\n"
+    expect not result.stdout.contains("update") and result.stdout.count("missed") == 2
+  })
+}
+
+test "a timetable or a journal that can't be used exits with 1" with scenarios {
+  with_office(() => {
+    expect run_command("report --journal k --timetable t.json").exit_code == 1
+    write_file("t.json", `{"jobs": [], "grace": "soon"}`)
+    expect run_command("report {reading}") == CommandResult {
+      exit_code: 1,
+      stderr: "nightjobs: \"t.json\": grace has to be a time from 0s to 24h, such as 90m\n",
     }
   })
 }
