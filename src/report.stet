@@ -1,8 +1,9 @@
 // Writes what happened, night by night.
 import time
 import ./history { History, Run }
+import ./overlaps
 import ./roster { JobRun, Miss, Roster }
-import ./timetable { Timetable }
+import ./timetable { JobId, Timetable }
 import ./wording { date_and_time, length, night_of, section }
 
 type Report { timetable: read Timetable, roster: Roster }
@@ -13,11 +14,14 @@ pub fn write(history: History, timetable: Timetable) -> Text {
     history.watched.map(span => ["{report.when(span.from)} to {report.when(span.to)}"])
   var sections: List<Text> = [section("Watched", watched)]
   sections.append(report.nights())
+  sections.push(report.overlaps())
   if not report.roster.strangers.is_empty() { sections.push(report.strangers()) }
   sections.join("\n")
 }
 
 fn Report.when(self, moment: Moment) -> Text { date_and_time(moment, @timetable.zone) }
+
+fn Report.name(self, job: JobId) -> Text { @timetable.jobs[job].name }
 
 // A row of a night's table, and the time that it's listed under.
 data Entry { at: Moment, cells: List<Text> }
@@ -44,7 +48,7 @@ fn Report.run_entry(self, each: JobRun) -> Entry {
   if each.lateness(@timetable) is some(lateness) { remarks.push("{length(lateness)} late") }
   if not each.run.is_end_seen { remarks.push("end not seen") }
 
-  cells = [@timetable.jobs[each.job].name, due, started, ran_for(each.run), remarks.join(", ")]
+  cells = [@name(each.job), due, started, ran_for(each.run), remarks.join(", ")]
   Entry { at: each.due else each.run.started, cells }
 }
 
@@ -55,7 +59,29 @@ fn ran_for(run: Run) -> Text {
 fn Report.miss_entry(self, miss: Miss) -> Entry {
   verdict = if miss.is_certain { "missed" } else { "no start seen (only partly watched)" }
   due = @timetable.zone.format("%R", miss.due)
-  Entry { at: miss.due, cells: [@timetable.jobs[miss.job].name, due, "-", "-", verdict] }
+  Entry { at: miss.due, cells: [@name(miss.job), due, "-", "-", verdict] }
+}
+
+fn Report.overlaps(self) -> Text {
+  var rows = List<List<Text>>()
+  for overlap in overlaps.find(@roster.runs, @timetable) {
+    (a, b) = (@roster.runs[overlap.first], @roster.runs[overlap.second])
+    names = if a.job == b.job {
+      "two runs of {@name(a.job)}"
+    } else {
+      "{@name(a.job)} and {@name(b.job)}"
+    }
+
+    verdict = if overlap.is_certain {
+      "certain, for at least {length(overlaps.at_least(a.run, b.run))}"
+    } else {
+      "possible, for at most {length(overlaps.at_most(a.run, b.run).round_up(1s))}"
+    }
+
+    rows.push([@when(max(a.run.started, b.run.started)), names, verdict])
+  }
+
+  section("Overlaps", rows)
 }
 
 // A missed job whose command is misspelled in the timetable shows up here.

@@ -14,5 +14,8 @@ Night of 2027-01-05
   notices  03:00  03:17:00  9m       17m late
   backup   -      11:00:00  59m+     extra run, end not seen
 
+Overlaps
+  2027-01-05 02:00:00  update and extract  certain, for at least 19m
+
 Runs that are no job's
   1 run  ls �[2J

@@ -1,0 +1,78 @@
+// Finds the runs that overlapped when they shouldn't have.
+import ./history { Run }
+import ./roster { JobRun }
+import ./timetable { Timetable }
+
+// `first` and `second` are positions in the roster's runs.
+pub data Overlap { first: Size, second: Size, is_certain: Bool }
+
+pub fn find(runs: [JobRun], timetable: Timetable) -> List<Overlap> {
+  require every each in runs {
+    each.job < timetable.jobs.size and each.run.first_look <= each.run.last_look
+  }
+
+  require every at in 1..runs.size { runs[at - 1].run.first_look <= runs[at].run.first_look }
+
+  // An overlap is called certain only when both runs were seen alive in one look.
+  claim every overlap in result { is_sound(overlap, runs, timetable) }
+
+  // None that was seen is left out.
+  claim every first in 0..runs.size {
+    every second in first + 1..runs.size {
+      if is_seen_clash(runs[first], runs[second], timetable) {
+        result.has(Overlap { first, second, is_certain: true })
+      }
+    }
+  }
+
+  var found = List<Overlap>()
+  for first, earlier in runs {
+    invariant every overlap in found { is_sound(overlap, runs, timetable) }
+
+    for second in first + 1..runs.size {
+      invariant every overlap in found { is_sound(overlap, runs, timetable) }
+
+      later = runs[second]
+
+      // By the look after its last, a run had gone, so it can't have met one that came after that.
+      if later.run.first_look - 1 > earlier.run.last_look { break }
+      if not timetable.keeps_apart(earlier.job, later.job) { continue }
+
+      is_certain = later.run.first_look <= earlier.run.last_look
+      prove is_certain
+        == (is_seen_in(earlier.run, later.run.first_look)
+          and is_seen_in(later.run, later.run.first_look))
+      if is_certain or later.run.started < earlier.run.gone_by {
+        found.push(Overlap { first, second, is_certain })
+      }
+    }
+  }
+
+  found
+}
+
+spec fn is_sound(overlap: Overlap, runs: [JobRun], timetable: Timetable) -> Bool {
+  overlap.first < overlap.second < runs.size
+    and timetable.keeps_apart(runs[overlap.first].job, runs[overlap.second].job)
+    and overlap.is_certain == were_seen_together(runs[overlap.first].run, runs[overlap.second].run)
+}
+
+spec fn is_seen_clash(a: JobRun, b: JobRun, timetable: Timetable) -> Bool {
+  timetable.keeps_apart(a.job, b.job) and were_seen_together(a.run, b.run)
+}
+
+spec fn were_seen_together(a: Run, b: Run) -> Bool {
+  any look: Int { is_seen_in(a, look) and is_seen_in(b, look) }
+}
+
+spec fn is_seen_in(run: Run, look: Int) -> Bool { run.first_look <= look <= run.last_look }
+
+// How long two runs were surely alive together.
+pub fn at_least(a: Run, b: Run) -> Duration {
+  max(min(a.last_seen, b.last_seen) - max(a.started, b.started), 0s)
+}
+
+// How long they could have been.
+pub fn at_most(a: Run, b: Run) -> Duration {
+  max(min(a.gone_by, b.gone_by) - max(a.started, b.started), 0s)
+}
