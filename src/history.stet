@@ -17,6 +17,16 @@ pub data Run {
   is_end_seen: Bool,  // If not, it was still running when the watch stopped or was broken.
 }
 
+// Makes this run last until an orphan of its has ended too.
+pub fn Run.take_in(edit self, orphan: Run) {
+  claim @first_look == old @first_look and @last_look == max(old @last_look, orphan.last_look)
+
+  if orphan.last_look > @last_look {
+    (@last_look, @last_seen) = (orphan.last_look, orphan.last_seen)
+    (@gone_by, @is_end_seen) = (orphan.gone_by, orphan.is_end_seen)
+  }
+}
+
 pub type History {
   pub readonly runs: List<Run> = [],      // In the order that they were first seen.
   pub readonly watched: List<Span> = [],  // When a start would have been seen.

@@ -17,15 +17,37 @@ pub data Roster {
 
 pub fn Roster.of(history: History, timetable: Timetable) -> Roster {
   var roster = Roster { runs: [], misses: [], strangers: [] }
+  var latest = Map<JobId, Size>()  // The position of each job's latest run.
   for run in history.runs {
-    match timetable.identify(run.commands) {
-      some(job) => roster.runs.push(JobRun { job, run })
-      none => roster.strangers.push(run)
+    job = timetable.identify(run.commands) else {
+      roster.strangers.push(run)
+      continue
+    }
+
+    if latest.get(job) is some(at) and was_left_by(run, roster.runs[at], timetable) {
+      roster.runs[at].run.take_in(run)
+    } else {
+      latest[job] = roster.runs.size
+      roster.runs.push(JobRun { job, run })
     }
   }
 
   for job in 0..timetable.jobs.size { roster.fill_slots(job, history.watched, timetable) }
   roster
+}
+
+// A daemon that moves to a new session between two looks can't be traced to its launcher. But if it
+// runs a job's command, and began during a run of that job, it's taken to be that run's. That isn't
+// so once the job is due again, since it may then be the next run, piling up on this one.
+fn was_left_by(run: Run, host: JobRun, timetable: Timetable) -> Bool {
+  run.is_orphan
+    and host.run.started <= run.started <= host.run.gone_by
+    and run.first_look - 1 <= host.run.last_look
+    and timetable.slots(
+      host.job,
+      host.run.started + timetable.grace + 1us,
+      run.started + timetable.grace,
+    ).is_empty()
 }
 
 fn Roster.fill_slots(edit self, job: JobId, watched: [Span], timetable: Timetable) {

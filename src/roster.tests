@@ -1,4 +1,4 @@
-import ./office { at, ran, roster_of, timetable_of }
+import ./office { Actual, at, ran, roster_of, timetable_of }
 
 test "each run gets its own job's slot, and the rest are extra or strangers" {
   roster = roster_of([
@@ -30,6 +30,27 @@ test "a slot that wasn't watched, or isn't late yet, is no miss" {
 
 test "a run that began long before the watch still gets its slot" {
   expect roster_of([ran("update", 1h, 20h)], [(15h, 16h)]).runs.map(each => each.due) == [at(1h)]
+}
+
+fn orphan(command: Str, from: Duration, length: Duration) -> Actual {
+  Actual { ..ran(command, from, length), is_orphan: true }
+}
+
+// Lists when each run started, and the look by which it had gone.
+fn lives(runs: [Actual]) -> List<(Duration, Duration)> {
+  roster_of(runs, [(0h, 48h)]).runs
+    .map(each => (each.run.started - at(0h), each.run.gone_by - at(0h)))
+}
+
+test "an untraced daemon belongs to the run of its job that it began in" {
+  expect lives([ran("update", 1h, 290s), orphan("update", 1h + 289s, 55m)]) == [(1h, 2h)]
+  expect lives([ran("update", 1h, 1h), orphan("update", 70m, 5m)]) == [(1h, 2h)]
+}
+
+test "an orphan is a run of its own if it's another job's, began later, or has a slot of its own" {
+  expect lives([ran("update", 1h, 2h), orphan("extract", 2h, 2h)]) == [(1h, 3h), (2h, 4h)]
+  expect lives([ran("update", 1h, 1h), orphan("update", 3h, 1h)]) == [(1h, 2h), (3h, 4h)]
+  expect lives([orphan("update", 1h, 30h), orphan("update", 25h, 1h)]) == [(1h, 31h), (25h, 26h)]
 }
 
 type Tenth = Int where 0 <= it <= 72
