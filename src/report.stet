@@ -1,5 +1,6 @@
 // Writes what happened, night by night.
 import time
+import ./delays { Effect }
 import ./history { History, Run }
 import ./overlaps
 import ./roster { JobRun, Miss, Roster }
@@ -15,6 +16,7 @@ pub fn write(history: History, timetable: Timetable) -> Text {
   var sections: List<Text> = [section("Watched", watched)]
   sections.append(report.nights())
   sections.push(report.overlaps())
+  sections.push(report.delays())
   if not report.roster.strangers.is_empty() { sections.push(report.strangers()) }
   sections.join("\n")
 }
@@ -82,6 +84,37 @@ fn Report.overlaps(self) -> Text {
   }
 
   section("Overlaps", rows)
+}
+
+fn Report.delays(self) -> Text {
+  var rows = List<List<Text>>()
+  spread = delays.by_origin(@roster, @timetable)
+  for at in spread.keys().sorted() {
+    origin = @roster.runs[at]
+    start = origin.lateness(@timetable).map(late => " started {length(late)} late and") else ""
+    rows.push([
+      @when(origin.run.started),
+      "{@name(origin.job)}{start} ran for {ran_for(origin.run)}",
+    ])
+    for effect in spread[at] { rows.push(["", "  {@describe(effect)}"]) }
+  }
+
+  section("Delays, by the run that they seem to have spread from", rows)
+}
+
+fn Report.describe(self, effect: Effect) -> Text {
+  match effect {
+    :late(at, cause) => {
+      held = @roster.runs[at]
+      lateness = held.lateness(@timetable) else panic("only a late run is held up")
+      "{@name(held.job)} started {length(lateness)} late, just after {@name(@roster.runs[cause].job)} ended"
+    }
+    :missed(at, cause) => {
+      miss = @roster.misses[at]
+      due = @timetable.zone.format("%R", miss.due)
+      "{@name(miss.job)} wasn't seen to start at {due}, while {@name(@roster.runs[cause].job)} was running"
+    }
+  }
 }
 
 // A missed job whose command is misspelled in the timetable shows up here.

@@ -17,5 +17,10 @@ Night of 2027-01-05
 Overlaps
   2027-01-05 02:00:00  update and extract  certain, for at least 19m
 
+Delays, by the run that they seem to have spread from
+  2027-01-06 01:00:00  update ran for 1h39m
+                         extract started 41m late, just after update ended
+                         notices started 17m late, just after extract ended
+
 Runs that are no job's
   1 run  ls �[2J

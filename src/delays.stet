@@ -1,0 +1,93 @@
+// Traces late and missed starts back to the runs that seem to have caused them. We can't see why a
+// scheduler waits, so this goes by the timing alone.
+import ./processes
+import ./roster { JobRun, Roster }
+import ./timetable { Timetable }
+
+// For each of the roster's runs, returns the position of the run that held it up, if one did. That
+// run was still going when this one was due, and ended just before it started.
+pub fn holdups(runs: [JobRun], timetable: Timetable) -> List<Size?> {
+  // Following the causes always leads back to a run that has none.
+  claim result.size == runs.size
+  claim every at, cause in result {
+    if cause is some(earlier) { earlier < at }
+  }
+
+  // A late run was due more than the grace before it started, so before any of these causes ended.
+  var late = List<(Moment, Size)>()
+  for at, each in runs {
+    if each.lateness(timetable) is not none { late.push((each.run.started, at)) }
+  }
+
+  late.sort()
+  var causes = List<Size?>.filled(runs.size, none)
+  for cause, ended in runs {
+    if not ended.run.is_end_seen { continue }
+
+    for (_, at) in between(
+      late,
+      ended.run.last_seen - processes.tick,
+      ended.run.gone_by + timetable.grace,
+    ) {
+      waiting = runs[at]
+      if at <= cause or waiting.run.first_look <= ended.run.last_look { continue }
+      if causes[at] is some(other)
+          and blame(runs[other], waiting, timetable) > blame(ended, waiting, timetable) {
+        continue
+      }
+
+      causes[at] = cause
+    }
+  }
+
+  causes
+}
+
+// Of several runs that ended in time, the likeliest is one that it has to keep apart from, and then
+// the one that ended last.
+fn blame(ended: JobRun, waiting: JobRun, timetable: Timetable) -> (Bool, Moment) {
+  (timetable.keeps_apart(ended.job, waiting.job), ended.run.gone_by)
+}
+
+// For each of the roster's misses, returns a run that was in its way at the time that it was due.
+pub fn obstacles(roster: Roster, timetable: Timetable) -> List<Size?> {
+  var missed = List<(Moment, Size)>()
+  for at, miss in roster.misses { missed.push((miss.due, at)) }
+
+  missed.sort()
+  var causes = List<Size?>.filled(roster.misses.size, none)
+  for cause, running in roster.runs {
+    for (_, at) in between(missed, running.run.started, running.run.last_seen) {
+      if timetable.keeps_apart(running.job, roster.misses[at].job) { causes[at] = cause }
+    }
+  }
+
+  causes
+}
+
+fn between(sorted: [(Moment, Size)], from: Moment, to: Moment) -> [(Moment, Size)] {
+  rest = sorted[sorted.partition_point(((at, _)) => at < from)..]
+  rest[..rest.partition_point(((at, _)) => at <= to)]
+}
+
+// A late run or a miss, by its position in the roster, and the run that directly caused it.
+pub type Effect = late(at: Size, cause: Size) | missed(at: Size, cause: Size)
+
+// Returns all that spread from each run, directly or not, if that run wasn't held up itself.
+pub fn by_origin(roster: Roster, timetable: Timetable) -> Map<Size, List<Effect>> {
+  var origins = List<Size>(), effects = Map<Size, List<Effect>>()
+  for at, holdup in holdups(roster.runs, timetable) {
+    origins.push(if holdup is some(cause) { origins[cause] } else { at })
+    if holdup is some(cause) {
+      effects.get_or_insert(origins[at], []).push(:late(at, cause))
+    }
+  }
+
+  for at, obstacle in obstacles(roster, timetable) {
+    if obstacle is some(cause) {
+      effects.get_or_insert(origins[cause], []).push(:missed(at, cause))
+    }
+  }
+
+  effects
+}

@@ -1,0 +1,55 @@
+import ./office { Actual, ran, roster_of, timetable_of }
+
+fn spread(runs: [Actual]) -> List<(Size, List<Effect>)> {
+  by_origin(roster_of(runs), timetable_of()).map((origin, effects) => (origin, effects))
+}
+
+const punctual_notices = ran("notices", 3h, 5m)
+
+test "a delay is traced through the runs that passed it on" {
+  runs = [ran("update", 1h, 100m), ran("extract", 161m, 35m), ran("notices", 196m, 5m)]
+  expect spread(runs) == [(0, [:late(1, 0), :late(2, 1)])]
+}
+
+test "a missed start is traced to the run that was in its way" {
+  expect spread([ran("update", 1h, 100m), ran("extract", 161m, 35m)])
+    == [(0, [:late(1, 0), :missed(0, 1)])]
+
+  // The notices could have run beside the update, so only the extract is put down to it.
+  expect spread([ran("update", 1h, 3h)]) == [(0, [:missed(0, 0)])]
+}
+
+test "a run isn't blamed if it ended well before the late start, or after it" {
+  expect spread([ran("update", 1h, each(77m, 81m)), ran("extract", 140m, 5m), punctual_notices])
+    == []
+}
+
+test "a punctual start is no delay, even right after another run" {
+  expect spread([ran("update", 1h, 61m), ran("extract", 2h + 2m, 5m), punctual_notices]) == []
+}
+
+test "of two runs that ended in time, the one that it must keep apart from is blamed" {
+  runs = [
+    ran("update", 1h, 79m),
+    ran("backup", 70m, 70m),
+    ran("extract", 140m, 5m),
+    punctual_notices,
+  ]
+  expect spread(runs) == [(0, [:late(2, 0)])]
+}
+
+test "a scheduler may also wait for a job that needn't be kept apart" {
+  runs = [
+    ran("update", 1h, 5m),
+    ran("backup", 70m, 70m),
+    ran("extract", 140m, 5m),
+    punctual_notices,
+  ]
+  expect spread(runs) == [(1, [:late(2, 1)])]
+}
+
+test "a run whose end wasn't seen isn't blamed" {
+  runs = [ran("update", 1h, 79m), ran("extract", 140m, 5m), punctual_notices]
+  expect holdups(roster_of(runs, [(0h, 110m), (141m, 12h)]).runs, timetable_of())
+    == [none, none, none]
+}
