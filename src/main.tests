@@ -66,7 +66,8 @@ test "a damaged line is reported, and makes no start count as missed" with scena
     result = run_command("report {reading}")
     expect result.exit_code == 0
     expect result.stderr == "nightjobs: damaged lines in the journal, which were left out: 1\n"
-    expect not result.stdout.contains("update") and result.stdout.count("missed") == 2
+    (nights, _) = result.stdout.cut_text("Durations")
+    expect not nights.contains("update") and nights.count("missed") == 2
   })
 }
 

@@ -1,6 +1,7 @@
 // Writes what happened, night by night.
 import time
 import ./delays { Effect }
+import ./durations
 import ./history { History, Run }
 import ./overlaps
 import ./roster { JobRun, Miss, Roster }
@@ -17,6 +18,7 @@ pub fn write(history: History, timetable: Timetable) -> Text {
   sections.append(report.nights())
   sections.push(report.overlaps())
   sections.push(report.delays())
+  sections.push(report.durations())
   if not report.roster.strangers.is_empty() { sections.push(report.strangers()) }
   sections.join("\n")
 }
@@ -115,6 +117,32 @@ fn Report.describe(self, effect: Effect) -> Text {
       "{@name(miss.job)} wasn't seen to start at {due}, while {@name(@roster.runs[cause].job)} was running"
     }
   }
+}
+
+fn Report.durations(self) -> Text {
+  var rows: List<List<Text>> = [["job", "whole runs", "shortest", "median", "longest"]]
+  for job in 0..@timetable.jobs.size {
+    runs = durations.scheduled_runs(@roster.runs, job)
+    range = durations.range_of(runs)
+    var row: List<Text> = match range {
+      some(known) => [
+        @name(job),
+        "{known.count}",
+        length(known.shortest),
+        length(known.median),
+        length(known.longest.round_up(1s)),
+      ]
+      none => [@name(job), "0", "-", "-", "-"]
+    }
+
+    if durations.unfinished_beyond(runs, range) is some(so_far) {
+      row.push("an unfinished run took at least {length(so_far)}")
+    }
+
+    rows.push(row)
+  }
+
+  section("Durations", rows)
 }
 
 // A missed job whose command is misspelled in the timetable shows up here.

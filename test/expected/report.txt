@@ -22,5 +22,12 @@ Delays, by the run that they seem to have spread from
                          extract started 41m late, just after update ended
                          notices started 17m late, just after extract ended
 
+Durations
+  job      whole runs  shortest  median  longest
+  update   2           1h19m     1h39m   1h40m
+  extract  2           29m       34m     35m
+  notices  1           9m        9m      10m
+  backup   0           -         -       -
+
 Runs that are no job's
   1 run  ls �[2J

@@ -1,0 +1,121 @@
+// Moves jobs later, one after another, until each is clear of those that were placed before it.
+import ./timetable { JobId }
+
+// Times here are milliseconds since 1970.
+pub data Busy { from: SafeInt, to: SafeInt }
+
+pub type Minutes = Int where 0 <= it <= 24 * 60
+
+// All of one job's runs, which move together. `apart_from` has to be mutual among the lanes.
+pub data Lane { job: JobId, runs: Timeline, apart_from: List<JobId>, max_move: Minutes }
+
+pub type Timeline = List<Busy> where every at in 1..it.size { it[at - 1].from <= it[at].from }
+
+spec fn meet(a: Busy, a_move: Int, b: Busy, b_move: Int) -> Bool {
+  a.from + a_move * 60_000 < b.to + b_move * 60_000
+    and b.from + b_move * 60_000 < a.to + a_move * 60_000
+}
+
+spec fn any_meet(a: [Busy], a_move: Int, b: [Busy], b_move: Int) -> Bool {
+  any i in 0..a.size {
+    any j in 0..b.size { meet(a[i], a_move, b[j], b_move) }
+  }
+}
+
+// Whether any run of one job would overlap a run of the other, once both have been moved.
+pub fn collide(a: Timeline, a_move: Minutes, b: Timeline, b_move: Minutes) -> Bool {
+  claim result == any_meet(a, a_move, b, b_move)
+
+  lead = (a_move - b_move) * 60_000
+  var i = 0, j = 0
+  while i < a.size and j < b.size {
+    invariant 0 <= i <= a.size and 0 <= j <= b.size
+    invariant every x in 0..a.size {
+      every y in 0..b.size {
+        if x < i or y < j { not meet(a[x], a_move, b[y], b_move) }
+      }
+    }
+
+    if a[i].to + lead <= b[j].from {
+      i += 1
+    } else if b[j].to <= a[i].from + lead {
+      j += 1
+    } else {
+      return true
+    }
+  }
+
+  false
+}
+
+// A job that no allowed move gets clear stays where it is.
+pub data Placement { move: Minutes, is_clear: Bool }
+
+// Whether a lane that's moved this far would collide with one that comes before it.
+spec fn is_blocked(lanes: [Lane], placed: [Placement], at: Int, move: Int) -> Bool {
+  any before in 0..at {
+    lanes[at].apart_from.has(lanes[before].job)
+      and any_meet(lanes[at].runs, move, lanes[before].runs, placed[before].move)
+  }
+}
+
+pub fn place(lanes: [Lane]) -> List<Placement> {
+  claim result.size == lanes.size
+
+  // A job that's called clear would have collided with none of those before it.
+  claim every at in 0..lanes.size {
+    result[at].move <= lanes[at].max_move
+      and result[at].is_clear == not is_blocked(lanes, result, at, result[at].move)
+  }
+
+  var placed = List<Placement>()
+  for at in 0..lanes.size {
+    invariant placed.size == at
+    invariant every done in 0..at {
+      placed[done].move <= lanes[done].max_move
+        and placed[done].is_clear == not is_blocked(lanes, placed, done, placed[done].move)
+    }
+
+    move = smallest_move(lanes, placed)
+    placed.push(Placement { move: move else 0, is_clear: move is not none })
+  }
+
+  placed
+}
+
+// Places the first lane that hasn't been placed yet.
+fn smallest_move(lanes: [Lane], placed: [Placement]) -> Minutes? {
+  require placed.size < lanes.size
+  spec at = placed.size
+  claim if result is some(move) {
+    move <= lanes[at].max_move and not is_blocked(lanes, placed, at, move)
+  }
+
+  // No smaller move would do, and it only gives up if none that's allowed would.
+  claim every move in 0..(result else lanes[at].max_move + 1) {
+    is_blocked(lanes, placed, at, move)
+  }
+
+  for move in 0..lanes[placed.size].max_move + 1 {
+    invariant every smaller in 0..move { is_blocked(lanes, placed, at, smaller) }
+
+    if not hits_placed(lanes, placed, move) { return move }
+  }
+
+  none
+}
+
+fn hits_placed(lanes: [Lane], placed: [Placement], move: Minutes) -> Bool {
+  require placed.size < lanes.size
+  claim result == is_blocked(lanes, placed, placed.size, move)
+
+  lane = lanes[placed.size]
+  for before, placement in placed {
+    other = lanes[before]
+    if lane.apart_from.has(other.job) and collide(lane.runs, move, other.runs, placement.move) {
+      return true
+    }
+  }
+
+  false
+}
