@@ -106,3 +106,9 @@ pub fn JobRun.lateness(self, timetable: Timetable) -> Duration? {
   offset = @run.started - try @due
   if offset > timetable.grace { offset } else { none }
 }
+
+// Lists the job's slots that have a run or were missed.
+pub fn Roster.slots_of(self, job: JobId) -> List<Moment> {
+  @runs.filter_map(each => if each.job == job { each.due } else { none })
+    + @misses.filter(miss => miss.job == job).map(miss => miss.due)
+}

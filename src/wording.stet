@@ -9,6 +9,11 @@ pub fn night_of(moment: Moment, local: zone.Zone) -> time.Date {
   if wall.time.hour >= 12 { wall.date } else { wall.date.plus_days(-1) else wall.date }
 }
 
+// How far into its night a moment is, by the clock.
+pub fn since_noon(moment: Moment, local: zone.Zone) -> Duration {
+  Duration.from_ms(local.to_local(moment).time.plus(12h).ms_since_midnight())
+}
+
 pub fn date_and_time(moment: Moment, local: zone.Zone) -> Text { local.format("%F %T", moment) }
 
 // Writes a length of time in whole seconds, rounded down, as in 1h05m or 3m20s.

@@ -1,0 +1,90 @@
+import ./office { Actual, ran, roster_of, timetable_json, timetable_of }
+
+fn proposed(runs: [Actual], source: Str = timetable_json, margin: Duration = 0s) -> Proposal {
+  Proposal.of(roster_of(runs, [(0h, 72h)], source), timetable_of(source), margin)
+}
+
+fn with_max_move(job: Str, limit: Str, source: Str = timetable_json) -> Text {
+  source.replace("\"name\": \"{job}\",", "\"name\": \"{job}\", \"max_move\": \"{limit}\",")
+}
+
+fn overrun() -> List<Actual> {
+  [ran("update", 1h, 100m), ran("extract", 2h, 30m), ran("notices", 3h, 10m)]
+}
+
+test "moving one job out of a collision doesn't cause another" {
+  expect proposed(overrun()) == Proposal { moves: [0, 40, 10, 0], unsolved: [] }
+  expect proposed(overrun(), margin: 5m).moves == [0, 45, 20, 0]
+}
+
+test "nothing moves if nothing collided, or only an extra run did" {
+  quiet = [ran("update", 1h, 30m), ran("extract", 2h, 30m), ran("update", 130m, 10m)]
+  expect proposed(quiet) == Proposal { moves: [0, 0, 0, 0], unsolved: [] }
+  expect proposed([]) == Proposal { moves: [0, 0, 0, 0], unsolved: [] }
+}
+
+test "a run that had to wait gets a time at which it wouldn't have" {
+  expect proposed([ran("update", 1h, 100m), ran("extract", 161m, 10m)]).moves == [0, 40, 0, 0]
+
+  // The timetable doesn't keep these two apart, but the scheduler did.
+  expect proposed([
+    ran("update", 1h, 150m),
+    ran("extract", 20m, 1m),
+    ran("notices", 211m, 10m),
+  ]).moves == [0, 90, 31, 0]
+}
+
+test "a start that was missed because of another job gets room for its usual length" {
+  runs = [ran("update", 1h, 100m), ran("notices", 3h, 10m), ran("extract", 26h, 31m)]
+  expect proposed(runs).moves == [0, 40, 10, 0]
+}
+
+test "a job that can't move far enough has the others move around it" {
+  expect proposed(overrun(), with_max_move("extract", each("0s", "39m")))
+    == Proposal { moves: [90, 0, 0, 0], unsolved: [] }
+}
+
+test "collisions that no allowed move avoids are named" {
+  fixed = with_max_move("update", "0s", with_max_move("extract", "0s"))
+  expect proposed(overrun(), fixed) == Proposal { moves: [0, 0, 0, 0], unsolved: [(0, 1)] }
+  expect proposed([ran("notices", 3h, 25h), ran("notices", 27h, 1h)]).unsolved.has((2, 2))
+}
+
+test "a job that waits for its own last run would still wait, and others keep clear of that" {
+  twice = timetable_json.replace("0 1 * * *", "0,30 1 * * *")
+  runs = [ran("update", 1h, 50m), ran("update", 110m, 50m), ran("extract", 2h, 10m)]
+  expect proposed(runs, twice) == Proposal { moves: [0, 40, 0, 0], unsolved: [(0, 0)] }
+}
+
+type Length = Int where 61 <= it <= 4 * 3600
+type Nights = List<[Length; 3]> where it.size <= 3
+
+// The first three jobs run on time, for these numbers of seconds.
+fn nights_with(nights: Nights, moves: [Minutes]) -> List<Actual> {
+  var runs = List<Actual>()
+  for night, lengths in nights {
+    for job, name in ["update", "extract", "notices"] {
+      runs.push(ran(name, night * 24h + (job + 1) * 1h + moves[job] * 1m + 1s, lengths[job] * 1s))
+    }
+  }
+
+  runs
+}
+
+test "if the same nights are run again at the proposed times, only the unsolved pairs collide" (
+  nights: Nights,
+  limit: u8,
+) {
+  proposal = proposed(nights_with(nights, [0, 0, 0]), with_max_move("extract", "{limit}m"))
+  expect proposal.moves[1] <= limit
+
+  again = nights_with(nights, proposal.moves)
+  for (other, name) in [(0, "update"), (2, "notices")] {
+    if proposal.unsolved.has((other, 1)) or proposal.unsolved.has((1, other)) { continue }
+    for extract in again.filter(run => run.command == "extract") {
+      expect again.all(
+        run => run.command != name or run.to <= extract.from or extract.to <= run.from
+      )
+    }
+  }
+}
