@@ -7,6 +7,7 @@ import system
 import time
 import unix
 import zone
+import ./advice
 import ./history { History }
 import ./journal
 import ./processes { Pid }
@@ -20,6 +21,7 @@ type Action =
   | launch(program: cli.Setting, arguments: cli.Rest, Watching)  // start a scheduler, and watch it
   | attach(pid: Pid, Watching)  // watch a scheduler that's already running
   | report(Reading)  // show each night's runs, and what went wrong
+  | propose(Reading, Proposing)  // find later start times that would have avoided the collisions
 
 data Watching {
   journal: cli.File,        // the folder to keep the observations in
@@ -32,6 +34,10 @@ data Reading {
   since: time.Date?,    // leave out the nights before this one
 }
 
+data Proposing {
+  margin: timetable.Limit = 0s,  // the time to leave free after each run
+}
+
 type Interval = Duration where 10ms <= it <= 1m, "has to be from 10ms to 1m"
 
 Action is cli.Cli
@@ -40,6 +46,8 @@ Watching is cli.Cli { journal as "--journal FOLDER", every as "--every TIME" }
 Reading is cli.Cli {
   journal as "--journal FOLDER", timetable as "--timetable FILE", since as "--since DATE"
 }
+
+Proposing is cli.Cli { margin as "--margin TIME" }
 
 const stop_signals: List<unix.SignalKind> = [:int, :term, :hup]
 
@@ -93,6 +101,8 @@ fn run(action: Action) -> u8 {
       0
     })
     :report(options) => print(options, report.write)
+    :propose(options, proposing) =>
+      print(options, (seen, jobs) => advice.write(seen, jobs, proposing.margin))
   }
 }
 

@@ -81,3 +81,18 @@ test "a timetable or a journal that can't be used exits with 1" with scenarios {
     }
   })
 }
+
+test "the proposal for two nights" with scenarios {
+  expected = """
+    Later start times, from the runs of 2 nights
+      extract  45m later  02:00 -> 02:45
+      notices  25m later  03:00 -> 03:25
+
+    Collisions that would remain
+      none
+
+    """
+  with_office(() => {
+    expect run_command("propose {reading} --margin 5m") == CommandResult { stdout: expected }
+  })
+}

@@ -14,6 +14,10 @@ pub fn since_noon(moment: Moment, local: zone.Zone) -> Duration {
   Duration.from_ms(local.to_local(moment).time.plus(12h).ms_since_midnight())
 }
 
+pub fn hour_and_minute(clock: time.TimeOfDay) -> Text {
+  "{clock.hour.zero_pad(2)}:{clock.minute.zero_pad(2)}"
+}
+
 pub fn date_and_time(moment: Moment, local: zone.Zone) -> Text { local.format("%F %T", moment) }
 
 // Writes a length of time in whole seconds, rounded down, as in 1h05m or 3m20s.

@@ -1,0 +1,93 @@
+// Writes a proposal for the operator.
+import ./history { History }
+import ./overlaps
+import ./proposal { Proposal, place_in_night }
+import ./roster { Roster }
+import ./timetable { JobId, Timetable }
+import ./wording { length, night_of, section }
+
+type Advice { timetable: read Timetable, roster: Roster, proposal: Proposal }
+
+pub fn write(history: History, timetable: Timetable, margin: Duration) -> Text {
+  roster = Roster.of(history, timetable)
+  proposal = Proposal.of(roster, timetable, margin)
+  advice = Advice { timetable, roster, proposal }
+  var sections: List<Text> = [advice.new_times(), advice.unsolved()]
+  warnings = advice.changes_of_order() + advice.extra_runs()
+  if not warnings.is_empty() {
+    sections.push(section("Before you change the timetable", warnings))
+  }
+
+  sections.join("\n")
+}
+
+fn Advice.name(self, job: JobId) -> Text { @timetable.jobs[job].name }
+
+fn Advice.move(self, job: JobId) -> Duration { @proposal.moves[job] * 1m }
+
+fn Advice.new_times(self) -> Text {
+  var rows = List<List<Text>>()
+  for job in 0..@timetable.jobs.size {
+    if @move(job) > 0s {
+      rows.push([@name(job), "{length(@move(job))} later", @changes_of_time(job)])
+    }
+  }
+
+  nights =
+    Set.of(@roster.runs.filter_map(each => each.due.map(due => night_of(due, @timetable.zone))))
+  section("Later start times, from the runs of {nights.size.with_noun("night", "nights")}", rows)
+}
+
+fn Advice.changes_of_time(self, job: JobId) -> Text {
+  var changes = Set<Text>()
+  for due in @roster.slots_of(job) {
+    // The schedule is changed by the clock, so a night on which the clock changed isn't special.
+    before = @timetable.zone.to_local(due).time
+    after = before.plus(@move(job))
+    day = if after.ms_since_midnight() <= before.ms_since_midnight() { " the next day" } else { "" }
+    changes.add("{wording.hour_and_minute(before)} -> {wording.hour_and_minute(after)}{day}")
+  }
+
+  changes.keys().sorted().join(", ")
+}
+
+fn Advice.unsolved(self) -> Text {
+  var rows = List<List<Text>>()
+  for (a, b) in @proposal.unsolved {
+    if a == b {
+      rows.push(["{@name(a)} and its own next run", "a later start can't help"])
+    } else {
+      rows.push(["{@name(a)} and {@name(b)}", "no times were found within max_move"])
+    }
+  }
+
+  section("Collisions that would remain", rows)
+}
+
+// One job may need what another has made, which the timetable doesn't say.
+fn Advice.changes_of_order(self) -> List<List<Text>> {
+  places = List.filled_by(@timetable.jobs.size, job => place_in_night(job, @roster, @timetable))
+  var rows = List<List<Text>>()
+  for a, a_place in places {
+    for b, b_place in places {
+      (some(first), some(second)) = (a_place, b_place) else continue
+      if @timetable.keeps_apart(a, b) and first < second and first + @move(a) > second + @move(b) {
+        rows.push(["{@name(a)} would start after {@name(b)}, and no longer before it"])
+      }
+    }
+  }
+
+  rows
+}
+
+fn Advice.extra_runs(self) -> List<List<Text>> {
+  runs = @roster.runs
+  count = overlaps.find(runs, @timetable)
+    .count(overlap => runs[overlap.first].due is none or runs[overlap.second].due is none)
+  if count == 0 { return [] }
+  [
+    [
+      "{count.with_noun("overlap", "overlaps")} with an extra run went uncounted, as no timetable can move those",
+    ],
+  ]
+}
