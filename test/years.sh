@@ -1,0 +1,46 @@
+#!/bin/sh
+# Reads three years of a journal, with 40 jobs that all have to be kept apart and often aren't.
+set -eu
+. "$(dirname "$0")/helpers.sh"
+export TZ=UTC
+
+# A job is due each quarter of an hour from 01:00, and takes from 2 to 21 minutes.
+mkdir journal
+awk 'BEGIN {
+  printf "{\"jobs\": [" > "timetable.json"
+  for (job = 0; job < 40; job++) {
+    due = 60 + job * 15
+    printf "%s{\"name\": \"job%d\", \"schedule\": \"%d %d * * *\", \"commands\": [\"job%d\"], \"apart_from\": [%s]}",
+      job ? "," : "", job, due % 60, due / 60, job, earlier > "timetable.json"
+    earlier = earlier (job ? "," : "") "\"job" job "\""
+  }
+  print "]}" > "timetable.json"
+
+  split("31 28 31 30 31 30 31 31 30 31 30 31", days)
+  for (year = 2021; year <= 2023; year++) for (month = 1; month <= 12; month++) for (day = 1; day <= days[month]; day++) {
+    for (minute = 0; minute < 1440; minute++) {
+      runs = ""
+      latest = int((minute - 60) / 15)
+      for (job = latest - 1; job <= latest; job++) {
+        age = minute - 60 - job * 15
+        if (job < 0 || job >= 40 || age < 0 || age >= 2 + (night * 7 + job * 3) % 20) continue
+        runs = runs (runs == "" ? "" : ",") sprintf("{\"pid\":%d,\"started\":%.0f%s}",
+          100 + job, uptime - age * 60000, age ? "" : ",\"commands\":[\"/opt/job" job " --all\"]")
+      }
+      printf "{\"at\":\"%d-%02d-%02dT%02d:%02d:00.000Z\",\"boot\":\"b\",\"uptime\":%.0f,\"follows\":%.0f,\"runs\":[%s]}\n",
+        year, month, day, minute / 60, minute % 60, uptime, uptime - 60000, runs
+      uptime += 60000
+    }
+    night++
+  }
+}' > journal/looks.jsonl
+
+"$PROGRAM" report --journal journal --timetable timetable.json > report
+test "$(grep -c '^Night of' report)" = 1095 || fail "the nights are wrong"
+grep -Eq '^  job39 +1095 +1m +[0-9]+m +21m$' report || fail "$(tail -n 3 report)"
+if grep -Eq 'missed|extra run' report; then fail "a run lost its slot"; fi
+
+"$PROGRAM" propose --journal journal --timetable timetable.json > proposal
+grep -Eq '^  job39 +3h54m later +10:45 -> 14:39$' proposal || fail "$(cat proposal)"
+test "$(tail -n 1 proposal)" = '  none' || fail "$(cat proposal)"
+rm -r journal
