@@ -26,11 +26,11 @@ pub fn Tracker.new(scheduler: ProcessEntry, observer: Int) -> Tracker {
   Tracker { scheduler, observer }
 }
 
-// Whether a process that we were following isn't in the snapshot.
-pub fn Tracker.misses_a_process(self, snapshot: Snapshot) -> Bool {
-  living = Set.of(snapshot.processes.map(process => process.id))
-  (@is_scheduler_alive and not living.has(@scheduler.id))
-    or @members.any((id, _) => not living.has(id))
+// Returns the processes that we were following and that aren't in the snapshot.
+pub fn Tracker.missing_from(self, snapshot: Snapshot) -> Set<ProcessId> {
+  var followed = Set.of(@members.keys())
+  if @is_scheduler_alive { followed.add(@scheduler.id) }
+  followed.difference(Set.of(snapshot.processes.map(process => process.id)))
 }
 
 pub fn Tracker.look(edit self, snapshot: Snapshot) {

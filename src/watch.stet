@@ -114,12 +114,20 @@ fn Observer.try_look(edit self) {
 }
 
 // A launcher may fork and exit while a snapshot is being taken, so that neither it nor its child
-// is there. So before we accept that anything has ended, we take another snapshot.
+// is there. So we only use a snapshot that was begun after all of its missing processes had gone.
+// Each further try needs another of them to have ended, so this can't go on for long.
 fn Observer.follow_descendants(edit self) -> Snapshot {
-  var snapshot = processes.snapshot()
-  if @tracker.misses_a_process(snapshot) { snapshot = processes.snapshot() }
-  @tracker.look(snapshot)
-  snapshot
+  var gone = Set<ProcessId>()
+  loop {
+    snapshot = processes.snapshot()
+    missing = @tracker.missing_from(snapshot)
+    if gone.has_all(missing) {
+      @tracker.look(snapshot)
+      return snapshot
+    }
+
+    gone.add_all(missing)
+  }
 }
 
 fn Observer.sightings(edit self) -> List<Sighting> {

@@ -109,3 +109,19 @@ test "a child isn't lost when its launcher forks and exits during a snapshot" {
   _ = observer.follow_descendants()
   expect observer.tracker.members.map((id, root) => (id.pid, root.id.pid)) == [(201, 200)]
 }
+
+test "nor is it lost when that happens during a snapshot that's being taken again" {
+  start(100, 1, 100, "cron")
+  start(200, 100, 200, "update")
+  start(300, 100, 300, "extract")
+  var observer = Observer.new("journal", 1s, processes.find(100) else panic("it's there"), "b")
+  _ = observer.follow_descendants()
+
+  // The extract's end causes a second snapshot, whose listing is from before the fork.
+  end(300)
+  start(201, 1, 200, "update")
+  Fs.list.answer_next(:ok(["100", "200"]))
+  Fs.list.answer_next(:ok(["100"]))
+  _ = observer.follow_descendants()
+  expect observer.tracker.members.any((id, root) => id.pid == 201 and root.id.pid == 200)
+}
