@@ -40,7 +40,7 @@ pub fn History.new() -> History { History {} }
 pub fn History.add(edit self, take look: Look) {
   previous = @latest.take()
   is_same_boot = previous?.boot == look.boot
-  is_unbroken = is_same_boot and look.follows is some(uptime) and previous?.uptime == uptime
+  is_unbroken = previous is some(before) and is_next(look, before)
 
   var still_open = Map<(Int, Duration), Size>()
   for sighting in look.runs {
@@ -76,6 +76,14 @@ pub fn History.add(edit self, take look: Look) {
   @open = still_open
   @latest = look
   @look_count += 1
+}
+
+// The two clocks agree unless a line was damaged. One wrong digit in a date could otherwise make
+// years of slots count as watched, and so as missed.
+fn is_next(look: Look, before: Look) -> Bool {
+  look.boot == before.boot
+    and look.follows == before.uptime
+    and ((look.at - before.at) - (look.uptime - before.uptime)).abs() <= 1m
 }
 
 fn History.begin_run(edit self, sighting: Sighting, look: Look) -> Size {

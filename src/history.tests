@@ -58,6 +58,12 @@ test "starts aren't being watched once the scheduler has gone" {
   expect history.watched_seconds() == [(10, 11)] and history.runs[0].seconds() == (3, 60, 60)
 }
 
+test "a line with a damaged date adds no watched time" {
+  damaged = Look { ..look_at(20, [], 10), at: second(1_000_000) }
+  expect history_of([look_at(10), damaged, look_at(30, [], 20)]).watched
+    .all(span => span.from == span.to)
+}
+
 type Step = start | end(u8) | wait(u8)
 
 test "the lines that are kept tell the same story as all of the looks" (steps: List<Step>) {
