@@ -1,5 +1,11 @@
 # Notes
 
+## Open questions
+- **Do any jobs take less than the time between looks?** We sample /proc, so such a run may never be seen, and its slot is then reported as missed. Catching every one would need the kernel's process events, and more privilege.
+- **Do jobs wait for each other inside their runs, as with `flock`?** A waiting job is alive, so that's reported as an overlap, and not as a late start.
+- **Does one job need another's output?** The spec only speaks of collisions. A proposal may change two jobs' order, and warns if they're jobs that are kept apart.
+- **Is each job its own child of the scheduler?** We take it to be. A script that runs several jobs is one run of the first, and a scheduler's long-lived worker is one endless run.
+
 ## Rules that must always hold
 1. Each run matches at most one slot, and each slot at most one run.
 2. A run lasts until its last known descendant ends, even if its launcher is long gone.
@@ -7,3 +13,18 @@
 4. A start is never called missed unless we were watching for all the time in which it could have come.
 5. A proposal never starts a job earlier, and the times that it says work would have avoided the recorded collisions.
 6. Watching never stops or signals the scheduler or a job, even when the observer fails or is stopped.
+
+## Other rules
+- A night runs from noon to noon, and has its evening's date.
+- A run's job is decided by the first of its commands that points to one job. The longest phrase wins, and a tie decides nothing.
+- A job's runs take its slots in order. A punctual start counts for much more than a late one, and a closer one for more than a farther one. A run that's left over is an extra run.
+- An orphan with no known launcher joins the latest run of its job if it began during that run, and the job hasn't come due since. Otherwise it's a run of its own.
+- The watch is broken by a restart, a failed write, a damaged line, a look that's over 5 s late, or a change of over 1 s to the clock. Starts aren't watched once the scheduler has gone.
+- A slot that was watched until it was late, but not for all of its window, is shown as "no start seen". One that wasn't watched that long isn't shown.
+- A failed write doesn't stop the observer, which tries again at each look. A crash loses at most a minute of the watch. But `launch` doesn't start the scheduler if the journal can't be opened, or another observer has it.
+- A launched scheduler has its own session, and no input.
+- A late start is put down to a run that ended within the grace before it. A missed one is put down to a run that it must keep apart from, and that was alive when it was due.
+- Durations leave out extra runs, and runs whose end wasn't seen. Such an unfinished run is noted if it's already beyond the range.
+- A proposal moves all of a job's slots by the same whole number of minutes. Jobs are placed in the night's order, each with the smallest move that works, so it may miss a better arrangement. If a job can't get clear, we also try moving the others around it.
+- A proposal replays each run at its longest possible length, or as far as it was seen if its end wasn't. A run that was held up is replayed from its slot, and kept apart from the job that it waited for. A start that was missed because of another run is given the job's median length.
+- A move is replayed as elapsed time, so it may be an hour off on a night when the clocks change.
