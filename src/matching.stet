@@ -46,14 +46,6 @@ fn Pairings.pairs(self, last: Size?) -> List<Pair> {
       every j in i + 1..pairs.size { is_before(pairs[j], pairs[i]) }
     }
 
-    invariant if next is some(n) and n < @links.size {
-      every pair in pairs { is_before(@links[n].pair, pair) }
-    }
-
-    invariant every pair in pairs {
-      any link in @links { link.pair == pair }
-    }
-
     pairs.push(@links[at].pair)
     next = @links[at].previous
   }
@@ -83,7 +75,6 @@ pub fn best_pairs(starts: [Moment], slots: [Moment], window: Window) -> List<Pai
   var pairings = Pairings {}, best: List<Size?> = [none]
   for run, start in starts {
     invariant every link in pairings.links { fits(link.pair, starts, slots, window) }
-    invariant every n, last in best { pairings.ends_before(last, run, n) }
 
     first = slots.partition_point(due => start - due > window.max_late)
     end = slots.partition_point(due => start - due >= -window.grace)

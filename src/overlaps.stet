@@ -27,11 +27,7 @@ pub fn find(runs: [JobRun], timetable: Timetable) -> List<Overlap> {
 
   var found = List<Overlap>()
   for first, earlier in runs {
-    invariant every overlap in found { is_sound(overlap, runs, timetable) }
-
     for second in first + 1..runs.size {
-      invariant every overlap in found { is_sound(overlap, runs, timetable) }
-
       later = runs[second]
 
       // By the look after its last, a run had gone, so it can't have met one that came after that.

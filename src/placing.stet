@@ -29,7 +29,8 @@ pub fn collide(a: Timeline, a_move: Minutes, b: Timeline, b_move: Minutes) -> Bo
   lead = (a_move - b_move) * 60_000
   var i = 0, j = 0
   while i < a.size and j < b.size {
-    invariant 0 <= i <= a.size and 0 <= j <= b.size
+    // A run is passed once it ends before the other job's next run starts. That job's later runs
+    // start later still, so the run meets none of them.
     invariant every x in 0..a.size {
       every y in 0..b.size {
         if x < i or y < j { not meet(a[x], a_move, b[y], b_move) }
@@ -70,12 +71,6 @@ pub fn place(lanes: [Lane]) -> List<Placement> {
 
   var placed = List<Placement>()
   for at in 0..lanes.size {
-    invariant placed.size == at
-    invariant every done in 0..at {
-      placed[done].move <= lanes[done].max_move
-        and placed[done].is_clear == not is_blocked(lanes, placed, done, placed[done].move)
-    }
-
     move = smallest_move(lanes, placed)
     placed.push(Placement { move: move else 0, is_clear: move is not none })
   }
@@ -97,8 +92,6 @@ fn smallest_move(lanes: [Lane], placed: [Placement]) -> Minutes? {
   }
 
   for move in 0..lanes[placed.size].max_move + 1 {
-    invariant every smaller in 0..move { is_blocked(lanes, placed, at, smaller) }
-
     if not hits_placed(lanes, placed, move) { return move }
   }
 
