@@ -90,6 +90,11 @@ passes on the code of a scheduler that has ended.
 - Given the times that each job would be running, a move is never negative or beyond `max_move`, and
   a job that's placed as clear overlaps none of the earlier-placed jobs that it must be apart from.
   Deriving those times from the journal, and listing the collisions that remain, are only tested.
+- The observer never stops or signals the scheduler or a job. The compiler checks that the program
+  has no call that sends a signal (package.stet), and never owns a child, which would be killed
+  when it's dropped. It's proved that a launched scheduler gets its own session, with no pipe to the
+  observer and no signal at its death. That the kernel then leaves it alone is only tested, by
+  interrupting, killing and failing a real observer.
 
 Everything else is only tested: reading /proc, the journal, the blame for delays, the durations and
 the wording. The scripts in test/ use real processes, signals and orphans, and three years of a

@@ -1,6 +1,7 @@
 // nightjobs: records what a scheduler really runs, and compares that with its timetable.
 import cli
 import error
+import exec
 import io
 import sockets
 import system
@@ -15,6 +16,27 @@ import ./report
 import ./timetable { Timetable }
 import ./watch
 import ./wording
+
+// Watching never stops or signals the scheduler or a job. A child that a program owns is killed
+// when it's dropped, so starting one in any other way would break that without a call to signal.
+claim never uses programs except [
+  exec.start_detached,
+  Exec.adopt_orphans,
+  Exec.pid,
+  Exec.has_ended,
+  Exec.wait,
+  Exec.reap,
+]
+
+// Nothing ties the scheduler to the observer: no session, parent's signal, limit or pipe.
+claim before exec.start_detached(_, options) {
+  options.group is :new_session
+    and options.parent_death_signal is none
+    and options.limits.is_empty()
+    and options.input is :default
+    and options.output is :inherit
+    and options.error is :inherit
+}
 
 // Finds the night jobs that overlap, start late or don't start at all.
 type Action =
