@@ -16,9 +16,15 @@ observer looks in /proc twice a second (`--every 100ms` is closer), so **a job t
 that may go unseen, and be reported as missed.** It stops when the scheduler and its runs have
 ended, or at SIGINT, SIGTERM or SIGHUP, which leave them running. It never signals them.
 
-Prefer `launch`, since the kernel then hands the observer every orphan. `attach` loses a daemon that
-leaves both its parent and its session between two looks. Run it as root if /proc hides other
-users' processes.
+Prefer `launch`, since the kernel then hands the observer every orphan. **`attach` usually doesn't
+see a job that's started in the background, as by a crontab line that ends in `&`, and reports it as
+missed, however long it runs.** The line's shell comes and goes between two looks, and after that
+nothing leads from the job to the scheduler. The same goes for a short script that ends in
+`nohup job &`. Use `launch`, or drop the `&`, or end the line with `& wait`. `attach` also loses a
+daemon that leaves both its parent and its session between two looks, so that its run seems to end
+early.
+
+Run the observer as root if /proc hides other users' processes.
 
 The journal grows by about 60 MB a year. It holds the jobs' command lines, so its folder is private.
 

@@ -41,7 +41,7 @@ claim before exec.start_detached(_, options) {
 // Finds the night jobs that overlap, start late or don't start at all.
 type Action =
   | launch(program: cli.Setting, arguments: cli.Rest, Watching)  // start a scheduler, and watch it
-  | attach(pid: Pid, Watching)  // watch a scheduler that's already running
+  | attach(pid: Pid, Watching)  // watch a running scheduler (may miss jobs that are run with &)
   | report(Reading)  // show each night's runs, and what went wrong
   | propose(Reading, Proposing)  // find later start times that would have avoided the collisions
 
