@@ -26,8 +26,8 @@ pub fn holdups(runs: [JobRun], timetable: Timetable) -> List<Size?> {
 
     for (_, at) in between(
       late,
-      ended.run.last_seen - processes.tick,
-      ended.run.gone_by + timetable.grace,
+      ended.run.last_seen() - processes.tick,
+      ended.run.gone_by() + timetable.grace,
     ) {
       waiting = runs[at]
       if at <= cause or waiting.run.first_look <= ended.run.last_look { continue }
@@ -46,7 +46,7 @@ pub fn holdups(runs: [JobRun], timetable: Timetable) -> List<Size?> {
 // Of several runs that ended in time, the likeliest is one that it has to keep apart from, and then
 // the one that ended last.
 fn blame(ended: JobRun, waiting: JobRun, timetable: Timetable) -> (Bool, Moment) {
-  (timetable.keeps_apart(ended.job, waiting.job), ended.run.gone_by)
+  (timetable.keeps_apart(ended.job, waiting.job), ended.run.gone_by())
 }
 
 // For each of the roster's misses, returns a run that was in its way at the time that it was due.
@@ -57,7 +57,7 @@ pub fn obstacles(roster: Roster, timetable: Timetable) -> List<Size?> {
   missed.sort()
   var causes = List<Size?>.filled(roster.misses.size, none)
   for cause, running in roster.runs {
-    for (_, at) in between(missed, running.run.started, running.run.last_seen) {
+    for (_, at) in between(missed, running.run.started, running.run.last_seen()) {
       if timetable.keeps_apart(running.job, roster.misses[at].job) { causes[at] = cause }
     }
   }

@@ -15,14 +15,13 @@ pub fn scheduled_runs(runs: [JobRun], job: JobId) -> List<Run> {
 // Returns the range of the runs that were seen to their end, if any were.
 pub fn range_of(runs: [Run]) -> Range? {
   whole = runs.filter(run => run.is_end_seen)
-  seen = whole.map(run => run.last_seen - run.started).sorted()
-  longest = try whole.map(run => run.gone_by - run.started).max()
+  seen = whole.map(run => run.seen_for()).sorted()
+  longest = try whole.map(run => run.longest()).max()
   Range { count: whole.size, shortest: seen[0], median: seen[seen.size / 2], longest }
 }
 
 // Returns how long an unfinished run had lasted, if that's already beyond the range.
 pub fn unfinished_beyond(runs: [Run], range: Range?) -> Duration? {
-  longest =
-    try runs.filter(run => not run.is_end_seen).map(run => run.last_seen - run.started).max()
+  longest = try runs.filter(run => not run.is_end_seen).map(run => run.seen_for()).max()
   if range is some(known) and longest <= known.longest { none } else { longest }
 }

@@ -1,29 +1,43 @@
 // Rebuilds the runs, and the times when we were watching, from the journal's lines.
-import ./journal { Look, Sighting }
+import ./journal { Look, Sighting, Uptime }
 
 pub data Span { from: Moment, to: Moment }
 
+// Names a run in the journal, by its first process.
+pub data RunId { boot: Text, pid: Int, started: Uptime }
+
 // The journal's looks are numbered in order, and a run was seen in each from `first_look` to
-// `last_look`. It ended between `last_seen` and `gone_by`. Those two are measured from its start
-// on the clock that nobody sets, so its length is right even if the wall clock was changed.
+// `last_look`. It ended between `seen_until` and `ended_by`. Those two are on the clock that nobody
+// sets, so lengths and overlaps are right even if the wall clock was changed.
 pub data Run {
+  id: RunId,
   commands: List<Text>,
   is_orphan: Bool,
   first_look: Int,
   last_look: Int,
   started: Moment,
-  last_seen: Moment,
-  gone_by: Moment,
+  seen_until: Uptime,
+  ended_by: Uptime,
   is_end_seen: Bool,  // If not, it was still running when the watch stopped or was broken.
 }
+
+// The run's real length is from `seen_for` to `longest`.
+pub fn Run.seen_for(self) -> Duration { @seen_until - @id.started }
+
+pub fn Run.longest(self) -> Duration { @ended_by - @id.started }
+
+// These two are on the wall clock, as it was set when the run was first seen.
+pub fn Run.last_seen(self) -> Moment { @started + @seen_for() }
+
+pub fn Run.gone_by(self) -> Moment { @started + @longest() }
 
 // Makes this run last until an orphan of its has ended too.
 pub fn Run.take_in(edit self, orphan: Run) {
   claim @first_look == old @first_look and @last_look == max(old @last_look, orphan.last_look)
 
   if orphan.last_look > @last_look {
-    (@last_look, @last_seen) = (orphan.last_look, orphan.last_seen)
-    (@gone_by, @is_end_seen) = (orphan.gone_by, orphan.is_end_seen)
+    (@last_look, @seen_until) = (orphan.last_look, orphan.seen_until)
+    (@ended_by, @is_end_seen) = (orphan.ended_by, orphan.is_end_seen)
   }
 }
 
@@ -49,20 +63,16 @@ pub fn History.add(edit self, take look: Look) {
     edit run = @runs[at]
     run.commands.extend(sighting.commands)
     run.last_look = @look_count
-    run.last_seen = run.started + (look.uptime - sighting.started)
-    run.gone_by = run.last_seen
+    (run.seen_until, run.ended_by) = (look.uptime, look.uptime)
     still_open[sighting.key()] = at
   }
 
-  for (_, started), at in @open {
+  for _, at in @open {
     edit run = @runs[at]
-    gone_by = if is_same_boot {
-      run.started + (look.uptime - started)
-    } else {
-      look.at - look.uptime
-    }
 
-    run.gone_by = max(gone_by, run.last_seen)
+    // A run from an earlier boot had ended by the time that the machine started again.
+    rebooted = run.id.started + (look.at - look.uptime - run.started)
+    run.ended_by = max(if is_same_boot { look.uptime } else { rebooted }, run.seen_until)
     run.is_end_seen = is_unbroken
   }
 
@@ -88,13 +98,14 @@ fn is_next(look: Look, before: Look) -> Bool {
 
 fn History.begin_run(edit self, sighting: Sighting, look: Look) -> Size {
   @runs.push(Run {
+    id: RunId { boot: look.boot, pid: sighting.pid, started: sighting.started },
     commands: [],
     is_orphan: sighting.is_orphan,
     first_look: @look_count,
     last_look: @look_count,
     started: look.at - (look.uptime - sighting.started),
-    last_seen: look.at,
-    gone_by: look.at,
+    seen_until: look.uptime,
+    ended_by: look.uptime,
     is_end_seen: false,
   })
 

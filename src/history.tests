@@ -15,7 +15,7 @@ fn history_of(looks: [Look]) -> History {
 }
 
 fn Run.seconds(self) -> (Int, Int, Int) {
-  (@started.seconds(), @last_seen.seconds(), @gone_by.seconds())
+  (@started.seconds(), @last_seen().seconds(), @gone_by().seconds())
 }
 
 fn History.watched_seconds(self) -> List<(Int, Int)> {
@@ -87,9 +87,9 @@ test "the lines that are kept tell the same story as all of the looks" (steps: L
   for run in history.runs {
     pid = run.started.seconds()
     seen = looks.filter(look => look.runs.any(each => each.pid == pid))
-    expect seen.last()?.at == run.last_seen
+    expect seen.last()?.at == run.last_seen()
     expect run.is_end_seen == not alive.has(pid)
-    if run.is_end_seen { expect run.gone_by == run.last_seen + 1s }
+    if run.is_end_seen { expect run.gone_by() == run.last_seen() + 1s }
 
     for other in history.runs {
       were_together = seen.any(look => look.runs.any(each => each.pid == other.started.seconds()))

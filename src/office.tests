@@ -56,12 +56,23 @@ fn look_at(now: Duration, runs: [Actual]) -> Look {
   Look { at: at(now), boot: "b", uptime: now, runs: alive }
 }
 
+pub fn history_of(lines: [Look]) -> History {
+  var history = History.new()
+  for line in lines { history.add(line) }
+  history
+}
+
 pub fn roster_of(
   runs: [Actual],
   periods: [(Duration, Duration)] = [(0h, 12h)],
   source: Str = timetable_json,
 ) -> Roster {
-  var history = History.new()
-  for look in observe(runs, periods) { history.add(look) }
-  Roster.of(history, timetable_of(source))
+  Roster.of(history_of(observe(runs, periods)), timetable_of(source))
+}
+
+// The machine's clock is set by `step`, at the uptime `when`.
+pub fn roster_with_clock_set(runs: [Actual], when: Duration, step: Duration) -> Roster {
+  lines = observe(runs, [(0h, when - 1m)])
+    + observe(runs, [(when, 12h)]).map(line => Look { ..line, at: line.at + step })
+  Roster.of(history_of(lines), timetable_of())
 }

@@ -38,13 +38,17 @@ pub fn find(runs: [JobRun], timetable: Timetable) -> List<Overlap> {
       prove is_certain
         == (is_seen_in(earlier.run, later.run.first_look)
           and is_seen_in(later.run, later.run.first_look))
-      if is_certain or later.run.started < earlier.run.gone_by {
+      if is_certain or may_have_met(earlier.run, later.run) {
         found.push(Overlap { first, second, is_certain })
       }
     }
   }
 
   found
+}
+
+fn may_have_met(earlier: Run, later: Run) -> Bool {
+  later.id.boot == earlier.id.boot and later.id.started < earlier.ended_by
 }
 
 spec fn is_sound(overlap: Overlap, runs: [JobRun], timetable: Timetable) -> Bool {
@@ -63,12 +67,12 @@ spec fn were_seen_together(a: Run, b: Run) -> Bool {
 
 spec fn is_seen_in(run: Run, look: Int) -> Bool { run.first_look <= look <= run.last_look }
 
-// How long two runs were surely alive together.
+// How long two runs of one boot were surely alive together.
 pub fn at_least(a: Run, b: Run) -> Duration {
-  max(min(a.last_seen, b.last_seen) - max(a.started, b.started), 0s)
+  max(min(a.seen_until, b.seen_until) - max(a.id.started, b.id.started), 0s)
 }
 
 // How long they could have been.
 pub fn at_most(a: Run, b: Run) -> Duration {
-  max(min(a.gone_by, b.gone_by) - max(a.started, b.started), 0s)
+  max(min(a.ended_by, b.ended_by) - max(a.id.started, b.id.started), 0s)
 }

@@ -1,4 +1,4 @@
-import ./office { Actual, ran, roster_of, timetable_of }
+import ./office { Actual, ran, roster_of, roster_with_clock_set, timetable_of }
 
 fn found_in(runs: [Actual], periods: [(Duration, Duration)] = [(0h, 12h)]) -> List<Overlap> {
   find(roster_of(runs, periods).runs, timetable_of())
@@ -22,6 +22,19 @@ test "a handover between two looks is only possible, whether or not they really 
 test "an overlap during a break in the watch is only possible" {
   runs = [ran("update", 1h, 90m), ran("extract", 2h, 90m)]
   expect found_in(runs, [(0h, 110m), (3h, 12h)]) == [possible]
+}
+
+test "setting the clock doesn't make, hide or lengthen an overlap" {
+  step = each(-30m, 30m)
+  update = ran("update", 1h, 1h - 10s)
+  runs = roster_with_clock_set([update, ran("extract", 110m, 20m)], 100m, step).runs
+  expect find(runs, timetable_of()) == [certain] and at_least(runs[0].run, runs[1].run) == 9m
+
+  close = roster_with_clock_set([update, ran("extract", 2h - 20s, 20m)], 100m, step).runs
+  expect find(close, timetable_of()) == [possible] and at_most(close[0].run, close[1].run) == 20s
+
+  apart = roster_with_clock_set([update, ran("extract", 2h, 20m)], 100m, step).runs
+  expect find(apart, timetable_of()) == []
 }
 
 data Drawn { job: Job, start: u8, length: u8 }

@@ -123,7 +123,7 @@ fn replay(roster: Roster, timetable: Timetable, margin: Duration) -> List<Lane> 
 // After a break in the watch, a run's latest possible end may be days off, which would rule out
 // every proposal.
 fn length_of(run: Run) -> Duration {
-  (if run.is_end_seen { run.gone_by } else { run.last_seen + 1ms }) - run.started
+  if run.is_end_seen { run.longest() } else { run.seen_for() + 1ms }
 }
 
 fn busy(from: Moment, length: Duration) -> Busy {

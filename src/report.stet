@@ -57,7 +57,7 @@ fn Report.run_entry(self, each: JobRun) -> Entry {
 }
 
 fn ran_for(run: Run) -> Text {
-  "{length(run.last_seen - run.started)}{if run.is_end_seen { "" } else { "+" }}"
+  "{length(run.seen_for())}{if run.is_end_seen { "" } else { "+" }}"
 }
 
 fn Report.miss_entry(self, miss: Miss) -> Entry {

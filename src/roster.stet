@@ -41,7 +41,8 @@ pub fn Roster.of(history: History, timetable: Timetable) -> Roster {
 // so once the job is due again, since it may then be the next run, piling up on this one.
 fn was_left_by(run: Run, host: JobRun, timetable: Timetable) -> Bool {
   run.is_orphan
-    and host.run.started <= run.started <= host.run.gone_by
+    and run.id.boot == host.run.id.boot
+    and host.run.id.started <= run.id.started <= host.run.ended_by
     and run.first_look - 1 <= host.run.last_look
     and timetable.slots(
       host.job,

@@ -1,4 +1,7 @@
-import ./office { Actual, at, ran, roster_of, timetable_of }
+import ./journal { Look }
+import ./office {
+  Actual, at, history_of, observe, ran, roster_of, roster_with_clock_set, timetable_of,
+}
 
 test "each run gets its own job's slot, and the rest are extra or strangers" {
   roster = roster_of([
@@ -39,7 +42,7 @@ fn orphan(command: Str, from: Duration, length: Duration) -> Actual {
 // Lists when each run started, and the look by which it had gone.
 fn lives(runs: [Actual]) -> List<(Duration, Duration)> {
   roster_of(runs, [(0h, 48h)]).runs
-    .map(each => (each.run.started - at(0h), each.run.gone_by - at(0h)))
+    .map(each => (each.run.started - at(0h), each.run.gone_by() - at(0h)))
 }
 
 test "an untraced daemon belongs to the run of its job that it began in" {
@@ -67,4 +70,17 @@ test "no slot is both filled and missed, or used twice, however the watch is bro
   for hour in 0..13 {
     if hour * 6 != pause { expect slots.has(at(hour * 1h)) }
   }
+}
+
+test "a run lasts until its daemon ends, even if the clock was set between their starts" {
+  runs = [ran("update", 1h, 50m), orphan("update", 1h + 45m, 15m)]
+  roster = roster_with_clock_set(runs, 1h + 40m, each(-2h, -30m, 30m))
+  expect roster.runs.map(each => each.run.longest()) == [1h]
+}
+
+test "an orphan doesn't join a run from before a reboot" {
+  before = observe([ran("update", 1h, 1h)], [(0h, 90m)])
+  after = observe([orphan("update", 80m, 1h)], [(91m, 12h)]).map(line => Look { ..line, boot: "c" })
+  roster = Roster.of(history_of(before + after), timetable_of())
+  expect roster.runs.map(each => each.run.seen_for()) == [30m, 59m]
 }
