@@ -45,36 +45,95 @@ pub type History {
   pub readonly runs: List<Run> = [],      // In the order that they were first seen.
   pub readonly watched: List<Span> = [],  // When a start would have been seen.
   pub readonly look_count: Int = 0,
+  pub readonly lines: ProofOnly<List<Look>> = proof_only([]),  // All that have been added.
   latest: Look? = none,
-  open: Map<(Int, Duration), Size> = Map(),  // The positions of the latest look's runs.
+  open: Map<RunId, Size> = Map(),  // The positions of the latest look's runs.
+}
+  claim @look_count == @lines.size and identical(@latest, @lines.last())
+
+  // Each run is just what the lines say.
+  claim every run in @runs {
+    is_listed_throughout(run, @lines)
+      and starts_as_listed(run, @lines)
+      and ends_as_listed(run, @lines)
+  }
+
+  // No line's run is left out.
+  claim every n, line in @lines {
+    every sighting in line.runs {
+      any run in @runs { is_named(run.id, line, sighting) and run.is_seen_in(n) }
+    }
+  }
+
+  // The open runs are those that the latest line lists.
+  claim every id, at in @open {
+    at < @runs.size and @runs[at].id == id and @runs[at].last_look == @look_count - 1
+  }
+
+  claim every at, run in @runs {
+    if run.last_look == @look_count - 1 { @open.get(run.id) == at }
+  }
+
+  claim every i in 0..@runs.size {
+    every j in i..@runs.size { @runs[i].first_look <= @runs[j].first_look }
+  }
+
+pub spec fn Run.is_seen_in(self, look: Int) -> Bool { @first_look <= look <= @last_look }
+
+spec fn is_named(id: RunId, line: Look, sighting: Sighting) -> Bool {
+  id.boot == line.boot and id.pid == sighting.pid and id.started == sighting.started
 }
 
-pub fn History.new() -> History { History {} }
+pub spec fn lists(line: Look, id: RunId) -> Bool {
+  any sighting in line.runs { is_named(id, line, sighting) }
+}
+
+// Each line from the run's first to its last has it, whether or not the watch was broken.
+spec fn is_listed_throughout(run: Run, lines: [Look]) -> Bool {
+  0 <= run.first_look <= run.last_look < lines.size
+    and every n in run.first_look..=run.last_look { lists(lines[n], run.id) }
+}
+
+// A run starts when the kernel said, by the clock of the first line that lists it.
+spec fn starts_as_listed(run: Run, lines: [Look]) -> Bool {
+  first = lines.get(run.first_look) else return false
+  run.started == first.at - (first.uptime - run.id.started)
+}
+
+// A run lasts as long as the lines list it, and its end is seen if no break came before the next.
+spec fn ends_as_listed(run: Run, lines: [Look]) -> Bool {
+  last = lines.get(run.last_look) else return false
+  if run.seen_until != last.uptime { return false }
+
+  next =
+    lines.get(run.last_look + 1) else return run.ended_by == run.seen_until and not run.is_end_seen
+  not lists(next, run.id)
+    and run.is_end_seen == is_unbroken_between(last, next)
+    and run.ended_by >= run.seen_until
+    and (next.boot != last.boot or run.ended_by == max(next.uptime, last.uptime))
+}
+
+// The observer said that it had kept watch, and neither line's date is far out.
+spec fn is_unbroken_between(line: Look, next: Look) -> Bool {
+  next.boot == line.boot
+    and next.follows == line.uptime
+    and -1m <= (next.at - line.at) - (next.uptime - line.uptime) <= 1m
+}
+
+pub fn History.new() -> History {
+  claim result.lines.is_empty()
+
+  History {}
+}
 
 pub fn History.add(edit self, take look: Look) {
+  claim @lines == old @lines + [look]
+
   previous = @latest.take()
-  is_same_boot = previous?.boot == look.boot
   is_unbroken = previous is some(before) and is_next(look, before)
 
-  var still_open = Map<(Int, Duration), Size>()
-  for sighting in look.runs {
-    known = if is_same_boot { @open.swap_remove(sighting.key()) } else { none }
-    at = known else @begin_run(sighting, look)
-    edit run = @runs[at]
-    run.commands.extend(sighting.commands)
-    run.last_look = @look_count
-    (run.seen_until, run.ended_by) = (look.uptime, look.uptime)
-    still_open[sighting.key()] = at
-  }
-
-  for _, at in @open {
-    edit run = @runs[at]
-
-    // A run from an earlier boot had ended by the time that the machine started again.
-    rebooted = run.id.started + (look.at - look.uptime - run.started)
-    run.ended_by = max(if is_same_boot { look.uptime } else { rebooted }, run.seen_until)
-    run.is_end_seen = is_unbroken
-  }
+  still_open = see_runs(edit @runs, @open, look, @look_count)
+  end_runs(edit @runs, @open, still_open, look, is_unbroken)
 
   // Once the scheduler has gone, another may be starting the jobs where we can't see them.
   if is_unbroken and previous?.is_scheduler_alive == true and edit @watched.last() is some(span) {
@@ -84,6 +143,7 @@ pub fn History.add(edit self, take look: Look) {
   }
 
   @open = still_open
+  @lines = proof_only(@lines + [look])
   @latest = look
   @look_count += 1
 }
@@ -96,18 +156,136 @@ fn is_next(look: Look, before: Look) -> Bool {
     and ((look.at - before.at) - (look.uptime - before.uptime)).abs() <= 1m
 }
 
-fn History.begin_run(edit self, sighting: Sighting, look: Look) -> Size {
-  @runs.push(Run {
-    id: RunId { boot: look.boot, pid: sighting.pid, started: sighting.started },
+// Continues or begins each run that the look lists, and returns their positions.
+fn see_runs(
+  edit runs: List<Run>,
+  open: Map<RunId, Size>,
+  look: Look,
+  number: Int,
+) -> Map<RunId, Size> {
+  proved require every id, at in open { at < runs.size and runs[at].id == id }
+  claim every sighting in look.runs { result.has(RunId.of(sighting, look)) }
+  claim are_seen(runs, old runs, result, look, number)
+  claim are_placed(runs, (old runs).size, open, result, look)
+
+  var seen = Map<RunId, Size>()
+  for done, sighting in look.runs {
+    invariant every each in look.runs[..done] { seen.has(RunId.of(each, look)) }
+    invariant are_seen(runs, old runs, seen, look, number)
+    invariant are_placed(runs, (old runs).size, open, seen, look)
+
+    id = RunId.of(sighting, look)
+    at = seen.get(id) else open.get(id) else runs.size
+    if at == runs.size { runs.push(Run.begun(id, sighting.is_orphan, look, number)) }
+
+    edit run = runs[at]
+    run.commands.extend(sighting.commands)
+    run.last_look = number
+    (run.seen_until, run.ended_by) = (look.uptime, look.uptime)
+    seen[id] = at
+  }
+
+  seen
+}
+
+// Each run is either as it was, or is in `seen` and has been continued or begun at the look.
+spec fn are_seen(
+  runs: [Run],
+  before: [Run],
+  seen: Map<RunId, Size>,
+  look: Look,
+  number: Int,
+) -> Bool {
+  runs.size >= before.size and every at, run in runs {
+    if seen.get(run.id) == at {
+      origin = before.get(at) else Run.begun(run.id, run.is_orphan, look, number)
+      identical(run, Run {
+        ..origin,
+        commands: run.commands,
+        last_look: number,
+        seen_until: look.uptime,
+        ended_by: look.uptime,
+      })
+    } else {
+      identical(before.get(at), some(run))
+    }
+  }
+}
+
+// `seen` has the positions of runs that the look lists. An open run keeps its own, and a new one
+// gets one from `first_new` on.
+spec fn are_placed(
+  runs: [Run],
+  first_new: Int,
+  open: Map<RunId, Size>,
+  seen: Map<RunId, Size>,
+  look: Look,
+) -> Bool {
+  every id, at in seen {
+    runs.get(at)?.id == id
+      and lists(look, id)
+      and if open.has(id) { open.get(id) == at } else { at >= first_new }
+  }
+}
+
+fn RunId.of(sighting: Sighting, look: Look) -> RunId {
+  RunId { boot: look.boot, pid: sighting.pid, started: sighting.started }
+}
+
+fn Run.begun(take id: RunId, is_orphan: Bool, look: Look, number: Int) -> Run {
+  Run {
+    started: look.at - (look.uptime - id.started),
+    id,
     commands: [],
-    is_orphan: sighting.is_orphan,
-    first_look: @look_count,
-    last_look: @look_count,
-    started: look.at - (look.uptime - sighting.started),
+    is_orphan,
+    first_look: number,
+    last_look: number,
     seen_until: look.uptime,
     ended_by: look.uptime,
     is_end_seen: false,
-  })
+  }
+}
 
-  @runs.size - 1
+// Ends the open runs that the look doesn't list.
+fn end_runs(
+  edit runs: List<Run>,
+  open: Map<RunId, Size>,
+  seen: Map<RunId, Size>,
+  look: Look,
+  is_unbroken: Bool,
+) {
+  proved require every id, at in open { at < runs.size and runs[at].id == id }
+  claim runs.size == (old runs).size
+  claim every at, before in old runs {
+    if open.get(before.id) == at and not seen.has(before.id) {
+      is_ended(runs[at], before, look, is_unbroken)
+    } else {
+      identical(runs[at], before)
+    }
+  }
+
+  for id, at in open {
+    invariant runs.size == (old runs).size
+    invariant every n, before in old runs {
+      if open.get(before.id) == n and not seen.has(before.id) and not _rest.has(before.id) {
+        is_ended(runs[n], before, look, is_unbroken)
+      } else {
+        identical(runs[n], before)
+      }
+    }
+
+    if seen.has(id) { continue }
+    edit run = runs[at]
+
+    // A run from an earlier boot had ended by the time that the machine started again.
+    rebooted = id.started + (look.at - look.uptime - run.started)
+    run.ended_by = max(if look.boot == id.boot { look.uptime } else { rebooted }, run.seen_until)
+    run.is_end_seen = is_unbroken
+  }
+}
+
+spec fn is_ended(run: Run, before: Run, look: Look, is_unbroken: Bool) -> Bool {
+  identical(run, Run { ..before, ended_by: run.ended_by, is_end_seen: is_unbroken })
+    and run.ended_by >= run.seen_until
+    and (look.boot != run.id.boot or run.ended_by == max(look.uptime, run.seen_until))
 }

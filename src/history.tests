@@ -98,3 +98,8 @@ test "the lines that are kept tell the same story as all of the looks" (steps: L
     }
   }
 }
+
+test "a line that lists a run twice doesn't make it two runs, which would overlap" {
+  history = history_of([look_at(10, [3, 3]), look_at(11, [3, 3], 10), look_at(12, [], 11)])
+  expect history.runs.map(run => (run.seconds(), run.is_end_seen)) == [((3, 11, 12), true)]
+}

@@ -36,8 +36,8 @@ pub fn find(runs: [JobRun], timetable: Timetable) -> List<Overlap> {
 
       is_certain = later.run.first_look <= earlier.run.last_look
       prove is_certain
-        == (is_seen_in(earlier.run, later.run.first_look)
-          and is_seen_in(later.run, later.run.first_look))
+        == (earlier.run.is_seen_in(later.run.first_look)
+          and later.run.is_seen_in(later.run.first_look))
       if is_certain or may_have_met(earlier.run, later.run) {
         found.push(Overlap { first, second, is_certain })
       }
@@ -62,10 +62,8 @@ spec fn is_seen_clash(a: JobRun, b: JobRun, timetable: Timetable) -> Bool {
 }
 
 spec fn were_seen_together(a: Run, b: Run) -> Bool {
-  any look: Int { is_seen_in(a, look) and is_seen_in(b, look) }
+  any look: Int { a.is_seen_in(look) and b.is_seen_in(look) }
 }
-
-spec fn is_seen_in(run: Run, look: Int) -> Bool { run.first_look <= look <= run.last_look }
 
 // How long two runs of one boot were surely alive together.
 pub fn at_least(a: Run, b: Run) -> Duration {
