@@ -65,6 +65,19 @@ pub type History {
     }
   }
 
+  // A time only counts as watched if the lines go through it without a break.
+  claim every span in @watched {
+    any first in 0..@lines.size {
+      any last in first..@lines.size { is_watch(span, @lines, first, last) }
+    }
+  }
+
+  // While the scheduler is alive, the watched time goes up to the latest line.
+  claim if @latest?.is_scheduler_alive == true {
+    @watched.last() is some(span)
+      and any first in 0..@lines.size { is_watch(span, @lines, first, @lines.size - 1) }
+  }
+
   // The open runs are those that the latest line lists.
   claim every id, at in @open {
     at < @runs.size and @runs[at].id == id and @runs[at].last_look == @look_count - 1
@@ -111,6 +124,15 @@ spec fn ends_as_listed(run: Run, lines: [Look]) -> Bool {
     and run.is_end_seen == is_unbroken_between(last, next)
     and run.ended_by >= run.seen_until
     and (next.boot != last.boot or run.ended_by == max(next.uptime, last.uptime))
+}
+
+spec fn is_watch(span: Span, lines: [Look], first: Int, last: Int) -> Bool {
+  0 <= first <= last < lines.size
+    and span.from == lines[first].at
+    and span.to == lines[last].at
+    and every n in first..last {
+      lines[n].is_scheduler_alive and is_unbroken_between(lines[n], lines[n + 1])
+    }
 }
 
 // The observer said that it had kept watch, and neither line's date is far out.

@@ -50,12 +50,60 @@ pub type Recorder {
   last_skipped: Look? = none,  // The latest look, unless that was kept.
   known_commands: Map<(Int, Duration), Set<Text>> = Map(),
 }
+  claim if @last_skipped is some(skipped) {
+    @last_kept is some(kept) and shows_the_same(kept, skipped)
+  }
+
+spec fn Recorder.latest(self) -> Look? { @last_skipped else @last_kept }
+
+spec fn shows_the_same(a: Look, b: Look) -> Bool {
+  a.is_scheduler_alive == b.is_scheduler_alive and has_runs_of(a, b) and has_runs_of(b, a)
+}
+
+spec fn has_runs_of(look: Look, other: Look) -> Bool {
+  every run in other.runs {
+    any each in look.runs { each.pid == run.pid and each.started == run.started }
+  }
+}
+
+spec fn is_line_for(line: Look, look: Look) -> Bool {
+  line.at == look.at
+    and line.boot == look.boot
+    and line.uptime == look.uptime
+    and shows_the_same(line, look)
+}
+
+// The look was at most 5 s late, and the clock was changed by at most 1 s.
+spec fn Recorder.kept_watch_until(self, look: Look) -> Bool {
+  previous = @latest() else return false
+  elapsed = look.uptime - previous.uptime
+  elapsed <= @interval + 5s and -1s <= look.at - previous.at - elapsed <= 1s
+}
 
 // `interval` is the usual time between looks.
 pub fn Recorder.new(interval: Duration) -> Recorder { Recorder { interval } }
 
 // Returns the lines to add to the journal.
 pub fn Recorder.record(edit self, take look: Look) -> List<Look> {
+  claim @interval == old @interval and @latest() is some(latest) and is_line_for(latest, old look)
+
+  // A look is only left out if nothing has changed, and its line says whether the watch was broken.
+  claim match result.last() {
+    some(line) => is_line_for(line, old look)
+      and (line.follows is not none) == (old self).kept_watch_until(old look)
+    none => (old self).kept_watch_until(old look)
+      and (old self).latest() is some(previous)
+      and shows_the_same(previous, old look)
+  }
+
+  // The only other line is for the look before, which is never lost at a change or a break.
+  claim result.size <= 1
+    or (result.size == 2 and old @last_skipped is some(skipped) and is_line_for(result[0], skipped))
+  claim if old @last_skipped is some(skipped)
+      and not (shows_the_same(skipped, old look) and (old self).kept_watch_until(old look)) {
+    result.size == 2
+  }
+
   @leave_out_known_commands(edit look)
   kept = @last_kept else return [@keep(look, is_unbroken: false)]
   is_unbroken = @is_unbroken(@last_skipped else kept, look)
