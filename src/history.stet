@@ -31,9 +31,21 @@ pub fn Run.last_seen(self) -> Moment { @started + @seen_for() }
 
 pub fn Run.gone_by(self) -> Moment { @started + @longest() }
 
+pub spec fn Run.starts_like(self, other: Run) -> Bool {
+  @id == other.id and @first_look == other.first_look and @started == other.started
+}
+
+pub spec fn Run.ends_like(self, other: Run) -> Bool {
+  @last_look == other.last_look
+    and @seen_until == other.seen_until
+    and @ended_by == other.ended_by
+    and @is_end_seen == other.is_end_seen
+}
+
 // Makes this run last until an orphan of its has ended too.
 pub fn Run.take_in(edit self, orphan: Run) {
-  claim @first_look == old @first_look and @last_look == max(old @last_look, orphan.last_look)
+  claim @starts_like(old self)
+    and @ends_like(if orphan.last_look > old @last_look { orphan } else { old self })
 
   if orphan.last_look > @last_look {
     (@last_look, @seen_until) = (orphan.last_look, orphan.seen_until)

@@ -1,6 +1,6 @@
 // Finds the runs that overlapped when they shouldn't have.
-import ./history { Run }
-import ./roster { JobRun }
+import ./history { History, Run }
+import ./roster { JobRun, Roster, is_job_listed }
 import ./timetable { Timetable }
 
 // `first` and `second` are positions in the roster's runs.
@@ -45,6 +45,23 @@ pub fn find(runs: [JobRun], timetable: Timetable) -> List<Overlap> {
   }
 
   found
+}
+
+// An overlap is called certain only when one line of the journal lists both jobs.
+pub proof fn certain_means_seen_together(history: History, timetable: Timetable) {
+  claim if Roster.of(history, timetable) returns roster
+      and find(roster.runs, timetable) returns found {
+    every overlap in found {
+      if overlap.is_certain {
+        are_on_one_line(roster.runs[overlap.first], roster.runs[overlap.second], history, timetable)
+      }
+    }
+  }
+}
+
+spec fn are_on_one_line(a: JobRun, b: JobRun, history: History, timetable: Timetable) -> Bool {
+  line = history.lines.get(max(a.run.first_look, b.run.first_look)) else return false
+  is_job_listed(a.job, line, history, timetable) and is_job_listed(b.job, line, history, timetable)
 }
 
 fn may_have_met(earlier: Run, later: Run) -> Bool {

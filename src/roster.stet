@@ -1,5 +1,6 @@
 // Sets the runs that were seen beside the timetable's slots.
-import ./history { History, Run, Span }
+import ./history { History, Run, Span, lists }
+import ./journal { Look }
 import ./matching { Window }
 import ./timetable { JobId, Timetable }
 
@@ -16,9 +17,58 @@ pub data Roster {
 }
 
 pub fn Roster.of(history: History, timetable: Timetable) -> Roster {
+  // A run lasts from its launcher's start until the end of the last orphan that it has taken in.
+  claim every each in result.runs { is_made_of(each, history.runs, timetable) }
+  claim every part in history.runs { is_counted(part, result.runs, timetable) }
+
+  // Its length is measured to the last line that lists it or one of those orphans.
+  claim every each in result.runs {
+    history.lines.get(each.run.last_look)?.uptime == each.run.seen_until
+  }
+
+  // Each of its looks is a line that lists its job, even across a break or a handover to an orphan.
+  claim every each in result.runs {
+    every look in each.run.first_look..=each.run.last_look {
+      history.lines.get(look) is some(line) and is_job_listed(each.job, line, history, timetable)
+    }
+  }
+
+  claim are_in_order(result.runs, timetable)
+
+  var roster = gather(history, timetable)
+  for job in 0..timetable.jobs.size {
+    invariant every each in roster.runs { is_made_of(each, history.runs, timetable) }
+    invariant every part in history.runs { is_counted(part, roster.runs, timetable) }
+
+    invariant are_in_order(roster.runs, timetable)
+
+    roster.fill_slots(job, history.watched, timetable)
+  }
+
+  roster
+}
+
+// Gives each run its job, and joins orphans to the runs that left them. No run has a slot yet.
+fn gather(history: History, timetable: Timetable) -> Roster {
+  claim result.misses.is_empty() and every each in result.runs { each.due is none }
+  claim every each in result.runs { is_made_of(each, history.runs, timetable) }
+  claim every part in history.runs { is_counted(part, result.runs, timetable) }
+
+  claim are_in_order(result.runs, timetable)
+
   var roster = Roster { runs: [], misses: [], strangers: [] }
   var latest = Map<JobId, Size>()  // The position of each job's latest run.
-  for run in history.runs {
+  for done, run in history.runs {
+    invariant roster.misses.is_empty() and every each in roster.runs { each.due is none }
+    invariant are_in_order(roster.runs, timetable)
+    invariant every job, at in latest { at < roster.runs.size and roster.runs[at].job == job }
+    invariant every each in roster.runs { is_made_of(each, history.runs, timetable) }
+    invariant every each in roster.runs {
+      every n in done..history.runs.size { each.run.first_look <= history.runs[n].first_look }
+    }
+
+    invariant every part in history.runs[..done] { is_counted(part, roster.runs, timetable) }
+
     job = timetable.identify(run.commands) else {
       roster.strangers.push(run)
       continue
@@ -32,8 +82,37 @@ pub fn Roster.of(history: History, timetable: Timetable) -> Roster {
     }
   }
 
-  for job in 0..timetable.jobs.size { roster.fill_slots(job, history.watched, timetable) }
   roster
+}
+
+// The run starts and ends as some of its job's recorded runs do, and one of those was seen in each
+// of its looks.
+pub spec fn is_made_of(each: JobRun, parts: [Run], timetable: Timetable) -> Bool {
+  (any part in parts { is_for(part, each, timetable) and each.run.starts_like(part) })
+    and (any part in parts { is_for(part, each, timetable) and each.run.ends_like(part) })
+    and every look in each.run.first_look..=each.run.last_look {
+      any part in parts { is_for(part, each, timetable) and part.is_seen_in(look) }
+    }
+}
+
+// A recorded run of a job lies within one of the roster's, which it begins unless it's an orphan.
+pub spec fn is_counted(part: Run, runs: [JobRun], timetable: Timetable) -> Bool {
+  timetable.identify(part.commands) is none or any each in runs {
+    is_for(part, each, timetable)
+      and each.run.first_look <= part.first_look
+      and part.last_look <= each.run.last_look
+      and (part.is_orphan or each.run.starts_like(part))
+  }
+}
+
+pub spec fn are_in_order(runs: [JobRun], timetable: Timetable) -> Bool {
+  (every each in runs {
+    each.job < timetable.jobs.size and each.run.first_look <= each.run.last_look
+  }) and every at in 1..runs.size { runs[at - 1].run.first_look <= runs[at].run.first_look }
+}
+
+pub spec fn is_for(part: Run, each: JobRun, timetable: Timetable) -> Bool {
+  timetable.identify(part.commands) == each.job and part.id.boot == each.run.id.boot
 }
 
 // A daemon that moves to a new session between two looks can't be traced to its launcher. But if it
@@ -52,6 +131,8 @@ fn was_left_by(run: Run, host: JobRun, timetable: Timetable) -> Bool {
 }
 
 fn Roster.fill_slots(edit self, job: JobId, watched: [Span], timetable: Timetable) {
+  claim are_same_runs(@runs, old @runs)
+
   var positions = List<Size>()
   for at, each in @runs {
     if each.job == job { positions.push(at) }
@@ -64,12 +145,20 @@ fn Roster.fill_slots(edit self, job: JobId, watched: [Span], timetable: Timetabl
 
   var is_filled = List.filled(slots.size, false)
   for pair in matching.best_pairs(starts, slots, window) {
+    invariant are_same_runs(@runs, old @runs)
+
     @runs[positions[pair.run]].due = slots[pair.slot]
     is_filled[pair.slot] = true
   }
 
   for at, due in slots {
     if not is_filled[at] and miss_at(job, due, watched, window) is some(miss) { @misses.push(miss) }
+  }
+}
+
+spec fn are_same_runs(runs: [JobRun], before: [JobRun]) -> Bool {
+  runs.size == before.size and every at, each in before {
+    runs[at].job == each.job and identical(runs[at].run, each.run)
   }
 }
 
@@ -112,4 +201,11 @@ pub fn JobRun.lateness(self, timetable: Timetable) -> Duration? {
 pub fn Roster.slots_of(self, job: JobId) -> List<Moment> {
   @runs.filter_map(each => if each.job == job { each.due } else { none })
     + @misses.filter(miss => miss.job == job).map(miss => miss.due)
+}
+
+// Whether a line of the journal lists a run whose commands make it this job's.
+pub spec fn is_job_listed(job: JobId, line: Look, history: History, timetable: Timetable) -> Bool {
+  any part in history.runs {
+    timetable.identify(part.commands) == job and lists(line, part.id)
+  }
 }

@@ -102,6 +102,8 @@ pub fn Timetable.keeps_apart(self, a: JobId, b: JobId) -> Bool {
 // Finds a run's job from its commands, in the order that they were seen. The first command that
 // points to one job decides, so a job's helper doesn't turn the run into another job's.
 pub fn Timetable.identify(self, commands: [Text]) -> JobId? {
+  claim if result is some(job) { job < @jobs.size }
+
   for command in commands {
     words = words_of(command)
     sizes = @jobs.map(job => job.longest_phrase_in(words))
