@@ -17,6 +17,11 @@ pub data Roster {
 }
 
 pub fn Roster.of(history: History, timetable: Timetable) -> Roster {
+  // Each slot has at most one run, and isn't missed as well. A run has room for only one slot.
+  claim result.uses_no_slot_twice()
+  claim every each in result.runs { is_near_its_slot(each, timetable) }
+  claim every miss in result.misses { was_watched(miss, history.watched, timetable) }
+
   // A run lasts from its launcher's start until the end of the last orphan that it has taken in.
   claim every each in result.runs { is_made_of(each, history.runs, timetable) }
   claim every part in history.runs { is_counted(part, result.runs, timetable) }
@@ -39,8 +44,14 @@ pub fn Roster.of(history: History, timetable: Timetable) -> Roster {
   for job in 0..timetable.jobs.size {
     invariant every each in roster.runs { is_made_of(each, history.runs, timetable) }
     invariant every part in history.runs { is_counted(part, roster.runs, timetable) }
+    invariant are_in_order(roster.runs, timetable) and roster.uses_no_slot_twice()
+    invariant every each in roster.runs {
+      is_near_its_slot(each, timetable) and (each.job < job or each.due is none)
+    }
 
-    invariant are_in_order(roster.runs, timetable)
+    invariant every miss in roster.misses {
+      was_watched(miss, history.watched, timetable) and miss.job < job
+    }
 
     roster.fill_slots(job, history.watched, timetable)
   }
@@ -131,28 +142,100 @@ fn was_left_by(run: Run, host: JobRun, timetable: Timetable) -> Bool {
 }
 
 fn Roster.fill_slots(edit self, job: JobId, watched: [Span], timetable: Timetable) {
+  proved require @uses_no_slot_twice()
+  proved require every each in @runs { each.job != job or each.due is none }
+  proved require every miss in @misses { miss.job != job }
   claim are_same_runs(@runs, old @runs)
-
-  var positions = List<Size>()
-  for at, each in @runs {
-    if each.job == job { positions.push(at) }
+  claim @uses_no_slot_twice()
+  claim every at, each in @runs {
+    if each.job == job {
+      is_near_its_slot(each, timetable)
+    } else {
+      each.due == (old @runs)[at].due
+    }
   }
 
-  positions.sort_by(at => @runs[at].run.started)
+  claim every miss in @misses {
+    if miss.job == job { was_watched(miss, watched, timetable) } else { (old @misses).has(miss) }
+  }
+
+  positions = positions_of(job, @runs)
   starts = positions.map(at => @runs[at].run.started)
   slots = slots_near(starts.map(start => Span { from: start, to: start }) + watched, job, timetable)
   window = Window { grace: timetable.grace, max_late: timetable.max_late }
 
+  pairs = matching.best_pairs(starts, slots, window)
+  prove every i in 0..slots.size {
+    every j in i + 1..slots.size { slots[i] < slots[j] }
+  }
+
   var is_filled = List.filled(slots.size, false)
-  for pair in matching.best_pairs(starts, slots, window) {
-    invariant are_same_runs(@runs, old @runs)
+  for done, pair in pairs {
+    invariant are_same_runs(@runs, old @runs) and is_filled.size == slots.size
+    invariant every slot, filled in is_filled {
+      filled == any each in pairs[..done] { each.slot == slot }
+    }
+
+    invariant every at, each in @runs {
+      each.due == (old @runs)[at].due or any earlier in pairs[..done] {
+        positions[earlier.run] == at and each.due == slots[earlier.slot]
+      }
+    }
 
     @runs[positions[pair.run]].due = slots[pair.slot]
     is_filled[pair.slot] = true
   }
 
   for at, due in slots {
+    invariant @uses_no_slot_twice()
+    invariant every miss in @misses {
+      if miss.job == job {
+        was_watched(miss, watched, timetable)
+          and any earlier in 0..at { miss.due == slots[earlier] }
+      } else {
+        (old @misses).has(miss)
+      }
+    }
+
     if not is_filled[at] and miss_at(job, due, watched, window) is some(miss) { @misses.push(miss) }
+  }
+}
+
+// Finds the job's runs, in the order that they started.
+fn positions_of(job: JobId, runs: [JobRun]) -> List<Size> {
+  claim every at in result { at < runs.size and runs[at].job == job }
+
+  var positions = List<Size>()
+  for at, each in runs {
+    if each.job == job { positions.push(at) }
+  }
+
+  positions.sort_by(at => runs[at].run.started)
+  positions
+}
+
+pub spec fn Roster.uses_no_slot_twice(self) -> Bool {
+  (every i, a in @runs {
+    every j, b in @runs { i == j or a.job != b.job or a.due is none or a.due != b.due }
+  })
+    and (every i, a in @misses {
+      every j, b in @misses { i == j or a.job != b.job or a.due != b.due }
+    })
+    and every each in @runs {
+      every miss in @misses { each.job != miss.job or each.due != miss.due }
+    }
+}
+
+pub spec fn is_near_its_slot(each: JobRun, timetable: Timetable) -> Bool {
+  due = each.due else return true
+  -timetable.grace <= each.run.started - due <= timetable.max_late
+}
+
+// A start is only called missed if one unbroken watch took in all the time in which it could have
+// come.
+pub spec fn was_watched(miss: Miss, watched: [Span], timetable: Timetable) -> Bool {
+  not miss.is_certain or any span in watched {
+    span.from <= miss.due - timetable.grace and miss.due + timetable.max_late <= span.to
   }
 }
 
@@ -162,8 +245,12 @@ spec fn are_same_runs(runs: [JobRun], before: [JobRun]) -> Bool {
   }
 }
 
+// The calendar's library has no claim that each time is after the last, so this is tested on each
+// list.
+type Slots = List<Moment> where every at in 1..it.size { it[at - 1] < it[at] }
+
 // Lists the slots that a start within any of the spans could belong to, each once and in order.
-fn slots_near(spans: [Span], job: JobId, timetable: Timetable) -> List<Moment> {
+fn slots_near(spans: [Span], job: JobId, timetable: Timetable) -> Slots {
   var slots = List<Moment>()
   for span in spans.sorted_by(span => span.from) {
     earliest = span.from - timetable.max_late
@@ -181,6 +268,14 @@ fn miss_at(job: JobId, due: Moment, watched: [Span], window: Window) -> Miss? {
     if result?.is_certain == true and due - window.grace <= start <= due + window.max_late {
       any span in watched { span.from <= start <= span.to }
     }
+  }
+
+  claim if result is some(miss) {
+    miss.job == job
+      and miss.due == due
+      and miss.is_certain == any span in watched {
+        span.from <= due - window.grace and due + window.max_late <= span.to
+      }
   }
 
   if not covers(watched, due, due + window.grace) { return none }

@@ -1,3 +1,4 @@
+import zone
 import ./journal { Look }
 import ./office {
   Actual, at, history_of, observe, ran, roster_of, roster_with_clock_set, timetable_of,
@@ -83,4 +84,22 @@ test "an orphan doesn't join a run from before a reboot" {
   after = observe([orphan("update", 80m, 1h)], [(91m, 12h)]).map(line => Look { ..line, boot: "c" })
   roster = Roster.of(history_of(before + after), timetable_of())
   expect roster.runs.map(each => each.run.seen_for()) == [30m, 59m]
+}
+
+// Helsinki's clocks go from 03:00 to 04:00 on 28 March 2027, and from 04:00 to 03:00 on 31 October.
+test "no slot is lost or listed twice when the clocks change, wherever the watch is broken" {
+  day = each(82, 299) * 24h
+  pause = each(0..16) * 15m
+  (schedule, spring, autumn) =
+    each(("30 3 * * *", 1, 1), ("0,30 3,4 * * *", 2, 4), ("30 * * * *", 8, 8))
+  helsinki = zone.parse_posix("EET-2EEST,M3.5.0/3,M10.5.0/4") else panic("it's a valid rule")
+  source = `{"jobs": [{"name": "a", "schedule": "WHEN", "commands": ["a"]}], "max_late": "2m"}`
+  jobs = Timetable { ..timetable_of(source.replace("WHEN", schedule)), zone: helsinki }
+
+  change = at(day + 1h)
+  spans = [
+    Span { from: change - 4h, to: change - 2h + pause },
+    Span { from: change - 2h + pause + 1m, to: change + 4h },
+  ]
+  expect slots_near(spans, 0, jobs).size == if day < 100 * 24h { spring } else { autumn }
 }
