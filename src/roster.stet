@@ -1,7 +1,7 @@
 // Sets the runs that were seen beside the timetable's slots.
 import ./history { History, Run, Span, lists }
 import ./journal { Look }
-import ./matching { Window }
+import ./matching { Pair, Window }
 import ./timetable { JobId, Timetable }
 
 // A run of one of the timetable's jobs. `due` is its slot, and an extra run has none.
@@ -20,7 +20,11 @@ pub fn Roster.of(history: History, timetable: Timetable) -> Roster {
   // Each slot has at most one run, and isn't missed as well. A run has room for only one slot.
   claim result.uses_no_slot_twice()
   claim every each in result.runs { is_near_its_slot(each, timetable) }
-  claim every miss in result.misses { was_watched(miss, history.watched, timetable) }
+  claim every miss in result.misses {
+    was_watched(miss, history.watched, timetable.grace, timetable.max_late)
+  }
+
+  claim every miss in result.misses { has_no_spare_run(miss, result.runs, timetable) }
 
   // A run lasts from its launcher's start until the end of the last orphan that it has taken in.
   claim every each in result.runs { is_made_of(each, history.runs, timetable) }
@@ -50,7 +54,9 @@ pub fn Roster.of(history: History, timetable: Timetable) -> Roster {
     }
 
     invariant every miss in roster.misses {
-      was_watched(miss, history.watched, timetable) and miss.job < job
+      was_watched(miss, history.watched, timetable.grace, timetable.max_late)
+        and has_no_spare_run(miss, roster.runs, timetable)
+        and miss.job < job
     }
 
     roster.fill_slots(job, history.watched, timetable)
@@ -156,7 +162,12 @@ fn Roster.fill_slots(edit self, job: JobId, watched: [Span], timetable: Timetabl
   }
 
   claim every miss in @misses {
-    if miss.job == job { was_watched(miss, watched, timetable) } else { (old @misses).has(miss) }
+    if miss.job == job {
+      was_watched(miss, watched, timetable.grace, timetable.max_late)
+        and has_no_spare_run(miss, @runs, timetable)
+    } else {
+      (old @misses).has(miss)
+    }
   }
 
   positions = positions_of(job, @runs)
@@ -169,13 +180,9 @@ fn Roster.fill_slots(edit self, job: JobId, watched: [Span], timetable: Timetabl
     every j in i + 1..slots.size { slots[i] < slots[j] }
   }
 
-  var is_filled = List.filled(slots.size, false)
   for done, pair in pairs {
-    invariant are_same_runs(@runs, old @runs) and is_filled.size == slots.size
-    invariant every slot, filled in is_filled {
-      filled == any each in pairs[..done] { each.slot == slot }
-    }
-
+    invariant are_same_runs(@runs, old @runs)
+    invariant every each in pairs[..done] { @runs[positions[each.run]].due == slots[each.slot] }
     invariant every at, each in @runs {
       each.due == (old @runs)[at].due or any earlier in pairs[..done] {
         positions[earlier.run] == at and each.due == slots[earlier.slot]
@@ -183,27 +190,82 @@ fn Roster.fill_slots(edit self, job: JobId, watched: [Span], timetable: Timetabl
     }
 
     @runs[positions[pair.run]].due = slots[pair.slot]
+  }
+
+  misses = misses_among(slots, pairs, job, watched, window)
+  prove every miss in misses { has_no_spare_run(miss, @runs, timetable) } by {
+    prove every at, extra in @runs {
+      if is_spare(extra, miss, timetable) {
+        any other in @runs { would_cross(other, extra, miss) }
+      }
+    } by {
+      spec run = positions.find(at) else 0
+      spec slot = slots.find(miss.due) else 0
+      prove positions[run] == at and slots[slot] == miss.due and starts[run] == extra.run.started
+      prove every pair in pairs { pair.run != run and pair.slot != slot }
+      prove any pair in pairs { matching.is_in_the_way(pair, run, slot) }
+      prove every pair in pairs {
+        if matching.is_in_the_way(pair, run, slot) {
+          would_cross(@runs[positions[pair.run]], extra, miss)
+        }
+      }
+    }
+  }
+
+  @misses.append(misses)
+}
+
+// Judges the slots that are in no pair.
+fn misses_among(
+  slots: Slots,
+  pairs: [Pair],
+  job: JobId,
+  watched: [Span],
+  window: Window,
+) -> List<Miss> {
+  claim every miss in result {
+    miss.job == job
+      and was_watched(miss, watched, window.grace, window.max_late)
+      and any slot, due in slots {
+        miss.due == due and every pair in pairs { pair.slot != slot }
+      }
+  }
+
+  claim every i in 0..result.size {
+    every j in i + 1..result.size { result[i].due < result[j].due }
+  }
+
+  prove every i in 0..slots.size {
+    every j in i + 1..slots.size { slots[i] < slots[j] }
+  }
+
+  var is_filled = List.filled(slots.size, false)
+  for done, pair in pairs {
+    invariant is_filled.size == slots.size
+      and every each in pairs[..done] { each.slot < slots.size and is_filled[each.slot] }
+
     is_filled[pair.slot] = true
   }
 
+  var misses = List<Miss>()
   for at, due in slots {
-    invariant @uses_no_slot_twice()
-    invariant every miss in @misses {
-      if miss.job == job {
-        was_watched(miss, watched, timetable)
-          and any earlier in 0..at { miss.due == slots[earlier] }
-      } else {
-        (old @misses).has(miss)
-      }
+    invariant every miss in misses {
+      any earlier in 0..at { miss.due == slots[earlier] and not is_filled[earlier] }
     }
 
-    if not is_filled[at] and miss_at(job, due, watched, window) is some(miss) { @misses.push(miss) }
+    if not is_filled[at] and miss_at(job, due, watched, window) is some(miss) { misses.push(miss) }
   }
+
+  misses
 }
 
 // Finds the job's runs, in the order that they started.
 fn positions_of(job: JobId, runs: [JobRun]) -> List<Size> {
   claim every at in result { at < runs.size and runs[at].job == job }
+  claim every at, each in runs { each.job != job or result.has(at) }
+  claim every i in 0..result.size {
+    every j in i + 1..result.size { result[i] != result[j] }
+  }
 
   var positions = List<Size>()
   for at, each in runs {
@@ -233,10 +295,33 @@ pub spec fn is_near_its_slot(each: JobRun, timetable: Timetable) -> Bool {
 
 // A start is only called missed if one unbroken watch took in all the time in which it could have
 // come.
-pub spec fn was_watched(miss: Miss, watched: [Span], timetable: Timetable) -> Bool {
+pub spec fn was_watched(miss: Miss, watched: [Span], grace: Duration, max_late: Duration) -> Bool {
   not miss.is_certain or any span in watched {
-    span.from <= miss.due - timetable.grace and miss.due + timetable.max_late <= span.to
+    span.from <= miss.due - grace and miss.due + max_late <= span.to
   }
+}
+
+// A start isn't called missed while an extra run of its job began within its window, unless giving
+// it that run would take the job's slots out of order.
+pub spec fn has_no_spare_run(miss: Miss, runs: [JobRun], timetable: Timetable) -> Bool {
+  every extra in runs {
+    if is_spare(extra, miss, timetable) {
+      any other in runs { would_cross(other, extra, miss) }
+    }
+  }
+}
+
+spec fn is_spare(each: JobRun, miss: Miss, timetable: Timetable) -> Bool {
+  each.job == miss.job
+    and each.due is none
+    and -timetable.grace <= each.run.started - miss.due <= timetable.max_late
+}
+
+spec fn would_cross(other: JobRun, extra: JobRun, miss: Miss) -> Bool {
+  due = other.due else return false
+  other.job == miss.job
+    and ((other.run.started <= extra.run.started and due > miss.due)
+      or (other.run.started >= extra.run.started and due < miss.due))
 }
 
 spec fn are_same_runs(runs: [JobRun], before: [JobRun]) -> Bool {
