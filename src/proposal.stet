@@ -3,7 +3,7 @@ import ./delays
 import ./durations
 import ./history { Run }
 import ./placing { Busy, Lane, Minutes, Placement }
-import ./roster { Roster }
+import ./roster { JobRun, Roster }
 import ./timetable { JobId, Timetable }
 import ./wording
 
@@ -74,28 +74,46 @@ pub fn place_in_night(job: JobId, roster: Roster, timetable: Timetable) -> Durat
   roster.slots_of(job).map(due => wording.since_noon(due, timetable.zone)).min()
 }
 
-// Works out when each job would have been running if nothing had been in its way. No timetable can
-// move an extra run, so those are left out.
+// Works out when each run would have been going, if no job that can move had been in its way. No
+// timetable can move an extra run, so that has no time.
+fn replay_runs(runs: [JobRun], holdups: [Size?], margin: Duration) -> List<Busy?> {
+  var times = List<Busy?>()
+  for at, each in runs {
+    due = each.due else {
+      times.push(none)
+      continue
+    }
+
+    length = length_of(each.run) + margin
+    as_it_ran = busy(each.run.started, length)
+    from_slot = busy(due, length)
+    times.push(match holdups[at] {
+      // A run that waited for its own job would wait as long again, since the two move together.
+      some(cause) if runs[cause].job == each.job => Busy { from: from_slot.from, to: as_it_ran.to }
+
+      // The wait only goes away if the replay has what caused it. Otherwise nothing would be moved,
+      // and the run would be as late again, and collide as it did.
+      some(cause) if times[cause] is some(other) and other.from < from_slot.to => from_slot
+      else => as_it_ran
+    })
+  }
+
+  times
+}
+
+// Gathers the times at which each job would have been running.
 fn replay(roster: Roster, timetable: Timetable, margin: Duration) -> List<Lane> {
   jobs = timetable.jobs.size
   var runs = List.filled(jobs, List<Busy>())
   var apart = List.filled_by(jobs, job => Set.of(timetable.jobs[job].apart_from))
 
-  for at, holdup in delays.holdups(roster.runs, timetable) {
-    each = roster.runs[at]
-    due = each.due else continue
-    length = length_of(each.run) + margin
-    cause = holdup else {
-      runs[each.job].push(busy(each.run.started, length))
-      continue
-    }
+  holdups = delays.holdups(roster.runs, timetable)
+  for at, time in replay_runs(roster.runs, holdups, margin) {
+    job = roster.runs[at].job
+    runs[job].push(time else continue)
 
-    // The scheduler doesn't run these two together, whether or not the timetable says so. A run
-    // that waited for its own job would wait as long again, since the two move together.
-    other = roster.runs[cause].job
-    apart[each.job].add(other)
-    wait = if other == each.job { each.run.started - due } else { 0s }
-    runs[each.job].push(busy(due, wait + length))
+    // The scheduler doesn't run these two together, whether or not the timetable says so.
+    if holdups[at] is some(cause) { apart[job].add(roster.runs[cause].job) }
   }
 
   // A run that never started because another was in its way would have taken the usual time.

@@ -1,3 +1,4 @@
+import ./overlaps
 import ./office { Actual, ran, roster_of, timetable_json, timetable_of }
 
 fn proposed(runs: [Actual], source: Str = timetable_json, margin: Duration = 0s) -> Proposal {
@@ -32,6 +33,26 @@ test "a run that had to wait gets a time at which it wouldn't have" {
     ran("extract", 20m, 1m),
     ran("notices", 211m, 10m),
   ]).moves == [0, 90, 31, 0]
+}
+
+test "a run that waited for an extra run is replayed as it ran, since no move frees it" {
+  runs = [
+    ran("update", 1h, 10m),
+    ran("update", 110m, 65m),
+    ran("extract", 175m, 20m),
+    ran("notices", 3h, 10m),
+  ]
+  expect proposed(runs) == Proposal { moves: [0, 0, 15, 0], unsolved: [] }
+}
+
+test "so is one that would have been over before the run that it followed began" {
+  runs = [ran("update", 150m, 25m), ran("extract", 175m, 20m), ran("notices", 3h, 10m)]
+  expect proposed(runs) == Proposal { moves: [0, 0, 15, 0], unsolved: [] }
+}
+
+test "a run whose end wasn't seen is replayed as far as it was" {
+  roster = roster_of([ran("update", 1h, 5h), ran("extract", 2h, 5m)], [(0h, 150m), (20h, 21h)])
+  expect Proposal.of(roster, timetable_of(), 0s).moves == [0, 31, 0, 0]
 }
 
 test "a start that was missed because of another job gets room for its usual length" {
@@ -86,5 +107,30 @@ test "if the same nights are run again at the proposed times, only the unsolved 
         run => run.command != name or run.to <= extract.from or extract.to <= run.from
       )
     }
+  }
+}
+
+// A run starts this many times five minutes after 01:00, or else as soon as the one before it ends.
+data Drawn { job: Job, start: Step?, length: Step }
+type Job = update | extract | notices
+type Step = Int where 1 <= it <= 36
+type Night = List<Drawn> where it.size <= 6
+
+test "the timetable is never passed as it stands if its runs were seen to collide" (night: Night) {
+  var actual = List<Actual>()
+  for each in night {
+    from = each.start.map(start => 55m + start * 5m) else actual.last()?.to else 1h
+    actual.push(ran(each.job.name, from, each.length * 5m))
+  }
+
+  roster = roster_of(actual, [(0h, 24h)])
+  has_collided = overlaps.find(roster.runs, timetable_of()).any(overlap => {
+    overlap.is_certain
+      and roster.runs[overlap.first].due is not none
+      and roster.runs[overlap.second].due is not none
+  })
+
+  if has_collided {
+    expect Proposal.of(roster, timetable_of(), 0s) != Proposal { moves: [0, 0, 0, 0], unsolved: [] }
   }
 }
