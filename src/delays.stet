@@ -13,15 +13,26 @@ pub fn holdups(runs: [JobRun], timetable: Timetable) -> List<Size?> {
     if cause is some(earlier) { earlier < at }
   }
 
+  // Only a late run is held up.
+  claim every at, cause in result { cause is none or runs[at].lateness(timetable) is not none }
+
   // A late run was due more than the grace before it started, so before any of these causes ended.
   var late = List<(Moment, Size)>()
   for at, each in runs {
+    invariant every (_, position) in late {
+      position < at and runs[position].lateness(timetable) is not none
+    }
+
     if each.lateness(timetable) is not none { late.push((each.run.started, at)) }
   }
 
   late.sort()
   var causes = List<Size?>.filled(runs.size, none)
   for cause, ended in runs {
+    invariant causes.size == runs.size and every position, held in causes {
+      held is none or runs[position].lateness(timetable) is not none
+    }
+
     if not ended.run.is_end_seen { continue }
 
     for (_, at) in between(
@@ -29,6 +40,10 @@ pub fn holdups(runs: [JobRun], timetable: Timetable) -> List<Size?> {
       ended.run.last_seen() - processes.tick,
       ended.run.gone_by() + timetable.grace,
     ) {
+      invariant causes.size == runs.size and every position, held in causes {
+        held is none or runs[position].lateness(timetable) is not none
+      }
+
       waiting = runs[at]
       if at <= cause or waiting.run.first_look <= ended.run.last_look { continue }
       if causes[at] is some(other)

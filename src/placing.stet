@@ -11,12 +11,12 @@ pub data Lane { job: JobId, runs: Timeline, apart_from: List<JobId>, max_move: M
 
 pub type Timeline = List<Busy> where every at in 1..it.size { it[at - 1].from <= it[at].from }
 
-spec fn meet(a: Busy, a_move: Int, b: Busy, b_move: Int) -> Bool {
+pub spec fn meet(a: Busy, a_move: Int, b: Busy, b_move: Int) -> Bool {
   a.from + a_move * 60_000 < b.to + b_move * 60_000
     and b.from + b_move * 60_000 < a.to + a_move * 60_000
 }
 
-spec fn any_meet(a: [Busy], a_move: Int, b: [Busy], b_move: Int) -> Bool {
+pub spec fn any_meet(a: [Busy], a_move: Int, b: [Busy], b_move: Int) -> Bool {
   any i in 0..a.size {
     any j in 0..b.size { meet(a[i], a_move, b[j], b_move) }
   }

@@ -2,7 +2,7 @@
 import ./delays
 import ./durations
 import ./history { Run }
-import ./placing { Busy, Lane, Minutes, Placement }
+import ./placing { Busy, Lane, Minutes, Placement, Timeline, any_meet, meet }
 import ./roster { JobRun, Roster }
 import ./timetable { JobId, Timetable }
 import ./wording
@@ -14,15 +14,100 @@ pub data Proposal {
 
 // `margin` is added to the end of every run.
 pub fn Proposal.of(roster: Roster, timetable: Timetable, margin: Duration) -> Proposal {
-  var lanes = replay(roster, timetable, margin)
+  require every each in roster.runs { each.job < timetable.jobs.size }
+
+  // No job starts earlier, or later than it's allowed to.
+  claim result.moves.size == timetable.jobs.size
+  claim every job, move in result.moves { 0s <= move * 1m <= timetable.jobs[job].max_move }
+
+  // After the moves, no two replayed runs collide, unless their jobs are listed as unsolved.
+  claim if delays.holdups(roster.runs, timetable) returns holdups
+      and replay_runs(roster.runs, holdups, margin) returns times {
+    every i, a in roster.runs {
+      every j, b in roster.runs {
+        if i != j
+            and (timetable.keeps_apart(a.job, b.job) or holdups[i] == j)
+            and not result.lists(a.job, b.job)
+            and times[i] is some(a_time)
+            and times[j] is some(b_time) {
+          not meet(a_time, result.moves[a.job], b_time, result.moves[b.job])
+        }
+      }
+    }
+  }
+
+  // That can be said of punctual runs without the replay: one would have gone before the other
+  // began.
+  claim every i, a in roster.runs {
+    every j, b in roster.runs {
+      if i != j
+          and timetable.keeps_apart(a.job, b.job)
+          and not result.lists(a.job, b.job)
+          and is_punctual(a, timetable)
+          and is_punctual(b, timetable) {
+        result.puts_before(a, b, margin) or result.puts_before(b, a, margin)
+      }
+    }
+  }
+
+  holdups = delays.holdups(roster.runs, timetable)
+  times = replay_runs(roster.runs, holdups, margin)
+  lanes = lanes_of(roster, holdups, times, timetable, margin)
+  moves = find_moves(lanes, roster, timetable)
+  Proposal { unsolved: collisions(lanes, moves), moves }
+}
+
+spec fn Proposal.lists(self, a: JobId, b: JobId) -> Bool {
+  @unsolved.has((a, b)) or @unsolved.has((b, a))
+}
+
+spec fn is_punctual(each: JobRun, timetable: Timetable) -> Bool {
+  each.due is some(due) and each.run.started - due <= timetable.grace
+}
+
+spec fn Proposal.puts_before(self, a: JobRun, b: JobRun, margin: Duration) -> Bool {
+  end_of(a.run, a.run.started, margin).micros() + (@moves.get(a.job) else 0) * 60_000_000
+    <= b.run.started.micros() + (@moves.get(b.job) else 0) * 60_000_000
+}
+
+// When a run would have been over, from this start. One whose end wasn't seen was still alive at
+// its last look.
+spec fn end_of(run: Run, start: Moment, margin: Duration) -> Moment {
+  length = if run.is_end_seen {
+    run.ended_by - run.id.started
+  } else {
+    run.seen_until - run.id.started + 1ms
+  }
+
+  start + (length + margin)
+}
+
+spec fn are_by_job(lanes: [Lane], timetable: Timetable) -> Bool {
+  lanes.size == timetable.jobs.size and every job, lane in lanes {
+    lane.job == job and lane.max_move * 1m <= timetable.jobs[job].max_move
+  }
+}
+
+// Nothing here is trusted to avoid a collision, as `collisions` checks the moves afterward.
+fn find_moves(by_job: [Lane], roster: Roster, timetable: Timetable) -> List<Minutes> {
+  proved require are_by_job(by_job, timetable)
+  claim result.size == by_job.size
+  claim every job, move in result { move <= by_job[job].max_move }
 
   // A job that's placed first keeps its time, so the night's early jobs go first.
-  places = List.filled_by(lanes.size, job => place_in_night(job, roster, timetable) else 24h)
-  lanes.sort_by(lane => (lane.max_move > 0, places[lane.job]))
+  places = List.filled_by(by_job.size, job => place_in_night(job, roster, timetable) else 24h)
+  var lanes = by_job.sorted_by(lane => (lane.max_move > 0, places[lane.job]))
   var placed = placing.place(lanes)
 
   // If a job can't get out of the others' way, they may be able to get out of its way.
   for job in stuck_jobs(lanes, placed) {
+    invariant placed.size == lanes.size
+    invariant every at, lane in lanes {
+      lane.job < by_job.size
+        and lane.max_move == by_job[lane.job].max_move
+        and placed[at].move <= lane.max_move
+    }
+
     reordered = lanes.sorted_by(lane => lane.job != job)
     attempt = placing.place(reordered)
     if stuck_jobs(reordered, attempt).size < stuck_jobs(lanes, placed).size {
@@ -32,8 +117,7 @@ pub fn Proposal.of(roster: Roster, timetable: Timetable, margin: Duration) -> Pr
 
   var moves = List<Minutes>.filled(timetable.jobs.size, 0)
   for at, lane in lanes { moves[lane.job] = placed[at].move }
-
-  Proposal { moves, unsolved: collisions(lanes, moves) }
+  moves
 }
 
 fn stuck_jobs(lanes: [Lane], placed: [Placement]) -> List<JobId> {
@@ -46,27 +130,53 @@ fn stuck_jobs(lanes: [Lane], placed: [Placement]) -> List<JobId> {
 }
 
 fn collisions(lanes: [Lane], moves: [Minutes]) -> List<(JobId, JobId)> {
+  require moves.size == lanes.size
+  claim every a: JobId, b: JobId { result.has((a, b)) == still_collide(lanes, moves, a, b) }
+
   var pairs = List<(JobId, JobId)>()
-  for at, lane in lanes {
-    for other in lanes[..at] {
-      if lane.apart_from.has(other.job)
-          and placing.collide(lane.runs, moves[lane.job], other.runs, moves[other.job]) {
-        pairs.push((other.job, lane.job))
+  for job, lane in lanes {
+    invariant every a: JobId, b: JobId {
+      pairs.has((a, b)) == (b < job and still_collide(lanes, moves, a, b))
+    }
+
+    for other in 0..job {
+      invariant every a: JobId, b: JobId {
+        pairs.has((a, b))
+          == ((b < job or (b == job and a < other)) and still_collide(lanes, moves, a, b))
+      }
+
+      if lane.apart_from.has(other)
+          and placing.collide(lane.runs, moves[job], lanes[other].runs, moves[other]) {
+        pairs.push((other, job))
       }
     }
 
-    if runs_into_itself(lane) { pairs.push((lane.job, lane.job)) }
+    if runs_into_itself(lane.runs) { pairs.push((job, job)) }
   }
 
   pairs
 }
 
-fn runs_into_itself(lane: Lane) -> Bool {
-  for at in 1..lane.runs.size {
-    if lane.runs[at].from < lane.runs[at - 1].to { return true }
+spec fn still_collide(lanes: [Lane], moves: [Minutes], a: JobId, b: JobId) -> Bool {
+  if not (a <= b < lanes.size and lanes.size == moves.size) { return false }
+  if a == b { return runs_into_itself(lanes[a].runs) }
+  lanes[b].apart_from.has(a) and any_meet(lanes[b].runs, moves[b], lanes[a].runs, moves[a])
+}
+
+fn runs_into_itself(runs: Timeline) -> Bool {
+  claim result or are_apart(runs)
+
+  for at in 1..runs.size {
+    if runs[at].from < runs[at - 1].to { return true }
   }
 
   false
+}
+
+spec fn are_apart(runs: [Busy]) -> Bool {
+  every i in 0..runs.size {
+    every j in i + 1..runs.size { not meet(runs[i], 0, runs[j], 0) }
+  }
 }
 
 // Returns how long after noon the job is first due, or none if it has no slots on record.
@@ -77,8 +187,16 @@ pub fn place_in_night(job: JobId, roster: Roster, timetable: Timetable) -> Durat
 // Works out when each run would have been going, if no job that can move had been in its way. No
 // timetable can move an extra run, so that has no time.
 fn replay_runs(runs: [JobRun], holdups: [Size?], margin: Duration) -> List<Busy?> {
+  require holdups.size == runs.size
+  claim result.size == runs.size
+
+  claim every at, time in result { is_replay_of(at, time, runs, holdups, margin) }
+
   var times = List<Busy?>()
   for at, each in runs {
+    invariant times.size == at
+      and every earlier, time in times { is_replay_of(earlier, time, runs, holdups, margin) }
+
     due = each.due else {
       times.push(none)
       continue
@@ -89,7 +207,10 @@ fn replay_runs(runs: [JobRun], holdups: [Size?], margin: Duration) -> List<Busy?
     from_slot = busy(due, length)
     times.push(match holdups[at] {
       // A run that waited for its own job would wait as long again, since the two move together.
-      some(cause) if runs[cause].job == each.job => Busy { from: from_slot.from, to: as_it_ran.to }
+      some(cause) if runs[cause].job == each.job => Busy {
+        ..as_it_ran,
+        from: min(from_slot.from, as_it_ran.from),
+      }
 
       // The wait only goes away if the replay has what caused it. Otherwise nothing would be moved,
       // and the run would be as late again, and collide as it did.
@@ -101,41 +222,127 @@ fn replay_runs(runs: [JobRun], holdups: [Size?], margin: Duration) -> List<Busy?
   times
 }
 
-// Gathers the times at which each job would have been running.
-fn replay(roster: Roster, timetable: Timetable, margin: Duration) -> List<Lane> {
-  jobs = timetable.jobs.size
-  var runs = List.filled(jobs, List<Busy>())
-  var apart = List.filled_by(jobs, job => Set.of(timetable.jobs[job].apart_from))
+// A run is replayed whole, from its real start unless it waited for a run that's replayed too.
+spec fn is_replay_of(
+  at: Int,
+  replayed: Busy?,
+  runs: [JobRun],
+  holdups: [Size?],
+  margin: Duration,
+) -> Bool {
+  each = runs.get(at) else return false
+  due = each.due else return replayed is none
+  time = replayed else return false
+  if takes_in(time, each.run, each.run.started, margin) { return true }
 
-  holdups = delays.holdups(roster.runs, timetable)
-  for at, time in replay_runs(roster.runs, holdups, margin) {
-    job = roster.runs[at].job
-    runs[job].push(time else continue)
+  holdups.get(at) is some(some(cause))
+    and runs.get(cause)?.due is not none
+    and takes_in(time, each.run, due, margin)
+}
 
-    // The scheduler doesn't run these two together, whether or not the timetable says so.
-    if holdups[at] is some(cause) { apart[job].add(roster.runs[cause].job) }
-  }
+spec fn takes_in(time: Busy, run: Run, start: Moment, margin: Duration) -> Bool {
+  time.from * 1000 <= start.micros() and end_of(run, start, margin).micros() <= time.to * 1000
+}
 
-  // A run that never started because another was in its way would have taken the usual time.
-  usual = List.filled_by(
-    jobs,
-    job => durations.range_of(durations.scheduled_runs(roster.runs, job))?.median else 0s,
-  )
-  for at, obstacle in delays.obstacles(roster, timetable) {
-    miss = roster.misses[at]
-    if obstacle is not none {
-      runs[miss.job].push(busy(miss.due, max(usual[miss.job], 1s) + margin))
+// Gathers the times at which each job would have been running, and the jobs that it has to avoid.
+fn lanes_of(
+  roster: Roster,
+  holdups: [Size?],
+  times: [Busy?],
+  timetable: Timetable,
+  margin: Duration,
+) -> List<Lane> {
+  require holdups.size == roster.runs.size, times.size == roster.runs.size
+  claim are_by_job(result, timetable)
+  claim every job, lane in result { is_timeline_of(job, lane.runs, roster.runs, times) }
+  claim every i, a in roster.runs {
+    every j, b in roster.runs {
+      if a.job < result.size
+          and b.job < result.size
+          and (timetable.keeps_apart(a.job, b.job) or holdups[i] == j) {
+        result[a.job].apart_from.has(b.job) and result[b.job].apart_from.has(a.job)
+      }
     }
   }
 
-  List.filled_by(jobs, job => Lane {
+  jobs = List.filled_by(timetable.jobs.size, job => Size(job))
+  waits = pairs_that_waited(roster.runs, holdups)
+  missed = missed_runs(roster, timetable, margin)
+  jobs.map(job => Lane {
     job,
-    runs: runs[job].sorted_by(run => run.from),
-    apart_from: List
-      .filled_by(jobs, other => Size(other))
-      .filter(other => apart[job].has(other) or apart[other].has(job)),
+    runs: timeline_of(job, roster.runs, times, missed[job]),
+    apart_from: jobs.filter(
+      other => timetable.keeps_apart(job, other)
+        or waits.has((job, other))
+        or waits.has((other, job))
+    ),
     max_move: timetable.jobs[job].max_move / 1m,
   })
+}
+
+// The scheduler doesn't run these jobs together, whether or not the timetable says so.
+fn pairs_that_waited(runs: [JobRun], holdups: [Size?]) -> Set<(JobId, JobId)> {
+  require holdups.size == runs.size
+  claim every at, holdup in holdups {
+    if holdup is some(cause) {
+      cause < runs.size and result.has((runs[at].job, runs[cause].job))
+    }
+  }
+
+  var pairs = Set<(JobId, JobId)>()
+  for at, holdup in holdups {
+    if holdup is some(cause) { pairs.add((runs[at].job, runs[cause].job)) }
+  }
+
+  pairs
+}
+
+// A run that never started because another was in its way would have taken the usual time.
+fn missed_runs(roster: Roster, timetable: Timetable, margin: Duration) -> List<List<Busy>> {
+  usual = List.filled_by(
+    timetable.jobs.size,
+    job => durations.range_of(durations.scheduled_runs(roster.runs, job))?.median else 0s,
+  )
+
+  var by_job = List.filled(timetable.jobs.size, List<Busy>())
+  for at, obstacle in delays.obstacles(roster, timetable) {
+    miss = roster.misses[at]
+    if obstacle is not none {
+      by_job[miss.job].push(busy(miss.due, max(usual[miss.job], 1s) + margin))
+    }
+  }
+
+  by_job
+}
+
+fn timeline_of(job: JobId, runs: [JobRun], times: [Busy?], missed: [Busy]) -> Timeline {
+  require times.size == runs.size
+  claim is_timeline_of(job, result, runs, times)
+
+  var all = copy missed
+  for at, each in runs {
+    invariant is_timeline_of(job, all, runs[..at], times[..at])
+
+    if each.job == job and times[at] is some(time) { all.push(time) }
+  }
+
+  spec unsorted = all
+  all.sort_by(time => time.from)
+  proof permutation_all_pairs(all, unsorted, (a, b) => not meet(a, 0, b, 0))
+  all
+}
+
+// It has each of the job's runs, and so has an overlap if any two of those do.
+spec fn is_timeline_of(job: Int, timeline: [Busy], runs: [JobRun], times: [Busy?]) -> Bool {
+  times.size == runs.size and every i, a in runs {
+    if a.job == job and times[i] is some(time) {
+      timeline.has(time) and every j in 0..i {
+        if runs[j].job == job and times[j] is some(other) and meet(time, 0, other, 0) {
+          not are_apart(timeline)
+        }
+      }
+    }
+  }
 }
 
 // After a break in the watch, a run's latest possible end may be days off, which would rule out
@@ -145,5 +352,5 @@ fn length_of(run: Run) -> Duration {
 }
 
 fn busy(from: Moment, length: Duration) -> Busy {
-  Busy { from: from.ms(), to: (from + length).round_up(1ms).ms() }
+  Busy { from: from.ms(), to: (from + length).micros().ceil_div(1000) }
 }
