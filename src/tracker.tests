@@ -54,6 +54,14 @@ test "a pid that's used again doesn't continue the run" {
   expect tracker.see([process(200, 1, 200, 9s), process(201, 200, 200, 9s)]) == ""
 }
 
+test "a stranger doesn't join a run that has since been given its parent's or its group's number" {
+  var tracker = Tracker.new(scheduler, observer)
+  stranger = each(process(150, 200, 40, 2s), process(150, 1, 200, 2s))
+  for _ in 0..2 {
+    expect tracker.see([stranger, process(200, 100, 200, 9s)]) == "200 in 200"
+  }
+}
+
 test "a parent is placed before its child when the pids have wrapped around" {
   var tracker = Tracker.new(scheduler, observer)
   expect tracker.see([process(7, 900, 7, 2s), process(900, 100, 40, 2s)]) == "7 in 900, 900 in 900"

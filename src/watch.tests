@@ -61,6 +61,31 @@ test "a run is recorded until its last descendant ends, even after the scheduler
     == ["|0", "1 200[]", "3 200[]", "4 200[update]", "6 200[]", "7 200[]", "9 200[]", "10"]
 }
 
+test "every run that's alive is in the look, even one with no command of its own" {
+  Signals.after(2.5s, :term)
+  watch_while(() => {
+    start(200, 100, 200, "update")
+    start(201, 200, 200, "sort")
+    start(300, 100, 300, "")
+    start(400, 1, 400, "stranger")
+  })
+
+  expect recorded() == ["|0", "1 200[update,sort] 300[]", "2 200[] 300[]"]
+}
+
+test "a look that can't read /proc makes a break, and the run is still followed after it" {
+  Signals.after(5.5s, :term)
+  watch_while(() => {
+    start(200, 100, 200, "update")
+    start(201, 200, 200, "sort")
+    wait(1s)
+    Fs.list.answer_next(:failed(:other))
+    end(200)
+  })
+
+  expect recorded() == ["|0", "1 200[update,sort]", "|3 200[sort]", "5 200[]"]
+}
+
 test "a signal ends the watch, and the last look is saved" {
   Signals.after(5.5s, :term)
   watch_while(() => start(200, 100, 200, "update"))
