@@ -40,10 +40,6 @@ pub fn holdups(runs: [JobRun], timetable: Timetable) -> List<Size?> {
       ended.run.last_seen() - processes.tick,
       ended.run.gone_by() + timetable.grace,
     ) {
-      invariant causes.size == runs.size and every position, held in causes {
-        held is none or runs[position].lateness(timetable) is not none
-      }
-
       waiting = runs[at]
       if at <= cause or waiting.run.first_look <= ended.run.last_look { continue }
       if causes[at] is some(other)

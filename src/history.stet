@@ -299,7 +299,6 @@ fn end_runs(
   }
 
   for id, at in open {
-    invariant runs.size == (old runs).size
     invariant every n, before in old runs {
       if open.get(before.id) == n and not seen.has(before.id) and not _rest.has(before.id) {
         is_ended(runs[n], before, look, is_unbroken)

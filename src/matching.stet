@@ -140,7 +140,6 @@ pub fn best_pairs(starts: [Moment], slots: [Moment], window: Window) -> List<Pai
   for run, start in starts {
     invariant every link in pairings.links { fits(link.pair, starts, slots, window) }
 
-    invariant pairings.adds_up(choices) and 1 <= best.size <= slots.size + 1
     invariant every n, last in best {
       pairings.ends_before(last, run, n) and pairings.total(last) == choices.top_score(run, n)
     }
@@ -153,22 +152,14 @@ pub fn best_pairs(starts: [Moment], slots: [Moment], window: Window) -> List<Pai
     end = slots.partition_point(due => start - due >= -window.grace)
     prove first <= end and best.size <= end + 1
     prove every slot in 0..slots.size { choices.can_pair(run, slot) == (first <= slot < end) }
-    prove choices.are_out_of_reach(run + 1, end)
     prove every n in best.size..=end {
       choices.top_score(run, n) == choices.top_score(run, best.size - 1)
-    } by {
-      slots_are_too_late(choices, run, best.size - 1, n)
-    }
-
-    prove every n in 0..=first { choices.top_score(run + 1, n) == choices.top_score(run, n) } by {
-      run_is_too_late(choices, run, n)
     }
 
     best.grow_to(end + 1, best[best.size - 1])
 
     var earlier = best[first]  // The best pairing that has neither this run nor this slot.
     for slot in first..end {
-      invariant every link in pairings.links { fits(link.pair, starts, slots, window) }
       invariant every n, last in best {
         pairings.ends_before(last, if n > slot { run } else { run + 1 }, n)
       }

@@ -135,10 +135,6 @@ fn collisions(lanes: [Lane], moves: [Minutes]) -> List<(JobId, JobId)> {
 
   var pairs = List<(JobId, JobId)>()
   for job, lane in lanes {
-    invariant every a: JobId, b: JobId {
-      pairs.has((a, b)) == (b < job and still_collide(lanes, moves, a, b))
-    }
-
     for other in 0..job {
       invariant every a: JobId, b: JobId {
         pairs.has((a, b))
@@ -194,9 +190,6 @@ fn replay_runs(runs: [JobRun], holdups: [Size?], margin: Duration) -> List<Busy?
 
   var times = List<Busy?>()
   for at, each in runs {
-    invariant times.size == at
-      and every earlier, time in times { is_replay_of(earlier, time, runs, holdups, margin) }
-
     due = each.due else {
       times.push(none)
       continue

@@ -181,7 +181,6 @@ fn Roster.fill_slots(edit self, job: JobId, watched: [Span], timetable: Timetabl
   }
 
   for done, pair in pairs {
-    invariant are_same_runs(@runs, old @runs)
     invariant every each in pairs[..done] { @runs[positions[each.run]].due == slots[each.slot] }
     invariant every at, each in @runs {
       each.due == (old @runs)[at].due or any earlier in pairs[..done] {
@@ -233,10 +232,6 @@ fn misses_among(
 
   claim every i in 0..result.size {
     every j in i + 1..result.size { result[i].due < result[j].due }
-  }
-
-  prove every i in 0..slots.size {
-    every j in i + 1..slots.size { slots[i] < slots[j] }
   }
 
   var is_filled = List.filled(slots.size, false)

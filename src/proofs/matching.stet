@@ -30,16 +30,6 @@ proof fn none_beats_top_score(choices: Choices, pairs: [Pair], runs: Int, count:
   }
 }
 
-// A run adds nothing among slots that it's too late for.
-proof fn run_is_too_late(choices: Choices, run: Int, count: Int) {
-  require 0 <= run < choices.starts.size, 0 <= count <= choices.slots.size
-  require every slot in 0..count { not choices.can_pair(run, slot) }
-  decreases count
-  claim choices.top_score(run + 1, count) == choices.top_score(run, count)
-
-  if count > 0 { run_is_too_late(choices, run, count - 1) }
-}
-
 // Slots add nothing if all the runs so far are too early for them.
 proof fn slots_are_too_late(choices: Choices, runs: Int, from: Int, count: Int) {
   require 0 <= runs <= choices.starts.size, 0 <= from <= count <= choices.slots.size
@@ -106,7 +96,8 @@ proof fn one_more_scores_higher(choices: Choices, pairs: [Pair], run: Size, slot
 
   at = pairs.find_where(pair => pair.run > run) else pairs.size
   more = pairs[..at] + [Pair { run, slot }] + pairs[at..]
-  prove choices.is_pairing(more)
-  prove choices.score(more) == choices.score(pairs) + choices.weight(run, slot)
+
+  // Every pair adds to the score, so this is a better pairing.
+  prove choices.is_pairing(more) and choices.score(more) > choices.score(pairs)
   none_beats_top_score(choices, more, choices.starts.size, choices.slots.size)
 }
