@@ -83,25 +83,41 @@ passes on the code of a scheduler that has ended.
 
 ## What's proved
 
-- When a job's runs are paired with its slots, no run or slot is used twice, and each start is
-  within its slot's window. That the pairing is the likeliest one is only tested, and so are
-  listing the slots and telling which job a run is.
-- A process that's known to be in a run stays in it while it's alive, whatever becomes of its
-  launcher, and no dead process keeps a run going. Finding the descendants is only tested.
-- An overlap is certain exactly when the two runs share a look, and none of those is left out for
-  jobs that must be apart. Which looks a run was in, which jobs must be apart, and finding the
-  possible overlaps are only tested.
-- A start is only called missed if all of its window is in the watched time. Working out the
-  watched time, and that every miss is found, are only tested.
-- Given the times that each job would be running, a move is never negative or beyond `max_move`, and
-  a job that's placed as clear overlaps none of the earlier-placed jobs that it must be apart from.
-  Deriving those times from the journal, and listing the collisions that remain, are only tested.
-- The observer never stops or signals the scheduler or a job. The compiler checks that the program
-  has no call that sends a signal (package.stet), and never owns a child, which would be killed
-  when it's dropped. It's proved that a launched scheduler gets its own session, with no pipe to the
-  observer and no signal at its death. That the kernel then leaves it alone is only tested, by
-  interrupting, killing and failing a real observer.
+These follow the rules in NOTES.md. The proofs of the report and the proposal start from the
+journal's lines once they've been read, and end before the results are put into words.
 
-Everything else is only tested: reading /proc, the journal, the blame for delays, the durations and
-the wording. The scripts in test/ use real processes, signals and orphans, and three years of a
-journal, which takes about a second to read.
+1. **Slots.** No two runs of a job are given the same slot, no slot is both filled and missed, and
+   each start is within its slot's window. Of the pairings that keep a job's runs in the order of
+   their slots, none scores higher, and a start scores more if it's closer or on time. A slot isn't
+   missed while an extra run of its job began within its window, unless pairing them would break
+   that order. That a job's list of slots has no time twice is checked on every call. That it has
+   the right times is only tested, and so is telling which job a run is.
+2. **Lengths.** A process that's known to be in a run stays in it while it's alive, whatever becomes
+   of its launcher, and no dead process keeps a run going. No run that a line lists is lost, unless
+   it's no job's. A run lasts until the last line that lists it or an orphan that it has taken in,
+   by a clock that nobody sets. Finding the descendants, listing the members' runs in each look and
+   choosing the run that an orphan joins are only tested.
+3. **Overlaps.** An overlap is only called certain if one line of the journal lists both jobs, even
+   across a break or after a handover to an orphan. None that was seen is left out, for jobs that
+   must be apart. That a line's runs were alive at one instant, which jobs must be apart, the
+   possible overlaps and the overlaps' lengths are only tested.
+4. **Misses.** A start is only called missed if all of its window lies in a stretch of lines with no
+   break, that had a living scheduler until its last. The observer marks a break at a stall or a
+   change to the clock, and only leaves out a look that has the same runs as the one before. The
+   breaks at a failure, a restart or a lost line, and that every miss is found, are only tested.
+5. **Proposals.** No move is negative or beyond `max_move`. After the moves, two replayed runs that
+   must be apart don't overlap, unless their jobs are under "Collisions that would remain". That list
+   is worked out from the final moves on every call. Each run that has a slot is replayed whole,
+   with the margin, from its real start or, if it was held up, perhaps from its slot. So for runs
+   that started on time, this holds of their recorded times. It's only tested which runs were held
+   up and whether a move frees them, that room is left for missed starts, and that the search finds
+   small moves that work. Extra runs aren't replayed.
+6. **No harm.** The compiler checks that the program has no call that sends a signal (package.stet),
+   and never owns a child, which would be killed when it's dropped. It's proved that a launched
+   scheduler gets its own session, with no pipe to the observer and no signal at its death. That the
+   kernel then leaves it alone is only tested, by interrupting, killing and failing a real observer.
+
+Everything else is only tested: reading /proc, writing and reading the journal's text, `--since`, the
+blame for delays, the ranges of durations and the wording. Nothing proves that the program can't
+panic. The scripts in test/ use real processes, signals and orphans, and three years of a journal,
+which takes about a second to read. They use shell scripts in place of cron.
