@@ -91,7 +91,8 @@ journal's lines once they've been read, and end before the results are put into 
    their slots, none scores higher, and a start scores more if it's closer or on time. A slot isn't
    missed while an extra run of its job began within its window, unless pairing them would break
    that order. That a job's list of slots has no time twice is checked on every call. That it has
-   the right times is only tested, and so is telling which job a run is.
+   the right times is only tested, and so are telling which job a run is, and that the report has
+   every pair of the best pairing.
 2. **Lengths.** A process that's known to be in a run stays in it while it's alive, whatever becomes
    of its launcher, and no dead process keeps a run going. No run that a line lists is lost, unless
    it's no job's. A run lasts until the last line that lists it or an orphan that it has taken in,
