@@ -50,6 +50,23 @@ test "so is one that would have been over before the run that it followed began"
   expect proposed(runs) == Proposal { moves: [0, 0, 15, 0], unsolved: [] }
 }
 
+test "a run whose wait no move can end still collides where it did" {
+  fixed = with_max_move("update", "0s", with_max_move("extract", "0s"))
+  runs = [ran("update", 1h, 115m), ran("extract", 175m, 20m), ran("notices", 3h, 10m)]
+  expect proposed(runs, fixed) == Proposal { moves: [0, 0, 15, 0], unsolved: [(0, 1)] }
+}
+
+test "a move doesn't count if the run would spend it waiting for an extra run" {
+  runs = [
+    ran("update", 1h, 10m),
+    ran("update", 110m, 65m),
+    ran("extract", 175m, 20m),
+    ran("notices", 3h, 20m),
+  ]
+  expect proposed(runs, with_max_move("notices", "0s"))
+    == Proposal { moves: [0, 80, 0, 0], unsolved: [] }
+}
+
 test "a run whose end wasn't seen is replayed as far as it was" {
   roster = roster_of([ran("update", 1h, 5h), ran("extract", 2h, 5m)], [(0h, 150m), (20h, 21h)])
   expect Proposal.of(roster, timetable_of(), 0s).moves == [0, 31, 0, 0]
