@@ -151,3 +151,40 @@ test "the timetable is never passed as it stands if its runs were seen to collid
     expect Proposal.of(roster, timetable_of(), 0s) != Proposal { moves: [0, 0, 0, 0], unsolved: [] }
   }
 }
+
+// The extract is due while an update is going, and waits for it. That's the scheduled update, or
+// else an extra one. The notices wait for nothing.
+data Waiting { is_extra: Bool, wait: Step, extract: Step, notices: Step, max_moves: [Allowed; 3] }
+type Allowed = Int where 0 <= it <= 48
+
+// Plays the scheduler, with the timetable's times moved.
+fn Waiting.runs(self, moves: [Minutes]) -> List<Actual> {
+  update = ran("update", 1h + moves[0] * 1m, if @is_extra { 10m } else { 1h + @wait * 5m })
+  awaited = if @is_extra { ran("update", 110m, 10m + @wait * 5m) } else { update }
+  due = 2h + moves[1] * 1m
+  start = if awaited.from <= due < awaited.to { awaited.to } else { due }
+  [
+    update,
+    ran("extract", start, @extract * 5m),
+    ran("notices", 3h + moves[2] * 1m, @notices * 5m),
+    awaited,
+  ]
+}
+
+test "if a night with a wait is run again at the proposed times, only the unsolved pairs collide" (
+  night: Waiting,
+) {
+  var source = copy timetable_json
+  for job, name in ["update", "extract", "notices"] {
+    source = with_max_move(name, "{night.max_moves[job] * 5}m", source)
+  }
+
+  recorded = night.runs([0, 0, 0]).first_items(if night.is_extra { 4 } else { 3 })
+  proposal = Proposal.of(roster_of(recorded, [(0h, 12h)], source), timetable_of(source), 0s)
+  again = night.runs(proposal.moves)
+  for (a, b) in [(0, 1), (1, 2)] {
+    if again[a].from < again[b].to and again[b].from < again[a].to {
+      expect proposal.unsolved.has((a, b))
+    }
+  }
+}
