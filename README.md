@@ -109,10 +109,10 @@ journal's lines once they've been read, and end before the results are put into 
 5. **Proposals.** No move is negative or beyond `max_move`. After the moves, two replayed runs that
    must be apart don't overlap, unless their jobs are under "Collisions that would remain". That list
    is worked out from the final moves on every call. Each run that has a slot is replayed whole,
-   with the margin, from its real start or, if it was held up, perhaps from its slot. So for runs
-   that started on time, this holds of their recorded times. It's only tested which runs were held
-   up and whether a move frees them, that room is left for missed starts, and that the search finds
-   small moves that work. Extra runs aren't replayed.
+   with the margin, and with any wait that the moves are found not to end. For runs that started on
+   time, this holds of their recorded times. It's only tested which runs were held up and how long
+   they'd still wait, that room is left for missed starts, and that the search finds small moves
+   that work. Extra runs aren't replayed.
 6. **No harm.** The compiler checks that the program has no call that sends a signal (package.stet),
    and never owns a child, which would be killed when it's dropped. It's proved that a launched
    scheduler gets its own session, with no pipe to the observer and no signal at its death. That the

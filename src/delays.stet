@@ -54,10 +54,11 @@ pub fn holdups(runs: [JobRun], timetable: Timetable) -> List<Size?> {
   causes
 }
 
-// Of several runs that ended in time, the likeliest is one that it has to keep apart from, and then
-// the one that ended last.
-fn blame(ended: JobRun, waiting: JobRun, timetable: Timetable) -> (Bool, Moment) {
-  (timetable.keeps_apart(ended.job, waiting.job), ended.run.gone_by())
+// Of several runs that ended in time, the likeliest is one that it has to keep apart from, then one
+// that was going when it was due, and then the one that ended last.
+fn blame(ended: JobRun, waiting: JobRun, timetable: Timetable) -> (Bool, Bool, Moment) {
+  was_going = waiting.due is some(due) and ended.run.started <= due
+  (timetable.keeps_apart(ended.job, waiting.job), was_going, ended.run.gone_by())
 }
 
 // For each of the roster's misses, returns a run that was in its way at the time that it was due.

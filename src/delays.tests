@@ -38,6 +38,11 @@ test "of two runs that ended in time, the one that it must keep apart from is bl
   expect spread(runs) == [(0, [:late(2, 0)])]
 }
 
+test "of two that it must keep apart from, the one that was going when it was due is blamed" {
+  runs = [ran("update", 1h, 130m), ran("notices", 3h, 10m), ran("extract", 190m, 5m)]
+  expect spread(runs) == [(0, [:late(2, 0)])]
+}
+
 test "a scheduler may also wait for a job that needn't be kept apart" {
   runs = [
     ran("update", 1h, 5m),

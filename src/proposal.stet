@@ -36,6 +36,19 @@ pub fn Proposal.of(roster: Roster, timetable: Timetable, margin: Duration) -> Pr
     }
   }
 
+  // Nor do they at the times when they'd really start, with any waits that the moves don't end.
+  claim if delays.holdups(roster.runs, timetable) returns holdups
+      and shifts_after(result.moves, roster.runs, holdups) returns shifts {
+    every i, a in roster.runs {
+      every j, b in roster.runs {
+        if i != j and result.calls_clear(a, b, timetable) {
+          is_over_before(a, shifts[i], b, shifts[j], margin)
+            or is_over_before(b, shifts[j], a, shifts[i], margin)
+        }
+      }
+    }
+  }
+
   // That can be said of punctual runs without the replay: one would have gone before the other
   // began.
   claim every i, a in roster.runs {
@@ -51,10 +64,36 @@ pub fn Proposal.of(roster: Roster, timetable: Timetable, margin: Duration) -> Pr
   }
 
   holdups = delays.holdups(roster.runs, timetable)
-  times = replay_runs(roster.runs, holdups, margin)
-  lanes = lanes_of(roster, holdups, times, timetable, margin)
-  moves = find_moves(lanes, roster, timetable)
-  Proposal { unsolved: collisions(lanes, moves), moves }
+  hoped = replay_runs(roster.runs, holdups, margin)
+
+  // Which waits go away depends on the moves, so we search again if a run needs more room than it
+  // was given. Its room only grows, and the moves are limited, so this comes to an end.
+  var times = copy hoped
+  loop {
+    invariant are_within(hoped, times)
+
+    lanes = lanes_of(roster, holdups, times, timetable, margin)
+    moves = find_moves(lanes, roster, timetable)
+    shifts = shifts_after(moves, roster.runs, holdups)
+    wider = with_room_for(moves, shifts, times, roster.runs, margin)
+    if wider == times {
+      return Proposal { unsolved: collisions(lanes, moves), moves }
+    }
+
+    times = wider
+  }
+}
+
+spec fn Proposal.calls_clear(self, a: JobRun, b: JobRun, timetable: Timetable) -> Bool {
+  a.due is not none
+    and b.due is not none
+    and timetable.keeps_apart(a.job, b.job)
+    and not @lists(a.job, b.job)
+}
+
+spec fn is_over_before(a: JobRun, a_shift: Int, b: JobRun, b_shift: Int, margin: Duration) -> Bool {
+  end_of(a.run, a.run.started, margin).micros() + a_shift * 1000
+    <= b.run.started.micros() + b_shift * 1000
 }
 
 spec fn Proposal.lists(self, a: JobId, b: JobId) -> Bool {
@@ -199,12 +238,6 @@ fn replay_runs(runs: [JobRun], holdups: [Size?], margin: Duration) -> List<Busy?
     as_it_ran = busy(each.run.started, length)
     from_slot = busy(due, length)
     times.push(match holdups[at] {
-      // A run that waited for its own job would wait as long again, since the two move together.
-      some(cause) if runs[cause].job == each.job => Busy {
-        ..as_it_ran,
-        from: min(from_slot.from, as_it_ran.from),
-      }
-
       // The wait only goes away if the replay has what caused it. Otherwise nothing would be moved,
       // and the run would be as late again, and collide as it did.
       some(cause) if times[cause] is some(other) and other.from < from_slot.to => from_slot
@@ -235,6 +268,88 @@ spec fn is_replay_of(
 
 spec fn takes_in(time: Busy, run: Run, start: Moment, margin: Duration) -> Bool {
   time.from * 1000 <= start.micros() and end_of(run, start, margin).micros() <= time.to * 1000
+}
+
+// Works out how many milliseconds later each run would have started after the moves. That's
+// negative if it's spared a wait that's longer than its move.
+fn shifts_after(moves: [Minutes], runs: [JobRun], holdups: [Size?]) -> List<Int> {
+  require holdups.size == runs.size
+  claim result.size == runs.size
+
+  var shifts = List<Int>()
+  for at, each in runs {
+    due = each.due else {
+      shifts.push(0)
+      continue
+    }
+
+    move = moves[each.job] * 60_000
+    cause = holdups[at] else {
+      shifts.push(move)
+      continue
+    }
+
+    // It waits for the same run again, unless it's now due after that, or has been put before it.
+    ahead = runs[cause]
+    from_slot = busy(due, length_of(each.run))
+    is_after = ahead.run.gone_by().ms() + shifts[cause] <= from_slot.from + move
+
+    // A run that was held up itself had been in the queue since its slot.
+    is_put_before = ahead.due is some(slot) and {
+      queued = (if holdups[cause] is none { ahead.run.started } else { slot }).ms()
+      queued < from_slot.to and from_slot.to + move <= queued + moves[ahead.job] * 60_000
+    }
+
+    to_slot = from_slot.from + move - each.run.started.ms()
+    shifts.push(if is_after or is_put_before { to_slot } else { max(to_slot, shifts[cause]) })
+  }
+
+  shifts
+}
+
+// A run that would fall outside its time after the moves gets all from its slot to its end.
+fn with_room_for(
+  moves: [Minutes],
+  shifts: [Int],
+  times: [Busy?],
+  runs: [JobRun],
+  margin: Duration,
+) -> List<Busy?> {
+  require times.size == runs.size, shifts.size == runs.size
+  require every each in runs { each.job < moves.size }
+  claim are_within(times, result)
+  claim every at, each in runs {
+    if each.due is not none and times[at] is not none {
+      has_room(result[at], each.run, shifts[at] - moves[each.job] * 60_000, margin)
+    }
+  }
+
+  var wider = copy times
+  for at, each in runs {
+    (some(due), some(time)) = (each.due, times[at]) else continue
+    as_it_ran = busy(each.run.started, length_of(each.run) + margin)
+    offset = shifts[at] - moves[each.job] * 60_000
+    (from, to) = (as_it_ran.from + offset, as_it_ran.to + offset)
+    if from < time.from or to > time.to {
+      wider[at] = Busy { from: min(min(time.from, from), due.ms()), to: max(time.to, to) }
+    }
+  }
+
+  wider
+}
+
+spec fn has_room(room: Busy?, run: Run, offset: Int, margin: Duration) -> Bool {
+  time = room else return false
+  (time.from - offset) * 1000 <= run.started.micros()
+    and end_of(run, run.started, margin).micros() <= (time.to - offset) * 1000
+}
+
+spec fn are_within(times: [Busy?], wider: [Busy?]) -> Bool {
+  wider.size == times.size and every at, time in times {
+    if time is some(inner) {
+      wider[at] is some(outer) and outer.from <= inner.from and inner.to <= outer.to
+    }
+  }
 }
 
 // Gathers the times at which each job would have been running, and the jobs that it has to avoid.
