@@ -110,6 +110,7 @@ test "no process is put in another's run, and one that's seen with its parent is
   var living: List<Modeled> = [
     Modeled { entry: scheduler, run: none },
     Modeled { entry: process(60, 1, 40), run: none },
+    Modeled { entry: process(observer, 1, 40), run: none },
   ]
   for step in steps + [:look] {
     match step {
