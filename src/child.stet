@@ -1,6 +1,7 @@
 // A scheduler that this program has started.
 import error
 import exec
+import tasks
 import unix
 import ./processes { Pid, ProcessEntry, ProcessId }
 
@@ -10,6 +11,9 @@ pub type Child { handle: exec.ChildId, pub readonly entry: ProcessEntry }
 // detached and has its own session, so neither our end nor the terminal's signals reach it.
 pub fn Child.start(program: Setting, arguments: [Text]) -> Child {
   if Exec.adopt_orphans() is :failed(cause) { fail error.other("can't adopt orphans: {cause}") }
+
+  // Any child that we were started with has to be older than the scheduler, by the kernel's count.
+  _ = tasks.sleep(processes.tick)
 
   before = processes.uptime().round_down(processes.tick)
   options = exec.Start { output: :inherit, error: :inherit, group: :new_session }

@@ -105,7 +105,11 @@ fn Tracker.find_run(
 // only its descendants can be in that.
 fn Tracker.is_orphan(self, process: ProcessEntry, by_pid: Map<Int, ProcessEntry>) -> Bool {
   if process.id.started < @scheduler.id.started { return false }
-  if process.parent == @observer { return true }
+
+  // The observer may have children of its own, which its shell left in its session.
+  if process.parent == @observer {
+    return @scheduler.parent == @observer and by_pid.get(@observer)?.session != process.session
+  }
 
   is_pid_reused = not @is_scheduler_alive and by_pid.has(@scheduler.id.pid)
   process.session == @scheduler.id.pid

@@ -67,8 +67,16 @@ test "a parent is placed before its child when the pids have wrapped around" {
   expect tracker.see([process(7, 900, 7, 2s), process(900, 100, 40, 2s)]) == "7 in 900, 900 in 900"
 }
 
+const launched = process(100, observer, 100, 1s)
+
+test "the children that a launching observer was started with are no orphans, and nor are theirs" {
+  var tracker = Tracker.new(launched, observer)
+  own = [process(observer, 1, 40), process(51, observer, 51), process(200, observer, 40, 2s)]
+  expect tracker.see(own) == ""
+}
+
 test "adopted orphans of one unseen launcher make one run" {
-  var tracker = Tracker.new(scheduler, observer)
+  var tracker = Tracker.new(launched, observer)
   orphans = [process(201, observer, 200, 2s), process(202, observer, 200, 2s)]
   expect tracker.see(orphans) == "201 in orphan 201, 202 in orphan 201"
 }
