@@ -59,6 +59,15 @@ test "earlier nights can be left out" with scenarios {
   })
 }
 
+test "a run that's still going when the kept nights begin keeps its job" with scenarios {
+  with_office(() => {
+    runs = [ran("update", 1h, 26h), ran("extract", 26h, 20m)]
+    write_file("j/looks.jsonl", journal.encode(observe(runs, [(0h, 28h)])))
+    output = run_command("report {reading} --since 2027-01-05").stdout
+    expect output.contains("update and extract  certain") and not output.contains("no job's")
+  })
+}
+
 test "a damaged line is reported, and makes no start count as missed" with scenarios {
   with_office(() => {
     lines = journal.encode(observe([ran("update", 1h, 1m)]))
