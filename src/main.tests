@@ -68,6 +68,29 @@ test "a run that's still going when the kept nights begin keeps its job" with sc
   })
 }
 
+// A run that starts up to an hour either side of noon, and ends after it.
+data AtNoon { job: Job, start: Offset, length: u8 }
+type Job = update | extract | notices
+type Offset = Int where -60 <= it <= 60
+type RunsAtNoon = List<AtNoon> where it.size <= 5
+
+test "--since changes nothing that's said of the runs that it keeps" (drawn: RunsAtNoon)
+    with scenarios {
+  runs = drawn.sorted_by(each => each.start).map(each => {
+    from = 12h + each.start * 1m
+    Actual { command: each.job.name, from, to: max(from, 12h) + 1m + each.length * 30s }
+  })
+
+  with_tool(() => {
+    write_file("t.json", office.timetable_json)
+    write_file("j/looks.jsonl", journal.encode(observe(runs, [(11h, 14h)])))
+    whole = run_command("report {reading}").stdout
+    kept = run_command("report {reading} --since 2027-01-05").stdout
+    (_, some(findings)) = whole.cut_text("Overlaps") else panic("every report has them")
+    expect kept.ends_with(findings)
+  })
+}
+
 test "a damaged line is reported, and makes no start count as missed" with scenarios {
   with_office(() => {
     lines = journal.encode(observe([ran("update", 1h, 1m)]))
