@@ -26,7 +26,7 @@
 - A failed write doesn't stop the observer, which tries again at each look. A crash loses at most a minute of the watch. But `launch` doesn't start the scheduler if the journal can't be opened, or another observer has it.
 - A launched scheduler has its own session, and no input.
 - A late start is put down to a run that ended within the grace before it. Of several, we prefer one that it must keep apart from, then one that was going when it was due, then the last to end. A missed one is put down to a run that it must keep apart from, and that was alive when it was due.
-- `--since` leaves out the earlier lines, and the commands in them. So a run that was already going at that noon is known only by any later commands, and is usually listed as no job's.
+- `--since` leaves out what ended before that noon. A run that was still going is kept, under its own night, and is set beside the timetable as it is now.
 - Durations leave out extra runs, and runs whose end wasn't seen. Such an unfinished run is noted if it's already beyond the range.
 - A proposal moves all of a job's slots by the same whole number of minutes. Jobs are placed in the night's order, each with the smallest move that works, so it may miss a better arrangement. If a job can't get clear, we also try moving the others around it.
 - A proposal replays each run at its longest possible length, or as far as it was seen if its end wasn't. A run that was held up is kept apart from the job that it waited for, and replayed from its slot. But it keeps its late start if it waited for an extra run, or for one that began after it would have been over. If it would still wait after the moves, as it does for its own job, it takes up both the wait and the run. A start that was missed because of another run is given the job's median length.

@@ -82,14 +82,18 @@ fn read_timetable(file: Path) -> Timetable {
 // A crash can leave part of a line. That counts as a break in the watch, and the rest is still
 // good.
 fn read_history(folder: Path, since: time.Date?, local: zone.Zone) -> History {
-  var history = History.new(), damaged = 0
+  var history = History.new(), skipped = journal.Skipped.new(), damaged = 0
   io.reader(journal.file_in(folder)).each_line(line => {
-    match journal.decode(line) {
-      some(look) => {
-        is_too_early = since is some(first) and wording.night_of(look.at, local).is_before(first)
-        if not is_too_early { history.add(look) }
-      }
-      none => damaged += 1
+    var look = journal.decode(line) else {
+      damaged += 1
+      return
+    }
+
+    if since is some(first) and wording.night_of(look.at, local).is_before(first) {
+      skipped.add(look)
+    } else {
+      skipped.hand_on(edit look)
+      history.add(look)
     }
   })
 
