@@ -51,6 +51,11 @@ test "an untraced daemon belongs to the run of its job that it began in" {
   expect lives([ran("update", 1h, 1h), orphan("update", 70m, 5m)]) == [(1h, 2h)]
 }
 
+test "a daemon joins the run that it began in, though a later run of the job has come and gone" {
+  expect lives([ran("update", 1h, 50m), ran("update", 70m, 5m), orphan("update", 100m, 1h)])
+    == [(1h, 160m), (70m, 75m)]
+}
+
 test "an orphan is a run of its own if it's another job's, began later, or has a slot of its own" {
   expect lives([ran("update", 1h, 2h), orphan("extract", 2h, 2h)]) == [(1h, 3h), (2h, 4h)]
   expect lives([ran("update", 1h, 1h), orphan("update", 3h, 1h)]) == [(1h, 2h), (3h, 4h)]
