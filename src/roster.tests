@@ -62,6 +62,22 @@ test "an orphan is a run of its own if it's another job's, began later, or has a
   expect lives([orphan("update", 1h, 30h), orphan("update", 25h, 1h)]) == [(1h, 31h), (25h, 26h)]
 }
 
+type Launched = List<(u8, u8)> where it.size <= 6
+
+// The update isn't due again during any of these.
+test "a daemon that begins during any run of its job lengthens a run, and makes no new one" (
+  launched: Launched,
+  start: u8,
+) {
+  runs = launched.map(((from, length)) => ran("update", 1h + from * 1m, 1m + length * 1m))
+  daemon = orphan("update", 1h + start * 1m + 30s, 10h)
+  if runs.any(run => run.from <= daemon.from < run.to) {
+    found = roster_of(runs + [daemon], [(0h, 16h)]).runs
+    expect found.size == runs.size
+    expect found.count(each => each.run.gone_by() >= at(daemon.to)) == 1
+  }
+}
+
 type Tenth = Int where 0 <= it <= 72
 
 test "no slot is both filled and missed, or used twice, however the watch is broken" (
