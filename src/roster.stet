@@ -74,11 +74,11 @@ fn gather(history: History, timetable: Timetable) -> Roster {
   claim are_in_order(result.runs, timetable)
 
   var roster = Roster { runs: [], misses: [], strangers: [] }
-  var latest = Map<JobId, Size>()  // The position of each job's latest run.
+  var recent = List<Size>()  // The positions of the runs that could still leave an orphan.
   for done, run in history.runs {
     invariant roster.misses.is_empty() and every each in roster.runs { each.due is none }
     invariant are_in_order(roster.runs, timetable)
-    invariant every job, at in latest { at < roster.runs.size and roster.runs[at].job == job }
+    invariant every at in recent { at < roster.runs.size }
     invariant every each in roster.runs { is_made_of(each, history.runs, timetable) }
     invariant every each in roster.runs {
       every n in done..history.runs.size { each.run.first_look <= history.runs[n].first_look }
@@ -91,10 +91,11 @@ fn gather(history: History, timetable: Timetable) -> Roster {
       continue
     }
 
-    if latest.get(job) is some(at) and was_left_by(run, roster.runs[at], timetable) {
+    recent.retain(at => run.first_look - 1 <= roster.runs[at].run.last_look)
+    if recent.last_where(at => was_left_by(run, job, roster.runs[at], timetable)) is some(at) {
       roster.runs[at].run.take_in(run)
     } else {
-      latest[job] = roster.runs.size
+      recent.push(roster.runs.size)
       roster.runs.push(JobRun { job, run })
     }
   }
@@ -135,11 +136,11 @@ pub spec fn is_for(part: Run, each: JobRun, timetable: Timetable) -> Bool {
 // A daemon that moves to a new session between two looks can't be traced to its launcher. But if it
 // runs a job's command, and began during a run of that job, it's taken to be that run's. That isn't
 // so once the job is due again, since it may then be the next run, piling up on this one.
-fn was_left_by(run: Run, host: JobRun, timetable: Timetable) -> Bool {
+fn was_left_by(run: Run, job: JobId, host: JobRun, timetable: Timetable) -> Bool {
   run.is_orphan
+    and host.job == job
     and run.id.boot == host.run.id.boot
     and host.run.id.started <= run.id.started <= host.run.ended_by
-    and run.first_look - 1 <= host.run.last_look
     and timetable.slots(
       host.job,
       host.run.started + timetable.grace + 1us,
