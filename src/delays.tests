@@ -53,6 +53,17 @@ test "a scheduler may also wait for a job that needn't be kept apart" {
   expect spread(runs) == [(1, [:late(2, 1)])]
 }
 
+fn with_poll(schedule: Str) -> Text {
+  poll = `{"name": "poll", "schedule": "WHEN", "commands": ["poll"]},`.replace("WHEN", schedule)
+  office.timetable_json.replace(`{"name": "backup"`, poll + `{"name": "backup"`)
+}
+
+test "an unrelated job that was only due long into the wait isn't blamed for it" {
+  source = with_poll("40 2 * * *")
+  runs = roster_of([ran("poll", 160m, 30s), ran("extract", 161m, 50m)], source: source).runs
+  expect holdups(runs, timetable_of(source)) == [none, none]
+}
+
 test "a run whose end wasn't seen isn't blamed" {
   runs = [ran("update", 1h, 79m), ran("extract", 140m, 5m), punctual_notices]
   expect holdups(roster_of(runs, [(0h, 110m), (141m, 12h)]).runs, timetable_of())
