@@ -64,6 +64,25 @@ test "an unrelated job that was only due long into the wait isn't blamed for it"
   expect holdups(runs, timetable_of(source)) == [none, none]
 }
 
+type Period = Int where 3 <= it <= 30
+type Wait = Int where 5 <= it <= 50
+
+type Gap = Int where 0 <= it <= 4
+
+// The notices start late, a few minutes after the update has ended. They needn't be apart from it.
+test "a short, frequent job that holds nothing up changes no blame" (
+  period: Period,
+  wait: Wait,
+  gap: Gap,
+) {
+  source = with_poll("*/{period} 3 * * *")
+  night = [ran("update", 1h, 2h + (wait - gap) * 1m), ran("notices", 3h + wait * 1m, 5m)]
+  polls = List.filled_by(59 / period + 1, n => ran("poll", 3h + n * period * 1m, 30s))
+  runs = roster_of(night + polls, [(0h, 5h)], source).runs
+  blamed = holdups(runs, timetable_of(source)).filter_map(cause => cause.map(at => runs[at].job))
+  expect blamed == if gap <= 2 { [0] } else { [] }
+}
+
 test "a run whose end wasn't seen isn't blamed" {
   runs = [ran("update", 1h, 79m), ran("extract", 140m, 5m), punctual_notices]
   expect holdups(roster_of(runs, [(0h, 110m), (141m, 12h)]).runs, timetable_of())
