@@ -25,7 +25,7 @@
 - A slot that was watched until it was late, but not for all of its window, is shown as "no start seen". One that wasn't watched that long isn't shown.
 - A failed write doesn't stop the observer, which tries again at each look. A crash loses at most a minute of the watch. But `launch` doesn't start the scheduler if the journal can't be opened, or another observer has it.
 - A launched scheduler has its own session, and no input.
-- A late start is put down to a run that ended within the grace before it. Of several, we prefer one that it must keep apart from, then one that was going when it was due, then the last to end. A missed one is put down to a run that it must keep apart from, and that was alive when it was due.
+- A late start is put down to a run that ended within the grace before it. That run has to be one that it must keep apart from, or else one that was due or going at its slot, or that waited behind such a run. We prefer them in that order, and then the last to end. A missed one is put down to a run that it must keep apart from, and that was alive when it was due.
 - `--since` leaves out what ended before that noon. A run that was still going is kept, under its own night, and is set beside the timetable as it is now.
 - Durations leave out extra runs, and runs whose end wasn't seen. Such an unfinished run is noted if it's already beyond the range.
 - A proposal moves all of a job's slots by the same whole number of minutes. Jobs are placed in the night's order, each with the smallest move that works, so it may miss a better arrangement. If a job can't get clear, we also try moving the others around it.

@@ -5,7 +5,7 @@ import ./roster { JobRun, Roster }
 import ./timetable { Timetable }
 
 // For each of the roster's runs, returns the position of the run that held it up, if one did. That
-// run was still going when this one was due, and ended just before it started.
+// run ended after this one was due, and just before it started.
 pub fn holdups(runs: [JobRun], timetable: Timetable) -> List<Size?> {
   // Following the causes always leads back to a run that has none.
   claim result.size == runs.size
@@ -28,12 +28,19 @@ pub fn holdups(runs: [JobRun], timetable: Timetable) -> List<Size?> {
 
   late.sort()
   var causes = List<Size?>.filled(runs.size, none)
+
+  // For each run, the earliest time at which it, or any run that it waited behind, was due or
+  // going.
+  var ahead_since = runs.map(each => min(each.due else each.run.started, each.run.started))
   for cause, ended in runs {
     invariant causes.size == runs.size and every position, held in causes {
       held is none or runs[position].lateness(timetable) is not none
     }
 
     if not ended.run.is_end_seen { continue }
+    if causes[cause] is some(earlier) {
+      ahead_since[cause] = min(ahead_since[cause], ahead_since[earlier])
+    }
 
     for (_, at) in between(
       late,
@@ -42,8 +49,11 @@ pub fn holdups(runs: [JobRun], timetable: Timetable) -> List<Size?> {
     ) {
       waiting = runs[at]
       if at <= cause or waiting.run.first_look <= ended.run.last_look { continue }
+
+      blame = Blame.of(ended, ahead_since[cause], waiting, timetable)
+      if not blame.is_kept_apart and not blame.explains_wait { continue }
       if causes[at] is some(other)
-          and blame(runs[other], waiting, timetable) > blame(ended, waiting, timetable) {
+          and Blame.of(runs[other], ahead_since[other], waiting, timetable) > blame {
         continue
       }
 
@@ -55,10 +65,17 @@ pub fn holdups(runs: [JobRun], timetable: Timetable) -> List<Size?> {
 }
 
 // Of several runs that ended in time, the likeliest is one that it has to keep apart from, then one
-// that was going when it was due, and then the one that ended last.
-fn blame(ended: JobRun, waiting: JobRun, timetable: Timetable) -> (Bool, Bool, Moment) {
-  was_going = waiting.due is some(due) and ended.run.started <= due
-  (timetable.keeps_apart(ended.job, waiting.job), was_going, ended.run.gone_by())
+// that explains all of its wait, and then the one that ended last. One that's neither isn't blamed.
+data Blame { is_kept_apart: Bool, explains_wait: Bool, ended: Moment }
+
+Blame is Ordered
+
+fn Blame.of(ended: JobRun, ahead_since: Moment, waiting: JobRun, timetable: Timetable) -> Blame {
+  Blame {
+    is_kept_apart: timetable.keeps_apart(ended.job, waiting.job),
+    explains_wait: waiting.due is some(due) and ahead_since <= due,
+    ended: ended.run.gone_by(),
+  }
 }
 
 // For each of the roster's misses, returns a run that was in its way at the time that it was due.

@@ -53,6 +53,12 @@ test "a scheduler may also wait for a job that needn't be kept apart" {
   expect spread(runs) == [(1, [:late(2, 1)])]
 }
 
+test "an unrelated run that was due later is blamed if it came from the same queue" {
+  runs = [ran("backup", 70m, 2h), ran("notices", 190m, 10m), ran("update", 200m, 5m)]
+  source = office.timetable_json.replace("0 1 * * *", "0 2 * * *")
+  expect holdups(roster_of(runs, source: source).runs, timetable_of(source)) == [none, 0, 1]
+}
+
 fn with_poll(schedule: Str) -> Text {
   poll = `{"name": "poll", "schedule": "WHEN", "commands": ["poll"]},`.replace("WHEN", schedule)
   office.timetable_json.replace(`{"name": "backup"`, poll + `{"name": "backup"`)
