@@ -28,6 +28,16 @@ test "the longest phrase and the first clear command decide" {
   expect job_of(["flock /run/update extract"]) == "none"
 }
 
+fn with_commands(a: Str, b: Str) -> Text {
+  office.replace(`["update"]`, "[\"{a}\"]").replace("extract --census", b)
+}
+
+test "of two scripts with one name, the one whose folder is given is told from the other" {
+  timetable = parse_in_helsinki(with_commands("update", "census/update"))
+  expect timetable.identify(["/opt/census/update"]) == 2
+  expect timetable.identify(["/opt/update"]) == 0
+}
+
 test "keeping apart goes both ways, and a job is kept apart from itself" {
   timetable = parse_in_helsinki(office)
   expect timetable.keeps_apart(0, 1) and timetable.keeps_apart(1, 0) and timetable.keeps_apart(2, 2)
