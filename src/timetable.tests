@@ -38,6 +38,16 @@ test "of two scripts with one name, the one whose folder is given is told from t
   expect timetable.identify(["/opt/update"]) == 0
 }
 
+test "each job of a timetable that's accepted is known by its own command" {
+  words = ["run", "a/run", "/a/run", "b/a/run"]
+  phrases = words.flat_map(word => ["{word}", "{word} -x", "sh {word}", "/bin/sh {word}"])
+  (a, b) = (each(0..phrases.size), each(0..phrases.size))
+  if a != b {
+    timetable = parse_in_helsinki(with_commands(phrases[a], phrases[b]))
+    expect timetable.identify([phrases[a]]) == 0 and timetable.identify([phrases[b]]) == 2
+  }
+}
+
 test "keeping apart goes both ways, and a job is kept apart from itself" {
   timetable = parse_in_helsinki(office)
   expect timetable.keeps_apart(0, 1) and timetable.keeps_apart(1, 0) and timetable.keeps_apart(2, 2)
