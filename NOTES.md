@@ -17,7 +17,7 @@
 
 ## Other rules
 - A night runs from noon to noon, and has its evening's date.
-- A run's job is decided by the first of its commands that points to one job. The longest phrase wins, and a tie decides nothing.
+- A run's job is decided by the first of its commands that points to one job. The phrase with the most words wins, `census/update` wins over `update`, and a tie decides nothing.
 - A job's runs take its slots in order. A punctual start counts for much more than a late one, and a closer one for more than a farther one. A run that's left over is an extra run.
 - An orphan with no known launcher joins the latest of its job's runs that it began during, if the job hasn't come due since. Otherwise it's a run of its own.
 - The watch is broken by a restart, a failed write, a damaged line, a look that's over 5 s late, or a change of over 1 s to the clock. Starts aren't watched once the scheduler has gone.

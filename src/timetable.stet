@@ -105,17 +105,30 @@ pub fn Timetable.identify(self, commands: [Text]) -> JobId? {
   claim if result is some(job) { job < @jobs.size }
 
   for command in commands {
-    words = words_of(command)
-    sizes = @jobs.map(job => job.longest_phrase_in(words))
-    longest = sizes.max() else return none
-    if longest > 0 and sizes.count(size => size == longest) == 1 { return sizes.find(longest) }
+    if @job_named_in(words_of(command)) is some(job) { return job }
   }
 
   none
 }
 
-fn Job.longest_phrase_in(self, words: [Text]) -> Int {
-  @phrases.filter(phrase => has_phrase(words, phrase)).map(phrase => phrase.size).max() else 0
+// The longest phrase decides, unless there's a tie between jobs.
+fn Timetable.job_named_in(self, words: [Text]) -> JobId? {
+  var found = List<(JobId, Phrase)>()
+  for job, entry in @jobs {
+    for phrase in entry.phrases {
+      if has_phrase(words, phrase) { found.push((job, phrase)) }
+    }
+  }
+
+  best = found.filter(((_, phrase)) => not found.any(((_, other)) => is_longer(other, phrase)))
+  is_named = List.filled_by(@jobs.size, job => best.any(((owner, _)) => owner == job))
+  if is_named.count(named => named) == 1 { is_named.find(true) } else { none }
+}
+
+// A phrase is longer if it has more words, or has the same ones with more of their folders.
+fn is_longer(phrase: [Text], other: [Text]) -> Bool {
+  phrase.size > other.size
+    or (phrase.size == other.size and phrase != other and is_spelled(phrase, other))
 }
 
 fn has_phrase(words: [Text], phrase: [Text]) -> Bool {
