@@ -1,3 +1,4 @@
+import zone
 import ./office { Actual, observe, ran, timetable_json, timetable_of }
 
 fn advice_for(runs: [Actual], source: Str = timetable_json) -> List<Text> {
@@ -16,6 +17,30 @@ test "a move past midnight says so" {
   evening = timetable_json.replace("0 1 *", "0 22 *").replace("0 2 *", "0 23 *")
   lines = advice_for([ran("update", 22h, 150m), ran("extract", 23h, 10m)], evening)
   expect lines.has("extract 1h30m later 23:00 -> 00:30 the next day")
+}
+
+// Returns the times that are given for the extract, which overlaps the update by 20m at `slot` on
+// that day.
+fn new_times(schedule: Str, slot: Duration, day: Int) -> Text {
+  helsinki = zone.parse_posix("EET-2EEST,M3.5.0/3,M10.5.0/4") else panic("it's a valid rule")
+  fixed = timetable_json.replace(`"0 1 * * *"`, `"0 1 * * *", "max_move": "0s"`)
+  jobs = Timetable { ..timetable_of(fixed.replace("0 2 * * *", schedule)), zone: helsinki }
+  midnight = helsinki.start_of_day(helsinki.to_local(office.at(day * 24h)).date) - office.at(0s)
+  runs = [ran("update", midnight + 1h, slot - 40m), ran("extract", midnight + slot, 5m)]
+  history = office.history_of(observe(runs, [(midnight, midnight + 30h)]))
+  row = write(history, jobs, 0s).lines().first_where(line => line.starts_with("  extract"))
+  row?.cut_text("later").1?.trim() else ""
+}
+
+// Helsinki's clocks go from 03:00 to 04:00 on day 82, 28 March 2027.
+test "the night when the clocks go forward adds no time to a job's" {
+  expect new_times("30 3 * * *", 210m, 81) == "03:30 -> 03:50"
+}
+
+test "each of a job's times is given, even one that wasn't watched" {
+  twice = timetable_json.replace("0 2 *", "0 2,14 *")
+  history = office.history_of(observe([ran("update", 1h, 80m), ran("extract", 2h, 5m)]))
+  expect write(history, timetable_of(twice), 0s).contains("02:00 -> 02:20, 14:00 -> 14:20\n")
 }
 
 test "what the proposal doesn't solve is listed" {
