@@ -37,6 +37,12 @@ test "the night when the clocks go forward adds no time to a job's" {
   expect new_times("30 3 * * *", 210m, 81) == "03:30 -> 03:50"
 }
 
+test "the times that are given are the schedule's, whatever the season" {
+  hour = each(3..24).zero_pad(2)
+  expect new_times("30 2,{hour} * * *", 150m, each(0, 81, 180, 298))
+    == "02:30 -> 02:50, {hour}:30 -> {hour}:50"
+}
+
 test "each of a job's times is given, even one that wasn't watched" {
   twice = timetable_json.replace("0 2 *", "0 2,14 *")
   history = office.history_of(observe([ran("update", 1h, 80m), ran("extract", 2h, 5m)]))
