@@ -39,16 +39,13 @@ fn Advice.new_times(self) -> Text {
 }
 
 fn Advice.changes_of_time(self, job: JobId) -> Text {
-  var changes = Set<Text>()
-  for due in @roster.slots_of(job) {
-    // The schedule is changed by the clock, so a night on which the clock changed isn't special.
-    before = @timetable.zone.to_local(due).time
+  changes = @timetable.jobs[job].times_of_day().map(before => {
     after = before.plus(@move(job))
-    day = if after.ms_since_midnight() <= before.ms_since_midnight() { " the next day" } else { "" }
-    changes.add("{wording.hour_and_minute(before)} -> {wording.hour_and_minute(after)}{day}")
-  }
+    day = if after <= before { " the next day" } else { "" }
+    "{wording.hour_and_minute(before)} -> {wording.hour_and_minute(after)}{day}"
+  })
 
-  changes.keys().sorted().join(", ")
+  changes.join(", ")
 }
 
 fn Advice.unsolved(self) -> Text {

@@ -155,6 +155,19 @@ fn words_of(command: Str) -> List<Text> {
   command.split_in(separators).filter(word => not word.is_empty()).map(word => copy word)
 }
 
+// Lists the times of day in a job's schedule, in order. They're the same on each of its days, and
+// UTC has no day on which the clocks change.
+pub fn Job.times_of_day(self) -> List<time.TimeOfDay> {
+  utc = zone.Zone.new_utc()
+  var times = List<time.TimeOfDay>(), after = Moment.epoch() - 1us
+  while @schedule.next(utc, after) is some(due) and not times.has(time.time_of_day(due)) {
+    times.push(time.time_of_day(due))
+    after = due
+  }
+
+  times
+}
+
 // Lists the times at which a job is due, from `from` to `to` inclusive.
 pub fn Timetable.slots(self, job: JobId, from: Moment, to: Moment) -> List<Moment> {
   var slots = List<Moment>(), after = from - 1us
