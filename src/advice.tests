@@ -49,6 +49,16 @@ test "each of a job's times is given, even one that wasn't watched" {
   expect write(history, timetable_of(twice), 0s).contains("02:00 -> 02:20, 14:00 -> 14:20\n")
 }
 
+fn advice_until(end: Duration, runs: [Actual]) -> Text {
+  write(office.history_of(observe(runs, [(0h, end)])), timetable_of(), 0s)
+}
+
+test "a time that only clears what was seen of an unfinished run comes with a warning" {
+  advice = advice_until(150m, [ran("update", 1h, 5h), ran("extract", 2h, 10m)])
+  expect advice.contains("02:00 -> 02:31")
+  expect advice.contains("update may need more room, as an unfinished run took at least 1h30m")
+}
+
 test "what the proposal doesn't solve is listed" {
   fixed = timetable_json.replace(`"0 1 * * *"`, `"0 1 * * *", "max_move": "0s"`)
   lines = advice_for(
