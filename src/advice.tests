@@ -1,3 +1,4 @@
+import time
 import zone
 import ./office { Actual, observe, ran, timetable_json, timetable_of }
 
@@ -57,6 +58,18 @@ test "a time that only clears what was seen of an unfinished run comes with a wa
   advice = advice_until(150m, [ran("update", 1h, 5h), ran("extract", 2h, 10m)])
   expect advice.contains("02:00 -> 02:31")
   expect advice.contains("update may need more room, as an unfinished run took at least 1h30m")
+}
+
+test "wherever the watch ends, a proposal either clears the real run or warns that it may not" {
+  (length, end) = (each(1..=12) * 20m, 2h + each(0..12) * 20m)
+  advice = advice_until(end, [ran("update", 1h, length), ran("extract", 2h, 10m)])
+  is_end_seen = 1h + length <= end
+  expect advice.contains("update may need more room") == not is_end_seen
+  if is_end_seen and length > 1h {
+    expect advice.contains(
+      "02:00 -> {wording.hour_and_minute(time.time_of_day(office.at(1h + length)))}"
+    )
+  }
 }
 
 test "what the proposal doesn't solve is listed" {
