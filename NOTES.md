@@ -27,7 +27,7 @@
 - A launched scheduler has its own session, and no input.
 - A late start is put down to a run that ended within the grace before it. That run has to be one that it must keep apart from, or else one that was due or going at its slot, or that waited behind such a run. We prefer them in that order, and then the last to end. A missed one is put down to a run that it must keep apart from, and that was alive when it was due.
 - `--since` leaves out what ended before that noon. A run that was still going is kept, under its own night, and is set beside the timetable as it is now.
-- Durations leave out extra runs, and runs whose end wasn't seen. Such an unfinished run is noted if it's already beyond the range.
+- Durations leave out extra runs, and runs whose end wasn't seen. The report and the proposal note such an unfinished run if it's already beyond the range.
 - A proposal moves all of a job's slots by the same whole number of minutes. Jobs are placed in the night's order, each with the smallest move that works, so it may miss a better arrangement. If a job can't get clear, we also try moving the others around it.
 - A proposal replays each run at its longest possible length, or as far as it was seen if its end wasn't. A run that was held up is kept apart from the job that it waited for, and replayed from its slot. But it keeps its late start if it waited for an extra run, or for one that began after it would have been over. If it would still wait after the moves, as it does for its own job, it takes up both the wait and the run. A start that was missed because of another run is given the job's median length.
 - The collisions that would remain are listed in the timetable's order.

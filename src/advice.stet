@@ -1,4 +1,5 @@
 // Writes a proposal for the operator.
+import ./durations
 import ./history { History }
 import ./overlaps
 import ./proposal { Proposal, place_in_night }
@@ -13,7 +14,7 @@ pub fn write(history: History, timetable: Timetable, margin: Duration) -> Text {
   proposal = Proposal.of(roster, timetable, margin)
   advice = Advice { timetable, roster, proposal }
   var sections: List<Text> = [advice.new_times(), advice.unsolved()]
-  warnings = advice.changes_of_order() + advice.extra_runs()
+  warnings = advice.changes_of_order() + advice.unfinished_runs() + advice.extra_runs()
   if not warnings.is_empty() {
     sections.push(section("Before you change the timetable", warnings))
   }
@@ -72,6 +73,20 @@ fn Advice.changes_of_order(self) -> List<List<Text>> {
         rows.push(["{@name(a)} would start after {@name(b)}, and no longer before it"])
       }
     }
+  }
+
+  rows
+}
+
+// Such a run is only replayed as far as it was seen, and no other night shows how long it may take.
+fn Advice.unfinished_runs(self) -> List<List<Text>> {
+  var rows = List<List<Text>>()
+  for job in 0..@timetable.jobs.size {
+    runs = durations.scheduled_runs(@roster.runs, job)
+    so_far = durations.unfinished_beyond(runs, durations.range_of(runs)) else continue
+    rows.push([
+      "{@name(job)} may need more room, as an unfinished run took at least {length(so_far)}",
+    ])
   }
 
   rows
