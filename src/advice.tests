@@ -14,6 +14,14 @@ test "a move that changes the order of two jobs comes with a warning" {
   expect lines.has("extract would start after notices, and no longer before it")
 }
 
+test "so does one that only changes the order at a job's second time of the night" {
+  twice = timetable_json.replace("0 2 *", "0 2,14 *")
+  lines =
+    advice_for([ran("update", 1h, 80m), ran("extract", 2h, 10m), ran("extract", 14h, 10m)], twice)
+  expect lines.has("update 1h10m later 01:00 -> 02:10")
+  expect lines.has("update would start after extract, and no longer before it")
+}
+
 test "a move past midnight says so" {
   evening = timetable_json.replace("0 1 *", "0 22 *").replace("0 2 *", "0 23 *")
   lines = advice_for([ran("update", 22h, 150m), ran("extract", 23h, 10m)], evening)
