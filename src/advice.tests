@@ -22,6 +22,19 @@ test "so does one that only changes the order at a job's second time of the nigh
   expect lines.has("update would start after extract, and no longer before it")
 }
 
+test "the warning comes if and only if the order changes, at any time of day" {
+  (hour, length) = (each(0..24), each(110m, 3h))
+  source = timetable_json
+    .replace(`"0 1 *`, "\"00 {hour} *")
+    .replace(`"0 2 *`, "\"00 {(hour + 1) % 24} *")
+    .replace(`"0 3 * * *"`, "\"00 {(hour + 2) % 24} * * *\", \"max_move\": \"0s\"")
+    .replace(`"name": "update",`, `"name": "update", "max_move": "0s",`)
+  from = hour * 1h
+  runs = [ran("update", from, length), ran("extract", from + 1h, 5m), ran("notices", from + 2h, 5m)]
+  expect advice_for(runs, source).has("extract would start after notices, and no longer before it")
+    == (length > 2h)
+}
+
 test "a move past midnight says so" {
   evening = timetable_json.replace("0 1 *", "0 22 *").replace("0 2 *", "0 23 *")
   lines = advice_for([ran("update", 22h, 150m), ran("extract", 23h, 10m)], evening)
