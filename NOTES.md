@@ -4,7 +4,7 @@
 - **Do any jobs take less than the time between looks?** We sample /proc, so such a run may never be seen, and its slot is then reported as missed. Catching every one would need the kernel's process events, and more privilege.
 - **Does any crontab line end in `&`, where cron can't be started by `launch`?** `attach` usually can't trace such a job, so its slot is reported as missed. We don't guess from commands alone, as that would record other people's processes, and count a run by hand as the scheduler's.
 - **Do jobs wait for each other inside their runs, as with `flock`?** A waiting job is alive, so that's reported as an overlap, and not as a late start.
-- **Does one job need another's output?** The spec only speaks of collisions. A proposal may change two jobs' order, and warns if they're jobs that are kept apart.
+- **Does one job need another's output?** The spec only speaks of collisions. A proposal may change two jobs' order, and warns if they're jobs that are kept apart. That goes by the times of day, even for jobs that are due on different days.
 - **Is each job its own child of the scheduler?** We take it to be. A script that runs several jobs is one run of the first, and a scheduler's long-lived worker is one endless run.
 
 ## Rules that must always hold

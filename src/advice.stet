@@ -1,8 +1,9 @@
 // Writes a proposal for the operator.
+import time
 import ./durations
 import ./history { History }
 import ./overlaps
-import ./proposal { Proposal, place_in_night }
+import ./proposal { Proposal }
 import ./roster { Roster }
 import ./timetable { JobId, Timetable }
 import ./wording { length, night_of, section }
@@ -64,18 +65,24 @@ fn Advice.unsolved(self) -> Text {
 
 // One job may need what another has made, which the timetable doesn't say.
 fn Advice.changes_of_order(self) -> List<List<Text>> {
-  places = List.filled_by(@timetable.jobs.size, job => place_in_night(job, @roster, @timetable))
+  times = @timetable.jobs.map(job => job.times_of_day())
   var rows = List<List<Text>>()
-  for a, a_place in places {
-    for b, b_place in places {
-      (some(first), some(second)) = (a_place, b_place) else continue
-      if @timetable.keeps_apart(a, b) and first < second and first + @move(a) > second + @move(b) {
+  for a, a_times in times {
+    for b, b_times in times {
+      if @timetable.keeps_apart(a, b) and overtakes(a_times, b_times, @move(a) - @move(b)) {
         rows.push(["{@name(a)} would start after {@name(b)}, and no longer before it"])
       }
     }
   }
 
   rows
+}
+
+// Whether moving these times by `gain` takes any of them past one of the others.
+fn overtakes(times: [time.TimeOfDay], others: [time.TimeOfDay], gain: Duration) -> Bool {
+  times.any(from => others.any(other => {
+    0 < (other.ms_since_midnight() - from.ms_since_midnight()).floor_mod(24h.ms()) < gain.ms()
+  }))
 }
 
 // Such a run is only replayed as far as it was seen, and no other night shows how long it may take.

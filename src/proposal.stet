@@ -215,7 +215,7 @@ spec fn are_apart(runs: [Busy]) -> Bool {
 }
 
 // Returns how long after noon the job is first due, or none if it has no slots on record.
-pub fn place_in_night(job: JobId, roster: Roster, timetable: Timetable) -> Duration? {
+fn place_in_night(job: JobId, roster: Roster, timetable: Timetable) -> Duration? {
   roster.slots_of(job).map(due => wording.since_noon(due, timetable.zone)).min()
 }
 
