@@ -6,6 +6,12 @@
 - **Do jobs wait for each other inside their runs, as with `flock`?** A waiting job is alive, so that's reported as an overlap, and not as a late start.
 - **Does one job need another's output?** The spec only speaks of collisions. A proposal may change two jobs' order, and warns if they're jobs that are kept apart. That goes by the times of day, even for jobs that are due on different days.
 - **Is each job its own child of the scheduler?** We take it to be. A script that runs several jobs is one run of the first, and a scheduler's long-lived worker is one endless run.
+- **Does the scheduler adopt orphans itself, as a container's first process does?** A daemon that we didn't see with its launcher then looks like a new child. So it's an extra run, which overlaps its own launcher for certain. Joining such children to runs would hide real second starts.
+- **Will the observer be restarted during the night?** The journal lists runs and not their processes, so a new observer loses a daemon that has left its parent and its session. The run then seems to end with its launcher, and nothing says so. Listing every process would make the journal larger.
+- **Should a proposal hold on the two nights a year when the clocks change?** A move is replayed as elapsed time. In spring, a job that's moved across the lost hour starts up to an hour sooner than in the replay, and may collide. Allowing for it could cost an hour on every night. Nor does a proposal see a collision across a change to the machine's clock, though the report does.
+- **Should one bad night decide a proposal?** It does, since every recorded collision counts. A run that hung can leave a job with no move at all, where a small one would clear every other night. Only `--since` leaves nights out.
+- **Does the scheduler have a pool of workers?** A run that waited for another is kept apart from that job on every night, even if the two often run together. That can cause needless moves, or leave none.
+- **Will the journal be rotated?** We take it that it won't. A run's commands are written once, so a run is no job's if that line is damaged or in an older file.
 
 ## Rules that must always hold
 1. Each run matches at most one slot, and each slot at most one run.
@@ -24,11 +30,10 @@
 - Setting the clock changes no run's length, no overlap, and no orphan's run unless the job comes due. Slots, delays and proposals go by the times that the clock showed.
 - A slot that was watched until it was late, but not for all of its window, is shown as "no start seen". One that wasn't watched that long isn't shown.
 - A failed write doesn't stop the observer, which tries again at each look. A crash loses at most a minute of the watch. But `launch` doesn't start the scheduler if the journal can't be opened, or another observer has it.
-- A launched scheduler has its own session, and no input.
+- A launched scheduler has its own session, and no input. The observer's own children, such as a shell's `>(tee log)`, are no runs.
 - A late start is put down to a run that ended within the grace before it. That run has to be one that it must keep apart from, or else one that was due or going at its slot, or that waited behind such a run. We prefer them in that order, and then the last to end. A missed one is put down to a run that it must keep apart from, and that was alive when it was due.
 - `--since` leaves out what ended before that noon. A run that was still going is kept, under its own night, and is set beside the timetable as it is now.
 - Durations leave out extra runs, and runs whose end wasn't seen. The report and the proposal note such an unfinished run if it's already beyond the range.
-- A proposal moves all of a job's slots by the same whole number of minutes. Jobs are placed in the night's order, each with the smallest move that works, so it may miss a better arrangement. If a job can't get clear, we also try moving the others around it.
+- A proposal moves all of a job's slots by the same whole number of minutes, and lists each time in its schedule. Jobs are placed in the night's order, each with the smallest move that works, so it may miss a better arrangement. If a job can't get clear, we also try moving the others around it.
 - A proposal replays each run at its longest possible length, or as far as it was seen if its end wasn't. A run that was held up is kept apart from the job that it waited for, and replayed from its slot. But it keeps its late start if it waited for an extra run, or for one that began after it would have been over. If it would still wait after the moves, as it does for its own job, it takes up both the wait and the run. A start that was missed because of another run is given the job's median length.
 - The collisions that would remain are listed in the timetable's order.
-- A move is replayed as elapsed time, so it may be an hour off on a night when the clocks change.

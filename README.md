@@ -14,7 +14,9 @@ Build it with `stet release -o out/nightjobs`.
 Each child of the scheduler begins a run, which lasts until its last known descendant ends. The
 observer looks in /proc twice a second (`--every 100ms` is closer), so **a job that's shorter than
 that may go unseen, and be reported as missed.** It stops when the scheduler and its runs have
-ended, or at SIGINT, SIGTERM or SIGHUP, which leave them running. It never signals them.
+ended, or at SIGINT, SIGTERM or SIGHUP, which leave them running. It never signals them. A
+launched scheduler shares the observer's output, so send that to a file and not a pipe: after Ctrl-C
+has ended `| tee log`, the scheduler would die of SIGPIPE when it next printed.
 
 Prefer `launch`, since the kernel then hands the observer every orphan. **`attach` usually doesn't
 see a job that's started in the background, as by a crontab line that ends in `&`, and reports it as
@@ -22,11 +24,12 @@ missed, however long it runs.** The line's shell comes and goes between two look
 nothing leads from the job to the scheduler. The same goes for a short script that ends in
 `nohup job &`. Use `launch`, or drop the `&`, or end the line with `& wait`. `attach` also loses a
 daemon that leaves both its parent and its session between two looks, so that its run seems to end
-early.
+early. So does an observer that's restarted while such a daemon runs.
 
 Run the observer as root if /proc hides other users' processes.
 
-The journal grows by about 60 MB a year. It holds the jobs' command lines, so its folder is private.
+The journal grows by about 60 MB a year. It holds the jobs' command lines in full, so its folder is
+private, and a job that runs many long ones, as `xargs` does, can add far more than that.
 
 ## The timetable
 
@@ -93,11 +96,11 @@ journal's lines once they've been read, and end before the results are put into 
    that order. That a job's list of slots has no time twice is checked on every call. That it has
    the right times is only tested, and so are telling which job a run is, and that the report has
    every pair of the best pairing.
-2. **Lengths.** A process that's known to be in a run stays in it while it's alive, whatever becomes
-   of its launcher, and no dead process keeps a run going. No run that a line lists is lost, unless
-   it's no job's. A run lasts until the last line that lists it or an orphan that it has taken in,
-   by a clock that nobody sets. Finding the descendants, listing the members' runs in each look and
-   choosing the run that an orphan joins are only tested.
+2. **Lengths.** While one observer runs, a process that's known to be in a run stays in it for as
+   long as it's alive, whatever becomes of its launcher, and no dead process keeps a run going. No
+   run that a line lists is lost, unless it's no job's. A run lasts until the last line that lists
+   it or an orphan that it has taken in, by a clock that nobody sets. Finding the descendants,
+   listing the members' runs in each look and choosing the run that an orphan joins are only tested.
 3. **Overlaps.** An overlap is only called certain if one line of the journal lists both jobs, even
    across a break or after a handover to an orphan. None that was seen is left out, for jobs that
    must be apart. That a line's runs were alive at one instant, which jobs must be apart, the
@@ -112,7 +115,7 @@ journal's lines once they've been read, and end before the results are put into 
    with the margin, and with any wait that the moves are found not to end. For runs that started on
    time, this holds of their recorded times. It's only tested which runs were held up and how long
    they'd still wait, that room is left for missed starts, and that the search finds small moves
-   that work. Extra runs aren't replayed.
+   that work. Extra runs aren't replayed, and nor is a change to the clock or to summer time.
 6. **No harm.** The compiler checks that the program has no call that sends a signal (package.stet),
    and never owns a child, which would be killed when it's dropped. It's proved that a launched
    scheduler gets its own session, with no pipe to the observer and no signal at its death. That the
