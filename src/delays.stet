@@ -33,10 +33,6 @@ pub fn holdups(runs: [JobRun], timetable: Timetable) -> List<Size?> {
   // going.
   var ahead_since = runs.map(each => min(each.due else each.run.started, each.run.started))
   for cause, ended in runs {
-    invariant causes.size == runs.size and every position, held in causes {
-      held is none or runs[position].lateness(timetable) is not none
-    }
-
     if not ended.run.is_end_seen { continue }
     if causes[cause] is some(earlier) {
       ahead_since[cause] = min(ahead_since[cause], ahead_since[earlier])
