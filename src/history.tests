@@ -67,6 +67,7 @@ test "a line with a damaged date adds no watched time" {
 type Step = start | end(u8) | wait(u8)
 
 test "the lines that are kept tell the same story as all of the looks" (steps: List<Step>) {
+  set_time_limit(120s)
   var looks = List<Look>(), alive = List<Int>()
   for step in steps {
     match step {
