@@ -1,6 +1,7 @@
 # Notes
 
 ## Open questions
+- **Can the observer's output be a socket whose reader ends with it?** A socket is shared with the scheduler, as the owner asked, which suits systemd's journal. But ksh93 makes its pipelines from sockets, so there Ctrl-C on `launch … | tee log` would still leave the scheduler to die of SIGPIPE, against rule 6. Should a socket get `scheduler.log` too?
 - **Do any jobs take less than the time between looks?** We sample /proc, so such a run may never be seen, and its slot is then reported as missed. Catching every one would need the kernel's process events, and more privilege.
 - **Does any crontab line end in `&`, where cron can't be started by `launch`?** `attach` usually can't trace such a job, so its slot is reported as missed. We don't guess from commands alone, as that would record other people's processes, and count a run by hand as the scheduler's.
 - **Do jobs wait for each other inside their runs, as with `flock`?** A waiting job is alive, so that's reported as an overlap, and not as a late start.
@@ -19,7 +20,7 @@
 3. An overlap is called certain only when both jobs were seen alive together.
 4. A start is never called missed unless we were watching for all the time in which it could have come.
 5. A proposal never starts a job earlier, and the times that it says work would have avoided the recorded collisions.
-6. Watching never stops or signals the scheduler or a job, even when the observer fails or is stopped.
+6. Watching never stops or signals the scheduler or a job, even when the observer fails or is stopped, and wherever its output is sent.
 
 ## Other rules
 - A night runs from noon to noon, and has its evening's date.

@@ -14,9 +14,12 @@ Build it with `stet release -o out/nightjobs`.
 Each child of the scheduler begins a run, which lasts until its last known descendant ends. The
 observer looks in /proc twice a second (`--every 100ms` is closer), so **a job that's shorter than
 that may go unseen, and be reported as missed.** It stops when the scheduler and its runs have
-ended, or at SIGINT, SIGTERM or SIGHUP, which leave them running. It never signals them. A
-launched scheduler shares the observer's output, so send that to a file and not a pipe: after Ctrl-C
-has ended `| tee log`, the scheduler would die of SIGPIPE when it next printed.
+ended, or at SIGINT, SIGTERM or SIGHUP, which leave them running. It never signals them.
+
+A launched scheduler shares the observer's standard output and standard error, unless the stream is
+a pipe, named or not, whose reader could end with the observer. It then goes to `scheduler.log` in
+the journal's folder, which is private and is only ever added to. `launch` names that file on
+standard error, and if it can't be opened, exits with 1 and doesn't start the scheduler.
 
 Prefer `launch`, since the kernel then hands the observer every orphan. **`attach` usually doesn't
 see a job that's started in the background, as by a crontab line that ends in `&`, and reports it as
@@ -118,8 +121,10 @@ journal's lines once they've been read, and end before the results are put into 
    that work. Extra runs aren't replayed, and nor is a change to the clock or to summer time.
 6. **No harm.** The compiler checks that the program has no call that sends a signal (package.stet),
    and never owns a child, which would be killed when it's dropped. It's proved that a launched
-   scheduler gets its own session, with no pipe to the observer and no signal at its death. That the
-   kernel then leaves it alone is only tested, by interrupting, killing and failing a real observer.
+   scheduler gets its own session and no signal at the observer's death, and that each of its output
+   streams is either added to a file or was found not to be a pipe. Telling a pipe from other
+   streams is only tested. So is that the kernel then leaves the scheduler alone, by interrupting,
+   killing and failing a real observer.
 
 Everything else is only tested: reading /proc, writing and reading the journal's text, `--since`, the
 blame for delays, the ranges of durations and the wording. Nothing proves that the program can't

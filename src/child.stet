@@ -1,6 +1,8 @@
 // A scheduler that this program has started.
 import error
 import exec
+import file_details
+import io
 import tasks
 import unix
 import ./processes { Pid, ProcessEntry, ProcessId }
@@ -9,14 +11,15 @@ pub type Child { handle: exec.ChildId, pub readonly entry: ProcessEntry }
 
 // Starts the scheduler so that the kernel gives us its orphans, wherever they've moved to. It's
 // detached and has its own session, so neither our end nor the terminal's signals reach it.
-pub fn Child.start(program: Setting, arguments: [Text]) -> Child {
+// `folder` is the journal's.
+pub fn Child.start(program: Setting, arguments: [Text], folder: Path) -> Child {
+  options = start_options(folder)
   if Exec.adopt_orphans() is :failed(cause) { fail error.other("can't adopt orphans: {cause}") }
 
   // Any child that we were started with has to be older than the scheduler, by the kernel's count.
   _ = tasks.sleep(processes.tick)
 
   before = processes.uptime().round_down(processes.tick)
-  options = exec.Start { output: :inherit, error: :inherit, group: :new_session }
   handle = match exec.start_detached(exec.any_program(program, arguments), options) {
     :started(started) => started
     :not_runnable => fail error.other("can't start {program}: it isn't a program")
@@ -33,6 +36,39 @@ pub fn Child.start(program: Setting, arguments: [Text]) -> Child {
   }
 
   Child { handle, entry }
+}
+
+// A pipe's reader may end with us, as `| tee log` does at Ctrl-C, and SIGPIPE would then kill the
+// scheduler when it next printed. So it gets a log in place of a pipe, and shares any other stream.
+fn start_options(folder: Path) -> exec.Start {
+  (is_output_piped, is_error_piped) = (is_pipe(:output), is_pipe(:error))
+  log: Path = "{folder}/{log_name}"
+  if is_output_piped or is_error_piped {
+    // A log that's already there may have been left open to others.
+    file = io.Folder.open_to_edit(folder).open_to_write(log_name, mode: 0o600)
+    file_details.set_metadata(file, mode: 0o600)
+    Log.line("nightjobs: what the scheduler would print to a pipe goes to {log.display()}")
+  }
+
+  exec.Start {
+    output: if is_output_piped { :file(log, :append) } else { :inherit },
+    error: if is_error_piped { :file(log, :append) } else { :inherit },
+    group: :new_session,
+  }
+}
+
+const log_name = "scheduler.log"
+
+pub type Stream = output | error
+
+// Whether one of this program's own streams is a pipe, named or not.
+pub fn is_pipe(stream: Stream) -> Bool {
+  found = match stream {
+    :output => io.stat("/proc/self/fd/1")
+    :error => io.stat("/proc/self/fd/2")
+  }
+
+  (found else fail error.other("can't find this program's {stream.name} in /proc")).kind is :pipe
 }
 
 // Collects the orphans that have ended, which would otherwise fill the table of processes.

@@ -9,6 +9,7 @@ import time
 import unix
 import zone
 import ./advice
+import ./child
 import ./history { History }
 import ./journal
 import ./processes { Pid }
@@ -34,8 +35,10 @@ claim before exec.start_detached(_, options) {
     and options.parent_death_signal is none
     and options.limits.is_empty()
     and options.input is :default
-    and options.output is :inherit
-    and options.error is :inherit
+    and (options.output is :file(_, :append)
+      or (options.output is :inherit and child.is_pipe(:output) returned false))
+    and (options.error is :file(_, :append)
+      or (options.error is :inherit and child.is_pipe(:error) returned false))
 }
 
 // Finds the night jobs that overlap, start late or don't start at all.

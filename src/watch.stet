@@ -28,7 +28,7 @@ pub fn launch(
 ) -> u8 {
   _lock = open_journal(folder)
   boot = processes.boot()
-  scheduler = Child.start(program, arguments)
+  scheduler = Child.start(program, arguments, folder)
   var observer = Observer.new(folder, interval, scheduler.entry, boot)
   observer.watch(signals, child.reap_orphans)
   scheduler.exit_code()
