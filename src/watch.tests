@@ -4,6 +4,8 @@ import system { FakeLog }
 import tasks
 import unix { FakeProcess }
 import ./fake_proc { disk_with_proc, process, stat_line }
+import ./history { History }
+import ./office
 
 with Fs, Disk, FileInfo, FileControl = disk_with_proc(),
   Process = FakeProcess.new(),
@@ -149,4 +151,47 @@ test "nor is it lost when that happens during a snapshot that's being taken agai
   Fs.list.answer_next(:ok(["100"]))
   _ = observer.follow_descendants()
   expect observer.tracker.members.any((id, root) => id.pid == 201 and root.id.pid == 200)
+}
+
+// Gives a process a new parent and session, as when it calls setsid and its parent ends.
+fn detach(pid: Pid) {
+  entry = processes.find(pid) else panic("it's alive")
+  Fs.files["/proc/{pid}/stat"] = stat_line(process(pid, 1, pid, entry.id.started)).bytes
+}
+
+fn recorded_history() -> History {
+  office.history_of(io.read_text("journal/looks.jsonl").lines().filter_map(journal.decode))
+}
+
+test "a restart doesn't cut short a run whose helper has left its parent and its session" {
+  launcher_end = each(2s, 4s)
+  start(100, 1, 100, "cron")
+  start(200, 100, 200, "update")
+  Signals.after(3s, :term)
+  sockets.receive_signals([:term], signals => {
+    _ = tasks.all(
+      () => for _ in 0..2 { attach("journal", 400ms, 100, signals) },
+      () => {
+        wait(1s)
+        start(201, 200, 200, "helper")
+        wait(500ms)
+        detach(201)
+        wait(launcher_end - 1.5s)
+        end(200)
+        wait(5s - launcher_end)
+        start(300, 100, 300, "extract")
+        wait(2s)
+        end(300)
+        end(100)
+        wait(1s)
+        end(201)
+      },
+    )
+  })
+
+  history = recorded_history()
+  [update, extract] = history.runs else panic("there were two runs")
+  expect update.is_end_seen and update.seen_for() <= 8s <= update.longest() <= 8.4s
+  expect update.first_look < extract.first_look and extract.last_look < update.last_look
+  expect history.watched.size == 2
 }

@@ -1,0 +1,55 @@
+#!/bin/sh
+# Restarts the observer during an update, whose helper is in a session of its own and has lost its
+# parent. Only the first observer can have seen where the helper came from.
+set -eu
+. "$(dirname "$0")/helpers.sh"
+trap 'touch starter.done launcher.done helper.done gap.done extract.done' EXIT
+export TZ=UTC
+
+due=$(date '+%-M %-H * * *')
+cat > timetable.json <<END
+{"grace": "5m", "jobs": [
+  {"name": "update", "schedule": "$due", "commands": ["update"]},
+  {"name": "extract", "schedule": "$due", "commands": ["extract"], "apart_from": ["update"]}
+]}
+END
+
+echo '(setsid sh hold helper & sh hold starter); touch detached; sh hold launcher' > update
+echo 'echo $$ > pid; sh update; touch ended; sh hold gap; sh hold extract; exit' > scheduler
+
+end_launcher() { touch launcher.done; wait_for test -e ended; }
+
+# restart SIGNAL WHEN: the update's launcher ends `before` the restart or `after` it.
+restart() {
+  rm -rf journal detached ended ./*.done
+  "$PROGRAM" launch --journal journal --every 20ms sh scheduler > /dev/null 2>&1 &
+  observer=$!
+  wait_for recorded 'sh hold helper'
+  touch starter.done
+  wait_for recorded 'sh hold launcher'
+  if [ "$2" = before ]; then end_launcher; fi
+  kill -"$1" $observer
+  wait $observer || test "$1" = KILL
+
+  lines=$(wc -l < journal/looks.jsonl)
+  "$PROGRAM" attach --journal journal --every 20ms "$(cat pid)" &
+  observer=$!
+  wait_for sh -c "test \$(wc -l < journal/looks.jsonl) -gt $lines"
+  end_launcher
+  touch gap.done
+  wait_for recorded 'sh hold extract'
+  touch extract.done
+  wait_for recorded '"is_scheduler_alive":false'
+  touch helper.done
+  wait $observer
+
+  "$PROGRAM" report --journal journal --timetable timetable.json > report
+  grep -q 'update and extract  certain' report || fail "$*: $(cat report)"
+  grep -Eq '^  update +1 ' report || fail "$*: it wasn't one whole run: $(cat report)"
+  if grep -q 'extra run' report; then fail "$*: $(cat report)"; fi
+}
+
+for signal in TERM KILL; do
+  restart $signal after
+  restart $signal before
+done
