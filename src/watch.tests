@@ -3,6 +3,7 @@ import sockets { FakeSignals }
 import system { FakeLog }
 import tasks
 import unix { FakeProcess }
+import ./fake_machine { Event, Model }
 import ./fake_proc { disk_with_proc, process, stat_line }
 import ./history { History }
 import ./office
@@ -194,4 +195,62 @@ test "a restart doesn't cut short a run whose helper has left its parent and its
   expect update.is_end_seen and update.seen_for() <= 8s <= update.longest() <= 8.4s
   expect update.first_look < extract.first_look and extract.last_look < update.last_look
   expect history.watched.size == 2
+}
+
+// What happens before a look. Pids can only wrap around while there's no observer.
+data Round { events: Events, restart: Restart? }
+data Restart { is_killed: Bool, next: Next, unwatched: Events }
+type Next = same_scheduler | new_scheduler | new_boot
+type Events = List<Event> where it.size <= 5
+type Rounds = List<Round> where it.size <= 10
+
+fn Model.observer(self) -> Observer { Observer.new("journal", 1s, @scheduler, "boot {@boots}") }
+
+fn Model.show(self) {
+  Fs.files.retain((path, _) => not path.starts_with("/proc/"))
+  for path, contents in @proc_files() { Fs.files[path] = contents }
+}
+
+test "across any restarts, each known process stays in its run, and no other is counted in it" (
+  rounds: Rounds,
+) {
+  io.make_folders("journal")
+  var model = Model {}
+  model.start_scheduler()
+  var observer = model.observer()
+  for round in rounds {
+    for event in round.events { model.apply(event) }
+    if round.restart is some(restart) {
+      if not restart.is_killed { observer.write(observer.recorder.flush()) }
+      for event in restart.unwatched {
+        model.wrap_pids()
+        model.apply(event)
+      }
+
+      match restart.next {
+        :same_scheduler => {}
+        :new_scheduler => model.start_scheduler()
+        :new_boot => model.reboot()
+      }
+
+      observer = model.observer()
+    }
+
+    model.show()
+    observer.look()
+    model.mark_seen()
+
+    history = recorded_history()
+    going = history.runs.filter(run => run.last_look == history.look_count - 1)
+    expect Set.of(history.runs.map(run => run.id)).size == history.runs.size
+    for each in model.living {
+      if each.is_known { expect going.any(run => run.commands.has(each.command)) }
+    }
+
+    for run in history.runs {
+      id = ProcessId { pid: Pid(run.id.pid), started: run.id.started }
+      expect run.commands.all(command => model.runs[command] == id)
+      if going.has(run) { expect model.living.any(each => each.run == id) }
+    }
+  }
 }
