@@ -8,7 +8,6 @@
 - **Does one job need another's output?** The spec only speaks of collisions. A proposal may change two jobs' order, and warns if they're jobs that are kept apart. That goes by the times of day, even for jobs that are due on different days.
 - **Is each job its own child of the scheduler?** We take it to be. A script that runs several jobs is one run of the first, and a scheduler's long-lived worker is one endless run.
 - **Does the scheduler adopt orphans itself, as a container's first process does?** A daemon that we didn't see with its launcher then looks like a new child. So it's an extra run, which overlaps its own launcher for certain. Joining such children to runs would hide real second starts.
-- **Will the observer be restarted during the night?** The journal lists runs and not their processes, so a new observer loses a daemon that has left its parent and its session. The run then seems to end with its launcher, and nothing says so. Listing every process would make the journal larger.
 - **Should a proposal hold on the two nights a year when the clocks change?** A move is replayed as elapsed time. In spring, a job that's moved across the lost hour starts up to an hour sooner than in the replay, and may collide. Allowing for it could cost an hour on every night. Nor does a proposal see a collision across a change to the machine's clock, though the report does.
 - **Should one bad night decide a proposal?** It does, since every recorded collision counts. A run that hung can leave a job with no move at all, where a small one would clear every other night. Only `--since` leaves nights out.
 - **Does the scheduler have a pool of workers?** A run that waited for another is kept apart from that job on every night, even if the two often run together. That can cause needless moves, or leave none.
@@ -16,11 +15,12 @@
 
 ## Rules that must always hold
 1. Each run matches at most one slot, and each slot at most one run.
-2. A run lasts until its last known descendant ends, even if its launcher is long gone.
+2. A run lasts until its last known descendant ends, even if its launcher is long gone or the observer has been restarted.
 3. An overlap is called certain only when both jobs were seen alive together.
 4. A start is never called missed unless we were watching for all the time in which it could have come.
 5. A proposal never starts a job earlier, and the times that it says work would have avoided the recorded collisions.
 6. Watching never stops or signals the scheduler or a job, even when the observer fails or is stopped, and wherever its output is sent.
+7. No stranger's process is ever counted in a run.
 
 ## Other rules
 - A night runs from noon to noon, and has its evening's date.
@@ -31,7 +31,10 @@
 - Setting the clock changes no run's length, no overlap, and no orphan's run unless the job comes due. Slots, delays and proposals go by the times that the clock showed.
 - A slot that was watched until it was late, but not for all of its window, is shown as "no start seen". One that wasn't watched that long isn't shown.
 - A failed write doesn't stop the observer, which tries again at each look. A crash loses at most a minute of the watch. But `launch` doesn't start the scheduler if the journal can't be opened, or another observer has it.
+- The handover is saved at each look that changes it. If it can't be, or one that's there can't be read, the observer says so once and goes on, with no break and the same exit code.
+- An observer doesn't take over its own process. A scheduler that a job started stays in that job's run, but once it's watched, its new children begin their own.
 - A launched scheduler has its own session, and no input. The observer's own children, such as a shell's `>(tee log)`, are no runs.
+- A `scheduler.log` that's already there is made private. `launch` fails if it can't be, or if it isn't a plain file.
 - A late start is put down to a run that ended within the grace before it. That run has to be one that it must keep apart from, or else one that was due or going at its slot, or that waited behind such a run. We prefer them in that order, and then the last to end. A missed one is put down to a run that it must keep apart from, and that was alive when it was due.
 - `--since` leaves out what ended before that noon. A run that was still going is kept, under its own night, and is set beside the timetable as it is now.
 - Durations leave out extra runs, and runs whose end wasn't seen. The report and the proposal note such an unfinished run if it's already beyond the range.

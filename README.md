@@ -27,7 +27,14 @@ missed, however long it runs.** The line's shell comes and goes between two look
 nothing leads from the job to the scheduler. The same goes for a short script that ends in
 `nohup job &`. Use `launch`, or drop the `&`, or end the line with `& wait`. `attach` also loses a
 daemon that leaves both its parent and its session between two looks, so that its run seems to end
-early. So does an observer that's restarted while such a daemon runs.
+early.
+
+A new observer on the same journal and boot, by `attach` or `launch`, takes over every living
+process that the last one knew to be in a run, even if that one was killed. Each stays in its run,
+its later descendants join it, and the observer waits for them. The restart is still a break in the
+watch. They're listed in the small file `handover` in the journal's folder, and if that's missing or
+damaged, watching starts afresh. **A daemon that no observer saw is still lost,** such as one that
+began and left its parent and its session while none was running, so its run seems to end early.
 
 Run the observer as root if /proc hides other users' processes.
 
@@ -102,8 +109,12 @@ journal's lines once they've been read, and end before the results are put into 
 2. **Lengths.** While one observer runs, a process that's known to be in a run stays in it for as
    long as it's alive, whatever becomes of its launcher, and no dead process keeps a run going. No
    run that a line lists is lost, unless it's no job's. A run lasts until the last line that lists
-   it or an orphan that it has taken in, by a clock that nobody sets. Finding the descendants,
-   listing the members' runs in each look and choosing the run that an orphan joins are only tested.
+   it or an orphan that it has taken in, by a clock that nobody sets. For a restart, it's proved
+   that the handover's contents read back as they were written, that another boot's aren't used, and
+   that following begins with just the processes that it's given, less the observer itself, each in
+   its run. That the file is saved in time and passed on, and that damage is noticed, are only
+   tested. So are finding the descendants and no strangers, listing the members' runs in each look
+   and choosing the run that an orphan joins.
 3. **Overlaps.** An overlap is only called certain if one line of the journal lists both jobs, even
    across a break or after a handover to an orphan. None that was seen is left out, for jobs that
    must be apart. That a line's runs were alive at one instant, which jobs must be apart, the

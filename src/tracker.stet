@@ -9,6 +9,10 @@ import ./processes { ProcessEntry, ProcessId, Snapshot }
 // scheduler, but we don't know through which launcher.
 pub data Root { id: ProcessId, is_orphan: Bool }
 
+// The part of a Tracker that stays true however long nobody looks. A run's groups aren't in it, as
+// their numbers may be a stranger's by then.
+pub data Known { members: Map<ProcessId, Root> = Map(), shared_groups: Set<Int> = Set() }
+
 pub type Tracker {
   scheduler: ProcessEntry,
   observer: Int,
@@ -19,11 +23,31 @@ pub type Tracker {
 
   // The process groups and sessions that belonged to a run at the last look.
   groups: Map<Int, Root> = Map(),
+
+  // The groups and sessions of this scheduler, and those of earlier ones that are still in use.
+  // Several runs and strangers may be in one, so it's no run's.
+  shared_groups: Set<Int>,
 }
 
-// `observer` is this program's own pid.
-pub fn Tracker.new(scheduler: ProcessEntry, observer: Int) -> Tracker {
-  Tracker { scheduler, observer }
+// `observer` is this program's own pid, and `known` is what the last observer knew.
+pub fn Tracker.new(
+  scheduler: ProcessEntry,
+  observer: Int,
+  take known: Known = Known {},
+) -> Tracker {
+  claim every id: ProcessId {
+    result.members.get(id) == if id.pid == observer { none } else { (old known).members.get(id) }
+  }
+
+  // A job's shell may have become this observer, which would then wait for itself.
+  known.members.retain((id, _) => id.pid != observer)
+  Tracker { scheduler, observer, members: known.members, shared_groups: known.shared_groups }
+}
+
+pub fn Tracker.known(self) -> Known {
+  claim result.members == @members
+
+  Known { members: @members, shared_groups: @shared_groups }
 }
 
 // Returns the processes that we were following and that aren't in the snapshot.
@@ -45,6 +69,12 @@ pub fn Tracker.look(edit self, snapshot: Snapshot) {
   by_pid = Map.of(snapshot.processes, process => (Int(process.id.pid), process))
   @is_scheduler_alive = by_pid.get(@scheduler.id.pid)?.id == @scheduler.id
   if @is_scheduler_alive { @scheduler = by_pid[@scheduler.id.pid] }
+
+  @shared_groups.retain(group => {
+    snapshot.processes.any(process => process.group == group or process.session == group)
+  })
+
+  @shared_groups.extend([@scheduler.group, @scheduler.session])
 
   placed = @place_all(by_pid)
   var members = Map<ProcessId, Root>()
@@ -68,7 +98,7 @@ fn Tracker.place_all(self, by_pid: Map<Int, ProcessEntry>) -> Placed {
 
     // A member's own pid counts too, as it may lead a session by the time that it forks and exits.
     for group in [Int(process.id.pid), process.group, process.session] {
-      if group != 0 and group != @scheduler.group and group != @scheduler.session {
+      if group != 0 and not @shared_groups.has(group) {
         _ = placed.groups.get_or_insert(group, root)
       }
     }

@@ -92,6 +92,52 @@ test "the observer isn't a run, even if the scheduler started it" {
   expect tracker.see([process(observer, 100, 40, 2s)]) == ""
 }
 
+test "nor is the observer taken over, if a job's shell has become it" {
+  var first = Tracker.new(scheduler, 49)
+  expect first.see([process(observer, 100, 40, 2s)]) == "50 in 50"
+  var second = Tracker.new(scheduler, observer, first.known())
+  expect second.see([process(observer, 100, 40, 2s)]) == ""
+}
+
+test "an orphan's run is taken over as an orphan's, and later descendants join it" {
+  var first = Tracker.new(launched, observer)
+  _ = first.see([process(201, observer, 200, 2s)])
+  var second = Tracker.new(launched, 60, first.known())
+  expect second.see([
+    process(201, 1, 200, 2s),
+    process(202, 201, 202, 3s),
+    process(203, 1, 200, 3s),
+  ]) == "201 in orphan 201, 202 in orphan 201, 203 in orphan 201"
+}
+
+test "a run that's taken over doesn't bring in the others in its old scheduler's session" {
+  var tracker = Tracker.new(scheduler, observer)
+  _ = tracker.see([process(200, 100, 40, 2s)])
+  for _ in 0..2 {
+    tracker = Tracker.new(process(500, 1, 500, 4s), observer, tracker.known())
+    expect tracker.see([process(200, 1, 40, 2s), process(300, 1, 40, 3s)]) == "200 in 200"
+  }
+
+  // The number is forgotten once it's free.
+  _ = tracker.see([])
+  expect tracker.known().shared_groups == Set.of([500])
+}
+
+test "a stranger isn't taken over for having a known pid, or the number of a run's session" {
+  var first = Tracker.new(scheduler, observer)
+  _ = first.see([process(200, 100, 200, 2s)])
+  var second = Tracker.new(scheduler, observer, first.known())
+  expect second.see([each(process(200, 1, 200, 9s), process(201, 1, 200, 9s))]) == ""
+}
+
+test "a scheduler that a job started stays in that job's run, but its children begin their own" {
+  var first = Tracker.new(scheduler, observer)
+  restarted = process(200, 100, 200, 2s)
+  _ = first.see([restarted])
+  var second = Tracker.new(restarted, observer, first.known())
+  expect second.see([process(201, 200, 200, 3s)]) == "200 in 200, 201 in 201"
+}
+
 test "runs outlast the scheduler, and the next process with its pid isn't watched" {
   var tracker = Tracker.new(process(100, 1, 100, 1s), observer)
   _ = tracker.see([process(200, 100, 200, 2s)])

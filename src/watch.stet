@@ -4,6 +4,7 @@ import io
 import sockets
 import unix
 import ./child { Child }
+import ./handover { Handover }
 import ./journal { Look, Recorder, Sighting }
 import ./processes { Pid, ProcessEntry, ProcessId, Snapshot }
 import ./tracker { Root, Tracker }
@@ -47,7 +48,7 @@ fn open_journal(folder: Path) -> io.Lock {
 }
 
 type Observer {
-  file: Path,
+  folder: Path,
   interval: Duration,
   boot: Text,
   scheduler: Pid,
@@ -55,20 +56,24 @@ type Observer {
   tracker: Tracker,
   recorder: Recorder,
   is_failing: Bool = false,
+  saved: Handover? = none,
+  is_handover_failing: Bool = false,
 }
 
+// Takes over the last observer's runs, so the caller has to hold the journal's lock.
 fn Observer.new(
   folder: Path,
   interval: Duration,
   scheduler: ProcessEntry,
   take boot: Text,
 ) -> Observer {
+  left = Handover.load(folder, boot)
   Observer {
-    file: journal.file_in(folder),
+    folder,
     interval,
     boot,
     scheduler: scheduler.id.pid,
-    tracker: Tracker.new(scheduler, Process.pid()),
+    tracker: Tracker.new(scheduler, Process.pid(), left.known),
     recorder: Recorder.new(interval),
   }
 }
@@ -101,6 +106,9 @@ fn Observer.look(edit self) {
 
 fn Observer.try_look(edit self) {
   snapshot = @follow_descendants()
+
+  // This comes first, so that however we end, the next observer can go on with each listed run.
+  handover_failure = @save_handover()
   runs = @sightings()
   look = Look {
     at: snapshot.at,
@@ -111,6 +119,13 @@ fn Observer.try_look(edit self) {
   }
 
   @write(@recorder.record(look))
+
+  // That failure makes no break in the journal. If both have failed, one message is enough.
+  if handover_failure is some(e) and not @is_handover_failing {
+    Log.line("nightjobs: a restart could now cut a run short: {e}")
+  }
+
+  @is_handover_failing = handover_failure is not none
 }
 
 // A launcher may fork and exit while a snapshot is being taken, so that neither it nor its child
@@ -153,6 +168,19 @@ fn Observer.sightings(edit self) -> List<Sighting> {
   runs.values()
 }
 
+// Returns the failure, if there was one. The next look then tries again.
+fn Observer.save_handover(edit self) -> io.Error? {
+  latest = Handover { boot: @boot, known: @tracker.known() }
+  if latest != @saved {
+    latest.save(@folder) catch e { return e }
+    @saved = latest
+  }
+
+  none
+}
+
 fn Observer.write(self, looks: [Look]) {
-  if not looks.is_empty() { io.append_lines(@file, journal.encode(looks)) }
+  if not looks.is_empty() {
+    io.append_lines(journal.file_in(@folder), journal.encode(looks))
+  }
 }

@@ -197,6 +197,55 @@ test "a restart doesn't cut short a run whose helper has left its parent and its
   expect history.watched.size == 2
 }
 
+// Watches until a run has only a daemon left, which nothing in /proc leads to.
+fn leave_daemon() {
+  Signals.after(2.5s, :term)
+  watch_while(() => {
+    start(200, 100, 200, "update")
+    start(201, 200, 200, "helper")
+    wait(1s)
+    detach(201)
+    end(200)
+  })
+}
+
+test "a new observer waits for the runs that it takes over, after its own scheduler has ended" {
+  leave_daemon()
+  watch_while(() => {
+    end(100)
+    wait(3s)
+    end(201)
+  })
+
+  expect recorded()[3..] == ["|2 200[helper]", "3 200[]", "5 200[]", "6"]
+}
+
+test "watching starts afresh if the handover is missing, damaged or can't be read" {
+  leave_daemon()
+  fault = each("missing", "damaged", "a folder")
+  io.remove("journal/handover")
+  if fault == "damaged" { io.save("journal/handover", "") }
+  if fault == "a folder" { io.make_folders("journal/handover") }
+
+  watch_while(() => end(100))
+  expect recorded()[3..] == ["|2", "3"]
+  expect Log.lines.any(line => line.contains("no runs are taken over")) == (fault != "missing")
+}
+
+test "a handover that can't be saved is reported once, makes no break, and is tried again" {
+  io.make_folders("journal/handover")
+  Signals.after(5.5s, :term)
+  watch_while(() => {
+    start(200, 100, 200, "update")
+    wait(3s)
+    io.remove("journal/handover")
+  })
+
+  expect recorded() == ["|0", "1 200[update]", "5 200[]"]
+  expect Log.lines.count(line => line.contains("a restart could now cut a run short")) == 1
+  expect Handover.load("journal", processes.boot()).known.members.size == 1
+}
+
 // What happens before a look. Pids can only wrap around while there's no observer.
 data Round { events: Events, restart: Restart? }
 data Restart { is_killed: Bool, next: Next, unwatched: Events }
