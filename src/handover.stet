@@ -2,9 +2,13 @@
 import bytes { Bytes }
 import crc
 import io
-import ./tracker { Known }
+import ./tracker { Known, Root }
 
-pub data Handover { boot: Text, known: Known = Known {} }
+pub data Handover {
+  boot: Text,
+  known: Known = Known {},
+  scheduler_commands: Map<Root, Text> = Map(),  // The command of each run's scheduler.
+}
 
 Handover is Bytes { is_saved = true }
 

@@ -53,6 +53,7 @@ type Observer {
   boot: Text,
   scheduler: Pid,
   scheduler_command: Text? = none,
+  earlier_scheduler_commands: Map<Root, Text>,  // For the runs that were taken over.
   tracker: Tracker,
   recorder: Recorder,
   is_failing: Bool = false,
@@ -73,6 +74,7 @@ fn Observer.new(
     interval,
     boot,
     scheduler: scheduler.id.pid,
+    earlier_scheduler_commands: left.scheduler_commands,
     tracker: Tracker.new(scheduler, Process.pid(), left.known),
     recorder: Recorder.new(interval),
   }
@@ -106,6 +108,9 @@ fn Observer.look(edit self) {
 
 fn Observer.try_look(edit self) {
   snapshot = @follow_descendants()
+  if @tracker.is_scheduler_alive {
+    @scheduler_command = processes.command(@scheduler) else @scheduler_command
+  }
 
   // This comes first, so that however we end, the next observer can go on with each listed run.
   handover_failure = @save_handover()
@@ -145,11 +150,7 @@ fn Observer.follow_descendants(edit self) -> Snapshot {
   }
 }
 
-fn Observer.sightings(edit self) -> List<Sighting> {
-  if @tracker.is_scheduler_alive {
-    @scheduler_command = processes.command(@scheduler) else @scheduler_command
-  }
-
+fn Observer.sightings(self) -> List<Sighting> {
   var runs = Map<Root, Sighting>()
   for id in @tracker.members.keys().sorted_by(id => (id.started, id.pid)) {
     root = @tracker.members[id]
@@ -159,8 +160,8 @@ fn Observer.sightings(edit self) -> List<Sighting> {
       is_orphan: root.is_orphan,
     })
 
-    // A fork has the scheduler's command until it runs its own, and that may name every job.
-    if processes.command(id.pid) is some(command) and command != @scheduler_command {
+    // A fork has its scheduler's command until it runs its own, and that may name every job.
+    if processes.command(id.pid) is some(command) and command != @scheduler_command_of(root) {
       run.commands.push(command)
     }
   }
@@ -168,9 +169,17 @@ fn Observer.sightings(edit self) -> List<Sighting> {
   runs.values()
 }
 
+fn Observer.scheduler_command_of(self, run: Root) -> Text? {
+  @earlier_scheduler_commands.get(run) else @scheduler_command
+}
+
 // Returns the failure, if there was one. The next look then tries again.
 fn Observer.save_handover(edit self) -> io.Error? {
-  latest = Handover { boot: @boot, known: @tracker.known() }
+  var latest = Handover { boot: @boot, known: @tracker.known() }
+  for _, run in @tracker.members {
+    latest.scheduler_commands[run] = @scheduler_command_of(run) else continue
+  }
+
   if latest != @saved {
     latest.save(@folder) catch e { return e }
     @saved = latest

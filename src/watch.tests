@@ -220,6 +220,20 @@ test "a new observer waits for the runs that it takes over, after its own schedu
   expect recorded()[3..] == ["|2 200[helper]", "3 200[]", "5 200[]", "6"]
 }
 
+test "a fork that's taken over doesn't give its run the command of an earlier scheduler" {
+  Signals.after(1.5s, :term)
+  watch_while(() => start(200, 100, 200, "cron"))
+  end(100)
+  for pid in [Pid(300), 400] {
+    start(pid, 1, pid, "scheduler {pid}")
+    scheduler = processes.find(pid) else panic("it's there")
+    var observer = Observer.new("journal", 1s, scheduler, processes.boot())
+    observer.look()
+  }
+
+  expect recorded() == ["|0", "1 200[]", "|1 200[]", "|1 200[]"]
+}
+
 test "watching starts afresh if the handover is missing, damaged or can't be read" {
   leave_daemon()
   fault = each("missing", "damaged", "a folder")
