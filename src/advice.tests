@@ -108,3 +108,55 @@ test "what the proposal doesn't solve is listed" {
   expect lines.has("update and extract no times were found within max_move")
   expect lines.has("1 overlap with an extra run went uncounted, as no timetable can move those")
 }
+
+// Berlin's clocks go from 02:00 to 03:00 on day 82, 28 March 2027, and back on day 299, 31 October.
+fn berlin() -> zone.Zone {
+  zone.parse_posix("CET-1CEST,M3.5.0,M10.5.0/3") else panic("it's a valid rule")
+}
+
+// The update is due at 01:00 and can't be moved.
+fn berlin_timetable(extract: time.TimeOfDay) -> Timetable {
+  source = timetable_json
+    .replace(`"0 1 * * *"`, `"0 1 * * *", "max_move": "0s"`)
+    .replace("0 2 * * *", "{extract.minute} {extract.hour} * * *")
+  Timetable { ..timetable_of(source), zone: berlin() }
+}
+
+fn clock(since_midnight: Duration) -> time.TimeOfDay { time.time_of_day(office.at(since_midnight)) }
+
+// When a job is due on that day.
+fn slot_on(day: Int, job: JobId, jobs: Timetable) -> Duration {
+  jobs.slots(job, office.at(day * 24h - 3h), office.at(day * 24h + 12h))[0] - office.at(0s)
+}
+
+// On each of the days, both jobs start on time, and the extract takes 20m.
+fn berlin_advice(days: [Int], update_length: Duration, jobs: Timetable) -> Text {
+  var runs = List<Actual>()
+  for day in days {
+    runs.push(ran("update", slot_on(day, 0, jobs), update_length))
+    runs.push(ran("extract", slot_on(day, 1, jobs), 20m))
+  }
+
+  periods = days.map(day => (day * 24h - 2h, day * 24h + 6h))
+  write(office.history_of(observe(runs, periods)), jobs, 0s)
+}
+
+test "a move across a change of the clocks comes with a warning" {
+  expect berlin_advice([82], 140m, berlin_timetable(clock(90m))) == """
+    Later start times, from the runs of 1 night
+      extract  1h50m later  01:30 -> 03:20
+
+    Collisions that would remain
+      none
+
+    Before you change the timetable
+      extract would start after notices, and no longer before it
+      extract may collide on a night like 2027-03-27, as the clocks change between its old and new times
+
+    """
+}
+
+test "one that stops short of the change doesn't" {
+  advice = berlin_advice([82], 30m, berlin_timetable(clock(70m)))
+  expect advice.contains("01:10 -> 01:30") and not advice.contains("Before you change")
+}
