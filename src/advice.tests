@@ -160,3 +160,18 @@ test "one that stops short of the change doesn't" {
   advice = berlin_advice([82], 30m, berlin_timetable(clock(70m)))
   expect advice.contains("01:10 -> 01:30") and not advice.contains("Before you change")
 }
+
+test "run again at the proposed time on the clock, a night has no collision that wasn't warned of" {
+  (day, due, length) = (each(81, 82, 299), 1h + each(1..=8) * 20m, each(1..=4) * 50m)
+  advice = berlin_advice([day], length, berlin_timetable(clock(due)))
+  proposed = match advice.cut_text("-> ").1 {
+    some(rest) =>
+      clock(time.parse_duration("{rest.first_bytes(5).replace(":", "h")}m") else panic("a time"))
+    none => clock(due)
+  }
+
+  jobs = berlin_timetable(proposed)
+  is_warned = advice.contains("extract may collide on a night like")
+  if slot_on(day, 1, jobs) < slot_on(day, 0, jobs) + length { expect is_warned }
+  if day == 81 { expect not is_warned }
+}
