@@ -91,6 +91,10 @@ An overlap is *certain* if both jobs were seen alive at one instant, and *possib
 the other began between two looks. A start is *missed* only if the observer was watching for all of
 the time in which it could have come.
 
+A proposal replays a move as elapsed time, so it may not hold on a night when the clocks go forward
+or back. If it recorded a moved job on such a night, and the clocks changed between the job's old
+and new times or skipped the old one, it says so under "Before you change the timetable".
+
 The exit code is 0 whatever is found, 1 for a failure and 2 for a wrong command line. `launch`
 passes on the code of a scheduler that has ended.
 
@@ -129,7 +133,8 @@ journal's lines once they've been read, and end before the results are put into 
    with the margin, and with any wait that the moves are found not to end. For runs that started on
    time, this holds of their recorded times. It's only tested which runs were held up and how long
    they'd still wait, that room is left for missed starts, and that the search finds small moves
-   that work. Extra runs aren't replayed, and nor is a change to the clock or to summer time.
+   that work. Extra runs aren't replayed, and nor is a change to the clock or to summer time. The
+   warning about summer time is only tested.
 6. **No harm.** The compiler checks that the program has no call that sends a signal (package.stet),
    and never owns a child, which would be killed when it's dropped. It's proved that a launched
    scheduler gets its own session and no signal at the observer's death, and that each of its output

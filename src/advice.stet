@@ -1,5 +1,6 @@
 // Writes a proposal for the operator.
 import time
+import zone
 import ./durations
 import ./history { History }
 import ./overlaps
@@ -15,7 +16,10 @@ pub fn write(history: History, timetable: Timetable, margin: Duration) -> Text {
   proposal = Proposal.of(roster, timetable, margin)
   advice = Advice { timetable, roster, proposal }
   var sections: List<Text> = [advice.new_times(), advice.unsolved()]
-  warnings = advice.changes_of_order() + advice.unfinished_runs() + advice.extra_runs()
+  warnings = advice.changes_of_order()
+    + advice.unfinished_runs()
+    + advice.extra_runs()
+    + advice.changes_of_clock()
   if not warnings.is_empty() {
     sections.push(section("Before you change the timetable", warnings))
   }
@@ -109,4 +113,43 @@ fn Advice.extra_runs(self) -> List<List<Text>> {
       "{count.with_noun("overlap", "overlaps")} with an extra run went uncounted, as no timetable can move those",
     ],
   ]
+}
+
+// A move is replayed as elapsed time, but the scheduler goes by the clock.
+fn Advice.changes_of_clock(self) -> List<List<Text>> {
+  local = @timetable.zone
+  var rows = List<List<Text>>()
+  for job in 0..@timetable.jobs.size {
+    if @move(job) == 0s { continue }
+
+    slots = @roster.runs.filter_map(each => if each.job == job { each.due } else { none }).sorted()
+    crossing = slots.first_where(due => clock_change(local, due, due + @move(job)) != 0s)
+    first = crossing else slots.first_where(due => @was_skipped(job, due)) else continue
+    cause = if crossing is none {
+      "skip its old time"
+    } else {
+      "change between its old and new times"
+    }
+
+    rows.push([
+      "{@name(job)} may collide on a night like {night_of(first, local)}, as the clocks {cause}",
+    ])
+  }
+
+  rows
+}
+
+// How far the clocks go forward between two moments.
+fn clock_change(local: zone.Zone, from: Moment, to: Moment) -> Duration {
+  Duration.from_seconds(local.offset_at(to).seconds - local.offset_at(from).seconds)
+}
+
+// A time that the clocks skip is due at the jump. The replay adds the move to that, and so starts
+// the run later than the new time would.
+fn Advice.was_skipped(self, job: JobId, due: Moment) -> Bool {
+  lost = clock_change(@timetable.zone, due - 1us, due)
+  if lost <= 0s { return false }
+
+  unchanged = zone.Zone.from_changes(@timetable.zone.offset_at(due - 1us), [])
+  @timetable.jobs[job].schedule.next(unchanged, due - 1us) is some(next) and next < due + lost
 }

@@ -161,6 +161,36 @@ test "one that stops short of the change doesn't" {
   expect advice.contains("01:10 -> 01:30") and not advice.contains("Before you change")
 }
 
+test "a job gets one such warning, for its first such night, whichever way the clocks go" {
+  for (days, night) in [([81, 82, 299], "2027-03-27"), ([81, 298, 299], "2027-10-30")] {
+    advice = berlin_advice(days, 140m, berlin_timetable(clock(90m)))
+    expect advice.count("may collide") == 1 and advice.contains("night like {night}, as")
+  }
+}
+
+test "those warnings are in the timetable's order, and not the night's" {
+  source = `
+    {"jobs": [
+      {"name": "notices", "schedule": "40 1 * * *", "commands": ["notices"], "apart_from": ["update"]},
+      {"name": "extract", "schedule": "30 1 * * *", "commands": ["extract"], "apart_from": ["update"]},
+      {"name": "update", "schedule": "0 1 * * *", "commands": ["update"]}
+    ]}
+    `
+  one = 82 * 24h
+  runs = [ran("update", one, 2h), ran("extract", one + 30m, 5m), ran("notices", one + 40m, 5m)]
+  history = office.history_of(observe(runs, [(one, one + 3h)]))
+  advice = write(history, Timetable { ..timetable_of(source), zone: berlin() }, 0s)
+  expect advice.lines().last_items(2).map(line => line.trim().cut_text(" may collide").0)
+    == ["notices", "extract"]
+}
+
+test "a moved job whose time the clocks skip is warned of, and one that's due at the jump isn't" {
+  warning = "extract may collide on a night like 2027-03-27, as the clocks skip its old time"
+  (due, update_length) = (each(2h, 150m, 3h), each(30m, 80m))
+  expect berlin_advice([82], update_length, berlin_timetable(clock(due))).contains(warning)
+    == (due < 3h and update_length > 1h)
+}
+
 test "run again at the proposed time on the clock, a night has no collision that wasn't warned of" {
   (day, due, length) = (each(81, 82, 299), 1h + each(1..=8) * 20m, each(1..=4) * 50m)
   advice = berlin_advice([day], length, berlin_timetable(clock(due)))
