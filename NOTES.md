@@ -3,22 +3,15 @@
 ## Open questions
 - **Can the observer's output be a socket whose reader ends with it?** A socket is shared with the scheduler, as the owner asked, which suits systemd's journal. But ksh93 makes its pipelines from sockets, so there Ctrl-C on `launch … | tee log` would still leave the scheduler to die of SIGPIPE, against rule 6. Should a socket get `scheduler.log` too?
 - **Is a warning wanted for a job that's due in the hour that the clocks skip?** Its slot is at the jump, so the offset is the same after the move, but Berlin's `02:00 -> 02:40` still starts at 03:00 and collides. To keep rule 5 we warn of that too, ending "as the clocks skip its old time". A move that only makes room for a missed start gets no warning, as no run was recorded.
-- **Do any jobs take less than the time between looks?** We sample /proc, so such a run may never be seen, and its slot is then reported as missed. Catching every one would need the kernel's process events, and more privilege.
-- **Does any crontab line end in `&`, where cron can't be started by `launch`?** `attach` usually can't trace such a job, so its slot is reported as missed. We don't guess from commands alone, as that would record other people's processes, and count a run by hand as the scheduler's.
-- **Do jobs wait for each other inside their runs, as with `flock`?** A waiting job is alive, so that's reported as an overlap, and not as a late start.
 - **Does one job need another's output?** The spec only speaks of collisions. A proposal may change two jobs' order, and warns if they're jobs that are kept apart. That goes by the times of day, even for jobs that are due on different days.
-- **Is each job its own child of the scheduler?** We take it to be. A script that runs several jobs is one run of the first, and a scheduler's long-lived worker is one endless run.
-- **Does the scheduler adopt orphans itself, as a container's first process does?** A daemon that we didn't see with its launcher then looks like a new child. So it's an extra run, which overlaps its own launcher for certain. Joining such children to runs would hide real second starts.
 - **Should one bad night decide a proposal?** It does, since every recorded collision counts. A run that hung can leave a job with no move at all, where a small one would clear every other night. Only `--since` leaves nights out.
-- **Does the scheduler have a pool of workers?** A run that waited for another is kept apart from that job on every night, even if the two often run together. That can cause needless moves, or leave none.
-- **Will the journal be rotated?** We take it that it won't. A run's commands are written once, so a run is no job's if that line is damaged or in an older file.
 
 ## Rules that must always hold
 1. Each run matches at most one slot, and each slot at most one run.
 2. A run lasts until its last known descendant ends, even if its launcher is long gone or the observer has been restarted.
 3. An overlap is called certain only when both jobs were seen alive together.
 4. A start is never called missed unless we were watching for all the time in which it could have come.
-5. A proposal never starts a job earlier, and the times that it says work would have avoided the recorded collisions, unless it warns that the clocks change.
+5. A proposal never starts a job earlier, and the times that it says work would have avoided the recorded collisions, unless it warns that the clocks change, or the machine's clock was set.
 6. Watching never stops or signals the scheduler or a job, even when the observer fails or is stopped, and wherever its output is sent.
 7. No stranger's process is ever counted in a run.
 

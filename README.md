@@ -98,6 +98,21 @@ and new times or skipped the old one, it says so under "Before you change the ti
 The exit code is 0 whatever is found, 1 for a failure and 2 for a wrong command line. `launch`
 passes on the code of a scheduler that has ended.
 
+## Limits
+
+- **Very short jobs.** One that begins and ends between two looks may be reported as missed.
+- **`&` under `attach`.** A job that's started in the background is usually missed, as said above.
+- **`flock`.** A job that waits inside its run is alive, so that's an overlap and not a late start.
+- **Several jobs in one script.** They're one run, of the first.
+- **A scheduler that adopts orphans,** as a container's first process does. A daemon that wasn't seen
+  with its launcher looks like a new child, so it's an extra run that overlaps its own launcher.
+- **A pool of workers.** A long-lived worker is one endless run. And a job that once waited for
+  another is kept apart from it on every night, which can cause needless moves, or leave none.
+- **Setting the machine's clock.** A proposal doesn't see a collision across that, though the report
+  does.
+- **Don't rotate the journal.** A run's commands are written once, so a run is no job's if that line
+  is damaged or in an older file.
+
 ## What's proved
 
 These follow the rules in NOTES.md. The proofs of the report and the proposal start from the
