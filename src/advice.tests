@@ -156,7 +156,13 @@ test "a move across a change of the clocks comes with a warning" {
     """
 }
 
-test "one that stops short of the change doesn't" {
+test "the same night and move in UTC don't" {
+  jobs = Timetable { ..berlin_timetable(clock(90m)), zone: zone.Zone.new_utc() }
+  advice = berlin_advice([82], 140m, jobs)
+  expect advice.contains("extract  1h50m later  01:30 -> 03:20") and not advice.contains("clocks")
+}
+
+test "nor does a move that stops short of the change" {
   advice = berlin_advice([82], 30m, berlin_timetable(clock(70m)))
   expect advice.contains("01:10 -> 01:30") and not advice.contains("Before you change")
 }

@@ -91,6 +91,18 @@ test "--since changes nothing that's said of the runs that it keeps" (drawn: Run
   })
 }
 
+test "a run that's listed on both sides of a restart is one whole run" with scenarios {
+  runs = [ran("update", 1h, 70m + 1s), ran("extract", 2h, 20m + 1s)]
+  with_office(() => {
+    write_file("j/looks.jsonl", journal.encode(observe(runs, [(1h, 70m), (75m, 141m)])))
+    output = run_command("report {reading}").stdout
+    expect output.contains("01:00:00 to 2027-01-05 01:10:00\n  2027-01-05 01:15:00 to")
+    expect output.contains("  update   01:00  01:00:00  1h10m\n")
+    expect output.contains("update and extract  certain, for at least 10m\n")
+    expect output.contains("  update   1           1h10m     1h10m   1h11m\n")
+  })
+}
+
 test "a damaged line is reported, and makes no start count as missed" with scenarios {
   with_office(() => {
     lines = journal.encode(observe([ran("update", 1h, 1m)]))

@@ -53,3 +53,24 @@ for signal in TERM KILL; do
   restart $signal after
   restart $signal before
 done
+
+# `launch` takes a run over too, and waits for it after its own scheduler has ended.
+rm -r journal ./*.done
+"$PROGRAM" launch --journal journal --every 20ms sh -c 'setsid sh hold helper &' > /dev/null 2>&1 &
+observer=$!
+wait_for recorded 'sh hold helper'
+kill $observer
+wait $observer
+"$PROGRAM" launch --journal journal --every 20ms touch launched &
+observer=$!
+wait_for test -e launched
+sleep 0.5
+kill -0 $observer || fail "launch didn't wait for the helper"
+touch helper.done
+wait $observer
+
+# A journal with no handover still opens, and the pids that it lists aren't waited for.
+rm journal/handover
+echo '{"at": "2027-01-05T01:00:00Z", "boot": "another", "uptime": 1000,' \
+  '"runs": [{"pid": 1, "started": 0, "commands": ["update"]}]}' > journal/looks.jsonl
+timeout 20 "$PROGRAM" launch --journal journal true
