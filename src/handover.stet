@@ -1,6 +1,7 @@
 // What an observer leaves in the journal's folder for the next one, so that runs outlast a restart.
 import bytes { Bytes }
 import crc
+import file_details
 import io
 import ./tracker { Known, Root }
 
@@ -29,7 +30,7 @@ pub fn Handover.load(folder: Path, boot: Str) -> Handover {
 }
 
 fn read(file: Path) -> Handover? {
-  contents = io.read(file) catch e {
+  contents = file_details.open_regular_file(file).read_all() catch e {
     if e.reason is not :missing { Log.line("nightjobs: no runs are taken over: {e}") }
     return none
   }

@@ -74,3 +74,8 @@ rm journal/handover
 echo '{"at": "2027-01-05T01:00:00Z", "boot": "another", "uptime": 1000,' \
   '"runs": [{"pid": 1, "started": 0, "commands": ["update"]}]}' > journal/looks.jsonl
 timeout 20 "$PROGRAM" launch --journal journal true
+
+# Nor does it wait for a named pipe in the handover's place.
+rm journal/handover
+mkfifo journal/handover
+timeout -s KILL 20 "$PROGRAM" launch --journal journal true
