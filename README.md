@@ -19,7 +19,8 @@ ended, or at SIGINT, SIGTERM or SIGHUP, which leave them running. It never signa
 A launched scheduler shares the observer's standard output and standard error, unless the stream is
 a pipe, named or not, whose reader could end with the observer. It then goes to `scheduler.log` in
 the journal's folder, which is private and is only ever added to. `launch` names that file on
-standard error, and if it can't be opened, exits with 1 and doesn't start the scheduler.
+standard error, and if it can't be opened, exits with 1 and doesn't start the scheduler. A socket
+is shared, so its reader has to outlast the scheduler. Beware of ksh93, whose `|` makes a socket.
 
 Prefer `launch`, since the kernel then hands the observer every orphan. **`attach` usually doesn't
 see a job that's started in the background, as by a crontab line that ends in `&`, and reports it as
