@@ -33,9 +33,10 @@ early.
 A new observer on the same journal and boot, by `attach` or `launch`, takes over every living
 process that the last one knew to be in a run, even if that one was killed. Each stays in its run,
 its later descendants join it, and the observer waits for them. The restart is still a break in the
-watch. They're listed in the small file `handover` in the journal's folder, and if that's missing or
-damaged, watching starts afresh. **A daemon that no observer saw is still lost,** such as one that
-began and left its parent and its session while none was running, so its run seems to end early.
+watch. Those processes are listed in the small file `handover` in the journal's folder, and if it's
+missing or damaged, watching starts afresh. **A daemon that no observer saw is still lost,** such as
+one that began and left its parent and its session while none was running, so its run seems to end
+early.
 
 Run the observer as root if /proc hides other users' processes.
 
