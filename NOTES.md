@@ -1,10 +1,8 @@
 # Notes
 
 ## Open questions
-- **Can the observer's output be a socket whose reader ends with it?** A socket is shared with the scheduler, as the owner asked, which suits systemd's journal. But ksh93 makes its pipelines from sockets, so there Ctrl-C on `launch … | tee log` would still leave the scheduler to die of SIGPIPE, against rule 6. Should a socket get `scheduler.log` too?
-- **Is a warning wanted for a job that's due in the hour that the clocks skip?** Its slot is at the jump, so the offset is the same after the move, but Berlin's `02:00 -> 02:40` still starts at 03:00 and collides. To keep rule 5 we warn of that too, ending "as the clocks skip its old time". A move that only makes room for a missed start gets no warning, as no run was recorded.
-- **Does one job need another's output?** The spec only speaks of collisions. A proposal may change two jobs' order, and warns if they're jobs that are kept apart. That goes by the times of day, even for jobs that are due on different days.
-- **Should one bad night decide a proposal?** It does, since every recorded collision counts. A run that hung can leave a job with no move at all, where a small one would clear every other night. Only `--since` leaves nights out.
+- **Is a run too soon if the scheduler would make it wait for its source?** The proposal says so, since it replays such a run from its slot, and we can only guess why a scheduler waits. The report doesn't, as it goes by the real start.
+- **Should a move be refused if it only does harm on a night when the clocks change?** A move is replayed as elapsed time, so on such a night a moved job could be an hour too soon or past its deadline. For now it gets the warning that it "may collide", as under rule 5.
 
 ## Rules that must always hold
 1. Each run matches at most one slot, and each slot at most one run.
@@ -14,6 +12,8 @@
 5. A proposal never starts a job earlier, and the times that it says work would have avoided the recorded collisions, unless it warns that the clocks change, or the machine's clock was set.
 6. Watching never stops or signals the scheduler or a job, even when the observer fails or is stopped, and wherever its output is sent.
 7. No stranger's process is ever counted in a run.
+8. A proposal never causes or worsens a start that's too soon or a missed deadline, and it lists each that would remain. That's on the recorded nights, and with rule 5's exceptions for the clocks.
+9. The report accuses a job of starting too soon, or of not being done in time, only on what was seen.
 
 ## Other rules
 - A night runs from noon to noon, and has its evening's date.
@@ -29,9 +29,15 @@
 - A launched scheduler has its own session, and no input. The observer's own children, such as a shell's `>(tee log)`, are no runs.
 - A `scheduler.log` that's already there is made private. `launch` fails if it can't be, or if it isn't a plain file.
 - A late start is put down to a run that ended within the grace before it. That run has to be one that it must keep apart from, or else one that was due or going at its slot, or that waited behind such a run. We prefer them in that order, and then the last to end. A missed one is put down to a run that it must keep apart from, and that was alive when it was due.
+- An empty `needs` is the same as none, and a name that's in it twice counts once. A job's needs are listed in the order of the timetable's jobs.
+- A `finish_by` that the clocks skip falls at the jump. One that they show twice falls at the first of those that's after the slot.
+- A run is over its deadline by what the clock showed at its last sighting, even if the clock was set while it ran.
+- Rows of "Started too soon" that show the same second go in the timetable's order.
 - `--since` leaves out what ended before that noon. A run that was still going is kept, under its own night, and is set beside the timetable as it is now.
 - Durations leave out extra runs, and runs whose end wasn't seen. The report and the proposal note such an unfinished run if it's already beyond the range.
-- A proposal moves all of a job's slots by the same whole number of minutes, and lists each time in its schedule. Jobs are placed in the night's order, each with the smallest move that works, so it may miss a better arrangement. If a job can't get clear, we also try moving the others around it.
+- A proposal moves all of a job's slots by the same whole number of minutes, and lists each time in its schedule. Jobs are placed in the night's order but after those that they need, each with the smallest move that works, so it may miss a better arrangement. A job with no `max_move` to use is in place from the start, for all but the jobs that it needs.
+- A job that can't get clear takes the smallest allowed move that leaves it colliding or too soon on the fewest of its slots' nights. That counts the jobs that were placed before it, and not its own runs. We also try moving the others around it, and then around it and all that it needs, and keep the result if fewer jobs are left stuck.
 - A proposal replays each run at its longest possible length, or as far as it was seen if its end wasn't. A run that was held up is kept apart from the job that it waited for, and replayed from its slot. But it keeps its late start if it waited for an extra run, or for one that began after it would have been over. If it would still wait after the moves, as it does for its own job, it takes up both the wait and the run. A start that was missed because of another run is given the job's median length.
+- "With no moves" means the nights as they were recorded, waits included. So a move isn't allowed if it keeps another job waiting until that's too late, or frees it to start before its source is over. Such a move is cut by the size of the harm, which may be more than was needed.
 - A moved job gets one warning about the clocks, after the other warnings and in the timetable's order. It names the first night on which the zone's offset differs between a recorded run's slot and that slot plus the move. If there's none, it names the first on which the clocks skipped such a slot's time. Missed starts and extra runs bring no such warning.
 - The collisions that would remain are listed in the timetable's order.
