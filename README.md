@@ -17,10 +17,10 @@ that may go unseen, and be reported as missed.** It stops when the scheduler and
 ended, or at SIGINT, SIGTERM or SIGHUP, which leave them running. It never signals them.
 
 A launched scheduler shares the observer's standard output and standard error, unless the stream is
-a pipe, named or not, whose reader could end with the observer. It then goes to `scheduler.log` in
-the journal's folder, which is private and is only ever added to. `launch` names that file on
-standard error, and if it can't be opened, exits with 1 and doesn't start the scheduler. A socket
-is shared, so its reader has to outlast the scheduler. Beware of ksh93, whose `|` makes a socket.
+a pipe, named or not, or a socket, whose reader could end with the observer. It then goes to
+`scheduler.log` in the journal's folder, which is private and is only ever added to. `launch` names
+that file on standard error, and if it can't be opened, exits with 1 and doesn't start the
+scheduler. Under systemd the streams are usually sockets, so look there for the scheduler's output.
 
 Prefer `launch`, since the kernel then hands the observer every orphan. **`attach` usually doesn't
 see a job that's started in the background, as by a crontab line that ends in `&`, and reports it as
@@ -155,9 +155,9 @@ journal's lines once they've been read, and end before the results are put into 
 6. **No harm.** The compiler checks that the program has no call that sends a signal (package.stet),
    and never owns a child, which would be killed when it's dropped. It's proved that a launched
    scheduler gets its own session and no signal at the observer's death, and that each of its output
-   streams is either added to a file or was found not to be a pipe. Telling a pipe from other
-   streams is only tested. So is that the kernel then leaves the scheduler alone, by interrupting,
-   killing and failing a real observer.
+   streams is either added to a file or was found to be neither a pipe nor a socket. Telling those
+   from other streams is only tested. So is that the kernel then leaves the scheduler alone, by
+   interrupting, killing and failing a real observer.
 
 Everything else is only tested: reading /proc, writing and reading the journal's text, `--since`, the
 blame for delays, the ranges of durations and the wording. Nothing proves that the program can't

@@ -38,21 +38,24 @@ pub fn Child.start(program: Setting, arguments: [Text], folder: Path) -> Child {
   Child { handle, entry }
 }
 
-// A pipe's reader may end with us, as `| tee log` does at Ctrl-C, and SIGPIPE would then kill the
-// scheduler when it next printed. So it gets a log in place of a pipe, and shares any other stream.
+// The reader of a pipe or a socket may end with us, as `| tee log` does at Ctrl-C, and SIGPIPE
+// would then kill the scheduler when it next printed. So it gets a log in place of those, and
+// shares any other stream.
 fn start_options(folder: Path) -> exec.Start {
-  (is_output_piped, is_error_piped) = (is_pipe(:output), is_pipe(:error))
+  (is_output_logged, is_error_logged) = (is_pipe_or_socket(:output), is_pipe_or_socket(:error))
   log: Path = "{folder}/{log_name}"
-  if is_output_piped or is_error_piped {
+  if is_output_logged or is_error_logged {
     // A log that's already there may have been left open to others.
     file = io.Folder.open_to_edit(folder).open_to_write(log_name, mode: 0o600)
     file_details.set_metadata(file, mode: 0o600)
-    Log.line("nightjobs: what the scheduler would print to a pipe goes to {log.display()}")
+    Log.line(
+      "nightjobs: what the scheduler would print to a pipe or a socket goes to {log.display()}"
+    )
   }
 
   exec.Start {
-    output: if is_output_piped { :file(log, :append) } else { :inherit },
-    error: if is_error_piped { :file(log, :append) } else { :inherit },
+    output: if is_output_logged { :file(log, :append) } else { :inherit },
+    error: if is_error_logged { :file(log, :append) } else { :inherit },
     group: :new_session,
   }
 }
@@ -61,14 +64,15 @@ const log_name = "scheduler.log"
 
 pub type Stream = output | error
 
-// Whether one of this program's own streams is a pipe, named or not.
-pub fn is_pipe(stream: Stream) -> Bool {
+// Whether one of this program's own streams is a pipe, named or not, or a socket.
+pub fn is_pipe_or_socket(stream: Stream) -> Bool {
   found = match stream {
     :output => io.stat("/proc/self/fd/1")
     :error => io.stat("/proc/self/fd/2")
   }
 
-  (found else fail error.other("can't find this program's {stream.name} in /proc")).kind is :pipe
+  stat = found else fail error.other("can't find this program's {stream.name} in /proc")
+  stat.kind is :pipe | :socket
 }
 
 // Collects the orphans that have ended, which would otherwise fill the table of processes.

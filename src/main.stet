@@ -29,16 +29,16 @@ claim never uses programs except [
   Exec.reap,
 ]
 
-// Nothing ties the scheduler to the observer: no session, parent's signal, limit or pipe.
+// Nothing ties the scheduler to the observer: no session, parent's signal, limit, pipe or socket.
 claim before exec.start_detached(_, options) {
   options.group is :new_session
     and options.parent_death_signal is none
     and options.limits.is_empty()
     and options.input is :default
     and (options.output is :file(_, :append)
-      or (options.output is :inherit and child.is_pipe(:output) returned false))
+      or (options.output is :inherit and child.is_pipe_or_socket(:output) returned false))
     and (options.error is :file(_, :append)
-      or (options.error is :inherit and child.is_pipe(:error) returned false))
+      or (options.error is :inherit and child.is_pipe_or_socket(:error) returned false))
 }
 
 // Finds the night jobs that overlap, start late or don't start at all.

@@ -1,12 +1,12 @@
 #!/usr/bin/env python3
 # Launches a scheduler with each kind of output and each kind of error stream. Then it ends the
-# observer and the readers of its pipes, and checks that all that the scheduler prints still arrives.
-# It's in Python, as a shell can't make a socket or a terminal.
+# observer and the readers of its pipes and sockets, and checks that all that the scheduler prints
+# still arrives. It's in Python, as a shell can't make a socket or a terminal.
 import itertools, os, pty, signal, socket, subprocess, time, tty
 from pathlib import Path
 
-PIPES = ["pipe", "named pipe"]
-KINDS = PIPES + ["file", "terminal", "socket"]
+LOGGED = ["pipe", "named pipe", "socket"]
+KINDS = LOGGED + ["file", "terminal"]
 
 SCHEDULER = """
 echo out-before; echo err-before >&2; touch ready
@@ -58,26 +58,26 @@ def check(folder, kinds, ending):
     for _, writer in ends.values():
         os.close(writer)
 
-    piped = [name for name in kinds if kinds[name] in PIPES]
+    logged = [name for name in kinds if kinds[name] in LOGGED]
     try:
         wait_for(folder / "ready")
     finally:
         observer.send_signal(ending)
         observer.wait()
-        got = {name: read_and_close(ends[name][0]) for name in piped}
+        got = {name: read_and_close(ends[name][0]) for name in logged}
         (folder / "go").touch()
 
     wait_for(folder / "finished")
-    got |= {name: read_and_close(ends[name][0]) for name in kinds if name not in piped}
+    got |= {name: read_and_close(ends[name][0]) for name in kinds if name not in logged}
     for name in kinds:
         printed = [line for line in got[name].splitlines() if not line.startswith("nightjobs: ")]
-        assert printed == ([] if name in piped else [f"{name}-before", f"{name}-after"]), got
+        assert printed == ([] if name in logged else [f"{name}-before", f"{name}-after"]), got
 
     log = folder / "j/scheduler.log"
-    assert got["err"].count("j/scheduler.log") == (1 if piped else 0), got
-    assert log.exists() == bool(piped)
-    if piped:
-        expected = [f"{name}-{when}" for when in ["before", "after"] for name in piped]
+    assert got["err"].count("j/scheduler.log") == (1 if logged else 0), got
+    assert log.exists() == bool(logged)
+    if logged:
+        expected = [f"{name}-{when}" for when in ["before", "after"] for name in logged]
         assert log.read_text().splitlines() == expected, log.read_text()
         assert log.stat().st_mode & 0o777 == 0o600
 
@@ -86,3 +86,27 @@ for output, errors, ending in itertools.product(KINDS, KINDS, [signal.SIGINT, si
     case = Path(f"{output}, {errors}, {ending.name}")
     case.mkdir()
     check(case, {"out": output, "err": errors}, ending)
+
+
+def check_lost_socket(folder):
+    """The socket's other end is closed while the scheduler is printing, and before the interrupt."""
+    ours, theirs = socket.socketpair()
+    script = "for n in 1 2 3 4; do echo $n; touch ready; sleep 0.5; done; touch finished"
+    observer = subprocess.Popen(
+        [os.environ["PROGRAM"], "launch", "--journal", "j", "sh", "-c", script],
+        cwd=folder, stdout=theirs, stderr=theirs,
+    )
+    theirs.close()
+    try:
+        wait_for(folder / "ready")
+    finally:
+        ours.close()
+        observer.send_signal(signal.SIGINT)
+        observer.wait()
+
+    wait_for(folder / "finished")
+    assert (folder / "j/scheduler.log").read_text().split() == ["1", "2", "3", "4"]
+
+
+Path("lost socket").mkdir()
+check_lost_socket(Path("lost socket"))
