@@ -1,4 +1,5 @@
 // What's supposed to run, and when.
+import graph
 import json { Json }
 import time
 import zone
@@ -11,8 +12,10 @@ pub type Limit = Duration where 0s <= it <= 24h
 pub data Job {
   name: Text,
   schedule: zone.Cron,
-  phrases: List<Phrase>,  // Any of these in a command line marks a run as this job's.
-  apart_from: List<JobId>,
+  phrases: List<Phrase>,    // Any of these in a command line marks a run as this job's.
+  apart_from: List<JobId>,  // This includes the jobs that it needs.
+  needs: List<JobId>,       // Each once, and in the timetable's order.
+  finish_by: time.TimeOfDay?,
   max_move: Limit,  // How much later a proposal may start it.
 }
 
@@ -34,6 +37,8 @@ data JobEntry {
   schedule: zone.Cron,
   commands: List<Text>,
   apart_from: List<Text> = [],
+  needs: List<Text> = [],
+  finish_by: json.Tree = :null,  // It's not a Text, so that the error for 630 can name the job.
   max_move: Text = "6h",
 }
 
@@ -67,7 +72,19 @@ pub fn parse(source: [u8], take local_zone: zone.Zone) -> Timetable {
     jobs.push(job)
   }
 
+  refuse_circles(jobs)
   Timetable { jobs, zone: local_zone, grace, max_late }
+}
+
+fn refuse_circles(jobs: [Job]) {
+  _ = graph.Graph
+      .of(jobs, (edges, job) => {
+        for need in job.needs { edges.add(need) }
+      })
+      .reverse_toposort() catch circle {
+    names = circle.nodes.map(job => jobs[job].name)
+    fail Invalid { reason: "a circle of needs: {names.join(" needs ")} needs {names[0]}" }
+  }
 }
 
 fn parse_job(entry: JobEntry, entries: [JobEntry]) -> Job {
@@ -76,14 +93,41 @@ fn parse_job(entry: JobEntry, entries: [JobEntry]) -> Job {
     fail Invalid { reason: "it needs a command, and each needs a word" }
   }
 
-  var apart_from = List<JobId>()
-  for name in entry.apart_from {
-    apart_from.push(entries.find_where(other => other.name == name)
+  var needs = find_jobs(entry.needs, entries).sorted()
+  needs.dedup()
+  apart_from = find_jobs(entry.apart_from, entries) + needs
+  finish_by = parse_finish_by(entry.finish_by)
+  max_move = parse_limit("max_move", entry.max_move)
+  Job {
+    name: entry.name,
+    schedule: entry.schedule,
+    phrases,
+    apart_from,
+    needs,
+    finish_by,
+    max_move,
+  }
+}
+
+fn find_jobs(names: [Text], entries: [JobEntry]) -> List<JobId> {
+  var jobs = List<JobId>()
+  for name in names {
+    jobs.push(entries.find_where(entry => entry.name == name)
       else fail Invalid { reason: "no job is named {name}" })
   }
 
-  max_move = parse_limit("max_move", entry.max_move)
-  Job { name: entry.name, schedule: entry.schedule, phrases, apart_from, max_move }
+  jobs
+}
+
+fn parse_finish_by(written: json.Tree) -> time.TimeOfDay? {
+  if written is :null { return none }
+  if written is :text(text)
+      and text.size == "HH:MM".size
+      and time.TimeOfDay.parse(text) is some(clock) {
+    return clock
+  }
+
+  fail Invalid { reason: "finish_by has to be a time of day as HH:MM, such as 06:30" }
 }
 
 fn parse_limit(field: Str, text: Str) -> Limit {
@@ -177,4 +221,35 @@ pub fn Timetable.slots(self, job: JobId, from: Moment, to: Moment) -> List<Momen
   }
 
   slots
+}
+
+pub fn Timetable.has_needs(self) -> Bool { @jobs.any(job => not job.needs.is_empty()) }
+
+pub fn Timetable.has_deadlines(self) -> Bool { @jobs.any(job => job.finish_by is not none) }
+
+// A slot's source is the needed job's latest slot at or before it, on any day.
+pub fn Timetable.source(self, need: JobId, due: Moment) -> Moment? {
+  @jobs[need].schedule.previous(@zone, due + 1us)
+}
+
+// A slot's deadline is the first time after it at which the clock reaches its job's `finish_by`.
+pub fn Timetable.deadline(self, job: JobId, due: Moment) -> Moment? {
+  finish_by = try @jobs[job].finish_by
+  var date = @zone.to_local(due).date
+  loop {
+    (first, last) = match @zone.to_moment(zone.LocalTime { date, time: finish_by }) {
+      :unique(moment) => (moment, moment)
+      :ambiguous(earlier, later) => (earlier, later)
+      :skipped(before_jump, _) => {
+        jump = try @zone.next_change(before_jump)
+        (jump, jump)
+      }
+    }
+
+    if last > due {
+      return if first > due { first } else { last }
+    }
+
+    date = try date.plus_days(1)
+  }
 }

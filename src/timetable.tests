@@ -86,3 +86,70 @@ test "a misspelled field, a bad schedule or a blank name says where it is" {
   expect mistake("30 2", "30 25").contains("jobs[0].schedule")
   expect mistake(`"census"`, `" "`).contains("jobs[2].name")
 }
+
+// Returns the office's timetable, with more fields for the update and the census.
+fn with_fields(update: Str, census: Str = `"needs": []`) -> Text {
+  office.replace(`"apart_from": ["extract"]`, update).replace(`"max_move": "0s"`, census)
+}
+
+fn refusal(update: Str, census: Str = `"needs": []`) -> Text {
+  _ = parse_in_helsinki(with_fields(update, census)) catch e { return e.reason }
+  "none"
+}
+
+test "a job is kept apart from those that it needs, which are listed once each and in order" {
+  timetable = parse_in_helsinki(with_fields(`"needs": ["census", "extract", "census"]`))
+  expect timetable.jobs[0].needs == [1, 2]
+  expect timetable.keeps_apart(0, 2) and timetable.keeps_apart(1, 0)
+  expect not timetable.keeps_apart(1, 2)
+}
+
+test "an unknown need or a circle is refused, and names only the jobs at fault" {
+  expect refusal(`"needs": ["extrct"]`) == "update: no job is named extrct"
+  expect refusal(`"needs": ["update"]`) == "a circle of needs: update needs update"
+  expect refusal(`"needs": ["census"]`, `"needs": ["census"]`)
+    == "a circle of needs: census needs census"
+  expect refusal(`"needs": ["extract", "census"]`, `"needs": ["update"]`)
+    == "a circle of needs: update needs census needs update"
+  expect refusal(`"needs": ["extract", "census"]`, `"needs": ["extract"]`) == "none"
+}
+
+test "finish_by has to be HH:MM" {
+  wrong = each(`"24:00"`, `"6:30"`, `"06:30:00"`, `"06:60"`, `"+6:30"`, `"06.30"`, `""`, "630")
+  expect refusal("\"finish_by\": {wrong}")
+    == "update: finish_by has to be a time of day as HH:MM, such as 06:30"
+  expect refusal(`"finish_by": "00:00"`, `"finish_by": "23:59"`) == "none"
+  expect refusal(`"finish_by": null`) == "none"
+}
+
+fn moment(text: Str) -> Moment {
+  time.parse("2027-{text}:00Z") else panic("it's a valid time")
+}
+
+// These times are in UTC, and the extract is due at 01:00 on weekdays.
+fn source_in_extract(due: Str) -> Text {
+  zone.format("%m-%dT%R", parse_in_helsinki(office).source(1, moment(due)) else return "none")
+}
+
+test source_in_extract {
+  "01-08T01:00" => "01-08T01:00"
+  "01-08T00:59" => "01-07T01:00"
+  "01-11T00:30" => "01-08T01:00"
+}
+
+// The slot and its deadline are in UTC. Helsinki's clocks skip from 03:00 to 04:00 on 28 March, and
+// go back from 04:00 to 03:00 on 31 October, both at 01:00 UTC.
+fn deadline_for(finish_by: Str, due: Str) -> Text {
+  timetable = parse_in_helsinki(with_fields("\"finish_by\": \"{finish_by}\""))
+  zone.format("%m-%dT%R", timetable.deadline(0, moment(due)) else return "none")
+}
+
+test deadline_for {
+  "06:30", "01-08T00:30" => "01-08T04:30"
+  "06:30", "01-08T04:30" => "01-09T04:30"
+  "06:30", "01-08T21:00" => "01-09T04:30"
+  "06:30", "03-28T00:30" => "03-28T03:30"
+  "03:30", "03-28T00:30" => "03-28T01:00"
+  "03:30", "10-30T23:30" => "10-31T00:30"
+  "03:30", "10-31T01:10" => "10-31T01:30"
+}
