@@ -14,6 +14,15 @@ pub const timetable_json = `
   ]}
   `
 
+// Here each job needs the one before it.
+pub const chain_json = `
+  {"jobs": [
+    {"name": "update", "schedule": "0 1 * * *", "commands": ["update"]},
+    {"name": "extract", "schedule": "0 2 * * *", "commands": ["extract"], "needs": ["update"]},
+    {"name": "print", "schedule": "0 5 * * *", "commands": ["print"], "needs": ["extract"], "finish_by": "06:30"}
+  ]}
+  `
+
 pub fn timetable_of(source: Str = timetable_json) -> Timetable {
   timetable.parse(source, zone.Zone.new_utc()) catch e { panic("{e.reason}") }
 }

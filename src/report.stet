@@ -2,7 +2,8 @@
 import time
 import ./delays { Effect }
 import ./durations
-import ./history { History, Run }
+import ./history { History, Run, Span }
+import ./lapses
 import ./overlaps
 import ./roster { JobRun, Miss, Roster }
 import ./timetable { JobId, Timetable }
@@ -17,6 +18,7 @@ pub fn write(history: History, timetable: Timetable) -> Text {
   var sections: List<Text> = [section("Watched", watched)]
   sections.append(report.nights())
   sections.push(report.overlaps())
+  if timetable.has_needs() { sections.push(report.too_soon(history.watched)) }
   sections.push(report.delays())
   sections.push(report.durations())
   if not report.roster.strangers.is_empty() { sections.push(report.strangers()) }
@@ -86,6 +88,23 @@ fn Report.overlaps(self) -> Text {
   }
 
   section("Overlaps", rows)
+}
+
+// A row about a need or a deadline that wasn't met.
+data Lapse { at: Moment, job: JobId, verdict: Text }
+
+fn Report.too_soon(self, watched: [Span]) -> Text {
+  @lapses("Started too soon", lapses.too_soon(@roster, watched, @timetable).map(found => {
+    (each, need) = (@roster.runs[found.run], @name(found.need))
+    verdict = if found.source is none { "with no run of {need}" } else { "before {need} had ended" }
+    Lapse { at: each.run.started, job: each.job, verdict }
+  }))
+}
+
+// Jobs that are due together start a moment apart, so this goes by the second that's shown.
+fn Report.lapses(self, heading: Str, take rows: List<Lapse>) -> Text {
+  rows.sort_by(row => (row.at.round_down(1s), row.job))
+  section(heading, rows.map(row => [@when(row.at), @name(row.job), row.verdict]))
 }
 
 fn Report.delays(self) -> Text {

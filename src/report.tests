@@ -1,5 +1,5 @@
 // The proofs stop at the roster and the overlaps. These tests cover the words that the user reads.
-import ./office { Actual, history_of, observe, ran, timetable_of }
+import ./office { Actual, chain_json, history_of, observe, ran, timetable_of }
 
 fn lines_for(runs: [Actual], periods: [(Duration, Duration)] = [(0h, 12h)]) -> List<Text> {
   write(history_of(observe(runs, periods)), timetable_of())
@@ -58,4 +58,74 @@ test "a job that ran isn't called missed, whichever lines are lost" (
 
   report = write(history_of(lines), timetable_of())
   expect not report.lines().any(line => line.contains("update") and line.ends_with("missed"))
+}
+
+// Returns the rows under a heading.
+fn rows_of(heading: Str, report: Str) -> List<Text> {
+  (_, some(rest)) = report.cut_text("\n{heading}\n") else return []
+  rest.cut_text("\n\n").0.lines().map(line => line.words().list().join(" "))
+}
+
+fn too_soon_rows(
+  runs: [Actual],
+  periods: [(Duration, Duration)] = [(0h, 12h)],
+  source: Str = chain_json,
+) -> List<Text> {
+  rows_of("Started too soon", write(history_of(observe(runs, periods)), timetable_of(source)))
+}
+
+test "a run started too soon if its source was seen at its first look, or later" {
+  extract = ran("extract", 2h, 30m)
+  early = "2027-01-05 02:00:00 extract before update had ended"
+  expect too_soon_rows([ran("update", 1h, 61m), extract]) == [early]
+  expect too_soon_rows([extract, ran("update", 160m, 20m)]) == [early]
+
+  // These may have overlapped, but that wasn't seen.
+  expect too_soon_rows([ran("update", 1h, 60m + 50s), ran("extract", 2h + 30s, 5m)]) == ["none"]
+}
+
+test "a source with no run counts only if it was watched until the start, or the window's end" {
+  runs = [ran("extract", 2h, 30m)]
+  early = "2027-01-05 02:00:00 extract with no run of update"
+  expect too_soon_rows(runs, [(58m, 2h)]) == [early]
+  expect too_soon_rows(runs, [(59m, 12h)]) == ["none"]
+  expect too_soon_rows(runs, [(0h, 119m), (2h, 12h)]) == ["none"]
+
+  strict = chain_json.replace(`{"jobs"`, `{"max_late": "30m", "jobs"`)
+  expect too_soon_rows(runs, [(0h, 90m), (2h, 3h)], strict) == [early]
+  expect too_soon_rows(runs, [(0h, 89m), (2h, 3h)], strict) == ["none"]
+}
+
+test "an extra run has no source, and is nobody's" {
+  (update, extract) = (ran("update", 1h, 10m), ran("extract", 2h, 10m))
+  expect too_soon_rows([update, ran("update", 110m, 1h), extract]) == ["none"]
+  expect too_soon_rows([ran("extract", 30m, 5m), update, extract]) == ["none"]
+  expect too_soon_rows([ran("update", 20m, 10m), extract])
+    == ["2027-01-05 02:00:00 extract with no run of update"]
+}
+
+test "a source may be due at the same time, or days before" {
+  together = chain_json.replace("0 2 *", "0 1 *")
+  expect too_soon_rows([ran("update", 1h, 5m), ran("extract", 1h, 5m)], source: together)
+    == ["2027-01-05 01:00:00 extract before update had ended"]
+
+  weekly = chain_json.replace("0 1 * * *", "0 1 * * tue")
+  expect too_soon_rows([ran("extract", 50h, 5m)], [(0h, 51h)], weekly)
+    == ["2027-01-07 02:00:00 extract with no run of update"]
+}
+
+test "those rows go by the time that's shown, and then the timetable's order" {
+  source =
+    chain_json.replace("0 5 *", "0 2 *").replace(`["extract"], "f`, `["extract", "update"], "f`)
+  runs = [ran("print", 2h + 100ms, 5m), ran("extract", 2h + 200ms, 5m), ran("print", 26h, 5m)]
+  expect too_soon_rows(runs + [ran("update", 25h, 5m)], [(0h, 27h)], source) == [
+    "2027-01-05 02:00:00 extract with no run of update",
+    "2027-01-05 02:00:00 print with no run of update",
+    "2027-01-05 02:00:00 print before extract had ended",
+    "2027-01-06 02:00:00 print with no run of extract",
+  ]
+}
+
+test "the section is left out if no job needs another" {
+  expect too_soon_rows([], source: each(office.timetable_json, `{"jobs": []}`)) == []
 }

@@ -363,7 +363,7 @@ fn miss_at(job: JobId, due: Moment, watched: [Span], window: Window) -> Miss? {
   Miss { job, due, is_certain: covers(watched, due - window.grace, due + window.max_late) }
 }
 
-fn covers(spans: [Span], from: Moment, to: Moment) -> Bool {
+pub fn covers(spans: [Span], from: Moment, to: Moment) -> Bool {
   spans.any(span => span.from <= from and to <= span.to)
 }
 

@@ -1,0 +1,110 @@
+// Finds the runs that started before what they need was done, and the deadlines that weren't met.
+import ./history { Span }
+import ./roster { JobRun, Miss, Roster, covers }
+import ./timetable { JobId, Timetable }
+
+// `run` and `source` are positions in the roster's runs. There's no source if its slot had no run.
+pub data TooSoon { run: Size, need: JobId, source: Size? }
+
+pub fn too_soon(roster: Roster, watched: [Span], timetable: Timetable) -> List<TooSoon> {
+  // A run is only accused on what was seen.
+  claim every lapse in result { was_seen_too_soon(lapse, roster, watched, timetable) }
+
+  // None that was seen is left out.
+  claim every lapse: TooSoon {
+    if roster.uses_no_slot_twice() and was_seen_too_soon(lapse, roster, watched, timetable) {
+      result.has(lapse)
+    }
+  }
+
+  runs = by_slot(roster.runs)
+  misses = Set.of(roster.misses.map(miss => (miss.job, miss.due)))
+  var found = List<TooSoon>()
+  for at, each in roster.runs {
+    invariant every lapse: TooSoon {
+      if roster.uses_no_slot_twice()
+          and was_seen_too_soon(lapse, roster, watched, timetable)
+          and lapse.run < at {
+        found.has(lapse)
+      }
+    }
+
+    due = each.due else continue
+    needs = timetable.jobs[each.job].needs
+    for done, need in needs {
+      invariant every lapse: TooSoon {
+        if roster.uses_no_slot_twice()
+            and was_seen_too_soon(lapse, roster, watched, timetable)
+            and (lapse.run < at or (lapse.run == at and needs[..done].has(lapse.need))) {
+          found.has(lapse)
+        }
+      }
+
+      slot = timetable.source(need, due) else continue
+      source = runs.get((need, slot))
+      is_too_soon = match source {
+        some(other) => roster.runs[other].run.last_look >= each.run.first_look
+        none => misses.has((need, slot)) and was_watched(slot, each.run.started, watched, timetable)
+      }
+
+      if is_too_soon { found.push(TooSoon { run: at, need, source }) }
+    }
+  }
+
+  found
+}
+
+spec fn was_seen_too_soon(
+  lapse: TooSoon,
+  roster: Roster,
+  watched: [Span],
+  timetable: Timetable,
+) -> Bool {
+  each = roster.runs.get(lapse.run) else return false
+  due = each.due else return false
+  job = timetable.jobs.get(each.job) else return false
+  if not job.needs.has(lapse.need) { return false }
+
+  slot = timetable.source(lapse.need, due) else return false
+  at = lapse.source
+    else return was_seen_empty(lapse.need, slot, each.run.started, roster, watched, timetable)
+  source = roster.runs.get(at) else return false
+  source.job == lapse.need and source.due == slot and source.run.last_look >= each.run.first_look
+}
+
+// The slot has no run, and one watch took in all of its window, or all of it up to `until`.
+spec fn was_seen_empty(
+  job: JobId,
+  due: Moment,
+  until: Moment,
+  roster: Roster,
+  watched: [Span],
+  timetable: Timetable,
+) -> Bool {
+  (any miss in roster.misses { miss.job == job and miss.due == due }) and any span in watched {
+    span.from <= due - timetable.grace and (until <= span.to or due + timetable.max_late <= span.to)
+  }
+}
+
+// Whether we'd have seen the slot's run, if it had started by `until`.
+fn was_watched(due: Moment, until: Moment, watched: [Span], timetable: Timetable) -> Bool {
+  covers(watched, due - timetable.grace, min(until, due + timetable.max_late))
+}
+
+// Gives the position of each slot's run.
+fn by_slot(runs: [JobRun]) -> Map<(JobId, Moment), Size> {
+  claim every slot, at in result {
+    at < runs.size and runs[at].job == slot.0 and runs[at].due == slot.1
+  }
+
+  claim every each in runs {
+    if each.due is some(due) { result.has((each.job, due)) }
+  }
+
+  var positions = Map<(JobId, Moment), Size>()
+  for at, each in runs {
+    if each.due is some(due) { positions[(each.job, due)] = at }
+  }
+
+  positions
+}
