@@ -16,6 +16,8 @@ pub data Run {
   first_look: Int,
   last_look: Int,
   started: Moment,
+  // What the wall clock showed then, even if it had been set since the start.
+  last_look_at: Moment,
   seen_until: Uptime,
   ended_by: Uptime,
   is_end_seen: Bool,  // If not, it was still running when the watch stopped or was broken.
@@ -37,6 +39,7 @@ pub spec fn Run.starts_like(self, other: Run) -> Bool {
 
 pub spec fn Run.ends_like(self, other: Run) -> Bool {
   @last_look == other.last_look
+    and @last_look_at == other.last_look_at
     and @seen_until == other.seen_until
     and @ended_by == other.ended_by
     and @is_end_seen == other.is_end_seen
@@ -48,8 +51,9 @@ pub fn Run.take_in(edit self, orphan: Run) {
     and @ends_like(if orphan.last_look > old @last_look { orphan } else { old self })
 
   if orphan.last_look > @last_look {
-    (@last_look, @seen_until) = (orphan.last_look, orphan.seen_until)
-    (@ended_by, @is_end_seen) = (orphan.ended_by, orphan.is_end_seen)
+    (@last_look, @last_look_at) = (orphan.last_look, orphan.last_look_at)
+    (@seen_until, @ended_by) = (orphan.seen_until, orphan.ended_by)
+    @is_end_seen = orphan.is_end_seen
   }
 }
 
@@ -128,7 +132,7 @@ spec fn starts_as_listed(run: Run, lines: [Look]) -> Bool {
 // A run lasts as long as the lines list it, and its end is seen if no break came before the next.
 spec fn ends_as_listed(run: Run, lines: [Look]) -> Bool {
   last = lines.get(run.last_look) else return false
-  if run.seen_until != last.uptime { return false }
+  if run.seen_until != last.uptime or run.last_look_at != last.at { return false }
 
   next =
     lines.get(run.last_look + 1) else return run.ended_by == run.seen_until and not run.is_end_seen
@@ -214,7 +218,7 @@ fn see_runs(
 
     edit run = runs[at]
     run.commands.extend(sighting.commands)
-    run.last_look = number
+    (run.last_look, run.last_look_at) = (number, look.at)
     (run.seen_until, run.ended_by) = (look.uptime, look.uptime)
     seen[id] = at
   }
@@ -237,6 +241,7 @@ spec fn are_seen(
         ..origin,
         commands: run.commands,
         last_look: number,
+        last_look_at: look.at,
         seen_until: look.uptime,
         ended_by: look.uptime,
       })
@@ -274,6 +279,7 @@ fn Run.begun(take id: RunId, is_orphan: Bool, look: Look, number: Int) -> Run {
     is_orphan,
     first_look: number,
     last_look: number,
+    last_look_at: look.at,
     seen_until: look.uptime,
     ended_by: look.uptime,
     is_end_seen: false,

@@ -66,23 +66,73 @@ spec fn was_seen_too_soon(
   if not job.needs.has(lapse.need) { return false }
 
   slot = timetable.source(lapse.need, due) else return false
-  at = lapse.source
-    else return was_seen_empty(lapse.need, slot, each.run.started, roster, watched, timetable)
+  at = lapse.source else return any miss in roster.misses {
+    miss.job == lapse.need
+      and miss.due == slot
+      and was_seen_empty(miss, each.run.started, watched, timetable)
+  }
+
   source = roster.runs.get(at) else return false
   source.job == lapse.need and source.due == slot and source.run.last_look >= each.run.first_look
 }
 
-// The slot has no run, and one watch took in all of its window, or all of it up to `until`.
-spec fn was_seen_empty(
-  job: JobId,
-  due: Moment,
-  until: Moment,
-  roster: Roster,
-  watched: [Span],
-  timetable: Timetable,
-) -> Bool {
-  (any miss in roster.misses { miss.job == job and miss.due == due }) and any span in watched {
-    span.from <= due - timetable.grace and (until <= span.to or due + timetable.max_late <= span.to)
+// `over` is how long after the deadline the run was last seen, and is none if the slot had no run.
+pub data Overdue { job: JobId, deadline: Moment, over: Duration? }
+
+pub fn overdue(roster: Roster, watched: [Span], timetable: Timetable) -> List<Overdue> {
+  // A job is only accused on what was seen.
+  claim every lapse in result {
+    (any each in roster.runs { was_seen_over(lapse, each, timetable) })
+      or any miss in roster.misses { was_seen_undone(lapse, miss, watched, timetable) }
+  }
+
+  // None that was seen is left out.
+  claim every lapse: Overdue {
+    if (any each in roster.runs { was_seen_over(lapse, each, timetable) })
+        or any miss in roster.misses { was_seen_undone(lapse, miss, watched, timetable) } {
+      result.has(lapse)
+    }
+  }
+
+  var found = List<Overdue>()
+  for each in roster.runs {
+    due = each.due else continue
+    deadline = timetable.deadline(each.job, due) else continue
+    if each.run.last_look_at > deadline {
+      found.push(Overdue { job: each.job, deadline, over: each.run.last_look_at - deadline })
+    }
+  }
+
+  for miss in roster.misses {
+    deadline = timetable.deadline(miss.job, miss.due) else continue
+    if was_watched(miss.due, deadline, watched, timetable) {
+      found.push(Overdue { job: miss.job, deadline, over: none })
+    }
+  }
+
+  found
+}
+
+spec fn was_seen_over(lapse: Overdue, each: JobRun, timetable: Timetable) -> Bool {
+  due = each.due else return false
+  lapse.job == each.job
+    and timetable.deadline(each.job, due) == lapse.deadline
+    and each.run.last_look_at > lapse.deadline
+    and lapse.over == each.run.last_look_at - lapse.deadline
+}
+
+spec fn was_seen_undone(lapse: Overdue, miss: Miss, watched: [Span], timetable: Timetable) -> Bool {
+  lapse.job == miss.job
+    and timetable.deadline(miss.job, miss.due) == lapse.deadline
+    and lapse.over is none
+    and was_seen_empty(miss, lapse.deadline, watched, timetable)
+}
+
+// One watch took in all of the slot's window, or all of it up to `until`.
+spec fn was_seen_empty(miss: Miss, until: Moment, watched: [Span], timetable: Timetable) -> Bool {
+  any span in watched {
+    span.from <= miss.due - timetable.grace
+      and (until <= span.to or miss.due + timetable.max_late <= span.to)
   }
 }
 

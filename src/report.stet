@@ -19,6 +19,7 @@ pub fn write(history: History, timetable: Timetable) -> Text {
   sections.append(report.nights())
   sections.push(report.overlaps())
   if timetable.has_needs() { sections.push(report.too_soon(history.watched)) }
+  if timetable.has_deadlines() { sections.push(report.overdue(history.watched)) }
   sections.push(report.delays())
   sections.push(report.durations())
   if not report.roster.strangers.is_empty() { sections.push(report.strangers()) }
@@ -98,6 +99,13 @@ fn Report.too_soon(self, watched: [Span]) -> Text {
     (each, need) = (@roster.runs[found.run], @name(found.need))
     verdict = if found.source is none { "with no run of {need}" } else { "before {need} had ended" }
     Lapse { at: each.run.started, job: each.job, verdict }
+  }))
+}
+
+fn Report.overdue(self, watched: [Span]) -> Text {
+  @lapses("Not done in time", lapses.overdue(@roster, watched, @timetable).map(found => {
+    verdict = found.over.map(over => "at least {length(over)} over") else "no run"
+    Lapse { at: found.deadline, job: found.job, verdict }
   }))
 }
 

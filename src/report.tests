@@ -1,4 +1,6 @@
 // The proofs stop at the roster and the overlaps. These tests cover the words that the user reads.
+import zone
+import ./journal { Look }
 import ./office { Actual, chain_json, history_of, observe, ran, timetable_of }
 
 fn lines_for(runs: [Actual], periods: [(Duration, Duration)] = [(0h, 12h)]) -> List<Text> {
@@ -128,4 +130,66 @@ test "those rows go by the time that's shown, and then the timetable's order" {
 
 test "the section is left out if no job needs another" {
   expect too_soon_rows([], source: each(office.timetable_json, `{"jobs": []}`)) == []
+}
+
+fn overdue_rows(lines: [Look], timetable: Timetable = timetable_of(chain_json)) -> List<Text> {
+  rows_of("Not done in time", write(history_of(lines), timetable))
+}
+
+test "a run is over its deadline by the time to its last sighting, with its daemon" {
+  over: List<Text> = ["2027-01-05 06:30:00 print at least 12m over"]
+  expect overdue_rows(observe([ran("print", 5h, 102m + 30s)])) == over
+  expect overdue_rows(observe([ran("print", 5h, 9h)], [(0h, 6h + 42m)])) == over
+
+  daemon = Actual { ..ran("print", 5h + 270s, 98m), is_orphan: true }
+  expect overdue_rows(observe([ran("print", 5h, 280s), daemon])) == over
+}
+
+test "a run that wasn't seen after its deadline isn't accused, and nor is an extra run" {
+  expect overdue_rows(observe([ran("print", 5h, 90m + 59s)])) == ["none"]
+  expect overdue_rows(observe([ran("print", 5h, 4h)], [(0h, 6h), (10h, 12h)])) == ["none"]
+  expect overdue_rows(observe([ran("print", 5h, 10m), ran("print", 6h, 1h)])) == ["none"]
+}
+
+test "a slot with no run counts only if it was watched until its deadline, or its window's end" {
+  no_run: List<Text> = ["2027-01-05 06:30:00 print no run"]
+  expect overdue_rows(observe([], [(298m, 390m)])) == no_run
+  expect overdue_rows(observe([], [each((299m, 12h), (0h, 389m))])) == ["none"]
+  expect overdue_rows(observe([], [(0h, 6h), (361m, 12h)])) == ["none"]
+
+  strict = timetable_of(chain_json.replace(`{"jobs"`, `{"max_late": "30m", "jobs"`))
+  expect overdue_rows(observe([], [(0h, 330m)]), strict) == no_run
+}
+
+test "those rows go by the deadline, and then the timetable's order" {
+  source = chain_json
+    .replace(`"name": "update",`, `"name": "update", "finish_by": "07:00",`)
+    .replace(`"name": "extract",`, `"name": "extract", "finish_by": "06:30",`)
+  expect overdue_rows(observe([ran("print", 5h, 92m)]), timetable_of(source)) == [
+    "2027-01-05 06:30:00 extract no run",
+    "2027-01-05 06:30:00 print at least 1m over",
+    "2027-01-05 07:00:00 update no run",
+  ]
+  expect overdue_rows([], timetable_of()) == []
+}
+
+// Berlin's clocks go from 02:00 to 03:00 on day 82, 28 March 2027.
+test "a deadline is on the schedule's clock, on the night when that goes forward" {
+  berlin = zone.parse_posix("CET-1CEST,M3.5.0,M10.5.0/3") else panic("it's a valid rule")
+  timetable = Timetable { ..timetable_of(chain_json.replace("0 5 *", "0 1 *")), zone: berlin }
+  one = 82 * 24h
+  expect overdue_rows(observe([ran("print", one, 5h + 1s)], [(one, one + 6h)]), timetable)
+    == ["2027-03-28 06:30:00 print at least 30m over"]
+}
+
+// The print starts at 05:00, and the clock is set at 06:00.
+fn rows_with_clock_set(length: Duration, step: Duration) -> List<Text> {
+  runs = [ran("print", 5h, length + 1s)]
+  later = observe(runs, [(6h, 9h)]).map(line => Look { ..line, at: line.at + step })
+  overdue_rows(observe(runs, [(0h, 359m)]) + later)
+}
+
+test "if the clock is set during a run, what it showed at the last sighting counts" {
+  expect rows_with_clock_set(105m, -30m) == ["none"]
+  expect rows_with_clock_set(75m, 30m) == ["2027-01-05 06:30:00 print at least 15m over"]
 }

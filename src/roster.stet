@@ -33,6 +33,7 @@ pub fn Roster.of(history: History, timetable: Timetable) -> Roster {
   // Its length is measured to the last line that lists it or one of those orphans.
   claim every each in result.runs {
     history.lines.get(each.run.last_look)?.uptime == each.run.seen_until
+      and history.lines.get(each.run.last_look)?.at == each.run.last_look_at
   }
 
   // Each of its looks is a line that lists its job, even across a break or a handover to an orphan.
