@@ -1,8 +1,9 @@
 // Moves jobs later, one after another, until each is clear of those that were placed before it.
+import time
 import ./timetable { JobId }
 
-// Times here are milliseconds since 1970.
-pub data Busy { from: SafeInt, to: SafeInt }
+// Times here are milliseconds since 1970. `night` is that of the run's slot.
+pub data Busy { from: SafeInt, to: SafeInt, night: time.Date }
 
 pub type Minutes = Int where 0 <= it <= 24 * 60
 
@@ -49,7 +50,6 @@ pub fn collide(a: Timeline, a_move: Minutes, b: Timeline, b_move: Minutes) -> Bo
   false
 }
 
-// A job that no allowed move gets clear stays where it is.
 pub data Placement { move: Minutes, is_clear: Bool }
 
 // Whether a lane that's moved this far would collide with one that comes before it.
@@ -71,8 +71,10 @@ pub fn place(lanes: [Lane]) -> List<Placement> {
 
   var placed = List<Placement>()
   for at in 0..lanes.size {
-    move = smallest_move(lanes, placed)
-    placed.push(Placement { move: move else 0, is_clear: move is not none })
+    placed.push(match smallest_move(lanes, placed) {
+      some(move) => Placement { move, is_clear: true }
+      none => Placement { move: least_bad_move(lanes, placed), is_clear: false }
+    })
   }
 
   placed
@@ -102,8 +104,9 @@ fn hits_placed(lanes: [Lane], placed: [Placement], move: Minutes) -> Bool {
   require placed.size < lanes.size
   claim result == is_blocked(lanes, placed, placed.size, move)
 
+  // The latest to be placed are the likeliest to be in the way.
   lane = lanes[placed.size]
-  for before, placement in placed {
+  for before, placement in reverse placed {
     other = lanes[before]
     if lane.apart_from.has(other.job) and collide(lane.runs, move, other.runs, placement.move) {
       return true
@@ -111,4 +114,77 @@ fn hits_placed(lanes: [Lane], placed: [Placement], move: Minutes) -> Bool {
   }
 
   false
+}
+
+// For a lane that can't get clear, this is the smallest move that leaves the fewest bad nights.
+fn least_bad_move(lanes: [Lane], placed: [Placement]) -> Minutes {
+  require placed.size < lanes.size
+  claim result <= lanes[placed.size].max_move
+
+  counts = bad_nights(lanes, placed)
+  var best: Minutes = 0
+  for move in 0..lanes[placed.size].max_move + 1 {
+    if counts[move] < counts[best] { best = move }
+  }
+
+  best
+}
+
+// For each move of the first lane that hasn't been placed, counts the nights on which it's blocked.
+// Trying the moves one by one would take minutes on a journal of years.
+fn bad_nights(lanes: [Lane], placed: [Placement]) -> List<Int> {
+  require placed.size < lanes.size
+
+  lane = lanes[placed.size]
+  var others = List<Neighbor>()
+  for before, placement in placed {
+    if lane.apart_from.has(lanes[before].job) {
+      others.push(Neighbor { runs: lanes[before].runs, move: placement.move })
+    }
+  }
+
+  var nights = Map<time.Date, BadMoves>()
+  for run in lane.runs {
+    edit bad = nights.get_or_insert_by(run.night, () => BadMoves.new(lane.max_move))
+    for edit other in others { other.mark_collisions(run, edit bad) }
+  }
+
+  var counts = List.filled(lane.max_move + 1, 0)
+  for _, bad in nights { bad.count_in(edit counts) }
+  counts
+}
+
+// A placed job, with those of its runs that haven't been passed yet.
+type Neighbor { runs: [Busy], move: Minutes }
+
+// This has to be given the runs in the order that they start.
+fn Neighbor.mark_collisions(edit self, run: Busy, edit bad: BadMoves) {
+  while @runs.first() is some(next) and next.to + @move * 60_000 <= run.from { @runs = @runs[1..] }
+
+  for other in @runs {
+    from = (other.from - run.to).floor_div(60_000) + 1 + @move
+    to = (other.to - run.from).ceil_div(60_000) + @move
+    bad.add(from, to)
+
+    // The rest start later still, so they have nothing to add.
+    if max(from, to) >= bad.ends.size { break }
+  }
+}
+
+// The moves that are bad for one night. Those from `move` up to `ends[move]` are.
+type BadMoves { ends: List<u16> }
+
+fn BadMoves.new(max_move: Minutes) -> BadMoves { BadMoves { ends: List.filled(max_move + 1, 0) } }
+
+fn BadMoves.add(edit self, from: Int, to: Int) {
+  (first, end) = (max(from, 0), min(to, @ends.size))
+  if first < end { @ends[first] = max(@ends[first], u16(end)) }
+}
+
+fn BadMoves.count_in(self, edit counts: List<Int>) {
+  var reach = 0
+  for move, end in @ends {
+    reach = max(reach, Int(end))
+    if move < reach { counts[move] += 1 }
+  }
 }

@@ -1,6 +1,13 @@
+fn night(number: u16) -> time.Date { time.Date.from_day_number(number) }
+
 // Takes each run's start and end in minutes.
 fn lane(job: JobId, runs: [(u16, u16)], apart_from: [JobId], max_move: Minutes = 360) -> Lane {
-  busy = runs.map(((from, to)) => Busy { from: Int(from) * 60_000, to: Int(to) * 60_000 })
+  busy = runs.map(((from, to)) => Busy {
+    from: Int(from) * 60_000,
+    to: Int(to) * 60_000,
+    night: night(from / 1440),
+  })
+
   Lane { job, runs: busy, apart_from, max_move }
 }
 
@@ -26,4 +33,61 @@ test "a job that can't get clear stays, and later ones keep out of its way" {
 
 test "a long run is noticed behind a short one" {
   expect moves([lane(0, [(0, 100), (10, 20)], [1]), lane(1, [(50, 60)], [0])]) == [0, 50]
+}
+
+test "a job that can't get clear takes the smallest move that leaves the fewest bad nights" {
+  update = lane(0, [(60, 140), (1500, 2040), (2940, 3040)], [1])
+  runs: List<(u16, u16)> = [(120, 140), (1560, 1580), (3000, 3020)]
+  expect place([update, lane(1, runs, [0])])[1] == Placement { move: 40, is_clear: false }
+  expect place([update, lane(1, runs, [0], 39)])[1] == Placement { move: 20, is_clear: false }
+  expect place([update, lane(1, runs, [0], 19)])[1] == Placement { move: 0, is_clear: false }
+}
+
+// These times are in units of 20 s, so that runs often touch, or miss by less than a minute.
+data DrawnRun { night: Few, from: Short, length: Short }
+data DrawnLane { runs: DrawnRuns, max_move: Short }
+type DrawnRuns = List<DrawnRun> where it.size <= 6
+type Few = u16 where it <= 3
+type Short = Int where 0 <= it <= 40
+
+fn DrawnLane.lane(self, job: JobId) -> Lane {
+  runs = @runs.map(run => {
+    from = (Int(run.night) * 30 + run.from) * 20_000
+    Busy { from, to: from + run.length * 20_000, night: night(run.night) }
+  })
+
+  Lane {
+    job,
+    runs: runs.sorted_by(run => run.from),
+    apart_from: [0, 1, 2],
+    max_move: @max_move / 2,
+  }
+}
+
+// A slow model, which tries every pair of runs.
+fn nights_blocked(lanes: [Lane], placed: [Placement], at: Size, move: Int) -> Int {
+  var nights = Set<time.Date>()
+  for run in lanes[at].runs {
+    for before in 0..at {
+      lead = (move - placed[before].move) * 60_000
+      if lanes[before].runs.any(
+        other => run.from + lead < other.to and other.from < run.to + lead
+      ) {
+        nights.add(run.night)
+      }
+    }
+  }
+
+  nights.size
+}
+
+test "each job gets the move that trying them all would choose" (drawn: [DrawnLane; 3]) {
+  lanes = List.filled_by(3, job => drawn[job].lane(job))
+  placed = place(lanes)
+  for at, each in lanes {
+    counts = List.filled_by(each.max_move + 1, move => nights_blocked(lanes, placed, at, move))
+    expect bad_nights(lanes, placed[..at]) == counts
+    expect counts.find(counts.min() else 0) == placed[at].move
+    expect placed[at].is_clear == counts.has(0)
+  }
 }

@@ -1,4 +1,6 @@
 // Replays the recorded nights with later start times, to find some that avoid the collisions.
+import time { Date }
+import zone
 import ./delays
 import ./durations
 import ./history { Run }
@@ -22,7 +24,7 @@ pub fn Proposal.of(roster: Roster, timetable: Timetable, margin: Duration) -> Pr
 
   // After the moves, no two replayed runs collide, unless their jobs are listed as unsolved.
   claim if delays.holdups(roster.runs, timetable) returns holdups
-      and replay_runs(roster.runs, holdups, margin) returns times {
+      and replay_runs(roster.runs, holdups, timetable.zone, margin) returns times {
     every i, a in roster.runs {
       every j, b in roster.runs {
         if i != j
@@ -64,7 +66,7 @@ pub fn Proposal.of(roster: Roster, timetable: Timetable, margin: Duration) -> Pr
   }
 
   holdups = delays.holdups(roster.runs, timetable)
-  hoped = replay_runs(roster.runs, holdups, margin)
+  hoped = replay_runs(roster.runs, holdups, timetable.zone, margin)
 
   // Which waits go away depends on the moves, so we search again if a run needs more room than it
   // was given. Its room only grows, and the moves are limited, so this comes to an end.
@@ -221,7 +223,12 @@ fn place_in_night(job: JobId, roster: Roster, timetable: Timetable) -> Duration?
 
 // Works out when each run would have been going, if no job that can move had been in its way. No
 // timetable can move an extra run, so that has no time.
-fn replay_runs(runs: [JobRun], holdups: [Size?], margin: Duration) -> List<Busy?> {
+fn replay_runs(
+  runs: [JobRun],
+  holdups: [Size?],
+  local: zone.Zone,
+  margin: Duration,
+) -> List<Busy?> {
   require holdups.size == runs.size
   claim result.size == runs.size
 
@@ -235,8 +242,9 @@ fn replay_runs(runs: [JobRun], holdups: [Size?], margin: Duration) -> List<Busy?
     }
 
     length = length_of(each.run) + margin
-    as_it_ran = busy(each.run.started, length)
-    from_slot = busy(due, length)
+    night = wording.night_of(due, local)
+    as_it_ran = busy(each.run.started, length, night)
+    from_slot = busy(due, length, night)
     times.push(match holdups[at] {
       // The wait only goes away if the replay has what caused it. Otherwise nothing would be moved,
       // and the run would be as late again, and collide as it did.
@@ -291,16 +299,16 @@ fn shifts_after(moves: [Minutes], runs: [JobRun], holdups: [Size?]) -> List<Int>
 
     // It waits for the same run again, unless it's now due after that, or has been put before it.
     ahead = runs[cause]
-    from_slot = busy(due, length_of(each.run))
-    is_after = ahead.run.gone_by().ms() + shifts[cause] <= from_slot.from + move
+    end_from_slot = ms_rounded_up(due + length_of(each.run))
+    is_after = ahead.run.gone_by().ms() + shifts[cause] <= due.ms() + move
 
     // A run that was held up itself had been in the queue since its slot.
     is_put_before = ahead.due is some(slot) and {
       queued = (if holdups[cause] is none { ahead.run.started } else { slot }).ms()
-      queued < from_slot.to and from_slot.to + move <= queued + moves[ahead.job] * 60_000
+      queued < end_from_slot and end_from_slot + move <= queued + moves[ahead.job] * 60_000
     }
 
-    to_slot = from_slot.from + move - each.run.started.ms()
+    to_slot = due.ms() + move - each.run.started.ms()
     shifts.push(if is_after or is_put_before { to_slot } else { max(to_slot, shifts[cause]) })
   }
 
@@ -327,11 +335,11 @@ fn with_room_for(
   var wider = copy times
   for at, each in runs {
     (some(due), some(time)) = (each.due, times[at]) else continue
-    as_it_ran = busy(each.run.started, length_of(each.run) + margin)
+    as_it_ran = busy(each.run.started, length_of(each.run) + margin, time.night)
     offset = shifts[at] - moves[each.job] * 60_000
     (from, to) = (as_it_ran.from + offset, as_it_ran.to + offset)
     if from < time.from or to > time.to {
-      wider[at] = Busy { from: min(min(time.from, from), due.ms()), to: max(time.to, to) }
+      wider[at] = Busy { ..time, from: min(min(time.from, from), due.ms()), to: max(time.to, to) }
     }
   }
 
@@ -416,7 +424,8 @@ fn missed_runs(roster: Roster, timetable: Timetable, margin: Duration) -> List<L
   for at, obstacle in delays.obstacles(roster, timetable) {
     miss = roster.misses[at]
     if obstacle is not none {
-      by_job[miss.job].push(busy(miss.due, max(usual[miss.job], 1s) + margin))
+      night = wording.night_of(miss.due, timetable.zone)
+      by_job[miss.job].push(busy(miss.due, max(usual[miss.job], 1s) + margin, night))
     }
   }
 
@@ -459,6 +468,8 @@ fn length_of(run: Run) -> Duration {
   if run.is_end_seen { run.longest() } else { run.seen_for() + 1ms }
 }
 
-fn busy(from: Moment, length: Duration) -> Busy {
-  Busy { from: from.ms(), to: (from + length).micros().ceil_div(1000) }
+fn busy(from: Moment, length: Duration, night: Date) -> Busy {
+  Busy { from: from.ms(), to: ms_rounded_up(from + length), night }
 }
+
+fn ms_rounded_up(moment: Moment) -> SafeInt { moment.micros().ceil_div(1000) }

@@ -88,6 +88,16 @@ test "collisions that no allowed move avoids are named" {
   expect proposed([ran("notices", 3h, 25h), ran("notices", 27h, 1h)]).unsolved.has((2, 2))
 }
 
+test "one bad night doesn't forfeit the rest" {
+  var runs = List<Actual>()
+  for night, length in [80m, 9h, 100m] {
+    runs.append([ran("update", night * 24h + 1h, length), ran("extract", night * 24h + 2h, 20m)])
+  }
+
+  expect proposed(runs, with_max_move("update", "0s"))
+    == Proposal { moves: [0, 40, 0, 0], unsolved: [(0, 1)] }
+}
+
 test "a job that waits for its own last run would still wait, and others keep clear of that" {
   twice = timetable_json.replace("0 1 * * *", "0,30 1 * * *")
   runs = [ran("update", 1h, 50m), ran("update", 110m, 50m), ran("extract", 2h, 10m)]
