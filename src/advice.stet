@@ -16,6 +16,8 @@ pub fn write(history: History, timetable: Timetable, margin: Duration) -> Text {
   proposal = Proposal.of(roster, timetable, margin)
   advice = Advice { timetable, roster, proposal }
   var sections: List<Text> = [advice.new_times(), advice.unsolved()]
+  if timetable.has_needs() or timetable.has_deadlines() { sections.push(advice.unmet()) }
+
   warnings = advice.changes_of_order()
     + advice.unfinished_runs()
     + advice.extra_runs()
@@ -55,19 +57,37 @@ fn Advice.changes_of_time(self, job: JobId) -> Text {
 }
 
 fn Advice.unsolved(self) -> Text {
+  limits = if @timetable.has_deadlines() { "max_move and finish_by" } else { "max_move" }
   var rows = List<List<Text>>()
   for (a, b) in @proposal.unsolved {
     if a == b {
       rows.push(["{@name(a)} and its own next run", "a later start can't help"])
     } else {
-      rows.push(["{@name(a)} and {@name(b)}", "no times were found within max_move"])
+      rows.push(["{@name(a)} and {@name(b)}", "no times were found within {limits}"])
     }
   }
 
   section("Collisions that would remain", rows)
 }
 
-// One job may need what another has made, which the timetable doesn't say.
+fn Advice.unmet(self) -> Text {
+  var rows = List<List<Text>>()
+  for unmet in @proposal.unmet {
+    fault = match unmet.need {
+      some(need) => "start before {@name(need)} is done"
+      none => {
+        finish_by = @timetable.jobs[unmet.job].finish_by else panic("a deadline is a finish_by")
+        "run past {wording.hour_and_minute(finish_by)}"
+      }
+    }
+
+    rows.push(["{@name(unmet.job)} would {fault}, on {unmet.nights.with_noun("night", "nights")}"])
+  }
+
+  section("Needs and deadlines that wouldn't be met", rows)
+}
+
+// One job may need what another has made, even if the timetable doesn't say so.
 fn Advice.changes_of_order(self) -> List<List<Text>> {
   times = @timetable.jobs.map(job => job.times_of_day())
   var rows = List<List<Text>>()

@@ -211,3 +211,54 @@ test "run again at the proposed time on the clock, a night has no collision that
   if slot_on(day, 1, jobs) < slot_on(day, 0, jobs) + length { expect is_warned }
   if day == 81 { expect not is_warned }
 }
+
+// No job can be moved.
+fn fixed_chain() -> Text {
+  office.chain_json.replace(`"schedule"`, `"max_move": "0s", "schedule"`)
+}
+
+test "needs and deadlines that wouldn't be met follow the collisions, and count the nights" {
+  runs = [
+    ran("update", 1h, 70m),
+    ran("extract", 2h, 200m),
+    ran("print", 5h, 91m),
+    ran("update", 25h, 10m),
+    ran("extract", 26h, 10m),
+    ran("update", 27h, 10m),
+    ran("print", 29h, 2h),
+  ]
+  expect advice_for(runs, fixed_chain())[3..] == [
+    "Collisions that would remain",
+    "update and extract no times were found within max_move and finish_by",
+    "extract and print no times were found within max_move and finish_by",
+    "",
+    "Needs and deadlines that wouldn't be met",
+    "extract would start before update is done, on 1 night",
+    "print would start before extract is done, on 1 night",
+    "print would run past 06:30, on 2 nights",
+  ]
+}
+
+test "a run that came before its source is listed, though they didn't collide" {
+  lines = advice_for([ran("extract", 2h, 10m), ran("update", 3h, 10m)], fixed_chain())
+  expect lines[4] == "none"
+  expect lines.last() == "extract would start before update is done, on 1 night"
+}
+
+test "two slots in one night count once, and a missed start that's given room counts as a run" {
+  twice = fixed_chain().replace("0 2 *", "0,30 2 *")
+  runs = [ran("update", 1h, 2h), ran("extract", 2h, 5m), ran("extract", 150m, 5m)]
+  expect advice_for(runs, twice).last() == "extract would start before update is done, on 1 night"
+  expect advice_for(runs[..] + [ran("update", 25h, 70m)], twice).last()
+    == "extract would start before update is done, on 2 nights"
+}
+
+test "that section comes with either field, and finish_by is only mentioned if there is one" {
+  runs = [ran("update", 1h, 70m), ran("extract", 2h, 10m)]
+  only_needs = advice_for(runs, fixed_chain().replace(`, "finish_by": "06:30"`, ""))
+  expect only_needs.has("update and extract no times were found within max_move")
+  expect only_needs.has("Needs and deadlines that wouldn't be met")
+
+  only_deadline = advice_for(runs, fixed_chain().replace(`"needs"`, `"apart_from"`))
+  expect only_deadline.last_items(2) == ["Needs and deadlines that wouldn't be met", "none"]
+}

@@ -2,6 +2,7 @@
 import time { Date }
 import zone
 import ./delays
+import ./demands { Demands, Turn, Unmet }
 import ./durations
 import ./history { Run }
 import ./placing { Busy, Lane, Minutes, Placement, Timeline, any_meet, meet }
@@ -12,6 +13,7 @@ import ./wording
 pub data Proposal {
   moves: List<Minutes>,            // How much later to start each of the timetable's jobs.
   unsolved: List<(JobId, JobId)>,  // Pairs that would still collide. A job may do so with itself.
+  unmet: List<Unmet> = [],         // The needs and deadlines that still wouldn't be met.
 }
 
 // `margin` is added to the end of every run.
@@ -67,6 +69,8 @@ pub fn Proposal.of(roster: Roster, timetable: Timetable, margin: Duration) -> Pr
 
   holdups = delays.holdups(roster.runs, timetable)
   hoped = replay_runs(roster.runs, holdups, timetable.zone, margin)
+  missed = missed_runs(roster, timetable, margin)
+  asked = Demands.of(turns_of(roster.runs, hoped, timetable.zone, margin) + missed, timetable)
 
   // Which waits go away depends on the moves, so we search again if a run needs more room than it
   // was given. Its room only grows, and the moves are limited, so this comes to an end.
@@ -74,12 +78,14 @@ pub fn Proposal.of(roster: Roster, timetable: Timetable, margin: Duration) -> Pr
   loop {
     invariant are_within(hoped, times)
 
-    lanes = lanes_of(roster, holdups, times, timetable, margin)
+    lanes = lanes_of(roster, holdups, times, missed, timetable)
     moves = find_moves(lanes, roster, timetable)
     shifts = shifts_after(moves, roster.runs, holdups)
     wider = with_room_for(moves, shifts, times, roster.runs, margin)
     if wider == times {
-      return Proposal { unsolved: collisions(lanes, moves), moves }
+      turn_shifts = shifts + missed.map(miss => moves[miss.job] * 60_000)
+      unmet = asked.unmet(asked.replayed(moves, turn_shifts))
+      return Proposal { unsolved: collisions(lanes, moves), moves, unmet }
     }
 
     times = wider
@@ -365,8 +371,8 @@ fn lanes_of(
   roster: Roster,
   holdups: [Size?],
   times: [Busy?],
+  missed: [Turn],
   timetable: Timetable,
-  margin: Duration,
 ) -> List<Lane> {
   require holdups.size == roster.runs.size, times.size == roster.runs.size
   claim are_by_job(result, timetable)
@@ -383,10 +389,9 @@ fn lanes_of(
 
   jobs = List.filled_by(timetable.jobs.size, job => Size(job))
   waits = pairs_that_waited(roster.runs, holdups)
-  missed = missed_runs(roster, timetable, margin)
   jobs.map(job => Lane {
     job,
-    runs: timeline_of(job, roster.runs, times, missed[job]),
+    runs: timeline_of(job, roster.runs, times, missed),
     apart_from: jobs.filter(
       other => timetable.keeps_apart(job, other)
         or waits.has((job, other))
@@ -414,29 +419,40 @@ fn pairs_that_waited(runs: [JobRun], holdups: [Size?]) -> Set<(JobId, JobId)> {
 }
 
 // A run that never started because another was in its way would have taken the usual time.
-fn missed_runs(roster: Roster, timetable: Timetable, margin: Duration) -> List<List<Busy>> {
+fn missed_runs(roster: Roster, timetable: Timetable, margin: Duration) -> List<Turn> {
   usual = List.filled_by(
     timetable.jobs.size,
     job => durations.range_of(durations.scheduled_runs(roster.runs, job))?.median else 0s,
   )
 
-  var by_job = List.filled(timetable.jobs.size, List<Busy>())
+  var missed = List<Turn>()
   for at, obstacle in delays.obstacles(roster, timetable) {
     miss = roster.misses[at]
     if obstacle is not none {
       night = wording.night_of(miss.due, timetable.zone)
-      by_job[miss.job].push(busy(miss.due, max(usual[miss.job], 1s) + margin, night))
+      time = busy(miss.due, max(usual[miss.job], 1s) + margin, night)
+      missed.push(Turn { job: miss.job, due: miss.due, time })
     }
   }
 
-  by_job
+  missed
 }
 
-fn timeline_of(job: JobId, runs: [JobRun], times: [Busy?], missed: [Busy]) -> Timeline {
+// Returns a turn for each run, as it was recorded.
+fn turns_of(runs: [JobRun], hoped: [Busy?], local: zone.Zone, margin: Duration) -> List<Turn> {
+  List.filled_by(runs.size, at => {
+    each = runs[at]
+    night = wording.night_of(each.due else each.run.started, local)
+    time = busy(each.run.started, length_of(each.run) + margin, night)
+    Turn { job: each.job, due: each.due, time, wait: time.from - (hoped[at] else time).from }
+  })
+}
+
+fn timeline_of(job: JobId, runs: [JobRun], times: [Busy?], missed: [Turn]) -> Timeline {
   require times.size == runs.size
   claim is_timeline_of(job, result, runs, times)
 
-  var all = copy missed
+  var all = missed.filter_map(miss => if miss.job == job { miss.time } else { none })
   for at, each in runs {
     invariant is_timeline_of(job, all, runs[..at], times[..at])
 

@@ -1,0 +1,84 @@
+// What the timetable's needs and deadlines ask of the replayed runs. Times are in milliseconds.
+import time
+import ./placing { Busy, Minutes }
+import ./timetable { JobId, Timetable }
+
+// A run, or a missed start that's given room. `time` is as it went with no moves, and includes the
+// margin. If it was held up, the replay starts it `wait` sooner than that.
+pub data Turn { job: JobId, due: Moment?, time: Busy, wait: Int = 0 }
+
+// A turn has to start once its source is over, and be over by its deadline. Both come from its old
+// slot, however it's moved.
+pub data Demand { turn: Size, goal: Goal }
+
+pub type Goal = source(Size) | deadline(Int)
+
+pub data Demands { turns: List<Turn>, all: List<Demand> }
+
+pub fn Demands.of(take turns: List<Turn>, timetable: Timetable) -> Demands {
+  by_slot = positions_by_slot(turns)
+  var all = List<Demand>()
+  for turn, each in turns {
+    due = each.due else continue
+    for need in timetable.jobs[each.job].needs {
+      slot = timetable.source(need, due) else continue
+      sources = by_slot.get((need, slot)) else continue
+      for source in sources { all.push(Demand { turn, goal: :source(source) }) }
+    }
+
+    if timetable.deadline(each.job, due) is some(deadline) {
+      all.push(Demand { turn, goal: :deadline(deadline.ms()) })
+    }
+  }
+
+  Demands { turns, all }
+}
+
+fn positions_by_slot(turns: [Turn]) -> Map<(JobId, Moment), List<Size>> {
+  var positions = Map<(JobId, Moment), List<Size>>()
+  for at, each in turns {
+    if each.due is some(due) { positions.get_or_insert((each.job, due), []).push(at) }
+  }
+
+  positions
+}
+
+// How much too soon or too late the turn is, at these times. It's met unless that's above 0.
+fn Demand.overrun(self, times: [Busy]) -> Int {
+  match @goal {
+    :source(source) => times[source].to - times[@turn].from
+    :deadline(deadline) => times[@turn].to - deadline
+  }
+}
+
+// The turns' times after the moves. `shifts` says how much later each would really start, and one
+// that would still wait takes up the wait too.
+pub fn Demands.replayed(self, moves: [Minutes], shifts: [Int]) -> List<Busy> {
+  List.filled_by(@turns.size, at => {
+    each = @turns[at]
+    from = each.time.from + min(shifts[at], moves[each.job] * 60_000 - each.wait)
+    Busy { ..each.time, from, to: each.time.to + shifts[at] }
+  })
+}
+
+// One of a job's needs, or its deadline if `need` is none.
+pub data Unmet { job: JobId, need: JobId?, nights: Size }
+
+// These are in the timetable's order, with a job's needs before its deadline.
+pub fn Demands.unmet(self, times: [Busy]) -> List<Unmet> {
+  var nights = Map<(JobId, JobId?), Set<time.Date>>()
+  for demand in @all {
+    if demand.overrun(times) > 0 {
+      nights.get_or_insert(@subject(demand), Set()).add(@turns[demand.turn].time.night)
+    }
+  }
+
+  var unmet =
+    nights.map((subject, dates) => Unmet { job: subject.0, need: subject.1, nights: dates.size })
+  unmet.sort_by(each => (each.job, each.need is none, each.need else 0))
+  unmet
+}
+
+fn Demands.subject(self, demand: Demand) -> (JobId, JobId?) {
+  (@turns[demand.turn].job, if demand.goal is :source(source) { @turns[source].job } else { none })
+}
