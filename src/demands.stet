@@ -1,6 +1,6 @@
 // What the timetable's needs and deadlines ask of the replayed runs. Times are in milliseconds.
 import time
-import ./placing { Busy, Minutes }
+import ./placing { Busy, Lag, Lane, Minutes, Need }
 import ./timetable { JobId, Timetable }
 
 // A run, or a missed start that's given room. `time` is as it went with no moves, and includes the
@@ -59,6 +59,40 @@ pub fn Demands.replayed(self, moves: [Minutes], shifts: [Int]) -> List<Busy> {
     from = each.time.from + min(shifts[at], moves[each.job] * 60_000 - each.wait)
     Busy { ..each.time, from, to: each.time.to + shifts[at] }
   })
+}
+
+// Tells each job's lane what it needs, and limits its move so that no demand is further from being
+// met than it was. `rooms` has the time that each turn is given in the lanes.
+pub fn Demands.limit(self, edit lanes: List<Lane>, rooms: [Busy], timetable: Timetable) {
+  for edit lane in lanes {
+    lane.needs =
+      timetable.jobs[lane.job].needs.map(job => Need { job, max_lead: 24 * 60, lags: [] })
+  }
+
+  unmoved = @turns.map(each => Busy { ..each.time, from: each.time.from - each.wait })
+  for demand in @all {
+    each = @turns[demand.turn]
+    overrun = demand.overrun(rooms)
+    slack = (max(demand.overrun(unmoved), 0) - overrun).floor_div(60_000)
+    edit lane = lanes[each.job]
+    match demand.goal {
+      :deadline(_) => lane.max_move = slack.clamp(0, lane.max_move)
+      :source(source) => {
+        edit need = lane.needs.first_where(need => need.job == @turns[source].job)
+          else panic("a source is a needed job's")
+        need.max_lead = min(need.max_lead, slack)
+        need.lags.push(Lag { minutes: overrun.ceil_div(60_000), night: each.time.night })
+      }
+    }
+  }
+
+  // A job can only go as far as those that need it can follow, all the way down the chain.
+  for follower in reverse placing.in_order_of_needs(lanes) {
+    reach = lanes[follower.job].max_move
+    for need in follower.needs {
+      lanes[need.job].max_move = (reach + need.max_lead).clamp(0, lanes[need.job].max_move)
+    }
+  }
 }
 
 // One of a job's needs, or its deadline if `need` is none.

@@ -8,7 +8,19 @@ pub data Busy { from: SafeInt, to: SafeInt, night: time.Date }
 pub type Minutes = Int where 0 <= it <= 24 * 60
 
 // All of one job's runs, which move together. `apart_from` has to be mutual among the lanes.
-pub data Lane { job: JobId, runs: Timeline, apart_from: List<JobId>, max_move: Minutes }
+pub data Lane {
+  job: JobId,
+  runs: Timeline,
+  apart_from: List<JobId>,
+  max_move: Minutes,
+  needs: List<Need> = [],
+}
+
+// A job that this one needs, which mustn't move more than `max_lead` minutes further than this one.
+pub data Need { job: JobId, max_lead: Int, lags: List<Lag> }
+
+// A run is too soon unless it moves at least this many minutes further than its source.
+pub data Lag { minutes: Int, night: time.Date }
 
 pub type Timeline = List<Busy> where every at in 1..it.size { it[at - 1].from <= it[at].from }
 
@@ -52,18 +64,41 @@ pub fn collide(a: Timeline, a_move: Minutes, b: Timeline, b_move: Minutes) -> Bo
 
 pub data Placement { move: Minutes, is_clear: Bool }
 
-// Whether a lane that's moved this far would collide with one that comes before it.
+// Whether a lane that's moved this far would collide with one that comes before it, or be too soon.
 spec fn is_blocked(lanes: [Lane], placed: [Placement], at: Int, move: Int) -> Bool {
   any before in 0..at {
-    lanes[at].apart_from.has(lanes[before].job)
-      and any_meet(lanes[at].runs, move, lanes[before].runs, placed[before].move)
+    (lanes[at].apart_from.has(lanes[before].job)
+        and any_meet(lanes[at].runs, move, lanes[before].runs, placed[before].move))
+      or is_ever_too_soon(lanes[at], lanes[before].job, move - placed[before].move)
   }
 }
 
+spec fn is_ever_too_soon(lane: Lane, source: JobId, gain: Int) -> Bool {
+  any need in lane.needs {
+    need.job == source and any lag in need.lags { gain < lag.minutes }
+  }
+}
+
+// Keeps the lanes in their order, except that each waits until after those that it needs.
+pub fn in_order_of_needs(take lanes: List<Lane>) -> List<Lane> {
+  claim every lane in result { (old lanes).has(lane) }
+
+  var ordered = List<Lane>(), done = Set<JobId>()
+  while not lanes.is_empty() {
+    at = lanes.find_where(lane => lane.needs.all(need => done.has(need.job)))
+      else panic("a timetable has no circle of needs")
+    done.add(lanes[at].job)
+    ordered.push(lanes.remove(at))
+  }
+
+  ordered
+}
+
+// A lane has to come after those that it needs.
 pub fn place(lanes: [Lane]) -> List<Placement> {
   claim result.size == lanes.size
 
-  // A job that's called clear would have collided with none of those before it.
+  // A job that's called clear would have collided with none of those before it, nor been too soon.
   claim every at in 0..lanes.size {
     result[at].move <= lanes[at].max_move
       and result[at].is_clear == not is_blocked(lanes, result, at, result[at].move)
@@ -108,6 +143,11 @@ fn hits_placed(lanes: [Lane], placed: [Placement], move: Minutes) -> Bool {
   lane = lanes[placed.size]
   for before, placement in reverse placed {
     other = lanes[before]
+    gain = move - placement.move
+    if lane.needs.any(need => need.job == other.job and need.lags.any(lag => gain < lag.minutes)) {
+      return true
+    }
+
     if lane.apart_from.has(other.job) and collide(lane.runs, move, other.runs, placement.move) {
       return true
     }
@@ -116,18 +156,29 @@ fn hits_placed(lanes: [Lane], placed: [Placement], move: Minutes) -> Bool {
   false
 }
 
-// For a lane that can't get clear, this is the smallest move that leaves the fewest bad nights.
+// For a lane that can't get clear, this is the smallest allowed move that leaves the fewest bad
+// nights.
 fn least_bad_move(lanes: [Lane], placed: [Placement]) -> Minutes {
   require placed.size < lanes.size
   claim result <= lanes[placed.size].max_move
 
-  counts = bad_nights(lanes, placed)
+  // It has to follow its sources, as far as it can.
+  lane = lanes[placed.size]
   var best: Minutes = 0
-  for move in 0..lanes[placed.size].max_move + 1 {
+  for need in lane.needs {
+    best = (move_of(need.job, lanes, placed) - need.max_lead).clamp(best, lane.max_move)
+  }
+
+  counts = bad_nights(lanes, placed)
+  for move in best + 1..lane.max_move + 1 {
     if counts[move] < counts[best] { best = move }
   }
 
   best
+}
+
+fn move_of(job: JobId, lanes: [Lane], placed: [Placement]) -> Minutes {
+  placed[lanes.find_where(lane => lane.job == job) else panic("each job has a lane")].move
 }
 
 // For each move of the first lane that hasn't been placed, counts the nights on which it's blocked.
@@ -147,6 +198,11 @@ fn bad_nights(lanes: [Lane], placed: [Placement]) -> List<Int> {
   for run in lane.runs {
     edit bad = nights.get_or_insert_by(run.night, () => BadMoves.new(lane.max_move))
     for edit other in others { other.mark_collisions(run, edit bad) }
+  }
+
+  for need in lane.needs {
+    lead = move_of(need.job, lanes, placed)
+    for lag in need.lags { nights[lag.night].add(0, lead + lag.minutes) }
   }
 
   var counts = List.filled(lane.max_move + 1, 0)

@@ -44,13 +44,21 @@ test "a job that can't get clear takes the smallest move that leaves the fewest 
 }
 
 // These times are in units of 20 s, so that runs often touch, or miss by less than a minute.
-data DrawnRun { night: Few, from: Short, length: Short }
-data DrawnLane { runs: DrawnRuns, max_move: Short }
+data DrawnRun { night: Few, from: Short, length: Short, lag: Short }
+data DrawnLane { runs: DrawnRuns, max_move: Short, has_need: Bool, max_lead: Short }
 type DrawnRuns = List<DrawnRun> where it.size <= 6
 type Few = u16 where it <= 3
 type Short = Int where 0 <= it <= 40
 
+// It may need the job before it.
 fn DrawnLane.lane(self, job: JobId) -> Lane {
+  var needs = List<Need>()
+  if @has_need and job > 0 {
+    lags = @runs.map(run => Lag { minutes: run.lag - 25, night: night(run.night) })
+    max_lead = max(@max_lead, -(lags.map(lag => lag.minutes).max() else -1440))
+    needs.push(Need { job: job - 1, max_lead, lags })
+  }
+
   runs = @runs.map(run => {
     from = (Int(run.night) * 30 + run.from) * 20_000
     Busy { from, to: from + run.length * 20_000, night: night(run.night) }
@@ -61,6 +69,7 @@ fn DrawnLane.lane(self, job: JobId) -> Lane {
     runs: runs.sorted_by(run => run.from),
     apart_from: [0, 1, 2],
     max_move: @max_move / 2,
+    needs,
   }
 }
 
@@ -78,6 +87,12 @@ fn nights_blocked(lanes: [Lane], placed: [Placement], at: Size, move: Int) -> In
     }
   }
 
+  for need in lanes[at].needs {
+    for lag in need.lags {
+      if move < placed[need.job].move + lag.minutes { nights.add(lag.night) }
+    }
+  }
+
   nights.size
 }
 
@@ -87,7 +102,11 @@ test "each job gets the move that trying them all would choose" (drawn: [DrawnLa
   for at, each in lanes {
     counts = List.filled_by(each.max_move + 1, move => nights_blocked(lanes, placed, at, move))
     expect bad_nights(lanes, placed[..at]) == counts
-    expect counts.find(counts.min() else 0) == placed[at].move
+
+    allowed = List
+      .filled_by(counts.size, move => move)
+      .filter(move => each.needs.all(need => placed[need.job].move - move <= need.max_lead))
+    expect placed[at].move == (allowed.min_by(move => (counts[move], move)) else each.max_move)
     expect placed[at].is_clear == counts.has(0)
   }
 }

@@ -1,4 +1,5 @@
 // Replays the recorded nights with later start times, to find some that avoid the collisions.
+import graph
 import time { Date }
 import zone
 import ./delays
@@ -79,7 +80,9 @@ pub fn Proposal.of(roster: Roster, timetable: Timetable, margin: Duration) -> Pr
     invariant are_within(hoped, times)
 
     lanes = lanes_of(roster, holdups, times, missed, timetable)
-    moves = find_moves(lanes, roster, timetable)
+    var limited = copy lanes
+    asked.limit(edit limited, rooms_of(asked.turns, times), timetable)
+    moves = find_moves(limited, roster, timetable)
     shifts = shifts_after(moves, roster.runs, holdups)
     wider = with_room_for(moves, shifts, times, roster.runs, margin)
     if wider == times {
@@ -143,28 +146,60 @@ fn find_moves(by_job: [Lane], roster: Roster, timetable: Timetable) -> List<Minu
 
   // A job that's placed first keeps its time, so the night's early jobs go first.
   places = List.filled_by(by_job.size, job => place_in_night(job, roster, timetable) else 24h)
-  var lanes = by_job.sorted_by(lane => (lane.max_move > 0, places[lane.job]))
+  var lanes = placing.in_order_of_needs(
+    by_job
+      .map(lane => with_fixed_jobs_unbound(lane, timetable))
+      .sorted_by(lane => (timetable.can_move(lane.job), places[lane.job]))
+  )
   var placed = placing.place(lanes)
 
-  // If a job can't get out of the others' way, they may be able to get out of its way.
+  // If a job can't get out of the others' way, they may be able to get out of its way. It's tried
+  // as early as its needs allow, and then with those brought forward too.
   for job in stuck_jobs(lanes, placed) {
-    invariant placed.size == lanes.size
-    invariant every at, lane in lanes {
-      lane.job < by_job.size
-        and lane.max_move == by_job[lane.job].max_move
-        and placed[at].move <= lane.max_move
-    }
+    chain = graph.reachable([job], each => timetable.jobs[each].needs)
+    for is_whole_chain in [false, true] {
+      invariant placed.size == lanes.size
+      invariant every at, lane in lanes {
+        lane.job < by_job.size
+          and lane.max_move == by_job[lane.job].max_move
+          and placed[at].move <= lane.max_move
+      }
 
-    reordered = lanes.sorted_by(lane => lane.job != job)
-    attempt = placing.place(reordered)
-    if stuck_jobs(reordered, attempt).size < stuck_jobs(lanes, placed).size {
-      (lanes, placed) = (reordered, attempt)
+      if is_whole_chain and chain.size == 1 { break }
+
+      reordered = placing.in_order_of_needs(
+        if is_whole_chain {
+          lanes.sorted_by(lane => (timetable.can_move(lane.job), not chain.has(lane.job)))
+        } else {
+          lanes.sorted_by(lane => lane.job != job)
+        }
+      )
+      attempt = placing.place(reordered)
+      if stuck_jobs(reordered, attempt).size < stuck_jobs(lanes, placed).size {
+        (lanes, placed) = (reordered, attempt)
+        break
+      }
     }
   }
 
   var moves = List<Minutes>.filled(timetable.jobs.size, 0)
   for at, lane in lanes { moves[lane.job] = placed[at].move }
   moves
+}
+
+// A job that can't move goes first, so that the others keep out of its way. No order can help it
+// with the jobs that it needs, whose moves are already limited for its sake, so those are left out.
+fn with_fixed_jobs_unbound(take lane: Lane, timetable: Timetable) -> Lane {
+  job = lane.job
+  lane.apart_from.retain(
+    other => not is_fixed_after(job, other, timetable) and not is_fixed_after(other, job, timetable)
+  )
+  if not timetable.can_move(job) { lane.needs.clear() }
+  lane
+}
+
+fn is_fixed_after(job: JobId, need: JobId, timetable: Timetable) -> Bool {
+  not timetable.can_move(job) and timetable.jobs[job].needs.has(need)
 }
 
 fn stuck_jobs(lanes: [Lane], placed: [Placement]) -> List<JobId> {
@@ -445,6 +480,15 @@ fn turns_of(runs: [JobRun], hoped: [Busy?], local: zone.Zone, margin: Duration) 
     night = wording.night_of(each.due else each.run.started, local)
     time = busy(each.run.started, length_of(each.run) + margin, night)
     Turn { job: each.job, due: each.due, time, wait: time.from - (hoped[at] else time).from }
+  })
+}
+
+// A missed start, which comes after the runs, always has the same room.
+fn rooms_of(turns: [Turn], times: [Busy?]) -> List<Busy> {
+  List.filled_by(turns.size, at => if times.get(at) is some(some(room)) {
+    room
+  } else {
+    turns[at].time
   })
 }
 

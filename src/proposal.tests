@@ -198,3 +198,74 @@ test "if a night with a wait is run again at the proposed times, only the unsolv
     }
   }
 }
+
+// Each job is given as its name, its time of day and any other fields.
+fn jobs_json(jobs: [(Str, Duration, Str)]) -> Text {
+  entries = jobs.map(((name, due, fields)) => {
+    more = if fields.is_empty() { "" } else { ", {fields}" }
+    schedule = "{due / 1m % 60} {due / 1h} * * *"
+    "\{\"name\": \"{name}\", \"commands\": [\"{name}\"], \"schedule\": \"{schedule}\"{more}}"
+  })
+
+  "\{\"jobs\": [{entries.join(", ")}]}"
+}
+
+// This watches one night.
+fn proposed_for(jobs: [(Str, Duration, Str)], runs: [Actual], margin: Duration = 0s) -> Proposal {
+  source = jobs_json(jobs)
+  Proposal.of(roster_of(runs, [(0h, 12h)], source), timetable_of(source), margin)
+}
+
+test "a job follows its source, where it could otherwise have stayed in front of it" {
+  jobs = [
+    ("notices", 150m, `"needs": ["extract"]`),
+    ("extract", 2h, `"needs": ["update"]`),
+    ("update", 1h, ""),
+  ]
+  runs = [ran("update", 1h, 2h), ran("extract", 2h, 20m), ran("notices", 150m, 10m)]
+  expect proposed_for(jobs, runs) == Proposal { moves: [50, 60, 0], unsolved: [] }
+}
+
+test "a deadline at the end of the chain limits a move at its start, and the margin counts" {
+  (finish_by, is_met) = each(("03:45", true), ("03:44", false))
+  last = "\"needs\": [\"extract\"], \"finish_by\": \"{finish_by}\""
+  jobs = [("update", 1h, ""), ("extract", 2h, `"needs": ["update"]`), ("notices", 150m, last[..])]
+  runs = [ran("update", 1h, 2h), ran("extract", 2h, 20m), ran("notices", 150m, 10m)]
+  expect proposed_for(jobs, runs, 5m)
+    == if is_met {
+      Proposal { moves: [0, 65, 60], unsolved: [] }
+    } else {
+      Proposal {
+        moves: [0, 0, 0],
+        unsolved: [(0, 1)],
+        unmet: [Unmet { job: 1, need: 0, nights: 1 }],
+      }
+    }
+}
+
+test "others keep out of the way of a job that can't move, even if it's too soon" {
+  jobs = [
+    ("backup", 30m, ""),
+    ("update", 1h, ""),
+    ("extract", 2h, `"needs": ["update"], "apart_from": ["backup"], "max_move": "0s"`),
+  ]
+  runs = [ran("backup", 30m, 100m), ran("update", 1h, 70m), ran("extract", 2h, 20m)]
+  expect proposed_for(jobs, runs).moves == [110, 0, 0]
+}
+
+test "others move around a job that's held by its deadline, even from before its source" {
+  (backup, move) = each((30m, 110), (90m, 50))
+  jobs = [
+    ("intake", 0h, `"max_move": "0s"`),
+    ("backup", backup, ""),
+    ("update", 1h, `"apart_from": ["intake"]`),
+    ("extract", 2h, `"needs": ["update"], "apart_from": ["backup"], "finish_by": "02:25"`),
+  ]
+  runs = [
+    ran("intake", 0h, 70m),
+    ran("backup", backup, 2h),
+    ran("update", 1h, 9m),
+    ran("extract", 2h, 20m),
+  ]
+  expect proposed_for(jobs, runs) == Proposal { moves: [0, move, 10, 0], unsolved: [] }
+}

@@ -223,6 +223,9 @@ pub fn Timetable.slots(self, job: JobId, from: Moment, to: Moment) -> List<Momen
   slots
 }
 
+// Moves are whole minutes.
+pub fn Timetable.can_move(self, job: JobId) -> Bool { @jobs[job].max_move >= 1m }
+
 pub fn Timetable.has_needs(self) -> Bool { @jobs.any(job => not job.needs.is_empty()) }
 
 pub fn Timetable.has_deadlines(self) -> Bool { @jobs.any(job => job.finish_by is not none) }
