@@ -51,29 +51,74 @@ fn Demand.overrun(self, times: [Busy]) -> Int {
   }
 }
 
-// The turns' times after the moves. `shifts` says how much later each would really start, and one
-// that would still wait takes up the wait too.
-pub fn Demands.replayed(self, moves: [Minutes], shifts: [Int]) -> List<Busy> {
+// If this is negative, the demand has that much to spare.
+fn Demand.worsening(self, before: [Busy], after: [Busy]) -> Int {
+  @overrun(after) - max(@overrun(before), 0)
+}
+
+// How much later each turn would really be after the moves, which its waits may leave in doubt.
+pub data Shifts { earliest: List<Int>, latest: List<Int> }
+
+// The turns' times after the moves. One that would still wait takes up the wait too.
+fn Demands.replayed(self, moves: [Minutes], shifts: Shifts) -> List<Busy> {
   List.filled_by(@turns.size, at => {
     each = @turns[at]
-    from = each.time.from + min(shifts[at], moves[each.job] * 60_000 - each.wait)
-    Busy { ..each.time, from, to: each.time.to + shifts[at] }
+    from = each.time.from + min(shifts.earliest[at], moves[each.job] * 60_000 - each.wait)
+    Busy { ..each.time, from, to: each.time.to + shifts.latest[at] }
   })
 }
 
+// The turns' times in the replay, with no moves.
+fn Demands.unmoved(self) -> List<Busy> {
+  @turns.map(each => Busy { ..each.time, from: each.time.from - each.wait })
+}
+
+// A demand is `size` further from being met than it was, as this turn ends later or starts sooner.
+pub data Harm { turn: Size, is_delay: Bool, size: Int }
+
+// Checks the real starts as well as the replay's, since a wait may be all that kept a run from
+// being too soon.
+pub fn Demands.harms(self, moves: [Minutes], shifts: Shifts) -> List<Harm> {
+  (unmoved, replayed) = (@unmoved(), @replayed(moves, shifts))
+  recorded = @turns.map(each => each.time)
+  real = List.filled_by(@turns.size, at => Busy {
+    ..replayed[at],
+    from: recorded[at].from + shifts.earliest[at],
+  })
+
+  var harms = List<Harm>()
+  for demand in @all {
+    size = max(demand.worsening(unmoved, replayed), demand.worsening(recorded, real))
+    if size <= 0 { continue }
+
+    ending = if demand.goal is :source(source) { source } else { demand.turn }
+    is_delay = shifts.latest[ending] > 0
+    harms.push(Harm { turn: if is_delay { ending } else { demand.turn }, is_delay, size })
+  }
+
+  harms
+}
+
 // Tells each job's lane what it needs, and limits its move so that no demand is further from being
-// met than it was. `rooms` has the time that each turn is given in the lanes.
-pub fn Demands.limit(self, edit lanes: List<Lane>, rooms: [Busy], timetable: Timetable) {
+// met than it was. `rooms` has the time that each turn is given in the lanes. This can't foresee
+// what a move does to a run that waits, which is left to `harms`.
+pub fn Demands.limit(
+  self,
+  take lanes: List<Lane>,
+  limits: [Minutes],
+  rooms: [Busy],
+  timetable: Timetable,
+) -> List<Lane> {
   for edit lane in lanes {
+    lane.max_move = min(lane.max_move, limits[lane.job])
     lane.needs =
       timetable.jobs[lane.job].needs.map(job => Need { job, max_lead: 24 * 60, lags: [] })
   }
 
-  unmoved = @turns.map(each => Busy { ..each.time, from: each.time.from - each.wait })
+  unmoved = @unmoved()
   for demand in @all {
     each = @turns[demand.turn]
-    overrun = demand.overrun(rooms)
-    slack = (max(demand.overrun(unmoved), 0) - overrun).floor_div(60_000)
+    slack = (-demand.worsening(unmoved, rooms)).floor_div(60_000)
     edit lane = lanes[each.job]
     match demand.goal {
       :deadline(_) => lane.max_move = slack.clamp(0, lane.max_move)
@@ -81,7 +126,10 @@ pub fn Demands.limit(self, edit lanes: List<Lane>, rooms: [Busy], timetable: Tim
         edit need = lane.needs.first_where(need => need.job == @turns[source].job)
           else panic("a source is a needed job's")
         need.max_lead = min(need.max_lead, slack)
-        need.lags.push(Lag { minutes: overrun.ceil_div(60_000), night: each.time.night })
+        need.lags.push(Lag {
+          minutes: demand.overrun(rooms).ceil_div(60_000),
+          night: each.time.night,
+        })
       }
     }
   }
@@ -93,13 +141,16 @@ pub fn Demands.limit(self, edit lanes: List<Lane>, rooms: [Busy], timetable: Tim
       lanes[need.job].max_move = (reach + need.max_lead).clamp(0, lanes[need.job].max_move)
     }
   }
+
+  lanes
 }
 
 // One of a job's needs, or its deadline if `need` is none.
 pub data Unmet { job: JobId, need: JobId?, nights: Size }
 
 // These are in the timetable's order, with a job's needs before its deadline.
-pub fn Demands.unmet(self, times: [Busy]) -> List<Unmet> {
+pub fn Demands.unmet(self, moves: [Minutes], shifts: Shifts) -> List<Unmet> {
+  times = @replayed(moves, shifts)
   var nights = Map<(JobId, JobId?), Set<time.Date>>()
   for demand in @all {
     if demand.overrun(times) > 0 {

@@ -3,7 +3,7 @@ import graph
 import time { Date }
 import zone
 import ./delays
-import ./demands { Demands, Turn, Unmet }
+import ./demands { Demands, Harm, Shifts, Turn, Unmet }
 import ./durations
 import ./history { Run }
 import ./placing { Busy, Lane, Minutes, Placement, Timeline, any_meet, meet }
@@ -74,25 +74,55 @@ pub fn Proposal.of(roster: Roster, timetable: Timetable, margin: Duration) -> Pr
   asked = Demands.of(turns_of(roster.runs, hoped, timetable.zone, margin) + missed, timetable)
 
   // Which waits go away depends on the moves, so we search again if a run needs more room than it
-  // was given. Its room only grows, and the moves are limited, so this comes to an end.
-  var times = copy hoped
+  // was given. If a wait then passes harm on, we start afresh with less for the move behind that.
+  // Rooms only grow and limits only shrink, so this comes to an end.
+  var times = copy hoped, limits = List<Minutes>.filled(timetable.jobs.size, 24 * 60)
   loop {
     invariant are_within(hoped, times)
 
     lanes = lanes_of(roster, holdups, times, missed, timetable)
-    var limited = copy lanes
-    asked.limit(edit limited, rooms_of(asked.turns, times), timetable)
+    limited = asked.limit(lanes, limits, rooms_of(asked.turns, times), timetable)
     moves = find_moves(limited, roster, timetable)
     shifts = shifts_after(moves, roster.runs, holdups)
     wider = with_room_for(moves, shifts, times, roster.runs, margin)
-    if wider == times {
-      turn_shifts = shifts + missed.map(miss => moves[miss.job] * 60_000)
-      unmet = asked.unmet(asked.replayed(moves, turn_shifts))
+    if wider != times {
+      times = wider
+      continue
+    }
+
+    eager = shifts_after(moves, roster.runs, holdups, is_eager: true)
+    of_missed = missed.map(miss => moves[miss.job] * 60_000)
+    turn_shifts = Shifts { earliest: eager + of_missed, latest: shifts + of_missed }
+    harms = asked.harms(moves, turn_shifts)
+    if harms.is_empty() {
+      unmet = asked.unmet(moves, turn_shifts)
       return Proposal { unsolved: collisions(lanes, moves), moves, unmet }
     }
 
-    times = wider
+    for harm in harms {
+      job = mover_of(harm, asked.turns, holdups, moves, turn_shifts)
+      if moves[job] == 0 { panic("only a move changes a run's time") }
+      limits[job] = (moves[job] - harm.size.ceil_div(60_000)).clamp(0, limits[job])
+    }
+
+    times = copy hoped
   }
+}
+
+// Finds the job whose move has changed a turn's time. If it's later, that's the first in its queue.
+// If it's earlier, that one was spared a wait, most likely by the largest move that bears on it.
+fn mover_of(harm: Harm, turns: [Turn], holdups: [Size?], moves: [Minutes], both: Shifts) -> JobId {
+  shifts = if harm.is_delay { both.latest } else { both.earliest }
+  var at = harm.turn
+  while holdups.get(at) is some(some(cause)) and shifts[cause] == shifts[at] { at = cause }
+
+  var job = turns[at].job
+  while not harm.is_delay and holdups[at] is some(cause) {
+    if moves[turns[cause].job] > moves[job] { job = turns[cause].job }
+    at = cause
+  }
+
+  job
 }
 
 spec fn Proposal.calls_clear(self, a: JobRun, b: JobRun, timetable: Timetable) -> Bool {
@@ -320,8 +350,14 @@ spec fn takes_in(time: Busy, run: Run, start: Moment, margin: Duration) -> Bool 
 }
 
 // Works out how many milliseconds later each run would have started after the moves. That's
-// negative if it's spared a wait that's longer than its move.
-fn shifts_after(moves: [Minutes], runs: [JobRun], holdups: [Size?]) -> List<Int> {
+// negative if it's spared a wait that's longer than its move. A run that's now due first, but would
+// run into the one that it waited for, may or may not wait. It doesn't if `is_eager`.
+fn shifts_after(
+  moves: [Minutes],
+  runs: [JobRun],
+  holdups: [Size?],
+  is_eager: Bool = false,
+) -> List<Int> {
   require holdups.size == runs.size
   claim result.size == runs.size
 
@@ -341,12 +377,14 @@ fn shifts_after(moves: [Minutes], runs: [JobRun], holdups: [Size?]) -> List<Int>
     // It waits for the same run again, unless it's now due after that, or has been put before it.
     ahead = runs[cause]
     end_from_slot = ms_rounded_up(due + length_of(each.run))
-    is_after = ahead.run.gone_by().ms() + shifts[cause] <= due.ms() + move
+    is_after = ms_rounded_up(ahead.run.gone_by()) + shifts[cause] <= due.ms() + move
 
     // A run that was held up itself had been in the queue since its slot.
     is_put_before = ahead.due is some(slot) and {
       queued = (if holdups[cause] is none { ahead.run.started } else { slot }).ms()
-      queued < end_from_slot and end_from_slot + move <= queued + moves[ahead.job] * 60_000
+      gain = moves[ahead.job] * 60_000 - move
+      (queued < end_from_slot and end_from_slot <= queued + gain)
+        or (is_eager and gain > 0 and due.ms() < queued + gain)
     }
 
     to_slot = due.ms() + move - each.run.started.ms()

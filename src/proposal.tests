@@ -1,3 +1,5 @@
+import zone
+import ./journal { Look }
 import ./overlaps
 import ./office { Actual, ran, roster_of, timetable_json, timetable_of }
 
@@ -268,4 +270,206 @@ test "others move around a job that's held by its deadline, even from before its
     ran("extract", 2h, 20m),
   ]
   expect proposed_for(jobs, runs) == Proposal { moves: [0, move, 10, 0], unsolved: [] }
+}
+
+test "a move may end a wait, if the run is then no later than it was" {
+  jobs = [("update", 1h, ""), ("extract", 2h, `"needs": ["update"], "finish_by": "03:00"`)]
+  expect proposed_for(jobs, [ran("update", 1h, 100m), ran("extract", 161m, 30m)])
+    == Proposal { moves: [0, 40], unsolved: [], unmet: [Unmet { job: 1, need: none, nights: 1 }] }
+}
+
+test "a move may not keep another job waiting until it's past its deadline" {
+  (finish_by, move) = each(("03:30", 20), ("03:29", 0))
+  last = "\"max_move\": \"5m\", \"finish_by\": \"{finish_by}\""
+  jobs = [
+    ("intake", 0h, `"max_move": "0s"`),
+    ("update", 1h, `"apart_from": ["intake"], "max_move": "30m"`),
+    ("extract", 2h, last[..]),
+  ]
+  runs = [ran("intake", 0h, 80m), ran("update", 1h, 100m), ran("extract", 160m, 30m)]
+  proposal = proposed_for(jobs, runs)
+  expect proposal.moves == [0, move, 0] and proposal.unmet.is_empty()
+}
+
+test "nor may it end a wait that kept a run from starting before its source was over" {
+  jobs = [
+    ("backup", 1h, ""),
+    ("update", 90m, `"max_move": "0s"`),
+    ("extract", 2h, `"needs": ["update"], "max_move": "0s"`),
+  ]
+  runs = [ran("backup", 1h, 100m), ran("update", 90m, 1h), ran("extract", 160m, 10m)]
+  expect proposed_for(jobs, runs).moves == [0, 0, 0]
+}
+
+test "nor may it put that run at the front of the queue, where it might not wait" {
+  jobs = [
+    ("intake", 0h, `"max_move": "0s"`),
+    ("backup", 1h, `"apart_from": ["intake"], "max_move": "65m"`),
+    ("update", 90m, `"max_move": "0s"`),
+    ("extract", 2h, `"needs": ["update"], "max_move": "1m"`),
+  ]
+  runs = [
+    ran("intake", 0h, 125m),
+    ran("backup", 1h, 100m),
+    ran("update", 90m, 1h),
+    ran("extract", 160m, 10m),
+  ]
+  expect proposed_for(jobs, runs).moves == [0, 0, 0, 0]
+}
+
+test "a wait for a run that ended less than a millisecond after the slot is still a wait" {
+  looks = office.observe([ran("update", 1h, 1h), ran("extract", 122m, 10m)])
+    .map(look => Look { ..look, at: look.at + 500us })
+  timetable = timetable_of(with_max_move("extract", "0s", office.chain_json))
+  expect Proposal.of(Roster.of(office.history_of(looks), timetable), timetable, 0s).moves
+    == [0, 0, 0]
+}
+
+// Four jobs, due about half an hour apart. Times are in steps of five minutes, and a job can only
+// need or wait for one that's listed before it.
+data Link {
+  due: Few,
+  max_move: Allowed,
+  finish_after: Allowed?,
+  needs: [Bool; 3],
+  apart_from: [Bool; 3],
+  lengths: [Step; 2],
+}
+
+type Few = Int where 0 <= it <= 11
+
+const link_names: List<Text> = ["intake", "update", "extract", "print"]
+
+fn due_of(links: [Link], job: Size) -> Duration { job * 30m + links[job].due * 5m }
+
+fn deadline_of(links: [Link], job: Size) -> Duration? {
+  due_of(links, job) + (try links[job].finish_after + 1) * 5m
+}
+
+fn links_json(links: [Link]) -> Text {
+  fields = List.filled_by(links.size, job => {
+    link = links[job]
+    finish_by = deadline_of(links, job).map(at => zone.format(`"%R"`, office.at(at))) else "null"
+    [
+      "\"needs\": [{names_where(link.needs[..job])}]",
+      "\"apart_from\": [{names_where(link.apart_from[..job])}]",
+      "\"max_move\": \"{link.max_move * 5}m\", \"finish_by\": {finish_by}",
+    ].join(", ")
+  })
+
+  jobs_json(
+    List.filled_by(links.size, job => (link_names[job][..], due_of(links, job), fields[job][..]))
+  )
+}
+
+fn names_where(is_named: [Bool]) -> Text {
+  List
+    .filled_by(is_named.size, job => job)
+    .filter(job => is_named[job])
+    .map(job => "\"{link_names[job]}\"")
+    .join(", ")
+}
+
+// Plays a scheduler that starts each job on time.
+fn play(links: [Link], night: Size, moves: [Minutes]) -> List<Actual> {
+  List.filled_by(links.size, job => {
+    ran(
+      link_names[job],
+      night * 24h + due_of(links, job) + moves[job] * 1m,
+      links[job].lengths[night] * 5m,
+    )
+  })
+}
+
+// A slow model of how far each need and deadline is from being met on one night, in the order that
+// they're listed. A need that's due later in the night has its source in the night before.
+fn overruns(
+  links: [Link],
+  nights: [List<Actual>],
+  night: Size,
+  margin: Duration,
+) -> List<(JobId, JobId?, Duration)> {
+  var found = List<(JobId, JobId?, Duration)>()
+  for job, run in nights[night] {
+    for need in 0..job {
+      if not links[job].needs[need] { continue }
+      sources =
+        nights.get(if due_of(links, need) <= due_of(links, job) { night } else { night - 1 })
+      over = sources.map(runs => runs[need].to + margin - run.from) else 0s
+      found.push((job, need, max(over, 0s)))
+    }
+
+    if deadline_of(links, job) is some(deadline) {
+      found.push((job, none, max(run.to + margin - (night * 24h + deadline), 0s)))
+    }
+  }
+
+  found
+}
+
+fn propose_links(links: [Link], nights: [List<Actual>], margin: Duration) -> Proposal {
+  source = links_json(links)
+  periods = List.filled_by(nights.size, night => (night * 24h, night * 24h + 16h))
+  roster = roster_of(nights.flat_map(runs => runs), periods, source)
+  Proposal.of(roster, timetable_of(source), margin)
+}
+
+test "run again at the proposed times, no need or deadline is worse, and just the unmet are listed" (
+  links: [Link; 4],
+  margin: Few,
+) {
+  before = List.filled_by(2, night => play(links, night, [0, 0, 0, 0]))
+  proposal = propose_links(links, before, margin * 1m)
+  after = List.filled_by(2, night => play(links, night, proposal.moves))
+  was = List.filled_by(2, night => overruns(links, before, night, margin * 1m))
+  now = List.filled_by(2, night => overruns(links, after, night, margin * 1m))
+
+  var unmet = List<Unmet>()
+  for at, (job, need, _) in now[0] {
+    expect now[0][at].2 <= was[0][at].2 and now[1][at].2 <= was[1][at].2
+    nights = now.count(night => night[at].2 > 0s)
+    if nights > 0 { unmet.push(Unmet { job, need, nights }) }
+  }
+
+  expect proposal.unmet == unmet
+}
+
+// Plays a scheduler that makes a job wait for another, if that's queued or going when it's due.
+fn play_with_waits(links: [Link], awaited: [Size?], moves: [Minutes]) -> List<Actual> {
+  slots = play(links, 0, moves)
+  var runs = copy slots
+  for job, slot in slots {
+    ahead = awaited[job] else continue
+    if slots[ahead].from <= slot.from < runs[ahead].to {
+      runs[job] = ran(slot.command, runs[ahead].to, slot.to - slot.from)
+    }
+  }
+
+  runs
+}
+
+test "nor is any worse, or left out, if the scheduler makes jobs wait" (
+  links: [Link; 4],
+  picks: [Few; 4],
+) {
+  wanted = List<Size?>.filled_by(4, job => if picks[job] % 4 < job { picks[job] % 4 } else { none })
+  before = play_with_waits(links, wanted, [0, 0, 0, 0])
+
+  // No proposal can know of a wait that never happened, or tell which of two runs was waited for.
+  if Set.of(before.map(run => run.to)).size < 4 { return }
+  if List.filled_by(4, job => job).any(job => before[job].from - due_of(links, job) > 6h) { return }
+  awaited =
+    List.filled_by(4, job => if before[job].from > due_of(links, job) { wanted[job] } else { none })
+
+  proposal = propose_links(links, [before], 0s)
+  was = overruns(links, [before], 0, 0s)
+  for at, (job, need, over) in overruns(
+    links,
+    [play_with_waits(links, awaited, proposal.moves)],
+    0,
+    0s,
+  ) {
+    expect over <= was[at].2
+    if over > 0s { expect proposal.unmet.has(Unmet { job, need, nights: 1 }) }
+  }
 }
