@@ -262,3 +262,66 @@ test "that section comes with either field, and finish_by is only mentioned if t
   only_deadline = advice_for(runs, fixed_chain().replace(`"needs"`, `"apart_from"`))
   expect only_deadline.last_items(2) == ["Needs and deadlines that wouldn't be met", "none"]
 }
+
+fn whole_advice(runs: [Actual], source: Str) -> Text {
+  write(office.history_of(observe(runs, [(0h, 36h)])), timetable_of(source), 0s)
+}
+
+test "a job may have to follow its source without getting clear" {
+  source = `
+    {"jobs": [
+      {"name": "intake", "schedule": "0 0 * * *", "commands": ["intake"], "max_move": "0s"},
+      {"name": "update", "schedule": "0 1 * * *", "commands": ["update"], "apart_from": ["intake"]},
+      {"name": "extract", "schedule": "0 2 * * *", "commands": ["extract"], "max_move": "30m", "needs": ["update"]},
+      {"name": "backup", "schedule": "0 4 * * *", "commands": ["backup"], "finish_by": "06:30"}
+    ]}
+    `
+  first: List<Actual> = [
+    ran("intake", 0h, 80m),
+    ran("update", 1h, 2h),
+    ran("extract", 2h, 20m),
+    ran("backup", 4h, 3h),
+  ]
+  second = [
+    ran("intake", 24h, 30m),
+    ran("update", 25h, 30m),
+    ran("extract", 26h, 20m),
+    ran("backup", 28h, 160m),
+  ]
+  expect whole_advice(first + second, source) == """
+    Later start times, from the runs of 2 nights
+      update   20m later  01:00 -> 01:20
+      extract  20m later  02:00 -> 02:20
+
+    Collisions that would remain
+      update and extract  no times were found within max_move and finish_by
+
+    Needs and deadlines that wouldn't be met
+      extract would start before update is done, on 1 night
+      backup would run past 06:30, on 2 nights
+
+    """
+}
+
+test "a missed start that's given room is a source, and has one from the day before" {
+  source = `
+    {"jobs": [
+      {"name": "update", "schedule": "0 23 * * *", "commands": ["update"]},
+      {"name": "extract", "schedule": "0 0 * * *", "commands": ["extract"], "needs": ["update"]},
+      {"name": "notices", "schedule": "30 0 * * 3", "commands": ["notices"], "needs": ["extract"]}
+    ]}
+    `
+  runs = [ran("extract", 0h, 20m + 1s), ran("update", 23h, 2h), ran("notices", 24h + 30m, 10m)]
+  expect whole_advice(runs, source) == """
+    Later start times, from the runs of 2 nights
+      extract  1h00m later  00:00 -> 01:00
+      notices  50m later    00:30 -> 01:20
+
+    Collisions that would remain
+      none
+
+    Needs and deadlines that wouldn't be met
+      none
+
+    """
+}

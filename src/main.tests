@@ -140,3 +140,44 @@ test "the proposal for two nights" with scenarios {
     expect run_command("propose {reading} --margin 5m") == CommandResult { stdout: expected }
   })
 }
+
+test "the report's sections on needs and deadlines follow the overlaps" with scenarios {
+  runs = [
+    ran("update", 1h, 80m + 1s),
+    ran("extract", 2h, 30m + 1s),
+    ran("print", 5h, 102m + 1s),
+    ran("extract", 26h, 30m + 1s),
+  ]
+  expected = """
+    Overlaps
+      2027-01-05 02:00:00  update and extract  certain, for at least 20m
+
+    Started too soon
+      2027-01-05 02:00:00  extract  before update had ended
+      2027-01-06 02:00:00  extract  with no run of update
+
+    Not done in time
+      2027-01-05 06:30:00  print  at least 12m over
+      2027-01-06 06:30:00  print  no run
+
+    Delays, by
+    """
+  with_tool(() => {
+    write_file("t.json", office.chain_json)
+    write_file("j/looks.jsonl", journal.encode(observe(runs, [(0h, 36h)])))
+    expect run_command("report {reading}").stdout.contains(expected)
+  })
+}
+
+test "a circle of needs exits with 1" with scenarios {
+  with_office(() => {
+    write_file(
+      "t.json",
+      office.chain_json.replace(`"0 1 * * *"`, `"0 1 * * *", "needs": ["print"]`),
+    )
+    expect run_command("{each("report", "propose")} {reading}") == CommandResult {
+      exit_code: 1,
+      stderr: "nightjobs: \"t.json\": a circle of needs: update needs print needs extract needs update\n",
+    }
+  })
+}

@@ -381,6 +381,10 @@ fn play(links: [Link], night: Size, moves: [Minutes]) -> List<Actual> {
   })
 }
 
+fn both_nights(links: [Link], moves: [Minutes]) -> List<List<Actual>> {
+  List.filled_by(2, night => play(links, night, moves))
+}
+
 // A slow model of how far each need and deadline is from being met on one night, in the order that
 // they're listed. A need that's due later in the night has its source in the night before.
 fn overruns(
@@ -418,9 +422,9 @@ test "run again at the proposed times, no need or deadline is worse, and just th
   links: [Link; 4],
   margin: Few,
 ) {
-  before = List.filled_by(2, night => play(links, night, [0, 0, 0, 0]))
+  before = both_nights(links, [0, 0, 0, 0])
   proposal = propose_links(links, before, margin * 1m)
-  after = List.filled_by(2, night => play(links, night, proposal.moves))
+  after = both_nights(links, proposal.moves)
   was = List.filled_by(2, night => overruns(links, before, night, margin * 1m))
   now = List.filled_by(2, night => overruns(links, after, night, margin * 1m))
 
@@ -472,4 +476,70 @@ test "nor is any worse, or left out, if the scheduler makes jobs wait" (
     expect over <= was[at].2
     if over > 0s { expect proposal.unmet.has(Unmet { job, need, nights: 1 }) }
   }
+}
+
+// Whether any of this job's needs, or its deadline, is worse on either night than with no moves.
+fn is_harmed(links: [Link], job: JobId, moves: [Minutes]) -> Bool {
+  (before, after) = (both_nights(links, [0, 0, 0, 0]), both_nights(links, moves))
+  for night in 0..2 {
+    was = overruns(links, before, night, 0s)
+    for at, (each, _, over) in overruns(links, after, night, 0s) {
+      if each == job and over > was[at].2 { return true }
+    }
+  }
+
+  false
+}
+
+// Whether this job's move harms nothing, once those after it have moved as little as they can.
+fn is_allowed(links: [Link], job: JobId, take moves: List<Minutes>) -> Bool {
+  if is_harmed(links, job, moves) { return false }
+
+  for later in job + 1..4 {
+    while is_harmed(links, later, moves) {
+      if moves[later] == links[later].max_move * 5 { return false }
+      moves[later] += 5
+    }
+  }
+
+  true
+}
+
+// Counts the nights on which this job is too soon, or collides with one that's listed before it.
+fn bad_nights(links: [Link], job: JobId, moves: [Minutes]) -> Int {
+  nights = both_nights(links, moves)
+  [0, 1].count(night => {
+    run = nights[night][job]
+    overruns(links, nights, night, 0s)
+        .any(((each, need, over)) => each == job and need is not none and over > 0s)
+      or List.filled_by(job, other => other).any(other => {
+        (links[job].needs[other] or links[job].apart_from[other])
+          and nights[night][other].from < run.to
+          and run.from < nights[night][other].to
+      })
+  })
+}
+
+test "in a chain, each job gets the allowed move that trying them all would choose" (
+  drawn: [Link; 4],
+) {
+  // Each job needs the one before and can move, so there's only one order to place them in.
+  var links = copy drawn
+  for job, edit link in links {
+    link.max_move = link.max_move % 12 + 1
+    if job > 0 { link.needs[job - 1] = true }
+  }
+
+  var moves: List<Minutes> = [0, 0, 0, 0]
+  for job in 0..4 {
+    var choices = List<(Int, Minutes)>()
+    for step in 0..=links[job].max_move {
+      moves[job] = step * 5
+      if is_allowed(links, job, moves) { choices.push((bad_nights(links, job, moves), moves[job])) }
+    }
+
+    moves[job] = choices.min()?.1 else panic("an allowed move leaves the next job one")
+  }
+
+  expect propose_links(links, both_nights(links, [0, 0, 0, 0]), 0s).moves == moves
 }
