@@ -16,25 +16,78 @@ pub type Goal = source(Size) | deadline(Int)
 pub data Demands { turns: List<Turn>, all: List<Demand> }
 
 pub fn Demands.of(take turns: List<Turn>, timetable: Timetable) -> Demands {
+  claim result.turns == old turns
+  claim every turn in 0..result.turns.size {
+    has_demands_of(turn, result.all, result.turns, timetable)
+  }
+
   by_slot = positions_by_slot(turns)
   var all = List<Demand>()
   for turn, each in turns {
-    due = each.due else continue
-    for need in timetable.jobs[each.job].needs {
-      slot = timetable.source(need, due) else continue
-      sources = by_slot.get((need, slot)) else continue
-      for source in sources { all.push(Demand { turn, goal: :source(source) }) }
-    }
+    invariant every done in 0..turn { has_demands_of(done, all, turns, timetable) }
 
-    if timetable.deadline(each.job, due) is some(deadline) {
-      all.push(Demand { turn, goal: :deadline(deadline.ms()) })
-    }
+    due = each.due else continue
+    all.append(goals_of(each.job, due, by_slot, timetable).map(goal => Demand { turn, goal }))
   }
 
   Demands { turns, all }
 }
 
+fn goals_of(
+  job: JobId,
+  due: Moment,
+  by_slot: Map<(JobId, Moment), List<Size>>,
+  timetable: Timetable,
+) -> List<Goal> {
+  require job < timetable.jobs.size
+  claim every need in timetable.jobs[job].needs {
+    if timetable.source(need, due) is some(slot) and by_slot.get((need, slot)) is some(sources) {
+      every source in sources { result.has(:source(source)) }
+    }
+  }
+
+  claim if timetable.deadline(job, due) is some(deadline) { result.has(:deadline(deadline.ms())) }
+
+  var goals = List<Goal>()
+  for need in timetable.jobs[job].needs {
+    slot = timetable.source(need, due) else continue
+    sources = by_slot.get((need, slot)) else continue
+    goals.append(sources.map(source => Goal.source(source)))
+  }
+
+  if timetable.deadline(job, due) is some(deadline) { goals.push(:deadline(deadline.ms())) }
+  goals
+}
+
+// Whether the first of these slots is a source of the second.
+pub spec fn is_source(
+  need: JobId,
+  slot: Moment?,
+  job: JobId,
+  due: Moment?,
+  timetable: Timetable,
+) -> Bool {
+  (some(entry), some(time)) = (timetable.jobs.get(job), due) else return false
+  entry.needs.has(need) and slot is not none and timetable.source(need, time) == slot
+}
+
+pub spec fn has_demands_of(turn: Size, all: [Demand], turns: [Turn], timetable: Timetable) -> Bool {
+  each = turns.get(turn) else return false
+  (every at, source in turns {
+    if is_source(source.job, source.due, each.job, each.due, timetable) {
+      all.has(Demand { turn, goal: :source(at) })
+    }
+  })
+    and if each.due is some(due) and timetable.deadline(each.job, due) is some(deadline) {
+      all.has(Demand { turn, goal: :deadline(deadline.ms()) })
+    }
+}
+
 fn positions_by_slot(turns: [Turn]) -> Map<(JobId, Moment), List<Size>> {
+  claim every at, each in turns {
+    if each.due is some(due) { result.get((each.job, due))?.has(at) == true }
+  }
+
   var positions = Map<(JobId, Moment), List<Size>>()
   for at, each in turns {
     if each.due is some(due) { positions.get_or_insert((each.job, due), []).push(at) }
@@ -79,6 +132,10 @@ pub data Harm { turn: Size, is_delay: Bool, size: Int }
 // Checks the real starts as well as the replay's, since a wait may be all that kept a run from
 // being too soon.
 pub fn Demands.harms(self, moves: [Minutes], shifts: Shifts) -> List<Harm> {
+  claim if result.is_empty() {
+    every demand in @all { @is_met(demand, shifts) or is_no_worse(demand, shifts) }
+  }
+
   (unmoved, replayed) = (@unmoved(), @replayed(moves, shifts))
   recorded = @turns.map(each => each.time)
   real = List.filled_by(@turns.size, at => Busy {
@@ -99,6 +156,29 @@ pub fn Demands.harms(self, moves: [Minutes], shifts: Shifts) -> List<Harm> {
   harms
 }
 
+pub spec fn Demands.is_met(self, demand: Demand, shifts: Shifts) -> Bool {
+  match demand.goal {
+    :source(source) => @end(source, shifts) <= @start(demand.turn, shifts)
+    :deadline(deadline) => @end(demand.turn, shifts) <= deadline
+  }
+}
+
+pub spec fn Demands.start(self, turn: Size, shifts: Shifts) -> Int {
+  (@turns.get(turn)?.time.from else 0) + (shifts.earliest.get(turn) else 0)
+}
+
+pub spec fn Demands.end(self, turn: Size, shifts: Shifts) -> Int {
+  (@turns.get(turn)?.time.to else 0) + (shifts.latest.get(turn) else 0)
+}
+
+pub spec fn is_no_worse(demand: Demand, shifts: Shifts) -> Bool {
+  match demand.goal {
+    :source(source) =>
+      (shifts.latest.get(source) else 0) <= (shifts.earliest.get(demand.turn) else 0)
+    :deadline(_) => (shifts.latest.get(demand.turn) else 0) <= 0
+  }
+}
+
 // Tells each job's lane what it needs, and limits its move so that no demand is further from being
 // met than it was. `rooms` has the time that each turn is given in the lanes. This can't foresee
 // what a move does to a run that waits, which is left to `harms`.
@@ -109,6 +189,11 @@ pub fn Demands.limit(
   rooms: [Busy],
   timetable: Timetable,
 ) -> List<Lane> {
+  claim result.size == (old lanes).size
+  claim every at, lane in old lanes {
+    result[at].job == lane.job and result[at].max_move <= lane.max_move
+  }
+
   for edit lane in lanes {
     lane.max_move = min(lane.max_move, limits[lane.job])
     lane.needs =
@@ -148,8 +233,16 @@ pub fn Demands.limit(
 // One of a job's needs, or its deadline if `need` is none.
 pub data Unmet { job: JobId, need: JobId?, nights: Size }
 
+pub spec fn is_listed(unmet: [Unmet], job: JobId, need: JobId?) -> Bool {
+  any each in unmet { each.job == job and each.need == need }
+}
+
 // These are in the timetable's order, with a job's needs before its deadline.
 pub fn Demands.unmet(self, moves: [Minutes], shifts: Shifts) -> List<Unmet> {
+  claim every demand in @all {
+    @is_met(demand, shifts) or is_listed(result, @subject(demand).0, @subject(demand).1)
+  }
+
   times = @replayed(moves, shifts)
   var nights = Map<(JobId, JobId?), Set<time.Date>>()
   for demand in @all {

@@ -3,7 +3,7 @@ import graph
 import time { Date }
 import zone
 import ./delays
-import ./demands { Demands, Harm, Shifts, Turn, Unmet }
+import ./demands { Demands, Harm, Shifts, Turn, Unmet, is_listed, is_source }
 import ./durations
 import ./history { Run }
 import ./placing { Busy, Lane, Minutes, Placement, Timeline, any_meet, meet }
@@ -64,6 +64,32 @@ pub fn Proposal.of(roster: Roster, timetable: Timetable, margin: Duration) -> Pr
           and is_punctual(a, timetable)
           and is_punctual(b, timetable) {
         result.puts_before(a, b, margin) or result.puts_before(b, a, margin)
+      }
+    }
+  }
+
+  // After the moves, a run starts once its source is over. Or else its job's need is listed, and it
+  // has lost no time on its source. That holds however a wait that's in doubt turns out.
+  claim if delays.holdups(roster.runs, timetable) returns holdups
+      and shifts_after(result.moves, roster.runs, holdups) returns latest
+      and shifts_after(result.moves, roster.runs, holdups, is_eager: true) returns earliest {
+    every i, each in roster.runs {
+      every j, source in roster.runs {
+        if is_source(source.job, source.due, each.job, each.due, timetable) {
+          is_over_before(source, latest[j], each, earliest[i], margin)
+            or (latest[j] <= earliest[i] and is_listed(result.unmet, each.job, source.job))
+        }
+      }
+    }
+  }
+
+  // It's over by its deadline. Or else that's listed, and it ends no later than it did.
+  claim if delays.holdups(roster.runs, timetable) returns holdups
+      and shifts_after(result.moves, roster.runs, holdups) returns latest {
+    every i, each in roster.runs {
+      if each.due is some(due) and timetable.deadline(each.job, due) is some(deadline) {
+        end_of(each.run, each.run.started, margin).micros() + latest[i] * 1000 <= deadline.micros()
+          or (latest[i] <= 0 and is_listed(result.unmet, each.job, none))
       }
     }
   }
@@ -513,6 +539,13 @@ fn missed_runs(roster: Roster, timetable: Timetable, margin: Duration) -> List<T
 
 // Returns a turn for each run, as it was recorded.
 fn turns_of(runs: [JobRun], hoped: [Busy?], local: zone.Zone, margin: Duration) -> List<Turn> {
+  claim result.size == runs.size
+  claim every at, each in runs {
+    result[at].job == each.job
+      and result[at].due == each.due
+      and takes_in(result[at].time, each.run, each.run.started, margin)
+  }
+
   List.filled_by(runs.size, at => {
     each = runs[at]
     night = wording.night_of(each.due else each.run.started, local)
