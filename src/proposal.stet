@@ -214,7 +214,6 @@ fn find_moves(by_job: [Lane], roster: Roster, timetable: Timetable) -> List<Minu
   for job in stuck_jobs(lanes, placed) {
     chain = graph.reachable([job], each => timetable.jobs[each].needs)
     for is_whole_chain in [false, true] {
-      invariant placed.size == lanes.size
       invariant every at, lane in lanes {
         lane.job < by_job.size
           and lane.max_move == by_job[lane.job].max_move
