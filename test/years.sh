@@ -43,4 +43,25 @@ if grep -Eq 'missed|extra run' report; then fail "a run lost its slot"; fi
 "$PROGRAM" propose --journal journal --timetable timetable.json > proposal
 grep -Eq '^  job39 +3h54m later +10:45 -> 14:39$' proposal || fail "$(cat proposal)"
 test "$(tail -n 1 proposal)" = '  none' || fail "$(cat proposal)"
+
+# Now each job needs the one before it, and the last has to be done by the time that's given.
+chain() {
+  sed -E 's/"apart_from": \[[^]]*("job[0-9]+")\]/&, "needs": [\1]/g' timetable.json |
+    sed "s/\"name\": \"job39\"/&, \"finish_by\": \"$1\"/" > chain.json
+}
+
+chain 15:00
+"$PROGRAM" propose --journal journal --timetable chain.json > chained
+printf "\nNeeds and deadlines that wouldn't be met\n  none\n" | cat proposal - | cmp - chained
+
+# That's too early for the longest runs, so job39 can't move, and nor can the chain that it ends.
+chain 11:00
+"$PROGRAM" report --journal journal --timetable chain.json > report
+test "$(grep -c 'had ended$' report)" = "$(grep -c ' certain, ' report)" || fail "too soon"
+test "$(grep -c '11:00:00  job39  at least [1-5]m over$' report)" = 274 || fail "not in time"
+
+"$PROGRAM" propose --journal journal --timetable chain.json > chained
+test "$(sed -n 2p chained)" = '  none' || fail "$(cat chained)"
+test "$(grep -c 'would start before' chained)" = 39 || fail "$(cat chained)"
+grep -q '^  job39 would run past 11:00, on 329 nights$' chained || fail "$(cat chained)"
 rm -r journal
