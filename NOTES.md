@@ -29,15 +29,15 @@
 - A launched scheduler has its own session, and no input. The observer's own children, such as a shell's `>(tee log)`, are no runs.
 - A `scheduler.log` that's already there is made private. `launch` fails if it can't be, or if it isn't a plain file.
 - A late start is put down to a run that ended within the grace before it. That run has to be one that it must keep apart from, or else one that was due or going at its slot, or that waited behind such a run. We prefer them in that order, and then the last to end. A missed one is put down to a run that it must keep apart from, and that was alive when it was due.
-- An empty `needs` is the same as none, and a name that's in it twice counts once. A job's needs are listed in the order of the timetable's jobs.
+- An empty `needs` or a null `finish_by` is the same as none, and a name that's in it twice counts once. A job's needs are listed in the order of the timetable's jobs.
 - A `finish_by` that the clocks skip falls at the jump. One that they show twice falls at the first of those that's after the slot.
 - A run is over its deadline by what the clock showed at its last sighting, even if the clock was set while it ran.
 - Rows of "Started too soon" that show the same second go in the timetable's order.
 - `--since` leaves out what ended before that noon. A run that was still going is kept, under its own night, and is set beside the timetable as it is now.
 - Durations leave out extra runs, and runs whose end wasn't seen. The report and the proposal note such an unfinished run if it's already beyond the range.
-- A proposal moves all of a job's slots by the same whole number of minutes, and lists each time in its schedule. Jobs are placed in the night's order but after those that they need, each with the smallest move that works, so it may miss a better arrangement. A job with no `max_move` to use is in place from the start, for all but the jobs that it needs.
+- A proposal moves all of a job's slots by the same whole number of minutes, and lists each time in its schedule. Jobs are placed in the night's order but after those that they need, each with the smallest move that works, so it may miss a better arrangement. A job whose `max_move` is under a minute is in place from the start, for all but the jobs that it needs.
 - A job that can't get clear takes the smallest allowed move that leaves it colliding or too soon on the fewest of its slots' nights. That counts the jobs that were placed before it, and not its own runs. We also try moving the others around it, and then around it and all that it needs, and keep the result if fewer jobs are left stuck.
 - A proposal replays each run at its longest possible length, or as far as it was seen if its end wasn't. A run that was held up is kept apart from the job that it waited for, and replayed from its slot. But it keeps its late start if it waited for an extra run, or for one that began after it would have been over. If it would still wait after the moves, as it does for its own job, it takes up both the wait and the run. A start that was missed because of another run is given the job's median length.
-- "With no moves" means the nights as they were recorded, waits included. So a move isn't allowed if it keeps another job waiting until that's too late, or frees it to start before its source is over. Such a move is cut by the size of the harm, which may be more than was needed.
+- "With no moves" means the nights as they were recorded, waits included. So a move isn't allowed if it keeps another job waiting until that's too late, or could free it to start before its source is over. Such a move is cut by the size of the harm, which may be more than was needed.
 - A moved job gets one warning about the clocks, after the other warnings and in the timetable's order. It names the first night on which the zone's offset differs between a recorded run's slot and that slot plus the move. If there's none, it names the first on which the clocks skipped such a slot's time. Missed starts and extra runs bring no such warning.
 - The collisions that would remain are listed in the timetable's order.

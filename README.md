@@ -2,7 +2,8 @@
 
 Watches what a scheduler on Linux really runs, and sets that beside its timetable. It shows late
 and missed starts, jobs that overlapped, the delays that spread from them and how long each job
-takes. Then it proposes later start times that would have avoided the collisions.
+takes, and which jobs started before what they need was done, or weren't done in time. Then it
+proposes later start times that would have avoided the collisions.
 
 Build it with `stet release -o out/nightjobs`.
 
@@ -59,6 +60,8 @@ private, and a job that runs many long ones, as `xargs` does, can add far more t
 | `schedule` | Five fields as in a crontab, on the machine's clock, or in the zone that TZ names |
 | `commands` | Whole words that mark the job in a command line. `update --full` matches `/opt/bin/update --full`. List its daemons too |
 | `apart_from` | Jobs that it mustn't overlap. That goes both ways, and no job should overlap itself |
+| `needs` | Jobs that have to be done first, as in `["update"]`. It's kept apart from them too. They can't form a circle |
+| `finish_by` | When it has to be done, as HH:MM on the schedule's clock, such as `"06:30"` |
 | `max_move` | How much later a proposal may start it, 6h by default |
 | `grace`, beside `jobs` | A start this close to its slot is on time, 2m by default |
 | `max_late`, beside `jobs` | A start later than this isn't the slot's, 6h by default |
@@ -95,7 +98,42 @@ the time in which it could have come.
 
 A proposal replays a move as elapsed time, so it may not hold on a night when the clocks go forward
 or back. If it recorded a moved job on such a night, and the clocks changed between the job's old
-and new times or skipped the old one, it says so under "Before you change the timetable".
+and new times or skipped the old one, it says so under "Before you change the timetable". On such a
+night the job may also start too soon, or miss its deadline.
+
+### Needs and deadlines
+
+A slot's *source* is the needed job's latest slot at or before it, on any day. Its *deadline* is the
+first `finish_by` after it. Extra runs have neither, and are nobody's source. The report has each of
+these sections if some job has its field:
+
+    Started too soon
+      2027-01-05 02:00:00  extract  before update had ended
+      2027-01-06 02:00:00  extract  with no run of update
+
+    Not done in time
+      2027-01-05 06:30:00  print  at least 12m over
+      2027-01-06 06:30:00  print  no run
+
+A run started too soon if its source's run was seen alive at the look that first saw it, or later.
+One that was seen after its deadline is over by the time to its last sighting. A slot with no run
+only counts if it was watched, unbroken, from its window's start until the row's time or the
+window's end.
+
+A proposal also seeks times at which each run starts once its source is over, and is over by its
+deadline, with the margin in both. Sources and deadlines stay those of the old slots. It allows no
+move that makes any run too soon or late, or more so than it was, however far down the chain. So a
+collision may have to stay, and a job may have to follow its source without getting clear. What
+would remain follows the collisions:
+
+    Needs and deadlines that wouldn't be met
+      extract would start before update is done, on 2 nights
+      print would run past 06:30, on 1 night
+
+In any timetable, a job that can't get clear takes the smallest allowed move that leaves it
+colliding or too soon on the fewest nights.
+
+### Exit codes
 
 The exit code is 0 whatever is found, 1 for a failure and 2 for a wrong command line. `launch`
 passes on the code of a scheduler that has ended.
@@ -158,6 +196,18 @@ journal's lines once they've been read, and end before the results are put into 
    streams is either added to a file or was found to be neither a pipe nor a socket. Telling those
    from other streams is only tested. So is that the kernel then leaves the scheduler alone, by
    interrupting, killing and failing a real observer.
+7. **Needs and deadlines in the report.** A run is said to have started too soon just if its source's
+   run was seen in its first look or a later one, or that slot is shown with no run and was watched
+   as said above. A job is said to be over just if its run's last line is after the deadline, and by
+   that much, and to have "no run" just if such a slot was watched. Finding a slot's source and
+   deadline in the calendar is only tested, and so is the order of the rows.
+8. **Needs and deadlines in a proposal.** After the moves, each recorded run that has a slot starts
+   once its source's run is over, with the margin. Or else that need is listed, and the run has lost
+   no time on its source. Likewise it's over by its deadline, or else that's listed and it ends no
+   later than it did. This is checked on every call, and the search goes on until it holds. It takes
+   the waits as 5 does, and leaves out the clocks as 5 does. It's only tested that missed starts
+   count too, that nothing else is listed, that the nights are counted rightly, and that the search
+   ends and finds the move with the fewest bad nights.
 
 Everything else is only tested: reading /proc, writing and reading the journal's text, `--since`, the
 blame for delays, the ranges of durations and the wording. Nothing proves that the program can't
