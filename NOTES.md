@@ -1,19 +1,19 @@
 # Notes
 
 ## Open questions
-- **Is a run too soon if the scheduler would make it wait for its source?** The proposal says so, since it replays such a run from its slot, and we can only guess why a scheduler waits. The report doesn't, as it goes by the real start.
-- **Should a move be refused if it only does harm on a night when the clocks change?** A move is replayed as elapsed time, so on such a night a moved job could be an hour too soon or past its deadline. For now it gets the warning that it "may collide", as under rule 5.
+- **Should a date before `--since` set aside a run that `--since` keeps?** A run that was still going at that noon is kept, under its own, earlier night. The ticket says that such a date changes nothing else, but also that no run of a night that's set aside counts. We go by rule 10, and leave the run out, so that no night is both listed as set aside and counted.
 
 ## Rules that must always hold
 1. Each run matches at most one slot, and each slot at most one run.
 2. A run lasts until its last known descendant ends, even if its launcher is long gone or the observer has been restarted.
 3. An overlap is called certain only when both jobs were seen alive together.
 4. A start is never called missed unless we were watching for all the time in which it could have come.
-5. A proposal never starts a job earlier, and the times that it says work would have avoided the recorded collisions, unless it warns that the clocks change, or the machine's clock was set.
+5. A proposal never starts a job earlier, and the times that it says work would have avoided the recorded collisions on the nights that aren't set aside, unless it warns that the clocks change, or the machine's clock was set.
 6. Watching never stops or signals the scheduler or a job, even when the observer fails or is stopped, and wherever its output is sent.
 7. No stranger's process is ever counted in a run.
-8. A proposal never causes or worsens a start that's too soon or a missed deadline, and it lists each that would remain. That's on the recorded nights, and with rule 5's exceptions for the clocks.
+8. A proposal never causes or worsens a start that's too soon or a missed deadline, and it lists each that would remain. That's on the recorded nights that aren't set aside, and with rule 5's exceptions for the clocks.
 9. The report accuses a job of starting too soon, or of not being done in time, only on what was seen.
+10. No run of a night that's set aside counts in a duration, or is replayed.
 
 ## Other rules
 - A night runs from noon to noon, and has its evening's date.
@@ -34,6 +34,9 @@
 - A run is over its deadline by what the clock showed at its last sighting, even if the clock was set while it ran.
 - Rows of "Started too soon" that show the same second go in the timetable's order.
 - `--since` leaves out what ended before that noon. A run that was still going is kept, under its own night, and is set beside the timetable as it is now.
+- Runs get their slots before any night is set aside. A run or a missed start then goes with its slot's night, however late it ran. An extra run, or one that's no job's, goes with the night that it started in.
+- An overlap, a delay or a need that links a kept night to one that's set aside is left out. A kept run that waited for such a night's run is still shown as late. It's replayed from that late start, unless a kept run explains the wait too. A start that was missed only because of such a run is given no room.
+- `--except` may be given more than once, and all of its dates count.
 - Durations leave out extra runs, and runs whose end wasn't seen. The report and the proposal note such an unfinished run if it's already beyond the range.
 - A proposal moves all of a job's slots by the same whole number of minutes, and lists each time in its schedule. Jobs are placed in the night's order but after those that they need, each with the smallest move that works, so it may miss a better arrangement. A job whose `max_move` is under a minute is in place from the start, for all but the jobs that it needs.
 - A job that can't get clear takes the smallest allowed move that leaves it colliding or too soon on the fewest of its slots' nights. That counts the jobs that were placed before it, and not its own runs. We also try moving the others around it, and then around it and all that it needs, and keep the result if fewer jobs are left stuck.

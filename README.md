@@ -99,7 +99,7 @@ the time in which it could have come.
 A proposal replays a move as elapsed time, so it may not hold on a night when the clocks go forward
 or back. If it recorded a moved job on such a night, and the clocks changed between the job's old
 and new times or skipped the old one, it says so under "Before you change the timetable". On such a
-night the job may also start too soon, or miss its deadline.
+night the job may also start too soon, or miss its deadline. Such a move isn't refused.
 
 ### Needs and deadlines
 
@@ -129,6 +129,9 @@ would remain follows the collisions:
     Needs and deadlines that wouldn't be met
       extract would start before update is done, on 2 nights
       print would run past 06:30, on 1 night
+
+The proposal lists a run as too soon even if the scheduler would make it wait for its source, since
+it seeks times that work without waiting. The report goes by the real start.
 
 In any timetable, a job that can't get clear takes the smallest allowed move that leaves it
 colliding or too soon on the fewest nights.
