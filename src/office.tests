@@ -1,4 +1,5 @@
 // A made-up office, for the tests of everything that reads a journal.
+import time
 import zone
 import ./history { History }
 import ./journal { Look, Recorder, Sighting }
@@ -29,6 +30,11 @@ pub fn timetable_of(source: Str = timetable_json) -> Timetable {
 
 // Times are given from the start of this day, a Tuesday, when the machine booted.
 pub fn at(offset: Duration) -> Moment { Moment.from_seconds(1_799_107_200) + offset }
+
+// The nights that these days begin in. Day 0's is that of 2027-01-04.
+pub fn nights_of(days: [Int]) -> Set<time.Date> {
+  Set.of(days.map(day => time.date(at((day - 1) * 24h))))
+}
 
 // What really happened.
 pub data Actual { command: Text, from: Duration, to: Duration, is_orphan: Bool = false }

@@ -11,8 +11,9 @@ import ./wording { date_and_time, length, night_of, section }
 
 type Report { timetable: read Timetable, roster: Roster }
 
-pub fn write(history: History, timetable: Timetable) -> Text {
-  report = Report { timetable, roster: Roster.of(history, timetable) }
+pub fn write(history: History, timetable: Timetable, aside: Set<time.Date> = Set()) -> Text {
+  roster = Roster.of(history, timetable).without(aside, timetable.zone)
+  report = Report { timetable, roster }
   watched: List<List<Text>> =
     history.watched.map(span => ["{report.when(span.from)} to {report.when(span.to)}"])
   var sections: List<Text> = [section("Watched", watched)]
@@ -56,7 +57,7 @@ fn Report.run_entry(self, each: JobRun) -> Entry {
   if not each.run.is_end_seen { remarks.push("end not seen") }
 
   cells = [@name(each.job), due, started, ran_for(each.run), remarks.join(", ")]
-  Entry { at: each.due else each.run.started, cells }
+  Entry { at: each.listed_at(), cells }
 }
 
 fn ran_for(run: Run) -> Text {

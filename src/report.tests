@@ -193,3 +193,77 @@ test "if the clock is set during a run, what it showed at the last sighting coun
   expect rows_with_clock_set(105m, -30m) == ["none"]
   expect rows_with_clock_set(75m, 30m) == ["2027-01-05 06:30:00 print at least 15m over"]
 }
+
+fn report_without(days: [Int], runs: [Actual], timetable: Timetable = timetable_of()) -> Text {
+  write(history_of(observe(runs, [(0h, 36h)])), timetable, office.nights_of(days))
+}
+
+test "a run is set aside with its slot's night, even if it started on the other side of noon" {
+  (schedule, start) = each(("0 11 *", 13h), ("0 12 *", 12h - 1m))
+  timetable = timetable_of(office.timetable_json.replace("0 1 *", schedule))
+  (own, other) = if start > 12h { (0, 1) } else { (1, 0) }
+  runs = [ran("update", start, 11m)]
+  expect report_without([own], runs, timetable).contains("update   0  ")
+  expect report_without([other], runs, timetable).contains("update   1           10m")
+}
+
+test "an extra run, or one that's no job's, is set aside with the night that it started in" {
+  runs = [ran("update", 11h, 2h), ran("ls", 11h, 2h)]
+  first = report_without([0], runs)
+  expect not first.contains("extra run") and not first.contains("no job's")
+
+  second = report_without([1], runs)
+  expect second.contains("1h59m    extra run") and second.contains("1 run  ls")
+}
+
+test "a run that's set aside is in no overlap or delay of the next night, whose table stays" {
+  runs = [ran("update", 1h, 25h + 30m), ran("update", 25h, 10m), ran("extract", 26h + 30m, 10m)]
+  (whole, kept) = (report_without([], runs), report_without([0], runs))
+  expect whole.contains("two runs of update") and whole.contains("just after update ended")
+  expect rows_of("Overlaps", kept) == ["none"]
+  expect rows_of("Delays, by the run that they seem to have spread from", kept) == ["none"]
+  expect rows_of("Night of 2027-01-05", kept) == rows_of("Night of 2027-01-05", whole)
+  expect kept.contains("30m late")
+}
+
+test "a source that's set aside makes no run too soon, whether it was running or missed" {
+  weekly = timetable_of(chain_json.replace("0 1 * * *", "0 1 * * tue"))
+  var runs: List<Actual> = [ran("extract", 26h, 5m)]
+  if each(false, true) { runs.push(ran("update", 1h, 26h)) }
+  expect rows_of("Started too soon", report_without([], runs, weekly))[0].contains("extract")
+  expect rows_of("Started too soon", report_without([0], runs, weekly)) == ["none"]
+}
+
+test "a deadline is set aside with its slot's night, even if it falls in the next" {
+  timetable = timetable_of(chain_json.replace("06:30", "12:30"))
+  runs = [ran("print", 5h, 8h + 1s), ran("print", 29h, 10m)]
+  expect rows_of("Not done in time", report_without([0], runs, timetable)) == ["none"]
+  expect rows_of("Not done in time", report_without([1], runs, timetable))
+    == ["2027-01-05 12:30:00 print at least 30m over"]
+}
+
+test "the nights that are set aside are on the timetable's clock" {
+  tokyo = zone.parse_posix("JST-9") else panic("it's a valid rule")
+  timetable = Timetable { ..timetable_of(), zone: tokyo }
+
+  // In Tokyo, these start on either side of noon.
+  kept = report_without([0], [ran("ls", 2h, 5m), ran("du", 4h, 5m)], timetable)
+  expect rows_of("Runs that are no job's", kept) == ["1 run du"]
+}
+
+// A run that starts at any time in two days, and may go on for more than one.
+data Anytime { command: Command, start: HalfHours, length: HalfHours }
+type Command = update | extract | print | ls
+type HalfHours = Int where 1 <= it <= 60
+type Days = List<Anytime> where it.size <= 8
+
+test "setting a night aside takes away its table, and changes no other, nor what was watched" (
+  drawn: Days,
+) {
+  runs = drawn.map(each => ran(each.command.name, each.start * 30m, each.length * 30m))
+  (day, date) = each((0, "2027-01-04"), (1, "2027-01-05"))
+  timetable = timetable_of(chain_json)
+  whole = report_without([], runs, timetable).cut_text("Overlaps").0.split_text("\n\n")
+  kept = report_without([day], runs, timetable).cut_text("Overlaps").0
+  expect kept == whole.filter(part => not part.starts_with("Night of {date}")).join("\n\n")
+}

@@ -1,8 +1,11 @@
 // Sets the runs that were seen beside the timetable's slots.
+import time { Date }
+import zone
 import ./history { History, Run, Span, lists }
 import ./journal { Look }
 import ./matching { Pair, Window }
 import ./timetable { JobId, Timetable }
+import ./wording { night_of }
 
 // A run of one of the timetable's jobs. `due` is its slot, and an extra run has none.
 pub data JobRun { job: JobId, run: Run, due: Moment? = none }
@@ -372,6 +375,21 @@ pub fn covers(spans: [Span], from: Moment, to: Moment) -> Bool {
 pub fn JobRun.lateness(self, timetable: Timetable) -> Duration? {
   offset = @run.started - try @due
   if offset > timetable.grace { offset } else { none }
+}
+
+// The time that the run is listed under, which decides its night.
+pub fn JobRun.listed_at(self) -> Moment { @due else @run.started }
+
+// Leaves out all that belongs to these nights. Doing that to the journal's lines instead would
+// break the watch, cut short a run that goes past noon, and change which slots the others get.
+pub fn Roster.without(take self, nights: Set<Date>, local: zone.Zone) -> Roster {
+  if nights.is_empty() { return self }
+
+  var roster = self
+  roster.runs.retain(each => not nights.has(night_of(each.listed_at(), local)))
+  roster.misses.retain(miss => not nights.has(night_of(miss.due, local)))
+  roster.strangers.retain(run => not nights.has(night_of(run.started, local)))
+  roster
 }
 
 // Lists the job's slots that have a run or were missed.
