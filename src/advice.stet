@@ -11,8 +11,13 @@ import ./wording { length, night_of, section }
 
 type Advice { timetable: read Timetable, roster: Roster, proposal: Proposal }
 
-pub fn write(history: History, timetable: Timetable, margin: Duration) -> Text {
-  roster = Roster.of(history, timetable)
+pub fn write(
+  history: History,
+  timetable: Timetable,
+  margin: Duration,
+  aside: Set<time.Date> = Set(),
+) -> Text {
+  roster = Roster.of(history, timetable).without(aside, timetable.zone)
   proposal = Proposal.of(roster, timetable, margin)
   advice = Advice { timetable, roster, proposal }
   var sections: List<Text> = [advice.new_times(), advice.unsolved()]

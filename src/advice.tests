@@ -1,5 +1,6 @@
 import time
 import zone
+import ./journal { Look }
 import ./office { Actual, observe, ran, timetable_json, timetable_of }
 
 fn advice_for(runs: [Actual], source: Str = timetable_json) -> List<Text> {
@@ -324,4 +325,66 @@ test "a missed start that's given room is a source, and has one from the day bef
       none
 
     """
+}
+
+fn advice_without(days: [Int], runs: [Actual], source: Str = timetable_json) -> Text {
+  history = office.history_of(observe(runs, [(0h, 36h)]))
+  write(history, timetable_of(source), 0s, office.nights_of(days))
+}
+
+test "a night that's set aside causes no move and no warning, and isn't counted" {
+  first: List<Actual> = [ran("update", 1h, 70m), ran("extract", 2h, 10m)]
+  bad = [ran("update", 25h, 20h), ran("extract", 26h, 10m), ran("extract", 33h, 10m)]
+  whole = advice_without([], first + bad)
+  expect whole.contains("may need more room") and whole.contains("with an extra run")
+  expect advice_without([1], first + bad) == """
+    Later start times, from the runs of 1 night
+      extract  10m later  02:00 -> 02:10
+
+    Collisions that would remain
+      none
+
+    """
+}
+
+test "a missed start on a kept night is given the median length of the kept nights alone" {
+  runs = [ran("update", 1h, 100m), ran("notices", 3h, 10m), ran("extract", 26h, 31m)]
+  expect advice_without([], runs).contains("notices  10m later")
+
+  kept = advice_without([1], runs)
+  expect kept.contains("extract  40m later") and not kept.contains("notices")
+}
+
+test "a kept run that waited for one that's set aside is replayed from its late start" {
+  runs = [ran("update", 1h, 25h + 55m), ran("extract", 26h + 55m, 20m), ran("notices", 27h, 10m)]
+  expect advice_without([0], runs).starts_with(
+    "Later start times, from the runs of 1 night\n  notices  15m later  03:00 -> 03:15\n\n"
+  )
+}
+
+// A run that starts from 01:00 to 06:00, and is over by 11:00.
+data Drawn { command: Command, start: Step, length: Step }
+type Command = update | extract | print
+type Step = Int where 0 <= it <= 30
+type Night = List<Drawn> where it.size <= 5
+
+test "a proposal is the same as if the nights that are set aside had never been watched" (
+  nights: [Night; 3],
+  is_aside: [Bool; 3],
+) {
+  var whole = List<Look>(), rest = List<Look>()
+  for day, night in nights {
+    runs = night.map(each => {
+      ran(each.command.name, day * 24h + 1h + each.start * 10m, 1m + each.length * 9m)
+    })
+
+    lines = observe(runs, [(day * 24h, day * 24h + 11h)])
+    whole.extend(lines)
+    if not is_aside[day] { rest.extend(lines) }
+  }
+
+  timetable = timetable_of(office.chain_json)
+  aside = office.nights_of([0, 1, 2].filter(day => is_aside[day]))
+  expect write(office.history_of(whole), timetable, 5m, aside)
+    == write(office.history_of(rest), timetable, 5m)
 }
