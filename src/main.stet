@@ -57,6 +57,7 @@ data Reading {
   journal: cli.File,    // the folder that the observations are in
   timetable: cli.File,  // the jobs and their times, as JSON
   since: time.Date?,    // leave out the nights before this one
+  aside: List<Dates>,   // leave out these nights, with commas between
 }
 
 data Proposing {
@@ -65,11 +66,30 @@ data Proposing {
 
 type Interval = Duration where 10ms <= it <= 1m, "has to be from 10ms to 1m"
 
+type Dates { all: List<time.Date> }
+
+Dates is Shown {
+  fn text(self) -> Text { @all.map(date => "{date}").join(",") }
+}
+
+Dates is FromText {
+  misfit = "must be dates with commas between, such as 2027-02-13,2027-03-01"
+
+  fn read(text: Str) -> Dates? {
+    var all = List<time.Date>()
+    for item in text.split(',') { all.push(try time.Date.parse(item)) }
+    Dates { all }
+  }
+}
+
 Action is cli.Cli
 Watching is cli.Cli { journal as "--journal FOLDER", every as "--every TIME" }
 
 Reading is cli.Cli {
-  journal as "--journal FOLDER", timetable as "--timetable FILE", since as "--since DATE"
+  journal as "--journal FOLDER",
+  timetable as "--timetable FILE",
+  since as "--since DATE",
+  aside as "--except DATES"
 }
 
 Proposing is cli.Cli { margin as "--margin TIME" }
@@ -107,10 +127,17 @@ fn read_history(folder: Path, since: time.Date?, local: zone.Zone) -> History {
   history
 }
 
-fn print(options: Reading, write: fn(History, Timetable) -> Text) -> u8 {
+fn print(options: Reading, write: fn(History, Timetable, Set<time.Date>) -> Text) -> u8 {
   jobs = read_timetable(options.timetable.path())
   history = read_history(options.journal.path(), options.since, jobs.zone)
-  io.with_stdout(add => add(write(history, jobs)))
+  aside = Set.of(options.aside.flat_map(dates => dates.all).sorted())
+  var sections = List<Text>()
+  if not aside.is_empty() {
+    sections.push(wording.section("Nights set aside", aside.map(night => ["{night}"])))
+  }
+
+  sections.push(write(history, jobs, aside))
+  io.with_stdout(add => add(sections.join("\n")))
   0
 }
 
@@ -131,7 +158,7 @@ fn run(action: Action) -> u8 {
     })
     :report(options) => print(options, report.write)
     :propose(options, proposing) =>
-      print(options, (seen, jobs) => advice.write(seen, jobs, proposing.margin))
+      print(options, (seen, jobs, aside) => advice.write(seen, jobs, proposing.margin, aside))
   }
 }
 

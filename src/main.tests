@@ -1,5 +1,6 @@
 // These tests run the real main on a simulated machine.
 import server/scenarios { CommandResult, run_command, write_file }
+import ./journal { Look }
 import ./office { Actual, observe, ran }
 
 fn with_tool(scene: fn()) { scenarios.run(main, autostart: false, scene) }
@@ -179,5 +180,142 @@ test "a circle of needs exits with 1" with scenarios {
       exit_code: 1,
       stderr: "nightjobs: \"t.json\": a circle of needs: update needs print needs extract needs update\n",
     }
+  })
+}
+
+// Each run is given as its command, its start and how long it's seen for. The watch is from noon on
+// 4 January, for that many nights, so the machine has to have booted a day sooner than usual.
+fn with_nights(count: Int, source: Str, runs: [(Str, Duration, Duration)], scene: fn()) {
+  actual = runs.map(((command, from, length)) => ran(command, from + 24h, length + 1s))
+  lines = office.observe_closely(actual, 12h, 12h + count * 24h)
+  with_tool(() => {
+    write_file("t.json", source)
+    write_file("j/looks.jsonl", journal.encode(lines.map(line => Look {
+      ..line,
+      at: line.at - 24h,
+    })))
+
+    scene()
+  })
+}
+
+// The update hangs on the second of three nights.
+fn with_hang(scene: fn()) {
+  source = `
+    {"jobs": [
+      {"name": "update", "schedule": "0 1 * * *", "commands": ["update"]},
+      {"name": "extract", "schedule": "0 2 * * *", "commands": ["extract"], "needs": ["update"], "finish_by": "06:30"},
+      {"name": "backup", "schedule": "0 3 * * *", "commands": ["backup"], "apart_from": ["update"]}
+    ]}
+    `
+  runs = [
+    ("update", 1h, 70m),
+    ("extract", 2h, 30m),
+    ("backup", 3h, 20m),
+    ("update", 25h, 7h),
+    ("extract", 26h, 5h),
+    ("backup", 27h, 25m),
+    ("update", 49h, 50m),
+    ("extract", 50h, 35m),
+    ("backup", 51h, 22m),
+  ]
+  with_nights(3, source, runs, scene)
+}
+
+test "the report with a bad night set aside" with scenarios {
+  expected = """
+    Nights set aside
+      2027-01-05
+
+    Watched
+      2027-01-04 12:00:00 to 2027-01-07 12:00:00
+
+    Night of 2027-01-04
+      job      due    started   ran for
+      update   01:00  01:00:00  1h10m
+      extract  02:00  02:00:00  30m
+      backup   03:00  03:00:00  20m
+
+    Night of 2027-01-06
+      job      due    started   ran for
+      update   01:00  01:00:00  50m
+      extract  02:00  02:00:00  35m
+      backup   03:00  03:00:00  22m
+
+    Overlaps
+      2027-01-05 02:00:00  update and extract  certain, for at least 10m
+
+    Started too soon
+      2027-01-05 02:00:00  extract  before update had ended
+
+    Not done in time
+      none
+
+    Delays, by the run that they seem to have spread from
+      none
+
+    Durations
+      job      whole runs  shortest  median  longest
+      update   2           50m       1h10m   1h10m01s
+      extract  2           30m       35m     35m01s
+      backup   2           20m       22m     22m01s
+
+    """
+  with_hang(() => {
+    expect run_command("report {reading} --except 2027-01-05") == CommandResult { stdout: expected }
+  })
+}
+
+test "the proposal with a bad night set aside" with scenarios {
+  expected = """
+    Nights set aside
+      2027-01-05
+
+    Later start times, from the runs of 2 nights
+      extract  16m later  02:00 -> 02:16
+
+    Collisions that would remain
+      none
+
+    Needs and deadlines that wouldn't be met
+      none
+
+    """
+  with_hang(() => {
+    expect run_command("propose {reading} --margin 5m --except 2027-01-05")
+      == CommandResult { stdout: expected }
+  })
+}
+
+test "each date is listed once, earliest first, even if --except is given twice" with scenarios {
+  with_hang(() => {
+    dates = each("2027-01-06,2027-01-04,2027-01-06", "2027-01-06 --except 2027-01-04,2027-01-06")
+    output = run_command("{each("report", "propose")} {reading} --except {dates}").stdout
+    expect output.starts_with("Nights set aside\n  2027-01-04\n  2027-01-06\n\n")
+  })
+}
+
+test "a date that the journal doesn't reach is listed, and changes nothing else" with scenarios {
+  with_hang(() => {
+    (command, date) = (each("report", "propose"), each("2027-01-03", "2027-01-07", "9999-12-31"))
+    whole = run_command("{command} {reading}").stdout
+    expect run_command("{command} {reading} --except {date}")
+      == CommandResult { stdout: "Nights set aside\n  {date}\n\n{whole}" }
+  })
+}
+
+test "an item that's empty or isn't a real date exits with 2" with scenarios {
+  with_hang(() => {
+    dates = each(
+      "",
+      ",",
+      "2027-02-30",
+      "2027-01-05,",
+      ",2027-01-05",
+      "2027-01-04,,2027-01-05",
+      "2027-1-5",
+    )
+    result = run_command("{each("report", "propose")} {reading} --except={dates}")
+    expect result.exit_code == 2 and result.stdout == "" and result.stderr.contains("--except")
   })
 }

@@ -55,6 +55,18 @@ pub fn observe(runs: [Actual], periods: [(Duration, Duration)] = [(0h, 12h)]) ->
   lines
 }
 
+// Returns the journal of an unbroken watch that sees each run at its start and in its last second,
+// and sees that it has gone as soon as it has.
+pub fn observe_closely(runs: [Actual], from: Duration, to: Duration) -> List<Look> {
+  var times = (runs.flat_map(run => [run.from, run.to - 1s, run.to]) + [from, to]).sorted()
+  times.dedup()
+
+  var recorder = Recorder.new(to - from)
+  var lines = List<Look>()
+  for now in times { lines.append(recorder.record(look_at(now, runs))) }
+  lines + recorder.flush()
+}
+
 fn look_at(now: Duration, runs: [Actual]) -> Look {
   var alive = List<Sighting>()
   for index, run in runs {
