@@ -319,3 +319,166 @@ test "an item that's empty or isn't a real date exits with 2" with scenarios {
     expect result.exit_code == 2 and result.stdout == "" and result.stderr.contains("--except")
   })
 }
+
+test "--except works together with --since" with scenarios {
+  expected = """
+    Nights set aside
+      2026-12-25
+      2027-01-06
+
+    Watched
+      2027-01-06 01:00:00 to 2027-01-07 12:00:00
+
+    Night of 2027-01-05
+      job      due    started   ran for
+      update   01:00  01:00:00  7h00m
+      extract  02:00  02:00:00  5h00m
+      backup   03:00  03:00:00  25m
+
+    Overlaps
+      2027-01-06 02:00:00  update and extract  certain, for at least 5h00m
+      2027-01-06 03:00:00  update and backup   certain, for at least 25m
+
+    Started too soon
+      2027-01-06 02:00:00  extract  before update had ended
+
+    Not done in time
+      2027-01-06 06:30:00  extract  at least 30m over
+
+    Delays, by the run that they seem to have spread from
+      none
+
+    Durations
+      job      whole runs  shortest  median  longest
+      update   1           7h00m     7h00m   7h00m01s
+      extract  1           5h00m     5h00m   5h00m01s
+      backup   1           25m       25m     25m01s
+
+    """
+  with_hang(() => {
+    expect run_command("report {reading} --since 2027-01-05 --except 2027-01-06,2026-12-25")
+      == CommandResult { stdout: expected }
+  })
+}
+
+test "a run that --since keeps from an earlier night is set aside with that night" with scenarios {
+  with_nights(2, office.timetable_json, [("update", 1h, 13h), ("update", 25h, 10m)], () => {
+    since = "report {reading} --since 2027-01-05"
+    expect run_command(since).stdout.contains("  update   2           10m")
+
+    output = run_command("{since} --except 2027-01-04").stdout
+    expect output.contains("  update   1           10m")
+      and not output.contains("Night of 2027-01-04")
+  })
+}
+
+test "a night's delays, misses, extra runs and strangers are set aside with it" with scenarios {
+  source = `
+    {"jobs": [
+      {"name": "update", "schedule": "0 1 * * *", "commands": ["update"]},
+      {"name": "extract", "schedule": "0 2 * * *", "commands": ["extract"], "apart_from": ["update"]}
+    ]}
+    `
+  runs = [
+    ("vacuum", -2h, 5m),
+    ("update", 1h, 90m),
+    ("extract", 150m + 2s, 30m),
+    ("vacuum", 22h, 5m),
+    ("update", 25h, 40m),
+    ("update", 42h, 10m),
+    ("vacuum", 46h, 5m),
+    ("update", 49h, 100m),
+  ]
+  expected = """
+    Nights set aside
+      2027-01-04
+      2027-01-06
+
+    Watched
+      2027-01-04 12:00:00 to 2027-01-07 12:00:00
+
+    Night of 2027-01-05
+      job      due    started   ran for
+      update   01:00  01:00:00  40m
+      extract  02:00  -         -        missed
+
+    Overlaps
+      none
+
+    Delays, by the run that they seem to have spread from
+      none
+
+    Durations
+      job      whole runs  shortest  median  longest
+      update   1           40m       40m     40m01s
+      extract  0           -         -       -
+
+    Runs that are no job's
+      1 run  vacuum
+
+    """
+  with_nights(3, source, runs, () => {
+    expect run_command("report {reading} --except 2027-01-06,2027-01-04,2027-01-06")
+      == CommandResult { stdout: expected }
+  })
+}
+
+// The extract waits for the update on both nights, and on the second that takes seven hours.
+fn with_waits(scene: fn()) {
+  source = `
+    {"jobs": [
+      {"name": "update", "schedule": "0 1 * * *", "commands": ["update"]},
+      {"name": "extract", "schedule": "0 2 * * *", "commands": ["extract"], "needs": ["update"], "finish_by": "06:30"}
+    ]}
+    `
+  runs = [
+    ("update", 1h, 80m),
+    ("extract", 140m + 2s, 30m),
+    ("update", 25h, 7h),
+    ("extract", 32h + 2s, 30m),
+  ]
+  with_nights(2, source, runs, scene)
+}
+
+test "only the waits of the nights that are kept are replayed" with scenarios {
+  expected = """
+    Nights set aside
+      2027-01-05
+
+    Later start times, from the runs of 1 night
+      extract  21m later  02:00 -> 02:21
+
+    Collisions that would remain
+      none
+
+    Needs and deadlines that wouldn't be met
+      none
+
+    """
+  with_waits(() => {
+    expect run_command("propose {reading} --except 2027-01-05")
+      == CommandResult { stdout: expected }
+  })
+}
+
+test "if every night is set aside, there are no moves" with scenarios {
+  expected = """
+    Nights set aside
+      2027-01-04
+      2027-01-05
+
+    Later start times, from the runs of 0 nights
+      none
+
+    Collisions that would remain
+      none
+
+    Needs and deadlines that wouldn't be met
+      none
+
+    """
+  with_waits(() => {
+    expect run_command("propose {reading} --except 2027-01-04,2027-01-05")
+      == CommandResult { stdout: expected }
+  })
+}
