@@ -5,7 +5,7 @@ import ./durations
 import ./history { History }
 import ./overlaps
 import ./proposal { Proposal }
-import ./roster { Roster }
+import ./roster { Roster, is_kept }
 import ./timetable { JobId, Timetable }
 import ./wording { length, night_of, section }
 
@@ -17,6 +17,12 @@ pub fn write(
   margin: Duration,
   aside: Set<time.Date> = Set(),
 ) -> Text {
+  // No run of a night that's set aside is replayed, or counts in a duration.
+  claim before Proposal.of(replayed, _, _) { replayed.has_none_of(aside, timetable.zone) }
+  claim before durations.scheduled_runs(runs, _) {
+    every each in runs { is_kept(each, aside, timetable.zone) }
+  }
+
   roster = Roster.of(history, timetable).without(aside, timetable.zone)
   proposal = Proposal.of(roster, timetable, margin)
   advice = Advice { timetable, roster, proposal }

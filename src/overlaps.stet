@@ -1,4 +1,5 @@
 // Finds the runs that overlapped when they shouldn't have.
+import time { Date }
 import ./history { History, Run }
 import ./roster { JobRun, Roster, is_job_listed }
 import ./timetable { Timetable }
@@ -48,12 +49,27 @@ pub fn find(runs: [JobRun], timetable: Timetable) -> List<Overlap> {
 }
 
 // An overlap is called certain only when one line of the journal lists both jobs.
-pub proof fn certain_means_seen_together(history: History, timetable: Timetable) {
-  claim if Roster.of(history, timetable) returns roster
+pub proof fn certain_means_seen_together(history: History, timetable: Timetable, aside: Set<Date>) {
+  claim if Roster.of(history, timetable) returns whole
+      and whole.without(aside, timetable.zone) returns roster
       and find(roster.runs, timetable) returns found {
     every overlap in found {
       if overlap.is_certain {
         are_on_one_line(roster.runs[overlap.first], roster.runs[overlap.second], history, timetable)
+      }
+    }
+  } by {
+    if Roster.of(history, timetable) returns whole
+        and whole.without(aside, timetable.zone) returns roster {
+      prove every each in roster.runs {
+        any other in whole.runs { identical(each, other) }
+      }
+
+      prove every each in roster.runs {
+        every look in each.run.first_look..=each.run.last_look {
+          history.lines.get(look) is some(line)
+            and is_job_listed(each.job, line, history, timetable)
+        }
       }
     }
   }

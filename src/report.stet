@@ -5,13 +5,18 @@ import ./durations
 import ./history { History, Run, Span }
 import ./lapses
 import ./overlaps
-import ./roster { JobRun, Miss, Roster }
+import ./roster { JobRun, Miss, Roster, is_kept }
 import ./timetable { JobId, Timetable }
 import ./wording { date_and_time, length, night_of, section }
 
 type Report { timetable: read Timetable, roster: Roster }
 
 pub fn write(history: History, timetable: Timetable, aside: Set<time.Date> = Set()) -> Text {
+  // No run of a night that's set aside counts in a duration.
+  claim before durations.scheduled_runs(runs, _) {
+    every each in runs { is_kept(each, aside, timetable.zone) }
+  }
+
   roster = Roster.of(history, timetable).without(aside, timetable.zone)
   report = Report { timetable, roster }
   watched: List<List<Text>> =
