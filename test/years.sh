@@ -44,6 +44,16 @@ if grep -Eq 'missed|extra run' report; then fail "a run lost its slot"; fi
 grep -Eq '^  job39 +3h54m later +10:45 -> 14:39$' proposal || fail "$(cat proposal)"
 test "$(tail -n 1 proposal)" = '  none' || fail "$(cat proposal)"
 
+# Sets aside every night but the first, on which job0 takes 2 minutes, and then that one too.
+aside=$(sed -n 's/^Night of //p' report | tail -n +2 | paste -sd ,)
+"$PROGRAM" report --journal journal --timetable timetable.json --except "$aside" > kept
+test "$(grep '^Night of' kept)" = 'Night of 2020-12-31' || fail "a night wasn't set aside"
+grep -Eq '^  job0 +1 +1m +1m +2m$' kept || fail "$(tail -n 40 kept)"
+
+"$PROGRAM" propose --journal journal --timetable timetable.json --except "$aside,2020-12-31" > kept
+test "$(grep -A 1 '^Later' kept)" = 'Later start times, from the runs of 0 nights
+  none' || fail "$(tail -n 50 kept)"
+
 # Now each job needs the one before it, and the last has to be done by the time that's given.
 chain() {
   sed -E 's/"apart_from": \[[^]]*("job[0-9]+")\]/&, "needs": [\1]/g' timetable.json |
