@@ -136,6 +136,25 @@ it seeks times that work without waiting. The report goes by the real start.
 In any timetable, a job that can't get clear takes the smallest allowed move that leaves it
 colliding or too soon on the fewest nights.
 
+### Setting a bad night aside
+
+If you know why a night went wrong, and it won't happen again, give either command
+`--except 2027-02-13,2027-03-01`, with the dates that head the nights' tables. The output then
+begins with them, so that a printed copy shows what was left out:
+
+    Nights set aside
+      2027-02-13
+      2027-03-01
+
+Such a night has no table. Its runs, extra runs, missed starts and runs that are no job's are left
+out of every other section, and the proposal is worked out without it. "Watched" stays as it is. If
+the trouble went on past noon and held up the next night's jobs, those are still late, so you may
+want to set that night aside too.
+
+It works together with `--since`. A date that's before that, or that the journal doesn't reach, is
+listed and changes nothing else, except that it does set aside a run of that night which `--since`
+kept because it was still going. An item that's empty or isn't a real date exits with 2.
+
 ### Exit codes
 
 The exit code is 0 whatever is found, 1 for a failure and 2 for a wrong command line. `launch`
@@ -159,7 +178,9 @@ passes on the code of a scheduler that has ended.
 ## What's proved
 
 These follow the rules in NOTES.md. The proofs of the report and the proposal start from the
-journal's lines once they've been read, and end before the results are put into words.
+journal's lines once they've been read, and end before the results are put into words. With
+`--except`, 1, 2 and 4 are about the runs before any night is set aside, and 3, 5, 7 and 8 about the
+runs and missed starts that are left.
 
 1. **Slots.** No two runs of a job are given the same slot, no slot is both filled and missed, and
    each start is within its slot's window. Of the pairings that keep a job's runs in the order of
@@ -211,6 +232,10 @@ journal's lines once they've been read, and end before the results are put into 
    the waits as 5 does, and leaves out the clocks as 5 does. It's only tested that missed starts
    count too, that nothing else is listed, that the nights are counted rightly, and that the search
    ends and finds the move with the fewest bad nights.
+9. **Nights set aside.** No run of such a night counts in a duration, and the proposal is given none
+   of its runs or missed starts. Setting it aside leaves those of the other nights just as they
+   were. It's only tested which night a time falls in, that the dates are read and passed on, and
+   that the report's other sections leave the night out.
 
 Everything else is only tested: reading /proc, writing and reading the journal's text, `--since`, the
 blame for delays, the ranges of durations and the wording. Nothing proves that the program can't
