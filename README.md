@@ -177,10 +177,13 @@ passes on the code of a scheduler that has ended.
 
 ## What's proved
 
-These follow the rules in NOTES.md. The proofs of the report and the proposal start from the
-journal's lines once they've been read, and end before the results are put into words. With
-`--except`, 1, 2 and 4 are about the runs before any night is set aside, and 3, 5, 7 and 8 about the
-runs and missed starts that are left.
+The proofs of the report and the proposal start from the journal's lines once they've been read, and
+end before the results are put into words. Two options narrow what they cover:
+
+- With `--since`, they know nothing of the earlier lines. So a slot that was filled before that noon
+  can be given again, to an extra run after it.
+- With `--except`, what's proved of overlaps, needs, deadlines and proposals is about the nights
+  that are left.
 
 1. **Slots.** No two runs of a job are given the same slot, no slot is both filled and missed, and
    each start is within its slot's window. Of the pairings that keep a job's runs in the order of
@@ -206,14 +209,12 @@ runs and missed starts that are left.
    break, that had a living scheduler until its last. The observer marks a break at a stall or a
    change to the clock, and only leaves out a look that has the same runs as the one before. The
    breaks at a failure, a restart or a lost line, and that every miss is found, are only tested.
-5. **Proposals.** No move is negative or beyond `max_move`. After the moves, two replayed runs that
+5. **Proposals.** No move is negative or beyond `max_move`. In the replay (see below), two runs that
    must be apart don't overlap, unless their jobs are under "Collisions that would remain". That list
    is worked out from the final moves on every call. Each run that has a slot is replayed whole,
-   with the margin, and with any wait that the moves are found not to end. For runs that started on
-   time, this holds of their recorded times. It's only tested which runs were held up and how long
-   they'd still wait, that room is left for missed starts, and that the search finds small moves
-   that work. Extra runs aren't replayed, and nor is a change to the clock or to summer time. The
-   warning about summer time is only tested.
+   with the margin, and one that started on time is replayed from its recorded start plus its move.
+   It's only tested that the search finds small moves that work. Nothing proves that the new times
+   are better than the old, and a listed collision may be one that a move has caused.
 6. **No harm.** The compiler checks that the program has no call that sends a signal (package.stet),
    and never owns a child, which would be killed when it's dropped. It's proved that a launched
    scheduler gets its own session and no signal at the observer's death, and that each of its output
@@ -225,17 +226,23 @@ runs and missed starts that are left.
    as said above. A job is said to be over just if its run's last line is after the deadline, and by
    that much, and to have "no run" just if such a slot was watched. Finding a slot's source and
    deadline in the calendar is only tested, and so is the order of the rows.
-8. **Needs and deadlines in a proposal.** After the moves, each recorded run that has a slot starts
-   once its source's run is over, with the margin. Or else that need is listed, and the run has lost
-   no time on its source. Likewise it's over by its deadline, or else that's listed and it ends no
-   later than it did. This is checked on every call, and the search goes on until it holds. It takes
-   the waits as 5 does, and leaves out the clocks as 5 does. It's only tested that missed starts
-   count too, that nothing else is listed, that the nights are counted rightly, and that the search
-   ends and finds the move with the fewest bad nights.
+8. **Needs and deadlines in a proposal.** In the replay, each run starts once its source's run is
+   over, if one was recorded. Or else that need is listed, and is no further from being met than it
+   was. Likewise each run is over by its deadline, or else that's listed and it ends no later than
+   it did. The margin counts in both. This is checked on every call, and the search goes on until it
+   holds. It's only tested that nothing else is listed, that the nights are counted rightly, and
+   that the search ends and finds the move with the fewest bad nights.
 9. **Nights set aside.** No run of such a night counts in a duration, and the proposal is given none
-   of its runs or missed starts. Setting it aside leaves those of the other nights just as they
-   were. It's only tested which night a time falls in, that the dates are read and passed on, and
+   of its runs or missed starts. The other nights keep all of theirs, with the same slots and
+   lengths. It's only tested which night a time falls in, that the dates are read and passed on, and
    that the report's other sections leave the night out.
+
+**What's proved of a proposal holds in its replay of the recorded nights.** It isn't proved that a
+scheduler would do the same. In the replay, a run only waits for the run that it was seen to wait
+for. If your scheduler queues jobs, a move can put one behind a different run, and so past its
+deadline, with no warning (see [REVIEWS.md](REVIEWS.md)). It's only tested which runs were held up,
+how long they'd still wait, and that missed starts are given room and count in needs and deadlines.
+Extra runs aren't replayed, and nor is a change to the clock or to summer time.
 
 Everything else is only tested: reading /proc, writing and reading the journal's text, `--since`, the
 blame for delays, the ranges of durations and the wording. Nothing proves that the program can't
