@@ -184,10 +184,16 @@ test "a circle of needs exits with 1" with scenarios {
 }
 
 // Each run is given as its command, its start and how long it's seen for. The watch is from noon on
-// 4 January, for that many nights, so the machine has to have booted a day sooner than usual.
+// 4 January, for that many nights.
 fn with_nights(count: Int, source: Str, runs: [(Str, Duration, Duration)], scene: fn()) {
-  actual = runs.map(((command, from, length)) => ran(command, from + 24h, length + 1s))
-  lines = office.observe_closely(actual, 12h, 12h + count * 24h)
+  actual = runs.map(((command, from, length)) => ran(command, from, length + 1s))
+  with_watch(-12h, count * 24h - 12h, source, actual, scene)
+}
+
+// The watch may begin on 4 January, so the machine has to have booted a day sooner than usual.
+fn with_watch(from: Duration, to: Duration, source: Str, runs: [Actual], scene: fn()) {
+  actual = runs.map(run => Actual { ..run, from: run.from + 24h, to: run.to + 24h })
+  lines = office.observe_closely(actual, from + 24h, to + 24h)
   with_tool(() => {
     write_file("t.json", source)
     write_file("j/looks.jsonl", journal.encode(lines.map(line => Look {
@@ -480,5 +486,33 @@ test "if every night is set aside, there are no moves" with scenarios {
   with_waits(() => {
     expect run_command("propose {reading} --except 2027-01-04,2027-01-05")
       == CommandResult { stdout: expected }
+  })
+}
+
+test "--since doesn't give an extra run a slot that was filled before that noon" with scenarios {
+  source = `
+    {"jobs": [
+      {"name": "update", "schedule": "0 9 * * *", "commands": ["update"]},
+      {"name": "extract", "schedule": "0 13 * * *", "commands": ["extract"], "apart_from": ["update"]}
+    ]}
+    `
+  var runs: List<Actual> = [ran("update", 12h + 30m, 3h)]
+  for day in 0..3 {
+    runs.append([ran("update", day * 24h + 9h, 1h), ran("extract", day * 24h + 13h, 20m)])
+  }
+
+  expected = """
+    Later start times, from the runs of 3 nights
+      none
+
+    Collisions that would remain
+      none
+
+    Before you change the timetable
+      1 overlap with an extra run went uncounted, as no timetable can move those
+
+    """
+  with_watch(8h, 68h, source, runs, () => {
+    expect run_command("propose {reading} --since 2027-01-05") == CommandResult { stdout: expected }
   })
 }
