@@ -92,6 +92,46 @@ test "--since changes nothing that's said of the runs that it keeps" (drawn: Run
   })
 }
 
+// A run that starts from 08:00 to 16:00, in steps of ten minutes. It may be over by noon.
+data NearNoon { job: Job, start: Step, length: Step, is_orphan: Bool }
+type Step = Int where 0 <= it <= 48
+type RunsNearNoon = List<NearNoon> where it.size <= 8
+
+// Gives the night, the job, the slot and the start of each row in a report's tables.
+fn slots_in(report: Str) -> List<Text> {
+  var rows = List<Text>()
+  for section in report.split_text("\n\n").filter(section => section.starts_with("Night of")) {
+    lines = section.lines()
+    for line in lines[2..] { rows.push("{lines[0]} {line.words().list()[..3].join(" ")}") }
+  }
+
+  rows
+}
+
+test "--since never changes a run's slot, or leaves a filled one without its run" (
+  drawn: RunsNearNoon,
+) with scenarios {
+  source = office.timetable_json
+    .replace("0 1 *", "0 9 *")
+    .replace("0 2 *", "0 10,12,14 *")
+    .replace("0 3 *", "0 * *")
+  runs = drawn.map(each => Actual {
+    ..ran(each.job.name, 8h + each.start * 10m, 1m + each.length * 5m),
+    is_orphan: each.is_orphan,
+  })
+
+  with_tool(() => {
+    write_file("t.json", source)
+    write_file("j/looks.jsonl", journal.encode(observe(runs, [(7h, 21h)])))
+    whole = slots_in(run_command("report {reading}").stdout)
+    kept = slots_in(run_command("report {reading} --since 2027-01-05").stdout)
+    for row in kept { expect whole.has(row) }
+    for row in whole {
+      expect kept.has(row) or row.starts_with("Night of 2027-01-04")
+    }
+  })
+}
+
 test "a run that's listed on both sides of a restart is one whole run" with scenarios {
   runs = [ran("update", 1h, 70m + 1s), ran("extract", 2h, 20m + 1s)]
   with_office(() => {
