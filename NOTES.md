@@ -1,7 +1,7 @@
 # Notes
 
 ## Open questions
-- **Should a date before `--since` set aside a run that `--since` keeps?** A run that was still going at that noon is kept, under its own, earlier night. The ticket says that such a date changes nothing else, but also that no run of a night that's set aside counts. We go by rule 10, and leave the run out, so that no night is both listed as set aside and counted.
+None.
 
 ## Rules that must always hold
 1. Each run matches at most one slot, and each slot at most one run.
@@ -14,6 +14,7 @@
 8. A proposal never causes or worsens a start that's too soon or a missed deadline, and it lists each that would remain. That's on the recorded nights that aren't set aside, and with rule 5's exceptions for the clocks.
 9. The report accuses a job of starting too soon, or of not being done in time, only on what was seen.
 10. No run of a night that's set aside counts in a duration, or is replayed.
+11. `--since` never changes a run's slot.
 
 ## Other rules
 - A night runs from noon to noon, and has its evening's date.
@@ -34,7 +35,7 @@
 - A run is over its deadline by what the clock showed at its last sighting, even if the clock was set while it ran.
 - Rows of "Started too soon" that show the same second go in the timetable's order.
 - `--since` leaves out what ended before that noon. A run that was still going is kept, under its own night, and is set beside the timetable as it is now.
-- Runs get their slots before any night is set aside. A run or a missed start then goes with its slot's night, however late it ran. An extra run, or one that's no job's, goes with the night that it started in.
+- Runs get their slots from the whole journal, before `--since` or `--except` leaves any out. A run or a missed start then goes with its slot's night, however late it ran. An extra run, or one that's no job's, goes with the night that it started in.
 - An overlap, a delay or a need that links a kept night to one that's set aside is left out. A kept run that waited for such a night's run is still shown as late. It's replayed from that late start, unless a kept run explains the wait too. A start that was missed only because of such a run is given no room.
 - `--except` may be given more than once, and all of its dates count.
 - Durations leave out extra runs, and runs whose end wasn't seen. The report and the proposal note such an unfinished run if it's already beyond the range.

@@ -180,8 +180,8 @@ passes on the code of a scheduler that has ended.
 The proofs of the report and the proposal start from the journal's lines once they've been read, and
 end before the results are put into words. Two options narrow what they cover:
 
-- With `--since`, they know nothing of the earlier lines. So a slot that was filled before that noon
-  can be given again, to an extra run after it.
+- With `--since`, they're about the runs that are left. It's proved that leaving the others out
+  changes no slot. It's only tested that the shorter "Watched" changes none either.
 - With `--except`, what's proved of overlaps, needs, deadlines and proposals is about the nights
   that are left.
 

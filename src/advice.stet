@@ -16,6 +16,7 @@ pub fn write(
   timetable: Timetable,
   margin: Duration,
   aside: Set<time.Date> = Set(),
+  since: time.Date? = none,
 ) -> Text {
   // No run of a night that's set aside is replayed, or counts in a duration.
   claim before Proposal.of(replayed, _, _) { replayed.has_none_of(aside, timetable.zone) }
@@ -23,7 +24,7 @@ pub fn write(
     every each in runs { is_kept(each, aside, timetable.zone) }
   }
 
-  roster = Roster.of(history, timetable).without(aside, timetable.zone)
+  roster = Roster.of(history, timetable).since(since, timetable.zone).without(aside, timetable.zone)
   proposal = Proposal.of(roster, timetable, margin)
   advice = Advice { timetable, roster, proposal }
   var sections: List<Text> = [advice.new_times(), advice.unsolved()]

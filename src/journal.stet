@@ -151,31 +151,6 @@ fn has_news(previous: Look, look: Look) -> Bool {
     or Set.of(look.runs.map(run => run.key())) != Set.of(previous.runs.map(run => run.key()))
 }
 
-// Only one line gives each of a run's commands, so a reader that skips lines has to carry them on.
-pub type Skipped { commands: Map<(Text, Int, Duration), List<Text>> = Map() }
-
-pub fn Skipped.new() -> Skipped { Skipped {} }
-
-pub fn Skipped.add(edit self, take look: Look) {
-  @hand_on(edit look)
-  for edit run in look.runs {
-    @commands[(look.boot, run.pid, run.started)] = replace(edit run.commands, [])
-  }
-}
-
-// Gives the next line's runs the commands that they had in the lines that were skipped.
-pub fn Skipped.hand_on(edit self, edit look: Look) {
-  if @commands.is_empty() { return }
-
-  for edit run in look.runs {
-    var commands = @commands.swap_remove((look.boot, run.pid, run.started)) else continue
-    commands.extend(run.commands)
-    run.commands = commands
-  }
-
-  @commands.clear()
-}
-
 pub fn encode(looks: [Look]) -> Text { looks.map(look => "{json.encode(look)}\n").join("") }
 
 // Returns none for a damaged line.

@@ -105,19 +105,19 @@ fn read_timetable(file: Path) -> Timetable {
 // A crash can leave part of a line. That counts as a break in the watch, and the rest is still
 // good.
 fn read_history(folder: Path, since: time.Date?, local: zone.Zone) -> History {
-  var history = History.new(), skipped = journal.Skipped.new(), damaged = 0
+  var history = History.new(), damaged = 0
   io.reader(journal.file_in(folder)).each_line(line => {
     var look = journal.decode(line) else {
       damaged += 1
       return
     }
 
-    if since is some(first) and wording.night_of(look.at, local).is_before(first) {
-      skipped.add(look)
-    } else {
-      skipped.hand_on(edit look)
-      history.add(look)
+    // The earlier runs are needed to give out the slots, but their time doesn't count as watched.
+    if since is some(first) and wording.night_of(look.at, local) < first {
+      look.is_scheduler_alive = false
     }
+
+    history.add(look)
   })
 
   if damaged > 0 {
@@ -127,7 +127,10 @@ fn read_history(folder: Path, since: time.Date?, local: zone.Zone) -> History {
   history
 }
 
-fn print(options: Reading, write: fn(History, Timetable, Set<time.Date>) -> Text) -> u8 {
+fn print(
+  options: Reading,
+  write: fn(History, Timetable, Set<time.Date>, time.Date?) -> Text,
+) -> u8 {
   jobs = read_timetable(options.timetable.path())
   history = read_history(options.journal.path(), options.since, jobs.zone)
   aside = Set.of(options.aside.flat_map(dates => dates.all).sorted())
@@ -136,7 +139,7 @@ fn print(options: Reading, write: fn(History, Timetable, Set<time.Date>) -> Text
     sections.push(wording.section("Nights set aside", aside.map(night => ["{night}"])))
   }
 
-  sections.push(write(history, jobs, aside))
+  sections.push(write(history, jobs, aside, options.since))
   io.with_stdout(add => add(sections.join("\n")))
   0
 }
@@ -157,8 +160,9 @@ fn run(action: Action) -> u8 {
       0
     })
     :report(options) => print(options, report.write)
-    :propose(options, proposing) =>
-      print(options, (seen, jobs, aside) => advice.write(seen, jobs, proposing.margin, aside))
+    :propose(options, proposing) => print(options, (seen, jobs, aside, since) => {
+      advice.write(seen, jobs, proposing.margin, aside, since)
+    })
   }
 }
 

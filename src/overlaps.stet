@@ -49,9 +49,15 @@ pub fn find(runs: [JobRun], timetable: Timetable) -> List<Overlap> {
 }
 
 // An overlap is called certain only when one line of the journal lists both jobs.
-pub proof fn certain_means_seen_together(history: History, timetable: Timetable, aside: Set<Date>) {
+pub proof fn certain_means_seen_together(
+  history: History,
+  timetable: Timetable,
+  aside: Set<Date>,
+  since: Date?,
+) {
   claim if Roster.of(history, timetable) returns whole
-      and whole.without(aside, timetable.zone) returns roster
+      and whole.since(since, timetable.zone) returns recent
+      and recent.without(aside, timetable.zone) returns roster
       and find(roster.runs, timetable) returns found {
     every overlap in found {
       if overlap.is_certain {
@@ -60,7 +66,8 @@ pub proof fn certain_means_seen_together(history: History, timetable: Timetable,
     }
   } by {
     if Roster.of(history, timetable) returns whole
-        and whole.without(aside, timetable.zone) returns roster {
+        and whole.since(since, timetable.zone) returns recent
+        and recent.without(aside, timetable.zone) returns roster {
       prove every each in roster.runs {
         any other in whole.runs { identical(each, other) }
       }

@@ -11,13 +11,18 @@ import ./wording { date_and_time, length, night_of, section }
 
 type Report { timetable: read Timetable, roster: Roster }
 
-pub fn write(history: History, timetable: Timetable, aside: Set<time.Date> = Set()) -> Text {
+pub fn write(
+  history: History,
+  timetable: Timetable,
+  aside: Set<time.Date> = Set(),
+  since: time.Date? = none,
+) -> Text {
   // No run of a night that's set aside counts in a duration.
   claim before durations.scheduled_runs(runs, _) {
     every each in runs { is_kept(each, aside, timetable.zone) }
   }
 
-  roster = Roster.of(history, timetable).without(aside, timetable.zone)
+  roster = Roster.of(history, timetable).since(since, timetable.zone).without(aside, timetable.zone)
   report = Report { timetable, roster }
   watched: List<List<Text>> =
     history.watched.map(span => ["{report.when(span.from)} to {report.when(span.to)}"])

@@ -389,6 +389,24 @@ pub fn JobRun.lateness(self, timetable: Timetable) -> Duration? {
 // The time that the run is listed under, which decides its night.
 pub fn JobRun.listed_at(self) -> Moment { @due else @run.started }
 
+// Leaves out the runs that were over before the first night began.
+pub fn Roster.since(take self, first: Date?, local: zone.Zone) -> Roster {
+  // The rest are as they were, each with the same slot or none.
+  claim identical(result.runs, (old self).runs.filter(each => reaches(each.run, first, local)))
+  claim identical(result.misses, (old self).misses)
+
+  var roster = self
+  roster.runs.retain(each => reaches(each.run, first, local))
+  roster.strangers.retain(run => reaches(run, first, local))
+  roster
+}
+
+// The start is the later of the two if the clock was set back.
+pub fn reaches(run: Run, night: Date?, local: zone.Zone) -> Bool {
+  first = night else return true
+  night_of(max(run.started, run.last_look_at), local) >= first
+}
+
 // Leaves out all that belongs to these nights. Doing that to the journal's lines instead would
 // break the watch, cut short a run that goes past noon, and change which slots the others get.
 pub fn Roster.without(take self, nights: Set<Date>, local: zone.Zone) -> Roster {
