@@ -556,3 +556,53 @@ test "--since doesn't give an extra run a slot that was filled before that noon"
     expect run_command("propose {reading} --since 2027-01-05") == CommandResult { stdout: expected }
   })
 }
+
+// The scheduler runs one job at a time. `max_move` is that of the update and the notices.
+fn with_queue(max_move: Str, scene: fn()) {
+  source = `
+    {"jobs": [
+      {"name": "update", "schedule": "0 1 * * *", "commands": ["update"], "max_move": "LIMIT"},
+      {"name": "extract", "schedule": "20 1 * * *", "commands": ["extract"], "finish_by": "03:15"},
+      {"name": "notices", "schedule": "30 1 * * *", "commands": ["notices"], "max_move": "LIMIT"}
+    ]}
+    `
+  runs = [ran("update", 1h, 90m), ran("extract", 150m, 30m), ran("notices", 3h, 50m)]
+  with_watch(-12h, 12h, source.replace("LIMIT", max_move), runs, scene)
+}
+
+test "a job that would get ahead in a queue is moved too" with scenarios {
+  expected = """
+    Later start times, from the runs of 1 night
+      extract  1h10m later  01:20 -> 02:30
+      notices  1h30m later  01:30 -> 03:00
+
+    Collisions that would remain
+      none
+
+    Needs and deadlines that wouldn't be met
+      none
+
+    """
+  with_queue("6h", () => {
+    expect run_command("propose {reading}") == CommandResult { stdout: expected }
+  })
+}
+
+test "a job isn't moved if it would lose its place in a queue, and so its deadline" with scenarios {
+  expected = """
+    Later start times, from the runs of 1 night
+      none
+
+    Collisions that would remain
+      update and extract   no times were found within max_move and finish_by
+      update and notices   no times were found within max_move and finish_by
+      extract and notices  no times were found within max_move and finish_by
+
+    Needs and deadlines that wouldn't be met
+      none
+
+    """
+  with_queue("0s", () => {
+    expect run_command("propose {reading}") == CommandResult { stdout: expected }
+  })
+}
