@@ -478,6 +478,84 @@ test "nor is any worse, or left out, if the scheduler makes jobs wait" (
   }
 }
 
+// Plays a scheduler that never runs a pair of `rivals` together, and starts them in the order that
+// they come due. A tie goes by the old slots.
+fn play_in_turn(links: [Link], rivals: [(JobId, JobId)], moves: [Minutes]) -> List<Actual> {
+  var runs = play(links, 0, moves)
+  order = all_jobs.sorted_by(job => (runs[job].from, due_of(links, job)))
+  for place, job in order {
+    for ahead in order[..place] {
+      if has_pair(rivals, job, ahead) and runs[job].from < runs[ahead].to {
+        runs[job] = ran(link_names[job], runs[ahead].to, links[job].lengths[0] * 5m)
+      }
+    }
+  }
+
+  runs
+}
+
+const all_jobs: List<JobId> = [0, 1, 2, 3]
+const all_pairs: List<(JobId, JobId)> = [(0, 1), (0, 2), (1, 2), (0, 3), (1, 3), (2, 3)]
+
+fn has_pair(pairs: [(JobId, JobId)], a: JobId, b: JobId) -> Bool {
+  pairs.has((a, b)) or pairs.has((b, a))
+}
+
+fn are_kept_apart(links: [Link], a: JobId, b: JobId) -> Bool {
+  links[b].needs[a] or links[b].apart_from[a]
+}
+
+// A night as it was recorded, and the pairs in which one job was seen to wait for the other.
+data Queued { runs: List<Actual>, seen: List<(JobId, JobId)> }
+
+// Returns none if nobody could tell which of two runs was waited for, or whose slot a run is.
+fn Queued.of(links: [Link], is_free: [[Bool; 3]; 4]) -> Queued? {
+  runs = play_in_turn(links, all_pairs.filter(((a, b)) => not is_free[b][a]), [0, 0, 0, 0])
+  if Set.of(runs.map(run => run.to)).size < 4 { return none }
+  if all_jobs.any(job => runs[job].from - due_of(links, job) > 6h) { return none }
+
+  var seen = List<(JobId, JobId)>()
+  for job in all_jobs {
+    var behind = job
+    while runs.find_where(run => run.to == runs[behind].from) is some(ahead)
+        and runs[ahead].to > due_of(links, job) {
+      seen.push((ahead, job))
+      behind = ahead
+    }
+  }
+
+  Queued { runs, seen }
+}
+
+// Whether two jobs collide on the first night, or one waits for the other.
+fn Queued.clash(self, links: [Link], moves: [Minutes], a: JobId, b: JobId) -> Bool {
+  runs = play_in_turn(links, @seen, moves)
+  if has_pair(@seen, a, b) {
+    slots = play(links, 0, moves)
+    return slots[a].from < runs[b].to and slots[b].from < runs[a].to
+  }
+
+  are_kept_apart(links, a, b) and runs[a].from < runs[b].to and runs[b].from < runs[a].to
+}
+
+test "run again in the queues that were seen, nothing is worse, and all that remains is listed" (
+  links: [Link; 4],
+  is_free: [[Bool; 3]; 4],
+) {
+  night = Queued.of(links, is_free) else return
+  proposal = propose_links(links, [night.runs], 0s)
+  again = play_in_turn(links, night.seen, proposal.moves)
+  was = overruns(links, [night.runs], 0, 0s)
+  for at, (job, need, over) in overruns(links, [again], 0, 0s) {
+    expect over <= was[at].2
+    if over > 0s { expect proposal.unmet.has(Unmet { job, need, nights: 1 }) }
+  }
+
+  for (a, b) in all_pairs {
+    if night.clash(links, proposal.moves, a, b) { expect proposal.unsolved.has((a, b)) }
+  }
+}
+
 // Whether any of this job's needs, or its deadline, is worse on either night than with no moves.
 fn is_harmed(links: [Link], job: JobId, moves: [Minutes]) -> Bool {
   (before, after) = (both_nights(links, [0, 0, 0, 0]), both_nights(links, moves))
