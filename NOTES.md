@@ -41,7 +41,8 @@ None.
 - Durations leave out extra runs, and runs whose end wasn't seen. The report and the proposal note such an unfinished run if it's already beyond the range.
 - A proposal moves all of a job's slots by the same whole number of minutes, and lists each time in its schedule. Jobs are placed in the night's order but after those that they need, each with the smallest move that works, so it may miss a better arrangement. A job whose `max_move` is under a minute is in place from the start, for all but the jobs that it needs.
 - A job that can't get clear takes the smallest allowed move that leaves it colliding or too soon on the fewest of its slots' nights. That counts the jobs that were placed before it, and not its own runs. We also try moving the others around it, and then around it and all that it needs, and keep the result if fewer jobs are left stuck.
-- A proposal replays each run at its longest possible length, or as far as it was seen if its end wasn't. A run that was held up is kept apart from the job that it waited for, and replayed from its slot. But it keeps its late start if it waited for an extra run, or for one that began after it would have been over. If it would still wait after the moves, as it does for its own job, it takes up both the wait and the run. A start that was missed because of another run is given the job's median length.
+- A proposal replays each run at its longest possible length, or as far as it was seen if its end wasn't. A run that was held up is kept apart from the jobs that it waited for, and replayed from its slot. But it keeps its late start if it waited only for an extra run, or for ones that began after it would have been over. If it would still wait after the moves, as it does for its own job, it takes up both the wait and the run. A start that was missed because of another run is given the job's median length.
+- A run waited for every run ahead of it in its chain of delays that ended after its slot. After the moves, whichever of such a pair is due first goes first, and the other waits. A tie keeps the recorded order. A run that the scheduler passed over counts as due no sooner than the old slot of the one that passed it.
 - "With no moves" means the nights as they were recorded, waits included. So a move isn't allowed if it keeps another job waiting until that's too late, or could free it to start before its source is over. Such a move is cut by the size of the harm, which may be more than was needed.
 - A moved job gets one warning about the clocks, after the other warnings and in the timetable's order. It names the first night on which the zone's offset differs between a recorded run's slot and that slot plus the move. If there's none, it names the first on which the clocks skipped such a slot's time. Missed starts and extra runs bring no such warning.
 - The collisions that would remain are listed in the timetable's order.

@@ -60,6 +60,26 @@ pub fn holdups(runs: [JobRun], timetable: Timetable) -> List<Size?> {
   causes
 }
 
+// For each run, lists those that it waited for, nearest first. They're all that are ahead of it in
+// its chain of delays, and that ended after its slot.
+pub fn awaited(runs: [JobRun], timetable: Timetable) -> List<List<Size>> {
+  claim result.size == runs.size
+  claim every at, chain in result {
+    every ahead in chain { ahead < at and runs[at].lateness(timetable) is not none }
+  }
+
+  causes = holdups(runs, timetable)
+  List.filled_by(runs.size, at => {
+    var chain = List<Size>(), next = causes[at]
+    while next is some(ahead) and runs[ahead].run.gone_by() > runs[at].listed_at() {
+      chain.push(ahead)
+      next = causes[ahead]
+    }
+
+    chain
+  })
+}
+
 // Of several runs that ended in time, the likeliest is one that it has to keep apart from, then one
 // that explains all of its wait, and then the one that ended last. One that's neither isn't blamed.
 data Blame { is_kept_apart: Bool, explains_wait: Bool, ended: Moment }

@@ -28,6 +28,12 @@ pub fn Run.seen_for(self) -> Duration { @seen_until - @id.started }
 
 pub fn Run.longest(self) -> Duration { @ended_by - @id.started }
 
+// After a break in the watch, a run's latest possible end may be days off, which would rule out
+// every proposal.
+pub fn Run.replayed_length(self) -> Duration {
+  if @is_end_seen { @longest() } else { @seen_for() + 1ms }
+}
+
 // These two are on the wall clock, as it was set when the run was first seen.
 pub fn Run.last_seen(self) -> Moment { @started + @seen_for() }
 

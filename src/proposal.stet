@@ -7,6 +7,7 @@ import ./demands { Demands, Harm, Shifts, Turn, Unmet, is_listed, is_source }
 import ./durations
 import ./history { Run }
 import ./placing { Busy, Lane, Minutes, Placement, Timeline, any_meet, meet }
+import ./queues { Queues, Starts }
 import ./roster { JobRun, Roster }
 import ./timetable { JobId, Timetable }
 import ./wording
@@ -26,15 +27,14 @@ pub fn Proposal.of(roster: Roster, timetable: Timetable, margin: Duration) -> Pr
   claim every job, move in result.moves { 0s <= move * 1m <= timetable.jobs[job].max_move }
 
   // After the moves, no two replayed runs collide, unless their jobs are listed as unsolved.
-  claim if delays.holdups(roster.runs, timetable) returns holdups
-      and replay_runs(roster.runs, holdups, timetable.zone, margin) returns times {
+  claim if Replay.of(roster, timetable, margin) returns replay {
     every i, a in roster.runs {
       every j, b in roster.runs {
         if i != j
-            and (timetable.keeps_apart(a.job, b.job) or holdups[i] == j)
+            and (timetable.keeps_apart(a.job, b.job) or replay.awaited[i].has(j))
             and not result.lists(a.job, b.job)
-            and times[i] is some(a_time)
-            and times[j] is some(b_time) {
+            and replay.hoped[i] is some(a_time)
+            and replay.hoped[j] is some(b_time) {
           not meet(a_time, result.moves[a.job], b_time, result.moves[b.job])
         }
       }
@@ -42,13 +42,13 @@ pub fn Proposal.of(roster: Roster, timetable: Timetable, margin: Duration) -> Pr
   }
 
   // Nor do they at the times when they'd really start, with any waits that the moves don't end.
-  claim if delays.holdups(roster.runs, timetable) returns holdups
-      and shifts_after(result.moves, roster.runs, holdups) returns shifts {
+  claim if Replay.of(roster, timetable, margin) returns replay
+      and replay.after(result.moves) returns Outcome { shifts, .. } {
     every i, a in roster.runs {
       every j, b in roster.runs {
         if i != j and result.calls_clear(a, b, timetable) {
-          is_over_before(a, shifts[i], b, shifts[j], margin)
-            or is_over_before(b, shifts[j], a, shifts[i], margin)
+          is_over_before(a, shifts.latest[i], b, shifts.earliest[j], margin)
+            or is_over_before(b, shifts.latest[j], a, shifts.earliest[i], margin)
         }
       }
     }
@@ -70,80 +70,139 @@ pub fn Proposal.of(roster: Roster, timetable: Timetable, margin: Duration) -> Pr
 
   // After the moves, a run starts once its source is over. Or else its job's need is listed, and it
   // has lost no time on its source. That holds however a wait that's in doubt turns out.
-  claim if delays.holdups(roster.runs, timetable) returns holdups
-      and shifts_after(result.moves, roster.runs, holdups) returns latest
-      and shifts_after(result.moves, roster.runs, holdups, is_eager: true) returns earliest {
+  claim if Replay.of(roster, timetable, margin) returns replay
+      and replay.after(result.moves) returns Outcome { shifts, .. } {
     every i, each in roster.runs {
       every j, source in roster.runs {
         if is_source(source.job, source.due, each.job, each.due, timetable) {
-          is_over_before(source, latest[j], each, earliest[i], margin)
-            or (latest[j] <= earliest[i] and is_listed(result.unmet, each.job, source.job))
+          is_over_before(source, shifts.latest[j], each, shifts.earliest[i], margin)
+            or (shifts.latest[j] <= shifts.earliest[i]
+              and is_listed(result.unmet, each.job, source.job))
         }
       }
     }
   }
 
   // It's over by its deadline. Or else that's listed, and it ends no later than it did.
-  claim if delays.holdups(roster.runs, timetable) returns holdups
-      and shifts_after(result.moves, roster.runs, holdups) returns latest {
+  claim if Replay.of(roster, timetable, margin) returns replay
+      and replay.after(result.moves) returns Outcome { shifts, .. } {
     every i, each in roster.runs {
       if each.due is some(due) and timetable.deadline(each.job, due) is some(deadline) {
-        end_of(each.run, each.run.started, margin).micros() + latest[i] * 1000 <= deadline.micros()
-          or (latest[i] <= 0 and is_listed(result.unmet, each.job, none))
+        end_of(each.run, each.run.started, margin).micros() + shifts.latest[i] * 1000
+            <= deadline.micros()
+          or (shifts.latest[i] <= 0 and is_listed(result.unmet, each.job, none))
       }
     }
   }
 
-  holdups = delays.holdups(roster.runs, timetable)
-  hoped = replay_runs(roster.runs, holdups, timetable.zone, margin)
+  replay = Replay.of(roster, timetable, margin)
+  moves = replay.search()
+  shifts = replay.after(moves).shifts
+  rooms = with_room_for(moves, shifts.latest, replay.hoped, roster.runs, margin)
+  lanes = lanes_of(roster, replay.apart, rooms, replay.missed, timetable)
+  Proposal { unsolved: collisions(lanes, moves), unmet: replay.asked.unmet(moves, shifts), moves }
+}
+
+// What's known of the recorded nights, whatever the moves.
+data Replay {
+  roster: read Roster,
+  timetable: read Timetable,
+  margin: Duration,
+  awaited: List<List<Size>>,
+  queues: Queues,
+  apart: List<List<JobId>>,  // The jobs that each job has to avoid.
+  hoped: List<Busy?>,        // Each run's time, if the moves end its wait.
+  missed: List<Turn>,
+  asked: Demands,  // Its turns are the runs, and then the missed starts.
+}
+
+fn Replay.of(roster: Roster, timetable: Timetable, margin: Duration) -> Replay {
+  awaited = delays.awaited(roster.runs, timetable)
+  queues = Queues.of(roster.runs, awaited)
+  apart = jobs_to_avoid(roster.runs, awaited, timetable)
+  hoped = replay_runs(roster.runs, awaited, timetable.zone, margin)
   missed = missed_runs(roster, timetable, margin)
   asked = Demands.of(turns_of(roster.runs, hoped, timetable.zone, margin) + missed, timetable)
+  Replay { roster, timetable, margin, awaited, queues, apart, hoped, missed, asked }
+}
 
-  // Which waits go away depends on the moves, so we search again if a run needs more room than it
-  // was given. If a wait then passes harm on, we start afresh with less for the move behind that.
-  // Rooms only grow and limits only shrink, so this comes to an end.
-  var times = copy hoped, limits = List<Minutes>.filled(timetable.jobs.size, 24 * 60)
+// How much later each turn would be after some moves, and the runs that each run would wait for.
+data Outcome { shifts: Shifts, waits: List<List<Size>> }
+
+fn Replay.after(self, moves: [Minutes]) -> Outcome {
+  Starts { shifts, waits } = @queues.starts_after(moves)
+  all = shifts + @missed.map(miss => moves[miss.job] * 60_000)
+  Outcome { shifts: Shifts { earliest: all, latest: all }, waits }
+}
+
+// Which waits go away depends on the moves, so we search again if a run needs more room than it was
+// given. If a wait then passes harm on, we start afresh with less for the move behind that. Rooms
+// only grow and limits only shrink, so this comes to an end.
+fn Replay.search(self) -> List<Minutes> {
+  var times = copy @hoped, limits = List<Minutes>.filled(@timetable.jobs.size, 24 * 60)
   loop {
-    invariant are_within(hoped, times)
-
-    lanes = lanes_of(roster, holdups, times, missed, timetable)
-    limited = asked.limit(lanes, limits, rooms_of(asked.turns, times), timetable)
-    moves = find_moves(limited, roster, timetable)
-    shifts = shifts_after(moves, roster.runs, holdups)
-    wider = with_room_for(moves, shifts, times, roster.runs, margin)
+    lanes = lanes_of(@roster, @apart, times, @missed, @timetable)
+    limited = @asked.limit(lanes, limits, rooms_of(@asked.turns, times), @timetable)
+    moves = find_moves(limited, @roster, @timetable)
+    outcome = @after(moves)
+    wider = with_room_for(moves, outcome.shifts.latest, times, @roster.runs, @margin)
     if wider != times {
-      times = wider
+      // A job that has lost its place in a queue may yet get clear, once the others have room.
+      behind = @jobs_put_behind(outcome)
+      others = List.filled_by(times.size, at => {
+        if behind.has(@roster.runs[at].job) { times[at] } else { wider[at] }
+      })
+
+      times = if others != times { others } else { wider }
       continue
     }
 
-    eager = shifts_after(moves, roster.runs, holdups, is_eager: true)
-    of_missed = missed.map(miss => moves[miss.job] * 60_000)
-    turn_shifts = Shifts { earliest: eager + of_missed, latest: shifts + of_missed }
-    harms = asked.harms(moves, turn_shifts)
-    if harms.is_empty() {
-      unmet = asked.unmet(moves, turn_shifts)
-      return Proposal { unsolved: collisions(lanes, moves), moves, unmet }
-    }
+    harms = @asked.harms(moves, outcome.shifts)
+    if harms.is_empty() { return moves }
 
     for harm in harms {
-      job = mover_of(harm, asked.turns, holdups, moves, turn_shifts)
+      job = @mover_of(harm, moves, outcome)
       if moves[job] == 0 { panic("only a move changes a run's time") }
       limits[job] = (moves[job] - harm.size.ceil_div(60_000)).clamp(0, limits[job])
     }
 
-    times = copy hoped
+    times = copy @hoped
   }
 }
 
-// Finds the job whose move has changed a turn's time. If it's later, that's the first in its queue.
-// If it's earlier, that one was spared a wait, most likely by the largest move that bears on it.
-fn mover_of(harm: Harm, turns: [Turn], holdups: [Size?], moves: [Minutes], both: Shifts) -> JobId {
-  shifts = if harm.is_delay { both.latest } else { both.earliest }
+// Finds the jobs with a run that would wait for one that it came before.
+fn Replay.jobs_put_behind(self, outcome: Outcome) -> Set<JobId> {
+  var jobs = Set<JobId>()
+  for at, rivals in outcome.waits {
+    if rivals.any(rival => rival > at) { jobs.add(@roster.runs[at].job) }
+  }
+
+  jobs
+}
+
+// Finds the job whose move has changed a turn's time. If it's later, that's the first in its queue
+// to be as much later. If it's earlier, it was spared a wait, most likely by the largest move in
+// its chain of delays.
+fn Replay.mover_of(self, harm: Harm, moves: [Minutes], outcome: Outcome) -> JobId {
+  turns = @asked.turns
+  shifts = outcome.shifts
   var at = harm.turn
-  while holdups.get(at) is some(some(cause)) and shifts[cause] == shifts[at] { at = cause }
+  if harm.is_delay {
+    while outcome.waits.get(at) is some(rivals)
+        and rivals.first_where(rival => rival < at and shifts.latest[rival] >= shifts.latest[at])
+          is some(ahead) {
+      at = ahead
+    }
+
+    return turns[at].job
+  }
+
+  while @awaited[at].first() is some(cause) and shifts.earliest[cause] == shifts.earliest[at] {
+    at = cause
+  }
 
   var job = turns[at].job
-  while not harm.is_delay and holdups[at] is some(cause) {
+  while @awaited[at].first() is some(cause) {
     if moves[turns[cause].job] > moves[job] { job = turns[cause].job }
     at = cause
   }
@@ -321,14 +380,14 @@ fn place_in_night(job: JobId, roster: Roster, timetable: Timetable) -> Duration?
 // timetable can move an extra run, so that has no time.
 fn replay_runs(
   runs: [JobRun],
-  holdups: [Size?],
+  awaited: [List<Size>],
   local: zone.Zone,
   margin: Duration,
 ) -> List<Busy?> {
-  require holdups.size == runs.size
+  require awaited.size == runs.size
   claim result.size == runs.size
 
-  claim every at, time in result { is_replay_of(at, time, runs, holdups, margin) }
+  claim every at, time in result { is_replay_of(at, time, runs, awaited, margin) }
 
   var times = List<Busy?>()
   for at, each in runs {
@@ -337,16 +396,16 @@ fn replay_runs(
       continue
     }
 
-    length = length_of(each.run) + margin
+    length = each.run.replayed_length() + margin
     night = wording.night_of(due, local)
     as_it_ran = busy(each.run.started, length, night)
     from_slot = busy(due, length, night)
-    times.push(match holdups[at] {
-      // The wait only goes away if the replay has what caused it. Otherwise nothing would be moved,
-      // and the run would be as late again, and collide as it did.
-      some(cause) if times[cause] is some(other) and other.from < from_slot.to => from_slot
-      else => as_it_ran
-    })
+
+    // The wait only goes away if the replay has what caused it. Otherwise nothing would be moved,
+    // and the run would be as late again, and collide as it did.
+    is_explained =
+      awaited[at].any(ahead => times[ahead] is some(other) and other.from < from_slot.to)
+    times.push(if is_explained { from_slot } else { as_it_ran })
   }
 
   times
@@ -357,7 +416,7 @@ spec fn is_replay_of(
   at: Int,
   replayed: Busy?,
   runs: [JobRun],
-  holdups: [Size?],
+  awaited: [List<Size>],
   margin: Duration,
 ) -> Bool {
   each = runs.get(at) else return false
@@ -365,58 +424,13 @@ spec fn is_replay_of(
   time = replayed else return false
   if takes_in(time, each.run, each.run.started, margin) { return true }
 
-  holdups.get(at) is some(some(cause))
-    and runs.get(cause)?.due is not none
+  awaited.get(at) is some(chain)
+    and (any ahead in chain { runs.get(ahead)?.due is not none })
     and takes_in(time, each.run, due, margin)
 }
 
 spec fn takes_in(time: Busy, run: Run, start: Moment, margin: Duration) -> Bool {
   time.from * 1000 <= start.micros() and end_of(run, start, margin).micros() <= time.to * 1000
-}
-
-// Works out how many milliseconds later each run would have started after the moves. That's
-// negative if it's spared a wait that's longer than its move. A run that's now due first, but would
-// run into the one that it waited for, may or may not wait. It doesn't if `is_eager`.
-fn shifts_after(
-  moves: [Minutes],
-  runs: [JobRun],
-  holdups: [Size?],
-  is_eager: Bool = false,
-) -> List<Int> {
-  require holdups.size == runs.size
-  claim result.size == runs.size
-
-  var shifts = List<Int>()
-  for at, each in runs {
-    due = each.due else {
-      shifts.push(0)
-      continue
-    }
-
-    move = moves[each.job] * 60_000
-    cause = holdups[at] else {
-      shifts.push(move)
-      continue
-    }
-
-    // It waits for the same run again, unless it's now due after that, or has been put before it.
-    ahead = runs[cause]
-    end_from_slot = ms_rounded_up(due + length_of(each.run))
-    is_after = ms_rounded_up(ahead.run.gone_by()) + shifts[cause] <= due.ms() + move
-
-    // A run that was held up itself had been in the queue since its slot.
-    is_put_before = ahead.due is some(slot) and {
-      queued = (if holdups[cause] is none { ahead.run.started } else { slot }).ms()
-      gain = moves[ahead.job] * 60_000 - move
-      (queued < end_from_slot and end_from_slot <= queued + gain)
-        or (is_eager and gain > 0 and due.ms() < queued + gain)
-    }
-
-    to_slot = due.ms() + move - each.run.started.ms()
-    shifts.push(if is_after or is_put_before { to_slot } else { max(to_slot, shifts[cause]) })
-  }
-
-  shifts
 }
 
 // A run that would fall outside its time after the moves gets all from its slot to its end.
@@ -427,7 +441,7 @@ fn with_room_for(
   runs: [JobRun],
   margin: Duration,
 ) -> List<Busy?> {
-  require times.size == runs.size, shifts.size == runs.size
+  require times.size == runs.size, shifts.size >= runs.size
   require every each in runs { each.job < moves.size }
   claim are_within(times, result)
   claim every at, each in runs {
@@ -439,7 +453,7 @@ fn with_room_for(
   var wider = copy times
   for at, each in runs {
     (some(due), some(time)) = (each.due, times[at]) else continue
-    as_it_ran = busy(each.run.started, length_of(each.run) + margin, time.night)
+    as_it_ran = busy(each.run.started, each.run.replayed_length() + margin, time.night)
     offset = shifts[at] - moves[each.job] * 60_000
     (from, to) = (as_it_ran.from + offset, as_it_ran.to + offset)
     if from < time.from or to > time.to {
@@ -464,53 +478,64 @@ spec fn are_within(times: [Busy?], wider: [Busy?]) -> Bool {
   }
 }
 
-// Gathers the times at which each job would have been running, and the jobs that it has to avoid.
+// Gathers the times at which each job would have been running.
 fn lanes_of(
   roster: Roster,
-  holdups: [Size?],
+  apart: [List<JobId>],
   times: [Busy?],
   missed: [Turn],
   timetable: Timetable,
 ) -> List<Lane> {
-  require holdups.size == roster.runs.size, times.size == roster.runs.size
+  require apart.size == timetable.jobs.size, times.size == roster.runs.size
   claim are_by_job(result, timetable)
-  claim every job, lane in result { is_timeline_of(job, lane.runs, roster.runs, times) }
-  claim every i, a in roster.runs {
-    every j, b in roster.runs {
+  claim every job, lane in result {
+    is_timeline_of(job, lane.runs, roster.runs, times) and lane.apart_from == apart[job]
+  }
+
+  List.filled_by(timetable.jobs.size, job => Lane {
+    job,
+    runs: timeline_of(job, roster.runs, times, missed),
+    apart_from: apart[job],
+    max_move: timetable.jobs[job].max_move / 1m,
+  })
+}
+
+fn jobs_to_avoid(runs: [JobRun], awaited: [List<Size>], timetable: Timetable) -> List<List<JobId>> {
+  require awaited.size == runs.size
+  claim result.size == timetable.jobs.size
+  claim every i, a in runs {
+    every j, b in runs {
       if a.job < result.size
           and b.job < result.size
-          and (timetable.keeps_apart(a.job, b.job) or holdups[i] == j) {
-        result[a.job].apart_from.has(b.job) and result[b.job].apart_from.has(a.job)
+          and (timetable.keeps_apart(a.job, b.job) or awaited[i].has(j)) {
+        result[a.job].has(b.job) and result[b.job].has(a.job)
       }
     }
   }
 
   jobs = List.filled_by(timetable.jobs.size, job => Size(job))
-  waits = pairs_that_waited(roster.runs, holdups)
-  jobs.map(job => Lane {
-    job,
-    runs: timeline_of(job, roster.runs, times, missed),
-    apart_from: jobs.filter(
+  waits = pairs_that_waited(runs, awaited)
+  jobs.map(
+    job => jobs.filter(
       other => timetable.keeps_apart(job, other)
         or waits.has((job, other))
         or waits.has((other, job))
-    ),
-    max_move: timetable.jobs[job].max_move / 1m,
-  })
+    )
+  )
 }
 
 // The scheduler doesn't run these jobs together, whether or not the timetable says so.
-fn pairs_that_waited(runs: [JobRun], holdups: [Size?]) -> Set<(JobId, JobId)> {
-  require holdups.size == runs.size
-  claim every at, holdup in holdups {
-    if holdup is some(cause) {
-      cause < runs.size and result.has((runs[at].job, runs[cause].job))
+fn pairs_that_waited(runs: [JobRun], awaited: [List<Size>]) -> Set<(JobId, JobId)> {
+  require awaited.size == runs.size
+  claim every at, chain in awaited {
+    every ahead in chain {
+      ahead < runs.size and result.has((runs[at].job, runs[ahead].job))
     }
   }
 
   var pairs = Set<(JobId, JobId)>()
-  for at, holdup in holdups {
-    if holdup is some(cause) { pairs.add((runs[at].job, runs[cause].job)) }
+  for at, chain in awaited {
+    for ahead in chain { pairs.add((runs[at].job, runs[ahead].job)) }
   }
 
   pairs
@@ -548,7 +573,7 @@ fn turns_of(runs: [JobRun], hoped: [Busy?], local: zone.Zone, margin: Duration) 
   List.filled_by(runs.size, at => {
     each = runs[at]
     night = wording.night_of(each.due else each.run.started, local)
-    time = busy(each.run.started, length_of(each.run) + margin, night)
+    time = busy(each.run.started, each.run.replayed_length() + margin, night)
     Turn { job: each.job, due: each.due, time, wait: time.from - (hoped[at] else time).from }
   })
 }
@@ -590,12 +615,6 @@ spec fn is_timeline_of(job: Int, timeline: [Busy], runs: [JobRun], times: [Busy?
       }
     }
   }
-}
-
-// After a break in the watch, a run's latest possible end may be days off, which would rule out
-// every proposal.
-fn length_of(run: Run) -> Duration {
-  if run.is_end_seen { run.longest() } else { run.seen_for() + 1ms }
 }
 
 fn busy(from: Moment, length: Duration, night: Date) -> Busy {

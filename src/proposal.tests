@@ -438,46 +438,6 @@ test "run again at the proposed times, no need or deadline is worse, and just th
   expect proposal.unmet == unmet
 }
 
-// Plays a scheduler that makes a job wait for another, if that's queued or going when it's due.
-fn play_with_waits(links: [Link], awaited: [Size?], moves: [Minutes]) -> List<Actual> {
-  slots = play(links, 0, moves)
-  var runs = copy slots
-  for job, slot in slots {
-    ahead = awaited[job] else continue
-    if slots[ahead].from <= slot.from < runs[ahead].to {
-      runs[job] = ran(slot.command, runs[ahead].to, slot.to - slot.from)
-    }
-  }
-
-  runs
-}
-
-test "nor is any worse, or left out, if the scheduler makes jobs wait" (
-  links: [Link; 4],
-  picks: [Few; 4],
-) {
-  wanted = List<Size?>.filled_by(4, job => if picks[job] % 4 < job { picks[job] % 4 } else { none })
-  before = play_with_waits(links, wanted, [0, 0, 0, 0])
-
-  // No proposal can know of a wait that never happened, or tell which of two runs was waited for.
-  if Set.of(before.map(run => run.to)).size < 4 { return }
-  if List.filled_by(4, job => job).any(job => before[job].from - due_of(links, job) > 6h) { return }
-  awaited =
-    List.filled_by(4, job => if before[job].from > due_of(links, job) { wanted[job] } else { none })
-
-  proposal = propose_links(links, [before], 0s)
-  was = overruns(links, [before], 0, 0s)
-  for at, (job, need, over) in overruns(
-    links,
-    [play_with_waits(links, awaited, proposal.moves)],
-    0,
-    0s,
-  ) {
-    expect over <= was[at].2
-    if over > 0s { expect proposal.unmet.has(Unmet { job, need, nights: 1 }) }
-  }
-}
-
 // Plays a scheduler that never runs a pair of `rivals` together, and starts them in the order that
 // they come due. A tie goes by the old slots.
 fn play_in_turn(links: [Link], rivals: [(JobId, JobId)], moves: [Minutes]) -> List<Actual> {
@@ -509,8 +469,7 @@ fn are_kept_apart(links: [Link], a: JobId, b: JobId) -> Bool {
 data Queued { runs: List<Actual>, seen: List<(JobId, JobId)> }
 
 // Returns none if nobody could tell which of two runs was waited for, or whose slot a run is.
-fn Queued.of(links: [Link], is_free: [[Bool; 3]; 4]) -> Queued? {
-  runs = play_in_turn(links, all_pairs.filter(((a, b)) => not is_free[b][a]), [0, 0, 0, 0])
+fn Queued.of(links: [Link], runs: [Actual]) -> Queued? {
   if Set.of(runs.map(run => run.to)).size < 4 { return none }
   if all_jobs.any(job => runs[job].from - due_of(links, job) > 6h) { return none }
 
@@ -538,11 +497,8 @@ fn Queued.clash(self, links: [Link], moves: [Minutes], a: JobId, b: JobId) -> Bo
   are_kept_apart(links, a, b) and runs[a].from < runs[b].to and runs[b].from < runs[a].to
 }
 
-test "run again in the queues that were seen, nothing is worse, and all that remains is listed" (
-  links: [Link; 4],
-  is_free: [[Bool; 3]; 4],
-) {
-  night = Queued.of(links, is_free) else return
+fn check_queued(links: [Link], runs: [Actual]) {
+  night = Queued.of(links, runs) else return
   proposal = propose_links(links, [night.runs], 0s)
   again = play_in_turn(links, night.seen, proposal.moves)
   was = overruns(links, [night.runs], 0, 0s)
@@ -554,6 +510,56 @@ test "run again in the queues that were seen, nothing is worse, and all that rem
   for (a, b) in all_pairs {
     if night.clash(links, proposal.moves, a, b) { expect proposal.unsolved.has((a, b)) }
   }
+}
+
+fn rivals_unless(is_free: [[Bool; 3]; 4]) -> List<(JobId, JobId)> {
+  all_pairs.filter(((a, b)) => not is_free[b][a])
+}
+
+test "run again in the queues that were seen, nothing is worse, and all that remains is listed" (
+  links: [Link; 4],
+  is_free: [[Bool; 3]; 4],
+) {
+  check_queued(links, play_in_turn(links, rivals_unless(is_free), [0, 0, 0, 0]))
+}
+
+// Plays a scheduler that makes a job wait for another, if that's queued or going when it's due.
+fn play_with_waits(links: [Link], awaited: [Size?]) -> List<Actual> {
+  slots = play(links, 0, [0, 0, 0, 0])
+  var runs = copy slots
+  for job, slot in slots {
+    ahead = awaited[job] else continue
+    if slots[ahead].from <= slot.from < runs[ahead].to {
+      runs[job] = ran(slot.command, runs[ahead].to, slot.to - slot.from)
+    }
+  }
+
+  runs
+}
+
+test "nor is any worse, or left out, if the scheduler makes jobs wait" (
+  links: [Link; 4],
+  picks: [Few; 4],
+) {
+  wanted = List<Size?>.filled_by(4, job => if picks[job] % 4 < job { picks[job] % 4 } else { none })
+  check_queued(links, play_with_waits(links, wanted))
+}
+
+test "a job that loses its place in a queue goes behind the other, if that's soon enough" {
+  (finish_by, move) = each((`"finish_by": "03:50"`, 120), (`"finish_by": "03:49"`, 0))
+  fixed = `"max_move": "0s"`
+  jobs = [("update", 1h, fixed), ("extract", 80m, finish_by), ("notices", 90m, fixed)]
+  runs = [ran("update", 1h, 90m), ran("extract", 150m, 30m), ran("notices", 3h, 50m)]
+  expect proposed_for(jobs, runs).moves == [0, move, 0]
+}
+
+test "a queue that wasn't in the order of its slots stays as it was, if none of it moves" {
+  fixed = `"max_move": "0s"`
+  last = `"max_move": "0s", "finish_by": "03:20"`
+  jobs = [("update", 1h, fixed), ("extract", 80m, fixed), ("notices", 90m, last)]
+  runs = [ran("update", 1h, 90m), ran("notices", 150m, 50m), ran("extract", 200m, 5m)]
+  expect proposed_for(jobs, runs)
+    == Proposal { moves: [0, 0, 0], unsolved: [(0, 1), (0, 2), (1, 2)] }
 }
 
 // Whether any of this job's needs, or its deadline, is worse on either night than with no moves.
