@@ -606,3 +606,49 @@ test "a job isn't moved if it would lose its place in a queue, and so its deadli
     expect run_command("propose {reading}") == CommandResult { stdout: expected }
   })
 }
+
+test "a job that waits for a launcher is moved past the worker that it leaves" with scenarios {
+  source = `
+    {"jobs": [
+      {"name": "update", "schedule": "0 1 * * *", "commands": ["update"]},
+      {"name": "extract", "schedule": "0 2 * * *", "commands": ["extract"], "apart_from": ["update"]}
+    ]}
+    `
+  runs =
+    [0h, 24h, 48h].flat_map(day => [ran("update", day + 1h, 110m), ran("extract", day + 150m, 30m)])
+  expected = """
+    Later start times, from the runs of 3 nights
+      extract  50m later  02:00 -> 02:50
+
+    Collisions that would remain
+      none
+
+    """
+  with_watch(-12h, 60h, source, runs, () => {
+    expect run_command("propose {reading}") == CommandResult { stdout: expected }
+  })
+}
+
+test "a job that waited for a run that's no job's isn't taken to be as late again" with scenarios {
+  source = `
+    {"jobs": [
+      {"name": "extract", "schedule": "0 2 * * *", "commands": ["extract"], "apart_from": ["backup"]},
+      {"name": "backup", "schedule": "30 2 * * *", "commands": ["backup"], "max_move": "0s"}
+    ]}
+    `
+  runs = [ran("logrotate", 110m, 50m), ran("backup", 150m, 40m), ran("extract", 160m, 20m)]
+  expected = """
+    Later start times, from the runs of 1 night
+      extract  1h10m later  02:00 -> 03:10
+
+    Collisions that would remain
+      none
+
+    Before you change the timetable
+      extract would start after backup, and no longer before it
+
+    """
+  with_watch(-12h, 12h, source, runs, () => {
+    expect run_command("propose {reading}") == CommandResult { stdout: expected }
+  })
+}
