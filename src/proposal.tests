@@ -494,19 +494,23 @@ fn Queued.clash(self, links: [Link], moves: [Minutes], a: JobId, b: JobId) -> Bo
     return slots[a].from < runs[b].to and slots[b].from < runs[a].to
   }
 
-  are_kept_apart(links, a, b) and runs[a].from < runs[b].to and runs[b].from < runs[a].to
+  are_kept_apart(links, a, b) and overlap(runs[a], runs[b])
+}
+
+fn overlap(a: Actual, b: Actual) -> Bool { a.from < b.to and b.from < a.to }
+
+fn check_demands(links: [Link], before: [Actual], again: [Actual], proposal: Proposal) {
+  was = overruns(links, [before], 0, 0s)
+  for at, (job, need, over) in overruns(links, [again], 0, 0s) {
+    expect over <= was[at].2
+    if over > 0s { expect proposal.unmet.has(Unmet { job, need, nights: 1 }) }
+  }
 }
 
 fn check_queued(links: [Link], runs: [Actual]) {
   night = Queued.of(links, runs) else return
   proposal = propose_links(links, [night.runs], 0s)
-  again = play_in_turn(links, night.seen, proposal.moves)
-  was = overruns(links, [night.runs], 0, 0s)
-  for at, (job, need, over) in overruns(links, [again], 0, 0s) {
-    expect over <= was[at].2
-    if over > 0s { expect proposal.unmet.has(Unmet { job, need, nights: 1 }) }
-  }
-
+  check_demands(links, runs, play_in_turn(links, night.seen, proposal.moves), proposal)
   for (a, b) in all_pairs {
     if night.clash(links, proposal.moves, a, b) { expect proposal.unsolved.has((a, b)) }
   }
@@ -560,6 +564,46 @@ test "a queue that wasn't in the order of its slots stays as it was, if none of 
   runs = [ran("update", 1h, 90m), ran("notices", 150m, 50m), ran("extract", 200m, 5m)]
   expect proposed_for(jobs, runs)
     == Proposal { moves: [0, 0, 0], unsolved: [(0, 1), (0, 2), (1, 2)] }
+}
+
+// A start is this many steps late for no job's sake. If it's moved, it may be `spared` some of
+// that.
+data Late { steps: Few, spared: Few }
+
+fn play_late(links: [Link], lates: [Late], moves: [Minutes]) -> List<Actual> {
+  var runs = play(links, 0, moves)
+  for job, edit run in runs {
+    steps = if moves[job] == 0 {
+      lates[job].steps
+    } else {
+      max(lates[job].steps - lates[job].spared, 0)
+    }
+
+    (run.from, run.to) = (run.from + steps * 5m, run.to + steps * 5m)
+  }
+
+  runs
+}
+
+test "however much of its lateness a moved job keeps, nothing is worse or goes unlisted" (
+  links: [Link; 4],
+  lates: [Late; 4],
+) {
+  // A late start just as another run ends would be taken for a wait.
+  before = play_late(links, lates, [0, 0, 0, 0])
+  if all_jobs.any(job => lates[job].steps > 0 and before.any(run => run.to == before[job].from)) {
+    return
+  }
+
+  proposal = propose_links(links, [before], 0s)
+  again = play_late(links, lates, proposal.moves)
+  check_demands(links, before, again, proposal)
+  for (a, b) in all_pairs {
+    collides = are_kept_apart(links, a, b) and overlap(again[a], again[b])
+    if collides or (proposal.moves[a] == 0 and proposal.moves[b] == 0) {
+      expect proposal.unsolved.has((a, b)) == collides
+    }
+  }
 }
 
 // Whether any of this job's needs, or its deadline, is worse on either night than with no moves.
