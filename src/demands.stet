@@ -1,11 +1,33 @@
 // What the timetable's needs and deadlines ask of the replayed runs. Times are in milliseconds.
 import time
-import ./placing { Busy, Lag, Lane, Minutes, Need }
+import ./placing { Busy, ByMove, Lag, Lane, Minutes, Need }
 import ./timetable { JobId, Timetable }
 
 // A run, or a missed start that's given room. `time` is as it went with no moves, and includes the
 // margin. If it was held up, the replay starts it `wait` sooner than that.
-pub data Turn { job: JobId, due: Moment?, time: Busy, wait: Int = 0 }
+pub data Turn {
+  job: JobId,
+  due: Moment?,
+  time: Busy,
+  wait: Int = 0,
+  is_unexplained: Bool = false,  // It started late, and no replayed run explains that.
+}
+
+// Once its job is moved, an unexplained late start may come as soon as it's due.
+pub fn Turn.room_if_moved(self, room: Busy) -> Busy {
+  if @is_unexplained and @due is some(due) {
+    Busy { ..room, from: min(room.from, due.ms()) }
+  } else {
+    room
+  }
+}
+
+// Whether the room, moved with its job, takes in the turn at each shift from `earliest` to
+// `latest`.
+pub fn Turn.fits(self, room: Busy, move: Minutes, earliest: Int, latest: Int) -> Bool {
+  from = if move == 0 { room.from } else { @room_if_moved(room).from }
+  from + move * 60_000 <= @time.from + earliest and @time.to + latest <= room.to + move * 60_000
+}
 
 // A turn has to start once its source is over, and be over by its deadline. Both come from its old
 // slot, however it's moved.
@@ -196,25 +218,30 @@ pub fn Demands.limit(
 
   for edit lane in lanes {
     lane.max_move = min(lane.max_move, limits[lane.job])
-    lane.needs =
-      timetable.jobs[lane.job].needs.map(job => Need { job, max_lead: 24 * 60, lags: [] })
+    max_lead = ByMove { unmoved: 24 * 60, moved: 24 * 60 }
+    lane.needs = timetable.jobs[lane.job].needs.map(job => Need { job, max_lead, lags: [] })
   }
 
   unmoved = @unmoved()
+  moved_rooms = List.filled_by(rooms.size, at => @turns[at].room_if_moved(rooms[at]))
   for demand in @all {
     each = @turns[demand.turn]
     slack = (-demand.worsening(unmoved, rooms)).floor_div(60_000)
+    moved_slack = (-demand.worsening(unmoved, moved_rooms)).floor_div(60_000)
     edit lane = lanes[each.job]
     match demand.goal {
       :deadline(_) => lane.max_move = slack.clamp(0, lane.max_move)
       :source(source) => {
         edit need = lane.needs.first_where(need => need.job == @turns[source].job)
           else panic("a source is a needed job's")
-        need.max_lead = min(need.max_lead, slack)
-        need.lags.push(Lag {
-          minutes: demand.overrun(rooms).ceil_div(60_000),
-          night: each.time.night,
-        })
+        need.max_lead.unmoved = min(need.max_lead.unmoved, slack)
+        need.max_lead.moved = min(need.max_lead.moved, moved_slack)
+        minutes = ByMove {
+          unmoved: demand.overrun(rooms).ceil_div(60_000),
+          moved: demand.overrun(moved_rooms).ceil_div(60_000),
+        }
+
+        need.lags.push(Lag { minutes, night: each.time.night })
       }
     }
   }
@@ -223,7 +250,8 @@ pub fn Demands.limit(
   for follower in reverse placing.in_order_of_needs(lanes) {
     reach = lanes[follower.job].max_move
     for need in follower.needs {
-      lanes[need.job].max_move = (reach + need.max_lead).clamp(0, lanes[need.job].max_move)
+      lead = max(need.max_lead.unmoved, reach + need.max_lead.moved)
+      lanes[need.job].max_move = lead.clamp(0, lanes[need.job].max_move)
     }
   }
 

@@ -7,20 +7,28 @@ pub data Busy { from: SafeInt, to: SafeInt, night: time.Date }
 
 pub type Minutes = Int where 0 <= it <= 24 * 60
 
+// A late start that nothing explains stays as it was, unless its job is moved. Then it may come at
+// any time from its new slot, so even the smallest move asks for more than none does.
+pub data ByMove<T> { unmoved: T, moved: T }
+
+pub fn ByMove.at(self, move: Int) -> read T {
+  if move == 0 { @unmoved } else { @moved }
+}
+
 // All of one job's runs, which move together. `apart_from` has to be mutual among the lanes.
 pub data Lane {
   job: JobId,
-  runs: Timeline,
+  runs: ByMove<Timeline>,
   apart_from: List<JobId>,
   max_move: Minutes,
   needs: List<Need> = [],
 }
 
 // A job that this one needs, which mustn't move more than `max_lead` minutes further than this one.
-pub data Need { job: JobId, max_lead: Int, lags: List<Lag> }
+pub data Need { job: JobId, max_lead: ByMove<Int>, lags: List<Lag> }
 
 // A run is too soon unless it moves at least this many minutes further than its source.
-pub data Lag { minutes: Int, night: time.Date }
+pub data Lag { minutes: ByMove<Int>, night: time.Date }
 
 pub type Timeline = List<Busy> where every at in 1..it.size { it[at - 1].from <= it[at].from }
 
@@ -62,20 +70,30 @@ pub fn collide(a: Timeline, a_move: Minutes, b: Timeline, b_move: Minutes) -> Bo
   false
 }
 
+pub spec fn lanes_meet(a: Lane, a_move: Int, b: Lane, b_move: Int) -> Bool {
+  any_meet(a.runs.at(a_move), a_move, b.runs.at(b_move), b_move)
+}
+
+pub fn lanes_collide(a: Lane, a_move: Minutes, b: Lane, b_move: Minutes) -> Bool {
+  claim result == lanes_meet(a, a_move, b, b_move)
+
+  collide(a.runs.at(a_move), a_move, b.runs.at(b_move), b_move)
+}
+
 pub data Placement { move: Minutes, is_clear: Bool }
 
 // Whether a lane that's moved this far would collide with one that comes before it, or be too soon.
 spec fn is_blocked(lanes: [Lane], placed: [Placement], at: Int, move: Int) -> Bool {
   any before in 0..at {
     (lanes[at].apart_from.has(lanes[before].job)
-        and any_meet(lanes[at].runs, move, lanes[before].runs, placed[before].move))
-      or is_ever_too_soon(lanes[at], lanes[before].job, move - placed[before].move)
+        and lanes_meet(lanes[at], move, lanes[before], placed[before].move))
+      or is_ever_too_soon(lanes[at], move, lanes[before].job, placed[before].move)
   }
 }
 
-spec fn is_ever_too_soon(lane: Lane, source: JobId, gain: Int) -> Bool {
+spec fn is_ever_too_soon(lane: Lane, move: Int, source: JobId, lead: Int) -> Bool {
   any need in lane.needs {
-    need.job == source and any lag in need.lags { gain < lag.minutes }
+    need.job == source and any lag in need.lags { move - lead < lag.minutes.at(move) }
   }
 }
 
@@ -144,11 +162,13 @@ fn hits_placed(lanes: [Lane], placed: [Placement], move: Minutes) -> Bool {
   for before, placement in reverse placed {
     other = lanes[before]
     gain = move - placement.move
-    if lane.needs.any(need => need.job == other.job and need.lags.any(lag => gain < lag.minutes)) {
+    if lane.needs.any(
+      need => need.job == other.job and need.lags.any(lag => gain < lag.minutes.at(move))
+    ) {
       return true
     }
 
-    if lane.apart_from.has(other.job) and collide(lane.runs, move, other.runs, placement.move) {
+    if lane.apart_from.has(other.job) and lanes_collide(lane, move, other, placement.move) {
       return true
     }
   }
@@ -164,17 +184,15 @@ fn least_bad_move(lanes: [Lane], placed: [Placement]) -> Minutes {
 
   // It has to follow its sources, as far as it can.
   lane = lanes[placed.size]
-  var best: Minutes = 0
-  for need in lane.needs {
-    best = (move_of(need.job, lanes, placed) - need.max_lead).clamp(best, lane.max_move)
-  }
-
   counts = bad_nights(lanes, placed)
-  for move in best + 1..lane.max_move + 1 {
-    if counts[move] < counts[best] { best = move }
+  var best: Minutes? = none
+  for move in 0..lane.max_move + 1 {
+    is_allowed =
+      lane.needs.all(need => move_of(need.job, lanes, placed) - move <= need.max_lead.at(move))
+    if is_allowed and (best is not some(other) or counts[move] < counts[other]) { best = move }
   }
 
-  best
+  best else lane.max_move
 }
 
 fn move_of(job: JobId, lanes: [Lane], placed: [Placement]) -> Minutes {
@@ -186,26 +204,33 @@ fn move_of(job: JobId, lanes: [Lane], placed: [Placement]) -> Minutes {
 fn bad_nights(lanes: [Lane], placed: [Placement]) -> List<Int> {
   require placed.size < lanes.size
 
+  var counts = bad_nights_up_to(lanes[placed.size].max_move, lanes, placed)
+  counts[0] = bad_nights_up_to(0, lanes, placed)[0]
+  counts
+}
+
+// This takes the lane's runs to be as they are at the `last` move.
+fn bad_nights_up_to(last: Minutes, lanes: [Lane], placed: [Placement]) -> List<Int> {
   lane = lanes[placed.size]
   var others = List<Neighbor>()
   for before, placement in placed {
     if lane.apart_from.has(lanes[before].job) {
-      others.push(Neighbor { runs: lanes[before].runs, move: placement.move })
+      others.push(Neighbor { runs: lanes[before].runs.at(placement.move), move: placement.move })
     }
   }
 
   var nights = Map<time.Date, BadMoves>()
-  for run in lane.runs {
-    edit bad = nights.get_or_insert_by(run.night, () => BadMoves.new(lane.max_move))
+  for run in lane.runs.at(last) {
+    edit bad = nights.get_or_insert_by(run.night, () => BadMoves.new(last))
     for edit other in others { other.mark_collisions(run, edit bad) }
   }
 
   for need in lane.needs {
     lead = move_of(need.job, lanes, placed)
-    for lag in need.lags { nights[lag.night].add(0, lead + lag.minutes) }
+    for lag in need.lags { nights[lag.night].add(0, lead + lag.minutes.at(last)) }
   }
 
-  var counts = List.filled(lane.max_move + 1, 0)
+  var counts = List.filled(last + 1, 0)
   for _, bad in nights { bad.count_in(edit counts) }
   counts
 }

@@ -2,13 +2,13 @@ fn night(number: u16) -> time.Date { time.Date.from_day_number(number) }
 
 // Takes each run's start and end in minutes.
 fn lane(job: JobId, runs: [(u16, u16)], apart_from: [JobId], max_move: Minutes = 360) -> Lane {
-  busy = runs.map(((from, to)) => Busy {
+  busy: Timeline = runs.map(((from, to)) => Busy {
     from: Int(from) * 60_000,
     to: Int(to) * 60_000,
     night: night(from / 1440),
   })
 
-  Lane { job, runs: busy, apart_from, max_move }
+  Lane { job, runs: ByMove { unmoved: busy, moved: busy }, apart_from, max_move }
 }
 
 fn moves(lanes: [Lane]) -> List<Int?> {
@@ -43,8 +43,9 @@ test "a job that can't get clear takes the smallest move that leaves the fewest 
   expect place([update, lane(1, runs, [0], 19)])[1] == Placement { move: 0, is_clear: false }
 }
 
-// These times are in units of 20 s, so that runs often touch, or miss by less than a minute.
-data DrawnRun { night: Few, from: Short, length: Short, lag: Short }
+// These times are in units of 20 s, so that runs often touch, or miss by less than a minute. A run
+// may start `sooner` minutes sooner once it's moved.
+data DrawnRun { night: Few, from: Short, length: Short, lag: Short, sooner: Few }
 data DrawnLane { runs: DrawnRuns, max_move: Short, has_need: Bool, max_lead: Short }
 type DrawnRuns = List<DrawnRun> where it.size <= 6
 type Few = u16 where it <= 3
@@ -54,34 +55,44 @@ type Short = Int where 0 <= it <= 40
 fn DrawnLane.lane(self, job: JobId) -> Lane {
   var needs = List<Need>()
   if @has_need and job > 0 {
-    lags = @runs.map(run => Lag { minutes: run.lag - 25, night: night(run.night) })
-    max_lead = max(@max_lead, -(lags.map(lag => lag.minutes).max() else -1440))
-    needs.push(Need { job: job - 1, max_lead, lags })
-  }
+    lags = @runs.map(run => Lag {
+      minutes: ByMove { unmoved: run.lag - 25, moved: run.lag - 25 + run.sooner },
+      night: night(run.night),
+    })
 
-  runs = @runs.map(run => {
-    from = (Int(run.night) * 30 + run.from) * 20_000
-    Busy { from, to: from + run.length * 20_000, night: night(run.night) }
-  })
+    leads = [0, 1].map(
+      move => max(@max_lead - move * 3, -(lags.map(lag => lag.minutes.at(move)).max() else -1440))
+    )
+    needs.push(Need { job: job - 1, max_lead: ByMove { unmoved: leads[0], moved: leads[1] }, lags })
+  }
 
   Lane {
     job,
-    runs: runs.sorted_by(run => run.from),
+    runs: ByMove { unmoved: @timeline(is_moved: false), moved: @timeline(is_moved: true) },
     apart_from: [0, 1, 2],
     max_move: @max_move / 2,
     needs,
   }
 }
 
+fn DrawnLane.timeline(self, is_moved: Bool) -> Timeline {
+  runs = @runs.map(run => {
+    from = (Int(run.night) * 30 + run.from) * 20_000
+    sooner = if is_moved { Int(run.sooner) * 60_000 } else { 0 }
+    Busy { from: from - sooner, to: from + run.length * 20_000, night: night(run.night) }
+  })
+
+  runs.sorted_by(run => run.from)
+}
+
 // A slow model, which tries every pair of runs.
 fn nights_blocked(lanes: [Lane], placed: [Placement], at: Size, move: Int) -> Int {
   var nights = Set<time.Date>()
-  for run in lanes[at].runs {
+  for run in lanes[at].runs.at(move) {
     for before in 0..at {
       lead = (move - placed[before].move) * 60_000
-      if lanes[before].runs.any(
-        other => run.from + lead < other.to and other.from < run.to + lead
-      ) {
+      if lanes[before].runs.at(placed[before].move)
+          .any(other => run.from + lead < other.to and other.from < run.to + lead) {
         nights.add(run.night)
       }
     }
@@ -89,7 +100,7 @@ fn nights_blocked(lanes: [Lane], placed: [Placement], at: Size, move: Int) -> In
 
   for need in lanes[at].needs {
     for lag in need.lags {
-      if move < placed[need.job].move + lag.minutes { nights.add(lag.night) }
+      if move < placed[need.job].move + lag.minutes.at(move) { nights.add(lag.night) }
     }
   }
 
@@ -105,7 +116,9 @@ test "each job gets the move that trying them all would choose" (drawn: [DrawnLa
 
     allowed = List
       .filled_by(counts.size, move => move)
-      .filter(move => each.needs.all(need => placed[need.job].move - move <= need.max_lead))
+      .filter(
+        move => each.needs.all(need => placed[need.job].move - move <= need.max_lead.at(move))
+      )
     expect placed[at].move == (allowed.min_by(move => (counts[move], move)) else each.max_move)
     expect placed[at].is_clear == counts.has(0)
   }

@@ -6,8 +6,8 @@ import ./delays
 import ./demands { Demands, Harm, Shifts, Turn, Unmet, is_listed, is_source }
 import ./durations
 import ./history { Run }
-import ./placing { Busy, Lane, Minutes, Placement, Timeline, any_meet, meet }
-import ./queues { Queues, Starts }
+import ./placing { Busy, ByMove, Lane, Minutes, Placement, Timeline, lanes_meet, meet }
+import ./queues { Queues }
 import ./roster { JobRun, Roster }
 import ./timetable { JobId, Timetable }
 import ./wording
@@ -98,8 +98,7 @@ pub fn Proposal.of(roster: Roster, timetable: Timetable, margin: Duration) -> Pr
   replay = Replay.of(roster, timetable, margin)
   moves = replay.search()
   shifts = replay.after(moves).shifts
-  rooms = with_room_for(moves, shifts.latest, replay.hoped, roster.runs, margin)
-  lanes = lanes_of(roster, replay.apart, rooms, replay.missed, timetable)
+  lanes = replay.lanes(with_room_for(moves, shifts, replay.hoped, replay.asked.turns))
   Proposal { unsolved: collisions(lanes, moves), unmet: replay.asked.unmet(moves, shifts), moves }
 }
 
@@ -107,7 +106,6 @@ pub fn Proposal.of(roster: Roster, timetable: Timetable, margin: Duration) -> Pr
 data Replay {
   roster: read Roster,
   timetable: read Timetable,
-  margin: Duration,
   awaited: List<List<Size>>,
   queues: Queues,
   apart: List<List<JobId>>,  // The jobs that each job has to avoid.
@@ -118,21 +116,23 @@ data Replay {
 
 fn Replay.of(roster: Roster, timetable: Timetable, margin: Duration) -> Replay {
   awaited = delays.awaited(roster.runs, timetable)
-  queues = Queues.of(roster.runs, awaited)
   apart = jobs_to_avoid(roster.runs, awaited, timetable)
   hoped = replay_runs(roster.runs, awaited, timetable.zone, margin)
   missed = missed_runs(roster, timetable, margin)
-  asked = Demands.of(turns_of(roster.runs, hoped, timetable.zone, margin) + missed, timetable)
-  Replay { roster, timetable, margin, awaited, queues, apart, hoped, missed, asked }
+  asked = Demands.of(turns_of(roster.runs, hoped, timetable, margin) + missed, timetable)
+  queues = Queues.of(roster.runs, asked.turns, awaited)
+  Replay { roster, timetable, awaited, queues, apart, hoped, missed, asked }
 }
 
 // How much later each turn would be after some moves, and the runs that each run would wait for.
 data Outcome { shifts: Shifts, waits: List<List<Size>> }
 
 fn Replay.after(self, moves: [Minutes]) -> Outcome {
-  Starts { shifts, waits } = @queues.starts_after(moves)
-  all = shifts + @missed.map(miss => moves[miss.job] * 60_000)
-  Outcome { shifts: Shifts { earliest: all, latest: all }, waits }
+  earliest = @queues.starts_after(moves, is_eager: true)
+  latest = @queues.starts_after(moves, is_eager: false)
+  of_missed = @missed.map(miss => moves[miss.job] * 60_000)
+  shifts = Shifts { earliest: earliest.shifts + of_missed, latest: latest.shifts + of_missed }
+  Outcome { shifts, waits: latest.waits }
 }
 
 // Which waits go away depends on the moves, so we search again if a run needs more room than it was
@@ -141,11 +141,11 @@ fn Replay.after(self, moves: [Minutes]) -> Outcome {
 fn Replay.search(self) -> List<Minutes> {
   var times = copy @hoped, limits = List<Minutes>.filled(@timetable.jobs.size, 24 * 60)
   loop {
-    lanes = lanes_of(@roster, @apart, times, @missed, @timetable)
+    lanes = @lanes(times)
     limited = @asked.limit(lanes, limits, rooms_of(@asked.turns, times), @timetable)
     moves = find_moves(limited, @roster, @timetable)
     outcome = @after(moves)
-    wider = with_room_for(moves, outcome.shifts.latest, times, @roster.runs, @margin)
+    wider = with_room_for(moves, outcome.shifts, times, @asked.turns)
     if wider != times {
       // A job that has lost its place in a queue may yet get clear, once the others have room.
       behind = @jobs_put_behind(outcome)
@@ -338,12 +338,12 @@ fn collisions(lanes: [Lane], moves: [Minutes]) -> List<(JobId, JobId)> {
       }
 
       if lane.apart_from.has(other)
-          and placing.collide(lane.runs, moves[job], lanes[other].runs, moves[other]) {
+          and placing.lanes_collide(lane, moves[job], lanes[other], moves[other]) {
         pairs.push((other, job))
       }
     }
 
-    if runs_into_itself(lane.runs) { pairs.push((job, job)) }
+    if runs_into_itself(lane.runs.at(moves[job])) { pairs.push((job, job)) }
   }
 
   pairs
@@ -351,8 +351,8 @@ fn collisions(lanes: [Lane], moves: [Minutes]) -> List<(JobId, JobId)> {
 
 spec fn still_collide(lanes: [Lane], moves: [Minutes], a: JobId, b: JobId) -> Bool {
   if not (a <= b < lanes.size and lanes.size == moves.size) { return false }
-  if a == b { return runs_into_itself(lanes[a].runs) }
-  lanes[b].apart_from.has(a) and any_meet(lanes[b].runs, moves[b], lanes[a].runs, moves[a])
+  if a == b { return runs_into_itself(lanes[a].runs.at(moves[a])) }
+  lanes[b].apart_from.has(a) and lanes_meet(lanes[b], moves[b], lanes[a], moves[a])
 }
 
 fn runs_into_itself(runs: Timeline) -> Bool {
@@ -434,40 +434,24 @@ spec fn takes_in(time: Busy, run: Run, start: Moment, margin: Duration) -> Bool 
 }
 
 // A run that would fall outside its time after the moves gets all from its slot to its end.
-fn with_room_for(
-  moves: [Minutes],
-  shifts: [Int],
-  times: [Busy?],
-  runs: [JobRun],
-  margin: Duration,
-) -> List<Busy?> {
-  require times.size == runs.size, shifts.size >= runs.size
-  require every each in runs { each.job < moves.size }
+fn with_room_for(moves: [Minutes], shifts: Shifts, times: [Busy?], turns: [Turn]) -> List<Busy?> {
   claim are_within(times, result)
-  claim every at, each in runs {
-    if each.due is not none and times[at] is not none {
-      has_room(result[at], each.run, shifts[at] - moves[each.job] * 60_000, margin)
+  claim every at, time in times {
+    if time is not none and turns[at].due is not none {
+      result[at] is some(room)
+        and turns[at].fits(room, moves[turns[at].job], shifts.earliest[at], shifts.latest[at])
     }
   }
 
-  var wider = copy times
-  for at, each in runs {
-    (some(due), some(time)) = (each.due, times[at]) else continue
-    as_it_ran = busy(each.run.started, each.run.replayed_length() + margin, time.night)
-    offset = shifts[at] - moves[each.job] * 60_000
-    (from, to) = (as_it_ran.from + offset, as_it_ran.to + offset)
-    if from < time.from or to > time.to {
-      wider[at] = Busy { ..time, from: min(min(time.from, from), due.ms()), to: max(time.to, to) }
-    }
-  }
+  List.filled_by(times.size, at => {
+    turn = turns[at]
+    (some(due), some(room)) = (turn.due, times[at]) else return times[at]
+    (move, earliest, latest) = (moves[turn.job], shifts.earliest[at], shifts.latest[at])
+    if turn.fits(room, move, earliest, latest) { return room }
 
-  wider
-}
-
-spec fn has_room(room: Busy?, run: Run, offset: Int, margin: Duration) -> Bool {
-  time = room else return false
-  (time.from - offset) * 1000 <= run.started.micros()
-    and end_of(run, run.started, margin).micros() <= (time.to - offset) * 1000
+    (from, to) = (turn.time.from + earliest - move * 60_000, turn.time.to + latest - move * 60_000)
+    Busy { ..room, from: min(min(room.from, from), due.ms()), to: max(room.to, to) }
+  })
 }
 
 spec fn are_within(times: [Busy?], wider: [Busy?]) -> Bool {
@@ -479,24 +463,19 @@ spec fn are_within(times: [Busy?], wider: [Busy?]) -> Bool {
 }
 
 // Gathers the times at which each job would have been running.
-fn lanes_of(
-  roster: Roster,
-  apart: [List<JobId>],
-  times: [Busy?],
-  missed: [Turn],
-  timetable: Timetable,
-) -> List<Lane> {
-  require apart.size == timetable.jobs.size, times.size == roster.runs.size
-  claim are_by_job(result, timetable)
-  claim every job, lane in result {
-    is_timeline_of(job, lane.runs, roster.runs, times) and lane.apart_from == apart[job]
-  }
+fn Replay.lanes(self, times: [Busy?]) -> List<Lane> {
+  claim are_by_job(result, @timetable)
 
-  List.filled_by(timetable.jobs.size, job => Lane {
+  if_moved =
+    List.filled_by(times.size, at => times[at].map(room => @asked.turns[at].room_if_moved(room)))
+  List.filled_by(@timetable.jobs.size, job => Lane {
     job,
-    runs: timeline_of(job, roster.runs, times, missed),
-    apart_from: apart[job],
-    max_move: timetable.jobs[job].max_move / 1m,
+    runs: ByMove {
+      unmoved: timeline_of(job, @roster.runs, times, @missed),
+      moved: timeline_of(job, @roster.runs, if_moved, @missed),
+    },
+    apart_from: @apart[job],
+    max_move: @timetable.jobs[job].max_move / 1m,
   })
 }
 
@@ -562,7 +541,7 @@ fn missed_runs(roster: Roster, timetable: Timetable, margin: Duration) -> List<T
 }
 
 // Returns a turn for each run, as it was recorded.
-fn turns_of(runs: [JobRun], hoped: [Busy?], local: zone.Zone, margin: Duration) -> List<Turn> {
+fn turns_of(runs: [JobRun], hoped: [Busy?], timetable: Timetable, margin: Duration) -> List<Turn> {
   claim result.size == runs.size
   claim every at, each in runs {
     result[at].job == each.job
@@ -572,9 +551,11 @@ fn turns_of(runs: [JobRun], hoped: [Busy?], local: zone.Zone, margin: Duration) 
 
   List.filled_by(runs.size, at => {
     each = runs[at]
-    night = wording.night_of(each.due else each.run.started, local)
+    night = wording.night_of(each.due else each.run.started, timetable.zone)
     time = busy(each.run.started, each.run.replayed_length() + margin, night)
-    Turn { job: each.job, due: each.due, time, wait: time.from - (hoped[at] else time).from }
+    wait = time.from - (hoped[at] else time).from
+    is_unexplained = wait == 0 and each.lateness(timetable) is not none
+    Turn { job: each.job, due: each.due, time, wait, is_unexplained }
   })
 }
 

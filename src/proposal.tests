@@ -566,6 +566,28 @@ test "a queue that wasn't in the order of its slots stays as it was, if none of 
     == Proposal { moves: [0, 0, 0], unsolved: [(0, 1), (0, 2), (1, 2)] }
 }
 
+test "others needn't keep clear of an unexplained wait, if its job isn't moved" {
+  jobs = [("extract", 2h, ""), ("backup", 130m, `"apart_from": ["extract"]`)]
+  runs = [ran("backup", 130m, 10m), ran("extract", 160m, 20m)]
+  expect proposed_for(jobs, runs) == Proposal { moves: [0, 0], unsolved: [] }
+}
+
+test "a moved job may be as late as it was, even if it waited for an extra run" {
+  (finish_by, move) = each((`"finish_by": "04:10"`, 70), (`"finish_by": "04:09"`, 0))
+  jobs = [
+    ("update", 1h, ""),
+    ("extract", 2h, finish_by),
+    ("backup", 150m, `"apart_from": ["extract"], "max_move": "0s"`),
+  ]
+  runs = [
+    ran("update", 1h, 10m),
+    ran(each("logrotate", "update"), 110m, 50m),
+    ran("backup", 150m, 40m),
+    ran("extract", 160m, 20m),
+  ]
+  expect proposed_for(jobs, runs).moves == [0, move, 0]
+}
+
 // A start is this many steps late for no job's sake. If it's moved, it may be `spared` some of
 // that.
 data Late { steps: Few, spared: Few }

@@ -1,5 +1,6 @@
 // Works out when each run would have started after the moves, in the queues that were seen. Times
 // are in milliseconds, and runs are named by their positions in the roster.
+import ./demands { Turn }
 import ./placing { Minutes }
 import ./roster { JobRun }
 import ./timetable { JobId }
@@ -18,10 +19,11 @@ data Place {
   joined: Int,         // Its slot, or a later one of a run that the scheduler let go first.
   cause: Size?,        // The run that it directly followed.
   rivals: List<Size>,  // The runs that it waited for, and those that waited for it.
+  is_unexplained: Bool,
 }
 
 // `awaited` is from `delays.awaited`.
-pub fn Queues.of(runs: [JobRun], awaited: [List<Size>]) -> Queues {
+pub fn Queues.of(runs: [JobRun], turns: [Turn], awaited: [List<Size>]) -> Queues {
   var places = List<Place>()
   for at, each in runs {
     (due, cause) = (each.listed_at().ms(), awaited[at].first())
@@ -34,6 +36,7 @@ pub fn Queues.of(runs: [JobRun], awaited: [List<Size>]) -> Queues {
       joined: if cause is some(ahead) { max(due, places[ahead].joined) } else { due },
       cause,
       rivals: awaited[at],
+      is_unexplained: turns[at].is_unexplained,
     })
   }
 
@@ -47,23 +50,22 @@ pub data Starts {
 }
 
 // Rivals start in the order that they come due, so a move can put a run behind one that it led.
-pub fn Queues.starts_after(self, moves: [Minutes]) -> Starts {
-  var shifts = @places.map(place => {
-    if place.cause is none { place.move(moves) } else { place.slot(moves) - place.start }
-  })
-
+// An unexplained late start comes as soon as it may if `is_eager`, and otherwise as late.
+pub fn Queues.starts_after(self, moves: [Minutes], is_eager: Bool) -> Starts {
+  var shifts = @places.map(place => place.shift_if_free(moves, is_eager))
   var waits = List<List<Size>>.filled(@places.size, [])
   var has_started = List.filled(@places.size, false)
   for at in @members.sorted_by(at => max(@places[at].slot(moves), @places[at].joined)) {
     place = @places[at]
+    has_started[at] = true
+    if is_eager and place.may_be_prompt(moves) { continue }
+
     for rival in place.rivals {
       if has_started[rival] and @places[rival].end + shifts[rival] > place.slot(moves) {
         shifts[at] = max(shifts[at], @start_behind(rival, at) + shifts[rival] - place.start)
         waits[at].push(rival)
       }
     }
-
-    has_started[at] = true
   }
 
   Starts { shifts, waits }
@@ -72,6 +74,19 @@ pub fn Queues.starts_after(self, moves: [Minutes]) -> Starts {
 fn Place.move(self, moves: [Minutes]) -> Int { moves[@job else return 0] * 60_000 }
 
 fn Place.slot(self, moves: [Minutes]) -> Int { @due + @move(moves) }
+
+fn Place.may_be_prompt(self, moves: [Minutes]) -> Bool { @is_unexplained and @move(moves) > 0 }
+
+// How much later the run would start, if no rival were in its way.
+fn Place.shift_if_free(self, moves: [Minutes], is_eager: Bool) -> Int {
+  is_from_slot = if is_eager {
+    @cause is not none or @may_be_prompt(moves)
+  } else {
+    @cause is not none and not @is_unexplained
+  }
+
+  if is_from_slot { @slot(moves) - @start } else { @move(moves) }
+}
 
 // When a run would start if it directly followed its rival. The scheduler takes as long to start
 // it as it did.
