@@ -652,3 +652,27 @@ test "a job that waited for a run that's no job's isn't taken to be as late agai
     expect run_command("propose {reading}") == CommandResult { stdout: expected }
   })
 }
+
+test "an hourly job isn't cleared by moving into hours that weren't watched" with scenarios {
+  source = `
+    {"jobs": [
+      {"name": "update", "schedule": "0 1 * * *", "commands": ["update"]},
+      {"name": "sync", "schedule": "0 * * * *", "commands": ["sync"], "apart_from": ["update"]}
+    ]}
+    `
+  last_hour = each(6, 7)
+  var runs: List<Actual> = [ran("update", 1h, 90m)]
+  for hour in -2..=last_hour { runs.push(ran("sync", hour * 1h, 5m)) }
+
+  expected = """
+    Later start times, from the runs of 1 night
+      none
+
+    Collisions that would remain
+      update and sync  no times were found within max_move
+
+    """
+  with_watch(-130m, last_hour * 1h + 30m, source, runs, () => {
+    expect run_command("propose {reading}") == CommandResult { stdout: expected }
+  })
+}
