@@ -1,7 +1,7 @@
 # Notes
 
 ## Open questions
-None.
+- **May a job be moved because another's move would run into its unwatched slot?** The ticket says to allow for such slots, but also that they alone cause no move. We move it, since a recorded collision began the trouble, and the only other choice is to list a collision that a move would avoid.
 
 ## Rules that must always hold
 1. Each run matches at most one slot, and each slot at most one run.
@@ -44,6 +44,7 @@ None.
 - A proposal replays each run at its longest possible length, or as far as it was seen if its end wasn't. A run that was held up is kept apart from the jobs that it waited for, and replayed from its slot. But it keeps its late start if it waited only for an extra run, or for ones that began after it would have been over. If it would still wait after the moves, as it does for its own job, it takes up both the wait and the run. A start that was missed because of another run is given the job's median length.
 - A run waited for every run ahead of it in its chain of delays that ended after its slot. After the moves, whichever of such a pair is due first goes first, and the other waits. A tie keeps the recorded order. A run that the scheduler passed over counts as due no sooner than the old slot of the one that passed it.
 - A run that keeps a late start stays as recorded if its job isn't moved, unless a run that it waited for is. If its job is moved, it may start at any time from its new slot until as late after that as it was, and all of that counts in collisions, needs and deadlines.
+- A slot is unwatched if the report has no row for it, so that includes those that `--since` or `--except` leaves out. It takes up its job's median length and the margin, against the replayed runs of the jobs that it has to avoid, but not against their unwatched slots. One that's against such a job's run with no moves doesn't count against that job, unless the two collided on that night anyway.
 - "With no moves" means the nights as they were recorded, waits included. So a move isn't allowed if it keeps another job waiting until that's too late, or could free it to start before its source is over. Such a move is cut by the size of the harm, which may be more than was needed.
 - A moved job gets one warning about the clocks, after the other warnings and in the timetable's order. It names the first night on which the zone's offset differs between a recorded run's slot and that slot plus the move. If there's none, it names the first on which the clocks skipped such a slot's time. Missed starts and extra runs bring no such warning.
 - The collisions that would remain are listed in the timetable's order.

@@ -1,6 +1,6 @@
 // What the timetable's needs and deadlines ask of the replayed runs. Times are in milliseconds.
 import time
-import ./placing { Busy, ByMove, Lag, Lane, Minutes, Need }
+import ./placing { Busy, ByMove, Lag, Lane, Minutes, Need, Timeline }
 import ./timetable { JobId, Timetable }
 
 // A run, or a missed start that's given room. `time` is as it went with no moves, and includes the
@@ -144,8 +144,18 @@ fn Demands.replayed(self, moves: [Minutes], shifts: Shifts) -> List<Busy> {
 }
 
 // The turns' times in the replay, with no moves.
-fn Demands.unmoved(self) -> List<Busy> {
+pub fn Demands.unmoved(self) -> List<Busy> {
   @turns.map(each => Busy { ..each.time, from: each.time.from - each.wait })
+}
+
+// Sorts the turns' times by job. Extra runs are left out.
+pub fn Demands.timelines(self, times: [Busy], timetable: Timetable) -> List<Timeline> {
+  var by_job = List<List<Busy>>.filled(timetable.jobs.size, [])
+  for at, each in @turns {
+    if each.due is not none { by_job[each.job].push(times[at]) }
+  }
+
+  List<Timeline>.filled_by(by_job.size, job => by_job[job].sorted_by(time => time.from))
 }
 
 // A demand is `size` further from being met than it was, as this turn ends later or starts sooner.

@@ -20,6 +20,10 @@ pub fn range_of(runs: [Run]) -> Range? {
   Range { count: whole.size, shortest: seen[0], median: seen[seen.size / 2], longest }
 }
 
+pub fn median(runs: [JobRun], job: JobId) -> Duration? {
+  range_of(scheduled_runs(runs, job))?.median
+}
+
 // Returns how long an unfinished run had lasted, if that's already beyond the range.
 pub fn unfinished_beyond(runs: [Run], range: Range?) -> Duration? {
   longest = try runs.filter(run => not run.is_end_seen).map(run => run.seen_for()).max()

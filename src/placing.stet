@@ -5,6 +5,10 @@ import ./timetable { JobId }
 // Times here are milliseconds since 1970. `night` is that of the run's slot.
 pub data Busy { from: SafeInt, to: SafeInt, night: time.Date }
 
+pub fn Busy.of(from: Moment, length: Duration, night: time.Date) -> Busy {
+  Busy { from: from.ms(), to: (from + length).micros().ceil_div(1000), night }
+}
+
 pub type Minutes = Int where 0 <= it <= 24 * 60
 
 // A late start that nothing explains stays as it was, unless its job is moved. Then it may come at
@@ -22,7 +26,14 @@ pub data Lane {
   apart_from: List<JobId>,
   max_move: Minutes,
   needs: List<Need> = [],
+  unwatched: Unwatched = Unwatched {},
 }
+
+// A job's slots that weren't watched, at its median length. Against some jobs, `fewer` of them
+// count.
+pub data Unwatched { all: Timeline = [], fewer: Map<JobId, Timeline> = Map() }
+
+pub fn Unwatched.against(self, job: JobId) -> read Timeline { @fewer.get(job) else @all }
 
 // A job that this one needs, which mustn't move more than `max_lead` minutes further than this one.
 pub data Need { job: JobId, max_lead: ByMove<Int>, lags: List<Lag> }
@@ -70,14 +81,41 @@ pub fn collide(a: Timeline, a_move: Minutes, b: Timeline, b_move: Minutes) -> Bo
   false
 }
 
+// Calls `found` with the positions of each pair that overlap.
+pub fn each_meeting(a: Timeline, b: Timeline, found: fn(Size, Size)) {
+  var i = 0, j = 0
+  while i < a.size and j < b.size {
+    if a[i].from <= b[j].from {
+      for later in j..b.size {
+        if b[later].from >= a[i].to { break }
+        found(i, later)
+      }
+
+      i += 1
+    } else {
+      for later in i..a.size {
+        if a[later].from >= b[j].to { break }
+        found(later, j)
+      }
+
+      j += 1
+    }
+  }
+}
+
+// A run of one meets a run or an unwatched slot of the other.
 pub spec fn lanes_meet(a: Lane, a_move: Int, b: Lane, b_move: Int) -> Bool {
   any_meet(a.runs.at(a_move), a_move, b.runs.at(b_move), b_move)
+    or any_meet(a.runs.at(a_move), a_move, b.unwatched.against(a.job), b_move)
+    or any_meet(a.unwatched.against(b.job), a_move, b.runs.at(b_move), b_move)
 }
 
 pub fn lanes_collide(a: Lane, a_move: Minutes, b: Lane, b_move: Minutes) -> Bool {
   claim result == lanes_meet(a, a_move, b, b_move)
 
   collide(a.runs.at(a_move), a_move, b.runs.at(b_move), b_move)
+    or collide(a.runs.at(a_move), a_move, b.unwatched.against(a.job), b_move)
+    or collide(a.unwatched.against(b.job), a_move, b.runs.at(b_move), b_move)
 }
 
 pub data Placement { move: Minutes, is_clear: Bool }
@@ -212,19 +250,18 @@ fn bad_nights(lanes: [Lane], placed: [Placement]) -> List<Int> {
 // This takes the lane's runs to be as they are at the `last` move.
 fn bad_nights_up_to(last: Minutes, lanes: [Lane], placed: [Placement]) -> List<Int> {
   lane = lanes[placed.size]
-  var others = List<Neighbor>()
+  var nights = Map<time.Date, BadMoves>(), others = List<Neighbor>()
   for before, placement in placed {
-    if lane.apart_from.has(lanes[before].job) {
-      others.push(Neighbor { runs: lanes[before].runs.at(placement.move), move: placement.move })
-    }
+    other = lanes[before]
+    if not lane.apart_from.has(other.job) { continue }
+
+    recorded = Neighbor { runs: other.runs.at(placement.move), move: placement.move }
+    mark_nights(lane.unwatched.against(other.job), [recorded], last, edit nights)
+    others.push(recorded)
+    others.push(Neighbor { runs: other.unwatched.against(lane.job), move: placement.move })
   }
 
-  var nights = Map<time.Date, BadMoves>()
-  for run in lane.runs.at(last) {
-    edit bad = nights.get_or_insert_by(run.night, () => BadMoves.new(last))
-    for edit other in others { other.mark_collisions(run, edit bad) }
-  }
-
+  mark_nights(lane.runs.at(last), others, last, edit nights)
   for need in lane.needs {
     lead = move_of(need.job, lanes, placed)
     for lag in need.lags { nights[lag.night].add(0, lead + lag.minutes.at(last)) }
@@ -233,6 +270,18 @@ fn bad_nights_up_to(last: Minutes, lanes: [Lane], placed: [Placement]) -> List<I
   var counts = List.filled(last + 1, 0)
   for _, bad in nights { bad.count_in(edit counts) }
   counts
+}
+
+fn mark_nights(
+  runs: Timeline,
+  take others: List<Neighbor>,
+  last: Minutes,
+  edit nights: Map<time.Date, BadMoves>,
+) {
+  for run in runs {
+    edit bad = nights.get_or_insert_by(run.night, () => BadMoves.new(last))
+    for edit other in others { other.mark_collisions(run, edit bad) }
+  }
 }
 
 // A placed job, with those of its runs that haven't been passed yet.

@@ -46,7 +46,15 @@ test "a job that can't get clear takes the smallest move that leaves the fewest 
 // These times are in units of 20 s, so that runs often touch, or miss by less than a minute. A run
 // may start `sooner` minutes sooner once it's moved.
 data DrawnRun { night: Few, from: Short, length: Short, lag: Short, sooner: Few }
-data DrawnLane { runs: DrawnRuns, max_move: Short, has_need: Bool, max_lead: Short }
+
+data DrawnLane {
+  runs: DrawnRuns,
+  unwatched: DrawnRuns,
+  max_move: Short,
+  has_need: Bool,
+  max_lead: Short,
+}
+
 type DrawnRuns = List<DrawnRun> where it.size <= 6
 type Few = u16 where it <= 3
 type Short = Int where 0 <= it <= 40
@@ -68,15 +76,19 @@ fn DrawnLane.lane(self, job: JobId) -> Lane {
 
   Lane {
     job,
-    runs: ByMove { unmoved: @timeline(is_moved: false), moved: @timeline(is_moved: true) },
+    runs: ByMove {
+      unmoved: timeline(@runs, is_moved: false),
+      moved: timeline(@runs, is_moved: true),
+    },
     apart_from: [0, 1, 2],
     max_move: @max_move / 2,
     needs,
+    unwatched: Unwatched { all: timeline(@unwatched, is_moved: false) },
   }
 }
 
-fn DrawnLane.timeline(self, is_moved: Bool) -> Timeline {
-  runs = @runs.map(run => {
+fn timeline(drawn: [DrawnRun], is_moved: Bool) -> Timeline {
+  runs = drawn.map(run => {
     from = (Int(run.night) * 30 + run.from) * 20_000
     sooner = if is_moved { Int(run.sooner) * 60_000 } else { 0 }
     Busy { from: from - sooner, to: from + run.length * 20_000, night: night(run.night) }
@@ -88,14 +100,11 @@ fn DrawnLane.timeline(self, is_moved: Bool) -> Timeline {
 // A slow model, which tries every pair of runs.
 fn nights_blocked(lanes: [Lane], placed: [Placement], at: Size, move: Int) -> Int {
   var nights = Set<time.Date>()
-  for run in lanes[at].runs.at(move) {
-    for before in 0..at {
-      lead = (move - placed[before].move) * 60_000
-      if lanes[before].runs.at(placed[before].move)
-          .any(other => run.from + lead < other.to and other.from < run.to + lead) {
-        nights.add(run.night)
-      }
-    }
+  for before in 0..at {
+    lead = (move - placed[before].move) * 60_000
+    recorded = lanes[before].runs.at(placed[before].move)
+    nights.extend(nights_met(lanes[at].runs.at(move), lead, recorded + lanes[before].unwatched.all))
+    nights.extend(nights_met(lanes[at].unwatched.all, lead, recorded))
   }
 
   for need in lanes[at].needs {
@@ -105,6 +114,12 @@ fn nights_blocked(lanes: [Lane], placed: [Placement], at: Size, move: Int) -> In
   }
 
   nights.size
+}
+
+fn nights_met(runs: [Busy], lead: Int, others: [Busy]) -> List<time.Date> {
+  runs
+    .filter(run => others.any(other => run.from + lead < other.to and other.from < run.to + lead))
+    .map(run => run.night)
 }
 
 test "each job gets the move that trying them all would choose" (drawn: [DrawnLane; 3]) {

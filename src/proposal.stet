@@ -1,15 +1,15 @@
 // Replays the recorded nights with later start times, to find some that avoid the collisions.
 import graph
-import time { Date }
 import zone
 import ./delays
 import ./demands { Demands, Harm, Shifts, Turn, Unmet, is_listed, is_source }
 import ./durations
 import ./history { Run }
-import ./placing { Busy, ByMove, Lane, Minutes, Placement, Timeline, lanes_meet, meet }
+import ./placing { Busy, ByMove, Lane, Minutes, Placement, Timeline, Unwatched, lanes_meet, meet }
 import ./queues { Queues }
 import ./roster { JobRun, Roster }
 import ./timetable { JobId, Timetable }
+import ./unwatched
 import ./wording
 
 pub data Proposal {
@@ -112,6 +112,7 @@ data Replay {
   hoped: List<Busy?>,        // Each run's time, if the moves end its wait.
   missed: List<Turn>,
   asked: Demands,  // Its turns are the runs, and then the missed starts.
+  unwatched: List<Unwatched>,
 }
 
 fn Replay.of(roster: Roster, timetable: Timetable, margin: Duration) -> Replay {
@@ -121,7 +122,17 @@ fn Replay.of(roster: Roster, timetable: Timetable, margin: Duration) -> Replay {
   missed = missed_runs(roster, timetable, margin)
   asked = Demands.of(turns_of(roster.runs, hoped, timetable, margin) + missed, timetable)
   queues = Queues.of(roster.runs, asked.turns, awaited)
-  Replay { roster, timetable, awaited, queues, apart, hoped, missed, asked }
+  Replay {
+    roster,
+    timetable,
+    awaited,
+    queues,
+    apart,
+    hoped,
+    missed,
+    unwatched: unwatched.find(roster, asked, apart, timetable, margin),
+    asked,
+  }
 }
 
 // How much later each turn would be after some moves, and the runs that each run would wait for.
@@ -398,8 +409,8 @@ fn replay_runs(
 
     length = each.run.replayed_length() + margin
     night = wording.night_of(due, local)
-    as_it_ran = busy(each.run.started, length, night)
-    from_slot = busy(due, length, night)
+    as_it_ran = Busy.of(each.run.started, length, night)
+    from_slot = Busy.of(due, length, night)
 
     // The wait only goes away if the replay has what caused it. Otherwise nothing would be moved,
     // and the run would be as late again, and collide as it did.
@@ -476,6 +487,7 @@ fn Replay.lanes(self, times: [Busy?]) -> List<Lane> {
     },
     apart_from: @apart[job],
     max_move: @timetable.jobs[job].max_move / 1m,
+    unwatched: @unwatched[job],
   })
 }
 
@@ -522,17 +534,14 @@ fn pairs_that_waited(runs: [JobRun], awaited: [List<Size>]) -> Set<(JobId, JobId
 
 // A run that never started because another was in its way would have taken the usual time.
 fn missed_runs(roster: Roster, timetable: Timetable, margin: Duration) -> List<Turn> {
-  usual = List.filled_by(
-    timetable.jobs.size,
-    job => durations.range_of(durations.scheduled_runs(roster.runs, job))?.median else 0s,
-  )
+  usual = List.filled_by(timetable.jobs.size, job => durations.median(roster.runs, job) else 0s)
 
   var missed = List<Turn>()
   for at, obstacle in delays.obstacles(roster, timetable) {
     miss = roster.misses[at]
     if obstacle is not none {
       night = wording.night_of(miss.due, timetable.zone)
-      time = busy(miss.due, max(usual[miss.job], 1s) + margin, night)
+      time = Busy.of(miss.due, max(usual[miss.job], 1s) + margin, night)
       missed.push(Turn { job: miss.job, due: miss.due, time })
     }
   }
@@ -552,7 +561,7 @@ fn turns_of(runs: [JobRun], hoped: [Busy?], timetable: Timetable, margin: Durati
   List.filled_by(runs.size, at => {
     each = runs[at]
     night = wording.night_of(each.due else each.run.started, timetable.zone)
-    time = busy(each.run.started, each.run.replayed_length() + margin, night)
+    time = Busy.of(each.run.started, each.run.replayed_length() + margin, night)
     wait = time.from - (hoped[at] else time).from
     is_unexplained = wait == 0 and each.lateness(timetable) is not none
     Turn { job: each.job, due: each.due, time, wait, is_unexplained }
@@ -597,9 +606,3 @@ spec fn is_timeline_of(job: Int, timeline: [Busy], runs: [JobRun], times: [Busy?
     }
   }
 }
-
-fn busy(from: Moment, length: Duration, night: Date) -> Busy {
-  Busy { from: from.ms(), to: ms_rounded_up(from + length), night }
-}
-
-fn ms_rounded_up(moment: Moment) -> SafeInt { moment.micros().ceil_div(1000) }

@@ -344,7 +344,7 @@ spec fn are_same_runs(runs: [JobRun], before: [JobRun]) -> Bool {
 type Slots = List<Moment> where every at in 1..it.size { it[at - 1] < it[at] }
 
 // Lists the slots that a start within any of the spans could belong to, each once and in order.
-fn slots_near(spans: [Span], job: JobId, timetable: Timetable) -> Slots {
+pub fn slots_near(spans: [Span], job: JobId, timetable: Timetable) -> Slots {
   var slots = List<Moment>()
   for span in spans.sorted_by(span => span.from) {
     earliest = span.from - timetable.max_late

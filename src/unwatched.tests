@@ -64,7 +64,54 @@ test "whatever part of the day is watched, jobs that are called clear are so at 
   }
 
   // Unwatched slots alone cause no move. A run may have lasted until the look after its last.
-  if not seen[1].any(run => [-1m, 1m].any(gain => hits(run, gain, seen[0] + seen[2]))) {
+  others = seen[0] + seen[2]
+  if not seen[1].any(
+    run => others.any(other => run.from < other.to + 1m and other.from < run.to + 1m)
+  ) {
     expect proposal == Proposal { moves: [0, 0, 0], unsolved: [] }
   }
+}
+
+const hourly_json = `
+  {"jobs": [
+    {"name": "update", "schedule": "50 0 * * *", "commands": ["update"], "max_move": "0s"},
+    {"name": "backup", "schedule": "55 2 * * *", "commands": ["backup"], "max_move": "0s"},
+    {"name": "sync", "schedule": "0 * * * *", "commands": ["sync"], "apart_from": ["update", "backup"]}
+  ]}
+  `
+
+// The watch begins at 01:30, so the sync's slot at 01:00 is unwatched, and is inside the update.
+fn after_late_watch(update: Duration, backup: Duration) -> Proposal {
+  runs = [
+    ran("update", 50m, update),
+    ran("sync", 2h, 5m),
+    ran("backup", 175m, backup),
+    ran("sync", 3h, 5m),
+  ]
+  Proposal.of(roster_of(runs, [(90m, 210m)], hourly_json), timetable_of(hourly_json), 0s)
+}
+
+test "a slot that's against a run anyway neither causes a move nor lengthens one" {
+  expect after_late_watch(50m, 2m) == Proposal { moves: [0, 0, 0], unsolved: [] }
+  expect after_late_watch(50m, 15m) == Proposal { moves: [0, 0, 10], unsolved: [] }
+}
+
+test "but jobs that collided aren't called clear while such a slot remains" {
+  expect after_late_watch(100m, 2m) == Proposal { moves: [0, 0, 0], unsolved: [(0, 2)] }
+}
+
+test "an unwatched slot has its job's median length and the margin, if a length is known" {
+  source = office.timetable_json
+    .replace("0 2 * * *", "0 2 * * tue")
+    .replace(`"0 3 * * *"`, `"0 3 * * *", "max_move": "0s"`)
+  var runs: List<Actual> = [ran("update", 1h, 110m), ran("extract", 2h, 20m)]
+  var periods: List<(Duration, Duration)> = [(0h, 175m)]
+  expect Proposal.of(roster_of(runs, periods, source), timetable_of(source), 5m).moves[1] == 55
+
+  for day, length in [11m, 21m, 12m] {
+    runs.push(ran("notices", day * 24h + 27h, length + 1s))
+    periods.push((day * 24h + 27h, day * 24h + 28h))
+  }
+
+  expect Proposal.of(roster_of(runs, periods, source), timetable_of(source), 5m).moves[1] == 77
 }

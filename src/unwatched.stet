@@ -1,0 +1,63 @@
+// Finds the slots that weren't watched, which a move may bring against a recorded run.
+import time
+import ./demands { Demands }
+import ./durations
+import ./history { Span }
+import ./placing { Busy, Timeline, Unwatched }
+import ./roster { Roster, slots_near }
+import ./timetable { JobId, Timetable }
+import ./wording
+
+// Returns each job's. `apart` has the jobs that each has to avoid.
+pub fn find(
+  roster: Roster,
+  asked: Demands,
+  apart: [List<JobId>],
+  timetable: Timetable,
+  margin: Duration,
+) -> List<Unwatched> {
+  times = asked.unmoved()
+  recorded = asked.timelines(times, timetable)
+  (starts, ends) = (spans_around(times, time => time.from), spans_around(times, time => time.to))
+  List.filled_by(timetable.jobs.size, job => {
+    others = apart[job].filter(other => other != job)
+    if others.is_empty() { return Unwatched {} }
+
+    median = durations.median(roster.runs, job) else return Unwatched {}
+    length = max(median, 1s) + margin
+    known = Set.of(roster.slots_of(job))
+    var spans = starts.map(span => Span { from: span.from - length, to: span.to - length })
+    spans.extend(ends)
+    all: Timeline = slots_near(spans, job, timetable)
+      .filter(due => not known.has(due))
+      .map(due => Busy.of(due, length, wording.night_of(due, timetable.zone)))
+
+    var fewer = Map<JobId, Timeline>()
+    for other in others {
+      left_out = already_against(all, recorded[job], recorded[other])
+      if not left_out.is_empty() { fewer[other] = all.filter(slot => not left_out.has(slot)) }
+    }
+
+    Unwatched { all, fewer }
+  })
+}
+
+// Takes in two days on each side of these times. That's one for the largest move, and one for a
+// wait that it causes.
+fn spans_around(times: [Busy], edge: fn(Busy) -> Int) -> List<Span> {
+  days = Set.of(times.map(time => Moment.from_ms(edge(time)).round_down(24h)))
+  days.map(day => Span { from: day - 48h, to: day + 72h })
+}
+
+// Finds the slots that are against the other job's runs with no moves, and so would cause a move by
+// themselves. On a night when the two collided anyway, a move has to clear those too.
+fn already_against(slots: Timeline, own_runs: Timeline, other_runs: Timeline) -> Set<Busy> {
+  var found = Set<Busy>()
+  placing.each_meeting(slots, other_runs, (at, _) => { found.add(slots[at]) })
+  if found.is_empty() { return found }
+
+  var bad_nights = Set<time.Date>()
+  placing.each_meeting(own_runs, other_runs, (at, _) => { bad_nights.add(own_runs[at].night) })
+  found.retain(slot => not bad_nights.has(slot.night))
+  found
+}
