@@ -676,3 +676,52 @@ test "an hourly job isn't cleared by moving into hours that weren't watched" wit
     expect run_command("propose {reading}") == CommandResult { stdout: expected }
   })
 }
+
+// The update overruns on one night of three. The extract could only get clear inside the print.
+fn with_one_bad_night(more_jobs: Str, more_runs: [Actual], scene: fn()) {
+  source = `
+    {"jobs": [
+      {"name": "update", "schedule": "0 1 * * *", "commands": ["update"], "max_move": "0s"},
+      {"name": "extract", "schedule": "0 2 * * *", "commands": ["extract"], "apart_from": ["update"], "finish_by": "04:00"},
+      {"name": "print", "schedule": "0 3 * * *", "commands": ["print"], "apart_from": ["extract"], "finish_by": "04:00"}
+      MORE
+    ]}
+    `
+  var runs = List<Actual>()
+  for day, length in [40m, 130m, 40m] {
+    for run in more_runs
+        + [ran("update", 1h, length), ran("extract", 2h, 30m), ran("print", 3h, 45m)] {
+      runs.push(Actual { ..run, from: run.from + day * 24h, to: run.to + day * 24h })
+    }
+  }
+
+  with_watch(-12h, 60h, source.replace("MORE", more_jobs), runs, scene)
+}
+
+const one_bad_night = """
+  Collisions that would remain
+    update and extract  no times were found within max_move and finish_by
+
+  Needs and deadlines that wouldn't be met
+    none
+
+  """
+
+test "one bad night isn't traded for a collision on every night" with scenarios {
+  expected = "Later start times, from the runs of 3 nights\n  none\n\n{one_bad_night}"
+  with_one_bad_night("", [], () => {
+    expect run_command("propose {reading}") == CommandResult { stdout: expected }
+  })
+}
+
+test "a move that helps unrelated jobs stays, when another is dropped" with scenarios {
+  jobs = `
+    , {"name": "intake", "schedule": "0 22 * * *", "commands": ["intake"]},
+    {"name": "check", "schedule": "30 22 * * *", "commands": ["check"], "apart_from": ["intake"]}
+    `
+  move = "check  10m later  22:30 -> 22:40"
+  expected = "Later start times, from the runs of 3 nights\n  {move}\n\n{one_bad_night}"
+  with_one_bad_night(jobs, [ran("intake", -2h, 40m), ran("check", -90m, 20m)], () => {
+    expect run_command("propose {reading}") == CommandResult { stdout: expected }
+  })
+}
