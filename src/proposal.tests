@@ -693,3 +693,50 @@ test "in a chain, each job gets the allowed move that trying them all would choo
 
   expect propose_links(links, both_nights(links, [0, 0, 0, 0]), 0s).moves == moves
 }
+
+// For each pair of jobs, counts the nights on which they clash or one starts too soon.
+fn total_of(links: [Link], nights: [List<Actual>], clash: fn(Size, JobId, JobId) -> Bool) -> Int {
+  var total = 0
+  for night in 0..nights.size {
+    unmet = overruns(links, nights, night, 0s).filter(((_, _, over)) => over > 0s)
+    total += all_pairs.count(((a, b)) => {
+      clash(night, a, b) or unmet.any(((job, need, _)) => job == b and need == a)
+    })
+  }
+
+  total
+}
+
+fn punctual_total(links: [Link], moves: [Minutes]) -> Int {
+  nights = both_nights(links, moves)
+  total_of(links, nights, (night, a, b) => {
+    are_kept_apart(links, a, b) and overlap(nights[night][a], nights[night][b])
+  })
+}
+
+// Whether it's allowed to drop these jobs' moves, and that lowers the total.
+fn is_better_without(links: [Link], moves: [Minutes], jobs: [JobId]) -> Bool {
+  var fewer = copy moves
+  for job in jobs { fewer[job] = 0 }
+  punctual_total(links, fewer) < punctual_total(links, moves)
+    and not all_jobs.any(job => is_harmed(links, job, fewer))
+}
+
+test "a proposal is never worse than no moves, or than dropping one of its own" (links: [Link; 4]) {
+  moves = propose_links(links, both_nights(links, [0, 0, 0, 0]), 0s).moves
+  expect punctual_total(links, moves) <= punctual_total(links, [0, 0, 0, 0])
+  for job in all_jobs { expect not is_better_without(links, moves, [job]) }
+}
+
+fn Queued.total(self, links: [Link], moves: [Minutes]) -> Int {
+  total_of(links, [play_in_turn(links, @seen, moves)], (_, a, b) => @clash(links, moves, a, b))
+}
+
+test "nor is it worse than no moves if jobs wait for each other" (
+  links: [Link; 4],
+  is_free: [[Bool; 3]; 4],
+) {
+  night = Queued.of(links, play_in_turn(links, rivals_unless(is_free), [0, 0, 0, 0])) else return
+  moves = propose_links(links, [night.runs], 0s).moves
+  expect night.total(links, moves) <= night.total(links, [0, 0, 0, 0])
+}
