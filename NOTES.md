@@ -15,6 +15,7 @@
 9. The report accuses a job of starting too soon, or of not being done in time, only on what was seen.
 10. No run of a night that's set aside counts in a duration, or is replayed.
 11. `--since` never changes a run's slot.
+12. A proposal is never worse than no moves. For each pair of jobs, count the nights on which they'd collide, one would wait for the other, or one would start too soon. The total is no more than with no moves, and no move is kept whose dropping is allowed and lowers it.
 
 ## Other rules
 - A night runs from noon to noon, and has its evening's date.
@@ -46,5 +47,7 @@
 - A run that keeps a late start stays as recorded if its job isn't moved, unless a run that it waited for is. If its job is moved, it may start at any time from its new slot until as late after that as it was, and all of that counts in collisions, needs and deadlines.
 - A slot is unwatched if the report has no row for it, so that includes those that `--since` or `--except` leaves out. It takes up its job's median length and the margin, against the replayed runs of the jobs that it has to avoid, but not against their unwatched slots. One that's against such a job's run with no moves doesn't count against that job, unless the two collided on that night anyway.
 - "With no moves" means the nights as they were recorded, waits included. So a move isn't allowed if it keeps another job waiting until that's too late, or could free it to start before its source is over. Such a move is cut by the size of the harm, which may be more than was needed.
+- Rule 12's count goes by when the runs would really be going, after any waits. It takes in a job and its own next run, and the unwatched slots that count. Runs of two nights count on the later one.
+- Moves are dropped after the search, the best drop first, and the rest aren't worked out again. A move that made way for a dropped one goes too, unless that raises the total. If no single drop helps, we try a move with all that made way for it, and then with all the jobs that it's linked to.
 - A moved job gets one warning about the clocks, after the other warnings and in the timetable's order. It names the first night on which the zone's offset differs between a recorded run's slot and that slot plus the move. If there's none, it names the first on which the clocks skipped such a slot's time. Missed starts and extra runs bring no such warning.
 - The collisions that would remain are listed in the timetable's order.

@@ -143,6 +143,14 @@ fn Demands.replayed(self, moves: [Minutes], shifts: Shifts) -> List<Busy> {
   })
 }
 
+// The times at which the turns could really be running after the moves.
+pub fn Demands.real(self, shifts: Shifts) -> List<Busy> {
+  List.filled_by(@turns.size, at => {
+    time = @turns[at].time
+    Busy { ..time, from: time.from + shifts.earliest[at], to: time.to + shifts.latest[at] }
+  })
+}
+
 // The turns' times in the replay, with no moves.
 pub fn Demands.unmoved(self) -> List<Busy> {
   @turns.map(each => Busy { ..each.time, from: each.time.from - each.wait })
@@ -170,11 +178,7 @@ pub fn Demands.harms(self, moves: [Minutes], shifts: Shifts) -> List<Harm> {
 
   (unmoved, replayed) = (@unmoved(), @replayed(moves, shifts))
   recorded = @turns.map(each => each.time)
-  real = List.filled_by(@turns.size, at => Busy {
-    ..replayed[at],
-    from: recorded[at].from + shifts.earliest[at],
-  })
-
+  real = @real(shifts)
   var harms = List<Harm>()
   for demand in @all {
     size = max(demand.worsening(unmoved, replayed), demand.worsening(recorded, real))
@@ -293,6 +297,17 @@ pub fn Demands.unmet(self, moves: [Minutes], shifts: Shifts) -> List<Unmet> {
     nights.map((subject, dates) => Unmet { job: subject.0, need: subject.1, nights: dates.size })
   unmet.sort_by(each => (each.job, each.need is none, each.need else 0))
   unmet
+}
+
+// Lists each turn that would start before its source is over, with that source.
+pub fn Demands.too_soon(self, times: [Busy]) -> List<(Size, Size)> {
+  @all.filter_map(demand => {
+    if demand.goal is :source(source) and demand.overrun(times) > 0 {
+      (demand.turn, source)
+    } else {
+      none
+    }
+  })
 }
 
 fn Demands.subject(self, demand: Demand) -> (JobId, JobId?) {

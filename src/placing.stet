@@ -81,20 +81,21 @@ pub fn collide(a: Timeline, a_move: Minutes, b: Timeline, b_move: Minutes) -> Bo
   false
 }
 
-// Calls `found` with the positions of each pair that overlap.
-pub fn each_meeting(a: Timeline, b: Timeline, found: fn(Size, Size)) {
+// Calls `found` with the positions of each pair that overlap, once `a` has been moved.
+pub fn each_meeting(a: Timeline, a_move: Minutes, b: Timeline, found: fn(Size, Size)) {
+  lead = a_move * 60_000
   var i = 0, j = 0
   while i < a.size and j < b.size {
-    if a[i].from <= b[j].from {
+    if a[i].from + lead <= b[j].from {
       for later in j..b.size {
-        if b[later].from >= a[i].to { break }
+        if b[later].from >= a[i].to + lead { break }
         found(i, later)
       }
 
       i += 1
     } else {
       for later in i..a.size {
-        if a[later].from >= b[j].to { break }
+        if a[later].from + lead >= b[j].to { break }
         found(later, j)
       }
 

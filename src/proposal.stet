@@ -1,8 +1,10 @@
 // Replays the recorded nights with later start times, to find some that avoid the collisions.
 import graph
+import time { Date }
 import zone
 import ./delays
 import ./demands { Demands, Harm, Shifts, Turn, Unmet, is_listed, is_source }
+import ./dropping
 import ./durations
 import ./history { Run }
 import ./placing { Busy, ByMove, Lane, Minutes, Placement, Timeline, Unwatched, lanes_meet, meet }
@@ -96,7 +98,7 @@ pub fn Proposal.of(roster: Roster, timetable: Timetable, margin: Duration) -> Pr
   }
 
   replay = Replay.of(roster, timetable, margin)
-  moves = replay.search()
+  moves = replay.without_bad_moves(replay.search())
   shifts = replay.after(moves).shifts
   lanes = replay.lanes(with_room_for(moves, shifts, replay.hoped, replay.asked.turns))
   Proposal { unsolved: collisions(lanes, moves), unmet: replay.asked.unmet(moves, shifts), moves }
@@ -219,6 +221,63 @@ fn Replay.mover_of(self, harm: Harm, moves: [Minutes], outcome: Outcome) -> JobI
   }
 
   job
+}
+
+fn Replay.without_bad_moves(self, found: [Minutes]) -> List<Minutes> {
+  lanes = @lanes(@hoped)
+  pushed = lanes.map(lane => lane.apart_from.filter(other => {
+    if found[lane.job] == 0 or found[other] == 0 { return false }
+    @timetable.jobs[other].needs.has(lane.job)
+      or placing.lanes_collide(lane, found[lane.job], lanes[other], 0)
+  }))
+
+  dropping.without_bad_moves(found, @apart, pushed, moves => {
+    outcome = @after(moves)
+    if @asked.harms(moves, outcome.shifts).is_empty() { @total(moves, outcome) } else { none }
+  })
+}
+
+// For each pair of jobs, counts the nights on which they'd collide, one would wait for the other,
+// or one would start too soon.
+fn Replay.total(self, moves: [Minutes], outcome: Outcome) -> Size {
+  turns = @asked.turns
+  times = @asked.real(outcome.shifts)
+  var bad = Set<BadNight>()
+  for at, rivals in outcome.waits {
+    for rival in rivals {
+      bad.add(BadNight.of(turns[at].job, times[at], turns[rival].job, times[rival]))
+    }
+  }
+
+  for (at, source) in @asked.too_soon(times) {
+    bad.add(BadNight.of(turns[at].job, times[at], turns[source].job, times[source]))
+  }
+
+  runs = @asked.timelines(times, @timetable)
+  for a, others in @apart {
+    for b in others {
+      if a <= b {
+        placing.each_meeting(runs[a], 0, runs[b], (i, j) => {
+          if a != b or i != j { bad.add(BadNight.of(a, runs[a][i], b, runs[b][j])) }
+        })
+      }
+
+      if a != b {
+        slots = @unwatched[a].against(b)
+        placing.each_meeting(slots, moves[a], runs[b], (i, j) => {
+          bad.add(BadNight.of(a, slots[i], b, runs[b][j]))
+        })
+      }
+    }
+  }
+
+  bad.size
+}
+
+data BadNight { jobs: (JobId, JobId), night: Date }
+
+fn BadNight.of(a: JobId, a_time: Busy, b: JobId, b_time: Busy) -> BadNight {
+  BadNight { jobs: (min(a, b), max(a, b)), night: max(a_time.night, b_time.night) }
 }
 
 spec fn Proposal.calls_clear(self, a: JobRun, b: JobRun, timetable: Timetable) -> Bool {

@@ -740,3 +740,42 @@ test "nor is it worse than no moves if jobs wait for each other" (
   moves = propose_links(links, [night.runs], 0s).moves
   expect night.total(links, moves) <= night.total(links, [0, 0, 0, 0])
 }
+
+// The update overruns on one night of three, which pushes the extract into the notices. The check
+// has to move on every night, for the intake alone.
+fn moves_after_overrun(print: (Duration, Str)) -> List<Minutes> {
+  source = jobs_json([
+    ("intake", 0h, ""),
+    ("check", 10m, `"apart_from": ["intake", "extract"]`),
+    ("update", 1h, `"max_move": "0s"`),
+    ("extract", 2h, `"apart_from": ["update"], "max_move": "1h"`),
+    ("notices", 3h, `"apart_from": ["extract"], "max_move": "30m"`),
+    ("print", print.0, print.1),
+  ])
+
+  var runs = List<Actual>()
+  for day, update in [40m, 2h, 40m] {
+    night: List<(Str, Duration, Duration)> = [
+      ("intake", 0h, 20m),
+      ("check", 10m, 10m),
+      ("update", 1h, update),
+      ("extract", 2h, 30m),
+      ("notices", 3h, 20m),
+      ("print", print.0, 1h),
+    ]
+    for (name, from, length) in night { runs.push(ran(name, day * 24h + from, length)) }
+  }
+
+  proposed(runs, source).moves
+}
+
+test "moves that only do harm together are dropped together, and no others" {
+  expect moves_after_overrun((210m, `"apart_from": ["notices"]`)) == [0, 10, 0, 60, 30, 20]
+  expect moves_after_overrun((210m, `"apart_from": ["notices"], "max_move": "1m"`))
+    == [0, 10, 0, 0, 0, 0]
+}
+
+test "a move that only made way for a dropped one goes too" {
+  expect moves_after_overrun((190m, `"apart_from": ["extract"], "max_move": "1m"`))
+    == [0, 10, 0, 0, 0, 0]
+}

@@ -53,11 +53,11 @@ fn spans_around(times: [Busy], edge: fn(Busy) -> Int) -> List<Span> {
 // themselves. On a night when the two collided anyway, a move has to clear those too.
 fn already_against(slots: Timeline, own_runs: Timeline, other_runs: Timeline) -> Set<Busy> {
   var found = Set<Busy>()
-  placing.each_meeting(slots, other_runs, (at, _) => { found.add(slots[at]) })
+  placing.each_meeting(slots, 0, other_runs, (at, _) => { found.add(slots[at]) })
   if found.is_empty() { return found }
 
   var bad_nights = Set<time.Date>()
-  placing.each_meeting(own_runs, other_runs, (at, _) => { bad_nights.add(own_runs[at].night) })
+  placing.each_meeting(own_runs, 0, other_runs, (at, _) => { bad_nights.add(own_runs[at].night) })
   found.retain(slot => not bad_nights.has(slot.night))
   found
 }
