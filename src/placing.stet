@@ -243,8 +243,9 @@ fn move_of(job: JobId, lanes: [Lane], placed: [Placement]) -> Minutes {
 fn bad_nights(lanes: [Lane], placed: [Placement]) -> List<Int> {
   require placed.size < lanes.size
 
-  var counts = bad_nights_up_to(lanes[placed.size].max_move, lanes, placed)
-  counts[0] = bad_nights_up_to(0, lanes, placed)[0]
+  lane = lanes[placed.size]
+  var counts = bad_nights_up_to(lane.max_move, lanes, placed)
+  if lane.runs.unmoved != lane.runs.moved { counts[0] = bad_nights_up_to(0, lanes, placed)[0] }
   counts
 }
 
@@ -262,6 +263,7 @@ fn bad_nights_up_to(last: Minutes, lanes: [Lane], placed: [Placement]) -> List<I
     others.push(Neighbor { runs: other.unwatched.against(lane.job), move: placement.move })
   }
 
+  others.retain(other => not other.runs.is_empty())
   mark_nights(lane.runs.at(last), others, last, edit nights)
   for need in lane.needs {
     lead = move_of(need.job, lanes, placed)

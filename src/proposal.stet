@@ -253,21 +253,23 @@ fn Replay.total(self, moves: [Minutes], outcome: Outcome) -> Size {
     bad.add(BadNight.of(turns[at].job, times[at], turns[source].job, times[source]))
   }
 
+  order = List
+    .filled_by(turns.size, at => Size(at))
+    .filter(at => turns[at].due is not none)
+    .sorted_by(at => times[at].from)
+  all: Timeline = order.map(at => times[at])
+  placing.each_meeting(all, 0, all, (i, j) => {
+    (a, b) = (turns[order[i]].job, turns[order[j]].job)
+    if i < j and @apart[a].has(b) { bad.add(BadNight.of(a, all[i], b, all[j])) }
+  })
+
   runs = @asked.timelines(times, @timetable)
   for a, others in @apart {
-    for b in others {
-      if a <= b {
-        placing.each_meeting(runs[a], 0, runs[b], (i, j) => {
-          if a != b or i != j { bad.add(BadNight.of(a, runs[a][i], b, runs[b][j])) }
-        })
-      }
-
-      if a != b {
-        slots = @unwatched[a].against(b)
-        placing.each_meeting(slots, moves[a], runs[b], (i, j) => {
-          bad.add(BadNight.of(a, slots[i], b, runs[b][j]))
-        })
-      }
+    for b in others.filter(other => other != a) {
+      slots = @unwatched[a].against(b)
+      placing.each_meeting(slots, moves[a], runs[b], (i, j) => {
+        bad.add(BadNight.of(a, slots[i], b, runs[b][j]))
+      })
     }
   }
 

@@ -18,7 +18,17 @@ pub fn find(
 ) -> List<Unwatched> {
   times = asked.unmoved()
   recorded = asked.timelines(times, timetable)
-  (starts, ends) = (spans_around(times, time => time.from), spans_around(times, time => time.to))
+
+  // A move can send a run to the back of its queue, for which we allow a day.
+  largest_move = timetable.jobs.map(job => job.max_move).max() else 0s
+  reach = if roster.runs.any(each => each.lateness(timetable) is not none) {
+    largest_move + 24h
+  } else {
+    largest_move
+  }
+
+  starts = spans_around(times.map(time => time.from), reach)
+  ends = spans_around(times.map(time => time.to), reach)
   List.filled_by(timetable.jobs.size, job => {
     others = apart[job].filter(other => other != job)
     if others.is_empty() { return Unwatched {} }
@@ -42,11 +52,19 @@ pub fn find(
   })
 }
 
-// Takes in two days on each side of these times. That's one for the largest move, and one for a
-// wait that it causes.
-fn spans_around(times: [Busy], edge: fn(Busy) -> Int) -> List<Span> {
-  days = Set.of(times.map(time => Moment.from_ms(edge(time)).round_down(24h)))
-  days.map(day => Span { from: day - 48h, to: day + 72h })
+// Takes in all that's within reach of these times, in as few spans as it can.
+fn spans_around(times: [SafeInt], reach: Duration) -> List<Span> {
+  var spans = List<Span>()
+  for ms in times.sorted() {
+    time = Moment.from_ms(ms)
+    if edit spans.last() is some(span) and time - reach <= span.to {
+      span.to = time + reach
+    } else {
+      spans.push(Span { from: time - reach, to: time + reach })
+    }
+  }
+
+  spans
 }
 
 // Finds the slots that are against the other job's runs with no moves, and so would cause a move by
