@@ -22,10 +22,14 @@ pub fn Turn.room_if_moved(self, room: Busy) -> Busy {
   }
 }
 
+pub fn Turn.room_at(self, room: Busy, move: Minutes) -> Busy {
+  if move == 0 { room } else { @room_if_moved(room) }
+}
+
 // Whether the room, moved with its job, takes in the turn at each shift from `earliest` to
 // `latest`.
 pub fn Turn.fits(self, room: Busy, move: Minutes, earliest: Int, latest: Int) -> Bool {
-  from = if move == 0 { room.from } else { @room_if_moved(room).from }
+  from = @room_at(room, move).from
   from + move * 60_000 <= @time.from + earliest and @time.to + latest <= room.to + move * 60_000
 }
 
@@ -172,9 +176,7 @@ pub data Harm { turn: Size, is_delay: Bool, size: Int }
 // Checks the real starts as well as the replay's, since a wait may be all that kept a run from
 // being too soon.
 pub fn Demands.harms(self, moves: [Minutes], shifts: Shifts) -> List<Harm> {
-  claim if result.is_empty() {
-    every demand in @all { @is_met(demand, shifts) or is_no_worse(demand, shifts) }
-  }
+  claim if result.is_empty() { @is_harmless(shifts) }
 
   (unmoved, replayed) = (@unmoved(), @replayed(moves, shifts))
   recorded = @turns.map(each => each.time)
@@ -190,6 +192,10 @@ pub fn Demands.harms(self, moves: [Minutes], shifts: Shifts) -> List<Harm> {
   }
 
   harms
+}
+
+pub spec fn Demands.is_harmless(self, shifts: Shifts) -> Bool {
+  every demand in @all { @is_met(demand, shifts) or is_no_worse(demand, shifts) }
 }
 
 pub spec fn Demands.is_met(self, demand: Demand, shifts: Shifts) -> Bool {
@@ -279,11 +285,15 @@ pub spec fn is_listed(unmet: [Unmet], job: JobId, need: JobId?) -> Bool {
   any each in unmet { each.job == job and each.need == need }
 }
 
+pub spec fn Demands.lists_all(self, unmet: [Unmet], shifts: Shifts) -> Bool {
+  every demand in @all {
+    @is_met(demand, shifts) or is_listed(unmet, @subject(demand).0, @subject(demand).1)
+  }
+}
+
 // These are in the timetable's order, with a job's needs before its deadline.
 pub fn Demands.unmet(self, moves: [Minutes], shifts: Shifts) -> List<Unmet> {
-  claim every demand in @all {
-    @is_met(demand, shifts) or is_listed(result, @subject(demand).0, @subject(demand).1)
-  }
+  claim @lists_all(result, shifts)
 
   times = @replayed(moves, shifts)
   var nights = Map<(JobId, JobId?), Set<time.Date>>()
@@ -312,4 +322,33 @@ pub fn Demands.too_soon(self, times: [Busy]) -> List<(Size, Size)> {
 
 fn Demands.subject(self, demand: Demand) -> (JobId, JobId?) {
   (@turns[demand.turn].job, if demand.goal is :source(source) { @turns[source].job } else { none })
+}
+
+// What holds of each demand holds of each source and each deadline.
+pub proof fn each_is_met_or_listed(
+  asked: Demands,
+  shifts: Shifts,
+  unmet: [Unmet],
+  timetable: Timetable,
+) {
+  require asked.is_harmless(shifts), asked.lists_all(unmet, shifts)
+  claim every i, each in asked.turns {
+    every j, source in asked.turns {
+      if has_demands_of(i, asked.all, asked.turns, timetable)
+          and is_source(source.job, source.due, each.job, each.due, timetable) {
+        asked.end(j, shifts) <= asked.start(i, shifts)
+          or ((shifts.latest.get(j) else 0) <= (shifts.earliest.get(i) else 0)
+            and is_listed(unmet, each.job, source.job))
+      }
+    }
+  }
+
+  claim every i, each in asked.turns {
+    if has_demands_of(i, asked.all, asked.turns, timetable)
+        and each.due is some(due)
+        and timetable.deadline(each.job, due) is some(deadline) {
+      asked.end(i, shifts) <= deadline.ms()
+        or ((shifts.latest.get(i) else 0) <= 0 and is_listed(unmet, each.job, none))
+    }
+  }
 }

@@ -1,43 +1,55 @@
 // Drops the moves that do more harm than good. A job is placed with no thought for those that are
 // placed after it, so its move can trade one bad night for many.
-import graph
-import ./placing { Minutes }
-import ./timetable { JobId }
+part of proposal
 
-// `apart` has the jobs that each job has to avoid, and `pushed` those of them that were moved to
-// make way for its move. `total` counts the trouble that some moves would leave,
-// and is none if they aren't allowed.
-pub fn without_bad_moves(
-  found: [Minutes],
-  apart: [List<JobId>],
-  pushed: [List<JobId>],
-  total: fn([Minutes]) -> Size?,
-) -> List<Minutes> {
+fn Replay.without_bad_moves(self, found: [Minutes]) -> List<Minutes> {
+  claim are_among(result, found)
+  claim if @after(result) returns outcome { @asked.is_harmless(outcome.shifts) }
+  claim @total(result) is some(total) and {
+    (if @total(List.filled(found.size, 0)) returns some(unmoved) { total <= unmoved })
+      and every job, move in result {
+        if move > 0 and @total(without(result, [job])) returns some(other) { total <= other }
+      }
+  }
+
+  pushed = @pushed_by(found)
   var moves = copy found
   loop {
-    now = total(moves) else panic("only moves that are allowed are kept")
+    invariant are_among(moves, found)
+
+    total = @total(moves) else panic("only moves that are allowed are kept")
     movers = List.filled_by(moves.size, job => JobId(job)).filter(job => moves[job] > 0)
+    made_way = movers.filter(job => is_pushed_by_dropped(job, moves, pushed))
 
-    // A move that only made way for a dropped one goes too.
-    made_way = movers.filter(job => is_pushed_by_dropped(job, moves, found, pushed))
-
-    // Some moves only do better if they go together, so we try larger groups in turn.
-    moves = best_without(movers.map(job => [job]), moves, now, total)
-      else best_without(made_way.map(job => [job]), moves, now + 1, total)
-      else best_without(groups_by(pushed, movers), moves, now, total)
-      else best_without(groups_by(apart, movers), moves, now, total)
+    // A move that made way for a dropped one goes even if that's no better. Some only do better if
+    // they go together, so we then try larger groups in turn, and last of all no moves.
+    moves = @best_without(movers.map(job => [job]), moves, total)
+      else @best_without(made_way.map(job => [job]), moves, total + 1)
+      else @best_without(groups_by(pushed, movers), moves, total)
+      else @best_without(groups_by(@apart, movers), moves, total)
+      else @best_without([movers], moves, total)
       else return moves
   }
 }
 
-fn is_pushed_by_dropped(
-  job: JobId,
-  moves: [Minutes],
-  found: [Minutes],
-  pushed: [List<JobId>],
-) -> Bool {
+// Each move is as it was found, or has been dropped.
+spec fn are_among(moves: [Minutes], found: [Minutes]) -> Bool {
+  moves.size == found.size and every job, move in moves { move == 0 or move == found[job] }
+}
+
+// Lists the moved jobs that made way for each job's move, or that follow it as their source.
+fn Replay.pushed_by(self, moves: [Minutes]) -> List<List<JobId>> {
+  lanes = @lanes(@hoped)
+  lanes.map(lane => lane.apart_from.filter(other => {
+    if moves[lane.job] == 0 or moves[other] == 0 { return false }
+    @timetable.jobs[other].needs.has(lane.job)
+      or placing.lanes_collide(lane, moves[lane.job], lanes[other], 0)
+  }))
+}
+
+fn is_pushed_by_dropped(job: JobId, moves: [Minutes], pushed: [List<JobId>]) -> Bool {
   for other, jobs in pushed {
-    if moves[other] < found[other] and jobs.has(job) { return true }
+    if moves[other] == 0 and jobs.has(job) { return true }
   }
 
   false
@@ -49,20 +61,87 @@ fn groups_by(next: [List<JobId>], jobs: [JobId]) -> List<List<JobId>> {
 }
 
 // Drops the group whose dropping leaves the lowest total, if that's below `limit`.
-fn best_without(
+fn Replay.best_without(
+  self,
   groups: [List<JobId>],
   moves: [Minutes],
   limit: Int,
-  total: fn([Minutes]) -> Size?,
 ) -> List<Minutes>? {
+  claim match result {
+    some(fewer) => are_among(fewer, moves)
+    none => every group in groups {
+      if @total(without(moves, group)) returns some(total) { limit <= total }
+    }
+  }
+
   var best: List<Minutes>? = none, lowest = limit
-  for group in groups {
-    var fewer = copy moves
-    for job in group { fewer[job] = 0 }
-    if lowest > 0 and total(fewer) is some(count) and count < lowest {
-      (best, lowest) = (fewer, count)
+  for done, group in groups {
+    invariant if best is some(fewer) { are_among(fewer, moves) } else { lowest == limit }
+    invariant every tried in groups[..done] {
+      if @total(without(moves, tried)) returns some(total) { lowest <= total }
+    }
+
+    fewer = without(moves, group)
+    if lowest > 0 and @total(fewer) is some(total) and total < lowest {
+      (best, lowest) = (fewer, total)
     }
   }
 
   best
+}
+
+fn without(moves: [Minutes], jobs: [JobId]) -> List<Minutes> {
+  List.filled_by(moves.size, job => if jobs.has(job) { 0 } else { moves[job] })
+}
+
+// For each pair of jobs, counts the nights on which they'd collide, one would wait for the other,
+// or one would start too soon. Returns none if the moves aren't allowed.
+fn Replay.total(self, moves: [Minutes]) -> Size? {
+  claim if result is not none and @after(moves) returns outcome {
+    @asked.is_harmless(outcome.shifts)
+  }
+
+  outcome = @after(moves)
+  if not @asked.harms(moves, outcome.shifts).is_empty() { return none }
+
+  turns = @asked.turns
+  times = @asked.real(outcome.shifts)
+  var bad = Set<BadNight>()
+  for at, rivals in outcome.waits {
+    for rival in rivals {
+      bad.add(BadNight.of(turns[at].job, times[at], turns[rival].job, times[rival]))
+    }
+  }
+
+  for (at, source) in @asked.too_soon(times) {
+    bad.add(BadNight.of(turns[at].job, times[at], turns[source].job, times[source]))
+  }
+
+  order = List
+    .filled_by(turns.size, at => Size(at))
+    .filter(at => turns[at].due is not none)
+    .sorted_by(at => times[at].from)
+  all: Timeline = order.map(at => times[at])
+  placing.each_meeting(all, 0, all, (i, j) => {
+    (a, b) = (turns[order[i]].job, turns[order[j]].job)
+    if i < j and @apart[a].has(b) { bad.add(BadNight.of(a, all[i], b, all[j])) }
+  })
+
+  runs = @asked.timelines(times, @timetable)
+  for a, others in @apart {
+    for b in others.filter(other => other != a) {
+      slots = @unwatched[a].against(b)
+      placing.each_meeting(slots, moves[a], runs[b], (i, j) => {
+        bad.add(BadNight.of(a, slots[i], b, runs[b][j]))
+      })
+    }
+  }
+
+  bad.size
+}
+
+data BadNight { jobs: (JobId, JobId), night: Date }
+
+fn BadNight.of(a: JobId, a_time: Busy, b: JobId, b_time: Busy) -> BadNight {
+  BadNight { jobs: (min(a, b), max(a, b)), night: max(a_time.night, b_time.night) }
 }

@@ -3,8 +3,7 @@ import graph
 import time { Date }
 import zone
 import ./delays
-import ./demands { Demands, Harm, Shifts, Turn, Unmet, is_listed, is_source }
-import ./dropping
+import ./demands { Demands, Harm, Shifts, Turn, Unmet, has_demands_of, is_listed, is_source }
 import ./durations
 import ./history { Run }
 import ./placing { Busy, ByMove, Lane, Minutes, Placement, Timeline, Unwatched, lanes_meet, meet }
@@ -13,6 +12,8 @@ import ./roster { JobRun, Roster }
 import ./timetable { JobId, Timetable }
 import ./unwatched
 import ./wording
+
+part dropping
 
 pub data Proposal {
   moves: List<Minutes>,            // How much later to start each of the timetable's jobs.
@@ -97,11 +98,27 @@ pub fn Proposal.of(roster: Roster, timetable: Timetable, margin: Duration) -> Pr
     }
   }
 
+  // It leaves no more bad nights than no moves would, or than dropping any one of its own.
+  claim if Replay.of(roster, timetable, margin) returns replay
+      and replay.total(result.moves) returns total {
+    total is some(nights)
+      and (if replay.total(List.filled(timetable.jobs.size, 0)) returns some(unmoved) {
+        nights <= unmoved
+      })
+      and every job, move in result.moves {
+        if move > 0 and replay.total(without(result.moves, [job])) returns some(other) {
+          nights <= other
+        }
+      }
+  }
+
   replay = Replay.of(roster, timetable, margin)
   moves = replay.without_bad_moves(replay.search())
   shifts = replay.after(moves).shifts
-  lanes = replay.lanes(with_room_for(moves, shifts, replay.hoped, replay.asked.turns))
-  Proposal { unsolved: collisions(lanes, moves), unmet: replay.asked.unmet(moves, shifts), moves }
+  rooms = with_room_for(moves, shifts, replay.hoped, replay.asked.turns)
+  unmet = replay.asked.unmet(moves, shifts)
+  proof demands.each_is_met_or_listed(replay.asked, shifts, unmet, timetable)
+  Proposal { unsolved: replay.unsolved(moves, rooms), unmet, moves }
 }
 
 // What's known of the recorded nights, whatever the moves.
@@ -118,6 +135,33 @@ data Replay {
 }
 
 fn Replay.of(roster: Roster, timetable: Timetable, margin: Duration) -> Replay {
+  require every each in roster.runs { each.job < timetable.jobs.size }
+  claim identical(result.roster, roster) and identical(result.timetable, timetable)
+  claim result.queues.run_count() == roster.runs.size
+  claim result.awaited.size == roster.runs.size and result.hoped.size == roster.runs.size
+  claim result.asked.turns.size >= roster.runs.size and result.apart.size == timetable.jobs.size
+  claim every at, each in roster.runs {
+    result.asked.turns[at].job == each.job
+      and result.asked.turns[at].due == each.due
+      and takes_in(result.asked.turns[at].time, each.run, each.run.started, margin)
+      and has_demands_of(at, result.asked.all, result.asked.turns, timetable)
+      and (result.hoped[at] is none) == (each.due is none)
+  }
+
+  claim every at, each in roster.runs {
+    if is_punctual(each, timetable) {
+      result.hoped[at] is some(time) and takes_in(time, each.run, each.run.started, margin)
+    }
+  }
+
+  claim every i, a in roster.runs {
+    every j, b in roster.runs {
+      if timetable.keeps_apart(a.job, b.job) or result.awaited[i].has(j) {
+        result.apart[a.job].has(b.job) and result.apart[b.job].has(a.job)
+      }
+    }
+  }
+
   awaited = delays.awaited(roster.runs, timetable)
   apart = jobs_to_avoid(roster.runs, awaited, timetable)
   hoped = replay_runs(roster.runs, awaited, timetable.zone, margin)
@@ -141,6 +185,9 @@ fn Replay.of(roster: Roster, timetable: Timetable, margin: Duration) -> Replay {
 data Outcome { shifts: Shifts, waits: List<List<Size>> }
 
 fn Replay.after(self, moves: [Minutes]) -> Outcome {
+  claim result.shifts.earliest.size >= @queues.run_count()
+  claim result.shifts.latest.size >= @queues.run_count()
+
   earliest = @queues.starts_after(moves, is_eager: true)
   latest = @queues.starts_after(moves, is_eager: false)
   of_missed = @missed.map(miss => moves[miss.job] * 60_000)
@@ -152,6 +199,9 @@ fn Replay.after(self, moves: [Minutes]) -> Outcome {
 // given. If a wait then passes harm on, we start afresh with less for the move behind that. Rooms
 // only grow and limits only shrink, so this comes to an end.
 fn Replay.search(self) -> List<Minutes> {
+  claim result.size == @timetable.jobs.size
+  claim every job, move in result { move * 1m <= @timetable.jobs[job].max_move }
+
   var times = copy @hoped, limits = List<Minutes>.filled(@timetable.jobs.size, 24 * 60)
   loop {
     lanes = @lanes(times)
@@ -221,65 +271,6 @@ fn Replay.mover_of(self, harm: Harm, moves: [Minutes], outcome: Outcome) -> JobI
   }
 
   job
-}
-
-fn Replay.without_bad_moves(self, found: [Minutes]) -> List<Minutes> {
-  lanes = @lanes(@hoped)
-  pushed = lanes.map(lane => lane.apart_from.filter(other => {
-    if found[lane.job] == 0 or found[other] == 0 { return false }
-    @timetable.jobs[other].needs.has(lane.job)
-      or placing.lanes_collide(lane, found[lane.job], lanes[other], 0)
-  }))
-
-  dropping.without_bad_moves(found, @apart, pushed, moves => {
-    outcome = @after(moves)
-    if @asked.harms(moves, outcome.shifts).is_empty() { @total(moves, outcome) } else { none }
-  })
-}
-
-// For each pair of jobs, counts the nights on which they'd collide, one would wait for the other,
-// or one would start too soon.
-fn Replay.total(self, moves: [Minutes], outcome: Outcome) -> Size {
-  turns = @asked.turns
-  times = @asked.real(outcome.shifts)
-  var bad = Set<BadNight>()
-  for at, rivals in outcome.waits {
-    for rival in rivals {
-      bad.add(BadNight.of(turns[at].job, times[at], turns[rival].job, times[rival]))
-    }
-  }
-
-  for (at, source) in @asked.too_soon(times) {
-    bad.add(BadNight.of(turns[at].job, times[at], turns[source].job, times[source]))
-  }
-
-  order = List
-    .filled_by(turns.size, at => Size(at))
-    .filter(at => turns[at].due is not none)
-    .sorted_by(at => times[at].from)
-  all: Timeline = order.map(at => times[at])
-  placing.each_meeting(all, 0, all, (i, j) => {
-    (a, b) = (turns[order[i]].job, turns[order[j]].job)
-    if i < j and @apart[a].has(b) { bad.add(BadNight.of(a, all[i], b, all[j])) }
-  })
-
-  runs = @asked.timelines(times, @timetable)
-  for a, others in @apart {
-    for b in others.filter(other => other != a) {
-      slots = @unwatched[a].against(b)
-      placing.each_meeting(slots, moves[a], runs[b], (i, j) => {
-        bad.add(BadNight.of(a, slots[i], b, runs[b][j]))
-      })
-    }
-  }
-
-  bad.size
-}
-
-data BadNight { jobs: (JobId, JobId), night: Date }
-
-fn BadNight.of(a: JobId, a_time: Busy, b: JobId, b_time: Busy) -> BadNight {
-  BadNight { jobs: (min(a, b), max(a, b)), night: max(a_time.night, b_time.night) }
 }
 
 spec fn Proposal.calls_clear(self, a: JobRun, b: JobRun, timetable: Timetable) -> Bool {
@@ -395,6 +386,31 @@ fn stuck_jobs(lanes: [Lane], placed: [Placement]) -> List<JobId> {
   }
 
   stuck
+}
+
+fn Replay.unsolved(self, moves: [Minutes], rooms: [Busy?]) -> List<(JobId, JobId)> {
+  require moves.size == @timetable.jobs.size, rooms.size == @roster.runs.size
+  require every each in @roster.runs { each.job < moves.size }
+  claim every i, a in @roster.runs {
+    every j, b in @roster.runs {
+      if i != j
+          and @apart[a.job].has(b.job)
+          and @apart[b.job].has(a.job)
+          and not result.has((a.job, b.job))
+          and not result.has((b.job, a.job))
+          and rooms[i] is some(a_room)
+          and rooms[j] is some(b_room) {
+        not meet(
+          @asked.turns[i].room_at(a_room, moves[a.job]),
+          moves[a.job],
+          @asked.turns[j].room_at(b_room, moves[b.job]),
+          moves[b.job],
+        )
+      }
+    }
+  }
+
+  collisions(@lanes(rooms), moves)
 }
 
 fn collisions(lanes: [Lane], moves: [Minutes]) -> List<(JobId, JobId)> {
@@ -537,9 +553,13 @@ spec fn are_within(times: [Busy?], wider: [Busy?]) -> Bool {
 // Gathers the times at which each job would have been running.
 fn Replay.lanes(self, times: [Busy?]) -> List<Lane> {
   claim are_by_job(result, @timetable)
+  claim every job, lane in result {
+    lane.apart_from == @apart[job]
+      and is_timeline_of(job, lane.runs.unmoved, @roster.runs, times)
+      and is_timeline_of(job, lane.runs.moved, @roster.runs, @if_moved(times))
+  }
 
-  if_moved =
-    List.filled_by(times.size, at => times[at].map(room => @asked.turns[at].room_if_moved(room)))
+  if_moved = @if_moved(times)
   List.filled_by(@timetable.jobs.size, job => Lane {
     job,
     runs: ByMove {
@@ -552,28 +572,46 @@ fn Replay.lanes(self, times: [Busy?]) -> List<Lane> {
   })
 }
 
+fn Replay.if_moved(self, times: [Busy?]) -> List<Busy?> {
+  claim result.size == times.size and every at, time in times {
+    if time is some(room) { result[at] == @asked.turns[at].room_if_moved(room) }
+  }
+
+  List.filled_by(times.size, at => times[at].map(room => @asked.turns[at].room_if_moved(room)))
+}
+
 fn jobs_to_avoid(runs: [JobRun], awaited: [List<Size>], timetable: Timetable) -> List<List<JobId>> {
   require awaited.size == runs.size
+  require every each in runs { each.job < timetable.jobs.size }
   claim result.size == timetable.jobs.size
   claim every i, a in runs {
     every j, b in runs {
-      if a.job < result.size
-          and b.job < result.size
-          and (timetable.keeps_apart(a.job, b.job) or awaited[i].has(j)) {
+      if timetable.keeps_apart(a.job, b.job) or awaited[i].has(j) {
         result[a.job].has(b.job) and result[b.job].has(a.job)
       }
     }
   }
 
-  jobs = List.filled_by(timetable.jobs.size, job => Size(job))
   waits = pairs_that_waited(runs, awaited)
-  jobs.map(
-    job => jobs.filter(
-      other => timetable.keeps_apart(job, other)
-        or waits.has((job, other))
-        or waits.has((other, job))
-    )
-  )
+  List.filled_by(timetable.jobs.size, job => avoided_by(job, waits, timetable))
+}
+
+fn avoided_by(job: JobId, waits: Set<(JobId, JobId)>, timetable: Timetable) -> List<JobId> {
+  require job < timetable.jobs.size
+  claim every other in 0..timetable.jobs.size {
+    if timetable.keeps_apart(job, other) or waits.has((job, other)) or waits.has((other, job)) {
+      result.has(other)
+    }
+  }
+
+  var jobs = List<JobId>()
+  for other in 0..timetable.jobs.size {
+    if timetable.keeps_apart(job, other) or waits.has((job, other)) or waits.has((other, job)) {
+      jobs.push(other)
+    }
+  }
+
+  jobs
 }
 
 // The scheduler doesn't run these jobs together, whether or not the timetable says so.

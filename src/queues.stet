@@ -10,6 +10,8 @@ pub type Queues {
   members: List<Size>,  // The runs that have rivals.
 }
 
+pub spec fn Queues.run_count(self) -> Int { @places.size }
+
 // A run as it was recorded.
 data Place {
   job: JobId?,  // No move applies to an extra run, so that has none.
@@ -24,6 +26,8 @@ data Place {
 
 // `awaited` is from `delays.awaited`.
 pub fn Queues.of(runs: [JobRun], turns: [Turn], awaited: [List<Size>]) -> Queues {
+  claim result.run_count() == runs.size
+
   var places = List<Place>()
   for at, each in runs {
     (due, cause) = (each.listed_at().ms(), awaited[at].first())
@@ -52,6 +56,8 @@ pub data Starts {
 // Rivals start in the order that they come due, so a move can put a run behind one that it led.
 // An unexplained late start comes as soon as it may if `is_eager`, and otherwise as late.
 pub fn Queues.starts_after(self, moves: [Minutes], is_eager: Bool) -> Starts {
+  claim result.shifts.size == @run_count()
+
   var shifts = @places.map(place => place.shift_if_free(moves, is_eager))
   var waits = List<List<Size>>.filled(@places.size, [])
   var has_started = List.filled(@places.size, false)

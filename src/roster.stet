@@ -394,6 +394,14 @@ pub fn Roster.since(take self, first: Date?, local: zone.Zone) -> Roster {
   // The rest are as they were, each with the same slot or none.
   claim identical(result.runs, (old self).runs.filter(each => reaches(each.run, first, local)))
   claim identical(result.misses, (old self).misses)
+  claim if (old self).uses_no_slot_twice() { result.uses_no_slot_twice() }
+  claim every timetable: Timetable {
+    if are_in_order((old self).runs, timetable) { are_in_order(result.runs, timetable) }
+  } by {
+    if are_in_order((old self).runs, timetable) {
+      each_pair_is_in_order((old self).runs, timetable)
+    }
+  }
 
   var roster = self
   roster.runs.retain(each => reaches(each.run, first, local))
