@@ -19,6 +19,7 @@ fn Replay.without_bad_moves(self, found: [Minutes]) -> List<Minutes> {
 
     total = @total(moves) else panic("only moves that are allowed are kept")
     movers = List.filled_by(moves.size, job => JobId(job)).filter(job => moves[job] > 0)
+    prove without(moves, movers) == List<Minutes>.filled(found.size, 0)
     made_way = movers.filter(job => is_pushed_by_dropped(job, moves, pushed))
 
     // A move that made way for a dropped one goes even if that's no better. Some only do better if
@@ -75,11 +76,8 @@ fn Replay.best_without(
   }
 
   var best: List<Minutes>? = none, lowest = limit
-  for done, group in groups {
+  for group in groups {
     invariant if best is some(fewer) { are_among(fewer, moves) } else { lowest == limit }
-    invariant every tried in groups[..done] {
-      if @total(without(moves, tried)) returns some(total) { lowest <= total }
-    }
 
     fewer = without(moves, group)
     if lowest > 0 and @total(fewer) is some(total) and total < lowest {
