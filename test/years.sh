@@ -54,6 +54,15 @@ grep -Eq '^  job0 +1 +1m +1m +2m$' kept || fail "$(tail -n 40 kept)"
 test "$(grep -A 1 '^Later' kept)" = 'Later start times, from the runs of 0 nights
   none' || fail "$(tail -n 50 kept)"
 
+"$PROGRAM" report --journal journal --timetable timetable.json --since 2023-12-30 > kept
+test "$(grep '^Night of' kept)" = 'Night of 2023-12-30' || fail "an earlier night was kept"
+
+# With an hour at most, the later jobs can't all get clear, so each move is weighed against none.
+sed 's/"schedule"/"max_move": "1h", &/g' timetable.json > tight.json
+"$PROGRAM" propose --journal journal --timetable tight.json > tight
+grep -Eq '^  job1 +6m later' tight || fail "$(cat tight)"
+grep -q 'no times were found' tight || fail "$(cat tight)"
+
 # Now each job needs the one before it, and the last has to be done by the time that's given.
 chain() {
   sed -E 's/"apart_from": \[[^]]*("job[0-9]+")\]/&, "needs": [\1]/g' timetable.json |
