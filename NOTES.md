@@ -8,7 +8,7 @@
 2. A run lasts until its last known descendant ends, even if its launcher is long gone or the observer has been restarted.
 3. An overlap is called certain only when both jobs were seen alive together.
 4. A start is never called missed unless we were watching for all the time in which it could have come.
-5. A proposal never starts a job earlier, and the times that it says work would have avoided the recorded collisions on the nights that aren't set aside, unless it warns that the clocks change, or the machine's clock was set.
+5. A proposal never starts a job earlier, and the times that it says work would have avoided the recorded collisions and lost no deadline on the nights that aren't set aside. That's by README.md's rules for queues, late starts and unwatched slots, and holds unless it warns that the clocks change, or the machine's clock was set.
 6. Watching never stops or signals the scheduler or a job, even when the observer fails or is stopped, and wherever its output is sent.
 7. No stranger's process is ever counted in a run.
 8. A proposal never causes or worsens a start that's too soon or a missed deadline, and it lists each that would remain. That's on the recorded nights that aren't set aside, and with rule 5's exceptions for the clocks.
@@ -43,8 +43,8 @@
 - A proposal moves all of a job's slots by the same whole number of minutes, and lists each time in its schedule. Jobs are placed in the night's order but after those that they need, each with the smallest move that works, so it may miss a better arrangement. A job whose `max_move` is under a minute is in place from the start, for all but the jobs that it needs.
 - A job that can't get clear takes the smallest allowed move that leaves it colliding or too soon on the fewest of its slots' nights. That counts the jobs that were placed before it, and not its own runs. We also try moving the others around it, and then around it and all that it needs, and keep the result if fewer jobs are left stuck.
 - A proposal replays each run at its longest possible length, or as far as it was seen if its end wasn't. A run that was held up is kept apart from the jobs that it waited for, and replayed from its slot. But it keeps its late start if it waited only for an extra run, or for ones that began after it would have been over. If it would still wait after the moves, as it does for its own job, it takes up both the wait and the run. A start that was missed because of another run is given the job's median length.
-- A run waited for every run ahead of it in its chain of delays that ended after its slot. After the moves, whichever of such a pair is due first goes first, and the other waits. A tie keeps the recorded order. A run that the scheduler passed over counts as due no sooner than the old slot of the one that passed it.
-- A run that keeps a late start stays as recorded if its job isn't moved, unless a run that it waited for is. If its job is moved, it may start at any time from its new slot until as late after that as it was, and all of that counts in collisions, needs and deadlines.
+- Runs in a queue that come due together after the moves keep their recorded order. A run that the scheduler passed over counts as due no sooner than the old slot of the one that passed it.
+- A run that keeps its late start counts as unexplained, but still follows a replayed run that it waited for. All of its possible starts count in needs and deadlines, as well as in collisions.
 - A slot is unwatched if the report has no row for it, so that includes those that `--since` or `--except` leaves out. It takes up its job's median length and the margin, against the replayed runs of the jobs that it has to avoid, but not against their unwatched slots. One that's against such a job's run with no moves doesn't count against that job, unless the two collided on that night anyway.
 - "With no moves" means the nights as they were recorded, waits included. So a move isn't allowed if it keeps another job waiting until that's too late, or could free it to start before its source is over. Such a move is cut by the size of the harm, which may be more than was needed.
 - Rule 12's count goes by when the runs would really be going, after any waits. It takes in a job and its own next run, and the unwatched slots that count. Runs of two nights count on the later one.

@@ -72,7 +72,8 @@ private, and a job that runs many long ones, as `xargs` does, can add far more t
     nightjobs propose --journal nights --timetable timetable.json --margin 5m
 
 Both work while the observer runs. After you change the timetable, leave out the older nights with
-`--since 2027-01-05`. Here's part of a [report](test/expected/report.txt), and its proposal:
+`--since 2027-01-05`. The runs that it keeps have the same slots as without it. Here's part of a
+[report](test/expected/report.txt), and its proposal:
 
     Night of 2027-01-04
       job      due    started   ran for
@@ -100,6 +101,20 @@ A proposal replays a move as elapsed time, so it may not hold on a night when th
 or back. If it recorded a moved job on such a night, and the clocks changed between the job's old
 and new times or skipped the old one, it says so under "Before you change the timetable". On such a
 night the job may also start too soon, or miss its deadline. Such a move isn't refused.
+
+### What a proposal allows for
+
+- **Queues.** It takes it that waiting runs start in the order that they come due, and that a run
+  waited for every run ahead of it in its chain of delays that ended after its slot. So a move can
+  cost a job its place.
+- **Late starts that no replayed run explains,** as behind a launcher, an extra run or a run that's
+  no job's. If the job is moved, that run may start anywhere from its new slot until as late after
+  that as it was. If not, it stays as recorded.
+- **Unwatched slots.** Two jobs aren't called clear if a move would bring an unwatched slot of one,
+  at its median length, against a recorded run of the other. Such slots alone cause no move.
+- **Doing nothing.** For each pair of jobs, it counts the nights on which they'd collide, one would
+  wait for the other, or one would start too soon. The total is never more than with no moves, and
+  a move is dropped if that's allowed and lowers it.
 
 ### Needs and deadlines
 
@@ -134,7 +149,7 @@ The proposal lists a run as too soon even if the scheduler would make it wait fo
 it seeks times that work without waiting. The report goes by the real start.
 
 In any timetable, a job that can't get clear takes the smallest allowed move that leaves it
-colliding or too soon on the fewest nights.
+colliding or too soon on the fewest nights, unless that move is then dropped.
 
 ### Setting a bad night aside
 
@@ -165,7 +180,10 @@ passes on the code of a scheduler that has ended.
 - **Very short jobs.** One that begins and ends between two looks may be reported as missed.
 - **`&` under `attach`.** A job that's started in the background is usually missed, as said above.
 - **`flock`.** A job that waits inside its run is alive, so that's an overlap and not a late start.
-- **Several jobs in one script.** They're one run, of the first.
+- **Several jobs in one script.** They're one run, of the first whose command is seen.
+- **A line with two jobs.** It's one run, of the job with the longer phrase, wherever that comes in
+  the line. So `update && extract --full` is extract's if that's its phrase, and update is called
+  missed. If the phrases are as long, it's the first whose own process is seen.
 - **A scheduler that adopts orphans,** as a container's first process does. A daemon that wasn't seen
   with its launcher looks like a new child, so it's an extra run that overlaps its own launcher.
 - **A pool of workers.** A long-lived worker is one endless run. And a job that once waited for
@@ -174,6 +192,29 @@ passes on the code of a scheduler that has ended.
   does.
 - **Don't rotate the journal.** A run's commands are written once, so a run is no job's if that line
   is damaged or in an older file.
+- **Queues that were never seen aren't foreseen.** Two runs only hold each other up in a proposal if
+  one was seen to wait for the other on that night. A new wait could cost a deadline unlisted.
+- **A job with no known length,** as none of its runs was seen to its end. Its unwatched slots aren't
+  allowed for, and its missed starts get only a second of room. There's no warning, so a move may be
+  called clear of it wrongly.
+- **A need of a job with no recorded run** doesn't count. Its source may be moved past it, with only
+  a warning of the new order.
+- **A start-up script that leaves a service running and then execs `launch`.** The observer is handed
+  that service's orphans, and counts them as runs though they're strangers.
+- **An observer that the scheduler starts** through a shell takes that shell for a run. It then
+  outlives the scheduler, and locks the next observer out until you stop it.
+- **A hang that's set aside** still counts against the next night, if it made a run late there.
+- **A wait beyond `max_late`** makes an extra run, and its slot has "no run" at its deadline. If it
+  starts after noon, setting the bad night aside leaves it in.
+- **A file's name can mark a job.** `cat /var/log/update` is taken for update.
+- **A job that's skipped for one due in the same minute,** as by `flock -n`, is missed with no cause,
+  and gets no move.
+- **A queued run that starts near its job's next slot** takes that slot. Its own is then missed, and
+  the next run is extra.
+- **A run just after the watch begins** may be called late for a slot that wasn't watched, and count
+  in the durations.
+- **`propose` has no time limit.** It searches again whenever a wait needs more room, so queues that
+  it can't clear are slow. Three years of one with 40 jobs take about 6 s.
 
 ## What's proved
 
@@ -213,8 +254,10 @@ end before the results are put into words. Two options narrow what they cover:
    must be apart don't overlap, unless their jobs are under "Collisions that would remain". That list
    is worked out from the final moves on every call. Each run that has a slot is replayed whole,
    with the margin, and one that started on time is replayed from its recorded start plus its move.
-   It's only tested that the search finds small moves that work. Nothing proves that the new times
-   are better than the old, and a listed collision may be one that a move has caused.
+   The count of bad nights is no higher than with no moves, or with any one move dropped, where
+   those are allowed. That's checked on every call. It's only tested that the count itself is right,
+   that no moves are always allowed, and that the search finds small moves that work. A listed
+   collision may be one that a move has caused, in exchange for at least as many others.
 6. **No harm.** The compiler checks that the program has no call that sends a signal (package.stet),
    and never owns a child, which would be killed when it's dropped. It's proved that a launched
    scheduler gets its own session and no signal at the observer's death, and that each of its output
@@ -238,13 +281,12 @@ end before the results are put into words. Two options narrow what they cover:
    that the report's other sections leave the night out.
 
 **What's proved of a proposal holds in its replay of the recorded nights.** It isn't proved that a
-scheduler would do the same. In the replay, a run only waits for the run that it was seen to wait
-for. If your scheduler queues jobs, a move can put one behind a different run, and so past its
-deadline, with no warning (see [REVIEWS.md](REVIEWS.md)). It's only tested which runs were held up,
-how long they'd still wait, and that missed starts are given room and count in needs and deadlines.
-Extra runs aren't replayed, and nor is a change to the clock or to summer time.
+scheduler would do the same. It's only tested which runs were held up, when a queued or an
+unexplained late run would start after the moves, that unwatched slots are allowed for, and that
+missed starts are given room and count in needs and deadlines. Extra runs aren't replayed, and nor
+is a change to the clock or to summer time.
 
-Everything else is only tested: reading /proc, writing and reading the journal's text, `--since`, the
-blame for delays, the ranges of durations and the wording. Nothing proves that the program can't
-panic. The scripts in test/ use real processes, signals and orphans, and three years of a journal,
-which takes about a second to read. They use shell scripts in place of cron.
+Everything else is only tested: reading /proc, writing and reading the journal's text, what `--since`
+leaves out, the blame for delays, the ranges of durations and the wording. Nothing proves that the
+program can't panic. The scripts in test/ use real processes, signals and orphans, and three years of
+a journal, which takes about a second to read. They use shell scripts in place of cron.
