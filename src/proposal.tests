@@ -691,7 +691,56 @@ test "in a chain, each job gets the allowed move that trying them all would choo
     moves[job] = choices.min()?.1 else panic("an allowed move leaves the next job one")
   }
 
-  expect propose_links(links, both_nights(links, [0, 0, 0, 0]), 0s).moves == moves
+  expect propose_links(links, both_nights(links, [0, 0, 0, 0]), 0s).moves
+    == after_dropping(links, moves)
+}
+
+// A slow model of which moves are dropped in a chain, where all of the jobs are linked.
+fn after_dropping(links: [Link], found: [Minutes]) -> List<Minutes> {
+  pushed = all_jobs.map(job => all_jobs.filter(other => made_way_for(links, found, other, job)))
+  with_pushed = all_jobs.map(job => graph.reachable([job], each => pushed[each]).keys())
+  var moves = copy found
+  loop {
+    alone: List<List<JobId>> = all_jobs.filter(job => moves[job] > 0).map(job => [job])
+    idle =
+      alone.filter(jobs => all_jobs.any(other => moves[other] == 0 and pushed[other].has(jobs[0])))
+    total = punctual_total(links, moves)
+    moves = best_drop(links, moves, alone, total - 1)
+      else best_drop(links, moves, idle, total)
+      else best_drop(
+        links,
+        moves,
+        all_jobs.filter(job => moves[job] > 0).map(job => with_pushed[job]),
+        total - 1,
+      )
+      else best_drop(links, moves, [all_jobs], total - 1)
+      else return moves
+  }
+}
+
+fn made_way_for(links: [Link], moves: [Minutes], job: JobId, other: JobId) -> Bool {
+  if job == other or moves[job] == 0 or moves[other] == 0 { return false }
+  if other < job and links[job].needs[other] { return true }
+
+  are_kept_apart(links, min(job, other), max(job, other))
+    and both_nights(links, dropped(moves, [job])).any(runs => overlap(runs[job], runs[other]))
+}
+
+fn dropped(moves: [Minutes], jobs: [JobId]) -> List<Minutes> {
+  var fewer = copy moves
+  for job in jobs { fewer[job] = 0 }
+  fewer
+}
+
+// Of the groups that may be dropped, drops the one that leaves the lowest total, up to `most`.
+fn best_drop(links: [Link], moves: [Minutes], groups: [List<JobId>], most: Int) -> List<Minutes>? {
+  choices = groups
+    .map(jobs => dropped(moves, jobs))
+    .filter(
+      fewer => punctual_total(links, fewer) <= most
+        and not all_jobs.any(job => is_harmed(links, job, fewer))
+    )
+  choices.min_by(fewer => punctual_total(links, fewer))
 }
 
 // For each pair of jobs, counts the nights on which they clash or one starts too soon.
@@ -714,18 +763,11 @@ fn punctual_total(links: [Link], moves: [Minutes]) -> Int {
   })
 }
 
-// Whether it's allowed to drop these jobs' moves, and that lowers the total.
-fn is_better_without(links: [Link], moves: [Minutes], jobs: [JobId]) -> Bool {
-  var fewer = copy moves
-  for job in jobs { fewer[job] = 0 }
-  punctual_total(links, fewer) < punctual_total(links, moves)
-    and not all_jobs.any(job => is_harmed(links, job, fewer))
-}
-
 test "a proposal is never worse than no moves, or than dropping one of its own" (links: [Link; 4]) {
   moves = propose_links(links, both_nights(links, [0, 0, 0, 0]), 0s).moves
-  expect punctual_total(links, moves) <= punctual_total(links, [0, 0, 0, 0])
-  for job in all_jobs { expect not is_better_without(links, moves, [job]) }
+  total = punctual_total(links, moves)
+  expect total <= punctual_total(links, [0, 0, 0, 0])
+  expect best_drop(links, moves, all_jobs.map(job => [job]), total - 1) is none
 }
 
 fn Queued.total(self, links: [Link], moves: [Minutes]) -> Int {
