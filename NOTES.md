@@ -11,7 +11,7 @@
 5. A proposal never starts a job earlier, and the times that it says work would have avoided the recorded collisions and lost no deadline on the nights that aren't set aside. That's by README.md's rules for queues, late starts and unwatched slots, and holds unless it warns that the clocks change, or the machine's clock was set.
 6. Watching never stops or signals the scheduler or a job, even when the observer fails or is stopped, and wherever its output is sent.
 7. No stranger's process is ever counted in a run.
-8. A proposal never causes or worsens a start that's too soon or a missed deadline, and it lists each that would remain. That's on the recorded nights that aren't set aside, and with rule 5's exceptions for the clocks.
+8. A proposal never causes or worsens a start that's too soon or a missed deadline, and it lists each that would remain. That's on the recorded nights that aren't set aside, and on rule 5's terms.
 9. The report accuses a job of starting too soon, or of not being done in time, only on what was seen.
 10. No run of a night that's set aside counts in a duration, or is replayed.
 11. `--since` never changes a run's slot.
