@@ -53,6 +53,164 @@ test "the report of two nights" with scenarios {
 
 const two_nights_report: Str = embed "../test/expected/report.txt"
 
+test "a handover between two looks is a possible overlap, and the longer phrase names the job"
+    with scenarios {
+  source = `
+    {"jobs": [
+      {"name": "update", "schedule": "0 1 * * *", "commands": ["update"]},
+      {"name": "census", "schedule": "0 2 * * *", "commands": ["census/update"], "apart_from": ["update"]}
+    ]}
+    `
+  runs = [
+    Actual { command: "/bin/sh -c /opt/bin/update >/dev/null", from: 1h, to: 2h + 500ms },
+    Actual { command: "/bin/sh -c /opt/bin/census/update >/dev/null", from: 2h + 100ms, to: 150m },
+  ]
+  looks = [-12h, 1h, 2h, 2h + 500ms, 150m - 500ms, 150m, 12h]
+  expected = """
+    Watched
+      2027-01-04 12:00:00 to 2027-01-05 12:00:00
+
+    Night of 2027-01-04
+      job     due    started   ran for
+      update  01:00  01:00:00  1h00m
+      census  02:00  02:00:00  29m59s
+
+    Overlaps
+      2027-01-05 02:00:00  update and census  possible, for at most 1s
+
+    Delays, by the run that they seem to have spread from
+      none
+
+    Durations
+      job     whole runs  shortest  median  longest
+      update  1           1h00m     1h00m   1h00m01s
+      census  1           29m59s    29m59s  30m
+
+    """
+  with_files(source, office.observe_at(looks, runs), () => {
+    expect run_command("report {reading}") == CommandResult { stdout: expected }
+  })
+}
+
+test "an orphan lengthens the run that left it, and overlaps the next job" with scenarios {
+  source = `
+    {"jobs": [
+      {"name": "update", "schedule": "0 1 * * *", "commands": ["update"]},
+      {"name": "extract", "schedule": "0 2 * * *", "commands": ["extract"], "apart_from": ["update"]}
+    ]}
+    `
+  orphan = Actual { ..ran("update", 64m, 66m), is_orphan: true }
+  runs = [ran("update", 1h, 5m), orphan, ran("extract", 2h, 30m)]
+  expected = """
+    Watched
+      2027-01-04 12:00:00 to 2027-01-05 12:00:00
+
+    Night of 2027-01-04
+      job      due    started   ran for
+      update   01:00  01:00:00  1h09m59s
+      extract  02:00  02:00:00  29m59s
+
+    Overlaps
+      2027-01-05 02:00:00  update and extract  certain, for at least 9m59s
+
+    Delays, by the run that they seem to have spread from
+      none
+
+    Durations
+      job      whole runs  shortest  median    longest
+      update   1           1h09m59s  1h09m59s  1h10m
+      extract  1           29m59s    29m59s    30m
+
+    """
+  with_watch(-12h, 12h, source, runs, () => {
+    expect run_command("report {reading}") == CommandResult { stdout: expected }
+  })
+}
+
+test "a damaged line splits the watch, so a slot's window is only partly watched" with scenarios {
+  source = `
+    {"jobs": [
+      {"name": "update", "schedule": "0 1 * * *", "commands": ["update"]},
+      {"name": "extract", "schedule": "0 2 * * *", "commands": ["extract"], "apart_from": ["update"]}
+    ]}
+    `
+  looks = [-12h, 1h, 100m - 500ms, 100m, 3h, 181m, 182m, 12h]
+  lines = office.observe_at(looks, [ran("update", 1h, 40m)])
+  cut_short = journal.encode([lines[5]]).first_bytes(50)
+  expected = """
+    Watched
+      2027-01-04 12:00:00 to 2027-01-05 03:00:00
+      2027-01-05 03:02:00 to 2027-01-05 12:00:00
+
+    Night of 2027-01-04
+      job      due    started   ran for
+      update   01:00  01:00:00  39m59s
+      extract  02:00  -         -        no start seen (only partly watched)
+
+    Overlaps
+      none
+
+    Delays, by the run that they seem to have spread from
+      none
+
+    Durations
+      job      whole runs  shortest  median  longest
+      update   1           39m59s    39m59s  40m
+      extract  0           -         -       -
+
+    """
+  with_files(source, lines, () => {
+    write_file(
+      "j/looks.jsonl",
+      "{journal.encode(lines[..5])}{cut_short}\n{journal.encode(lines[6..])}",
+    )
+    expect run_command("report {reading}") == CommandResult {
+      stdout: expected,
+      stderr: "nightjobs: damaged lines in the journal, which were left out: 1\n",
+    }
+  })
+}
+
+test "a start is on time up to grace, and is its slot's up to max_late" with scenarios {
+  source = `
+    {"grace": "600s", "max_late": "1800s", "jobs": [
+      {"name": "update", "schedule": "0 1 * * *", "commands": ["update"]}
+    ]}
+    `
+  runs = [ran("update", 70m, 20m), ran("update", 25h + 30m, 25m), ran("update", 49h + 31m, 50m)]
+  expected = """
+    Watched
+      2027-01-04 12:00:00 to 2027-01-07 12:00:00
+
+    Night of 2027-01-04
+      job     due    started   ran for
+      update  01:00  01:10:00  19m59s
+
+    Night of 2027-01-05
+      job     due    started   ran for
+      update  01:00  01:30:00  24m59s   30m late
+
+    Night of 2027-01-06
+      job     due    started   ran for
+      update  01:00  -         -        missed
+      update  -      01:31:00  49m59s   extra run
+
+    Overlaps
+      none
+
+    Delays, by the run that they seem to have spread from
+      none
+
+    Durations
+      job     whole runs  shortest  median  longest
+      update  2           19m59s    24m59s  25m
+
+    """
+  with_watch(-12h, 60h, source, runs, () => {
+    expect run_command("report {reading}") == CommandResult { stdout: expected }
+  })
+}
+
 test "earlier nights can be left out" with scenarios {
   with_office(() => {
     output = run_command("report {reading} --since 2027-01-05").stdout
@@ -230,17 +388,14 @@ fn with_nights(count: Int, source: Str, runs: [(Str, Duration, Duration)], scene
   with_watch(-12h, count * 24h - 12h, source, actual, scene)
 }
 
-// The watch may begin on 4 January, so the machine has to have booted a day sooner than usual.
 fn with_watch(from: Duration, to: Duration, source: Str, runs: [Actual], scene: fn()) {
-  actual = runs.map(run => Actual { ..run, from: run.from + 24h, to: run.to + 24h })
-  lines = office.observe_closely(actual, from + 24h, to + 24h)
+  with_files(source, office.observe_closely(runs, from, to), scene)
+}
+
+fn with_files(source: Str, lines: [Look], scene: fn()) {
   with_tool(() => {
     write_file("t.json", source)
-    write_file("j/looks.jsonl", journal.encode(lines.map(line => Look {
-      ..line,
-      at: line.at - 24h,
-    })))
-
+    write_file("j/looks.jsonl", journal.encode(lines))
     scene()
   })
 }
@@ -722,6 +877,109 @@ test "a move that helps unrelated jobs stays, when another is dropped" with scen
   move = "check  10m later  22:30 -> 22:40"
   expected = "Later start times, from the runs of 3 nights\n  {move}\n\n{one_bad_night}"
   with_one_bad_night(jobs, [ran("intake", -2h, 40m), ran("check", -90m, 20m)], () => {
+    expect run_command("propose {reading}") == CommandResult { stdout: expected }
+  })
+}
+
+test "a move past midnight clears an unfinished run, and both are pointed out" with scenarios {
+  source = `
+    {"jobs": [
+      {"name": "update", "schedule": "0 22 * * *", "commands": ["update"]},
+      {"name": "extract", "schedule": "0 23 * * *", "commands": ["extract"], "apart_from": ["update"]}
+    ]}
+    `
+  runs = [ran("update", -2h, 5h), ran("extract", -1h, 10m)]
+  looks = [-12h, -2h, -1h, -50m - 500ms, -50m, 30m]
+  expected = """
+    Later start times, from the runs of 1 night
+      extract  1h31m later  23:00 -> 00:31 the next day
+
+    Collisions that would remain
+      none
+
+    Before you change the timetable
+      update may need more room, as an unfinished run took at least 2h30m
+
+    """
+  with_files(source, office.observe_at(looks, runs), () => {
+    expect run_command("propose {reading}") == CommandResult { stdout: expected }
+  })
+}
+
+test "a job that runs into its own next run is listed, and another is moved past both"
+    with scenarios {
+  source = `
+    {"jobs": [
+      {"name": "update", "schedule": "0,30 1 * * *", "commands": ["update"]},
+      {"name": "extract", "schedule": "0 2 * * *", "commands": ["extract"], "apart_from": ["update"]}
+    ]}
+    `
+  runs = [ran("update", 1h, 40m), ran("update", 90m, 40m), ran("extract", 2h, 20m)]
+  expected = """
+    Later start times, from the runs of 1 night
+      extract  10m later  02:00 -> 02:10
+
+    Collisions that would remain
+      update and its own next run  a later start can't help
+
+    """
+  with_watch(-12h, 12h, source, runs, () => {
+    expect run_command("propose {reading}") == CommandResult { stdout: expected }
+  })
+}
+
+test "a job is moved because another's move would run into its unwatched slot" with scenarios {
+  source = `
+    {"jobs": [
+      {"name": "update", "schedule": "0 1 * * *", "commands": ["update"], "max_move": "0s"},
+      {"name": "extract", "schedule": "0 2 * * 3", "commands": ["extract"], "apart_from": ["update"]},
+      {"name": "notices", "schedule": "0 3 * * *", "commands": ["notices"], "apart_from": ["extract"]}
+    ]}
+    `
+  runs = [
+    ran("update", 1h, 40m),
+    ran("notices", 3h, 15m),
+    ran("update", 25h, 110m),
+    ran("extract", 26h, 20m),
+  ]
+  expected = """
+    Later start times, from the runs of 2 nights
+      extract  50m later  02:00 -> 02:50
+      notices  10m later  03:00 -> 03:10
+
+    Collisions that would remain
+      none
+
+    """
+  with_watch(-12h, 26h + 55m, source, runs, () => {
+    expect run_command("propose {reading}") == CommandResult { stdout: expected }
+  })
+}
+
+test "no move is left if one is dropped and the other only made way for it" with scenarios {
+  source = `
+    {"jobs": [
+      {"name": "update", "schedule": "0 1 * * *", "commands": ["update"], "max_move": "0s"},
+      {"name": "extract", "schedule": "0 2 * * *", "commands": ["extract"], "apart_from": ["update"], "max_move": "1h"},
+      {"name": "notices", "schedule": "0 3 * * *", "commands": ["notices"], "apart_from": ["extract"], "max_move": "30m"},
+      {"name": "print", "schedule": "10 3 * * *", "commands": ["print"], "apart_from": ["extract"], "max_move": "1m"}
+    ]}
+    `
+  runs = [(0h, 40m), (24h, 2h), (48h, 40m)].flat_map(((day, update)) => [
+    ran("update", day + 1h, update),
+    ran("extract", day + 2h, 30m),
+    ran("notices", day + 3h, 10m),
+    ran("print", day + 190m, 1h),
+  ])
+  expected = """
+    Later start times, from the runs of 3 nights
+      none
+
+    Collisions that would remain
+      update and extract  no times were found within max_move
+
+    """
+  with_watch(-12h, 60h, source, runs, () => {
     expect run_command("propose {reading}") == CommandResult { stdout: expected }
   })
 }

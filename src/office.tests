@@ -60,27 +60,35 @@ pub fn observe(runs: [Actual], periods: [(Duration, Duration)] = [(0h, 12h)]) ->
 pub fn observe_closely(runs: [Actual], from: Duration, to: Duration) -> List<Look> {
   var times = (runs.flat_map(run => [run.from, run.to - 1s, run.to]) + [from, to]).sorted()
   times.dedup()
+  observe_at(times, runs)
+}
 
-  var recorder = Recorder.new(to - from)
+// Returns the journal of an unbroken watch that looks at just these times. They may begin on
+// 4 January, so the machine has to have booted a day sooner than usual.
+pub fn observe_at(times: [Duration], runs: [Actual]) -> List<Look> {
+  var recorder = Recorder.new(times[times.size - 1] - times[0])
   var lines = List<Look>()
-  for now in times { lines.append(recorder.record(look_at(now, runs))) }
+  for now in times {
+    lines.append(recorder.record(look_at(now, runs, booted: -24h)))
+  }
+
   lines + recorder.flush()
 }
 
-fn look_at(now: Duration, runs: [Actual]) -> Look {
+fn look_at(now: Duration, runs: [Actual], booted: Duration = 0s) -> Look {
   var alive = List<Sighting>()
   for index, run in runs {
     if run.from <= now < run.to {
       alive.push(Sighting {
         pid: 200 + index,
-        started: run.from,
+        started: run.from - booted,
         is_orphan: run.is_orphan,
         commands: [run.command],
       })
     }
   }
 
-  Look { at: at(now), boot: "b", uptime: now, runs: alive }
+  Look { at: at(now), boot: "b", uptime: now - booted, runs: alive }
 }
 
 pub fn history_of(lines: [Look]) -> History {
