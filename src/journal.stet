@@ -143,7 +143,7 @@ fn Recorder.leave_out_known_commands(edit self, edit look: Look) {
   @known_commands = still_known
 }
 
-pub fn Sighting.key(self) -> (Int, Duration) { (@pid, @started) }
+fn Sighting.key(self) -> (Int, Duration) { (@pid, @started) }
 
 fn has_news(previous: Look, look: Look) -> Bool {
   look.is_scheduler_alive != previous.is_scheduler_alive

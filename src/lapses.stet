@@ -44,7 +44,8 @@ pub fn too_soon(roster: Roster, watched: [Span], timetable: Timetable) -> List<T
       source = runs.get((need, slot))
       is_too_soon = match source {
         some(other) => roster.runs[other].run.last_look >= each.run.first_look
-        none => misses.has((need, slot)) and was_watched(slot, each.run.started, watched, timetable)
+        none => misses.has((need, slot))
+          and would_have_seen_start(slot, each.run.started, watched, timetable)
       }
 
       if is_too_soon { found.push(TooSoon { run: at, need, source }) }
@@ -105,7 +106,7 @@ pub fn overdue(roster: Roster, watched: [Span], timetable: Timetable) -> List<Ov
 
   for miss in roster.misses {
     deadline = timetable.deadline(miss.job, miss.due) else continue
-    if was_watched(miss.due, deadline, watched, timetable) {
+    if would_have_seen_start(miss.due, deadline, watched, timetable) {
       found.push(Overdue { job: miss.job, deadline, over: none })
     }
   }
@@ -137,7 +138,12 @@ spec fn was_seen_empty(miss: Miss, until: Moment, watched: [Span], timetable: Ti
 }
 
 // Whether we'd have seen the slot's run, if it had started by `until`.
-fn was_watched(due: Moment, until: Moment, watched: [Span], timetable: Timetable) -> Bool {
+fn would_have_seen_start(
+  due: Moment,
+  until: Moment,
+  watched: [Span],
+  timetable: Timetable,
+) -> Bool {
   covers(watched, due - timetable.grace, min(until, due + timetable.max_late))
 }
 

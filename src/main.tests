@@ -573,7 +573,7 @@ test "a run that --since keeps from an earlier night is set aside with that nigh
   })
 }
 
-test "a night's delays, misses, extra runs and strangers are set aside with it" with scenarios {
+test "a night's delays, misses, extra and unidentified runs are set aside with it" with scenarios {
   source = `
     {"jobs": [
       {"name": "update", "schedule": "0 1 * * *", "commands": ["update"]},

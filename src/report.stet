@@ -33,7 +33,7 @@ pub fn write(
   if timetable.has_deadlines() { sections.push(report.overdue(history.watched)) }
   sections.push(report.delays())
   sections.push(report.durations())
-  if not report.roster.strangers.is_empty() { sections.push(report.strangers()) }
+  if not report.roster.unidentified.is_empty() { sections.push(report.unidentified()) }
   sections.join("\n")
 }
 
@@ -184,9 +184,9 @@ fn Report.durations(self) -> Text {
 }
 
 // A missed job whose command is misspelled in the timetable shows up here.
-fn Report.strangers(self) -> Text {
+fn Report.unidentified(self) -> Text {
   var counts = Map<Text, Int>()
-  for run in @roster.strangers {
+  for run in @roster.unidentified {
     // Under cron, the first command is cron's own.
     commands = run.commands.first_items(2).join(" -> ")
     counts.increment(if commands.is_empty() { "(no command of its own)" } else { commands })

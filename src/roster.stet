@@ -16,7 +16,7 @@ pub data Miss { job: JobId, due: Moment, is_certain: Bool }
 pub data Roster {
   runs: List<JobRun>,  // In the order that they were first seen.
   misses: List<Miss>,
-  strangers: List<Run>,  // The runs that are no job's.
+  unidentified: List<Run>,  // The scheduler's runs that are no job's.
 }
 
 pub fn Roster.of(history: History, timetable: Timetable) -> Roster {
@@ -24,7 +24,7 @@ pub fn Roster.of(history: History, timetable: Timetable) -> Roster {
   claim result.uses_no_slot_twice()
   claim every each in result.runs { is_near_its_slot(each, timetable) }
   claim every miss in result.misses {
-    was_watched(miss, history.watched, timetable.grace, timetable.max_late)
+    is_watched_if_certain(miss, history.watched, timetable.grace, timetable.max_late)
   }
 
   claim every miss in result.misses { has_no_spare_run(miss, result.runs, timetable) }
@@ -58,7 +58,7 @@ pub fn Roster.of(history: History, timetable: Timetable) -> Roster {
     }
 
     invariant every miss in roster.misses {
-      was_watched(miss, history.watched, timetable.grace, timetable.max_late)
+      is_watched_if_certain(miss, history.watched, timetable.grace, timetable.max_late)
         and has_no_spare_run(miss, roster.runs, timetable)
         and miss.job < job
     }
@@ -77,7 +77,7 @@ fn gather(history: History, timetable: Timetable) -> Roster {
 
   claim are_in_order(result.runs, timetable)
 
-  var roster = Roster { runs: [], misses: [], strangers: [] }
+  var roster = Roster { runs: [], misses: [], unidentified: [] }
   var recent = List<Size>()  // The positions of the runs that could still leave an orphan.
   for done, run in history.runs {
     invariant roster.misses.is_empty() and every each in roster.runs { each.due is none }
@@ -91,7 +91,7 @@ fn gather(history: History, timetable: Timetable) -> Roster {
     invariant every part in history.runs[..done] { is_counted(part, roster.runs, timetable) }
 
     job = timetable.identify(run.commands) else {
-      roster.strangers.push(run)
+      roster.unidentified.push(run)
       continue
     }
 
@@ -177,7 +177,7 @@ fn Roster.fill_slots(edit self, job: JobId, watched: [Span], timetable: Timetabl
 
   claim every miss in @misses {
     if miss.job == job {
-      was_watched(miss, watched, timetable.grace, timetable.max_late)
+      is_watched_if_certain(miss, watched, timetable.grace, timetable.max_late)
         and has_no_spare_run(miss, @runs, timetable)
     } else {
       (old @misses).has(miss)
@@ -238,7 +238,7 @@ fn misses_among(
 ) -> List<Miss> {
   claim every miss in result {
     miss.job == job
-      and was_watched(miss, watched, window.grace, window.max_late)
+      and is_watched_if_certain(miss, watched, window.grace, window.max_late)
       and any slot, due in slots {
         miss.due == due and every pair in pairs { pair.slot != slot }
       }
@@ -304,7 +304,12 @@ pub spec fn is_near_its_slot(each: JobRun, timetable: Timetable) -> Bool {
 
 // A start is only called missed if one unbroken watch took in all the time in which it could have
 // come.
-pub spec fn was_watched(miss: Miss, watched: [Span], grace: Duration, max_late: Duration) -> Bool {
+pub spec fn is_watched_if_certain(
+  miss: Miss,
+  watched: [Span],
+  grace: Duration,
+  max_late: Duration,
+) -> Bool {
   not miss.is_certain or any span in watched {
     span.from <= miss.due - grace and miss.due + max_late <= span.to
   }
@@ -405,7 +410,7 @@ pub fn Roster.since(take self, first: Date?, local: zone.Zone) -> Roster {
 
   var roster = self
   roster.runs.retain(each => reaches(each.run, first, local))
-  roster.strangers.retain(run => reaches(run, first, local))
+  roster.unidentified.retain(run => reaches(run, first, local))
   roster
 }
 
@@ -425,8 +430,8 @@ pub fn Roster.without(take self, nights: Set<Date>, local: zone.Zone) -> Roster 
     (old self).misses.filter(miss => not nights.has(night_of(miss.due, local))),
   )
   claim identical(
-    result.strangers,
-    (old self).strangers.filter(run => not nights.has(night_of(run.started, local))),
+    result.unidentified,
+    (old self).unidentified.filter(run => not nights.has(night_of(run.started, local))),
   )
   claim result.has_none_of(nights, local)
   claim if (old self).uses_no_slot_twice() { result.uses_no_slot_twice() }
@@ -443,7 +448,7 @@ pub fn Roster.without(take self, nights: Set<Date>, local: zone.Zone) -> Roster 
   var roster = self
   roster.runs.retain(each => not nights.has(night_of(each.listed_at(), local)))
   roster.misses.retain(miss => not nights.has(night_of(miss.due, local)))
-  roster.strangers.retain(run => not nights.has(night_of(run.started, local)))
+  roster.unidentified.retain(run => not nights.has(night_of(run.started, local)))
   roster
 }
 

@@ -4,7 +4,7 @@ import ./office {
   Actual, at, history_of, observe, ran, roster_of, roster_with_clock_set, timetable_of,
 }
 
-test "each run gets its own job's slot, and the rest are extra or strangers" {
+test "each run gets its own job's slot, and the rest are extra or no job's" {
   roster = roster_of([
     ran("update", 1h, 10m),
     ran("extract", 3h, 10m),
@@ -14,7 +14,7 @@ test "each run gets its own job's slot, and the rest are extra or strangers" {
   expect roster.runs.map(each => (each.job, each.due)) == [(0, at(1h)), (1, at(2h)), (0, none)]
   expect roster.runs.map(each => each.lateness(timetable_of())) == [none, 1h, none]
   expect roster.misses == [Miss { job: 2, due: at(3h), is_certain: true }]
-  expect roster.strangers.map(run => run.commands) == [["ls"]]
+  expect roster.unidentified.map(run => run.commands) == [["ls"]]
 }
 
 fn misses_during(periods: [(Duration, Duration)]) -> List<(Int, Bool)> {
