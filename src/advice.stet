@@ -2,29 +2,16 @@
 import time
 import zone
 import ./durations
-import ./history { History }
+import ./nights { night_of }
 import ./overlaps
 import ./proposal { Proposal }
-import ./roster { Roster, is_kept }
+import ./roster { Roster }
 import ./timetable { JobId, Timetable }
-import ./wording { length, night_of, section }
+import ./wording { length, section }
 
-type Advice { timetable: read Timetable, roster: Roster, proposal: Proposal }
+type Advice { timetable: read Timetable, roster: read Roster, proposal: Proposal }
 
-pub fn write(
-  history: History,
-  timetable: Timetable,
-  margin: Duration,
-  aside: Set<time.Date> = Set(),
-  since: time.Date? = none,
-) -> Text {
-  // No run of a night that's set aside is replayed, or counts in a duration.
-  claim before Proposal.of(replayed, _, _) { replayed.has_none_of(aside, timetable.zone) }
-  claim before durations.scheduled_runs(runs, _) {
-    every each in runs { is_kept(each, aside, timetable.zone) }
-  }
-
-  roster = Roster.of(history, timetable).since(since, timetable.zone).without(aside, timetable.zone)
+pub fn write(roster: Roster, timetable: Timetable, margin: Duration) -> Text {
   proposal = Proposal.of(roster, timetable, margin)
   advice = Advice { timetable, roster, proposal }
   var sections: List<Text> = [advice.new_times(), advice.unsolved()]

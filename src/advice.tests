@@ -3,10 +3,20 @@ import zone
 import ./journal { Look }
 import ./office { Actual, observe, ran, timetable_json, timetable_of }
 
+// `aside` has the days whose nights are set aside.
+fn advice_of(
+  lines: [Look],
+  timetable: Timetable,
+  margin: Duration = 0s,
+  aside: [Int] = [],
+) -> Text {
+  write(office.all_but(aside).roster(office.history_of(lines), timetable), timetable, margin)
+}
+
 fn advice_for(runs: [Actual], source: Str = timetable_json) -> List<Text> {
-  var history = History.new()
-  for look in observe(runs, [(0h, 48h)]) { history.add(look) }
-  write(history, timetable_of(source), 0s).lines().map(line => line.words().list().join(" "))
+  advice_of(observe(runs, [(0h, 48h)]), timetable_of(source))
+    .lines()
+    .map(line => line.words().list().join(" "))
 }
 
 test "a move that changes the order of two jobs comes with a warning" {
@@ -50,8 +60,8 @@ fn new_times(schedule: Str, slot: Duration, day: Int) -> Text {
   jobs = Timetable { ..timetable_of(fixed.replace("0 2 * * *", schedule)), zone: helsinki }
   midnight = helsinki.start_of_day(helsinki.to_local(office.at(day * 24h)).date) - office.at(0s)
   runs = [ran("update", midnight + 1h, slot - 40m), ran("extract", midnight + slot, 5m)]
-  history = office.history_of(observe(runs, [(midnight, midnight + 30h)]))
-  row = write(history, jobs, 0s).lines().first_where(line => line.starts_with("  extract"))
+  lines = observe(runs, [(midnight, midnight + 30h)])
+  row = advice_of(lines, jobs).lines().first_where(line => line.starts_with("  extract"))
   row?.cut_text("later").1?.trim() else ""
 }
 
@@ -68,12 +78,12 @@ test "the times that are given are the schedule's, whatever the season" {
 
 test "each of a job's times is given, even one that wasn't watched" {
   twice = timetable_json.replace("0 2 *", "0 2,14 *")
-  history = office.history_of(observe([ran("update", 1h, 80m), ran("extract", 2h, 5m)]))
-  expect write(history, timetable_of(twice), 0s).contains("02:00 -> 02:20, 14:00 -> 14:20\n")
+  lines = observe([ran("update", 1h, 80m), ran("extract", 2h, 5m)])
+  expect advice_of(lines, timetable_of(twice)).contains("02:00 -> 02:20, 14:00 -> 14:20\n")
 }
 
 fn advice_until(end: Duration, runs: [Actual]) -> Text {
-  write(office.history_of(observe(runs, [(0h, end)])), timetable_of(), 0s)
+  advice_of(observe(runs, [(0h, end)]), timetable_of())
 }
 
 test "a time that only clears what was seen of an unfinished run comes with a warning" {
@@ -139,7 +149,7 @@ fn berlin_advice(days: [Int], update_length: Duration, jobs: Timetable) -> Text 
   }
 
   periods = days.map(day => (day * 24h - 2h, day * 24h + 6h))
-  write(office.history_of(observe(runs, periods)), jobs, 0s)
+  advice_of(observe(runs, periods), jobs)
 }
 
 test "a move across a change of the clocks comes with a warning" {
@@ -185,8 +195,8 @@ test "those warnings are in the timetable's order, and not the night's" {
     `
   one = 82 * 24h
   runs = [ran("update", one, 2h), ran("extract", one + 30m, 5m), ran("notices", one + 40m, 5m)]
-  history = office.history_of(observe(runs, [(one, one + 3h)]))
-  advice = write(history, Timetable { ..timetable_of(source), zone: berlin() }, 0s)
+  lines = observe(runs, [(one, one + 3h)])
+  advice = advice_of(lines, Timetable { ..timetable_of(source), zone: berlin() })
   expect advice.lines().last_items(2).map(line => line.trim().cut_text(" may collide").0)
     == ["notices", "extract"]
 }
@@ -265,7 +275,7 @@ test "that section comes with either field, and finish_by is only mentioned if t
 }
 
 fn whole_advice(runs: [Actual], source: Str) -> Text {
-  write(office.history_of(observe(runs, [(0h, 36h)])), timetable_of(source), 0s)
+  advice_of(observe(runs, [(0h, 36h)]), timetable_of(source))
 }
 
 test "a job may have to follow its source without getting clear" {
@@ -328,8 +338,8 @@ test "a missed start that's given room is a source, and has one from the day bef
 }
 
 fn advice_without(days: [Int], runs: [Actual], source: Str = timetable_json) -> Text {
-  history = office.history_of(observe(runs, [(0h, 36h)]))
-  write(history, timetable_of(source), 0s, office.nights_of(days))
+  lines = observe(runs, [(0h, 36h)])
+  advice_of(lines, timetable_of(source), aside: days)
 }
 
 test "a night that's set aside causes no move and no warning, and isn't counted" {
@@ -384,7 +394,6 @@ test "a proposal is the same as if the nights that are set aside had never been 
   }
 
   timetable = timetable_of(office.chain_json)
-  aside = office.nights_of([0, 1, 2].filter(day => is_aside[day]))
-  expect write(office.history_of(whole), timetable, 5m, aside)
-    == write(office.history_of(rest), timetable, 5m)
+  aside = [0, 1, 2].filter(day => is_aside[day])
+  expect advice_of(whole, timetable, 5m, aside) == advice_of(rest, timetable, 5m)
 }

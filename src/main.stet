@@ -10,9 +10,12 @@ import unix
 import zone
 import ./advice
 import ./child
+import ./durations
 import ./history { History }
 import ./journal
+import ./nights { Selection, is_kept }
 import ./processes { Pid }
+import ./proposal { Proposal }
 import ./report
 import ./timetable { Timetable }
 import ./watch
@@ -104,7 +107,7 @@ fn read_timetable(file: Path) -> Timetable {
 
 // A crash can leave part of a line. That counts as a break in the watch, and the rest is still
 // good.
-fn read_history(folder: Path, since: time.Date?, local: zone.Zone) -> History {
+fn read_history(folder: Path, selection: Selection, local: zone.Zone) -> History {
   var history = History.new(), damaged = 0
   io.reader(journal.file_in(folder)).each_line(line => {
     var look = journal.decode(line) else {
@@ -113,9 +116,7 @@ fn read_history(folder: Path, since: time.Date?, local: zone.Zone) -> History {
     }
 
     // The earlier runs are needed to give out the slots, but their time doesn't count as watched.
-    if since is some(first) and wording.night_of(look.at, local) < first {
-      look.is_scheduler_alive = false
-    }
+    if not selection.has_begun_by(look.at, local) { look.is_scheduler_alive = false }
 
     history.add(look)
   })
@@ -127,20 +128,39 @@ fn read_history(folder: Path, since: time.Date?, local: zone.Zone) -> History {
   history
 }
 
-fn print(
-  options: Reading,
-  write: fn(History, Timetable, Set<time.Date>, time.Date?) -> Text,
-) -> u8 {
-  jobs = read_timetable(options.timetable.path())
-  history = read_history(options.journal.path(), options.since, jobs.zone)
-  aside = Set.of(options.aside.flat_map(dates => dates.all).sorted())
-  var sections = List<Text>()
-  if not aside.is_empty() {
-    sections.push(wording.section("Nights set aside", aside.map(night => ["{night}"])))
+fn Reading.selection(self) -> Selection {
+  Selection { since: @since, aside: Set.of(@aside.flat_map(dates => dates.all).sorted()) }
+}
+
+type Output = report | proposal(margin: Duration)
+
+fn write(output: Output, history: History, jobs: Timetable, selection: Selection) -> Text {
+  // No run of a night that's set aside is replayed, or counts in a duration.
+  claim before Proposal.of(replayed, _, _) { selection.sets_aside_none_of(replayed, jobs.zone) }
+  claim before durations.scheduled_runs(runs, _) {
+    every each in runs { is_kept(each, selection.aside, jobs.zone) }
   }
 
-  sections.push(write(history, jobs, aside, options.since))
-  io.with_stdout(add => add(sections.join("\n")))
+  var sections = List<Text>()
+  if not selection.aside.is_empty() {
+    sections.push(wording.section("Nights set aside", selection.aside.map(night => ["{night}"])))
+  }
+
+  roster = selection.roster(history, jobs)
+  sections.push(match output {
+    :report => report.write(roster, history.watched, jobs)
+    :proposal(margin) => advice.write(roster, jobs, margin)
+  })
+
+  sections.join("\n")
+}
+
+fn print(output: Output, options: Reading) -> u8 {
+  jobs = read_timetable(options.timetable.path())
+  selection = options.selection()
+  history = read_history(options.journal.path(), selection, jobs.zone)
+  text = write(output, history, jobs, selection)
+  io.with_stdout(add => add(text))
   0
 }
 
@@ -159,10 +179,8 @@ fn run(action: Action) -> u8 {
       watch.attach(options.journal.path(), options.every, pid, signals)
       0
     })
-    :report(options) => print(options, report.write)
-    :propose(options, proposing) => print(options, (seen, jobs, aside, since) => {
-      advice.write(seen, jobs, proposing.margin, aside, since)
-    })
+    :report(options) => print(:report, options)
+    :propose(options, proposing) => print(:proposal(proposing.margin), options)
   }
 }
 

@@ -3,6 +3,7 @@ import time
 import zone
 import ./history { History }
 import ./journal { Look, Recorder, Sighting }
+import ./nights { Selection }
 import ./roster { Roster }
 import ./timetable { Timetable }
 
@@ -31,9 +32,9 @@ pub fn timetable_of(source: Str = timetable_json) -> Timetable {
 // Times are given from the start of this day, a Tuesday, when the machine booted.
 pub fn at(offset: Duration) -> Moment { Moment.from_seconds(1_799_107_200) + offset }
 
-// The nights that these days begin in. Day 0's is that of 2027-01-04.
-pub fn nights_of(days: [Int]) -> Set<time.Date> {
-  Set.of(days.map(day => time.date(at((day - 1) * 24h))))
+// Sets aside the nights that these days begin in. Day 0's is that of 2027-01-04.
+pub fn all_but(days: [Int]) -> Selection {
+  Selection { aside: Set.of(days.map(day => time.date(at((day - 1) * 24h)))) }
 }
 
 // What really happened.

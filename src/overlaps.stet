@@ -1,6 +1,6 @@
 // Finds the runs that overlapped when they shouldn't have.
-import time { Date }
 import ./history { History, Run }
+import ./nights { Selection }
 import ./roster { JobRun, Roster, is_job_listed }
 import ./timetable { Timetable }
 
@@ -52,12 +52,9 @@ pub fn find(runs: [JobRun], timetable: Timetable) -> List<Overlap> {
 pub proof fn certain_means_seen_together(
   history: History,
   timetable: Timetable,
-  aside: Set<Date>,
-  since: Date?,
+  selection: Selection,
 ) {
-  claim if Roster.of(history, timetable) returns whole
-      and whole.since(since, timetable.zone) returns recent
-      and recent.without(aside, timetable.zone) returns roster
+  claim if selection.roster(history, timetable) returns roster
       and find(roster.runs, timetable) returns found {
     every overlap in found {
       if overlap.is_certain {
@@ -66,8 +63,7 @@ pub proof fn certain_means_seen_together(
     }
   } by {
     if Roster.of(history, timetable) returns whole
-        and whole.since(since, timetable.zone) returns recent
-        and recent.without(aside, timetable.zone) returns roster {
+        and selection.narrow(whole, timetable.zone) returns roster {
       prove every each in roster.runs {
         any other in whole.runs { identical(each, other) }
       }

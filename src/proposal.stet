@@ -6,12 +6,12 @@ import ./delays
 import ./demands { Demands, Harm, Shifts, Turn, Unmet, has_demands_of, is_listed, is_source }
 import ./durations
 import ./history { Run }
+import ./nights { night_of, since_noon }
 import ./placing { Busy, ByMove, Lane, Minutes, Placement, Timeline, Unwatched, lanes_meet, meet }
 import ./queues { Queues }
 import ./roster { JobRun, Roster }
 import ./timetable { JobId, Timetable }
 import ./unwatched
-import ./wording
 
 part dropping
 
@@ -461,7 +461,7 @@ spec fn are_apart(runs: [Busy]) -> Bool {
 
 // Returns how long after noon the job is first due, or none if it has no slots on record.
 fn place_in_night(job: JobId, roster: Roster, timetable: Timetable) -> Duration? {
-  roster.slots_of(job).map(due => wording.since_noon(due, timetable.zone)).min()
+  roster.slots_of(job).map(due => since_noon(due, timetable.zone)).min()
 }
 
 // Works out when each run would have been going, if no job that can move had been in its way. No
@@ -485,7 +485,7 @@ fn replay_runs(
     }
 
     length = each.run.replayed_length() + margin
-    night = wording.night_of(due, local)
+    night = night_of(due, local)
     as_it_ran = Busy.of(each.run.started, length, night)
     from_slot = Busy.of(due, length, night)
 
@@ -639,7 +639,7 @@ fn missed_runs(roster: Roster, timetable: Timetable, margin: Duration) -> List<T
   for at, obstacle in delays.obstacles(roster, timetable) {
     miss = roster.misses[at]
     if obstacle is not none {
-      night = wording.night_of(miss.due, timetable.zone)
+      night = night_of(miss.due, timetable.zone)
       time = Busy.of(miss.due, max(usual[miss.job], 1s) + margin, night)
       missed.push(Turn { job: miss.job, due: miss.due, time })
     }
@@ -659,7 +659,7 @@ fn turns_of(runs: [JobRun], hoped: [Busy?], timetable: Timetable, margin: Durati
 
   List.filled_by(runs.size, at => {
     each = runs[at]
-    night = wording.night_of(each.due else each.run.started, timetable.zone)
+    night = night_of(each.due else each.run.started, timetable.zone)
     time = Busy.of(each.run.started, each.run.replayed_length() + margin, night)
     wait = time.from - (hoped[at] else time).from
     is_unexplained = wait == 0 and each.lateness(timetable) is not none

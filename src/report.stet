@@ -2,35 +2,25 @@
 import time
 import ./delays { Effect }
 import ./durations
-import ./history { History, Run, Span }
+import ./history { Run, Span }
 import ./lapses
+import ./nights { night_of }
 import ./overlaps
-import ./roster { JobRun, Miss, Roster, is_kept }
+import ./roster { JobRun, Miss, Roster }
 import ./timetable { JobId, Timetable }
-import ./wording { date_and_time, length, night_of, section }
+import ./wording { date_and_time, length, section }
 
-type Report { timetable: read Timetable, roster: Roster }
+type Report { timetable: read Timetable, roster: read Roster }
 
-pub fn write(
-  history: History,
-  timetable: Timetable,
-  aside: Set<time.Date> = Set(),
-  since: time.Date? = none,
-) -> Text {
-  // No run of a night that's set aside counts in a duration.
-  claim before durations.scheduled_runs(runs, _) {
-    every each in runs { is_kept(each, aside, timetable.zone) }
-  }
-
-  roster = Roster.of(history, timetable).since(since, timetable.zone).without(aside, timetable.zone)
+pub fn write(roster: Roster, watched: [Span], timetable: Timetable) -> Text {
   report = Report { timetable, roster }
-  watched: List<List<Text>> =
-    history.watched.map(span => ["{report.when(span.from)} to {report.when(span.to)}"])
-  var sections: List<Text> = [section("Watched", watched)]
+  spans: List<List<Text>> =
+    watched.map(span => ["{report.when(span.from)} to {report.when(span.to)}"])
+  var sections: List<Text> = [section("Watched", spans)]
   sections.append(report.nights())
   sections.push(report.overlaps())
-  if timetable.has_needs() { sections.push(report.too_soon(history.watched)) }
-  if timetable.has_deadlines() { sections.push(report.overdue(history.watched)) }
+  if timetable.has_needs() { sections.push(report.too_soon(watched)) }
+  if timetable.has_deadlines() { sections.push(report.overdue(watched)) }
   sections.push(report.delays())
   sections.push(report.durations())
   if not report.roster.unidentified.is_empty() { sections.push(report.unidentified()) }

@@ -3,8 +3,14 @@ import zone
 import ./journal { Look }
 import ./office { Actual, chain_json, history_of, observe, ran, timetable_of }
 
+// `aside` has the days whose nights are set aside.
+fn report_of(lines: [Look], timetable: Timetable, aside: [Int] = []) -> Text {
+  history = history_of(lines)
+  write(office.all_but(aside).roster(history, timetable), history.watched, timetable)
+}
+
 fn lines_for(runs: [Actual], periods: [(Duration, Duration)] = [(0h, 12h)]) -> List<Text> {
-  write(history_of(observe(runs, periods)), timetable_of())
+  report_of(observe(runs, periods), timetable_of())
     .lines()
     .map(line => line.words().list().join(" "))
 }
@@ -58,7 +64,7 @@ test "a job that ran isn't called missed, whichever lines are lost" (
   if each(false, true) { _ = lines.remove(seen) }
   for pick in lost.first_items(3) { _ = lines.remove(Int(pick) % lines.size) }
 
-  report = write(history_of(lines), timetable_of())
+  report = report_of(lines, timetable_of())
   expect not report.lines().any(line => line.contains("update") and line.ends_with("missed"))
 }
 
@@ -73,7 +79,7 @@ fn too_soon_rows(
   periods: [(Duration, Duration)] = [(0h, 12h)],
   source: Str = chain_json,
 ) -> List<Text> {
-  rows_of("Started too soon", write(history_of(observe(runs, periods)), timetable_of(source)))
+  rows_of("Started too soon", report_of(observe(runs, periods), timetable_of(source)))
 }
 
 test "a run started too soon if its source was seen at its first look, or later" {
@@ -133,7 +139,7 @@ test "the section is left out if no job needs another" {
 }
 
 fn overdue_rows(lines: [Look], timetable: Timetable = timetable_of(chain_json)) -> List<Text> {
-  rows_of("Not done in time", write(history_of(lines), timetable))
+  rows_of("Not done in time", report_of(lines, timetable))
 }
 
 test "a run is over its deadline by the time to its last sighting, with its daemon" {
@@ -195,7 +201,7 @@ test "if the clock is set during a run, what it showed at the last sighting coun
 }
 
 fn report_without(days: [Int], runs: [Actual], timetable: Timetable = timetable_of()) -> Text {
-  write(history_of(observe(runs, [(0h, 36h)])), timetable, office.nights_of(days))
+  report_of(observe(runs, [(0h, 36h)]), timetable, aside: days)
 }
 
 test "a run is set aside with its slot's night, even if it started on the other side of noon" {

@@ -1,11 +1,8 @@
 // Sets the runs that were seen beside the timetable's slots.
-import time { Date }
-import zone
 import ./history { History, Run, Span, lists }
 import ./journal { Look }
 import ./matching { Pair, Window }
 import ./timetable { JobId, Timetable }
-import ./wording { night_of }
 
 // A run of one of the timetable's jobs. `due` is its slot, and an extra run has none.
 pub data JobRun { job: JobId, run: Run, due: Moment? = none }
@@ -131,15 +128,6 @@ pub spec fn are_in_order(runs: [JobRun], timetable: Timetable) -> Bool {
   (every each in runs {
     each.job < timetable.jobs.size and each.run.first_look <= each.run.last_look
   }) and every at in 1..runs.size { runs[at - 1].run.first_look <= runs[at].run.first_look }
-}
-
-proof fn each_pair_is_in_order(runs: [JobRun], timetable: Timetable) {
-  require are_in_order(runs, timetable)
-  claim every i in 0..runs.size {
-    every j in i..runs.size { runs[i].run.first_look <= runs[j].run.first_look }
-  }
-
-  if runs.size > 0 { each_pair_is_in_order(runs[..runs.size - 1], timetable) }
 }
 
 pub spec fn is_for(part: Run, each: JobRun, timetable: Timetable) -> Bool {
@@ -393,74 +381,6 @@ pub fn JobRun.lateness(self, timetable: Timetable) -> Duration? {
 
 // The time that the run is listed under, which decides its night.
 pub fn JobRun.listed_at(self) -> Moment { @due else @run.started }
-
-// Leaves out the runs that were over before the first night began.
-pub fn Roster.since(take self, first: Date?, local: zone.Zone) -> Roster {
-  // The rest are as they were, each with the same slot or none.
-  claim identical(result.runs, (old self).runs.filter(each => reaches(each.run, first, local)))
-  claim identical(result.misses, (old self).misses)
-  claim if (old self).uses_no_slot_twice() { result.uses_no_slot_twice() }
-  claim every timetable: Timetable {
-    if are_in_order((old self).runs, timetable) { are_in_order(result.runs, timetable) }
-  } by {
-    if are_in_order((old self).runs, timetable) {
-      each_pair_is_in_order((old self).runs, timetable)
-    }
-  }
-
-  var roster = self
-  roster.runs.retain(each => reaches(each.run, first, local))
-  roster.unidentified.retain(run => reaches(run, first, local))
-  roster
-}
-
-// The start is the later of the two if the clock was set back.
-pub fn reaches(run: Run, night: Date?, local: zone.Zone) -> Bool {
-  first = night else return true
-  night_of(max(run.started, run.last_look_at), local) >= first
-}
-
-// Leaves out all that belongs to these nights. Doing that to the journal's lines instead would
-// break the watch, cut short a run that goes past noon, and change which slots the others get.
-pub fn Roster.without(take self, nights: Set<Date>, local: zone.Zone) -> Roster {
-  // Just what belongs to the other nights is left, as it was and in its order.
-  claim identical(result.runs, (old self).runs.filter(each => is_kept(each, nights, local)))
-  claim identical(
-    result.misses,
-    (old self).misses.filter(miss => not nights.has(night_of(miss.due, local))),
-  )
-  claim identical(
-    result.unidentified,
-    (old self).unidentified.filter(run => not nights.has(night_of(run.started, local))),
-  )
-  claim result.has_none_of(nights, local)
-  claim if (old self).uses_no_slot_twice() { result.uses_no_slot_twice() }
-  claim every timetable: Timetable {
-    if are_in_order((old self).runs, timetable) { are_in_order(result.runs, timetable) }
-  } by {
-    if are_in_order((old self).runs, timetable) {
-      each_pair_is_in_order((old self).runs, timetable)
-    }
-  }
-
-  if nights.is_empty() { return self }
-
-  var roster = self
-  roster.runs.retain(each => not nights.has(night_of(each.listed_at(), local)))
-  roster.misses.retain(miss => not nights.has(night_of(miss.due, local)))
-  roster.unidentified.retain(run => not nights.has(night_of(run.started, local)))
-  roster
-}
-
-// A run belongs to its slot's night, or if it has no slot, to the one that it started in.
-pub spec fn is_kept(each: JobRun, aside: Set<Date>, local: zone.Zone) -> Bool {
-  not aside.has(night_of(each.due else each.run.started, local))
-}
-
-pub spec fn Roster.has_none_of(self, nights: Set<Date>, local: zone.Zone) -> Bool {
-  (every each in @runs { is_kept(each, nights, local) })
-    and every miss in @misses { not nights.has(night_of(miss.due, local)) }
-}
 
 // Lists the job's slots that have a run or were missed.
 pub fn Roster.slots_of(self, job: JobId) -> List<Moment> {

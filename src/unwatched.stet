@@ -3,10 +3,10 @@ import time
 import ./demands { Demands }
 import ./durations
 import ./history { Span }
+import ./nights { night_of }
 import ./placing { Busy, Timeline, Unwatched }
 import ./roster { Roster, slots_near }
 import ./timetable { JobId, Timetable }
-import ./wording
 
 // Returns each job's. `apart` has the jobs that each has to avoid.
 pub fn find(
@@ -40,7 +40,7 @@ pub fn find(
     spans.extend(ends)
     all: Timeline = slots_near(spans, job, timetable)
       .filter(due => not known.has(due))
-      .map(due => Busy.of(due, length, wording.night_of(due, timetable.zone)))
+      .map(due => Busy.of(due, length, night_of(due, timetable.zone)))
 
     var fewer = Map<JobId, Timeline>()
     for other in others {

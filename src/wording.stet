@@ -3,17 +3,6 @@ import time
 import unicode
 import zone
 
-// A night runs from noon to noon, and has the date of its evening.
-pub fn night_of(moment: Moment, local: zone.Zone) -> time.Date {
-  wall = local.to_local(moment)
-  if wall.time.hour >= 12 { wall.date } else { wall.date.plus_days(-1) else wall.date }
-}
-
-// How far into its night a moment is, by the clock.
-pub fn since_noon(moment: Moment, local: zone.Zone) -> Duration {
-  Duration.from_ms(local.to_local(moment).time.plus(12h).ms_since_midnight())
-}
-
 pub fn hour_and_minute(clock: time.TimeOfDay) -> Text {
   "{clock.hour.zero_pad(2)}:{clock.minute.zero_pad(2)}"
 }
