@@ -69,6 +69,7 @@ pub type History {
   pub readonly look_count: Int = 0,
   pub readonly lines: ProofOnly<List<Look>> = proof_only([]),  // All that have been added.
   latest: Look? = none,
+  is_latest_counted: Bool = true,  // Whether the latest look's time may count as watched.
   open: Map<RunId, Size> = Map(),  // The positions of the latest look's runs.
 }
   claim @look_count == @lines.size and identical(@latest, @lines.last())
@@ -94,8 +95,8 @@ pub type History {
     }
   }
 
-  // While the scheduler is alive, the watched time goes up to the latest line.
-  claim if @latest?.is_scheduler_alive == true {
+  // While the scheduler is alive, the watched time goes up to the latest line, if that counts.
+  claim if @is_latest_counted and @latest?.is_scheduler_alive == true {
     @watched.last() is some(span)
       and any first in 0..@lines.size { is_watch(span, @lines, first, @lines.size - 1) }
   }
@@ -170,8 +171,11 @@ pub fn History.new() -> History {
   History {}
 }
 
-pub fn History.add(edit self, take look: Look) {
+// Unless `counts_as_watched`, the look adds its runs, but no watched time begins or goes on from
+// it.
+pub fn History.add(edit self, take look: Look, counts_as_watched: Bool = true) {
   claim @lines == old @lines + [look]
+  claim @is_latest_counted == counts_as_watched
 
   previous = @latest.take()
   is_unbroken = previous is some(before) and is_next(look, before)
@@ -180,15 +184,17 @@ pub fn History.add(edit self, take look: Look) {
   end_runs(edit @runs, @open, still_open, look, is_unbroken)
 
   // Once the scheduler has gone, another may be starting the jobs where we can't see them.
-  if is_unbroken and previous?.is_scheduler_alive == true and edit @watched.last() is some(span) {
+  was_watching = @is_latest_counted and previous?.is_scheduler_alive == true
+  if is_unbroken and was_watching and edit @watched.last() is some(span) {
     span.to = look.at
-  } else if look.is_scheduler_alive {
+  } else if counts_as_watched and look.is_scheduler_alive {
     @watched.push(Span { from: look.at, to: look.at })
   }
 
   @open = still_open
   @lines = proof_only(@lines + [look])
   @latest = look
+  @is_latest_counted = counts_as_watched
   @look_count += 1
 }
 

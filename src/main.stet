@@ -110,15 +110,12 @@ fn read_timetable(file: Path) -> Timetable {
 fn read_history(folder: Path, selection: Selection, local: zone.Zone) -> History {
   var history = History.new(), damaged = 0
   io.reader(journal.file_in(folder)).each_line(line => {
-    var look = journal.decode(line) else {
+    look = journal.decode(line) else {
       damaged += 1
       return
     }
 
-    // The earlier runs are needed to give out the slots, but their time doesn't count as watched.
-    if not selection.has_begun_by(look.at, local) { look.is_scheduler_alive = false }
-
-    history.add(look)
+    history.add(look, selection.counts_as_watched(look, local))
   })
 
   if damaged > 0 {

@@ -2,6 +2,7 @@
 import time { Date }
 import zone
 import ./history { History, Run }
+import ./journal { Look }
 import ./roster { JobRun, Roster, are_in_order }
 import ./timetable { Timetable }
 
@@ -18,6 +19,13 @@ pub fn since_noon(moment: Moment, local: zone.Zone) -> Duration {
 
 // The nights from `since` on, less those that are set aside. By default, that's all of them.
 pub data Selection { since: Date? = none, aside: Set<Date> = Set() }
+
+// The lines before the first night are read, as their runs are needed to give out the slots. But
+// their time doesn't count as watched, so no start in it is missed. A night that's set aside
+// counts.
+pub fn Selection.counts_as_watched(self, look: Look, local: zone.Zone) -> Bool {
+  @has_begun_by(look.at, local)
+}
 
 // The runs get their slots from the whole journal first, so that choosing nights changes no slot.
 pub fn Selection.roster(self, history: History, timetable: Timetable) -> Roster {
@@ -69,7 +77,7 @@ fn Selection.is_recent(self, run: Run, local: zone.Zone) -> Bool {
   @has_begun_by(max(run.started, run.last_look_at), local)
 }
 
-pub fn Selection.has_begun_by(self, moment: Moment, local: zone.Zone) -> Bool {
+fn Selection.has_begun_by(self, moment: Moment, local: zone.Zone) -> Bool {
   first = @since else return true
   night_of(moment, local) >= first
 }
