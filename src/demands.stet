@@ -1,6 +1,7 @@
 // What the timetable's needs and deadlines ask of the replayed runs. Times are in milliseconds.
 import time
-import ./placing { Busy, ByMove, Lag, Lane, Minutes, Need, Timeline }
+import ./minutes { Minutes, ceil_minutes, day_in_minutes, floor_minutes, in_ms }
+import ./placing { Busy, ByMove, Lag, Lane, Need, Timeline }
 import ./timetable { JobId, Timetable }
 
 // A run, or a missed start that's given room. `time` is as it went with no moves, and includes the
@@ -30,7 +31,7 @@ pub fn Turn.room_at(self, room: Busy, move: Minutes) -> Busy {
 // `latest`.
 pub fn Turn.fits(self, room: Busy, move: Minutes, earliest: Int, latest: Int) -> Bool {
   from = @room_at(room, move).from
-  from + move * 60_000 <= @time.from + earliest and @time.to + latest <= room.to + move * 60_000
+  from + in_ms(move) <= @time.from + earliest and @time.to + latest <= room.to + in_ms(move)
 }
 
 // A turn has to start once its source is over, and be over by its deadline. Both come from its old
@@ -142,7 +143,7 @@ pub data Shifts { earliest: List<Int>, latest: List<Int> }
 fn Demands.replayed(self, moves: [Minutes], shifts: Shifts) -> List<Busy> {
   List.filled_by(@turns.size, at => {
     each = @turns[at]
-    from = each.time.from + min(shifts.earliest[at], moves[each.job] * 60_000 - each.wait)
+    from = each.time.from + min(shifts.earliest[at], in_ms(moves[each.job]) - each.wait)
     Busy { ..each.time, from, to: each.time.to + shifts.latest[at] }
   })
 }
@@ -238,7 +239,7 @@ pub fn Demands.limit(
 
   for edit lane in lanes {
     lane.max_move = min(lane.max_move, limits[lane.job])
-    max_lead = ByMove { unmoved: 24 * 60, moved: 24 * 60 }
+    max_lead = ByMove { unmoved: day_in_minutes, moved: day_in_minutes }
     lane.needs = timetable.jobs[lane.job].needs.map(job => Need { job, max_lead, lags: [] })
   }
 
@@ -246,8 +247,8 @@ pub fn Demands.limit(
   moved_rooms = List.filled_by(rooms.size, at => @turns[at].room_if_moved(rooms[at]))
   for demand in @all {
     each = @turns[demand.turn]
-    slack = (-demand.worsening(unmoved, rooms)).floor_div(60_000)
-    moved_slack = (-demand.worsening(unmoved, moved_rooms)).floor_div(60_000)
+    slack = floor_minutes(-demand.worsening(unmoved, rooms))
+    moved_slack = floor_minutes(-demand.worsening(unmoved, moved_rooms))
     edit lane = lanes[each.job]
     match demand.goal {
       :deadline(_) => lane.max_move = slack.clamp(0, lane.max_move)
@@ -257,8 +258,8 @@ pub fn Demands.limit(
         need.max_lead.unmoved = min(need.max_lead.unmoved, slack)
         need.max_lead.moved = min(need.max_lead.moved, moved_slack)
         minutes = ByMove {
-          unmoved: demand.overrun(rooms).ceil_div(60_000),
-          moved: demand.overrun(moved_rooms).ceil_div(60_000),
+          unmoved: ceil_minutes(demand.overrun(rooms)),
+          moved: ceil_minutes(demand.overrun(moved_rooms)),
         }
 
         need.lags.push(Lag { minutes, night: each.time.night })

@@ -1,5 +1,6 @@
 // Moves jobs later, one after another, until each is clear of those that were placed before it.
 import time
+import ./minutes { Minutes, ceil_minutes, floor_minutes, in_ms, later_by }
 import ./timetable { JobId }
 
 // Times here are milliseconds since 1970. `night` is that of the run's slot.
@@ -8,8 +9,6 @@ pub data Busy { from: SafeInt, to: SafeInt, night: time.Date }
 pub fn Busy.of(from: Moment, length: Duration, night: time.Date) -> Busy {
   Busy { from: from.ms(), to: (from + length).micros().ceil_div(1000), night }
 }
-
-pub type Minutes = Int where 0 <= it <= 24 * 60
 
 // A late start that nothing explains stays as it was, unless its job is moved. Then it may come at
 // any time from its new slot, so even the smallest move asks for more than none does.
@@ -44,8 +43,8 @@ pub data Lag { minutes: ByMove<Int>, night: time.Date }
 pub type Timeline = List<Busy> where every at in 1..it.size { it[at - 1].from <= it[at].from }
 
 pub spec fn meet(a: Busy, a_move: Int, b: Busy, b_move: Int) -> Bool {
-  a.from + a_move * 60_000 < b.to + b_move * 60_000
-    and b.from + b_move * 60_000 < a.to + a_move * 60_000
+  later_by(a.from, a_move) < later_by(b.to, b_move)
+    and later_by(b.from, b_move) < later_by(a.to, a_move)
 }
 
 pub spec fn any_meet(a: [Busy], a_move: Int, b: [Busy], b_move: Int) -> Bool {
@@ -58,7 +57,7 @@ pub spec fn any_meet(a: [Busy], a_move: Int, b: [Busy], b_move: Int) -> Bool {
 pub fn collide(a: Timeline, a_move: Minutes, b: Timeline, b_move: Minutes) -> Bool {
   claim result == any_meet(a, a_move, b, b_move)
 
-  lead = (a_move - b_move) * 60_000
+  lead = in_ms(a_move) - in_ms(b_move)
   var i = 0, j = 0
   while i < a.size and j < b.size {
     // A run is passed once it ends before the other job's next run starts. That job's later runs
@@ -83,7 +82,7 @@ pub fn collide(a: Timeline, a_move: Minutes, b: Timeline, b_move: Minutes) -> Bo
 
 // Calls `found` with the positions of each pair that overlap, once `a` has been moved.
 pub fn each_meeting(a: Timeline, a_move: Minutes, b: Timeline, found: fn(Size, Size)) {
-  lead = a_move * 60_000
+  lead = in_ms(a_move)
   var i = 0, j = 0
   while i < a.size and j < b.size {
     if a[i].from + lead <= b[j].from {
@@ -292,11 +291,11 @@ type Neighbor { runs: [Busy], move: Minutes }
 
 // This has to be given the runs in the order that they start.
 fn Neighbor.mark_collisions(edit self, run: Busy, edit bad: BadMoves) {
-  while @runs.first() is some(next) and next.to + @move * 60_000 <= run.from { @runs = @runs[1..] }
+  while @runs.first() is some(next) and next.to + in_ms(@move) <= run.from { @runs = @runs[1..] }
 
   for other in @runs {
-    from = (other.from - run.to).floor_div(60_000) + 1 + @move
-    to = (other.to - run.from).ceil_div(60_000) + @move
+    from = floor_minutes(other.from - run.to) + 1 + @move
+    to = ceil_minutes(other.to - run.from) + @move
     bad.add(from, to)
 
     // The rest start later still, so they have nothing to add.

@@ -6,8 +6,9 @@ import ./delays
 import ./demands { Demands, Harm, Shifts, Turn, Unmet, has_demands_of, is_listed, is_source }
 import ./durations
 import ./history { Run }
+import ./minutes { Minutes, ceil_minutes, day_in_minutes, in_ms }
 import ./nights { night_of, since_noon }
-import ./placing { Busy, ByMove, Lane, Minutes, Placement, Timeline, Unwatched, lanes_meet, meet }
+import ./placing { Busy, ByMove, Lane, Placement, Timeline, Unwatched, lanes_meet, meet }
 import ./queues { Queues }
 import ./roster { JobRun, Roster }
 import ./timetable { JobId, Timetable }
@@ -190,7 +191,7 @@ fn Replay.after(self, moves: [Minutes]) -> Outcome {
 
   earliest = @queues.starts_after(moves, is_eager: true)
   latest = @queues.starts_after(moves, is_eager: false)
-  of_missed = @missed.map(miss => moves[miss.job] * 60_000)
+  of_missed = @missed.map(miss => in_ms(moves[miss.job]))
   shifts = Shifts { earliest: earliest.shifts + of_missed, latest: latest.shifts + of_missed }
   Outcome { shifts, waits: latest.waits }
 }
@@ -202,7 +203,7 @@ fn Replay.search(self) -> List<Minutes> {
   claim result.size == @timetable.jobs.size
   claim every job, move in result { move * 1m <= @timetable.jobs[job].max_move }
 
-  var times = copy @hoped, limits = List<Minutes>.filled(@timetable.jobs.size, 24 * 60)
+  var times = copy @hoped, limits = List<Minutes>.filled(@timetable.jobs.size, day_in_minutes)
   loop {
     lanes = @lanes(times)
     limited = @asked.limit(lanes, limits, rooms_of(@asked.turns, times), @timetable)
@@ -226,7 +227,7 @@ fn Replay.search(self) -> List<Minutes> {
     for harm in harms {
       job = @mover_of(harm, moves, outcome)
       if moves[job] == 0 { panic("only a move changes a run's time") }
-      limits[job] = (moves[job] - harm.size.ceil_div(60_000)).clamp(0, limits[job])
+      limits[job] = (moves[job] - ceil_minutes(harm.size)).clamp(0, limits[job])
     }
 
     times = copy @hoped
@@ -537,7 +538,7 @@ fn with_room_for(moves: [Minutes], shifts: Shifts, times: [Busy?], turns: [Turn]
     (move, earliest, latest) = (moves[turn.job], shifts.earliest[at], shifts.latest[at])
     if turn.fits(room, move, earliest, latest) { return room }
 
-    (from, to) = (turn.time.from + earliest - move * 60_000, turn.time.to + latest - move * 60_000)
+    (from, to) = (turn.time.from + earliest - in_ms(move), turn.time.to + latest - in_ms(move))
     Busy { ..room, from: min(min(room.from, from), due.ms()), to: max(room.to, to) }
   })
 }

@@ -1,7 +1,7 @@
 // Works out when each run would have started after the moves, in the queues that were seen. Times
 // are in milliseconds, and runs are named by their positions in the roster.
 import ./demands { Turn }
-import ./placing { Minutes }
+import ./minutes { Minutes, in_ms }
 import ./roster { JobRun }
 import ./timetable { JobId }
 
@@ -77,7 +77,7 @@ pub fn Queues.starts_after(self, moves: [Minutes], is_eager: Bool) -> Starts {
   Starts { shifts, waits }
 }
 
-fn Place.move(self, moves: [Minutes]) -> Int { moves[@job else return 0] * 60_000 }
+fn Place.move(self, moves: [Minutes]) -> Int { in_ms(moves[@job else return 0]) }
 
 fn Place.slot(self, moves: [Minutes]) -> Int { @due + @move(moves) }
 
