@@ -1,7 +1,8 @@
 // What the timetable's needs and deadlines ask of the replayed runs. Times are in milliseconds.
 import time
 import ./minutes { Minutes, ceil_minutes, day_in_minutes, floor_minutes, in_ms }
-import ./placing { Busy, ByMove, Lag, Lane, Need, Timeline }
+import ./placing { ByMove, Lag, Lane, Need }
+import ./timelines { Busy, Timeline }
 import ./timetable { JobId, Timetable }
 
 // A run, or a missed start that's given room. `time` is as it went with no moves, and includes the

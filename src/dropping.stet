@@ -120,7 +120,7 @@ fn Replay.total(self, moves: [Minutes]) -> Size? {
     .filter(at => turns[at].due is not none)
     .sorted_by(at => times[at].from)
   all: Timeline = order.map(at => times[at])
-  placing.each_meeting(all, 0, all, (i, j) => {
+  each_meeting(all, 0, all, (i, j) => {
     (a, b) = (turns[order[i]].job, turns[order[j]].job)
     if i < j and @apart[a].has(b) { bad.add(BadNight.of(a, all[i], b, all[j])) }
   })
@@ -129,7 +129,7 @@ fn Replay.total(self, moves: [Minutes]) -> Size? {
   for a, others in @apart {
     for b in others.filter(other => other != a) {
       slots = @unwatched[a].against(b)
-      placing.each_meeting(slots, moves[a], runs[b], (i, j) => {
+      each_meeting(slots, moves[a], runs[b], (i, j) => {
         bad.add(BadNight.of(a, slots[i], b, runs[b][j]))
       })
     }

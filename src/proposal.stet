@@ -8,9 +8,10 @@ import ./durations
 import ./history { Run }
 import ./minutes { Minutes, ceil_minutes, day_in_minutes, in_ms }
 import ./nights { night_of, since_noon }
-import ./placing { Busy, ByMove, Lane, Placement, Timeline, Unwatched, lanes_meet, meet }
+import ./placing { ByMove, Lane, Placement, Unwatched, lanes_meet }
 import ./queues { Queues }
 import ./roster { JobRun, Roster }
+import ./timelines { Busy, Timeline, each_meeting, meet }
 import ./timetable { JobId, Timetable }
 import ./unwatched
 

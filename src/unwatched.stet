@@ -4,8 +4,9 @@ import ./demands { Demands }
 import ./durations
 import ./history { Span }
 import ./nights { night_of }
-import ./placing { Busy, Timeline, Unwatched }
+import ./placing { Unwatched }
 import ./roster { Roster, slots_near }
+import ./timelines { Busy, Timeline, each_meeting }
 import ./timetable { JobId, Timetable }
 
 // Returns each job's. `apart` has the jobs that each has to avoid.
@@ -71,11 +72,11 @@ fn spans_around(times: [SafeInt], reach: Duration) -> List<Span> {
 // themselves. On a night when the two collided anyway, a move has to clear those too.
 fn already_against(slots: Timeline, own_runs: Timeline, other_runs: Timeline) -> Set<Busy> {
   var found = Set<Busy>()
-  placing.each_meeting(slots, 0, other_runs, (at, _) => { found.add(slots[at]) })
+  each_meeting(slots, 0, other_runs, (at, _) => { found.add(slots[at]) })
   if found.is_empty() { return found }
 
   var bad_nights = Set<time.Date>()
-  placing.each_meeting(own_runs, 0, other_runs, (at, _) => { bad_nights.add(own_runs[at].night) })
+  each_meeting(own_runs, 0, other_runs, (at, _) => { bad_nights.add(own_runs[at].night) })
   found.retain(slot => not bad_nights.has(slot.night))
   found
 }
