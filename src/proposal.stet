@@ -7,8 +7,9 @@ import ./demands { Demands, Harm, Shifts, Turn, Unmet, has_demands_of, is_listed
 import ./durations
 import ./history { Run }
 import ./minutes { Minutes, ceil_minutes, day_in_minutes, in_ms }
-import ./nights { night_of, since_noon }
-import ./placing { ByMove, Lane, Placement, Unwatched, lanes_meet }
+import ./nights { night_of }
+import ./ordering { are_by_job }
+import ./placing { ByMove, Lane, Unwatched, lanes_meet }
 import ./queues { Queues }
 import ./roster { JobRun, Roster }
 import ./timelines { Busy, Timeline, each_meeting, meet }
@@ -208,7 +209,7 @@ fn Replay.search(self) -> List<Minutes> {
   loop {
     lanes = @lanes(times)
     limited = @asked.limit(lanes, limits, rooms_of(@asked.turns, times), @timetable)
-    moves = find_moves(limited, @roster, @timetable)
+    moves = ordering.place_jobs(limited, @roster, @timetable)
     outcome = @after(moves)
     wider = with_room_for(moves, outcome.shifts, times, @asked.turns)
     if wider != times {
@@ -312,84 +313,6 @@ spec fn end_of(run: Run, start: Moment, margin: Duration) -> Moment {
   start + (length + margin)
 }
 
-spec fn are_by_job(lanes: [Lane], timetable: Timetable) -> Bool {
-  lanes.size == timetable.jobs.size and every job, lane in lanes {
-    lane.job == job and lane.max_move * 1m <= timetable.jobs[job].max_move
-  }
-}
-
-// Nothing here is trusted to avoid a collision, as `collisions` checks the moves afterward.
-fn find_moves(by_job: [Lane], roster: Roster, timetable: Timetable) -> List<Minutes> {
-  proved require are_by_job(by_job, timetable)
-  claim result.size == by_job.size
-  claim every job, move in result { move <= by_job[job].max_move }
-
-  // A job that's placed first keeps its time, so the night's early jobs go first.
-  places = List.filled_by(by_job.size, job => place_in_night(job, roster, timetable) else 24h)
-  var lanes = placing.in_order_of_needs(
-    by_job
-      .map(lane => with_fixed_jobs_unbound(lane, timetable))
-      .sorted_by(lane => (timetable.can_move(lane.job), places[lane.job]))
-  )
-  var placed = placing.place(lanes)
-
-  // If a job can't get out of the others' way, they may be able to get out of its way. It's tried
-  // as early as its needs allow, and then with those brought forward too.
-  for job in stuck_jobs(lanes, placed) {
-    chain = graph.reachable([job], each => timetable.jobs[each].needs)
-    for is_whole_chain in [false, true] {
-      invariant every at, lane in lanes {
-        lane.job < by_job.size
-          and lane.max_move == by_job[lane.job].max_move
-          and placed[at].move <= lane.max_move
-      }
-
-      if is_whole_chain and chain.size == 1 { break }
-
-      reordered = placing.in_order_of_needs(
-        if is_whole_chain {
-          lanes.sorted_by(lane => (timetable.can_move(lane.job), not chain.has(lane.job)))
-        } else {
-          lanes.sorted_by(lane => lane.job != job)
-        }
-      )
-      attempt = placing.place(reordered)
-      if stuck_jobs(reordered, attempt).size < stuck_jobs(lanes, placed).size {
-        (lanes, placed) = (reordered, attempt)
-        break
-      }
-    }
-  }
-
-  var moves = List<Minutes>.filled(timetable.jobs.size, 0)
-  for at, lane in lanes { moves[lane.job] = placed[at].move }
-  moves
-}
-
-// A job that can't move goes first, so that the others keep out of its way. No order can help it
-// with the jobs that it needs, whose moves are already limited for its sake, so those are left out.
-fn with_fixed_jobs_unbound(take lane: Lane, timetable: Timetable) -> Lane {
-  job = lane.job
-  lane.apart_from.retain(
-    other => not is_fixed_after(job, other, timetable) and not is_fixed_after(other, job, timetable)
-  )
-  if not timetable.can_move(job) { lane.needs.clear() }
-  lane
-}
-
-fn is_fixed_after(job: JobId, need: JobId, timetable: Timetable) -> Bool {
-  not timetable.can_move(job) and timetable.jobs[job].needs.has(need)
-}
-
-fn stuck_jobs(lanes: [Lane], placed: [Placement]) -> List<JobId> {
-  var stuck = List<JobId>()
-  for at, lane in lanes {
-    if not placed[at].is_clear { stuck.push(lane.job) }
-  }
-
-  stuck
-}
-
 fn Replay.unsolved(self, moves: [Minutes], rooms: [Busy?]) -> List<(JobId, JobId)> {
   require moves.size == @timetable.jobs.size, rooms.size == @roster.runs.size
   require every each in @roster.runs { each.job < moves.size }
@@ -459,11 +382,6 @@ spec fn are_apart(runs: [Busy]) -> Bool {
   every i in 0..runs.size {
     every j in i + 1..runs.size { not meet(runs[i], 0, runs[j], 0) }
   }
-}
-
-// Returns how long after noon the job is first due, or none if it has no slots on record.
-fn place_in_night(job: JobId, roster: Roster, timetable: Timetable) -> Duration? {
-  roster.slots_of(job).map(due => since_noon(due, timetable.zone)).min()
 }
 
 // Works out when each run would have been going, if no job that can move had been in its way. No
