@@ -1,39 +1,11 @@
 // What the timetable's needs and deadlines ask of the replayed runs. Times are in milliseconds.
 import time
-import ./minutes { Minutes, ceil_minutes, day_in_minutes, floor_minutes, in_ms }
+import ./minutes { Minutes, ceil_minutes, day_in_minutes, floor_minutes }
 import ./placing { ByMove, Lag, Lane, Need }
-import ./timelines { Busy, Timeline }
+import ./rooms { rooms_if_moved }
+import ./timelines { Busy }
 import ./timetable { JobId, Timetable }
-
-// A run, or a missed start that's given room. `time` is as it went with no moves, and includes the
-// margin. If it was held up, the replay starts it `wait` sooner than that.
-pub data Turn {
-  job: JobId,
-  due: Moment?,
-  time: Busy,
-  wait: Int = 0,
-  is_unexplained: Bool = false,  // It started late, and no replayed run explains that.
-}
-
-// Once its job is moved, an unexplained late start may come as soon as it's due.
-pub fn Turn.room_if_moved(self, room: Busy) -> Busy {
-  if @is_unexplained and @due is some(due) {
-    Busy { ..room, from: min(room.from, due.ms()) }
-  } else {
-    room
-  }
-}
-
-pub fn Turn.room_at(self, room: Busy, move: Minutes) -> Busy {
-  if move == 0 { room } else { @room_if_moved(room) }
-}
-
-// Whether the room, moved with its job, takes in the turn at each shift from `earliest` to
-// `latest`.
-pub fn Turn.fits(self, room: Busy, move: Minutes, earliest: Int, latest: Int) -> Bool {
-  from = @room_at(room, move).from
-  from + in_ms(move) <= @time.from + earliest and @time.to + latest <= room.to + in_ms(move)
-}
+import ./turns { Shifts, Turn, moved_times, moved_with_waits, recorded_times, recorded_with_waits }
 
 // A turn has to start once its source is over, and be over by its deadline. Both come from its old
 // slot, however it's moved.
@@ -41,13 +13,10 @@ pub data Demand { turn: Size, goal: Goal }
 
 pub type Goal = source(Size) | deadline(Int)
 
-pub data Demands { turns: List<Turn>, all: List<Demand> }
+pub data Demands { all: List<Demand> }
 
-pub fn Demands.of(take turns: List<Turn>, timetable: Timetable) -> Demands {
-  claim result.turns == old turns
-  claim every turn in 0..result.turns.size {
-    has_demands_of(turn, result.all, result.turns, timetable)
-  }
+pub fn Demands.of(turns: [Turn], timetable: Timetable) -> Demands {
+  claim every turn in 0..turns.size { has_demands_of(turn, result.all, turns, timetable) }
 
   by_slot = positions_by_slot(turns)
   var all = List<Demand>()
@@ -58,7 +27,7 @@ pub fn Demands.of(take turns: List<Turn>, timetable: Timetable) -> Demands {
     all.append(goals_of(each.job, due, by_slot, timetable).map(goal => Demand { turn, goal }))
   }
 
-  Demands { turns, all }
+  Demands { all }
 }
 
 fn goals_of(
@@ -137,55 +106,21 @@ fn Demand.worsening(self, before: [Busy], after: [Busy]) -> Int {
   @overrun(after) - max(@overrun(before), 0)
 }
 
-// How much later each turn would really be after the moves, which its waits may leave in doubt.
-pub data Shifts { earliest: List<Int>, latest: List<Int> }
-
-// The turns' times after the moves. One that would still wait takes up the wait too.
-fn Demands.replayed(self, moves: [Minutes], shifts: Shifts) -> List<Busy> {
-  List.filled_by(@turns.size, at => {
-    each = @turns[at]
-    from = each.time.from + min(shifts.earliest[at], in_ms(moves[each.job]) - each.wait)
-    Busy { ..each.time, from, to: each.time.to + shifts.latest[at] }
-  })
-}
-
-// The times at which the turns could really be running after the moves.
-pub fn Demands.real(self, shifts: Shifts) -> List<Busy> {
-  List.filled_by(@turns.size, at => {
-    time = @turns[at].time
-    Busy { ..time, from: time.from + shifts.earliest[at], to: time.to + shifts.latest[at] }
-  })
-}
-
-// The turns' times in the replay, with no moves.
-pub fn Demands.unmoved(self) -> List<Busy> {
-  @turns.map(each => Busy { ..each.time, from: each.time.from - each.wait })
-}
-
-// Sorts the turns' times by job. Extra runs are left out.
-pub fn Demands.timelines(self, times: [Busy], timetable: Timetable) -> List<Timeline> {
-  var by_job = List<List<Busy>>.filled(timetable.jobs.size, [])
-  for at, each in @turns {
-    if each.due is not none { by_job[each.job].push(times[at]) }
-  }
-
-  List<Timeline>.filled_by(by_job.size, job => by_job[job].sorted_by(time => time.from))
-}
-
 // A demand is `size` further from being met than it was, as this turn ends later or starts sooner.
 pub data Harm { turn: Size, is_delay: Bool, size: Int }
 
-// Checks the real starts as well as the replay's, since a wait may be all that kept a run from
+// Checks the times both with and without the waits, since a wait may be all that kept a run from
 // being too soon.
-pub fn Demands.harms(self, moves: [Minutes], shifts: Shifts) -> List<Harm> {
-  claim if result.is_empty() { @is_harmless(shifts) }
+pub fn Demands.harms(self, turns: [Turn], moves: [Minutes], shifts: Shifts) -> List<Harm> {
+  claim if result.is_empty() { @is_harmless(turns, shifts) }
 
-  (unmoved, replayed) = (@unmoved(), @replayed(moves, shifts))
-  recorded = @turns.map(each => each.time)
-  real = @real(shifts)
+  (before, after) = (recorded_times(turns), moved_times(turns, shifts))
+  before_with_waits = recorded_with_waits(turns)
+  after_with_waits = moved_with_waits(turns, moves, shifts)
   var harms = List<Harm>()
   for demand in @all {
-    size = max(demand.worsening(unmoved, replayed), demand.worsening(recorded, real))
+    size =
+      max(demand.worsening(before_with_waits, after_with_waits), demand.worsening(before, after))
     if size <= 0 { continue }
 
     ending = if demand.goal is :source(source) { source } else { demand.turn }
@@ -196,23 +131,24 @@ pub fn Demands.harms(self, moves: [Minutes], shifts: Shifts) -> List<Harm> {
   harms
 }
 
-pub spec fn Demands.is_harmless(self, shifts: Shifts) -> Bool {
-  every demand in @all { @is_met(demand, shifts) or is_no_worse(demand, shifts) }
+pub spec fn Demands.is_harmless(self, turns: [Turn], shifts: Shifts) -> Bool {
+  every demand in @all { is_met(demand, turns, shifts) or is_no_worse(demand, shifts) }
 }
 
-pub spec fn Demands.is_met(self, demand: Demand, shifts: Shifts) -> Bool {
+spec fn is_met(demand: Demand, turns: [Turn], shifts: Shifts) -> Bool {
   match demand.goal {
-    :source(source) => @end(source, shifts) <= @start(demand.turn, shifts)
-    :deadline(deadline) => @end(demand.turn, shifts) <= deadline
+    :source(source) =>
+      latest_end(source, turns, shifts) <= earliest_start(demand.turn, turns, shifts)
+    :deadline(deadline) => latest_end(demand.turn, turns, shifts) <= deadline
   }
 }
 
-pub spec fn Demands.start(self, turn: Size, shifts: Shifts) -> Int {
-  (@turns.get(turn)?.time.from else 0) + (shifts.earliest.get(turn) else 0)
+spec fn earliest_start(turn: Size, turns: [Turn], shifts: Shifts) -> Int {
+  (turns.get(turn)?.recorded.from else 0) + (shifts.earliest.get(turn) else 0)
 }
 
-pub spec fn Demands.end(self, turn: Size, shifts: Shifts) -> Int {
-  (@turns.get(turn)?.time.to else 0) + (shifts.latest.get(turn) else 0)
+spec fn latest_end(turn: Size, turns: [Turn], shifts: Shifts) -> Int {
+  (turns.get(turn)?.recorded.to else 0) + (shifts.latest.get(turn) else 0)
 }
 
 pub spec fn is_no_worse(demand: Demand, shifts: Shifts) -> Bool {
@@ -228,6 +164,7 @@ pub spec fn is_no_worse(demand: Demand, shifts: Shifts) -> Bool {
 // what a move does to a run that waits, which is left to `harms`.
 pub fn Demands.limit(
   self,
+  turns: [Turn],
   take lanes: List<Lane>,
   limits: [Minutes],
   rooms: [Busy],
@@ -244,17 +181,17 @@ pub fn Demands.limit(
     lane.needs = timetable.jobs[lane.job].needs.map(job => Need { job, max_lead, lags: [] })
   }
 
-  unmoved = @unmoved()
-  moved_rooms = List.filled_by(rooms.size, at => @turns[at].room_if_moved(rooms[at]))
+  before = recorded_with_waits(turns)
+  moved_rooms = rooms_if_moved(turns, rooms)
   for demand in @all {
-    each = @turns[demand.turn]
-    slack = floor_minutes(-demand.worsening(unmoved, rooms))
-    moved_slack = floor_minutes(-demand.worsening(unmoved, moved_rooms))
+    each = turns[demand.turn]
+    slack = floor_minutes(-demand.worsening(before, rooms))
+    moved_slack = floor_minutes(-demand.worsening(before, moved_rooms))
     edit lane = lanes[each.job]
     match demand.goal {
       :deadline(_) => lane.max_move = slack.clamp(0, lane.max_move)
       :source(source) => {
-        edit need = lane.needs.first_where(need => need.job == @turns[source].job)
+        edit need = lane.needs.first_where(need => need.job == turns[source].job)
           else panic("a source is a needed job's")
         need.max_lead.unmoved = min(need.max_lead.unmoved, slack)
         need.max_lead.moved = min(need.max_lead.moved, moved_slack)
@@ -263,7 +200,7 @@ pub fn Demands.limit(
           moved: ceil_minutes(demand.overrun(moved_rooms)),
         }
 
-        need.lags.push(Lag { minutes, night: each.time.night })
+        need.lags.push(Lag { minutes, night: each.recorded.night })
       }
     }
   }
@@ -287,21 +224,22 @@ pub spec fn is_listed(unmet: [Unmet], job: JobId, need: JobId?) -> Bool {
   any each in unmet { each.job == job and each.need == need }
 }
 
-pub spec fn Demands.lists_all(self, unmet: [Unmet], shifts: Shifts) -> Bool {
+pub spec fn Demands.lists_all(self, turns: [Turn], unmet: [Unmet], shifts: Shifts) -> Bool {
   every demand in @all {
-    @is_met(demand, shifts) or is_listed(unmet, @subject(demand).0, @subject(demand).1)
+    is_met(demand, turns, shifts)
+      or is_listed(unmet, demand.subject(turns).0, demand.subject(turns).1)
   }
 }
 
 // These are in the timetable's order, with a job's needs before its deadline.
-pub fn Demands.unmet(self, moves: [Minutes], shifts: Shifts) -> List<Unmet> {
-  claim @lists_all(result, shifts)
+pub fn Demands.unmet(self, turns: [Turn], moves: [Minutes], shifts: Shifts) -> List<Unmet> {
+  claim @lists_all(turns, result, shifts)
 
-  times = @replayed(moves, shifts)
+  times = moved_with_waits(turns, moves, shifts)
   var nights = Map<(JobId, JobId?), Set<time.Date>>()
   for demand in @all {
     if demand.overrun(times) > 0 {
-      nights.get_or_insert(@subject(demand), Set()).add(@turns[demand.turn].time.night)
+      nights.get_or_insert(demand.subject(turns), Set()).add(turns[demand.turn].recorded.night)
     }
   }
 
@@ -322,34 +260,35 @@ pub fn Demands.too_soon(self, times: [Busy]) -> List<(Size, Size)> {
   })
 }
 
-fn Demands.subject(self, demand: Demand) -> (JobId, JobId?) {
-  (@turns[demand.turn].job, if demand.goal is :source(source) { @turns[source].job } else { none })
+fn Demand.subject(self, turns: [Turn]) -> (JobId, JobId?) {
+  (turns[@turn].job, if @goal is :source(source) { turns[source].job } else { none })
 }
 
 // What holds of each demand holds of each source and each deadline.
 pub proof fn each_is_met_or_listed(
-  asked: Demands,
+  demands: Demands,
+  turns: [Turn],
   shifts: Shifts,
   unmet: [Unmet],
   timetable: Timetable,
 ) {
-  require asked.is_harmless(shifts), asked.lists_all(unmet, shifts)
-  claim every i, each in asked.turns {
-    every j, source in asked.turns {
-      if has_demands_of(i, asked.all, asked.turns, timetable)
+  require demands.is_harmless(turns, shifts), demands.lists_all(turns, unmet, shifts)
+  claim every i, each in turns {
+    every j, source in turns {
+      if has_demands_of(i, demands.all, turns, timetable)
           and is_source(source.job, source.due, each.job, each.due, timetable) {
-        asked.end(j, shifts) <= asked.start(i, shifts)
+        latest_end(j, turns, shifts) <= earliest_start(i, turns, shifts)
           or ((shifts.latest.get(j) else 0) <= (shifts.earliest.get(i) else 0)
             and is_listed(unmet, each.job, source.job))
       }
     }
   }
 
-  claim every i, each in asked.turns {
-    if has_demands_of(i, asked.all, asked.turns, timetable)
+  claim every i, each in turns {
+    if has_demands_of(i, demands.all, turns, timetable)
         and each.due is some(due)
         and timetable.deadline(each.job, due) is some(deadline) {
-      asked.end(i, shifts) <= deadline.ms()
+      latest_end(i, turns, shifts) <= deadline.ms()
         or ((shifts.latest.get(i) else 0) <= 0 and is_listed(unmet, each.job, none))
     }
   }

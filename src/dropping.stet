@@ -4,7 +4,7 @@ part of proposal
 
 fn Replay.without_bad_moves(self, found: [Minutes]) -> List<Minutes> {
   claim are_among(result, found)
-  claim if @after(result) returns outcome { @asked.is_harmless(outcome.shifts) }
+  claim if @after(result) returns outcome { @demands.is_harmless(@turns, outcome.shifts) }
   claim @total(result) is some(total) and {
     (if @total(List.filled(found.size, 0)) returns some(unmoved) { total <= unmoved })
       and every job, move in result {
@@ -40,7 +40,7 @@ spec fn are_among(moves: [Minutes], found: [Minutes]) -> Bool {
 
 // Lists the moved jobs that made way for each job's move, or that follow it as their source.
 fn Replay.pushed_by(self, moves: [Minutes]) -> List<List<JobId>> {
-  lanes = @lanes(@hoped)
+  lanes = @lanes(smallest_rooms(@turns))
   lanes.map(lane => lane.apart_from.filter(other => {
     if moves[lane.job] == 0 or moves[other] == 0 { return false }
     @timetable.jobs[other].needs.has(lane.job)
@@ -96,14 +96,14 @@ fn without(moves: [Minutes], jobs: [JobId]) -> List<Minutes> {
 // or one would start too soon. Returns none if the moves aren't allowed.
 fn Replay.total(self, moves: [Minutes]) -> Size? {
   claim if result is not none and @after(moves) returns outcome {
-    @asked.is_harmless(outcome.shifts)
+    @demands.is_harmless(@turns, outcome.shifts)
   }
 
   outcome = @after(moves)
-  if not @asked.harms(moves, outcome.shifts).is_empty() { return none }
+  if not @demands.harms(@turns, moves, outcome.shifts).is_empty() { return none }
 
-  turns = @asked.turns
-  times = @asked.real(outcome.shifts)
+  turns = @turns
+  times = moved_times(turns, outcome.shifts)
   var bad = Set<BadNight>()
   for at, rivals in outcome.waits {
     for rival in rivals {
@@ -111,7 +111,7 @@ fn Replay.total(self, moves: [Minutes]) -> Size? {
     }
   }
 
-  for (at, source) in @asked.too_soon(times) {
+  for (at, source) in @demands.too_soon(times) {
     bad.add(BadNight.of(turns[at].job, times[at], turns[source].job, times[source]))
   }
 
@@ -125,7 +125,7 @@ fn Replay.total(self, moves: [Minutes]) -> Size? {
     if i < j and @apart[a].has(b) { bad.add(BadNight.of(a, all[i], b, all[j])) }
   })
 
-  runs = @asked.timelines(times, @timetable)
+  runs = timelines_of(turns, times, @timetable)
   for a, others in @apart {
     for b in others.filter(other => other != a) {
       slots = @unwatched[a].against(b)

@@ -1,19 +1,21 @@
 // Replays the recorded nights with later start times, to find some that avoid the collisions.
 import graph
 import time { Date }
-import zone
-import ./delays
-import ./demands { Demands, Harm, Shifts, Turn, Unmet, has_demands_of, is_listed, is_source }
-import ./durations
-import ./history { Run }
-import ./minutes { Minutes, ceil_minutes, day_in_minutes, in_ms }
-import ./nights { night_of }
+import ./demands {
+  Demands, Harm, Unmet, each_is_met_or_listed, has_demands_of, is_listed, is_source,
+}
+import ./minutes { Minutes, ceil_minutes, day_in_minutes }
 import ./ordering { are_by_job }
 import ./placing { ByMove, Lane, Unwatched, lanes_meet }
 import ./queues { Queues }
+import ./rooms { room_at, rooms_if_moved, smallest_rooms, widened_rooms }
 import ./roster { JobRun, Roster }
-import ./timelines { Busy, Timeline, each_meeting, meet }
+import ./timelines { Busy, Timeline, are_apart, each_meeting, meet }
 import ./timetable { JobId, Timetable }
+import ./turns {
+  Shifts, Turn, are_turns_of, end_of, is_punctual, is_timeline_of, moved_times, timelines_of,
+  turns_of,
+}
 import ./unwatched
 
 part dropping
@@ -37,11 +39,16 @@ pub fn Proposal.of(roster: Roster, timetable: Timetable, margin: Duration) -> Pr
     every i, a in roster.runs {
       every j, b in roster.runs {
         if i != j
-            and (timetable.keeps_apart(a.job, b.job) or replay.awaited[i].has(j))
+            and (timetable.keeps_apart(a.job, b.job) or replay.turns[i].awaited.has(j))
             and not result.lists(a.job, b.job)
-            and replay.hoped[i] is some(a_time)
-            and replay.hoped[j] is some(b_time) {
-          not meet(a_time, result.moves[a.job], b_time, result.moves[b.job])
+            and a.due is not none
+            and b.due is not none {
+          not meet(
+            replay.turns[i].unhindered,
+            result.moves[a.job],
+            replay.turns[j].unhindered,
+            result.moves[b.job],
+          )
         }
       }
     }
@@ -118,9 +125,9 @@ pub fn Proposal.of(roster: Roster, timetable: Timetable, margin: Duration) -> Pr
   replay = Replay.of(roster, timetable, margin)
   moves = replay.without_bad_moves(replay.search())
   shifts = replay.after(moves).shifts
-  rooms = with_room_for(moves, shifts, replay.hoped, replay.asked.turns)
-  unmet = replay.asked.unmet(moves, shifts)
-  proof demands.each_is_met_or_listed(replay.asked, shifts, unmet, timetable)
+  rooms = widened_rooms(replay.turns, smallest_rooms(replay.turns), moves, shifts)
+  unmet = replay.demands.unmet(replay.turns, moves, shifts)
+  proof each_is_met_or_listed(replay.demands, replay.turns, shifts, unmet, timetable)
   Proposal { unsolved: replay.unsolved(moves, rooms), unmet, moves }
 }
 
@@ -128,74 +135,55 @@ pub fn Proposal.of(roster: Roster, timetable: Timetable, margin: Duration) -> Pr
 data Replay {
   roster: read Roster,
   timetable: read Timetable,
-  awaited: List<List<Size>>,
+  turns: List<Turn>,
   queues: Queues,
-  apart: List<List<JobId>>,  // The jobs that each job has to avoid.
-  hoped: List<Busy?>,        // Each run's time, if the moves end its wait.
-  missed: List<Turn>,
-  asked: Demands,  // Its turns are the runs, and then the missed starts.
-  unwatched: List<Unwatched>,
+  demands: Demands,
+  apart: List<List<JobId>>,    // The jobs that each job has to avoid.
+  unwatched: List<Unwatched>,  // Each job's slots that weren't watched.
 }
 
 fn Replay.of(roster: Roster, timetable: Timetable, margin: Duration) -> Replay {
-  require every each in roster.runs { each.job < timetable.jobs.size }
   claim identical(result.roster, roster) and identical(result.timetable, timetable)
-  claim result.queues.run_count() == roster.runs.size
-  claim result.awaited.size == roster.runs.size and result.hoped.size == roster.runs.size
-  claim result.asked.turns.size >= roster.runs.size and result.apart.size == timetable.jobs.size
-  claim every at, each in roster.runs {
-    result.asked.turns[at].job == each.job
-      and result.asked.turns[at].due == each.due
-      and takes_in(result.asked.turns[at].time, each.run, each.run.started, margin)
-      and has_demands_of(at, result.asked.all, result.asked.turns, timetable)
-      and (result.hoped[at] is none) == (each.due is none)
+  claim are_turns_of(result.turns, roster.runs, timetable, margin)
+  claim every at in 0..result.turns.size {
+    has_demands_of(at, result.demands.all, result.turns, timetable)
   }
 
-  claim every at, each in roster.runs {
-    if is_punctual(each, timetable) {
-      result.hoped[at] is some(time) and takes_in(time, each.run, each.run.started, margin)
-    }
-  }
-
-  claim every i, a in roster.runs {
-    every j, b in roster.runs {
-      if timetable.keeps_apart(a.job, b.job) or result.awaited[i].has(j) {
+  claim result.apart.size == timetable.jobs.size
+  claim every a in result.turns {
+    every j, b in result.turns {
+      if timetable.keeps_apart(a.job, b.job) or a.awaited.has(j) {
         result.apart[a.job].has(b.job) and result.apart[b.job].has(a.job)
       }
     }
   }
 
-  awaited = delays.awaited(roster.runs, timetable)
-  apart = jobs_to_avoid(roster.runs, awaited, timetable)
-  hoped = replay_runs(roster.runs, awaited, timetable.zone, margin)
-  missed = missed_runs(roster, timetable, margin)
-  asked = Demands.of(turns_of(roster.runs, hoped, timetable, margin) + missed, timetable)
-  queues = Queues.of(roster.runs, asked.turns, awaited)
+  turns = turns_of(roster, timetable, margin)
+  apart = jobs_to_avoid(turns, timetable)
   Replay {
     roster,
     timetable,
-    awaited,
-    queues,
+    queues: Queues.of(turns),
+    demands: Demands.of(turns, timetable),
+    unwatched: unwatched.find(roster, turns, apart, timetable, margin),
+    turns,
     apart,
-    hoped,
-    missed,
-    unwatched: unwatched.find(roster, asked, apart, timetable, margin),
-    asked,
   }
 }
 
-// How much later each turn would be after some moves, and the runs that each run would wait for.
+// How much later each turn would be after some moves, and the turns that each would wait for.
 data Outcome { shifts: Shifts, waits: List<List<Size>> }
 
 fn Replay.after(self, moves: [Minutes]) -> Outcome {
-  claim result.shifts.earliest.size >= @queues.run_count()
-  claim result.shifts.latest.size >= @queues.run_count()
+  claim result.shifts.earliest.size == @turns.size
+  claim result.shifts.latest.size == @turns.size
 
-  earliest = @queues.starts_after(moves, is_eager: true)
-  latest = @queues.starts_after(moves, is_eager: false)
-  of_missed = @missed.map(miss => in_ms(moves[miss.job]))
-  shifts = Shifts { earliest: earliest.shifts + of_missed, latest: latest.shifts + of_missed }
-  Outcome { shifts, waits: latest.waits }
+  earliest = @queues.starts_after(@turns, moves, is_eager: true)
+  latest = @queues.starts_after(@turns, moves, is_eager: false)
+  Outcome {
+    shifts: Shifts { earliest: earliest.shifts, latest: latest.shifts },
+    waits: latest.waits,
+  }
 }
 
 // Which waits go away depends on the moves, so we search again if a run needs more room than it was
@@ -205,25 +193,26 @@ fn Replay.search(self) -> List<Minutes> {
   claim result.size == @timetable.jobs.size
   claim every job, move in result { move * 1m <= @timetable.jobs[job].max_move }
 
-  var times = copy @hoped, limits = List<Minutes>.filled(@timetable.jobs.size, day_in_minutes)
+  var rooms = smallest_rooms(@turns)
+  var limits = List<Minutes>.filled(@timetable.jobs.size, day_in_minutes)
   loop {
-    lanes = @lanes(times)
-    limited = @asked.limit(lanes, limits, rooms_of(@asked.turns, times), @timetable)
+    lanes = @lanes(rooms)
+    limited = @demands.limit(@turns, lanes, limits, rooms, @timetable)
     moves = ordering.place_jobs(limited, @roster, @timetable)
     outcome = @after(moves)
-    wider = with_room_for(moves, outcome.shifts, times, @asked.turns)
-    if wider != times {
+    wider = widened_rooms(@turns, rooms, moves, outcome.shifts)
+    if wider != rooms {
       // A job that has lost its place in a queue may yet get clear, once the others have room.
       behind = @jobs_put_behind(outcome)
-      others = List.filled_by(times.size, at => {
-        if behind.has(@roster.runs[at].job) { times[at] } else { wider[at] }
+      others = List.filled_by(rooms.size, at => {
+        if behind.has(@turns[at].job) { rooms[at] } else { wider[at] }
       })
 
-      times = if others != times { others } else { wider }
+      rooms = if others != rooms { others } else { wider }
       continue
     }
 
-    harms = @asked.harms(moves, outcome.shifts)
+    harms = @demands.harms(@turns, moves, outcome.shifts)
     if harms.is_empty() { return moves }
 
     for harm in harms {
@@ -232,7 +221,7 @@ fn Replay.search(self) -> List<Minutes> {
       limits[job] = (moves[job] - ceil_minutes(harm.size)).clamp(0, limits[job])
     }
 
-    times = copy @hoped
+    rooms = smallest_rooms(@turns)
   }
 }
 
@@ -240,7 +229,7 @@ fn Replay.search(self) -> List<Minutes> {
 fn Replay.jobs_put_behind(self, outcome: Outcome) -> Set<JobId> {
   var jobs = Set<JobId>()
   for at, rivals in outcome.waits {
-    if rivals.any(rival => rival > at) { jobs.add(@roster.runs[at].job) }
+    if rivals.any(rival => rival > at) { jobs.add(@turns[at].job) }
   }
 
   jobs
@@ -250,7 +239,7 @@ fn Replay.jobs_put_behind(self, outcome: Outcome) -> Set<JobId> {
 // to be as much later. If it's earlier, it was spared a wait, most likely by the largest move in
 // its chain of delays.
 fn Replay.mover_of(self, harm: Harm, moves: [Minutes], outcome: Outcome) -> JobId {
-  turns = @asked.turns
+  turns = @turns
   shifts = outcome.shifts
   var at = harm.turn
   if harm.is_delay {
@@ -263,12 +252,12 @@ fn Replay.mover_of(self, harm: Harm, moves: [Minutes], outcome: Outcome) -> JobI
     return turns[at].job
   }
 
-  while @awaited[at].first() is some(cause) and shifts.earliest[cause] == shifts.earliest[at] {
+  while turns[at].awaited.first() is some(cause) and shifts.earliest[cause] == shifts.earliest[at] {
     at = cause
   }
 
   var job = turns[at].job
-  while @awaited[at].first() is some(cause) {
+  while turns[at].awaited.first() is some(cause) {
     if moves[turns[cause].job] > moves[job] { job = turns[cause].job }
     at = cause
   }
@@ -292,43 +281,27 @@ spec fn Proposal.lists(self, a: JobId, b: JobId) -> Bool {
   @unsolved.has((a, b)) or @unsolved.has((b, a))
 }
 
-spec fn is_punctual(each: JobRun, timetable: Timetable) -> Bool {
-  each.due is some(due) and each.run.started - due <= timetable.grace
-}
-
 spec fn Proposal.puts_before(self, a: JobRun, b: JobRun, margin: Duration) -> Bool {
   end_of(a.run, a.run.started, margin).micros() + (@moves.get(a.job) else 0) * 60_000_000
     <= b.run.started.micros() + (@moves.get(b.job) else 0) * 60_000_000
 }
 
-// When a run would have been over, from this start. One whose end wasn't seen was still alive at
-// its last look.
-spec fn end_of(run: Run, start: Moment, margin: Duration) -> Moment {
-  length = if run.is_end_seen {
-    run.ended_by - run.id.started
-  } else {
-    run.seen_until - run.id.started + 1ms
-  }
-
-  start + (length + margin)
-}
-
-fn Replay.unsolved(self, moves: [Minutes], rooms: [Busy?]) -> List<(JobId, JobId)> {
-  require moves.size == @timetable.jobs.size, rooms.size == @roster.runs.size
-  require every each in @roster.runs { each.job < moves.size }
-  claim every i, a in @roster.runs {
-    every j, b in @roster.runs {
+fn Replay.unsolved(self, moves: [Minutes], rooms: [Busy]) -> List<(JobId, JobId)> {
+  require moves.size == @timetable.jobs.size, rooms.size == @turns.size
+  require every turn in @turns { turn.job < moves.size }
+  claim every i, a in @turns {
+    every j, b in @turns {
       if i != j
+          and a.due is not none
+          and b.due is not none
           and @apart[a.job].has(b.job)
           and @apart[b.job].has(a.job)
           and not result.has((a.job, b.job))
-          and not result.has((b.job, a.job))
-          and rooms[i] is some(a_room)
-          and rooms[j] is some(b_room) {
+          and not result.has((b.job, a.job)) {
         not meet(
-          @asked.turns[i].room_at(a_room, moves[a.job]),
+          room_at(a, rooms[i], moves[a.job]),
           moves[a.job],
-          @asked.turns[j].room_at(b_room, moves[b.job]),
+          room_at(b, rooms[j], moves[b.job]),
           moves[b.job],
         )
       }
@@ -378,141 +351,38 @@ fn runs_into_itself(runs: Timeline) -> Bool {
   false
 }
 
-spec fn are_apart(runs: [Busy]) -> Bool {
-  every i in 0..runs.size {
-    every j in i + 1..runs.size { not meet(runs[i], 0, runs[j], 0) }
-  }
-}
-
-// Works out when each run would have been going, if no job that can move had been in its way. No
-// timetable can move an extra run, so that has no time.
-fn replay_runs(
-  runs: [JobRun],
-  awaited: [List<Size>],
-  local: zone.Zone,
-  margin: Duration,
-) -> List<Busy?> {
-  require awaited.size == runs.size
-  claim result.size == runs.size
-
-  claim every at, time in result { is_replay_of(at, time, runs, awaited, margin) }
-
-  var times = List<Busy?>()
-  for at, each in runs {
-    due = each.due else {
-      times.push(none)
-      continue
-    }
-
-    length = each.run.replayed_length() + margin
-    night = night_of(due, local)
-    as_it_ran = Busy.of(each.run.started, length, night)
-    from_slot = Busy.of(due, length, night)
-
-    // The wait only goes away if the replay has what caused it. Otherwise nothing would be moved,
-    // and the run would be as late again, and collide as it did.
-    is_explained =
-      awaited[at].any(ahead => times[ahead] is some(other) and other.from < from_slot.to)
-    times.push(if is_explained { from_slot } else { as_it_ran })
-  }
-
-  times
-}
-
-// A run is replayed whole, from its real start unless it waited for a run that's replayed too.
-spec fn is_replay_of(
-  at: Int,
-  replayed: Busy?,
-  runs: [JobRun],
-  awaited: [List<Size>],
-  margin: Duration,
-) -> Bool {
-  each = runs.get(at) else return false
-  due = each.due else return replayed is none
-  time = replayed else return false
-  if takes_in(time, each.run, each.run.started, margin) { return true }
-
-  awaited.get(at) is some(chain)
-    and (any ahead in chain { runs.get(ahead)?.due is not none })
-    and takes_in(time, each.run, due, margin)
-}
-
-spec fn takes_in(time: Busy, run: Run, start: Moment, margin: Duration) -> Bool {
-  time.from * 1000 <= start.micros() and end_of(run, start, margin).micros() <= time.to * 1000
-}
-
-// A run that would fall outside its time after the moves gets all from its slot to its end.
-fn with_room_for(moves: [Minutes], shifts: Shifts, times: [Busy?], turns: [Turn]) -> List<Busy?> {
-  claim are_within(times, result)
-  claim every at, time in times {
-    if time is not none and turns[at].due is not none {
-      result[at] is some(room)
-        and turns[at].fits(room, moves[turns[at].job], shifts.earliest[at], shifts.latest[at])
-    }
-  }
-
-  List.filled_by(times.size, at => {
-    turn = turns[at]
-    (some(due), some(room)) = (turn.due, times[at]) else return times[at]
-    (move, earliest, latest) = (moves[turn.job], shifts.earliest[at], shifts.latest[at])
-    if turn.fits(room, move, earliest, latest) { return room }
-
-    (from, to) = (turn.time.from + earliest - in_ms(move), turn.time.to + latest - in_ms(move))
-    Busy { ..room, from: min(min(room.from, from), due.ms()), to: max(room.to, to) }
-  })
-}
-
-spec fn are_within(times: [Busy?], wider: [Busy?]) -> Bool {
-  wider.size == times.size and every at, time in times {
-    if time is some(inner) {
-      wider[at] is some(outer) and outer.from <= inner.from and inner.to <= outer.to
-    }
-  }
-}
-
-// Gathers the times at which each job would have been running.
-fn Replay.lanes(self, times: [Busy?]) -> List<Lane> {
+// Gathers each job's rooms, for placing it.
+fn Replay.lanes(self, rooms: [Busy]) -> List<Lane> {
   claim are_by_job(result, @timetable)
   claim every job, lane in result {
     lane.apart_from == @apart[job]
-      and is_timeline_of(job, lane.runs.unmoved, @roster.runs, times)
-      and is_timeline_of(job, lane.runs.moved, @roster.runs, @if_moved(times))
+      and is_timeline_of(job, lane.runs.unmoved, @turns, rooms)
+      and is_timeline_of(job, lane.runs.moved, @turns, rooms_if_moved(@turns, rooms))
   }
 
-  if_moved = @if_moved(times)
+  unmoved = timelines_of(@turns, rooms, @timetable)
+  moved = timelines_of(@turns, rooms_if_moved(@turns, rooms), @timetable)
   List.filled_by(@timetable.jobs.size, job => Lane {
     job,
-    runs: ByMove {
-      unmoved: timeline_of(job, @roster.runs, times, @missed),
-      moved: timeline_of(job, @roster.runs, if_moved, @missed),
-    },
+    runs: ByMove { unmoved: unmoved[job], moved: moved[job] },
     apart_from: @apart[job],
     max_move: @timetable.jobs[job].max_move / 1m,
     unwatched: @unwatched[job],
   })
 }
 
-fn Replay.if_moved(self, times: [Busy?]) -> List<Busy?> {
-  claim result.size == times.size and every at, time in times {
-    if time is some(room) { result[at] == @asked.turns[at].room_if_moved(room) }
-  }
-
-  List.filled_by(times.size, at => times[at].map(room => @asked.turns[at].room_if_moved(room)))
-}
-
-fn jobs_to_avoid(runs: [JobRun], awaited: [List<Size>], timetable: Timetable) -> List<List<JobId>> {
-  require awaited.size == runs.size
-  require every each in runs { each.job < timetable.jobs.size }
+fn jobs_to_avoid(turns: [Turn], timetable: Timetable) -> List<List<JobId>> {
+  require every turn in turns { turn.job < timetable.jobs.size }
   claim result.size == timetable.jobs.size
-  claim every i, a in runs {
-    every j, b in runs {
-      if timetable.keeps_apart(a.job, b.job) or awaited[i].has(j) {
+  claim every a in turns {
+    every j, b in turns {
+      if timetable.keeps_apart(a.job, b.job) or a.awaited.has(j) {
         result[a.job].has(b.job) and result[b.job].has(a.job)
       }
     }
   }
 
-  waits = pairs_that_waited(runs, awaited)
+  waits = pairs_that_waited(turns)
   List.filled_by(timetable.jobs.size, job => avoided_by(job, waits, timetable))
 }
 
@@ -535,93 +405,17 @@ fn avoided_by(job: JobId, waits: Set<(JobId, JobId)>, timetable: Timetable) -> L
 }
 
 // The scheduler doesn't run these jobs together, whether or not the timetable says so.
-fn pairs_that_waited(runs: [JobRun], awaited: [List<Size>]) -> Set<(JobId, JobId)> {
-  require awaited.size == runs.size
-  claim every at, chain in awaited {
-    every ahead in chain {
-      ahead < runs.size and result.has((runs[at].job, runs[ahead].job))
+fn pairs_that_waited(turns: [Turn]) -> Set<(JobId, JobId)> {
+  claim every turn in turns {
+    every ahead in turn.awaited {
+      ahead < turns.size and result.has((turn.job, turns[ahead].job))
     }
   }
 
   var pairs = Set<(JobId, JobId)>()
-  for at, chain in awaited {
-    for ahead in chain { pairs.add((runs[at].job, runs[ahead].job)) }
+  for turn in turns {
+    for ahead in turn.awaited { pairs.add((turn.job, turns[ahead].job)) }
   }
 
   pairs
-}
-
-// A run that never started because another was in its way would have taken the usual time.
-fn missed_runs(roster: Roster, timetable: Timetable, margin: Duration) -> List<Turn> {
-  usual = List.filled_by(timetable.jobs.size, job => durations.median(roster.runs, job) else 0s)
-
-  var missed = List<Turn>()
-  for at, obstacle in delays.obstacles(roster, timetable) {
-    miss = roster.misses[at]
-    if obstacle is not none {
-      night = night_of(miss.due, timetable.zone)
-      time = Busy.of(miss.due, max(usual[miss.job], 1s) + margin, night)
-      missed.push(Turn { job: miss.job, due: miss.due, time })
-    }
-  }
-
-  missed
-}
-
-// Returns a turn for each run, as it was recorded.
-fn turns_of(runs: [JobRun], hoped: [Busy?], timetable: Timetable, margin: Duration) -> List<Turn> {
-  claim result.size == runs.size
-  claim every at, each in runs {
-    result[at].job == each.job
-      and result[at].due == each.due
-      and takes_in(result[at].time, each.run, each.run.started, margin)
-  }
-
-  List.filled_by(runs.size, at => {
-    each = runs[at]
-    night = night_of(each.due else each.run.started, timetable.zone)
-    time = Busy.of(each.run.started, each.run.replayed_length() + margin, night)
-    wait = time.from - (hoped[at] else time).from
-    is_unexplained = wait == 0 and each.lateness(timetable) is not none
-    Turn { job: each.job, due: each.due, time, wait, is_unexplained }
-  })
-}
-
-// A missed start, which comes after the runs, always has the same room.
-fn rooms_of(turns: [Turn], times: [Busy?]) -> List<Busy> {
-  List.filled_by(turns.size, at => if times.get(at) is some(some(room)) {
-    room
-  } else {
-    turns[at].time
-  })
-}
-
-fn timeline_of(job: JobId, runs: [JobRun], times: [Busy?], missed: [Turn]) -> Timeline {
-  require times.size == runs.size
-  claim is_timeline_of(job, result, runs, times)
-
-  var all = missed.filter_map(miss => if miss.job == job { miss.time } else { none })
-  for at, each in runs {
-    invariant is_timeline_of(job, all, runs[..at], times[..at])
-
-    if each.job == job and times[at] is some(time) { all.push(time) }
-  }
-
-  spec unsorted = all
-  all.sort_by(time => time.from)
-  proof permutation_all_pairs(all, unsorted, (a, b) => not meet(a, 0, b, 0))
-  all
-}
-
-// It has each of the job's runs, and so has an overlap if any two of those do.
-spec fn is_timeline_of(job: Int, timeline: [Busy], runs: [JobRun], times: [Busy?]) -> Bool {
-  times.size == runs.size and every i, a in runs {
-    if a.job == job and times[i] is some(time) {
-      timeline.has(time) and every j in 0..i {
-        if runs[j].job == job and times[j] is some(other) and meet(time, 0, other, 0) {
-          not are_apart(timeline)
-        }
-      }
-    }
-  }
 }

@@ -22,6 +22,12 @@ pub spec fn any_meet(a: [Busy], a_move: Int, b: [Busy], b_move: Int) -> Bool {
   }
 }
 
+pub spec fn are_apart(runs: [Busy]) -> Bool {
+  every i in 0..runs.size {
+    every j in i + 1..runs.size { not meet(runs[i], 0, runs[j], 0) }
+  }
+}
+
 // Whether any run of one job would overlap a run of the other, once both have been moved.
 pub fn collide(a: Timeline, a_move: Minutes, b: Timeline, b_move: Minutes) -> Bool {
   claim result == any_meet(a, a_move, b, b_move)

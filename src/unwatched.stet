@@ -1,6 +1,5 @@
 // Finds the slots that weren't watched, which a move may bring against a recorded run.
 import time
-import ./demands { Demands }
 import ./durations
 import ./history { Span }
 import ./nights { night_of }
@@ -8,17 +7,18 @@ import ./placing { Unwatched }
 import ./roster { Roster, slots_near }
 import ./timelines { Busy, Timeline, each_meeting }
 import ./timetable { JobId, Timetable }
+import ./turns { Turn, recorded_with_waits, timelines_of }
 
 // Returns each job's. `apart` has the jobs that each has to avoid.
 pub fn find(
   roster: Roster,
-  asked: Demands,
+  turns: [Turn],
   apart: [List<JobId>],
   timetable: Timetable,
   margin: Duration,
 ) -> List<Unwatched> {
-  times = asked.unmoved()
-  recorded = asked.timelines(times, timetable)
+  times = recorded_with_waits(turns)
+  recorded = timelines_of(turns, times, timetable)
 
   // A move can send a run to the back of its queue, for which we allow a day.
   largest_move = timetable.jobs.map(job => job.max_move).max() else 0s
