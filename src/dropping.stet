@@ -2,33 +2,40 @@
 // placed after it, so its move can trade one bad night for many.
 part of proposal
 
-fn Replay.without_bad_moves(self, found: [Minutes]) -> List<Minutes> {
+fn without_bad_moves(replay: Replay, found: [Minutes]) -> List<Minutes> {
   claim are_among(result, found)
-  claim if @after(result) returns outcome { @demands.is_harmless(@turns, outcome.shifts) }
-  claim @total(result) is some(total) and {
-    (if @total(List.filled(found.size, 0)) returns some(unmoved) { total <= unmoved })
+  claim if replay.after(result) returns outcome {
+    replay.demands.is_harmless(replay.turns, outcome.shifts)
+  }
+
+  claim count_clashes(replay, result) is some(total) and {
+    (if count_clashes(replay, List.filled(found.size, 0)) returns some(unmoved) {
+      total <= unmoved
+    })
       and every job, move in result {
-        if move > 0 and @total(without(result, [job])) returns some(other) { total <= other }
+        if move > 0 and count_clashes(replay, without(result, [job])) returns some(other) {
+          total <= other
+        }
       }
   }
 
-  pushed = @pushed_by(found)
+  pushed = pushed_by(replay, found)
   var moves = copy found
   loop {
     invariant are_among(moves, found)
 
-    total = @total(moves) else panic("only moves that are allowed are kept")
+    total = count_clashes(replay, moves) else panic("only moves that are allowed are kept")
     movers = List.filled_by(moves.size, job => JobId(job)).filter(job => moves[job] > 0)
     prove without(moves, movers) == List<Minutes>.filled(found.size, 0)
     made_way = movers.filter(job => is_pushed_by_dropped(job, moves, pushed))
 
     // A move that made way for a dropped one goes even if that's no better. Some only do better if
     // they go together, so we then try larger groups in turn, and last of all no moves.
-    moves = @best_without(movers.map(job => [job]), moves, total)
-      else @best_without(made_way.map(job => [job]), moves, total + 1)
-      else @best_without(groups_by(pushed, movers), moves, total)
-      else @best_without(groups_by(@apart, movers), moves, total)
-      else @best_without([movers], moves, total)
+    moves = best_without(replay, movers.map(job => [job]), moves, total)
+      else best_without(replay, made_way.map(job => [job]), moves, total + 1)
+      else best_without(replay, groups_by(pushed, movers), moves, total)
+      else best_without(replay, groups_by(replay.apart, movers), moves, total)
+      else best_without(replay, [movers], moves, total)
       else return moves
   }
 }
@@ -39,11 +46,11 @@ spec fn are_among(moves: [Minutes], found: [Minutes]) -> Bool {
 }
 
 // Lists the moved jobs that made way for each job's move, or that follow it as their source.
-fn Replay.pushed_by(self, moves: [Minutes]) -> List<List<JobId>> {
-  lanes = @lanes(smallest_rooms(@turns))
+fn pushed_by(replay: Replay, moves: [Minutes]) -> List<List<JobId>> {
+  lanes = replay.lanes(smallest_rooms(replay.turns))
   lanes.map(lane => lane.apart_from.filter(other => {
     if moves[lane.job] == 0 or moves[other] == 0 { return false }
-    @timetable.jobs[other].needs.has(lane.job)
+    replay.timetable.jobs[other].needs.has(lane.job)
       or placing.lanes_collide(lane, moves[lane.job], lanes[other], 0)
   }))
 }
@@ -62,8 +69,8 @@ fn groups_by(next: [List<JobId>], jobs: [JobId]) -> List<List<JobId>> {
 }
 
 // Drops the group whose dropping leaves the lowest total, if that's below `limit`.
-fn Replay.best_without(
-  self,
+fn best_without(
+  replay: Replay,
   groups: [List<JobId>],
   moves: [Minutes],
   limit: Int,
@@ -71,7 +78,7 @@ fn Replay.best_without(
   claim match result {
     some(fewer) => are_among(fewer, moves)
     none => every group in groups {
-      if @total(without(moves, group)) returns some(total) { limit <= total }
+      if count_clashes(replay, without(moves, group)) returns some(total) { limit <= total }
     }
   }
 
@@ -80,7 +87,7 @@ fn Replay.best_without(
     invariant if best is some(fewer) { are_among(fewer, moves) } else { lowest == limit }
 
     fewer = without(moves, group)
-    if lowest > 0 and @total(fewer) is some(total) and total < lowest {
+    if lowest > 0 and count_clashes(replay, fewer) is some(total) and total < lowest {
       (best, lowest) = (fewer, total)
     }
   }
@@ -94,15 +101,15 @@ fn without(moves: [Minutes], jobs: [JobId]) -> List<Minutes> {
 
 // For each pair of jobs, counts the nights on which they'd collide, one would wait for the other,
 // or one would start too soon. Returns none if the moves aren't allowed.
-fn Replay.total(self, moves: [Minutes]) -> Size? {
-  claim if result is not none and @after(moves) returns outcome {
-    @demands.is_harmless(@turns, outcome.shifts)
+fn count_clashes(replay: Replay, moves: [Minutes]) -> Size? {
+  claim if result is not none and replay.after(moves) returns outcome {
+    replay.demands.is_harmless(replay.turns, outcome.shifts)
   }
 
-  outcome = @after(moves)
-  if not @demands.harms(@turns, moves, outcome.shifts).is_empty() { return none }
+  outcome = replay.after(moves)
+  if not replay.demands.harms(replay.turns, moves, outcome.shifts).is_empty() { return none }
 
-  turns = @turns
+  turns = replay.turns
   times = moved_times(turns, outcome.shifts)
   var bad = Set<BadNight>()
   for at, rivals in outcome.waits {
@@ -111,7 +118,7 @@ fn Replay.total(self, moves: [Minutes]) -> Size? {
     }
   }
 
-  for (at, source) in @demands.too_soon(times) {
+  for (at, source) in replay.demands.too_soon(times) {
     bad.add(BadNight.of(turns[at].job, times[at], turns[source].job, times[source]))
   }
 
@@ -122,13 +129,13 @@ fn Replay.total(self, moves: [Minutes]) -> Size? {
   all: Timeline = order.map(at => times[at])
   each_meeting(all, 0, all, (i, j) => {
     (a, b) = (turns[order[i]].job, turns[order[j]].job)
-    if i < j and @apart[a].has(b) { bad.add(BadNight.of(a, all[i], b, all[j])) }
+    if i < j and replay.apart[a].has(b) { bad.add(BadNight.of(a, all[i], b, all[j])) }
   })
 
-  runs = timelines_of(turns, times, @timetable)
-  for a, others in @apart {
+  runs = timelines_of(turns, times, replay.timetable)
+  for a, others in replay.apart {
     for b in others.filter(other => other != a) {
-      slots = @unwatched[a].against(b)
+      slots = replay.unwatched[a].against(b)
       each_meeting(slots, moves[a], runs[b], (i, j) => {
         bad.add(BadNight.of(a, slots[i], b, runs[b][j]))
       })

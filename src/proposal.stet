@@ -1,6 +1,7 @@
 // Replays the recorded nights with later start times, to find some that avoid the collisions.
 import graph
 import time { Date }
+import ./collisions
 import ./demands {
   Demands, Harm, Unmet, each_is_met_or_listed, has_demands_of, is_listed, is_source,
 }
@@ -8,6 +9,7 @@ import ./minutes { Minutes, ceil_minutes, day_in_minutes }
 import ./ordering { are_by_job }
 import ./placing { ByMove, Lane, Unwatched, lanes_meet }
 import ./queues { Queues }
+import ./replay { Outcome, Replay }
 import ./rooms { room_at, rooms_if_moved, smallest_rooms, widened_rooms }
 import ./roster { JobRun, Roster }
 import ./timelines { Busy, Timeline, are_apart, each_meeting, meet }
@@ -110,126 +112,71 @@ pub fn Proposal.of(roster: Roster, timetable: Timetable, margin: Duration) -> Pr
 
   // It leaves no more bad nights than no moves would, or than dropping any one of its own.
   claim if Replay.of(roster, timetable, margin) returns replay
-      and replay.total(result.moves) returns total {
+      and count_clashes(replay, result.moves) returns total {
     total is some(nights)
-      and (if replay.total(List.filled(timetable.jobs.size, 0)) returns some(unmoved) {
+      and (if count_clashes(replay, List.filled(timetable.jobs.size, 0)) returns some(unmoved) {
         nights <= unmoved
       })
       and every job, move in result.moves {
-        if move > 0 and replay.total(without(result.moves, [job])) returns some(other) {
+        if move > 0 and count_clashes(replay, without(result.moves, [job])) returns some(other) {
           nights <= other
         }
       }
   }
 
   replay = Replay.of(roster, timetable, margin)
-  moves = replay.without_bad_moves(replay.search())
+  moves = without_bad_moves(replay, search(replay))
   shifts = replay.after(moves).shifts
   rooms = widened_rooms(replay.turns, smallest_rooms(replay.turns), moves, shifts)
   unmet = replay.demands.unmet(replay.turns, moves, shifts)
   proof each_is_met_or_listed(replay.demands, replay.turns, shifts, unmet, timetable)
-  Proposal { unsolved: replay.unsolved(moves, rooms), unmet, moves }
-}
-
-// What's known of the recorded nights, whatever the moves.
-data Replay {
-  roster: read Roster,
-  timetable: read Timetable,
-  turns: List<Turn>,
-  queues: Queues,
-  demands: Demands,
-  apart: List<List<JobId>>,    // The jobs that each job has to avoid.
-  unwatched: List<Unwatched>,  // Each job's slots that weren't watched.
-}
-
-fn Replay.of(roster: Roster, timetable: Timetable, margin: Duration) -> Replay {
-  claim identical(result.roster, roster) and identical(result.timetable, timetable)
-  claim are_turns_of(result.turns, roster.runs, timetable, margin)
-  claim every at in 0..result.turns.size {
-    has_demands_of(at, result.demands.all, result.turns, timetable)
-  }
-
-  claim result.apart.size == timetable.jobs.size
-  claim every a in result.turns {
-    every j, b in result.turns {
-      if timetable.keeps_apart(a.job, b.job) or a.awaited.has(j) {
-        result.apart[a.job].has(b.job) and result.apart[b.job].has(a.job)
-      }
-    }
-  }
-
-  turns = turns_of(roster, timetable, margin)
-  apart = jobs_to_avoid(turns, timetable)
-  Replay {
-    roster,
-    timetable,
-    queues: Queues.of(turns),
-    demands: Demands.of(turns, timetable),
-    unwatched: unwatched.find(roster, turns, apart, timetable, margin),
-    turns,
-    apart,
-  }
-}
-
-// How much later each turn would be after some moves, and the turns that each would wait for.
-data Outcome { shifts: Shifts, waits: List<List<Size>> }
-
-fn Replay.after(self, moves: [Minutes]) -> Outcome {
-  claim result.shifts.earliest.size == @turns.size
-  claim result.shifts.latest.size == @turns.size
-
-  earliest = @queues.starts_after(@turns, moves, is_eager: true)
-  latest = @queues.starts_after(@turns, moves, is_eager: false)
-  Outcome {
-    shifts: Shifts { earliest: earliest.shifts, latest: latest.shifts },
-    waits: latest.waits,
-  }
+  Proposal { unsolved: collisions.remaining(replay, moves, rooms), unmet, moves }
 }
 
 // Which waits go away depends on the moves, so we search again if a run needs more room than it was
 // given. If a wait then passes harm on, we start afresh with less for the move behind that. Rooms
 // only grow and limits only shrink, so this comes to an end.
-fn Replay.search(self) -> List<Minutes> {
-  claim result.size == @timetable.jobs.size
-  claim every job, move in result { move * 1m <= @timetable.jobs[job].max_move }
+fn search(replay: Replay) -> List<Minutes> {
+  claim result.size == replay.timetable.jobs.size
+  claim every job, move in result { move * 1m <= replay.timetable.jobs[job].max_move }
 
-  var rooms = smallest_rooms(@turns)
-  var limits = List<Minutes>.filled(@timetable.jobs.size, day_in_minutes)
+  var rooms = smallest_rooms(replay.turns)
+  var limits = List<Minutes>.filled(replay.timetable.jobs.size, day_in_minutes)
   loop {
-    lanes = @lanes(rooms)
-    limited = @demands.limit(@turns, lanes, limits, rooms, @timetable)
-    moves = ordering.place_jobs(limited, @roster, @timetable)
-    outcome = @after(moves)
-    wider = widened_rooms(@turns, rooms, moves, outcome.shifts)
+    lanes = replay.lanes(rooms)
+    limited = replay.demands.limit(replay.turns, lanes, limits, rooms, replay.timetable)
+    moves = ordering.place_jobs(limited, replay.roster, replay.timetable)
+    outcome = replay.after(moves)
+    wider = widened_rooms(replay.turns, rooms, moves, outcome.shifts)
     if wider != rooms {
       // A job that has lost its place in a queue may yet get clear, once the others have room.
-      behind = @jobs_put_behind(outcome)
+      behind = jobs_put_behind(replay, outcome)
       others = List.filled_by(rooms.size, at => {
-        if behind.has(@turns[at].job) { rooms[at] } else { wider[at] }
+        if behind.has(replay.turns[at].job) { rooms[at] } else { wider[at] }
       })
 
       rooms = if others != rooms { others } else { wider }
       continue
     }
 
-    harms = @demands.harms(@turns, moves, outcome.shifts)
+    harms = replay.demands.harms(replay.turns, moves, outcome.shifts)
     if harms.is_empty() { return moves }
 
     for harm in harms {
-      job = @mover_of(harm, moves, outcome)
+      job = mover_of(replay, harm, moves, outcome)
       if moves[job] == 0 { panic("only a move changes a run's time") }
       limits[job] = (moves[job] - ceil_minutes(harm.size)).clamp(0, limits[job])
     }
 
-    rooms = smallest_rooms(@turns)
+    rooms = smallest_rooms(replay.turns)
   }
 }
 
 // Finds the jobs with a run that would wait for one that it came before.
-fn Replay.jobs_put_behind(self, outcome: Outcome) -> Set<JobId> {
+fn jobs_put_behind(replay: Replay, outcome: Outcome) -> Set<JobId> {
   var jobs = Set<JobId>()
   for at, rivals in outcome.waits {
-    if rivals.any(rival => rival > at) { jobs.add(@turns[at].job) }
+    if rivals.any(rival => rival > at) { jobs.add(replay.turns[at].job) }
   }
 
   jobs
@@ -238,8 +185,8 @@ fn Replay.jobs_put_behind(self, outcome: Outcome) -> Set<JobId> {
 // Finds the job whose move has changed a turn's time. If it's later, that's the first in its queue
 // to be as much later. If it's earlier, it was spared a wait, most likely by the largest move in
 // its chain of delays.
-fn Replay.mover_of(self, harm: Harm, moves: [Minutes], outcome: Outcome) -> JobId {
-  turns = @turns
+fn mover_of(replay: Replay, harm: Harm, moves: [Minutes], outcome: Outcome) -> JobId {
+  turns = replay.turns
   shifts = outcome.shifts
   var at = harm.turn
   if harm.is_delay {
@@ -284,138 +231,4 @@ spec fn Proposal.lists(self, a: JobId, b: JobId) -> Bool {
 spec fn Proposal.puts_before(self, a: JobRun, b: JobRun, margin: Duration) -> Bool {
   end_of(a.run, a.run.started, margin).micros() + (@moves.get(a.job) else 0) * 60_000_000
     <= b.run.started.micros() + (@moves.get(b.job) else 0) * 60_000_000
-}
-
-fn Replay.unsolved(self, moves: [Minutes], rooms: [Busy]) -> List<(JobId, JobId)> {
-  require moves.size == @timetable.jobs.size, rooms.size == @turns.size
-  require every turn in @turns { turn.job < moves.size }
-  claim every i, a in @turns {
-    every j, b in @turns {
-      if i != j
-          and a.due is not none
-          and b.due is not none
-          and @apart[a.job].has(b.job)
-          and @apart[b.job].has(a.job)
-          and not result.has((a.job, b.job))
-          and not result.has((b.job, a.job)) {
-        not meet(
-          room_at(a, rooms[i], moves[a.job]),
-          moves[a.job],
-          room_at(b, rooms[j], moves[b.job]),
-          moves[b.job],
-        )
-      }
-    }
-  }
-
-  collisions(@lanes(rooms), moves)
-}
-
-fn collisions(lanes: [Lane], moves: [Minutes]) -> List<(JobId, JobId)> {
-  require moves.size == lanes.size
-  claim every a: JobId, b: JobId { result.has((a, b)) == still_collide(lanes, moves, a, b) }
-
-  var pairs = List<(JobId, JobId)>()
-  for job, lane in lanes {
-    for other in 0..job {
-      invariant every a: JobId, b: JobId {
-        pairs.has((a, b))
-          == ((b < job or (b == job and a < other)) and still_collide(lanes, moves, a, b))
-      }
-
-      if lane.apart_from.has(other)
-          and placing.lanes_collide(lane, moves[job], lanes[other], moves[other]) {
-        pairs.push((other, job))
-      }
-    }
-
-    if runs_into_itself(lane.runs.at(moves[job])) { pairs.push((job, job)) }
-  }
-
-  pairs
-}
-
-spec fn still_collide(lanes: [Lane], moves: [Minutes], a: JobId, b: JobId) -> Bool {
-  if not (a <= b < lanes.size and lanes.size == moves.size) { return false }
-  if a == b { return runs_into_itself(lanes[a].runs.at(moves[a])) }
-  lanes[b].apart_from.has(a) and lanes_meet(lanes[b], moves[b], lanes[a], moves[a])
-}
-
-fn runs_into_itself(runs: Timeline) -> Bool {
-  claim result or are_apart(runs)
-
-  for at in 1..runs.size {
-    if runs[at].from < runs[at - 1].to { return true }
-  }
-
-  false
-}
-
-// Gathers each job's rooms, for placing it.
-fn Replay.lanes(self, rooms: [Busy]) -> List<Lane> {
-  claim are_by_job(result, @timetable)
-  claim every job, lane in result {
-    lane.apart_from == @apart[job]
-      and is_timeline_of(job, lane.runs.unmoved, @turns, rooms)
-      and is_timeline_of(job, lane.runs.moved, @turns, rooms_if_moved(@turns, rooms))
-  }
-
-  unmoved = timelines_of(@turns, rooms, @timetable)
-  moved = timelines_of(@turns, rooms_if_moved(@turns, rooms), @timetable)
-  List.filled_by(@timetable.jobs.size, job => Lane {
-    job,
-    runs: ByMove { unmoved: unmoved[job], moved: moved[job] },
-    apart_from: @apart[job],
-    max_move: @timetable.jobs[job].max_move / 1m,
-    unwatched: @unwatched[job],
-  })
-}
-
-fn jobs_to_avoid(turns: [Turn], timetable: Timetable) -> List<List<JobId>> {
-  require every turn in turns { turn.job < timetable.jobs.size }
-  claim result.size == timetable.jobs.size
-  claim every a in turns {
-    every j, b in turns {
-      if timetable.keeps_apart(a.job, b.job) or a.awaited.has(j) {
-        result[a.job].has(b.job) and result[b.job].has(a.job)
-      }
-    }
-  }
-
-  waits = pairs_that_waited(turns)
-  List.filled_by(timetable.jobs.size, job => avoided_by(job, waits, timetable))
-}
-
-fn avoided_by(job: JobId, waits: Set<(JobId, JobId)>, timetable: Timetable) -> List<JobId> {
-  require job < timetable.jobs.size
-  claim every other in 0..timetable.jobs.size {
-    if timetable.keeps_apart(job, other) or waits.has((job, other)) or waits.has((other, job)) {
-      result.has(other)
-    }
-  }
-
-  var jobs = List<JobId>()
-  for other in 0..timetable.jobs.size {
-    if timetable.keeps_apart(job, other) or waits.has((job, other)) or waits.has((other, job)) {
-      jobs.push(other)
-    }
-  }
-
-  jobs
-}
-
-// The scheduler doesn't run these jobs together, whether or not the timetable says so.
-fn pairs_that_waited(turns: [Turn]) -> Set<(JobId, JobId)> {
-  claim every turn in turns {
-    every ahead in turn.awaited {
-      ahead < turns.size and result.has((turn.job, turns[ahead].job))
-    }
-  }
-
-  var pairs = Set<(JobId, JobId)>()
-  for turn in turns {
-    for ahead in turn.awaited { pairs.add((turn.job, turns[ahead].job)) }
-  }
-
-  pairs
 }
