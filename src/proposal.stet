@@ -12,6 +12,7 @@ import ./queues { Queues }
 import ./replay { Outcome, Replay }
 import ./rooms { room_at, rooms_if_moved, smallest_rooms, widened_rooms }
 import ./roster { JobRun, Roster }
+import ./search
 import ./timelines { Busy, Timeline, are_apart, each_meeting, meet }
 import ./timetable { JobId, Timetable }
 import ./turns {
@@ -125,91 +126,12 @@ pub fn Proposal.of(roster: Roster, timetable: Timetable, margin: Duration) -> Pr
   }
 
   replay = Replay.of(roster, timetable, margin)
-  moves = without_bad_moves(replay, search(replay))
+  moves = without_bad_moves(replay, search.find_moves(replay))
   shifts = replay.after(moves).shifts
   rooms = widened_rooms(replay.turns, smallest_rooms(replay.turns), moves, shifts)
   unmet = replay.demands.unmet(replay.turns, moves, shifts)
   proof each_is_met_or_listed(replay.demands, replay.turns, shifts, unmet, timetable)
   Proposal { unsolved: collisions.remaining(replay, moves, rooms), unmet, moves }
-}
-
-// Which waits go away depends on the moves, so we search again if a run needs more room than it was
-// given. If a wait then passes harm on, we start afresh with less for the move behind that. Rooms
-// only grow and limits only shrink, so this comes to an end.
-fn search(replay: Replay) -> List<Minutes> {
-  claim result.size == replay.timetable.jobs.size
-  claim every job, move in result { move * 1m <= replay.timetable.jobs[job].max_move }
-
-  var rooms = smallest_rooms(replay.turns)
-  var limits = List<Minutes>.filled(replay.timetable.jobs.size, day_in_minutes)
-  loop {
-    lanes = replay.lanes(rooms)
-    limited = replay.demands.limit(replay.turns, lanes, limits, rooms, replay.timetable)
-    moves = ordering.place_jobs(limited, replay.roster, replay.timetable)
-    outcome = replay.after(moves)
-    wider = widened_rooms(replay.turns, rooms, moves, outcome.shifts)
-    if wider != rooms {
-      // A job that has lost its place in a queue may yet get clear, once the others have room.
-      behind = jobs_put_behind(replay, outcome)
-      others = List.filled_by(rooms.size, at => {
-        if behind.has(replay.turns[at].job) { rooms[at] } else { wider[at] }
-      })
-
-      rooms = if others != rooms { others } else { wider }
-      continue
-    }
-
-    harms = replay.demands.harms(replay.turns, moves, outcome.shifts)
-    if harms.is_empty() { return moves }
-
-    for harm in harms {
-      job = mover_of(replay, harm, moves, outcome)
-      if moves[job] == 0 { panic("only a move changes a run's time") }
-      limits[job] = (moves[job] - ceil_minutes(harm.size)).clamp(0, limits[job])
-    }
-
-    rooms = smallest_rooms(replay.turns)
-  }
-}
-
-// Finds the jobs with a run that would wait for one that it came before.
-fn jobs_put_behind(replay: Replay, outcome: Outcome) -> Set<JobId> {
-  var jobs = Set<JobId>()
-  for at, rivals in outcome.waits {
-    if rivals.any(rival => rival > at) { jobs.add(replay.turns[at].job) }
-  }
-
-  jobs
-}
-
-// Finds the job whose move has changed a turn's time. If it's later, that's the first in its queue
-// to be as much later. If it's earlier, it was spared a wait, most likely by the largest move in
-// its chain of delays.
-fn mover_of(replay: Replay, harm: Harm, moves: [Minutes], outcome: Outcome) -> JobId {
-  turns = replay.turns
-  shifts = outcome.shifts
-  var at = harm.turn
-  if harm.is_delay {
-    while outcome.waits.get(at) is some(rivals)
-        and rivals.first_where(rival => rival < at and shifts.latest[rival] >= shifts.latest[at])
-          is some(ahead) {
-      at = ahead
-    }
-
-    return turns[at].job
-  }
-
-  while turns[at].awaited.first() is some(cause) and shifts.earliest[cause] == shifts.earliest[at] {
-    at = cause
-  }
-
-  var job = turns[at].job
-  while turns[at].awaited.first() is some(cause) {
-    if moves[turns[cause].job] > moves[job] { job = turns[cause].job }
-    at = cause
-  }
-
-  job
 }
 
 spec fn Proposal.calls_clear(self, a: JobRun, b: JobRun, timetable: Timetable) -> Bool {
