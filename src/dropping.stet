@@ -1,8 +1,14 @@
 // Drops the moves that do more harm than good. A job is placed with no thought for those that are
 // placed after it, so its move can trade one bad night for many.
-part of proposal
+import graph
+import ./clashes { count_clashes }
+import ./minutes { Minutes }
+import ./placing
+import ./replay { Replay }
+import ./rooms { smallest_rooms }
+import ./timetable { JobId }
 
-fn without_bad_moves(replay: Replay, found: [Minutes]) -> List<Minutes> {
+pub fn without_bad_moves(replay: Replay, found: [Minutes]) -> List<Minutes> {
   claim are_among(result, found)
   claim if replay.after(result) returns outcome {
     replay.demands.is_harmless(replay.turns, outcome.shifts)
@@ -95,58 +101,6 @@ fn best_without(
   best
 }
 
-fn without(moves: [Minutes], jobs: [JobId]) -> List<Minutes> {
+pub fn without(moves: [Minutes], jobs: [JobId]) -> List<Minutes> {
   List.filled_by(moves.size, job => if jobs.has(job) { 0 } else { moves[job] })
-}
-
-// For each pair of jobs, counts the nights on which they'd collide, one would wait for the other,
-// or one would start too soon. Returns none if the moves aren't allowed.
-fn count_clashes(replay: Replay, moves: [Minutes]) -> Size? {
-  claim if result is not none and replay.after(moves) returns outcome {
-    replay.demands.is_harmless(replay.turns, outcome.shifts)
-  }
-
-  outcome = replay.after(moves)
-  if not replay.demands.harms(replay.turns, moves, outcome.shifts).is_empty() { return none }
-
-  turns = replay.turns
-  times = moved_times(turns, outcome.shifts)
-  var bad = Set<BadNight>()
-  for at, rivals in outcome.waits {
-    for rival in rivals {
-      bad.add(BadNight.of(turns[at].job, times[at], turns[rival].job, times[rival]))
-    }
-  }
-
-  for (at, source) in replay.demands.too_soon(times) {
-    bad.add(BadNight.of(turns[at].job, times[at], turns[source].job, times[source]))
-  }
-
-  order = List
-    .filled_by(turns.size, at => Size(at))
-    .filter(at => turns[at].due is not none)
-    .sorted_by(at => times[at].from)
-  all: Timeline = order.map(at => times[at])
-  each_meeting(all, 0, all, (i, j) => {
-    (a, b) = (turns[order[i]].job, turns[order[j]].job)
-    if i < j and replay.apart[a].has(b) { bad.add(BadNight.of(a, all[i], b, all[j])) }
-  })
-
-  runs = timelines_of(turns, times, replay.timetable)
-  for a, others in replay.apart {
-    for b in others.filter(other => other != a) {
-      slots = replay.unwatched[a].against(b)
-      each_meeting(slots, moves[a], runs[b], (i, j) => {
-        bad.add(BadNight.of(a, slots[i], b, runs[b][j]))
-      })
-    }
-  }
-
-  bad.size
-}
-
-data BadNight { jobs: (JobId, JobId), night: Date }
-
-fn BadNight.of(a: JobId, a_time: Busy, b: JobId, b_time: Busy) -> BadNight {
-  BadNight { jobs: (min(a, b), max(a, b)), night: max(a_time.night, b_time.night) }
 }

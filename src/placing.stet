@@ -95,7 +95,7 @@ pub fn place(lanes: [Lane]) -> List<Placement> {
   for at in 0..lanes.size {
     placed.push(match smallest_move(lanes, placed) {
       some(move) => Placement { move, is_clear: true }
-      none => Placement { move: least_bad_move(lanes, placed), is_clear: false }
+      none => Placement { move: least_blocked_move(lanes, placed), is_clear: false }
     })
   }
 
@@ -145,15 +145,15 @@ fn hits_placed(lanes: [Lane], placed: [Placement], move: Minutes) -> Bool {
   false
 }
 
-// For a lane that can't get clear, this is the smallest allowed move that leaves the fewest bad
+// For a lane that can't get clear, this is the smallest allowed move that's blocked on the fewest
 // nights.
-fn least_bad_move(lanes: [Lane], placed: [Placement]) -> Minutes {
+fn least_blocked_move(lanes: [Lane], placed: [Placement]) -> Minutes {
   require placed.size < lanes.size
   claim result <= lanes[placed.size].max_move
 
   // It has to follow its sources, as far as it can.
   lane = lanes[placed.size]
-  counts = bad_nights(lanes, placed)
+  counts = blocked_nights(lanes, placed)
   var best: Minutes? = none
   for move in 0..lane.max_move + 1 {
     is_allowed =
@@ -170,19 +170,19 @@ fn move_of(job: JobId, lanes: [Lane], placed: [Placement]) -> Minutes {
 
 // For each move of the first lane that hasn't been placed, counts the nights on which it's blocked.
 // Trying the moves one by one would take minutes on a journal of years.
-fn bad_nights(lanes: [Lane], placed: [Placement]) -> List<Int> {
+fn blocked_nights(lanes: [Lane], placed: [Placement]) -> List<Int> {
   require placed.size < lanes.size
 
   lane = lanes[placed.size]
-  var counts = bad_nights_up_to(lane.max_move, lanes, placed)
-  if lane.runs.unmoved != lane.runs.moved { counts[0] = bad_nights_up_to(0, lanes, placed)[0] }
+  var counts = blocked_nights_up_to(lane.max_move, lanes, placed)
+  if lane.runs.unmoved != lane.runs.moved { counts[0] = blocked_nights_up_to(0, lanes, placed)[0] }
   counts
 }
 
 // This takes the lane's runs to be as they are at the `last` move.
-fn bad_nights_up_to(last: Minutes, lanes: [Lane], placed: [Placement]) -> List<Int> {
+fn blocked_nights_up_to(last: Minutes, lanes: [Lane], placed: [Placement]) -> List<Int> {
   lane = lanes[placed.size]
-  var nights = Map<time.Date, BadMoves>(), others = List<Neighbor>()
+  var nights = Map<time.Date, BlockedMoves>(), others = List<Neighbor>()
   for before, placement in placed {
     other = lanes[before]
     if not lane.apart_from.has(other.job) { continue }
@@ -201,7 +201,7 @@ fn bad_nights_up_to(last: Minutes, lanes: [Lane], placed: [Placement]) -> List<I
   }
 
   var counts = List.filled(last + 1, 0)
-  for _, bad in nights { bad.count_in(edit counts) }
+  for _, blocked in nights { blocked.count_in(edit counts) }
   counts
 }
 
@@ -209,11 +209,11 @@ fn mark_nights(
   runs: Timeline,
   take others: List<Neighbor>,
   last: Minutes,
-  edit nights: Map<time.Date, BadMoves>,
+  edit nights: Map<time.Date, BlockedMoves>,
 ) {
   for run in runs {
-    edit bad = nights.get_or_insert_by(run.night, () => BadMoves.new(last))
-    for edit other in others { other.mark_collisions(run, edit bad) }
+    edit blocked = nights.get_or_insert_by(run.night, () => BlockedMoves.new(last))
+    for edit other in others { other.mark_collisions(run, edit blocked) }
   }
 }
 
@@ -221,30 +221,32 @@ fn mark_nights(
 type Neighbor { runs: [Busy], move: Minutes }
 
 // This has to be given the runs in the order that they start.
-fn Neighbor.mark_collisions(edit self, run: Busy, edit bad: BadMoves) {
+fn Neighbor.mark_collisions(edit self, run: Busy, edit blocked: BlockedMoves) {
   while @runs.first() is some(next) and next.to + in_ms(@move) <= run.from { @runs = @runs[1..] }
 
   for other in @runs {
     from = floor_minutes(other.from - run.to) + 1 + @move
     to = ceil_minutes(other.to - run.from) + @move
-    bad.add(from, to)
+    blocked.add(from, to)
 
     // The rest start later still, so they have nothing to add.
-    if max(from, to) >= bad.ends.size { break }
+    if max(from, to) >= blocked.ends.size { break }
   }
 }
 
-// The moves that are bad for one night. Those from `move` up to `ends[move]` are.
-type BadMoves { ends: List<u16> }
+// The moves that are blocked on one night. Those from `move` up to `ends[move]` are.
+type BlockedMoves { ends: List<u16> }
 
-fn BadMoves.new(max_move: Minutes) -> BadMoves { BadMoves { ends: List.filled(max_move + 1, 0) } }
+fn BlockedMoves.new(max_move: Minutes) -> BlockedMoves {
+  BlockedMoves { ends: List.filled(max_move + 1, 0) }
+}
 
-fn BadMoves.add(edit self, from: Int, to: Int) {
+fn BlockedMoves.add(edit self, from: Int, to: Int) {
   (first, end) = (max(from, 0), min(to, @ends.size))
   if first < end { @ends[first] = max(@ends[first], u16(end)) }
 }
 
-fn BadMoves.count_in(self, edit counts: List<Int>) {
+fn BlockedMoves.count_in(self, edit counts: List<Int>) {
   var reach = 0
   for move, end in @ends {
     reach = max(reach, Int(end))

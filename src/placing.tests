@@ -35,7 +35,7 @@ test "a long run is noticed behind a short one" {
   expect moves([lane(0, [(0, 100), (10, 20)], [1]), lane(1, [(50, 60)], [0])]) == [0, 50]
 }
 
-test "a job that can't get clear takes the smallest move that leaves the fewest bad nights" {
+test "a job that can't get clear takes the smallest move that leaves it blocked on the fewest nights" {
   update = lane(0, [(60, 140), (1500, 2040), (2940, 3040)], [1])
   runs: List<(u16, u16)> = [(120, 140), (1560, 1580), (3000, 3020)]
   expect place([update, lane(1, runs, [0])])[1] == Placement { move: 40, is_clear: false }
@@ -98,7 +98,7 @@ fn timeline(drawn: [DrawnRun], is_moved: Bool) -> Timeline {
 }
 
 // A slow model, which tries every pair of runs.
-fn nights_blocked(lanes: [Lane], placed: [Placement], at: Size, move: Int) -> Int {
+fn count_by_every_pair(lanes: [Lane], placed: [Placement], at: Size, move: Int) -> Int {
   var nights = Set<time.Date>()
   for before in 0..at {
     lead = (move - placed[before].move) * 60_000
@@ -126,8 +126,8 @@ test "each job gets the move that trying them all would choose" (drawn: [DrawnLa
   lanes = List.filled_by(3, job => drawn[job].lane(job))
   placed = place(lanes)
   for at, each in lanes {
-    counts = List.filled_by(each.max_move + 1, move => nights_blocked(lanes, placed, at, move))
-    expect bad_nights(lanes, placed[..at]) == counts
+    counts = List.filled_by(each.max_move + 1, move => count_by_every_pair(lanes, placed, at, move))
+    expect blocked_nights(lanes, placed[..at]) == counts
 
     allowed = List
       .filled_by(counts.size, move => move)

@@ -1,27 +1,18 @@
-// Replays the recorded nights with later start times, to find some that avoid the collisions.
-import graph
-import time { Date }
+// What a proposal promises. Each step of making one has its own module: `replay` sets up the
+// recorded nights, `search` finds moves, `dropping` takes back those that do more harm than good by
+// the count in `clashes`, and `collisions` checks what remains.
+import ./clashes { count_clashes }
 import ./collisions
-import ./demands {
-  Demands, Harm, Unmet, each_is_met_or_listed, has_demands_of, is_listed, is_source,
-}
-import ./minutes { Minutes, ceil_minutes, day_in_minutes }
-import ./ordering { are_by_job }
-import ./placing { ByMove, Lane, Unwatched, lanes_meet }
-import ./queues { Queues }
+import ./demands { Unmet, each_is_met_or_listed, is_listed, is_source }
+import ./dropping { without, without_bad_moves }
+import ./minutes { Minutes }
 import ./replay { Outcome, Replay }
-import ./rooms { room_at, rooms_if_moved, smallest_rooms, widened_rooms }
+import ./rooms { smallest_rooms, widened_rooms }
 import ./roster { JobRun, Roster }
 import ./search
-import ./timelines { Busy, Timeline, are_apart, each_meeting, meet }
+import ./timelines { meet }
 import ./timetable { JobId, Timetable }
-import ./turns {
-  Shifts, Turn, are_turns_of, end_of, is_punctual, is_timeline_of, moved_times, timelines_of,
-  turns_of,
-}
-import ./unwatched
-
-part dropping
+import ./turns { end_of, is_punctual }
 
 pub data Proposal {
   moves: List<Minutes>,            // How much later to start each of the timetable's jobs.
@@ -111,7 +102,7 @@ pub fn Proposal.of(roster: Roster, timetable: Timetable, margin: Duration) -> Pr
     }
   }
 
-  // It leaves no more bad nights than no moves would, or than dropping any one of its own.
+  // It leaves no more clashes than no moves would, or than dropping any one of its own.
   claim if Replay.of(roster, timetable, margin) returns replay
       and count_clashes(replay, result.moves) returns total {
     total is some(nights)

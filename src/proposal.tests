@@ -1,3 +1,4 @@
+import graph
 import zone
 import ./journal { Look }
 import ./overlaps

@@ -75,8 +75,8 @@ fn already_against(slots: Timeline, own_runs: Timeline, other_runs: Timeline) ->
   each_meeting(slots, 0, other_runs, (at, _) => { found.add(slots[at]) })
   if found.is_empty() { return found }
 
-  var bad_nights = Set<time.Date>()
-  each_meeting(own_runs, 0, other_runs, (at, _) => { bad_nights.add(own_runs[at].night) })
-  found.retain(slot => not bad_nights.has(slot.night))
+  var collided = Set<time.Date>()
+  each_meeting(own_runs, 0, other_runs, (at, _) => { collided.add(own_runs[at].night) })
+  found.retain(slot => not collided.has(slot.night))
   found
 }
