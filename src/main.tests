@@ -1,9 +1,25 @@
 // These tests run the real main on a simulated machine.
 import server/scenarios { CommandResult, run_command, write_file }
 import ./journal { Look }
-import ./office { Actual, observe, ran }
+import ./office { Actual, observe, ran, seen_for }
+import ./plans { Plan, PlannedJob, chain_plan, job, office_plan, plan_of }
 
 fn with_tool(scene: fn()) { scenarios.run(main, autostart: false, scene) }
+
+const reading = "--journal j --timetable t.json"
+
+// Writes the files that `reading` names.
+fn with_files(plan: Plan, lines: [Look], scene: fn()) {
+  with_tool(() => {
+    write_file("t.json", plan.json())
+    write_file("j/looks.jsonl", journal.encode(lines))
+    scene()
+  })
+}
+
+fn with_watch(from: Duration, to: Duration, plan: Plan, runs: [Actual], scene: fn()) {
+  with_files(plan, office.observe_closely(runs, from, to), scene)
+}
 
 test "a wrong command line exits with 2" with scenarios {
   with_tool(() => {
@@ -36,14 +52,8 @@ fn two_nights() -> List<Actual> {
 }
 
 fn with_office(scene: fn()) {
-  with_tool(() => {
-    write_file("t.json", office.timetable_json)
-    write_file("j/looks.jsonl", journal.encode(observe(two_nights(), [(0h, 36h - 1m)])))
-    scene()
-  })
+  with_files(office_plan(), observe(two_nights(), [(0h, 36h - 1m)]), scene)
 }
-
-const reading = "--journal j --timetable t.json"
 
 test "the report of two nights" with scenarios {
   with_office(() => {
@@ -55,12 +65,8 @@ const two_nights_report: Str = embed "../test/expected/report.txt"
 
 test "a handover between two looks is a possible overlap, and the longer phrase names the job"
     with scenarios {
-  source = `
-    {"jobs": [
-      {"name": "update", "schedule": "0 1 * * *", "commands": ["update"]},
-      {"name": "census", "schedule": "0 2 * * *", "commands": ["census/update"], "apart_from": ["update"]}
-    ]}
-    `
+  plan = plan_of([job("update", "0 1 * * *"), job("census", "0 2 * * *", apart_from: ["update"])])
+    .changing("census", command: "census/update")
   runs = [
     Actual { command: "/bin/sh -c /opt/bin/update >/dev/null", from: 1h, to: 2h + 500ms },
     Actual { command: "/bin/sh -c /opt/bin/census/update >/dev/null", from: 2h + 100ms, to: 150m },
@@ -87,18 +93,13 @@ test "a handover between two looks is a possible overlap, and the longer phrase 
       census  1           29m59s    29m59s  30m
 
     """
-  with_files(source, office.observe_at(looks, runs), () => {
+  with_files(plan, office.observe_at(looks, runs), () => {
     expect run_command("report {reading}") == CommandResult { stdout: expected }
   })
 }
 
 test "an orphan lengthens the run that left it, and overlaps the next job" with scenarios {
-  source = `
-    {"jobs": [
-      {"name": "update", "schedule": "0 1 * * *", "commands": ["update"]},
-      {"name": "extract", "schedule": "0 2 * * *", "commands": ["extract"], "apart_from": ["update"]}
-    ]}
-    `
+  plan = plan_of([job("update", "0 1 * * *"), job("extract", "0 2 * * *", apart_from: ["update"])])
   orphan = Actual { ..ran("update", 64m, 66m), is_orphan: true }
   runs = [ran("update", 1h, 5m), orphan, ran("extract", 2h, 30m)]
   expected = """
@@ -122,18 +123,13 @@ test "an orphan lengthens the run that left it, and overlaps the next job" with 
       extract  1           29m59s    29m59s    30m
 
     """
-  with_watch(-12h, 12h, source, runs, () => {
+  with_watch(-12h, 12h, plan, runs, () => {
     expect run_command("report {reading}") == CommandResult { stdout: expected }
   })
 }
 
 test "a damaged line splits the watch, so a slot's window is only partly watched" with scenarios {
-  source = `
-    {"jobs": [
-      {"name": "update", "schedule": "0 1 * * *", "commands": ["update"]},
-      {"name": "extract", "schedule": "0 2 * * *", "commands": ["extract"], "apart_from": ["update"]}
-    ]}
-    `
+  plan = plan_of([job("update", "0 1 * * *"), job("extract", "0 2 * * *", apart_from: ["update"])])
   looks = [-12h, 1h, 100m - 500ms, 100m, 3h, 181m, 182m, 12h]
   lines = office.observe_at(looks, [ran("update", 1h, 40m)])
   cut_short = journal.encode([lines[5]]).first_bytes(50)
@@ -159,7 +155,7 @@ test "a damaged line splits the watch, so a slot's window is only partly watched
       extract  0           -         -       -
 
     """
-  with_files(source, lines, () => {
+  with_files(plan, lines, () => {
     write_file(
       "j/looks.jsonl",
       "{journal.encode(lines[..5])}{cut_short}\n{journal.encode(lines[6..])}",
@@ -172,11 +168,7 @@ test "a damaged line splits the watch, so a slot's window is only partly watched
 }
 
 test "a start is on time up to grace, and is its slot's up to max_late" with scenarios {
-  source = `
-    {"grace": "600s", "max_late": "1800s", "jobs": [
-      {"name": "update", "schedule": "0 1 * * *", "commands": ["update"]}
-    ]}
-    `
+  plan = Plan { jobs: [job("update", "0 1 * * *")], grace: 10m, max_late: 30m }
   runs = [ran("update", 70m, 20m), ran("update", 25h + 30m, 25m), ran("update", 49h + 31m, 50m)]
   expected = """
     Watched
@@ -206,7 +198,7 @@ test "a start is on time up to grace, and is its slot's up to max_late" with sce
       update  2           19m59s    24m59s  25m
 
     """
-  with_watch(-12h, 60h, source, runs, () => {
+  with_watch(-12h, 60h, plan, runs, () => {
     expect run_command("report {reading}") == CommandResult { stdout: expected }
   })
 }
@@ -219,9 +211,8 @@ test "earlier nights can be left out" with scenarios {
 }
 
 test "a run that's still going when the kept nights begin keeps its job" with scenarios {
-  with_office(() => {
-    runs = [ran("update", 1h, 26h), ran("extract", 26h, 20m)]
-    write_file("j/looks.jsonl", journal.encode(observe(runs, [(0h, 28h)])))
+  runs = [ran("update", 1h, 26h), ran("extract", 26h, 20m)]
+  with_files(office_plan(), observe(runs, [(0h, 28h)]), () => {
     output = run_command("report {reading} --since 2027-01-05").stdout
     expect output.contains("update and extract  certain") and not output.contains("no job's")
   })
@@ -240,9 +231,7 @@ test "--since changes nothing that's said of the runs that it keeps" (drawn: Run
     Actual { command: each.job.name, from, to: max(from, 12h) + 1m + each.length * 30s }
   })
 
-  with_tool(() => {
-    write_file("t.json", office.timetable_json)
-    write_file("j/looks.jsonl", journal.encode(observe(runs, [(11h, 14h)])))
+  with_files(office_plan(), observe(runs, [(11h, 14h)]), () => {
     whole = run_command("report {reading}").stdout
     kept = run_command("report {reading} --since 2027-01-05").stdout
     (_, some(findings)) = whole.cut_text("Overlaps") else panic("every report has them")
@@ -269,18 +258,16 @@ fn slots_in(report: Str) -> List<Text> {
 test "--since never changes a run's slot, or leaves a filled one without its run" (
   drawn: RunsNearNoon,
 ) with scenarios {
-  source = office.timetable_json
-    .replace("0 1 *", "0 9 *")
-    .replace("0 2 *", "0 10,12,14 *")
-    .replace("0 3 *", "0 * *")
+  plan = office_plan()
+    .changing("update", schedule: "0 9 * * *")
+    .changing("extract", schedule: "0 10,12,14 * * *")
+    .changing("notices", schedule: "0 * * * *")
   runs = drawn.map(each => Actual {
     ..ran(each.job.name, 8h + each.start * 10m, 1m + each.length * 5m),
     is_orphan: each.is_orphan,
   })
 
-  with_tool(() => {
-    write_file("t.json", source)
-    write_file("j/looks.jsonl", journal.encode(observe(runs, [(7h, 21h)])))
+  with_files(plan, observe(runs, [(7h, 21h)]), () => {
     whole = slots_in(run_command("report {reading}").stdout)
     kept = slots_in(run_command("report {reading} --since 2027-01-05").stdout)
     for row in kept { expect whole.has(row) }
@@ -291,9 +278,8 @@ test "--since never changes a run's slot, or leaves a filled one without its run
 }
 
 test "a run that's listed on both sides of a restart is one whole run" with scenarios {
-  runs = [ran("update", 1h, 70m + 1s), ran("extract", 2h, 20m + 1s)]
-  with_office(() => {
-    write_file("j/looks.jsonl", journal.encode(observe(runs, [(1h, 70m), (75m, 141m)])))
+  runs = [seen_for("update", 1h, 70m), seen_for("extract", 2h, 20m)]
+  with_files(office_plan(), observe(runs, [(1h, 70m), (75m, 141m)]), () => {
     output = run_command("report {reading}").stdout
     expect output.contains("01:00:00 to 2027-01-05 01:10:00\n  2027-01-05 01:15:00 to")
     expect output.contains("  update   01:00  01:00:00  1h10m\n")
@@ -342,10 +328,10 @@ test "the proposal for two nights" with scenarios {
 
 test "the report's sections on needs and deadlines follow the overlaps" with scenarios {
   runs = [
-    ran("update", 1h, 80m + 1s),
-    ran("extract", 2h, 30m + 1s),
-    ran("print", 5h, 102m + 1s),
-    ran("extract", 26h, 30m + 1s),
+    seen_for("update", 1h, 80m),
+    seen_for("extract", 2h, 30m),
+    seen_for("print", 5h, 102m),
+    seen_for("extract", 26h, 30m),
   ]
   expected = """
     Overlaps
@@ -361,19 +347,14 @@ test "the report's sections on needs and deadlines follow the overlaps" with sce
 
     Delays, by
     """
-  with_tool(() => {
-    write_file("t.json", office.chain_json)
-    write_file("j/looks.jsonl", journal.encode(observe(runs, [(0h, 36h)])))
+  with_files(chain_plan(), observe(runs, [(0h, 36h)]), () => {
     expect run_command("report {reading}").stdout.contains(expected)
   })
 }
 
 test "a circle of needs exits with 1" with scenarios {
   with_office(() => {
-    write_file(
-      "t.json",
-      office.chain_json.replace(`"0 1 * * *"`, `"0 1 * * *", "needs": ["print"]`),
-    )
+    write_file("t.json", chain_plan().changing("update", needs: ["print"]).json())
     expect run_command("{each("report", "propose")} {reading}") == CommandResult {
       exit_code: 1,
       stderr: "nightjobs: \"t.json\": a circle of needs: update needs print needs extract needs update\n",
@@ -381,46 +362,25 @@ test "a circle of needs exits with 1" with scenarios {
   })
 }
 
-// Each run is given as its command, its start and how long it's seen for. The watch is from noon on
-// 4 January, for that many nights.
-fn with_nights(count: Int, source: Str, runs: [(Str, Duration, Duration)], scene: fn()) {
-  actual = runs.map(((command, from, length)) => ran(command, from, length + 1s))
-  with_watch(-12h, count * 24h - 12h, source, actual, scene)
-}
-
-fn with_watch(from: Duration, to: Duration, source: Str, runs: [Actual], scene: fn()) {
-  with_files(source, office.observe_closely(runs, from, to), scene)
-}
-
-fn with_files(source: Str, lines: [Look], scene: fn()) {
-  with_tool(() => {
-    write_file("t.json", source)
-    write_file("j/looks.jsonl", journal.encode(lines))
-    scene()
-  })
-}
-
 // The update hangs on the second of three nights.
 fn with_hang(scene: fn()) {
-  source = `
-    {"jobs": [
-      {"name": "update", "schedule": "0 1 * * *", "commands": ["update"]},
-      {"name": "extract", "schedule": "0 2 * * *", "commands": ["extract"], "needs": ["update"], "finish_by": "06:30"},
-      {"name": "backup", "schedule": "0 3 * * *", "commands": ["backup"], "apart_from": ["update"]}
-    ]}
-    `
+  plan = plan_of([
+    job("update", "0 1 * * *"),
+    job("extract", "0 2 * * *", needs: ["update"], finish_by: "06:30"),
+    job("backup", "0 3 * * *", apart_from: ["update"]),
+  ])
   runs = [
-    ("update", 1h, 70m),
-    ("extract", 2h, 30m),
-    ("backup", 3h, 20m),
-    ("update", 25h, 7h),
-    ("extract", 26h, 5h),
-    ("backup", 27h, 25m),
-    ("update", 49h, 50m),
-    ("extract", 50h, 35m),
-    ("backup", 51h, 22m),
+    seen_for("update", 1h, 70m),
+    seen_for("extract", 2h, 30m),
+    seen_for("backup", 3h, 20m),
+    seen_for("update", 25h, 7h),
+    seen_for("extract", 26h, 5h),
+    seen_for("backup", 27h, 25m),
+    seen_for("update", 49h, 50m),
+    seen_for("extract", 50h, 35m),
+    seen_for("backup", 51h, 22m),
   ]
-  with_nights(3, source, runs, scene)
+  with_watch(-12h, 60h, plan, runs, scene)
 }
 
 test "the report with a bad night set aside" with scenarios {
@@ -563,7 +523,8 @@ test "--except works together with --since" with scenarios {
 }
 
 test "a run that --since keeps from an earlier night is set aside with that night" with scenarios {
-  with_nights(2, office.timetable_json, [("update", 1h, 13h), ("update", 25h, 10m)], () => {
+  runs = [seen_for("update", 1h, 13h), seen_for("update", 25h, 10m)]
+  with_watch(-12h, 36h, office_plan(), runs, () => {
     since = "report {reading} --since 2027-01-05"
     expect run_command(since).stdout.contains("  update   2           10m")
 
@@ -574,21 +535,16 @@ test "a run that --since keeps from an earlier night is set aside with that nigh
 }
 
 test "a night's delays, misses, extra and unidentified runs are set aside with it" with scenarios {
-  source = `
-    {"jobs": [
-      {"name": "update", "schedule": "0 1 * * *", "commands": ["update"]},
-      {"name": "extract", "schedule": "0 2 * * *", "commands": ["extract"], "apart_from": ["update"]}
-    ]}
-    `
+  plan = plan_of([job("update", "0 1 * * *"), job("extract", "0 2 * * *", apart_from: ["update"])])
   runs = [
-    ("vacuum", -2h, 5m),
-    ("update", 1h, 90m),
-    ("extract", 150m + 2s, 30m),
-    ("vacuum", 22h, 5m),
-    ("update", 25h, 40m),
-    ("update", 42h, 10m),
-    ("vacuum", 46h, 5m),
-    ("update", 49h, 100m),
+    seen_for("vacuum", -2h, 5m),
+    seen_for("update", 1h, 90m),
+    seen_for("extract", 150m + 2s, 30m),
+    seen_for("vacuum", 22h, 5m),
+    seen_for("update", 25h, 40m),
+    seen_for("update", 42h, 10m),
+    seen_for("vacuum", 46h, 5m),
+    seen_for("update", 49h, 100m),
   ]
   expected = """
     Nights set aside
@@ -618,7 +574,7 @@ test "a night's delays, misses, extra and unidentified runs are set aside with i
       1 run  vacuum
 
     """
-  with_nights(3, source, runs, () => {
+  with_watch(-12h, 60h, plan, runs, () => {
     expect run_command("report {reading} --except 2027-01-06,2027-01-04,2027-01-06")
       == CommandResult { stdout: expected }
   })
@@ -626,19 +582,17 @@ test "a night's delays, misses, extra and unidentified runs are set aside with i
 
 // The extract waits for the update on both nights, and on the second that takes seven hours.
 fn with_waits(scene: fn()) {
-  source = `
-    {"jobs": [
-      {"name": "update", "schedule": "0 1 * * *", "commands": ["update"]},
-      {"name": "extract", "schedule": "0 2 * * *", "commands": ["extract"], "needs": ["update"], "finish_by": "06:30"}
-    ]}
-    `
+  plan = plan_of([
+    job("update", "0 1 * * *"),
+    job("extract", "0 2 * * *", needs: ["update"], finish_by: "06:30"),
+  ])
   runs = [
-    ("update", 1h, 80m),
-    ("extract", 140m + 2s, 30m),
-    ("update", 25h, 7h),
-    ("extract", 32h + 2s, 30m),
+    seen_for("update", 1h, 80m),
+    seen_for("extract", 140m + 2s, 30m),
+    seen_for("update", 25h, 7h),
+    seen_for("extract", 32h + 2s, 30m),
   ]
-  with_nights(2, source, runs, scene)
+  with_watch(-12h, 36h, plan, runs, scene)
 }
 
 test "only the waits of the nights that are kept are replayed" with scenarios {
@@ -685,12 +639,7 @@ test "if every night is set aside, there are no moves" with scenarios {
 }
 
 test "--since doesn't give an extra run a slot that was filled before that noon" with scenarios {
-  source = `
-    {"jobs": [
-      {"name": "update", "schedule": "0 9 * * *", "commands": ["update"]},
-      {"name": "extract", "schedule": "0 13 * * *", "commands": ["extract"], "apart_from": ["update"]}
-    ]}
-    `
+  plan = plan_of([job("update", "0 9 * * *"), job("extract", "0 13 * * *", apart_from: ["update"])])
   var runs: List<Actual> = [ran("update", 12h + 30m, 3h)]
   for day in 0..3 {
     runs.append([ran("update", day * 24h + 9h, 1h), ran("extract", day * 24h + 13h, 20m)])
@@ -707,22 +656,20 @@ test "--since doesn't give an extra run a slot that was filled before that noon"
       1 overlap with an extra run went uncounted, as no timetable can move those
 
     """
-  with_watch(8h, 68h, source, runs, () => {
+  with_watch(8h, 68h, plan, runs, () => {
     expect run_command("propose {reading} --since 2027-01-05") == CommandResult { stdout: expected }
   })
 }
 
 // The scheduler runs one job at a time. `max_move` is that of the update and the notices.
-fn with_queue(max_move: Str, scene: fn()) {
-  source = `
-    {"jobs": [
-      {"name": "update", "schedule": "0 1 * * *", "commands": ["update"], "max_move": "LIMIT"},
-      {"name": "extract", "schedule": "20 1 * * *", "commands": ["extract"], "finish_by": "03:15"},
-      {"name": "notices", "schedule": "30 1 * * *", "commands": ["notices"], "max_move": "LIMIT"}
-    ]}
-    `
+fn with_queue(max_move: Duration, scene: fn()) {
+  plan = plan_of([
+    job("update", "0 1 * * *", max_move: max_move),
+    job("extract", "20 1 * * *", finish_by: "03:15"),
+    job("notices", "30 1 * * *", max_move: max_move),
+  ])
   runs = [ran("update", 1h, 90m), ran("extract", 150m, 30m), ran("notices", 3h, 50m)]
-  with_watch(-12h, 12h, source.replace("LIMIT", max_move), runs, scene)
+  with_watch(-12h, 12h, plan, runs, scene)
 }
 
 test "a job that would get ahead in a queue is moved too" with scenarios {
@@ -738,7 +685,7 @@ test "a job that would get ahead in a queue is moved too" with scenarios {
       none
 
     """
-  with_queue("6h", () => {
+  with_queue(6h, () => {
     expect run_command("propose {reading}") == CommandResult { stdout: expected }
   })
 }
@@ -757,18 +704,13 @@ test "a job isn't moved if it would lose its place in a queue, and so its deadli
       none
 
     """
-  with_queue("0s", () => {
+  with_queue(0s, () => {
     expect run_command("propose {reading}") == CommandResult { stdout: expected }
   })
 }
 
 test "a job that waits for a launcher is moved past the worker that it leaves" with scenarios {
-  source = `
-    {"jobs": [
-      {"name": "update", "schedule": "0 1 * * *", "commands": ["update"]},
-      {"name": "extract", "schedule": "0 2 * * *", "commands": ["extract"], "apart_from": ["update"]}
-    ]}
-    `
+  plan = plan_of([job("update", "0 1 * * *"), job("extract", "0 2 * * *", apart_from: ["update"])])
   runs =
     [0h, 24h, 48h].flat_map(day => [ran("update", day + 1h, 110m), ran("extract", day + 150m, 30m)])
   expected = """
@@ -779,18 +721,16 @@ test "a job that waits for a launcher is moved past the worker that it leaves" w
       none
 
     """
-  with_watch(-12h, 60h, source, runs, () => {
+  with_watch(-12h, 60h, plan, runs, () => {
     expect run_command("propose {reading}") == CommandResult { stdout: expected }
   })
 }
 
 test "a job that waited for a run that's no job's isn't taken to be as late again" with scenarios {
-  source = `
-    {"jobs": [
-      {"name": "extract", "schedule": "0 2 * * *", "commands": ["extract"], "apart_from": ["backup"]},
-      {"name": "backup", "schedule": "30 2 * * *", "commands": ["backup"], "max_move": "0s"}
-    ]}
-    `
+  plan = plan_of([
+    job("extract", "0 2 * * *", apart_from: ["backup"]),
+    job("backup", "30 2 * * *", max_move: 0s),
+  ])
   runs = [ran("logrotate", 110m, 50m), ran("backup", 150m, 40m), ran("extract", 160m, 20m)]
   expected = """
     Later start times, from the runs of 1 night
@@ -803,18 +743,13 @@ test "a job that waited for a run that's no job's isn't taken to be as late agai
       extract would start after backup, and no longer before it
 
     """
-  with_watch(-12h, 12h, source, runs, () => {
+  with_watch(-12h, 12h, plan, runs, () => {
     expect run_command("propose {reading}") == CommandResult { stdout: expected }
   })
 }
 
 test "an hourly job isn't cleared by moving into hours that weren't watched" with scenarios {
-  source = `
-    {"jobs": [
-      {"name": "update", "schedule": "0 1 * * *", "commands": ["update"]},
-      {"name": "sync", "schedule": "0 * * * *", "commands": ["sync"], "apart_from": ["update"]}
-    ]}
-    `
+  plan = plan_of([job("update", "0 1 * * *"), job("sync", "0 * * * *", apart_from: ["update"])])
   last_hour = each(6, 7)
   var runs: List<Actual> = [ran("update", 1h, 90m)]
   for hour in -2..=last_hour { runs.push(ran("sync", hour * 1h, 5m)) }
@@ -827,21 +762,18 @@ test "an hourly job isn't cleared by moving into hours that weren't watched" wit
       update and sync  no times were found within max_move
 
     """
-  with_watch(-130m, last_hour * 1h + 30m, source, runs, () => {
+  with_watch(-130m, last_hour * 1h + 30m, plan, runs, () => {
     expect run_command("propose {reading}") == CommandResult { stdout: expected }
   })
 }
 
 // The update overruns on one night of three. The extract could only get clear inside the print.
-fn with_one_bad_night(more_jobs: Str, more_runs: [Actual], scene: fn()) {
-  source = `
-    {"jobs": [
-      {"name": "update", "schedule": "0 1 * * *", "commands": ["update"], "max_move": "0s"},
-      {"name": "extract", "schedule": "0 2 * * *", "commands": ["extract"], "apart_from": ["update"], "finish_by": "04:00"},
-      {"name": "print", "schedule": "0 3 * * *", "commands": ["print"], "apart_from": ["extract"], "finish_by": "04:00"}
-      MORE
-    ]}
-    `
+fn with_one_bad_night(more_jobs: [PlannedJob], more_runs: [Actual], scene: fn()) {
+  plan = plan_of([
+    job("update", "0 1 * * *", max_move: 0s),
+    job("extract", "0 2 * * *", apart_from: ["update"], finish_by: "04:00"),
+    job("print", "0 3 * * *", apart_from: ["extract"], finish_by: "04:00"),
+  ])
   var runs = List<Actual>()
   for day, length in [40m, 130m, 40m] {
     for run in more_runs
@@ -850,7 +782,7 @@ fn with_one_bad_night(more_jobs: Str, more_runs: [Actual], scene: fn()) {
     }
   }
 
-  with_watch(-12h, 60h, source.replace("MORE", more_jobs), runs, scene)
+  with_watch(-12h, 60h, plan_of(plan.jobs + more_jobs), runs, scene)
 }
 
 const one_bad_night = """
@@ -864,16 +796,13 @@ const one_bad_night = """
 
 test "one bad night isn't traded for a collision on every night" with scenarios {
   expected = "Later start times, from the runs of 3 nights\n  none\n\n{one_bad_night}"
-  with_one_bad_night("", [], () => {
+  with_one_bad_night([], [], () => {
     expect run_command("propose {reading}") == CommandResult { stdout: expected }
   })
 }
 
 test "a move that helps unrelated jobs stays, when another is dropped" with scenarios {
-  jobs = `
-    , {"name": "intake", "schedule": "0 22 * * *", "commands": ["intake"]},
-    {"name": "check", "schedule": "30 22 * * *", "commands": ["check"], "apart_from": ["intake"]}
-    `
+  jobs = [job("intake", "0 22 * * *"), job("check", "30 22 * * *", apart_from: ["intake"])]
   move = "check  10m later  22:30 -> 22:40"
   expected = "Later start times, from the runs of 3 nights\n  {move}\n\n{one_bad_night}"
   with_one_bad_night(jobs, [ran("intake", -2h, 40m), ran("check", -90m, 20m)], () => {
@@ -882,12 +811,8 @@ test "a move that helps unrelated jobs stays, when another is dropped" with scen
 }
 
 test "a move past midnight clears an unfinished run, and both are pointed out" with scenarios {
-  source = `
-    {"jobs": [
-      {"name": "update", "schedule": "0 22 * * *", "commands": ["update"]},
-      {"name": "extract", "schedule": "0 23 * * *", "commands": ["extract"], "apart_from": ["update"]}
-    ]}
-    `
+  plan =
+    plan_of([job("update", "0 22 * * *"), job("extract", "0 23 * * *", apart_from: ["update"])])
   runs = [ran("update", -2h, 5h), ran("extract", -1h, 10m)]
   looks = [-12h, -2h, -1h, -50m - 500ms, -50m, 30m]
   expected = """
@@ -901,19 +826,15 @@ test "a move past midnight clears an unfinished run, and both are pointed out" w
       update may need more room, as an unfinished run took at least 2h30m
 
     """
-  with_files(source, office.observe_at(looks, runs), () => {
+  with_files(plan, office.observe_at(looks, runs), () => {
     expect run_command("propose {reading}") == CommandResult { stdout: expected }
   })
 }
 
 test "a job that runs into its own next run is listed, and another is moved past both"
     with scenarios {
-  source = `
-    {"jobs": [
-      {"name": "update", "schedule": "0,30 1 * * *", "commands": ["update"]},
-      {"name": "extract", "schedule": "0 2 * * *", "commands": ["extract"], "apart_from": ["update"]}
-    ]}
-    `
+  plan =
+    plan_of([job("update", "0,30 1 * * *"), job("extract", "0 2 * * *", apart_from: ["update"])])
   runs = [ran("update", 1h, 40m), ran("update", 90m, 40m), ran("extract", 2h, 20m)]
   expected = """
     Later start times, from the runs of 1 night
@@ -923,19 +844,17 @@ test "a job that runs into its own next run is listed, and another is moved past
       update and its own next run  a later start can't help
 
     """
-  with_watch(-12h, 12h, source, runs, () => {
+  with_watch(-12h, 12h, plan, runs, () => {
     expect run_command("propose {reading}") == CommandResult { stdout: expected }
   })
 }
 
 test "a job is moved because another's move would run into its unwatched slot" with scenarios {
-  source = `
-    {"jobs": [
-      {"name": "update", "schedule": "0 1 * * *", "commands": ["update"], "max_move": "0s"},
-      {"name": "extract", "schedule": "0 2 * * 3", "commands": ["extract"], "apart_from": ["update"]},
-      {"name": "notices", "schedule": "0 3 * * *", "commands": ["notices"], "apart_from": ["extract"]}
-    ]}
-    `
+  plan = plan_of([
+    job("update", "0 1 * * *", max_move: 0s),
+    job("extract", "0 2 * * 3", apart_from: ["update"]),
+    job("notices", "0 3 * * *", apart_from: ["extract"]),
+  ])
   runs = [
     ran("update", 1h, 40m),
     ran("notices", 3h, 15m),
@@ -951,20 +870,18 @@ test "a job is moved because another's move would run into its unwatched slot" w
       none
 
     """
-  with_watch(-12h, 26h + 55m, source, runs, () => {
+  with_watch(-12h, 26h + 55m, plan, runs, () => {
     expect run_command("propose {reading}") == CommandResult { stdout: expected }
   })
 }
 
 test "no move is left if one is dropped and the other only made way for it" with scenarios {
-  source = `
-    {"jobs": [
-      {"name": "update", "schedule": "0 1 * * *", "commands": ["update"], "max_move": "0s"},
-      {"name": "extract", "schedule": "0 2 * * *", "commands": ["extract"], "apart_from": ["update"], "max_move": "1h"},
-      {"name": "notices", "schedule": "0 3 * * *", "commands": ["notices"], "apart_from": ["extract"], "max_move": "30m"},
-      {"name": "print", "schedule": "10 3 * * *", "commands": ["print"], "apart_from": ["extract"], "max_move": "1m"}
-    ]}
-    `
+  plan = plan_of([
+    job("update", "0 1 * * *", max_move: 0s),
+    job("extract", "0 2 * * *", apart_from: ["update"], max_move: 1h),
+    job("notices", "0 3 * * *", apart_from: ["extract"], max_move: 30m),
+    job("print", "10 3 * * *", apart_from: ["extract"], max_move: 1m),
+  ])
   runs = [(0h, 40m), (24h, 2h), (48h, 40m)].flat_map(((day, update)) => [
     ran("update", day + 1h, update),
     ran("extract", day + 2h, 30m),
@@ -979,7 +896,7 @@ test "no move is left if one is dropped and the other only made way for it" with
       update and extract  no times were found within max_move
 
     """
-  with_watch(-12h, 60h, source, runs, () => {
+  with_watch(-12h, 60h, plan, runs, () => {
     expect run_command("propose {reading}") == CommandResult { stdout: expected }
   })
 }

@@ -44,6 +44,11 @@ pub fn ran(command: Str, from: Duration, length: Duration) -> Actual {
   Actual { command, from, to: from + length }
 }
 
+// The run lasts a second longer, so that a look sees it alive when it has run for `length`.
+pub fn seen_for(command: Str, from: Duration, length: Duration) -> Actual {
+  ran(command, from, length + 1s)
+}
+
 // Returns the journal of an observer that looks once a minute during each of the periods.
 pub fn observe(runs: [Actual], periods: [(Duration, Duration)] = [(0h, 12h)]) -> List<Look> {
   var lines = List<Look>()
