@@ -1,67 +1,63 @@
 import time
-import zone
-import ./journal { Look }
-import ./office { Actual, observe, ran, timetable_json, timetable_of }
+import ./office { Actual, all_but, history_of, observe, ran, squeezed }
+import ./plans { Plan, berlin, chain_plan, daily, helsinki, job, office_plan, plan_of, zone_of }
 
 // `aside` has the days whose nights are set aside.
-fn advice_of(
-  lines: [Look],
-  timetable: Timetable,
+fn advice_for(
+  runs: [Actual],
+  plan: Plan = office_plan(),
+  periods: [(Duration, Duration)] = [(0h, 48h)],
   margin: Duration = 0s,
   aside: [Int] = [],
 ) -> Text {
-  write(office.all_but(aside).roster(office.history_of(lines), timetable), timetable, margin)
-}
-
-fn advice_for(runs: [Actual], source: Str = timetable_json) -> List<Text> {
-  advice_of(observe(runs, [(0h, 48h)]), timetable_of(source))
-    .lines()
-    .map(line => line.words().list().join(" "))
+  timetable = plan.timetable()
+  write(all_but(aside).roster(history_of(observe(runs, periods)), timetable), timetable, margin)
 }
 
 test "a move that changes the order of two jobs comes with a warning" {
-  lines = advice_for([ran("update", 1h, 3h), ran("extract", 2h, 10m), ran("notices", 3h, 10m)])
+  runs = [ran("update", 1h, 3h), ran("extract", 2h, 10m), ran("notices", 3h, 10m)]
+  lines = squeezed(advice_for(runs))
   expect lines.has("extract 2h00m later 02:00 -> 04:00")
   expect lines.has("extract would start after notices, and no longer before it")
 }
 
 test "so does one that only changes the order at a job's second time of the night" {
-  twice = timetable_json.replace("0 2 *", "0 2,14 *")
-  lines =
-    advice_for([ran("update", 1h, 80m), ran("extract", 2h, 10m), ran("extract", 14h, 10m)], twice)
+  twice = office_plan().changing("extract", schedule: "0 2,14 * * *")
+  runs = [ran("update", 1h, 80m), ran("extract", 2h, 10m), ran("extract", 14h, 10m)]
+  lines = squeezed(advice_for(runs, twice))
   expect lines.has("update 1h10m later 01:00 -> 02:10")
   expect lines.has("update would start after extract, and no longer before it")
 }
 
 test "the warning comes if and only if the order changes, at any time of day" {
   (hour, length) = (each(0..24), each(110m, 3h))
-  source = timetable_json
-    .replace(`"0 1 *`, "\"00 {hour} *")
-    .replace(`"0 2 *`, "\"00 {(hour + 1) % 24} *")
-    .replace(`"0 3 * * *"`, "\"00 {(hour + 2) % 24} * * *\", \"max_move\": \"0s\"")
-    .replace(`"name": "update",`, `"name": "update", "max_move": "0s",`)
+  plan = office_plan()
+    .changing("update", daily(hour * 1h), max_move: 0s)
+    .changing("extract", daily((hour + 1) * 1h))
+    .changing("notices", daily((hour + 2) * 1h), max_move: 0s)
   from = hour * 1h
   runs = [ran("update", from, length), ran("extract", from + 1h, 5m), ran("notices", from + 2h, 5m)]
-  expect advice_for(runs, source).has("extract would start after notices, and no longer before it")
+  expect squeezed(advice_for(runs, plan))
+      .has("extract would start after notices, and no longer before it")
     == (length > 2h)
 }
 
 test "a move past midnight says so" {
-  evening = timetable_json.replace("0 1 *", "0 22 *").replace("0 2 *", "0 23 *")
-  lines = advice_for([ran("update", 22h, 150m), ran("extract", 23h, 10m)], evening)
+  evening = office_plan().changing("update", daily(22h)).changing("extract", daily(23h))
+  runs = [ran("update", 22h, 150m), ran("extract", 23h, 10m)]
+  lines = squeezed(advice_for(runs, evening))
   expect lines.has("extract 1h30m later 23:00 -> 00:30 the next day")
 }
 
 // Returns the times that are given for the extract, which overlaps the update by 20m at `slot` on
 // that day.
 fn new_times(schedule: Str, slot: Duration, day: Int) -> Text {
-  helsinki = zone.parse_posix("EET-2EEST,M3.5.0/3,M10.5.0/4") else panic("it's a valid rule")
-  fixed = timetable_json.replace(`"0 1 * * *"`, `"0 1 * * *", "max_move": "0s"`)
-  jobs = Timetable { ..timetable_of(fixed.replace("0 2 * * *", schedule)), zone: helsinki }
-  midnight = helsinki.start_of_day(helsinki.to_local(office.at(day * 24h)).date) - office.at(0s)
+  plan = office_plan().fixing(["update"]).changing("extract", schedule).in_zone(helsinki)
+  local = zone_of(helsinki)
+  midnight = local.start_of_day(local.to_local(office.at(day * 24h)).date) - office.at(0s)
   runs = [ran("update", midnight + 1h, slot - 40m), ran("extract", midnight + slot, 5m)]
-  lines = observe(runs, [(midnight, midnight + 30h)])
-  row = advice_of(lines, jobs).lines().first_where(line => line.starts_with("  extract"))
+  advice = advice_for(runs, plan, [(midnight, midnight + 30h)])
+  row = advice.lines().first_where(line => line.starts_with("  extract"))
   row?.cut_text("later").1?.trim() else ""
 }
 
@@ -77,24 +73,20 @@ test "the times that are given are the schedule's, whatever the season" {
 }
 
 test "each of a job's times is given, even one that wasn't watched" {
-  twice = timetable_json.replace("0 2 *", "0 2,14 *")
-  lines = observe([ran("update", 1h, 80m), ran("extract", 2h, 5m)])
-  expect advice_of(lines, timetable_of(twice)).contains("02:00 -> 02:20, 14:00 -> 14:20\n")
-}
-
-fn advice_until(end: Duration, runs: [Actual]) -> Text {
-  advice_of(observe(runs, [(0h, end)]), timetable_of())
+  twice = office_plan().changing("extract", schedule: "0 2,14 * * *")
+  runs = [ran("update", 1h, 80m), ran("extract", 2h, 5m)]
+  expect advice_for(runs, twice, [(0h, 12h)]).contains("02:00 -> 02:20, 14:00 -> 14:20\n")
 }
 
 test "a time that only clears what was seen of an unfinished run comes with a warning" {
-  advice = advice_until(150m, [ran("update", 1h, 5h), ran("extract", 2h, 10m)])
+  advice = advice_for([ran("update", 1h, 5h), ran("extract", 2h, 10m)], periods: [(0h, 150m)])
   expect advice.contains("02:00 -> 02:31")
   expect advice.contains("update may need more room, as an unfinished run took at least 1h30m")
 }
 
 test "wherever the watch ends, a proposal either clears the real run or warns that it may not" {
   (length, end) = (each(1..=12) * 20m, 2h + each(0..12) * 20m)
-  advice = advice_until(end, [ran("update", 1h, length), ran("extract", 2h, 10m)])
+  advice = advice_for([ran("update", 1h, length), ran("extract", 2h, 10m)], periods: [(0h, end)])
   is_end_seen = 1h + length <= end
   expect advice.contains("update may need more room") == not is_end_seen
   if is_end_seen and length > 1h {
@@ -105,55 +97,43 @@ test "wherever the watch ends, a proposal either clears the real run or warns th
 }
 
 test "what the proposal doesn't solve is listed" {
-  fixed = timetable_json.replace(`"0 1 * * *"`, `"0 1 * * *", "max_move": "0s"`)
-  lines = advice_for(
-    [
-      ran("update", 1h, 25h),
-      ran("extract", 2h, 10m),
-      ran("update", 25h, 2m),
-      ran("update", 12h, 2m),
-    ],
-    fixed,
-  )
+  runs = [
+    ran("update", 1h, 25h),
+    ran("extract", 2h, 10m),
+    ran("update", 25h, 2m),
+    ran("update", 12h, 2m),
+  ]
+  lines = squeezed(advice_for(runs, office_plan().fixing(["update"])))
   expect lines.has("update and its own next run a later start can't help")
   expect lines.has("update and extract no times were found within max_move")
   expect lines.has("1 overlap with an extra run went uncounted, as no timetable can move those")
 }
 
-// Berlin's clocks go from 02:00 to 03:00 on day 82, 28 March 2027, and back on day 299, 31 October.
-fn berlin() -> zone.Zone {
-  zone.parse_posix("CET-1CEST,M3.5.0,M10.5.0/3") else panic("it's a valid rule")
-}
-
 // The update is due at 01:00 and can't be moved.
-fn berlin_timetable(extract: time.TimeOfDay) -> Timetable {
-  source = timetable_json
-    .replace(`"0 1 * * *"`, `"0 1 * * *", "max_move": "0s"`)
-    .replace("0 2 * * *", "{extract.minute} {extract.hour} * * *")
-  Timetable { ..timetable_of(source), zone: berlin() }
+fn berlin_plan(extract_due: Duration) -> Plan {
+  office_plan().fixing(["update"]).changing("extract", daily(extract_due)).in_zone(berlin)
 }
-
-fn clock(since_midnight: Duration) -> time.TimeOfDay { time.time_of_day(office.at(since_midnight)) }
 
 // When a job is due on that day.
-fn slot_on(day: Int, job: JobId, jobs: Timetable) -> Duration {
-  jobs.slots(job, office.at(day * 24h - 3h), office.at(day * 24h + 12h))[0] - office.at(0s)
+fn slot_on(day: Int, job: JobId, plan: Plan) -> Duration {
+  plan.timetable().slots(job, office.at(day * 24h - 3h), office.at(day * 24h + 12h))[0]
+    - office.at(0s)
 }
 
 // On each of the days, both jobs start on time, and the extract takes 20m.
-fn berlin_advice(days: [Int], update_length: Duration, jobs: Timetable) -> Text {
+fn berlin_advice(days: [Int], update_length: Duration, plan: Plan) -> Text {
   var runs = List<Actual>()
   for day in days {
-    runs.push(ran("update", slot_on(day, 0, jobs), update_length))
-    runs.push(ran("extract", slot_on(day, 1, jobs), 20m))
+    runs.push(ran("update", slot_on(day, 0, plan), update_length))
+    runs.push(ran("extract", slot_on(day, 1, plan), 20m))
   }
 
   periods = days.map(day => (day * 24h - 2h, day * 24h + 6h))
-  advice_of(observe(runs, periods), jobs)
+  advice_for(runs, plan, periods)
 }
 
 test "a move across a change of the clocks comes with a warning" {
-  expect berlin_advice([82], 140m, berlin_timetable(clock(90m))) == """
+  expect berlin_advice([82], 140m, berlin_plan(90m)) == """
     Later start times, from the runs of 1 night
       extract  1h50m later  01:30 -> 03:20
 
@@ -168,35 +148,32 @@ test "a move across a change of the clocks comes with a warning" {
 }
 
 test "the same night and move in UTC don't" {
-  jobs = Timetable { ..berlin_timetable(clock(90m)), zone: zone.Zone.new_utc() }
-  advice = berlin_advice([82], 140m, jobs)
+  plan = berlin_plan(90m).in_zone("UTC0")
+  advice = berlin_advice([82], 140m, plan)
   expect advice.contains("extract  1h50m later  01:30 -> 03:20") and not advice.contains("clocks")
 }
 
 test "nor does a move that stops short of the change" {
-  advice = berlin_advice([82], 30m, berlin_timetable(clock(70m)))
+  advice = berlin_advice([82], 30m, berlin_plan(70m))
   expect advice.contains("01:10 -> 01:30") and not advice.contains("Before you change")
 }
 
 test "a job gets one such warning, for its first such night, whichever way the clocks go" {
   for (days, night) in [([81, 82, 299], "2027-03-27"), ([81, 298, 299], "2027-10-30")] {
-    advice = berlin_advice(days, 140m, berlin_timetable(clock(90m)))
+    advice = berlin_advice(days, 140m, berlin_plan(90m))
     expect advice.count("may collide") == 1 and advice.contains("night like {night}, as")
   }
 }
 
 test "those warnings are in the timetable's order, and not the night's" {
-  source = `
-    {"jobs": [
-      {"name": "notices", "schedule": "40 1 * * *", "commands": ["notices"], "apart_from": ["update"]},
-      {"name": "extract", "schedule": "30 1 * * *", "commands": ["extract"], "apart_from": ["update"]},
-      {"name": "update", "schedule": "0 1 * * *", "commands": ["update"]}
-    ]}
-    `
+  plan = plan_of([
+    job("notices", "40 1 * * *", apart_from: ["update"]),
+    job("extract", "30 1 * * *", apart_from: ["update"]),
+    job("update", "0 1 * * *"),
+  ])
   one = 82 * 24h
   runs = [ran("update", one, 2h), ran("extract", one + 30m, 5m), ran("notices", one + 40m, 5m)]
-  lines = observe(runs, [(one, one + 3h)])
-  advice = advice_of(lines, Timetable { ..timetable_of(source), zone: berlin() })
+  advice = advice_for(runs, plan.in_zone(berlin), [(one, one + 3h)])
   expect advice.lines().last_items(2).map(line => line.trim().cut_text(" may collide").0)
     == ["notices", "extract"]
 }
@@ -204,29 +181,27 @@ test "those warnings are in the timetable's order, and not the night's" {
 test "a moved job whose time the clocks skip is warned of, and one that's due at the jump isn't" {
   warning = "extract may collide on a night like 2027-03-27, as the clocks skip its old time"
   (due, update_length) = (each(2h, 150m, 3h), each(30m, 80m))
-  expect berlin_advice([82], update_length, berlin_timetable(clock(due))).contains(warning)
+  expect berlin_advice([82], update_length, berlin_plan(due)).contains(warning)
     == (due < 3h and update_length > 1h)
 }
 
 test "run again at the proposed time on the clock, a night has no collision that wasn't warned of" {
   (day, due, length) = (each(81, 82, 299), 1h + each(1..=8) * 20m, each(1..=4) * 50m)
-  advice = berlin_advice([day], length, berlin_timetable(clock(due)))
+  advice = berlin_advice([day], length, berlin_plan(due))
   proposed = match advice.cut_text("-> ").1 {
     some(rest) =>
-      clock(time.parse_duration("{rest.first_bytes(5).replace(":", "h")}m") else panic("a time"))
-    none => clock(due)
+      time.parse_duration("{rest.first_bytes(5).replace(":", "h")}m") else panic("a time")
+    none => due
   }
 
-  jobs = berlin_timetable(proposed)
+  plan = berlin_plan(proposed)
   is_warned = advice.contains("extract may collide on a night like")
-  if slot_on(day, 1, jobs) < slot_on(day, 0, jobs) + length { expect is_warned }
+  if slot_on(day, 1, plan) < slot_on(day, 0, plan) + length { expect is_warned }
   if day == 81 { expect not is_warned }
 }
 
 // No job can be moved.
-fn fixed_chain() -> Text {
-  office.chain_json.replace(`"schedule"`, `"max_move": "0s", "schedule"`)
-}
+fn fixed_chain() -> Plan { chain_plan().fixing(["update", "extract", "print"]) }
 
 test "needs and deadlines that wouldn't be met follow the collisions, and count the nights" {
   runs = [
@@ -238,7 +213,7 @@ test "needs and deadlines that wouldn't be met follow the collisions, and count 
     ran("update", 27h, 10m),
     ran("print", 29h, 2h),
   ]
-  expect advice_for(runs, fixed_chain())[3..] == [
+  expect squeezed(advice_for(runs, fixed_chain()))[3..] == [
     "Collisions that would remain",
     "update and extract no times were found within max_move and finish_by",
     "extract and print no times were found within max_move and finish_by",
@@ -251,42 +226,42 @@ test "needs and deadlines that wouldn't be met follow the collisions, and count 
 }
 
 test "a run that came before its source is listed, though they didn't collide" {
-  lines = advice_for([ran("extract", 2h, 10m), ran("update", 3h, 10m)], fixed_chain())
+  runs = [ran("extract", 2h, 10m), ran("update", 3h, 10m)]
+  lines = squeezed(advice_for(runs, fixed_chain()))
   expect lines[4] == "none"
   expect lines.last() == "extract would start before update is done, on 1 night"
 }
 
 test "two slots in one night count once, and a missed start that's given room counts as a run" {
-  twice = fixed_chain().replace("0 2 *", "0,30 2 *")
+  twice = fixed_chain().changing("extract", schedule: "0,30 2 * * *")
   runs = [ran("update", 1h, 2h), ran("extract", 2h, 5m), ran("extract", 150m, 5m)]
-  expect advice_for(runs, twice).last() == "extract would start before update is done, on 1 night"
-  expect advice_for(runs[..] + [ran("update", 25h, 70m)], twice).last()
+  expect squeezed(advice_for(runs, twice)).last()
+    == "extract would start before update is done, on 1 night"
+  expect squeezed(advice_for(runs[..] + [ran("update", 25h, 70m)], twice)).last()
     == "extract would start before update is done, on 2 nights"
 }
 
 test "that section comes with either field, and finish_by is only mentioned if there is one" {
   runs = [ran("update", 1h, 70m), ran("extract", 2h, 10m)]
-  only_needs = advice_for(runs, fixed_chain().replace(`, "finish_by": "06:30"`, ""))
+  var no_deadline = fixed_chain()
+  for edit each in no_deadline.jobs { each.finish_by = none }
+  only_needs = squeezed(advice_for(runs, no_deadline))
   expect only_needs.has("update and extract no times were found within max_move")
   expect only_needs.has("Needs and deadlines that wouldn't be met")
 
-  only_deadline = advice_for(runs, fixed_chain().replace(`"needs"`, `"apart_from"`))
+  var no_needs = fixed_chain()
+  for edit each in no_needs.jobs { each.apart_from = replace(edit each.needs, []) }
+  only_deadline = squeezed(advice_for(runs, no_needs))
   expect only_deadline.last_items(2) == ["Needs and deadlines that wouldn't be met", "none"]
 }
 
-fn whole_advice(runs: [Actual], source: Str) -> Text {
-  advice_of(observe(runs, [(0h, 36h)]), timetable_of(source))
-}
-
 test "a job may have to follow its source without getting clear" {
-  source = `
-    {"jobs": [
-      {"name": "intake", "schedule": "0 0 * * *", "commands": ["intake"], "max_move": "0s"},
-      {"name": "update", "schedule": "0 1 * * *", "commands": ["update"], "apart_from": ["intake"]},
-      {"name": "extract", "schedule": "0 2 * * *", "commands": ["extract"], "max_move": "30m", "needs": ["update"]},
-      {"name": "backup", "schedule": "0 4 * * *", "commands": ["backup"], "finish_by": "06:30"}
-    ]}
-    `
+  plan = plan_of([
+    job("intake", "0 0 * * *", max_move: 0s),
+    job("update", "0 1 * * *", apart_from: ["intake"]),
+    job("extract", "0 2 * * *", needs: ["update"], max_move: 30m),
+    job("backup", "0 4 * * *", finish_by: "06:30"),
+  ])
   first: List<Actual> = [
     ran("intake", 0h, 80m),
     ran("update", 1h, 2h),
@@ -299,7 +274,7 @@ test "a job may have to follow its source without getting clear" {
     ran("extract", 26h, 20m),
     ran("backup", 28h, 160m),
   ]
-  expect whole_advice(first + second, source) == """
+  expect advice_for(first + second, plan, [(0h, 36h)]) == """
     Later start times, from the runs of 2 nights
       update   20m later  01:00 -> 01:20
       extract  20m later  02:00 -> 02:20
@@ -315,15 +290,13 @@ test "a job may have to follow its source without getting clear" {
 }
 
 test "a missed start that's given room is a source, and has one from the day before" {
-  source = `
-    {"jobs": [
-      {"name": "update", "schedule": "0 23 * * *", "commands": ["update"]},
-      {"name": "extract", "schedule": "0 0 * * *", "commands": ["extract"], "needs": ["update"]},
-      {"name": "notices", "schedule": "30 0 * * 3", "commands": ["notices"], "needs": ["extract"]}
-    ]}
-    `
+  plan = plan_of([
+    job("update", "0 23 * * *"),
+    job("extract", "0 0 * * *", needs: ["update"]),
+    job("notices", "30 0 * * 3", needs: ["extract"]),
+  ])
   runs = [ran("extract", 0h, 20m + 1s), ran("update", 23h, 2h), ran("notices", 24h + 30m, 10m)]
-  expect whole_advice(runs, source) == """
+  expect advice_for(runs, plan, [(0h, 36h)]) == """
     Later start times, from the runs of 2 nights
       extract  1h00m later  00:00 -> 01:00
       notices  50m later    00:30 -> 01:20
@@ -337,17 +310,12 @@ test "a missed start that's given room is a source, and has one from the day bef
     """
 }
 
-fn advice_without(days: [Int], runs: [Actual], source: Str = timetable_json) -> Text {
-  lines = observe(runs, [(0h, 36h)])
-  advice_of(lines, timetable_of(source), aside: days)
-}
-
 test "a night that's set aside causes no move and no warning, and isn't counted" {
   first: List<Actual> = [ran("update", 1h, 70m), ran("extract", 2h, 10m)]
   bad = [ran("update", 25h, 20h), ran("extract", 26h, 10m), ran("extract", 33h, 10m)]
-  whole = advice_without([], first + bad)
+  whole = advice_for(first + bad, periods: [(0h, 36h)])
   expect whole.contains("may need more room") and whole.contains("with an extra run")
-  expect advice_without([1], first + bad) == """
+  expect advice_for(first + bad, periods: [(0h, 36h)], aside: [1]) == """
     Later start times, from the runs of 1 night
       extract  10m later  02:00 -> 02:10
 
@@ -359,15 +327,15 @@ test "a night that's set aside causes no move and no warning, and isn't counted"
 
 test "a missed start on a kept night is given the median length of the kept nights alone" {
   runs = [ran("update", 1h, 100m), ran("notices", 3h, 10m), ran("extract", 26h, 31m)]
-  expect advice_without([], runs).contains("notices  10m later")
+  expect advice_for(runs, periods: [(0h, 36h)]).contains("notices  10m later")
 
-  kept = advice_without([1], runs)
+  kept = advice_for(runs, periods: [(0h, 36h)], aside: [1])
   expect kept.contains("extract  40m later") and not kept.contains("notices")
 }
 
 test "a kept run that waited for one that's set aside is replayed from its late start" {
   runs = [ran("update", 1h, 25h + 55m), ran("extract", 26h + 55m, 20m), ran("notices", 27h, 10m)]
-  expect advice_without([0], runs).starts_with(
+  expect advice_for(runs, periods: [(0h, 36h)], aside: [0]).starts_with(
     "Later start times, from the runs of 1 night\n  notices  15m later  03:00 -> 03:15\n\n"
   )
 }
@@ -378,22 +346,23 @@ type Command = update | extract | print
 type Step = Int where 0 <= it <= 30
 type Night = List<Drawn> where it.size <= 5
 
+fn mornings(days: [Int]) -> List<(Duration, Duration)> {
+  days.map(day => (day * 24h, day * 24h + 11h))
+}
+
 test "a proposal is the same as if the nights that are set aside had never been watched" (
   nights: [Night; 3],
   is_aside: [Bool; 3],
 ) {
-  var whole = List<Look>(), rest = List<Look>()
+  var runs = List<Actual>()
   for day, night in nights {
-    runs = night.map(each => {
-      ran(each.command.name, day * 24h + 1h + each.start * 10m, 1m + each.length * 9m)
-    })
-
-    lines = observe(runs, [(day * 24h, day * 24h + 11h)])
-    whole.extend(lines)
-    if not is_aside[day] { rest.extend(lines) }
+    for each in night {
+      runs.push(ran(each.command.name, day * 24h + 1h + each.start * 10m, 1m + each.length * 9m))
+    }
   }
 
-  timetable = timetable_of(office.chain_json)
   aside = [0, 1, 2].filter(day => is_aside[day])
-  expect advice_of(whole, timetable, 5m, aside) == advice_of(rest, timetable, 5m)
+  kept = [0, 1, 2].filter(day => not is_aside[day])
+  expect advice_for(runs, chain_plan(), mornings([0, 1, 2]), 5m, aside)
+    == advice_for(runs, chain_plan(), mornings(kept), 5m)
 }

@@ -1,4 +1,5 @@
 import ./journal { Recorder }
+import ./office { history_of }
 
 fn second(n: Int) -> Moment { Moment.from_seconds(n) }
 
@@ -6,12 +7,6 @@ fn second(n: Int) -> Moment { Moment.from_seconds(n) }
 fn look_at(n: Int, pids: [Int] = [], follows: Int? = none) -> Look {
   runs = pids.map(pid => Sighting { pid, started: pid * 1s })
   Look { at: second(n), boot: "b", uptime: n * 1s, follows: follows.map(m => m * 1s), runs }
-}
-
-fn history_of(looks: [Look]) -> History {
-  var history = History.new()
-  for look in looks { history.add(look) }
-  history
 }
 
 fn Run.seconds(self) -> (Int, Int, Int) {

@@ -117,3 +117,8 @@ pub fn roster_with_clock_set(runs: [Actual], when: Duration, step: Duration) -> 
     + observe(runs, [(when, 12h)]).map(line => Look { ..line, at: line.at + step })
   Roster.of(history_of(lines), timetable_of())
 }
+
+// Returns the lines with single spaces, so that a test needn't know how wide the columns are.
+pub fn squeezed(output: Str) -> List<Text> {
+  output.lines().map(line => line.words().list().join(" "))
+}

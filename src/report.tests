@@ -1,18 +1,16 @@
 // The proofs stop at the roster and the overlaps. These tests cover the words that the user reads.
-import zone
 import ./journal { Look }
-import ./office { Actual, chain_json, history_of, observe, ran, timetable_of }
+import ./office { Actual, all_but, history_of, observe, ran, squeezed }
+import ./plans { Plan, berlin, chain_plan, office_plan, plan_of }
 
 // `aside` has the days whose nights are set aside.
-fn report_of(lines: [Look], timetable: Timetable, aside: [Int] = []) -> Text {
-  history = history_of(lines)
-  write(office.all_but(aside).roster(history, timetable), history.watched, timetable)
+fn report_of(lines: [Look], plan: Plan, aside: [Int] = []) -> Text {
+  (history, timetable) = (history_of(lines), plan.timetable())
+  write(all_but(aside).roster(history, timetable), history.watched, timetable)
 }
 
 fn lines_for(runs: [Actual], periods: [(Duration, Duration)] = [(0h, 12h)]) -> List<Text> {
-  report_of(observe(runs, periods), timetable_of())
-    .lines()
-    .map(line => line.words().list().join(" "))
+  squeezed(report_of(observe(runs, periods), office_plan()))
 }
 
 test "only a slot whose whole window was watched is called missed" {
@@ -64,22 +62,22 @@ test "a job that ran isn't called missed, whichever lines are lost" (
   if each(false, true) { _ = lines.remove(seen) }
   for pick in lost.first_items(3) { _ = lines.remove(Int(pick) % lines.size) }
 
-  report = report_of(lines, timetable_of())
+  report = report_of(lines, office_plan())
   expect not report.lines().any(line => line.contains("update") and line.ends_with("missed"))
 }
 
 // Returns the rows under a heading.
 fn rows_of(heading: Str, report: Str) -> List<Text> {
   (_, some(rest)) = report.cut_text("\n{heading}\n") else return []
-  rest.cut_text("\n\n").0.lines().map(line => line.words().list().join(" "))
+  squeezed(rest.cut_text("\n\n").0)
 }
 
 fn too_soon_rows(
   runs: [Actual],
   periods: [(Duration, Duration)] = [(0h, 12h)],
-  source: Str = chain_json,
+  plan: Plan = chain_plan(),
 ) -> List<Text> {
-  rows_of("Started too soon", report_of(observe(runs, periods), timetable_of(source)))
+  rows_of("Started too soon", report_of(observe(runs, periods), plan))
 }
 
 test "a run started too soon if its source was seen at its first look, or later" {
@@ -99,7 +97,7 @@ test "a source with no run counts only if it was watched until the start, or the
   expect too_soon_rows(runs, [(59m, 12h)]) == ["none"]
   expect too_soon_rows(runs, [(0h, 119m), (2h, 12h)]) == ["none"]
 
-  strict = chain_json.replace(`{"jobs"`, `{"max_late": "30m", "jobs"`)
+  strict = Plan { ..chain_plan(), max_late: 30m }
   expect too_soon_rows(runs, [(0h, 90m), (2h, 3h)], strict) == [early]
   expect too_soon_rows(runs, [(0h, 89m), (2h, 3h)], strict) == ["none"]
 }
@@ -113,20 +111,19 @@ test "an extra run has no source, and is nobody's" {
 }
 
 test "a source may be due at the same time, or days before" {
-  together = chain_json.replace("0 2 *", "0 1 *")
-  expect too_soon_rows([ran("update", 1h, 5m), ran("extract", 1h, 5m)], source: together)
+  together = chain_plan().changing("extract", schedule: "0 1 * * *")
+  expect too_soon_rows([ran("update", 1h, 5m), ran("extract", 1h, 5m)], plan: together)
     == ["2027-01-05 01:00:00 extract before update had ended"]
 
-  weekly = chain_json.replace("0 1 * * *", "0 1 * * tue")
+  weekly = chain_plan().changing("update", schedule: "0 1 * * tue")
   expect too_soon_rows([ran("extract", 50h, 5m)], [(0h, 51h)], weekly)
     == ["2027-01-07 02:00:00 extract with no run of update"]
 }
 
 test "those rows go by the time that's shown, and then the timetable's order" {
-  source =
-    chain_json.replace("0 5 *", "0 2 *").replace(`["extract"], "f`, `["extract", "update"], "f`)
+  plan = chain_plan().changing("print", schedule: "0 2 * * *", needs: ["extract", "update"])
   runs = [ran("print", 2h + 100ms, 5m), ran("extract", 2h + 200ms, 5m), ran("print", 26h, 5m)]
-  expect too_soon_rows(runs + [ran("update", 25h, 5m)], [(0h, 27h)], source) == [
+  expect too_soon_rows(runs + [ran("update", 25h, 5m)], [(0h, 27h)], plan) == [
     "2027-01-05 02:00:00 extract with no run of update",
     "2027-01-05 02:00:00 print with no run of update",
     "2027-01-05 02:00:00 print before extract had ended",
@@ -135,11 +132,11 @@ test "those rows go by the time that's shown, and then the timetable's order" {
 }
 
 test "the section is left out if no job needs another" {
-  expect too_soon_rows([], source: each(office.timetable_json, `{"jobs": []}`)) == []
+  expect too_soon_rows([], plan: each(office_plan(), plan_of([]))) == []
 }
 
-fn overdue_rows(lines: [Look], timetable: Timetable = timetable_of(chain_json)) -> List<Text> {
-  rows_of("Not done in time", report_of(lines, timetable))
+fn overdue_rows(lines: [Look], plan: Plan = chain_plan()) -> List<Text> {
+  rows_of("Not done in time", report_of(lines, plan))
 }
 
 test "a run is over its deadline by the time to its last sighting, with its daemon" {
@@ -163,28 +160,25 @@ test "a slot with no run counts only if it was watched until its deadline, or it
   expect overdue_rows(observe([], [each((299m, 12h), (0h, 389m))])) == ["none"]
   expect overdue_rows(observe([], [(0h, 6h), (361m, 12h)])) == ["none"]
 
-  strict = timetable_of(chain_json.replace(`{"jobs"`, `{"max_late": "30m", "jobs"`))
+  strict = Plan { ..chain_plan(), max_late: 30m }
   expect overdue_rows(observe([], [(0h, 330m)]), strict) == no_run
 }
 
 test "those rows go by the deadline, and then the timetable's order" {
-  source = chain_json
-    .replace(`"name": "update",`, `"name": "update", "finish_by": "07:00",`)
-    .replace(`"name": "extract",`, `"name": "extract", "finish_by": "06:30",`)
-  expect overdue_rows(observe([ran("print", 5h, 92m)]), timetable_of(source)) == [
+  plan = chain_plan().changing("update", finish_by: "07:00").changing("extract", finish_by: "06:30")
+  expect overdue_rows(observe([ran("print", 5h, 92m)]), plan) == [
     "2027-01-05 06:30:00 extract no run",
     "2027-01-05 06:30:00 print at least 1m over",
     "2027-01-05 07:00:00 update no run",
   ]
-  expect overdue_rows([], timetable_of()) == []
+  expect overdue_rows([], office_plan()) == []
 }
 
 // Berlin's clocks go from 02:00 to 03:00 on day 82, 28 March 2027.
 test "a deadline is on the schedule's clock, on the night when that goes forward" {
-  berlin = zone.parse_posix("CET-1CEST,M3.5.0,M10.5.0/3") else panic("it's a valid rule")
-  timetable = Timetable { ..timetable_of(chain_json.replace("0 5 *", "0 1 *")), zone: berlin }
+  plan = chain_plan().changing("print", schedule: "0 1 * * *").in_zone(berlin)
   one = 82 * 24h
-  expect overdue_rows(observe([ran("print", one, 5h + 1s)], [(one, one + 6h)]), timetable)
+  expect overdue_rows(observe([ran("print", one, 5h + 1s)], [(one, one + 6h)]), plan)
     == ["2027-03-28 06:30:00 print at least 30m over"]
 }
 
@@ -200,17 +194,17 @@ test "if the clock is set during a run, what it showed at the last sighting coun
   expect rows_with_clock_set(75m, 30m) == ["2027-01-05 06:30:00 print at least 15m over"]
 }
 
-fn report_without(days: [Int], runs: [Actual], timetable: Timetable = timetable_of()) -> Text {
-  report_of(observe(runs, [(0h, 36h)]), timetable, aside: days)
+fn report_without(days: [Int], runs: [Actual], plan: Plan = office_plan()) -> Text {
+  report_of(observe(runs, [(0h, 36h)]), plan, aside: days)
 }
 
 test "a run is set aside with its slot's night, even if it started on the other side of noon" {
-  (schedule, start) = each(("0 11 *", 13h), ("0 12 *", 12h - 1m))
-  timetable = timetable_of(office.timetable_json.replace("0 1 *", schedule))
+  (schedule, start) = each(("0 11 * * *", 13h), ("0 12 * * *", 12h - 1m))
+  plan = office_plan().changing("update", schedule)
   (own, other) = if start > 12h { (0, 1) } else { (1, 0) }
   runs = [ran("update", start, 11m)]
-  expect report_without([own], runs, timetable).contains("update   0  ")
-  expect report_without([other], runs, timetable).contains("update   1           10m")
+  expect report_without([own], runs, plan).contains("update   0  ")
+  expect report_without([other], runs, plan).contains("update   1           10m")
 }
 
 test "an extra run, or one that's no job's, is set aside with the night that it started in" {
@@ -233,7 +227,7 @@ test "a run that's set aside is in no overlap or delay of the next night, whose 
 }
 
 test "a source that's set aside makes no run too soon, whether it was running or missed" {
-  weekly = timetable_of(chain_json.replace("0 1 * * *", "0 1 * * tue"))
+  weekly = chain_plan().changing("update", schedule: "0 1 * * tue")
   var runs: List<Actual> = [ran("extract", 26h, 5m)]
   if each(false, true) { runs.push(ran("update", 1h, 26h)) }
   expect rows_of("Started too soon", report_without([], runs, weekly))[0].contains("extract")
@@ -241,19 +235,18 @@ test "a source that's set aside makes no run too soon, whether it was running or
 }
 
 test "a deadline is set aside with its slot's night, even if it falls in the next" {
-  timetable = timetable_of(chain_json.replace("06:30", "12:30"))
+  plan = chain_plan().changing("print", finish_by: "12:30")
   runs = [ran("print", 5h, 8h + 1s), ran("print", 29h, 10m)]
-  expect rows_of("Not done in time", report_without([0], runs, timetable)) == ["none"]
-  expect rows_of("Not done in time", report_without([1], runs, timetable))
+  expect rows_of("Not done in time", report_without([0], runs, plan)) == ["none"]
+  expect rows_of("Not done in time", report_without([1], runs, plan))
     == ["2027-01-05 12:30:00 print at least 30m over"]
 }
 
 test "the nights that are set aside are on the timetable's clock" {
-  tokyo = zone.parse_posix("JST-9") else panic("it's a valid rule")
-  timetable = Timetable { ..timetable_of(), zone: tokyo }
+  plan = office_plan().in_zone("JST-9")
 
   // In Tokyo, these start on either side of noon.
-  kept = report_without([0], [ran("ls", 2h, 5m), ran("du", 4h, 5m)], timetable)
+  kept = report_without([0], [ran("ls", 2h, 5m), ran("du", 4h, 5m)], plan)
   expect rows_of("Runs that are no job's", kept) == ["1 run du"]
 }
 
@@ -268,8 +261,8 @@ test "setting a night aside takes away its table, and changes no other, nor what
 ) {
   runs = drawn.map(each => ran(each.command.name, each.start * 30m, each.length * 30m))
   (day, date) = each((0, "2027-01-04"), (1, "2027-01-05"))
-  timetable = timetable_of(chain_json)
-  whole = report_without([], runs, timetable).cut_text("Overlaps").0.split_text("\n\n")
-  kept = report_without([day], runs, timetable).cut_text("Overlaps").0
+  plan = chain_plan()
+  whole = report_without([], runs, plan).cut_text("Overlaps").0.split_text("\n\n")
+  kept = report_without([day], runs, plan).cut_text("Overlaps").0
   expect kept == whole.filter(part => not part.starts_with("Night of {date}")).join("\n\n")
 }
