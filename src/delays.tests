@@ -1,7 +1,8 @@
-import ./office { Actual, ran, roster_of, timetable_of }
+import ./office { Actual, ran, roster_of }
+import ./plans { Plan, job, office_plan, plan_of }
 
 fn spread(runs: [Actual]) -> List<(Size, List<Effect>)> {
-  by_origin(roster_of(runs), timetable_of()).map((origin, effects) => (origin, effects))
+  by_origin(roster_of(runs), office_plan().timetable()).map((origin, effects) => (origin, effects))
 }
 
 const punctual_notices = ran("notices", 3h, 5m)
@@ -55,19 +56,16 @@ test "a scheduler may also wait for a job that needn't be kept apart" {
 
 test "an unrelated run that was due later is blamed if it came from the same queue" {
   runs = [ran("backup", 70m, 2h), ran("notices", 190m, 10m), ran("update", 200m, 5m)]
-  source = office.timetable_json.replace("0 1 * * *", "0 2 * * *")
-  expect holdups(roster_of(runs, source: source).runs, timetable_of(source)) == [none, 0, 1]
+  plan = office_plan().changing("update", schedule: "0 2 * * *")
+  expect holdups(roster_of(runs, plan: plan).runs, plan.timetable()) == [none, 0, 1]
 }
 
-fn with_poll(schedule: Str) -> Text {
-  poll = `{"name": "poll", "schedule": "WHEN", "commands": ["poll"]},`.replace("WHEN", schedule)
-  office.timetable_json.replace(`{"name": "backup"`, poll + `{"name": "backup"`)
-}
+fn with_poll(schedule: Str) -> Plan { plan_of(office_plan().jobs + [job("poll", schedule)]) }
 
 test "an unrelated job that was only due long into the wait isn't blamed for it" {
-  source = with_poll("40 2 * * *")
-  runs = roster_of([ran("poll", 160m, 30s), ran("extract", 161m, 50m)], source: source).runs
-  expect holdups(runs, timetable_of(source)) == [none, none]
+  plan = with_poll("40 2 * * *")
+  runs = roster_of([ran("poll", 160m, 30s), ran("extract", 161m, 50m)], plan: plan).runs
+  expect holdups(runs, plan.timetable()) == [none, none]
 }
 
 type Period = Int where 3 <= it <= 30
@@ -81,16 +79,16 @@ test "a short, frequent job that holds nothing up changes no blame" (
   wait: Wait,
   gap: Gap,
 ) {
-  source = with_poll("*/{period} 3 * * *")
+  plan = with_poll("*/{period} 3 * * *")
   night = [ran("update", 1h, 2h + (wait - gap) * 1m), ran("notices", 3h + wait * 1m, 5m)]
   polls = List.filled_by(59 / period + 1, n => ran("poll", 3h + n * period * 1m, 30s))
-  runs = roster_of(night + polls, [(0h, 5h)], source).runs
-  blamed = holdups(runs, timetable_of(source)).filter_map(cause => cause.map(at => runs[at].job))
+  runs = roster_of(night + polls, [(0h, 5h)], plan).runs
+  blamed = holdups(runs, plan.timetable()).filter_map(cause => cause.map(at => runs[at].job))
   expect blamed == if gap <= 2 { [0] } else { [] }
 }
 
 test "a run whose end wasn't seen isn't blamed" {
   runs = [ran("update", 1h, 79m), ran("extract", 140m, 5m), punctual_notices]
-  expect holdups(roster_of(runs, [(0h, 110m), (141m, 12h)]).runs, timetable_of())
+  expect holdups(roster_of(runs, [(0h, 110m), (141m, 12h)]).runs, office_plan().timetable())
     == [none, none, none]
 }

@@ -1,33 +1,11 @@
 // A made-up office, for the tests of everything that reads a journal.
 import time
-import zone
 import ./history { History }
 import ./journal { Look, Recorder, Sighting }
 import ./nights { Selection }
+import ./plans { Plan, office_plan }
+import ./proposal { Proposal }
 import ./roster { Roster }
-import ./timetable { Timetable }
-
-pub const timetable_json = `
-  {"jobs": [
-    {"name": "update", "schedule": "0 1 * * *", "commands": ["update"]},
-    {"name": "extract", "schedule": "0 2 * * *", "commands": ["extract"], "apart_from": ["update"]},
-    {"name": "notices", "schedule": "0 3 * * *", "commands": ["notices"], "apart_from": ["extract"]},
-    {"name": "backup", "schedule": "0 4 * * sun", "commands": ["backup"]}
-  ]}
-  `
-
-// Here each job needs the one before it.
-pub const chain_json = `
-  {"jobs": [
-    {"name": "update", "schedule": "0 1 * * *", "commands": ["update"]},
-    {"name": "extract", "schedule": "0 2 * * *", "commands": ["extract"], "needs": ["update"]},
-    {"name": "print", "schedule": "0 5 * * *", "commands": ["print"], "needs": ["extract"], "finish_by": "06:30"}
-  ]}
-  `
-
-pub fn timetable_of(source: Str = timetable_json) -> Timetable {
-  timetable.parse(source, zone.Zone.new_utc()) catch e { panic("{e.reason}") }
-}
 
 // Times are given from the start of this day, a Tuesday, when the machine booted.
 pub fn at(offset: Duration) -> Moment { Moment.from_seconds(1_799_107_200) + offset }
@@ -106,16 +84,25 @@ pub fn history_of(lines: [Look]) -> History {
 pub fn roster_of(
   runs: [Actual],
   periods: [(Duration, Duration)] = [(0h, 12h)],
-  source: Str = timetable_json,
+  plan: Plan = office_plan(),
 ) -> Roster {
-  Roster.of(history_of(observe(runs, periods)), timetable_of(source))
+  Roster.of(history_of(observe(runs, periods)), plan.timetable())
+}
+
+pub fn proposed(
+  runs: [Actual],
+  plan: Plan = office_plan(),
+  periods: [(Duration, Duration)] = [(0h, 12h)],
+  margin: Duration = 0s,
+) -> Proposal {
+  Proposal.of(roster_of(runs, periods, plan), plan.timetable(), margin)
 }
 
 // The machine's clock is set by `step`, at the uptime `when`.
 pub fn roster_with_clock_set(runs: [Actual], when: Duration, step: Duration) -> Roster {
   lines = observe(runs, [(0h, when - 1m)])
     + observe(runs, [(when, 12h)]).map(line => Look { ..line, at: line.at + step })
-  Roster.of(history_of(lines), timetable_of())
+  Roster.of(history_of(lines), office_plan().timetable())
 }
 
 // Returns the lines with single spaces, so that a test needn't know how wide the columns are.

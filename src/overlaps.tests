@@ -1,7 +1,8 @@
-import ./office { Actual, ran, roster_of, roster_with_clock_set, timetable_of }
+import ./office { Actual, ran, roster_of, roster_with_clock_set }
+import ./plans { office_plan }
 
 fn found_in(runs: [Actual], periods: [(Duration, Duration)] = [(0h, 12h)]) -> List<Overlap> {
-  find(roster_of(runs, periods).runs, timetable_of())
+  find(roster_of(runs, periods).runs, office_plan().timetable())
 }
 
 const certain = Overlap { first: 0, second: 1, is_certain: true }
@@ -28,13 +29,15 @@ test "setting the clock doesn't make, hide or lengthen an overlap" {
   step = each(-30m, 30m)
   update = ran("update", 1h, 1h - 10s)
   runs = roster_with_clock_set([update, ran("extract", 110m, 20m)], 100m, step).runs
-  expect find(runs, timetable_of()) == [certain] and at_least(runs[0].run, runs[1].run) == 9m
+  expect find(runs, office_plan().timetable()) == [certain]
+    and at_least(runs[0].run, runs[1].run) == 9m
 
   close = roster_with_clock_set([update, ran("extract", 2h - 20s, 20m)], 100m, step).runs
-  expect find(close, timetable_of()) == [possible] and at_most(close[0].run, close[1].run) == 20s
+  expect find(close, office_plan().timetable()) == [possible]
+    and at_most(close[0].run, close[1].run) == 20s
 
   apart = roster_with_clock_set([update, ran("extract", 2h, 20m)], 100m, step).runs
-  expect find(apart, timetable_of()) == []
+  expect find(apart, office_plan().timetable()) == []
 }
 
 data Drawn { job: Job, start: u8, length: u8 }
@@ -45,7 +48,7 @@ test "a certain overlap really happened, and no real one between runs that were 
 ) {
   actual = drawn.map(each => ran(each.job.name, each.start * 7s, each.length * 3s))
   runs = roster_of(actual, [(0h, 1h)]).runs
-  found = find(runs, timetable_of())
+  found = find(runs, office_plan().timetable())
 
   // The observer looks on the minute, and lists runs in the order of `actual`.
   seen =

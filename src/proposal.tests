@@ -2,14 +2,15 @@ import graph
 import zone
 import ./journal { Look }
 import ./overlaps
-import ./office { Actual, ran, roster_of, timetable_json, timetable_of }
+import ./office { Actual, proposed, ran, roster_of }
+import ./plans { Plan, chain_plan, daily, job, office_plan, plan_of }
 
-fn proposed(runs: [Actual], source: Str = timetable_json, margin: Duration = 0s) -> Proposal {
-  Proposal.of(roster_of(runs, [(0h, 72h)], source), timetable_of(source), margin)
-}
-
-fn with_max_move(job: Str, limit: Str, source: Str = timetable_json) -> Text {
-  source.replace("\"name\": \"{job}\",", "\"name\": \"{job}\", \"max_move\": \"{limit}\",")
+fn over_three_nights(
+  runs: [Actual],
+  plan: Plan = office_plan(),
+  margin: Duration = 0s,
+) -> Proposal {
+  proposed(runs, plan, [(0h, 72h)], margin)
 }
 
 fn overrun() -> List<Actual> {
@@ -17,21 +18,22 @@ fn overrun() -> List<Actual> {
 }
 
 test "moving one job out of a collision doesn't cause another" {
-  expect proposed(overrun()) == Proposal { moves: [0, 40, 10, 0], unsolved: [] }
-  expect proposed(overrun(), margin: 5m).moves == [0, 45, 20, 0]
+  expect over_three_nights(overrun()) == Proposal { moves: [0, 40, 10, 0], unsolved: [] }
+  expect over_three_nights(overrun(), margin: 5m).moves == [0, 45, 20, 0]
 }
 
 test "nothing moves if nothing collided, or only an extra run did" {
   quiet = [ran("update", 1h, 30m), ran("extract", 2h, 30m), ran("update", 130m, 10m)]
-  expect proposed(quiet) == Proposal { moves: [0, 0, 0, 0], unsolved: [] }
-  expect proposed([]) == Proposal { moves: [0, 0, 0, 0], unsolved: [] }
+  expect over_three_nights(quiet) == Proposal { moves: [0, 0, 0, 0], unsolved: [] }
+  expect over_three_nights([]) == Proposal { moves: [0, 0, 0, 0], unsolved: [] }
 }
 
 test "a run that had to wait gets a time at which it wouldn't have" {
-  expect proposed([ran("update", 1h, 100m), ran("extract", 161m, 10m)]).moves == [0, 40, 0, 0]
+  expect over_three_nights([ran("update", 1h, 100m), ran("extract", 161m, 10m)]).moves
+    == [0, 40, 0, 0]
 
   // The timetable doesn't keep these two apart, but the scheduler did.
-  expect proposed([
+  expect over_three_nights([
     ran("update", 1h, 150m),
     ran("extract", 20m, 1m),
     ran("notices", 211m, 10m),
@@ -45,18 +47,18 @@ test "a run that waited for an extra run is replayed as it ran, since no move fr
     ran("extract", 175m, 20m),
     ran("notices", 3h, 10m),
   ]
-  expect proposed(runs) == Proposal { moves: [0, 0, 15, 0], unsolved: [] }
+  expect over_three_nights(runs) == Proposal { moves: [0, 0, 15, 0], unsolved: [] }
 }
 
 test "so is one that would have been over before the run that it followed began" {
   runs = [ran("update", 150m, 25m), ran("extract", 175m, 20m), ran("notices", 3h, 10m)]
-  expect proposed(runs) == Proposal { moves: [0, 0, 15, 0], unsolved: [] }
+  expect over_three_nights(runs) == Proposal { moves: [0, 0, 15, 0], unsolved: [] }
 }
 
 test "a run whose wait no move can end still collides where it did" {
-  fixed = with_max_move("update", "0s", with_max_move("extract", "0s"))
+  fixed = office_plan().fixing(["update", "extract"])
   runs = [ran("update", 1h, 115m), ran("extract", 175m, 20m), ran("notices", 3h, 10m)]
-  expect proposed(runs, fixed) == Proposal { moves: [0, 0, 15, 0], unsolved: [(0, 1)] }
+  expect over_three_nights(runs, fixed) == Proposal { moves: [0, 0, 15, 0], unsolved: [(0, 1)] }
 }
 
 test "a move doesn't count if the run would spend it waiting for an extra run" {
@@ -66,29 +68,29 @@ test "a move doesn't count if the run would spend it waiting for an extra run" {
     ran("extract", 175m, 20m),
     ran("notices", 3h, 20m),
   ]
-  expect proposed(runs, with_max_move("notices", "0s"))
+  expect over_three_nights(runs, office_plan().fixing(["notices"]))
     == Proposal { moves: [0, 80, 0, 0], unsolved: [] }
 }
 
 test "a run whose end wasn't seen is replayed as far as it was" {
-  roster = roster_of([ran("update", 1h, 5h), ran("extract", 2h, 5m)], [(0h, 150m), (20h, 21h)])
-  expect Proposal.of(roster, timetable_of(), 0s).moves == [0, 31, 0, 0]
+  runs = [ran("update", 1h, 5h), ran("extract", 2h, 5m)]
+  expect proposed(runs, periods: [(0h, 150m), (20h, 21h)]).moves == [0, 31, 0, 0]
 }
 
 test "a start that was missed because of another job gets room for its usual length" {
   runs = [ran("update", 1h, 100m), ran("notices", 3h, 10m), ran("extract", 26h, 31m)]
-  expect proposed(runs).moves == [0, 40, 10, 0]
+  expect over_three_nights(runs).moves == [0, 40, 10, 0]
 }
 
 test "a job that can't move far enough has the others move around it" {
-  expect proposed(overrun(), with_max_move("extract", each("0s", "39m")))
+  expect over_three_nights(overrun(), office_plan().changing("extract", max_move: each(0s, 39m)))
     == Proposal { moves: [90, 0, 0, 0], unsolved: [] }
 }
 
 test "collisions that no allowed move avoids are named" {
-  fixed = with_max_move("update", "0s", with_max_move("extract", "0s"))
-  expect proposed(overrun(), fixed) == Proposal { moves: [0, 0, 0, 0], unsolved: [(0, 1)] }
-  expect proposed([ran("notices", 3h, 25h), ran("notices", 27h, 1h)]).unsolved.has((2, 2))
+  fixed = office_plan().fixing(["update", "extract"])
+  expect over_three_nights(overrun(), fixed) == Proposal { moves: [0, 0, 0, 0], unsolved: [(0, 1)] }
+  expect over_three_nights([ran("notices", 3h, 25h), ran("notices", 27h, 1h)]).unsolved.has((2, 2))
 }
 
 test "one bad night doesn't forfeit the rest" {
@@ -97,14 +99,14 @@ test "one bad night doesn't forfeit the rest" {
     runs.append([ran("update", night * 24h + 1h, length), ran("extract", night * 24h + 2h, 20m)])
   }
 
-  expect proposed(runs, with_max_move("update", "0s"))
+  expect over_three_nights(runs, office_plan().fixing(["update"]))
     == Proposal { moves: [0, 40, 0, 0], unsolved: [(0, 1)] }
 }
 
 test "a job that waits for its own last run would still wait, and others keep clear of that" {
-  twice = timetable_json.replace("0 1 * * *", "0,30 1 * * *")
+  twice = office_plan().changing("update", schedule: "0,30 1 * * *")
   runs = [ran("update", 1h, 50m), ran("update", 110m, 50m), ran("extract", 2h, 10m)]
-  expect proposed(runs, twice) == Proposal { moves: [0, 40, 0, 0], unsolved: [(0, 0)] }
+  expect over_three_nights(runs, twice) == Proposal { moves: [0, 40, 0, 0], unsolved: [(0, 0)] }
 }
 
 type Length = Int where 61 <= it <= 4 * 3600
@@ -126,7 +128,10 @@ test "if the same nights are run again at the proposed times, only the unsolved 
   nights: Nights,
   limit: u8,
 ) {
-  proposal = proposed(nights_with(nights, [0, 0, 0]), with_max_move("extract", "{limit}m"))
+  proposal = over_three_nights(
+    nights_with(nights, [0, 0, 0]),
+    office_plan().changing("extract", max_move: limit * 1m),
+  )
   expect proposal.moves[1] <= limit
 
   again = nights_with(nights, proposal.moves)
@@ -154,14 +159,15 @@ test "the timetable is never passed as it stands if its runs were seen to collid
   }
 
   roster = roster_of(actual, [(0h, 24h)])
-  has_collided = overlaps.find(roster.runs, timetable_of()).any(overlap => {
+  has_collided = overlaps.find(roster.runs, office_plan().timetable()).any(overlap => {
     overlap.is_certain
       and roster.runs[overlap.first].due is not none
       and roster.runs[overlap.second].due is not none
   })
 
   if has_collided {
-    expect Proposal.of(roster, timetable_of(), 0s) != Proposal { moves: [0, 0, 0, 0], unsolved: [] }
+    expect Proposal.of(roster, office_plan().timetable(), 0s)
+      != Proposal { moves: [0, 0, 0, 0], unsolved: [] }
   }
 }
 
@@ -187,13 +193,13 @@ fn Waiting.runs(self, moves: [Minutes]) -> List<Actual> {
 test "if a night with a wait is run again at the proposed times, only the unsolved pairs collide" (
   night: Waiting,
 ) {
-  var source = copy timetable_json
+  var plan = office_plan()
   for job, name in ["update", "extract", "notices"] {
-    source = with_max_move(name, "{night.max_moves[job] * 5}m", source)
+    plan = plan.changing(name, max_move: night.max_moves[job] * 5m)
   }
 
   recorded = night.runs([0, 0, 0]).first_items(if night.is_extra { 4 } else { 3 })
-  proposal = Proposal.of(roster_of(recorded, [(0h, 12h)], source), timetable_of(source), 0s)
+  proposal = proposed(recorded, plan)
   again = night.runs(proposal.moves)
   for (a, b) in [(0, 1), (1, 2)] {
     if again[a].from < again[b].to and again[b].from < again[a].to {
@@ -202,39 +208,25 @@ test "if a night with a wait is run again at the proposed times, only the unsolv
   }
 }
 
-// Each job is given as its name, its time of day and any other fields.
-fn jobs_json(jobs: [(Str, Duration, Str)]) -> Text {
-  entries = jobs.map(((name, due, fields)) => {
-    more = if fields.is_empty() { "" } else { ", {fields}" }
-    schedule = "{due / 1m % 60} {due / 1h} * * *"
-    "\{\"name\": \"{name}\", \"commands\": [\"{name}\"], \"schedule\": \"{schedule}\"{more}}"
-  })
-
-  "\{\"jobs\": [{entries.join(", ")}]}"
-}
-
-// This watches one night.
-fn proposed_for(jobs: [(Str, Duration, Str)], runs: [Actual], margin: Duration = 0s) -> Proposal {
-  source = jobs_json(jobs)
-  Proposal.of(roster_of(runs, [(0h, 12h)], source), timetable_of(source), margin)
-}
-
 test "a job follows its source, where it could otherwise have stayed in front of it" {
-  jobs = [
-    ("notices", 150m, `"needs": ["extract"]`),
-    ("extract", 2h, `"needs": ["update"]`),
-    ("update", 1h, ""),
-  ]
+  plan = plan_of([
+    job("notices", daily(150m), needs: ["extract"]),
+    job("extract", daily(2h), needs: ["update"]),
+    job("update", daily(1h)),
+  ])
   runs = [ran("update", 1h, 2h), ran("extract", 2h, 20m), ran("notices", 150m, 10m)]
-  expect proposed_for(jobs, runs) == Proposal { moves: [50, 60, 0], unsolved: [] }
+  expect proposed(runs, plan) == Proposal { moves: [50, 60, 0], unsolved: [] }
 }
 
 test "a deadline at the end of the chain limits a move at its start, and the margin counts" {
   (finish_by, is_met) = each(("03:45", true), ("03:44", false))
-  last = "\"needs\": [\"extract\"], \"finish_by\": \"{finish_by}\""
-  jobs = [("update", 1h, ""), ("extract", 2h, `"needs": ["update"]`), ("notices", 150m, last[..])]
+  plan = plan_of([
+    job("update", daily(1h)),
+    job("extract", daily(2h), needs: ["update"]),
+    job("notices", daily(150m), needs: ["extract"], finish_by: finish_by),
+  ])
   runs = [ran("update", 1h, 2h), ran("extract", 2h, 20m), ran("notices", 150m, 10m)]
-  expect proposed_for(jobs, runs, 5m)
+  expect proposed(runs, plan, margin: 5m)
     == if is_met {
       Proposal { moves: [0, 65, 60], unsolved: [] }
     } else {
@@ -247,81 +239,83 @@ test "a deadline at the end of the chain limits a move at its start, and the mar
 }
 
 test "others keep out of the way of a job that can't move, even if it's too soon" {
-  jobs = [
-    ("backup", 30m, ""),
-    ("update", 1h, ""),
-    ("extract", 2h, `"needs": ["update"], "apart_from": ["backup"], "max_move": "0s"`),
-  ]
+  plan = plan_of([
+    job("backup", daily(30m)),
+    job("update", daily(1h)),
+    job("extract", daily(2h), apart_from: ["backup"], needs: ["update"], max_move: 0s),
+  ])
   runs = [ran("backup", 30m, 100m), ran("update", 1h, 70m), ran("extract", 2h, 20m)]
-  expect proposed_for(jobs, runs).moves == [110, 0, 0]
+  expect proposed(runs, plan).moves == [110, 0, 0]
 }
 
 test "others move around a job that's held by its deadline, even from before its source" {
   (backup, move) = each((30m, 110), (90m, 50))
-  jobs = [
-    ("intake", 0h, `"max_move": "0s"`),
-    ("backup", backup, ""),
-    ("update", 1h, `"apart_from": ["intake"]`),
-    ("extract", 2h, `"needs": ["update"], "apart_from": ["backup"], "finish_by": "02:25"`),
-  ]
+  plan = plan_of([
+    job("intake", daily(0h), max_move: 0s),
+    job("backup", daily(backup)),
+    job("update", daily(1h), apart_from: ["intake"]),
+    job("extract", daily(2h), apart_from: ["backup"], needs: ["update"], finish_by: "02:25"),
+  ])
   runs = [
     ran("intake", 0h, 70m),
     ran("backup", backup, 2h),
     ran("update", 1h, 9m),
     ran("extract", 2h, 20m),
   ]
-  expect proposed_for(jobs, runs) == Proposal { moves: [0, move, 10, 0], unsolved: [] }
+  expect proposed(runs, plan) == Proposal { moves: [0, move, 10, 0], unsolved: [] }
 }
 
 test "a move may end a wait, if the run is then no later than it was" {
-  jobs = [("update", 1h, ""), ("extract", 2h, `"needs": ["update"], "finish_by": "03:00"`)]
-  expect proposed_for(jobs, [ran("update", 1h, 100m), ran("extract", 161m, 30m)])
+  plan = plan_of([
+    job("update", daily(1h)),
+    job("extract", daily(2h), needs: ["update"], finish_by: "03:00"),
+  ])
+  expect proposed([ran("update", 1h, 100m), ran("extract", 161m, 30m)], plan)
     == Proposal { moves: [0, 40], unsolved: [], unmet: [Unmet { job: 1, need: none, nights: 1 }] }
 }
 
 test "a move may not keep another job waiting until it's past its deadline" {
   (finish_by, move) = each(("03:30", 20), ("03:29", 0))
-  last = "\"max_move\": \"5m\", \"finish_by\": \"{finish_by}\""
-  jobs = [
-    ("intake", 0h, `"max_move": "0s"`),
-    ("update", 1h, `"apart_from": ["intake"], "max_move": "30m"`),
-    ("extract", 2h, last[..]),
-  ]
+  plan = plan_of([
+    job("intake", daily(0h), max_move: 0s),
+    job("update", daily(1h), apart_from: ["intake"], max_move: 30m),
+    job("extract", daily(2h), finish_by: finish_by, max_move: 5m),
+  ])
   runs = [ran("intake", 0h, 80m), ran("update", 1h, 100m), ran("extract", 160m, 30m)]
-  proposal = proposed_for(jobs, runs)
+  proposal = proposed(runs, plan)
   expect proposal.moves == [0, move, 0] and proposal.unmet.is_empty()
 }
 
 test "nor may it end a wait that kept a run from starting before its source was over" {
-  jobs = [
-    ("backup", 1h, ""),
-    ("update", 90m, `"max_move": "0s"`),
-    ("extract", 2h, `"needs": ["update"], "max_move": "0s"`),
-  ]
+  plan = plan_of([
+    job("backup", daily(1h)),
+    job("update", daily(90m), max_move: 0s),
+    job("extract", daily(2h), needs: ["update"], max_move: 0s),
+  ])
   runs = [ran("backup", 1h, 100m), ran("update", 90m, 1h), ran("extract", 160m, 10m)]
-  expect proposed_for(jobs, runs).moves == [0, 0, 0]
+  expect proposed(runs, plan).moves == [0, 0, 0]
 }
 
 test "nor may it put that run at the front of the queue, where it might not wait" {
-  jobs = [
-    ("intake", 0h, `"max_move": "0s"`),
-    ("backup", 1h, `"apart_from": ["intake"], "max_move": "65m"`),
-    ("update", 90m, `"max_move": "0s"`),
-    ("extract", 2h, `"needs": ["update"], "max_move": "1m"`),
-  ]
+  plan = plan_of([
+    job("intake", daily(0h), max_move: 0s),
+    job("backup", daily(1h), apart_from: ["intake"], max_move: 65m),
+    job("update", daily(90m), max_move: 0s),
+    job("extract", daily(2h), needs: ["update"], max_move: 1m),
+  ])
   runs = [
     ran("intake", 0h, 125m),
     ran("backup", 1h, 100m),
     ran("update", 90m, 1h),
     ran("extract", 160m, 10m),
   ]
-  expect proposed_for(jobs, runs).moves == [0, 0, 0, 0]
+  expect proposed(runs, plan).moves == [0, 0, 0, 0]
 }
 
 test "a wait for a run that ended less than a millisecond after the slot is still a wait" {
   looks = office.observe([ran("update", 1h, 1h), ran("extract", 122m, 10m)])
     .map(look => Look { ..look, at: look.at + 500us })
-  timetable = timetable_of(with_max_move("extract", "0s", office.chain_json))
+  timetable = chain_plan().fixing(["extract"]).timetable()
   expect Proposal.of(Roster.of(office.history_of(looks), timetable), timetable, 0s).moves
     == [0, 0, 0]
 }
@@ -347,28 +341,24 @@ fn deadline_of(links: [Link], job: Size) -> Duration? {
   due_of(links, job) + (try links[job].finish_after + 1) * 5m
 }
 
-fn links_json(links: [Link]) -> Text {
-  fields = List.filled_by(links.size, job => {
-    link = links[job]
-    finish_by = deadline_of(links, job).map(at => zone.format(`"%R"`, office.at(at))) else "null"
-    [
-      "\"needs\": [{names_where(link.needs[..job])}]",
-      "\"apart_from\": [{names_where(link.apart_from[..job])}]",
-      "\"max_move\": \"{link.max_move * 5}m\", \"finish_by\": {finish_by}",
-    ].join(", ")
-  })
-
-  jobs_json(
-    List.filled_by(links.size, job => (link_names[job][..], due_of(links, job), fields[job][..]))
+fn plan_of_links(links: [Link]) -> Plan {
+  plan_of(
+    List.filled_by(
+      links.size,
+      at => job(
+        link_names[at],
+        daily(due_of(links, at)),
+        apart_from: names_where(links[at].apart_from[..at]),
+        needs: names_where(links[at].needs[..at]),
+        finish_by: deadline_of(links, at).map(deadline => zone.format("%R", office.at(deadline))),
+        max_move: links[at].max_move * 5m,
+      ),
+    )
   )
 }
 
-fn names_where(is_named: [Bool]) -> Text {
-  List
-    .filled_by(is_named.size, job => job)
-    .filter(job => is_named[job])
-    .map(job => "\"{link_names[job]}\"")
-    .join(", ")
+fn names_where(is_named: [Bool]) -> List<Text> {
+  all_jobs[..is_named.size].filter(job => is_named[job]).map(job => link_names[job])
 }
 
 // Plays a scheduler that starts each job on time.
@@ -413,10 +403,8 @@ fn overruns(
 }
 
 fn propose_links(links: [Link], nights: [List<Actual>], margin: Duration) -> Proposal {
-  source = links_json(links)
   periods = List.filled_by(nights.size, night => (night * 24h, night * 24h + 16h))
-  roster = roster_of(nights.flat_map(runs => runs), periods, source)
-  Proposal.of(roster, timetable_of(source), margin)
+  proposed(nights.flat_map(runs => runs), plan_of_links(links), periods, margin)
 }
 
 test "run again at the proposed times, no need or deadline is worse, and just the unmet are listed" (
@@ -551,42 +539,46 @@ test "nor is any worse, or left out, if the scheduler makes jobs wait" (
 }
 
 test "a job that loses its place in a queue goes behind the other, if that's soon enough" {
-  (finish_by, move) = each((`"finish_by": "03:50"`, 120), (`"finish_by": "03:49"`, 0))
-  fixed = `"max_move": "0s"`
-  jobs = [("update", 1h, fixed), ("extract", 80m, finish_by), ("notices", 90m, fixed)]
+  (finish_by, move) = each(("03:50", 120), ("03:49", 0))
+  plan = plan_of([
+    job("update", daily(1h), max_move: 0s),
+    job("extract", daily(80m), finish_by: finish_by),
+    job("notices", daily(90m), max_move: 0s),
+  ])
   runs = [ran("update", 1h, 90m), ran("extract", 150m, 30m), ran("notices", 3h, 50m)]
-  expect proposed_for(jobs, runs).moves == [0, move, 0]
+  expect proposed(runs, plan).moves == [0, move, 0]
 }
 
 test "a queue that wasn't in the order of its slots stays as it was, if none of it moves" {
-  fixed = `"max_move": "0s"`
-  last = `"max_move": "0s", "finish_by": "03:20"`
-  jobs = [("update", 1h, fixed), ("extract", 80m, fixed), ("notices", 90m, last)]
+  plan = plan_of([
+    job("update", daily(1h), max_move: 0s),
+    job("extract", daily(80m), max_move: 0s),
+    job("notices", daily(90m), finish_by: "03:20", max_move: 0s),
+  ])
   runs = [ran("update", 1h, 90m), ran("notices", 150m, 50m), ran("extract", 200m, 5m)]
-  expect proposed_for(jobs, runs)
-    == Proposal { moves: [0, 0, 0], unsolved: [(0, 1), (0, 2), (1, 2)] }
+  expect proposed(runs, plan) == Proposal { moves: [0, 0, 0], unsolved: [(0, 1), (0, 2), (1, 2)] }
 }
 
 test "others needn't keep clear of an unexplained wait, if its job isn't moved" {
-  jobs = [("extract", 2h, ""), ("backup", 130m, `"apart_from": ["extract"]`)]
+  plan = plan_of([job("extract", daily(2h)), job("backup", daily(130m), apart_from: ["extract"])])
   runs = [ran("backup", 130m, 10m), ran("extract", 160m, 20m)]
-  expect proposed_for(jobs, runs) == Proposal { moves: [0, 0], unsolved: [] }
+  expect proposed(runs, plan) == Proposal { moves: [0, 0], unsolved: [] }
 }
 
 test "a moved job may be as late as it was, even if it waited for an extra run" {
-  (finish_by, move) = each((`"finish_by": "04:10"`, 70), (`"finish_by": "04:09"`, 0))
-  jobs = [
-    ("update", 1h, ""),
-    ("extract", 2h, finish_by),
-    ("backup", 150m, `"apart_from": ["extract"], "max_move": "0s"`),
-  ]
+  (finish_by, move) = each(("04:10", 70), ("04:09", 0))
+  plan = plan_of([
+    job("update", daily(1h)),
+    job("extract", daily(2h), finish_by: finish_by),
+    job("backup", daily(150m), apart_from: ["extract"], max_move: 0s),
+  ])
   runs = [
     ran("update", 1h, 10m),
     ran(each("logrotate", "update"), 110m, 50m),
     ran("backup", 150m, 40m),
     ran("extract", 160m, 20m),
   ]
-  expect proposed_for(jobs, runs).moves == [0, move, 0]
+  expect proposed(runs, plan).moves == [0, move, 0]
 }
 
 // A start is this many steps late for no job's sake. If it's moved, it may be `spared` some of
@@ -786,14 +778,18 @@ test "nor is it worse than no moves if jobs wait for each other" (
 
 // The update overruns on one night of three, which pushes the extract into the notices. The check
 // has to move on every night, for the intake alone.
-fn moves_after_overrun(print: (Duration, Str)) -> List<Minutes> {
-  source = jobs_json([
-    ("intake", 0h, ""),
-    ("check", 10m, `"apart_from": ["intake", "extract"]`),
-    ("update", 1h, `"max_move": "0s"`),
-    ("extract", 2h, `"apart_from": ["update"], "max_move": "1h"`),
-    ("notices", 3h, `"apart_from": ["extract"], "max_move": "30m"`),
-    ("print", print.0, print.1),
+fn moves_after_overrun(
+  print_due: Duration,
+  print_avoids: Str,
+  print_max_move: Duration? = none,
+) -> List<Minutes> {
+  plan = plan_of([
+    job("intake", daily(0h)),
+    job("check", daily(10m), apart_from: ["intake", "extract"]),
+    job("update", daily(1h), max_move: 0s),
+    job("extract", daily(2h), apart_from: ["update"], max_move: 1h),
+    job("notices", daily(3h), apart_from: ["extract"], max_move: 30m),
+    job("print", daily(print_due), apart_from: [print_avoids], max_move: print_max_move),
   ])
 
   var runs = List<Actual>()
@@ -804,21 +800,19 @@ fn moves_after_overrun(print: (Duration, Str)) -> List<Minutes> {
       ("update", 1h, update),
       ("extract", 2h, 30m),
       ("notices", 3h, 20m),
-      ("print", print.0, 1h),
+      ("print", print_due, 1h),
     ]
     for (name, from, length) in night { runs.push(ran(name, day * 24h + from, length)) }
   }
 
-  proposed(runs, source).moves
+  over_three_nights(runs, plan).moves
 }
 
 test "moves that only do harm together are dropped together, and no others" {
-  expect moves_after_overrun((210m, `"apart_from": ["notices"]`)) == [0, 10, 0, 60, 30, 20]
-  expect moves_after_overrun((210m, `"apart_from": ["notices"], "max_move": "1m"`))
-    == [0, 10, 0, 0, 0, 0]
+  expect moves_after_overrun(210m, "notices") == [0, 10, 0, 60, 30, 20]
+  expect moves_after_overrun(210m, "notices", print_max_move: 1m) == [0, 10, 0, 0, 0, 0]
 }
 
 test "a move that only made way for a dropped one goes too" {
-  expect moves_after_overrun((190m, `"apart_from": ["extract"], "max_move": "1m"`))
-    == [0, 10, 0, 0, 0, 0]
+  expect moves_after_overrun(190m, "extract", print_max_move: 1m) == [0, 10, 0, 0, 0, 0]
 }

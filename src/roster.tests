@@ -1,8 +1,6 @@
-import zone
 import ./journal { Look }
-import ./office {
-  Actual, at, history_of, observe, ran, roster_of, roster_with_clock_set, timetable_of,
-}
+import ./office { Actual, at, history_of, observe, ran, roster_of, roster_with_clock_set }
+import ./plans { Plan, helsinki, job, office_plan, plan_of }
 
 test "each run gets its own job's slot, and the rest are extra or no job's" {
   roster = roster_of([
@@ -12,7 +10,7 @@ test "each run gets its own job's slot, and the rest are extra or no job's" {
     ran("ls", 5h, 2m),
   ])
   expect roster.runs.map(each => (each.job, each.due)) == [(0, at(1h)), (1, at(2h)), (0, none)]
-  expect roster.runs.map(each => each.lateness(timetable_of())) == [none, 1h, none]
+  expect roster.runs.map(each => each.lateness(office_plan().timetable())) == [none, 1h, none]
   expect roster.misses == [Miss { job: 2, due: at(3h), is_certain: true }]
   expect roster.unidentified.map(run => run.commands) == [["ls"]]
 }
@@ -84,7 +82,7 @@ test "no slot is both filled and missed, or used twice, however the watch is bro
   starts: List<Tenth>,
   pause: Tenth,
 ) {
-  hourly = `{"jobs": [{"name": "update", "schedule": "0 * * * *", "commands": ["update"]}]}`
+  hourly = plan_of([job("update", "0 * * * *")])
   runs = starts.map(start => ran("update", start * 10m, 5m))
   roster = roster_of(runs, [(0h, pause * 10m), (pause * 10m + 1m, 13h)], hourly)
   slots = roster.runs.filter_map(each => each.due) + roster.misses.map(miss => miss.due)
@@ -103,7 +101,7 @@ test "a run lasts until its daemon ends, even if the clock was set between their
 test "an orphan doesn't join a run from before a reboot" {
   before = observe([ran("update", 1h, 1h)], [(0h, 90m)])
   after = observe([orphan("update", 80m, 1h)], [(91m, 12h)]).map(line => Look { ..line, boot: "c" })
-  roster = Roster.of(history_of(before + after), timetable_of())
+  roster = Roster.of(history_of(before + after), office_plan().timetable())
   expect roster.runs.map(each => each.run.seen_for()) == [30m, 59m]
 }
 
@@ -113,9 +111,7 @@ test "no slot is lost or listed twice when the clocks change, wherever the watch
   pause = each(0..16) * 15m
   (schedule, spring, autumn) =
     each(("30 3 * * *", 1, 1), ("0,30 3,4 * * *", 2, 4), ("30 * * * *", 8, 8))
-  helsinki = zone.parse_posix("EET-2EEST,M3.5.0/3,M10.5.0/4") else panic("it's a valid rule")
-  source = `{"jobs": [{"name": "a", "schedule": "WHEN", "commands": ["a"]}], "max_late": "2m"}`
-  jobs = Timetable { ..timetable_of(source.replace("WHEN", schedule)), zone: helsinki }
+  jobs = Plan { jobs: [job("a", schedule)], max_late: 2m, zone_rule: helsinki }.timetable()
 
   change = at(day + 1h)
   spans = [

@@ -1,4 +1,5 @@
-import ./office { Actual, ran, roster_of, timetable_of }
+import ./office { Actual, proposed, ran }
+import ./plans { Plan, job, office_plan, plan_of }
 import ./proposal { Proposal }
 
 // A job that's due every few hours. Times are in steps of five minutes.
@@ -10,17 +11,16 @@ type Step = Int where 0 <= it <= 72
 const names: List<Text> = ["sync", "update", "extract"]
 
 // Each job is kept apart from the one before it.
-fn periodic_json(jobs: [Periodic]) -> Text {
-  entries = List.filled_by(jobs.size, at => {
-    apart = if at == 0 { "" } else { "\"{names[at - 1]}\"" }
-    [
-      "\{\"name\": \"{names[at]}\", \"commands\": [\"{names[at]}\"], \"apart_from\": [{apart}]",
-      "\"schedule\": \"{jobs[at].minute * 5} */{jobs[at].hours} * * *\"",
-      "\"max_move\": \"{jobs[at].max_move * 5}m\"}",
-    ].join(", ")
-  })
-
-  "\{\"jobs\": [{entries.join(", ")}]}"
+fn periodic_plan(jobs: [Periodic]) -> Plan {
+  plan_of(List.filled_by(jobs.size, at => {
+    schedule = "{jobs[at].minute * 5} */{jobs[at].hours} * * *"
+    job(
+      names[at],
+      schedule,
+      apart_from: names[..at].last_items(1),
+      max_move: jobs[at].max_move * 5m,
+    )
+  }))
 }
 
 // All of a job's runs in three days, watched or not. Each is seen in its last second.
@@ -48,9 +48,7 @@ test "whatever part of the day is watched, jobs that are called clear are so at 
       .map(run => Actual { ..run, to: min(run.to, to + 1s) })
   })
 
-  source = periodic_json(jobs)
-  roster = roster_of(all.flat_map(runs => runs), [(from, to)], source)
-  proposal = Proposal.of(roster, timetable_of(source), 0s)
+  proposal = proposed(all.flat_map(runs => runs), periodic_plan(jobs), [(from, to)])
   for (a, b) in [(0, 1), (1, 0), (1, 2), (2, 1)] {
     if proposal.unsolved.has((min(a, b), max(a, b))) { continue }
 
@@ -72,23 +70,20 @@ test "whatever part of the day is watched, jobs that are called clear are so at 
   }
 }
 
-const hourly_json = `
-  {"jobs": [
-    {"name": "update", "schedule": "50 0 * * *", "commands": ["update"], "max_move": "0s"},
-    {"name": "backup", "schedule": "55 2 * * *", "commands": ["backup"], "max_move": "0s"},
-    {"name": "sync", "schedule": "0 * * * *", "commands": ["sync"], "apart_from": ["update", "backup"]}
-  ]}
-  `
-
 // The watch begins at 01:30, so the sync's slot at 01:00 is unwatched, and is inside the update.
 fn after_late_watch(update: Duration, backup: Duration) -> Proposal {
+  plan = plan_of([
+    job("update", "50 0 * * *", max_move: 0s),
+    job("backup", "55 2 * * *", max_move: 0s),
+    job("sync", "0 * * * *", apart_from: ["update", "backup"]),
+  ])
   runs = [
     ran("update", 50m, update),
     ran("sync", 2h, 5m),
     ran("backup", 175m, backup),
     ran("sync", 3h, 5m),
   ]
-  Proposal.of(roster_of(runs, [(90m, 210m)], hourly_json), timetable_of(hourly_json), 0s)
+  proposed(runs, plan, [(90m, 210m)])
 }
 
 test "a slot that's against a run anyway neither causes a move nor lengthens one" {
@@ -101,17 +96,15 @@ test "but jobs that collided aren't called clear while such a slot remains" {
 }
 
 test "an unwatched slot has its job's median length and the margin, if a length is known" {
-  source = office.timetable_json
-    .replace("0 2 * * *", "0 2 * * tue")
-    .replace(`"0 3 * * *"`, `"0 3 * * *", "max_move": "0s"`)
+  plan = office_plan().changing("extract", schedule: "0 2 * * tue").fixing(["notices"])
   var runs: List<Actual> = [ran("update", 1h, 110m), ran("extract", 2h, 20m)]
   var periods: List<(Duration, Duration)> = [(0h, 175m)]
-  expect Proposal.of(roster_of(runs, periods, source), timetable_of(source), 5m).moves[1] == 55
+  expect proposed(runs, plan, periods, margin: 5m).moves[1] == 55
 
   for day, length in [11m, 21m, 12m] {
     runs.push(ran("notices", day * 24h + 27h, length + 1s))
     periods.push((day * 24h + 27h, day * 24h + 28h))
   }
 
-  expect Proposal.of(roster_of(runs, periods, source), timetable_of(source), 5m).moves[1] == 77
+  expect proposed(runs, plan, periods, margin: 5m).moves[1] == 77
 }
