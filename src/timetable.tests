@@ -1,17 +1,17 @@
-const office = `
-  {"jobs": [
-    {"name": "update", "schedule": "30 2 * * *", "commands": ["update"], "apart_from": ["extract"]},
-    {"name": "extract", "schedule": "0 3 * * mon-fri", "commands": ["extract", "send-extract"]},
-    {"name": "census", "schedule": "0 4 1 * *", "commands": ["extract --census"], "max_move": "0s"}
-  ]}
-  `
+import ./plans { Plan, helsinki, job, plan_of, zone_of }
 
-fn parse_in_helsinki(source: Str) -> Timetable {
-  parse(source, zone.parse_posix("EET-2EEST,M3.5.0/3,M10.5.0/4") else panic("it's a valid rule"))
+fn census_plan() -> Plan {
+  var plan = plan_of([
+    job("update", "30 2 * * *", apart_from: ["extract"]),
+    job("extract", "0 3 * * mon-fri"),
+    job("census", "0 4 1 * *", max_move: 0s),
+  ])
+  plan.jobs[1].commands.push("send-extract")
+  plan.changing("census", command: "extract --census").in_zone(helsinki)
 }
 
 fn job_of(commands: [Text]) -> Text {
-  timetable = parse_in_helsinki(office)
+  timetable = census_plan().timetable()
   timetable.jobs[timetable.identify(commands) else return "none"].name
 }
 
@@ -28,12 +28,12 @@ test "the longest phrase and the first clear command decide" {
   expect job_of(["flock /run/update extract"]) == "none"
 }
 
-fn with_commands(a: Str, b: Str) -> Text {
-  office.replace(`["update"]`, "[\"{a}\"]").replace("extract --census", b)
+fn with_commands(update: Str, census: Str) -> Timetable {
+  census_plan().changing("update", command: update).changing("census", command: census).timetable()
 }
 
 test "of two scripts with one name, the one whose folder is given is told from the other" {
-  timetable = parse_in_helsinki(with_commands("update", "census/update"))
+  timetable = with_commands("update", "census/update")
   expect timetable.identify(["/opt/census/update"]) == 2
   expect timetable.identify(["/opt/update"]) == 0
 }
@@ -43,20 +43,20 @@ test "each job of a timetable that's accepted is known by its own command" {
   phrases = words.flat_map(word => ["{word}", "{word} -x", "sh {word}", "/bin/sh {word}"])
   (a, b) = (each(0..phrases.size), each(0..phrases.size))
   if a != b {
-    timetable = parse_in_helsinki(with_commands(phrases[a], phrases[b]))
+    timetable = with_commands(phrases[a], phrases[b])
     expect timetable.identify([phrases[a]]) == 0 and timetable.identify([phrases[b]]) == 2
   }
 }
 
 test "keeping apart goes both ways, and a job is kept apart from itself" {
-  timetable = parse_in_helsinki(office)
+  timetable = census_plan().timetable()
   expect timetable.keeps_apart(0, 1) and timetable.keeps_apart(1, 0) and timetable.keeps_apart(2, 2)
   expect not timetable.keeps_apart(0, 2)
 }
 
 fn slots_between(job: JobId, from: Str, to: Str) -> List<Text> {
   (some(start), some(end)) = (time.parse(from), time.parse(to)) else panic("they're valid times")
-  parse_in_helsinki(office).slots(job, start, end).map(due => zone.format("%a %R", due))
+  census_plan().timetable().slots(job, start, end).map(due => zone.format("%a %R", due))
 }
 
 test "slots follow the weekdays, and the local clock when it changes" {
@@ -66,9 +66,16 @@ test "slots follow the weekdays, and the local clock when it changes" {
     == ["Sun 00:30", "Sun 23:30"]
 }
 
-fn mistake(from: Str, to: Str) -> Text {
-  _ = parse_in_helsinki(office.replace(from, to)) catch e { return e.reason }
+fn refusal(source: Str) -> Text {
+  _ = parse(source, zone_of(helsinki)) catch e { return e.reason }
   "none"
+}
+
+// A plan can't hold every mistake that a file can, so this makes one in the text.
+fn mistake(from: Str, to: Str) -> Text {
+  source = census_plan().json()
+  if source.count(from) != 1 { panic("{from} has to be in the timetable just once") }
+  refusal(source.replace(from, to))
 }
 
 test mistake {
@@ -87,39 +94,41 @@ test "a misspelled field, a bad schedule or a blank name says where it is" {
   expect mistake(`"census"`, `" "`).contains("jobs[2].name")
 }
 
-// Returns the office's timetable, with more fields for the update and the census.
-fn with_fields(update: Str, census: Str = `"needs": []`) -> Text {
-  office.replace(`"apart_from": ["extract"]`, update).replace(`"max_move": "0s"`, census)
-}
-
-fn refusal(update: Str, census: Str = `"needs": []`) -> Text {
-  _ = parse_in_helsinki(with_fields(update, census)) catch e { return e.reason }
-  "none"
+// No job is kept apart from another, except by these needs.
+fn with_needs(update: [Text], census: [Text] = []) -> Plan {
+  var plan = census_plan().changing("update", needs: update).changing("census", needs: census)
+  plan.jobs[0].apart_from.clear()
+  plan
 }
 
 test "a job is kept apart from those that it needs, which are listed once each and in order" {
-  timetable = parse_in_helsinki(with_fields(`"needs": ["census", "extract", "census"]`))
+  timetable = with_needs(["census", "extract", "census"]).timetable()
   expect timetable.jobs[0].needs == [1, 2]
   expect timetable.keeps_apart(0, 2) and timetable.keeps_apart(1, 0)
   expect not timetable.keeps_apart(1, 2)
 }
 
 test "an unknown need or a circle is refused, and names only the jobs at fault" {
-  expect refusal(`"needs": ["extrct"]`) == "update: no job is named extrct"
-  expect refusal(`"needs": ["update"]`) == "a circle of needs: update needs update"
-  expect refusal(`"needs": ["census"]`, `"needs": ["census"]`)
+  expect refusal(with_needs(["extrct"]).json()) == "update: no job is named extrct"
+  expect refusal(with_needs(["update"]).json()) == "a circle of needs: update needs update"
+  expect refusal(with_needs(["census"], ["census"]).json())
     == "a circle of needs: census needs census"
-  expect refusal(`"needs": ["extract", "census"]`, `"needs": ["update"]`)
+  expect refusal(with_needs(["extract", "census"], ["update"]).json())
     == "a circle of needs: update needs census needs update"
-  expect refusal(`"needs": ["extract", "census"]`, `"needs": ["extract"]`) == "none"
+  expect refusal(with_needs(["extract", "census"], ["extract"]).json()) == "none"
+}
+
+// `value` is in JSON.
+fn refusal_of_finish_by(value: Str) -> Text {
+  mistake(`"apart_from"`, "\"finish_by\": {value}, \"apart_from\"")
 }
 
 test "finish_by has to be HH:MM" {
   wrong = each(`"24:00"`, `"6:30"`, `"06:30:00"`, `"06:60"`, `"+6:30"`, `"06.30"`, `""`, "630")
-  expect refusal("\"finish_by\": {wrong}")
+  expect refusal_of_finish_by(wrong)
     == "update: finish_by has to be a time of day as HH:MM, such as 06:30"
-  expect refusal(`"finish_by": "00:00"`, `"finish_by": "23:59"`) == "none"
-  expect refusal(`"finish_by": null`) == "none"
+  expect refusal_of_finish_by(`"00:00"`) == "none" and refusal_of_finish_by(`"23:59"`) == "none"
+  expect refusal_of_finish_by("null") == "none"
 }
 
 fn moment(text: Str) -> Moment {
@@ -128,7 +137,7 @@ fn moment(text: Str) -> Moment {
 
 // These times are in UTC, and the extract is due at 01:00 on weekdays.
 fn source_in_extract(due: Str) -> Text {
-  zone.format("%m-%dT%R", parse_in_helsinki(office).source(1, moment(due)) else return "none")
+  zone.format("%m-%dT%R", census_plan().timetable().source(1, moment(due)) else return "none")
 }
 
 test source_in_extract {
@@ -140,7 +149,7 @@ test source_in_extract {
 // The slot and its deadline are in UTC. Helsinki's clocks skip from 03:00 to 04:00 on 28 March, and
 // go back from 04:00 to 03:00 on 31 October, both at 01:00 UTC.
 fn deadline_for(finish_by: Str, due: Str) -> Text {
-  timetable = parse_in_helsinki(with_fields("\"finish_by\": \"{finish_by}\""))
+  timetable = census_plan().changing("update", finish_by: finish_by).timetable()
   zone.format("%m-%dT%R", timetable.deadline(0, moment(due)) else return "none")
 }
 
