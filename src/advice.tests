@@ -21,7 +21,7 @@ test "a move that changes the order of two jobs comes with a warning" {
   expect lines.has("extract would start after notices, and no longer before it")
 }
 
-test "so does one that only changes the order at a job's second time of the night" {
+test "a change of order at just a job's second time of the night comes with a warning" {
   twice = office_plan().changing("extract", schedule: "0 2,14 * * *")
   runs = [ran("update", 1h, 80m), ran("extract", 2h, 10m), ran("extract", 14h, 10m)]
   lines = squeezed(advice_for(runs, twice))
@@ -29,7 +29,7 @@ test "so does one that only changes the order at a job's second time of the nigh
   expect lines.has("update would start after extract, and no longer before it")
 }
 
-test "the warning comes if and only if the order changes, at any time of day" {
+test "a new order is warned of if and only if the order changes, at any time of day" {
   (hour, length) = (each(0..24), each(110m, 3h))
   plan = office_plan()
     .changing("update", daily(hour * 1h), max_move: 0s)
@@ -62,7 +62,7 @@ fn new_times(schedule: Str, slot: Duration, day: Int) -> Text {
 }
 
 // Helsinki's clocks go from 03:00 to 04:00 on day 82, 28 March 2027.
-test "the night when the clocks go forward adds no time to a job's" {
+test "the night when the clocks go forward adds no time to those listed for a moved job" {
   expect new_times("30 3 * * *", 210m, 81) == "03:30 -> 03:50"
 }
 
@@ -147,25 +147,25 @@ test "a move across a change of the clocks comes with a warning" {
     """
 }
 
-test "the same night and move in UTC don't" {
+test "a move in UTC gets no warning about the clocks, on the night when Berlin's change" {
   plan = berlin_plan(90m).in_zone("UTC0")
   advice = berlin_advice([82], 140m, plan)
   expect advice.contains("extract  1h50m later  01:30 -> 03:20") and not advice.contains("clocks")
 }
 
-test "nor does a move that stops short of the change" {
+test "a move that stops short of a change of the clocks gets no warning" {
   advice = berlin_advice([82], 30m, berlin_plan(70m))
   expect advice.contains("01:10 -> 01:30") and not advice.contains("Before you change")
 }
 
-test "a job gets one such warning, for its first such night, whichever way the clocks go" {
+test "a job gets one warning about the clocks, for the first night that they change either way" {
   for (days, night) in [([81, 82, 299], "2027-03-27"), ([81, 298, 299], "2027-10-30")] {
     advice = berlin_advice(days, 140m, berlin_plan(90m))
     expect advice.count("may collide") == 1 and advice.contains("night like {night}, as")
   }
 }
 
-test "those warnings are in the timetable's order, and not the night's" {
+test "the warnings about the clocks are in the timetable's order, and not the night's" {
   plan = plan_of([
     job("notices", "40 1 * * *", apart_from: ["update"]),
     job("extract", "30 1 * * *", apart_from: ["update"]),
@@ -232,7 +232,7 @@ test "a run that came before its source is listed, though they didn't collide" {
   expect lines.last() == "extract would start before update is done, on 1 night"
 }
 
-test "two slots in one night count once, and a missed start that's given room counts as a run" {
+test "an unmet need counts each night once, and counts a missed start that's given room" {
   twice = fixed_chain().changing("extract", schedule: "0,30 2 * * *")
   runs = [ran("update", 1h, 2h), ran("extract", 2h, 5m), ran("extract", 150m, 5m)]
   expect squeezed(advice_for(runs, twice)).last()
@@ -241,7 +241,7 @@ test "two slots in one night count once, and a missed start that's given room co
     == "extract would start before update is done, on 2 nights"
 }
 
-test "that section comes with either field, and finish_by is only mentioned if there is one" {
+test "either needs or deadlines bring the unmet section, and only deadlines mention finish_by" {
   runs = [ran("update", 1h, 70m), ran("extract", 2h, 10m)]
   var no_deadline = fixed_chain()
   for edit each in no_deadline.jobs { each.finish_by = none }

@@ -29,7 +29,7 @@ test "a punctual start is no delay, even right after another run" {
   expect spread([ran("update", 1h, 61m), ran("extract", 2h + 2m, 5m), punctual_notices]) == []
 }
 
-test "of two runs that ended in time, the one that it must keep apart from is blamed" {
+test "of two runs that ended just before a late start, the one it must keep apart from is blamed" {
   runs = [
     ran("update", 1h, 79m),
     ran("backup", 70m, 70m),
@@ -39,7 +39,7 @@ test "of two runs that ended in time, the one that it must keep apart from is bl
   expect spread(runs) == [(0, [:late(2, 0)])]
 }
 
-test "of two that it must keep apart from, the one that was going when it was due is blamed" {
+test "of two runs that a late one must keep apart from, the one going when it was due is blamed" {
   runs = [ran("update", 1h, 130m), ran("notices", 3h, 10m), ran("extract", 190m, 5m)]
   expect spread(runs) == [(0, [:late(2, 0)])]
 }

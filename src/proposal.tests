@@ -50,7 +50,7 @@ test "a run that waited for an extra run is replayed as it ran, since no move fr
   expect over_three_nights(runs) == Proposal { moves: [0, 0, 15, 0], unsolved: [] }
 }
 
-test "so is one that would have been over before the run that it followed began" {
+test "a late run is replayed as it ran if it would have been over before its holdup began" {
   runs = [ran("update", 150m, 25m), ran("extract", 175m, 20m), ran("notices", 3h, 10m)]
   expect over_three_nights(runs) == Proposal { moves: [0, 0, 15, 0], unsolved: [] }
 }
@@ -286,7 +286,7 @@ test "a move may not keep another job waiting until it's past its deadline" {
   expect proposal.moves == [0, move, 0] and proposal.unmet.is_empty()
 }
 
-test "nor may it end a wait that kept a run from starting before its source was over" {
+test "a move may not end a wait that kept a run from starting before its source was over" {
   plan = plan_of([
     job("backup", daily(1h)),
     job("update", daily(90m), max_move: 0s),
@@ -296,7 +296,7 @@ test "nor may it end a wait that kept a run from starting before its source was 
   expect proposed(runs, plan).moves == [0, 0, 0]
 }
 
-test "nor may it put that run at the front of the queue, where it might not wait" {
+test "a move may not put a run at the front of its queue, if it would then start too soon" {
   plan = plan_of([
     job("intake", daily(0h), max_move: 0s),
     job("backup", daily(1h), apart_from: ["intake"], max_move: 65m),
@@ -530,7 +530,7 @@ fn play_with_waits(links: [Link], awaited: [Size?]) -> List<Actual> {
   runs
 }
 
-test "nor is any worse, or left out, if the scheduler makes jobs wait" (
+test "if each job waits for at most one other, no need or deadline is worse or goes unlisted" (
   links: [Link; 4],
   picks: [Few; 4],
 ) {
@@ -767,7 +767,7 @@ fn Queued.total(self, links: [Link], moves: [Minutes]) -> Int {
   total_of(links, [play_in_turn(links, @seen, moves)], (_, a, b) => @clash(links, moves, a, b))
 }
 
-test "nor is it worse than no moves if jobs wait for each other" (
+test "a proposal is never worse than no moves in the queues that were seen" (
   links: [Link; 4],
   is_free: [[Bool; 3]; 4],
 ) {

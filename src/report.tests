@@ -120,7 +120,7 @@ test "a source may be due at the same time, or days before" {
     == ["2027-01-07 02:00:00 extract with no run of update"]
 }
 
-test "those rows go by the time that's shown, and then the timetable's order" {
+test "starts that were too soon go by the time that's shown, and then the timetable's order" {
   plan = chain_plan().changing("print", schedule: "0 2 * * *", needs: ["extract", "update"])
   runs = [ran("print", 2h + 100ms, 5m), ran("extract", 2h + 200ms, 5m), ran("print", 26h, 5m)]
   expect too_soon_rows(runs + [ran("update", 25h, 5m)], [(0h, 27h)], plan) == [
@@ -131,7 +131,7 @@ test "those rows go by the time that's shown, and then the timetable's order" {
   ]
 }
 
-test "the section is left out if no job needs another" {
+test "the section on starts that were too soon is left out if no job needs another" {
   expect too_soon_rows([], plan: each(office_plan(), plan_of([]))) == []
 }
 
@@ -164,7 +164,7 @@ test "a slot with no run counts only if it was watched until its deadline, or it
   expect overdue_rows(observe([], [(0h, 330m)]), strict) == no_run
 }
 
-test "those rows go by the deadline, and then the timetable's order" {
+test "jobs that weren't done in time go by the deadline, and then the timetable's order" {
   plan = chain_plan().changing("update", finish_by: "07:00").changing("extract", finish_by: "06:30")
   expect overdue_rows(observe([ran("print", 5h, 92m)]), plan) == [
     "2027-01-05 06:30:00 extract no run",

@@ -92,7 +92,7 @@ test "the observer isn't a run, even if the scheduler started it" {
   expect tracker.see([process(observer, 100, 40, 2s)]) == ""
 }
 
-test "nor is the observer taken over, if a job's shell has become it" {
+test "the observer isn't taken over as a run, if a job's shell has become it" {
   var first = Tracker.new(scheduler, 49)
   expect first.see([process(observer, 100, 40, 2s)]) == "50 in 50"
   var second = Tracker.new(scheduler, observer, first.known())

@@ -86,12 +86,12 @@ fn after_late_watch(update: Duration, backup: Duration) -> Proposal {
   proposed(runs, plan, [(90m, 210m)])
 }
 
-test "a slot that's against a run anyway neither causes a move nor lengthens one" {
+test "an unwatched slot that's against a run anyway neither causes a move nor lengthens one" {
   expect after_late_watch(50m, 2m) == Proposal { moves: [0, 0, 0], unsolved: [] }
   expect after_late_watch(50m, 15m) == Proposal { moves: [0, 0, 10], unsolved: [] }
 }
 
-test "but jobs that collided aren't called clear while such a slot remains" {
+test "jobs that collided aren't called clear while one's unwatched slot is against the other" {
   expect after_late_watch(100m, 2m) == Proposal { moves: [0, 0, 0], unsolved: [(0, 2)] }
 }
 

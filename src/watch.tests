@@ -138,7 +138,7 @@ test "a child isn't lost when its launcher forks and exits during a snapshot" {
   expect observer.tracker.members.map((id, root) => (id.pid, root.id.pid)) == [(201, 200)]
 }
 
-test "nor is it lost when that happens during a snapshot that's being taken again" {
+test "a child isn't lost when its launcher forks and exits while a snapshot is taken again" {
   start(100, 1, 100, "cron")
   start(200, 100, 200, "update")
   start(300, 100, 300, "extract")
