@@ -98,6 +98,14 @@ pub fn proposed(
   Proposal.of(roster_of(runs, periods, plan), plan.timetable(), margin)
 }
 
+pub fn over_three_nights(
+  runs: [Actual],
+  plan: Plan = office_plan(),
+  margin: Duration = 0s,
+) -> Proposal {
+  proposed(runs, plan, [(0h, 72h)], margin)
+}
+
 // The machine's clock is set by `step`, at the uptime `when`.
 pub fn roster_with_clock_set(runs: [Actual], when: Duration, step: Duration) -> Roster {
   lines = observe(runs, [(0h, when - 1m)])
