@@ -49,6 +49,8 @@ fn add_collisions(edit clashes: Set<Clash>, replay: Replay, times: [Busy]) {
     .filled_by(turns.size, at => Size(at))
     .filter(at => turns[at].due is not none)
     .sorted_by(at => times[at].from)
+
+  // allow(slow-guard): one pass to check the order costs less than the sort did.
   all: Timeline = order.map(at => times[at])
   each_meeting(all, 0, all, (i, j) => {
     (a, b) = (turns[order[i]].job, turns[order[j]].job)
