@@ -2,7 +2,7 @@
 
 ## Rules that must always hold
 1. Each run matches at most one slot, and each slot at most one run.
-2. A run lasts until its last known descendant ends, even if its launcher is long gone or the observer has been restarted. The known exceptions are the daemons that are lost, under [Watching](README.md#watching) in README.md.
+2. A run lasts until its last known descendant ends, even if its launcher is long gone or the observer has been restarted. README.md has the known exceptions: a daemon that `attach` loses or that no observer saw, under [Watching](README.md#watching), and a scheduler that adopts orphans, under [Limits](README.md#limits).
 3. An overlap is called certain only when both jobs were seen alive together.
 4. A start is never called missed unless we were watching for all the time in which it could have come.
 5. A proposal never starts a job earlier, and the times that it says work would have avoided the recorded collisions and lost no deadline on the nights that aren't set aside. That's by README.md's rules for queues, late starts and unwatched slots, and holds unless it warns that the clocks change, or the machine's clock was set.
