@@ -28,6 +28,7 @@ pub fn without_bad_moves(replay: Replay, found: [Minutes]) -> List<Minutes> {
   pushed = pushed_by(replay, found)
   var moves = copy found
   loop {
+    // A move is only ever dropped whole, so each stays within its limit.
     invariant are_among(moves, found)
 
     total = count_clashes(replay, moves) else panic("only moves that are allowed are kept")

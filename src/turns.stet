@@ -185,9 +185,7 @@ fn in_order(times: [Busy]) -> Timeline {
   claim every time in times { result.has(time) }
   claim if are_apart(result) { are_apart(times) }
 
-  sorted = times.sorted_by(time => time.from)
-  proof permutation_all_pairs(sorted, times, (a, b) => not meet(a, 0, b, 0))
-  sorted
+  times.sorted_by(time => time.from)
 }
 
 // It has each of the job's turns that has a slot, and so has an overlap if any two of those do.
